@@ -1,0 +1,69 @@
+// An ordered tree whose nodes can refer to one another by identifier.
+//
+// It's stored flat, and nothing here recurses, so a tree can be of any depth.
+
+// A reference with no target is an empty slot. A target doesn't have to be in the tree.
+pub data Reference<Id: Key + Copy + Owned, Kind: Key + Copy + Owned> { kind: Kind, target: Id? }
+
+// A node with no parent is at the top level, where there can be several.
+pub data Node<Id: Key + Copy + Owned, Kind: Key + Copy + Owned, Value: Copy + Owned> {
+  id: Id,
+  parent: Id? = none,
+  value: Value,
+  references: List<Reference<Id, Kind>> = [],
+}
+
+// Each case holds the node that's at fault. One that's `unrooted` is its own ancestor, or is below
+// a node that is.
+pub type TreeError<Id> = duplicate_id(Id) | unknown_parent(Id) | unrooted(Id)
+
+pub type Tree<Id: Key + Copy + Owned, Kind: Key + Copy + Owned, Value: Copy + Owned> {
+  pub readonly by_id: Map<Id, Node<Id, Kind, Value>>,
+  // The top level is under none. A leaf has no entry, so that equal trees have equal Maps.
+  children_of: Map<Id?, List<Id>>,
+}
+
+pub Tree is Equal
+
+// Builds a tree from its nodes. Siblings keep the order that they have in the list, and a parent
+// can come before or after its children.
+pub fn Tree.of(take nodes: List<Node<Id, Kind, Value>>) -> Tree<Id, Kind, Value>
+    fails TreeError<Id> {
+  var tree = Tree<Id, Kind, Value> { by_id: Map(), children_of: Map() }
+  for node in take nodes {
+    if tree.has(node.id) { fail :duplicate_id(node.id) }
+    tree.children_of.get_or_insert(node.parent, []).push(node.id)
+    tree.by_id[node.id] = node
+  }
+
+  for id, node in tree.by_id {
+    if node.parent is some(parent) and not tree.has(parent) { fail :unknown_parent(id) }
+  }
+
+  rooted = tree.order()
+  for id, _ in tree.by_id {
+    if not rooted.has(id) { fail :unrooted(id) }
+  }
+
+  tree
+}
+
+pub fn Tree.has(self, id: Id) -> Bool { @by_id.has(id) }
+
+// Returns a node's children in order, or with none, the nodes at the top level.
+pub fn Tree.children(self, parent: Id?) -> [Id] { @children_of.get(parent) else [] }
+
+// Returns all the nodes in document order, where each is followed by its descendants.
+pub fn Tree.nodes(self) -> List<Node<Id, Kind, Value>> { @order().map(id => @by_id[id]) }
+
+// Returns the identifiers in document order. A Set can also say where each one is.
+internal fn Tree.order(self) -> Set<Id> {
+  var order = Set<Id>(), pending = @children(none).reversed()
+  order.reserve(@by_id.size)
+  while pending.pop() is some(id) {
+    order.add(id)
+    for child in reverse @children(id) { pending.push(child) }
+  }
+
+  order
+}
