@@ -2,9 +2,63 @@
 
 pub module
 
-import ./tree
+import ./errors
+import ./fresh
+import ./tree { Gap }
 
 pub type Tree<Id, Kind, Value> = tree.Tree<Id, Kind, Value>
 pub type Node<Id, Kind, Value> = tree.Node<Id, Kind, Value>
 pub type Reference<Id, Kind> = tree.Reference<Id, Kind>
-pub type TreeError<Id> = tree.TreeError<Id>
+pub type Place<Id> = tree.Place<Id>
+pub type TreeError<Id> = errors.TreeError<Id>
+pub type CopyError<Id> = errors.CopyError<Id>
+
+pub data Copied<Id: Key + Copy + Owned, Kind: Key + Copy + Owned, Value: Copy + Owned> {
+  tree: Tree<Id, Kind, Value>,
+  // From each node's identifier in the source to the one in the new tree.
+  new_ids: Map<Id, Id>,
+}
+
+// Copies the selected nodes and their descendants from `source` into `destination`, which can be
+// the same tree. They keep the order that they have in the source.
+pub fn duplicate<Id: Key + Copy + Owned, Kind: Key + Copy + Owned, Value: Copy + Owned>(
+  source: Tree<Id, Kind, Value>,
+  selection: [Id],
+  take destination: Tree<Id, Kind, Value>,
+  place: Place<Id>,
+  fresh_id: fn() -> Id?,
+) -> Copied<Id, Kind, Value> fails CopyError<Id> {
+  if selection.first_where(id => not source.has(id)) is some(id) { fail :not_in_source(id) }
+  selected = source.branches(selection)
+  originals = source.in_order(selected)
+
+  var gaps = Map<Id, Gap<Id>>()
+  for id in originals {
+    if source.is_root_of(id, selected) { gaps[id] = destination.gap_for(id, place) }
+  }
+
+  // A new node mustn't take an identifier that a dangling reference names, or it would become that
+  // reference's target by accident.
+  var taken = destination.mentioned_ids()
+  for id in originals {
+    for reference in source.by_id[id].references {
+      if reference.target is some(target) and not selected.has(target) { taken.add(target) }
+    }
+  }
+
+  new_ids = fresh.assign(originals, taken, fresh_id)
+  destination.insert_all(originals.map(id => {
+    node = source.by_id[id]
+    gap = gaps.get(id) else Gap { parent: node.parent.map(parent => new_ids[parent]), after: none }
+    references = node.references.map(reference => {
+      Reference {
+        ..reference,
+        target: reference.target.map(target => new_ids.get(target) else target),
+      }
+    })
+
+    (Node { id: new_ids[id], parent: gap.parent, value: node.value, references }, gap.after)
+  }))
+
+  Copied { tree: destination, new_ids }
+}

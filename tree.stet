@@ -2,6 +2,10 @@
 //
 // It's stored flat, and nothing here recurses, so a tree can be of any depth.
 
+part place
+
+import ./errors { CopyError, TreeError }
+
 // A reference with no target is an empty slot. A target doesn't have to be in the tree.
 pub data Reference<Id: Key + Copy + Owned, Kind: Key + Copy + Owned> { kind: Kind, target: Id? }
 
@@ -12,10 +16,6 @@ pub data Node<Id: Key + Copy + Owned, Kind: Key + Copy + Owned, Value: Copy + Ow
   value: Value,
   references: List<Reference<Id, Kind>> = [],
 }
-
-// Each case holds the node that's at fault. One that's `unrooted` is its own ancestor, or is below
-// a node that is.
-pub type TreeError<Id> = duplicate_id(Id) | unknown_parent(Id) | unrooted(Id)
 
 pub type Tree<Id: Key + Copy + Owned, Kind: Key + Copy + Owned, Value: Copy + Owned> {
   pub readonly by_id: Map<Id, Node<Id, Kind, Value>>,
@@ -66,4 +66,39 @@ internal fn Tree.order(self) -> Set<Id> {
   }
 
   order
+}
+
+// Returns the given nodes and all their descendants.
+internal fn Tree.branches(self, roots: [Id]) -> Set<Id> {
+  var found = Set.of(roots), done = 0
+  while done < found.size {
+    found.extend(@children(found.key_at(done)))
+    done += 1
+  }
+
+  found
+}
+
+// Whether a node is one of the outermost in a set of whole branches.
+internal fn Tree.is_root_of(self, id: Id, branches: Set<Id>) -> Bool {
+  branches.has(id) and not (@by_id[id].parent is some(parent) and branches.has(parent))
+}
+
+// Returns every identifier that a node has or a reference names.
+internal fn Tree.mentioned_ids(self) -> Set<Id> {
+  var ids = Set<Id>()
+  for id, node in @by_id {
+    ids.add(id)
+    for reference in node.references {
+      if reference.target is some(target) { ids.add(target) }
+    }
+  }
+
+  ids
+}
+
+// Lists some of the tree's nodes in document order.
+internal fn Tree.in_order(self, ids: Set<Id>) -> List<Id> {
+  order = @order()
+  ids.keys().sorted_by(id => order.position(id) else panic("the node is in this tree"))
 }

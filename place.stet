@@ -1,0 +1,51 @@
+// Where in a tree new nodes go, and putting them there.
+
+part of tree
+
+// In `first_in` and `last_in`, none stands for the top level. `after_originals` is for duplicating
+// within one document, and puts each branch right after the one that it was copied from.
+pub type Place<Id> = first_in(Id?) | last_in(Id?) | after(Id) | after_originals
+
+// A gap among a parent's children. With no `after`, it's the one before the first child.
+internal data Gap<Id: Key + Copy + Owned> { parent: Id?, after: Id? }
+
+// Returns the gap in this tree where the copy of a branch goes.
+internal fn Tree.gap_for(self, branch: Id, place: Place<Id>) -> Gap<Id> fails CopyError<Id> {
+  match place {
+    :first_in(parent) => Gap { ..@gap_at_end(parent), after: none }
+    :last_in(parent) => @gap_at_end(parent)
+    :after(sibling) => @gap_after(sibling)
+    :after_originals => @gap_after(branch)
+  }
+}
+
+internal fn Tree.gap_at_end(self, parent: Id?) -> Gap<Id> fails CopyError<Id> {
+  if parent is some(id) and not @has(id) { fail :not_in_destination(id) }
+  Gap { parent, after: @children(parent).last() }
+}
+
+fn Tree.gap_after(self, sibling: Id) -> Gap<Id> fails CopyError<Id> {
+  node = @by_id.get(sibling) else fail :not_in_destination(sibling)
+  Gap { parent: node.parent, after: sibling }
+}
+
+// Adds new nodes, each after the sibling that's paired with it, or else at the start. Those that go
+// in the same gap keep their order.
+internal fn Tree.insert_all(edit self, take arrivals: List<(Node<Id, Kind, Value>, Id?)>) {
+  var fillings = Map<Gap<Id>, List<Id>>(), parents = Set<Id?>()
+  for (node, after) in take arrivals {
+    fillings.get_or_insert(Gap { parent: node.parent, after }, []).push(node.id)
+    parents.add(node.parent)
+    @by_id[node.id] = node
+  }
+
+  for parent in parents {
+    var children = fillings.swap_remove(Gap { parent, after: none }) else []
+    for child in @children(parent) {
+      children.push(child)
+      if fillings.get(Gap { parent, after: child }) is some(ids) { children.extend(ids) }
+    }
+
+    @children_of[parent] = children
+  }
+}
