@@ -4,12 +4,16 @@ pub module
 
 import ./errors
 import ./fresh
+import ./references
 import ./tree { Gap }
 
 pub type Tree<Id, Kind, Value> = tree.Tree<Id, Kind, Value>
 pub type Node<Id, Kind, Value> = tree.Node<Id, Kind, Value>
 pub type Reference<Id, Kind> = tree.Reference<Id, Kind>
 pub type Place<Id> = tree.Place<Id>
+pub type Policy = references.Policy
+pub type LooseReference<Id> = references.LooseReference<Id>
+pub type Reason = references.Reason
 pub type TreeError<Id> = errors.TreeError<Id>
 pub type CopyError<Id> = errors.CopyError<Id>
 
@@ -17,6 +21,8 @@ pub data Copied<Id: Key + Copy + Owned, Kind: Key + Copy + Owned, Value: Copy + 
   tree: Tree<Id, Kind, Value>,
   // From each node's identifier in the source to the one in the new tree.
   new_ids: Map<Id, Id>,
+  // Every reference that has been left without a target.
+  loose: List<LooseReference<Id>>,
 }
 
 // Copies the selected nodes and their descendants from `source` into `destination`, which can be
@@ -26,6 +32,7 @@ pub fn duplicate<Id: Key + Copy + Owned, Kind: Key + Copy + Owned, Value: Copy +
   selection: [Id],
   take destination: Tree<Id, Kind, Value>,
   place: Place<Id>,
+  policy: pure fn(Kind) -> Policy,
   fresh_id: fn() -> Id?,
 ) -> Copied<Id, Kind, Value> fails CopyError<Id> {
   if selection.first_where(id => not source.has(id)) is some(id) { fail :not_in_source(id) }
@@ -50,15 +57,13 @@ pub fn duplicate<Id: Key + Copy + Owned, Kind: Key + Copy + Owned, Value: Copy +
   destination.insert_all(originals.map(id => {
     node = source.by_id[id]
     gap = gaps.get(id) else Gap { parent: node.parent.map(parent => new_ids[parent]), after: none }
-    references = node.references.map(reference => {
-      Reference {
-        ..reference,
-        target: reference.target.map(target => new_ids.get(target) else target),
-      }
-    })
-
-    (Node { id: new_ids[id], parent: gap.parent, value: node.value, references }, gap.after)
+    redirected = node.references.map(reference => references.redirect(reference, new_ids, policy))
+    (
+      Node { id: new_ids[id], parent: gap.parent, value: node.value, references: redirected },
+      gap.after,
+    )
   }))
 
-  Copied { tree: destination, new_ids }
+  loose = references.find_loose(source, originals, new_ids, destination)
+  Copied { tree: destination, new_ids, loose }
 }

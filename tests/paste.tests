@@ -1,6 +1,9 @@
 // Calls the package on sketches, with the fresh identifiers 1, 2, 3 and so on.
-import branches { Copied, Place }
+import branches { Copied, Place, Policy }
 import ./sketch
+
+// In the tests, each kind of reference is named after its policy.
+pub fn as_named(kind: Text) -> Policy { Policy.from_name(kind) else panic("no such policy") }
 
 pub fn paste(
   source: Str,
@@ -10,10 +13,17 @@ pub fn paste(
 ) -> Copied<Text, Text, Text> {
   var count = 0
   selected: List<Text> = selection.words().map(word => "{word}")
-  branches.duplicate(sketch.read(source), selected, sketch.read(destination), place, () => {
-    count += 1
-    "{count}"
-  })
+  branches.duplicate(
+    sketch.read(source),
+    selected,
+    sketch.read(destination),
+    place,
+    as_named,
+    () => {
+      count += 1
+      "{count}"
+    },
+  )
 }
 
 pub fn pasted(
@@ -23,4 +33,9 @@ pub fn pasted(
   place: Place<Text> = :last_in(none),
 ) -> Text {
   sketch.show(paste(source, selection, destination, place).tree)
+}
+
+// Lists the loose references, as in "1[0] x cleared".
+pub fn report(copied: Copied<Text, Text, Text>) -> Text {
+  copied.loose.map(each => "{each.node}[{each.index}] {each.target} {each.reason.name}").join(", ")
 }

@@ -1,5 +1,5 @@
 import branches { Copied }
-import ./paste { paste, pasted }
+import ./paste { as_named, paste, pasted }
 import ./sketch
 
 test "a branch is copied whole, and the table gives its new identifiers" {
@@ -69,6 +69,7 @@ fn paste_two(take supply: List<Text>) -> Copied<Text, Text, Text> {
     ["a"],
     sketch.read("x"),
     :last_in(none),
+    as_named,
     () => supply.pop(),
   )
 }

@@ -1,0 +1,58 @@
+// What becomes of a copied node's references, and which are left without a target.
+
+import ./tree { Reference, Tree }
+
+// What to do with a reference whose target wasn't selected. `keep` leaves it naming the same
+// identifier, and `clear` empties it.
+pub type Policy = keep | clear
+
+// A `cleared` reference is now empty. A `missing` one names a node that isn't in the new tree, and
+// so does one that's `already_missing`, which was at the destination before the copy.
+pub type Reason = cleared | missing | already_missing
+
+// `node` is in the new tree, and `index` is a position in its references. `target` is what that
+// reference used to name.
+pub data LooseReference<Id> { node: Id, index: Int, target: Id, reason: Reason }
+
+// Returns a reference as it should be in a copy.
+internal fn redirect<Id: Key + Copy + Owned, Kind: Key + Copy + Owned>(
+  reference: Reference<Id, Kind>,
+  new_ids: Map<Id, Id>,
+  policy: pure fn(Kind) -> Policy,
+) -> Reference<Id, Kind> {
+  target = reference.target else return reference
+  if new_ids.get(target) is some(new_id) { return Reference { ..reference, target: new_id } }
+  if policy(reference.kind) is :clear { Reference { ..reference, target: none } } else { reference }
+}
+
+// Lists the references that have no target in the new tree. `originals` are the nodes of `source`
+// that were copied to it.
+internal fn find_loose<Id: Key + Copy + Owned, Kind: Key + Copy + Owned, Value: Copy + Owned>(
+  source: Tree<Id, Kind, Value>,
+  originals: [Id],
+  new_ids: Map<Id, Id>,
+  new_tree: Tree<Id, Kind, Value>,
+) -> List<LooseReference<Id>> {
+  var loose = List<LooseReference<Id>>(), copies = Set<Id>()
+  for original in originals {
+    node = new_ids[original]
+    copies.add(node)
+    arrived = new_tree.by_id[node].references
+    for index, reference in source.by_id[original].references {
+      if reference.target is some(target) and arrived[index].target is none {
+        loose.push(LooseReference { node, index, target, reason: :cleared })
+      }
+    }
+  }
+
+  for node, contents in new_tree.by_id {
+    for index, reference in contents.references {
+      if reference.target is some(target) and not new_tree.has(target) {
+        reason: Reason = if copies.has(node) { :missing } else { :already_missing }
+        loose.push(LooseReference { node, index, target, reason })
+      }
+    }
+  }
+
+  loose
+}

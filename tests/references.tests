@@ -1,0 +1,33 @@
+import ./paste { paste, pasted, report }
+import ./sketch
+
+test "a kept reference still points at its target" {
+  copied = paste("a keep:x x", "a", "x")
+  expect sketch.show(copied.tree) == "x 1 keep:x" and copied.loose.is_empty()
+}
+
+test "a kept reference is reported if the destination lacks its target" {
+  copied = paste("a keep:a keep:x x", "a", "y")
+  expect sketch.show(copied.tree) == "y 1 keep:1 keep:x"
+  expect report(copied) == "1[1] x missing"
+}
+
+test "a cleared reference keeps its position, and is reported even if its target is there" {
+  copied = paste("a clear:x keep:x x", "a", "x")
+  expect sketch.show(copied.tree) == "x 1 clear: keep:x"
+  expect report(copied) == "1[0] x cleared"
+}
+
+test "a reference between copied nodes isn't cleared" {
+  expect pasted("a clear:b b clear:b", "a b", "") == "1 clear:2 2 clear:2"
+}
+
+test "a reference that was always empty isn't reported" {
+  expect paste("a clear: keep:", "a", "x keep:").loose.is_empty()
+}
+
+test "the destination's own dangling references are reported apart" {
+  copied = paste("a keep:gone", "a", "x clear:a")
+  expect sketch.show(copied.tree) == "x clear:a 1 keep:gone"
+  expect report(copied) == "x[0] a already_missing, 1[0] gone missing"
+}
