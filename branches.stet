@@ -26,22 +26,30 @@ pub data Copied<Id: Key + Copy + Owned, Kind: Key + Copy + Owned, Value: Copy + 
 }
 
 // Copies the selected nodes and their descendants from `source` into `destination`, which can be
-// the same tree. They keep the order that they have in the source.
+// the same tree. They keep the order that they have in the source. Definitions that are brought
+// along go at the end of `definitions_in`, where none is the top level.
 pub fn duplicate<Id: Key + Copy + Owned, Kind: Key + Copy + Owned, Value: Copy + Owned>(
   source: Tree<Id, Kind, Value>,
   selection: [Id],
   take destination: Tree<Id, Kind, Value>,
   place: Place<Id>,
+  definitions_in: Id?,
   policy: pure fn(Kind) -> Policy,
   fresh_id: fn() -> Id?,
 ) -> Copied<Id, Kind, Value> fails CopyError<Id> {
   if selection.first_where(id => not source.has(id)) is some(id) { fail :not_in_source(id) }
-  selected = source.branches(selection)
-  originals = source.in_order(selected)
+  definitions_gap = destination.gap_at_end(definitions_in)
+  selected = source.reach(selection, _ => false)
+  needed = source.reach(selection, kind => policy(kind) is :bring)
+  originals = source.in_order(needed)
 
   var gaps = Map<Id, Gap<Id>>()
   for id in originals {
-    if source.is_root_of(id, selected) { gaps[id] = destination.gap_for(id, place) }
+    if source.is_root_of(id, selected) {
+      gaps[id] = destination.gap_for(id, place)
+    } else if source.is_root_of(id, needed) {
+      gaps[id] = definitions_gap
+    }
   }
 
   // A new node mustn't take an identifier that a dangling reference names, or it would become that
@@ -49,7 +57,7 @@ pub fn duplicate<Id: Key + Copy + Owned, Kind: Key + Copy + Owned, Value: Copy +
   var taken = destination.mentioned_ids()
   for id in originals {
     for reference in source.by_id[id].references {
-      if reference.target is some(target) and not selected.has(target) { taken.add(target) }
+      if reference.target is some(target) and not needed.has(target) { taken.add(target) }
     }
   }
 

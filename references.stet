@@ -3,8 +3,9 @@
 import ./tree { Reference, Tree }
 
 // What to do with a reference whose target wasn't selected. `keep` leaves it naming the same
-// identifier, and `clear` empties it.
-pub type Policy = keep | clear
+// identifier, `clear` empties it, and `bring` takes the target and its descendants along as a
+// definition. If the source has no such target to bring, the reference is kept.
+pub type Policy = keep | clear | bring
 
 // A `cleared` reference is now empty. A `missing` one names a node that isn't in the new tree, and
 // so does one that's `already_missing`, which was at the destination before the copy.

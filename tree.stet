@@ -68,11 +68,19 @@ internal fn Tree.order(self) -> Set<Id> {
   order
 }
 
-// Returns the given nodes and all their descendants.
-internal fn Tree.branches(self, roots: [Id]) -> Set<Id> {
+// Returns the given nodes, and all that they lead to through children and through the kinds of
+// reference that should be followed.
+internal fn Tree.reach(self, roots: [Id], should_follow: pure fn(Kind) -> Bool) -> Set<Id> {
   var found = Set.of(roots), done = 0
   while done < found.size {
-    found.extend(@children(found.key_at(done)))
+    id = copy found.key_at(done)
+    found.extend(@children(id))
+    for reference in @by_id[id].references {
+      if reference.target is some(target) and @has(target) and should_follow(reference.kind) {
+        found.add(target)
+      }
+    }
+
     done += 1
   }
 

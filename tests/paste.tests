@@ -10,6 +10,7 @@ pub fn paste(
   selection: Str,
   destination: Str,
   place: Place<Text> = :last_in(none),
+  definitions_in: Text? = none,
 ) -> Copied<Text, Text, Text> {
   var count = 0
   selected: List<Text> = selection.words().map(word => "{word}")
@@ -18,6 +19,7 @@ pub fn paste(
     selected,
     sketch.read(destination),
     place,
+    definitions_in,
     as_named,
     () => {
       count += 1
@@ -31,8 +33,9 @@ pub fn pasted(
   selection: Str,
   destination: Str,
   place: Place<Text> = :last_in(none),
+  definitions_in: Text? = none,
 ) -> Text {
-  sketch.show(paste(source, selection, destination, place).tree)
+  sketch.show(paste(source, selection, destination, place, definitions_in).tree)
 }
 
 // Lists the loose references, as in "1[0] x cleared".

@@ -69,6 +69,7 @@ fn paste_two(take supply: List<Text>) -> Copied<Text, Text, Text> {
     ["a"],
     sketch.read("x"),
     :last_in(none),
+    none,
     as_named,
     () => supply.pop(),
   )
