@@ -105,8 +105,19 @@ internal fn Tree.mentioned_ids(self) -> Set<Id> {
   ids
 }
 
-// Lists some of the tree's nodes in document order.
-internal fn Tree.in_order(self, ids: Set<Id>) -> List<Id> {
+// Puts some of the tree's nodes in document order.
+internal fn Tree.in_order(self, ids: Set<Id>) -> Set<Id> {
   order = @order()
-  ids.keys().sorted_by(id => order.position(id) else panic("the node is in this tree"))
+  Set.of(ids.keys().sorted_by(id => order.position(id) else panic("the node is in this tree")))
+}
+
+// Returns the given nodes and all their ancestors. A none stands for the top level.
+internal fn Tree.with_ancestors(self, ids: [Id?]) -> Set<Id> {
+  var found = Set<Id>()
+  for start in ids {
+    var next = start
+    while next is some(id) and found.add(id) { next = @by_id[id].parent }
+  }
+
+  found
 }

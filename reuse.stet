@@ -1,0 +1,168 @@
+// Finds the definitions that needn't be copied, because the destination has their equals.
+//
+// Both trees are numbered in document order. A branch is then a run of positions, and in two
+// branches of the same shape, the nodes that correspond are at the same offset from their roots.
+
+import ./references { Policy }
+import ./tree { Reference, Tree }
+import ./verdicts { Verdicts }
+
+// The positions of an outermost branch among the needed nodes. Unless its root was selected, it's a
+// definition.
+data Span { start: Int, size: Int }
+
+// Asks whether a definition equals the branch at a position in the destination.
+data Pairing { definition: Span, at: Int }
+
+internal type Matcher<Id: Key + Copy + Owned, Kind: Key + Copy + Owned, Value: Copy + Owned> {
+  source: read Tree<Id, Kind, Value>,
+  destination: read Tree<Id, Kind, Value>,
+  selected: read Set<Id>,
+  // The source's nodes that the copy needs, and the span that each is in.
+  needed: read Set<Id>,
+  span_of: List<Span>,
+  definitions: List<Span>,
+  // All of the destination's nodes.
+  present: Set<Id>,
+}
+
+// `needed` has to be in document order.
+internal fn Matcher.new(
+  source: Tree<Id, Kind, Value>,
+  selected: Set<Id>,
+  needed: Set<Id>,
+  destination: Tree<Id, Kind, Value>,
+) -> Matcher<Id, Kind, Value> {
+  var span_of = List<Span>(), definitions = List<Span>()
+  for end in 1..=needed.size {
+    if end < needed.size and not source.is_root_of(needed.key_at(end), needed) { continue }
+    span = Span { start: span_of.size, size: end - span_of.size }
+    span_of.grow_to(end, span)
+    if not selected.has(needed.key_at(span.start)) { definitions.push(span) }
+  }
+
+  Matcher {
+    source,
+    destination,
+    selected,
+    needed,
+    span_of,
+    definitions,
+    present: destination.order(),
+  }
+}
+
+// Maps the nodes of each definition that can be reused to their counterparts in the destination.
+//
+// A node that's about to gain descendants wouldn't stay equal, so it's never reused. Those are the
+// selection's new ancestors, and if any definition has to be copied, that one's too.
+internal fn Matcher.find_reusable<Id, Kind, Value, Content: Key + Copy + Owned>(
+  self,
+  branch_parents: [Id?],
+  definitions_in: Id?,
+  policy: pure fn(Kind) -> Policy,
+  content: pure fn(Value) -> Content,
+) -> Map<Id, Id> {
+  equals = @find_equals(@destination.with_ancestors(branch_parents), policy, content)
+  if definitions_in is none or @needed.all(id => @selected.has(id) or equals.has(id)) {
+    return equals
+  }
+
+  @find_equals(@destination.with_ancestors(branch_parents + [definitions_in]), policy, content)
+}
+
+fn Matcher.find_equals<Id, Kind, Value, Content: Key + Copy + Owned>(
+  self,
+  changing: Set<Id>,
+  policy: pure fn(Kind) -> Policy,
+  content: pure fn(Value) -> Content,
+) -> Map<Id, Id> {
+  var equals = Map<Id, Id>(), verdicts = Verdicts<Pairing>.new()
+  for definition in @definitions {
+    at = @first_candidate(definition, at => {
+      verdicts.holds(Pairing { definition, at }, pairing => {
+        if changing.has(@present.key_at(pairing.at)) { return none }
+        @compare(pairing, policy, content)
+      })
+    }) else continue
+
+    for offset in 0..definition.size {
+      id = @needed.key_at(definition.start + offset)
+      if not @selected.has(id) { equals[id] = @present.key_at(at + offset) }
+    }
+  }
+
+  equals
+}
+
+// The node with the same identifier is tried first, so that within one document a copy shares the
+// very definition that its original uses, and not one that looks like it.
+fn Matcher.first_candidate(self, definition: Span, is_equal: fn(Int) -> Bool) -> Int? {
+  if @present.position(@needed.key_at(definition.start)) is some(at) and is_equal(at) { return at }
+  for at in 0..@present.size {
+    if is_equal(at) { return at }
+  }
+
+  none
+}
+
+// Returns none if the two branches differ. Otherwise they're equal as long as the returned pairings
+// are, which are of the other definitions that they refer to.
+fn Matcher.compare<Id, Kind, Value, Content: Key + Copy + Owned>(
+  self,
+  pairing: Pairing,
+  policy: pure fn(Kind) -> Policy,
+  content: pure fn(Value) -> Content,
+) -> List<Pairing>? {
+  var conditions = List<Pairing>()
+
+  // While the numbers of children agree, the destination's branch can't end before this one does.
+  for offset in 0..pairing.definition.size {
+    ours = @source.by_id[@needed.key_at(pairing.definition.start + offset)]
+    theirs = @destination.by_id[@present.key_at(pairing.at + offset)]
+    if content(ours.value) != content(theirs.value)
+        or @source.children(ours.id).size != @destination.children(theirs.id).size
+        or ours.references.size != theirs.references.size {
+      return none
+    }
+
+    for index, reference in ours.references {
+      if not @can_match(pairing, reference, theirs.references[index], policy, edit conditions) {
+        return none
+      }
+    }
+  }
+
+  conditions
+}
+
+// Whether a reference in the destination can stand in for one in a definition. If that depends on
+// another definition, its pairing is added to `conditions`.
+fn Matcher.can_match(
+  self,
+  pairing: Pairing,
+  ours: Reference<Id, Kind>,
+  theirs: Reference<Id, Kind>,
+  policy: pure fn(Kind) -> Policy,
+  edit conditions: List<Pairing>,
+) -> Bool {
+  if ours.kind != theirs.kind { return false }
+  target = ours.target else return theirs.target is none
+  our_position = @needed.position(target)
+    else return theirs.target == ours.target
+      or (theirs.target is none and policy(ours.kind) is :clear)
+
+  their_target = theirs.target else return false
+  their_position = @present.position(their_target) else return false
+  span = @span_of[our_position]
+  their_root = their_position - (our_position - span.start)
+  if span == pairing.definition { return their_root == pairing.at }
+
+  // This one has to point at the selection's copy, which nothing in the destination does yet.
+  if @selected.has(target) { return false }
+
+  // Ours leaves its branch, so theirs has to as well.
+  if their_root < 0 or 0 <= their_position - pairing.at < pairing.definition.size { return false }
+  conditions.push(Pairing { definition: span, at: their_root })
+  true
+}
