@@ -81,7 +81,9 @@ pub fn duplicate_by<Id: Key + Copy + Owned, Kind: Key + Copy + Owned, Value: Cop
 
   equals = Matcher.new(source, selected, needed, destination)
     .find_reusable(branch_parents, definitions_in, policy, content)
-  originals = needed.keys().filter(id => not equals.has(id))
+
+  // The selection goes first, so that a definition can't come between it and its place.
+  originals = needed.keys().filter(id => not equals.has(id)).sorted_by(id => not selected.has(id))
 
   // A new node mustn't take an identifier that a dangling reference names, or it would become that
   // reference's target by accident.

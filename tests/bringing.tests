@@ -4,8 +4,8 @@ import ./sketch
 test "a definition arrives with its descendants, at the end of the node that's meant for it" {
   source = "defs( g=fade( s=red t=blue ) unused ) a bring:g"
   copied = paste(source, "a", "d( x ) page", :last_in("page"), "d")
-  expect sketch.show(copied.tree) == "d( x 1=fade( 2=red 3=blue ) ) page( 4 bring:1 )"
-  expect copied.new_ids.size == 4 and copied.new_ids["t"] == "3"
+  expect sketch.show(copied.tree) == "d( x 2=fade( 3=red 4=blue ) ) page( 1 bring:2 )"
+  expect copied.new_ids.size == 4 and copied.new_ids["t"] == "4"
 }
 
 test "a definition arrives once, however many references lead to it" {
@@ -45,9 +45,13 @@ test "a target that the source lacks can't be brought, so the reference is kept"
 
 test "a definition that holds a selected branch arrives without it" {
   source = "g( a bring:g b keep:a )"
-  expect pasted(source, "a", "d", definitions_in: "d") == "d( 1( 3 keep:2 ) ) 2 bring:1"
+  expect pasted(source, "a", "d", definitions_in: "d") == "d( 2( 3 keep:1 ) ) 1 bring:2"
 }
 
 test "the node for definitions has to be there, even if none is brought" {
   expect paste("a", "a", "x", definitions_in: "d") fails :not_in_destination("d")
+}
+
+test "a definition doesn't come between a copy and the sibling that it should follow" {
+  expect pasted("g=red a=dot bring:g", "a", "x", :after("x")) == "x 1=dot bring:2 2=red"
 }

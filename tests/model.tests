@@ -1,0 +1,233 @@
+// Compares the package with a slow, plain statement of its rules, which uses paths and repeated
+// passes where the package uses positions and worklists.
+import branches { Copied, LooseReference, Node, Policy, Reference }
+import ./worlds { SmallTree, World, world }
+
+type Outcome = Copied<Int, Policy, Int>
+
+// Returns a node and its ancestors, innermost first.
+fn lineage(tree: SmallTree, id: Int?) -> List<Int> {
+  node = id else return []
+  [node] + lineage(tree, tree.by_id[node].parent)
+}
+
+// Returns the children's positions that lead down from `root` to `id`, if it's in that branch.
+fn path(tree: SmallTree, root: Int, id: Int) -> List<Int>? {
+  if id == root { return [] }
+  parent = try (try tree.by_id.get(id)).parent
+  above = try path(tree, root, parent)
+  above + [try tree.children(parent).find(id)]
+}
+
+fn branch(tree: SmallTree, root: Int) -> List<Int> {
+  [root] + tree.children(root).flat_map(child => branch(tree, child))
+}
+
+fn is_selected(given: World, id: Int) -> Bool {
+  lineage(given.source, id).any(each => given.selection.has(each))
+}
+
+fn needed_by(given: World) -> Set<Int> {
+  var needed = Set.of(given.selection)
+  for _ in 0..given.source.by_id.size {
+    for id in needed.keys() {
+      needed.extend(branch(given.source, id))
+      for reference in given.source.by_id[id].references {
+        if reference.kind is :bring
+            and reference.target is some(target)
+            and given.source.has(target) {
+          needed.add(target)
+        }
+      }
+    }
+  }
+
+  needed
+}
+
+fn outermost(given: World, needed: Set<Int>, id: Int) -> Int {
+  lineage(given.source, id).last_where(each => needed.has(each)) else panic("it's needed")
+}
+
+fn parent_of_copy(given: World, root: Int) -> Int? {
+  match given.place {
+    :first_in(parent) | :last_in(parent) => parent
+    :after(sibling) => given.destination.by_id[sibling].parent
+    :after_originals => given.destination.by_id[root].parent
+  }
+}
+
+fn selected_roots(given: World) -> List<Int> {
+  given.source.nodes().map(node => node.id).filter(id => {
+    lineage(given.source, id).last_where(each => given.selection.has(each)) == id
+  })
+}
+
+// Whether a definition equals a branch of the destination, supposing that the given pairs do.
+fn is_equal(
+  given: World,
+  needed: Set<Int>,
+  pairs: Set<(Int, Int)>,
+  ours: Int,
+  theirs: Int,
+) -> Bool {
+  World { source, destination, .. } = given
+  (left, right) = (branch(source, ours), branch(destination, theirs))
+  if left.map(id => path(source, ours, id)) != right.map(id => path(destination, theirs, id)) {
+    return false
+  }
+
+  for at, id in left {
+    (a, b) = (source.by_id[id], destination.by_id[right[at]])
+    if a.value != b.value
+        or a.references.map(each => each.kind) != b.references.map(each => each.kind) {
+      return false
+    }
+
+    for index, reference in a.references {
+      other = b.references[index].target
+      is_same = if reference.target is not some(target) or not needed.has(target) {
+        other == reference.target or (other is none and reference.kind is :clear)
+      } else if other is not some(counterpart) or not destination.has(counterpart) {
+        false
+      } else if left.has(target) {
+        path(source, ours, target) == path(destination, theirs, counterpart)
+      } else {
+        root = outermost(given, needed, target)
+        not is_selected(given, target)
+          and not right.has(counterpart)
+          and lineage(destination, counterpart).any(above => {
+            pairs.has((root, above))
+              and path(source, root, target) == path(destination, above, counterpart)
+          })
+      }
+
+      if not is_same { return false }
+    }
+  }
+
+  true
+}
+
+// Returns what should be reused, if the copy adds children to the given nodes.
+fn reusable(given: World, needed: Set<Int>, growing: [Int?]) -> Map<Int, Int> {
+  definitions =
+    needed.keys().filter(id => outermost(given, needed, id) == id and not is_selected(given, id))
+  candidates = given.destination.nodes().map(node => node.id).filter(id => {
+    not growing.any(parent => lineage(given.destination, parent).has(id))
+  })
+
+  var pairs = Set.of(definitions.flat_map(ours => candidates.map(theirs => (ours, theirs))))
+  loop {
+    kept = pairs.filter(((ours, theirs)) => is_equal(given, needed, pairs, ours, theirs))
+    if kept.size == pairs.size { break }
+    pairs = kept
+  }
+
+  var reused = Map<Int, Int>()
+  for ours in definitions {
+    theirs = ([ours] + candidates).first_where(id => pairs.has((ours, id))) else continue
+    for at, id in branch(given.source, ours) {
+      if not is_selected(given, id) { reused[id] = branch(given.destination, theirs)[at] }
+    }
+  }
+
+  reused
+}
+
+fn check_table(given: World, copied: Outcome) {
+  needed = needed_by(given)
+  parents = selected_roots(given).map(root => parent_of_copy(given, root))
+  var reused = reusable(given, needed, parents)
+  if needed.any(id => not is_selected(given, id) and not reused.has(id)) {
+    reused = reusable(given, needed, parents + [given.definitions_in])
+  }
+
+  expect Set.of(copied.new_ids.keys()) == needed
+  expect copied.new_ids.filter((id, _) => copied.reused.has(id)) == reused
+  expect copied.reused.size == reused.size
+}
+
+// Builds the new tree from a list, in which siblings come in their order.
+fn check_tree_and_report(given: World, copied: Outcome) {
+  new_ids = copied.new_ids
+  var nodes = given.destination.nodes(), loose = List<LooseReference<Int>>()
+  for original in given.source.nodes().sorted_by(node => not is_selected(given, node.id)) {
+    if not new_ids.has(original.id) or copied.reused.has(original.id) { continue }
+    id = new_ids[original.id]
+    var references = List<Reference<Int, Policy>>()
+    for index, Reference { kind, target } in original.references {
+      if target is some(inner) and new_ids.has(inner) {
+        references.push(Reference { kind, target: new_ids[inner] })
+      } else if target is some(outer) and kind is :clear {
+        references.push(Reference { kind, target: none })
+        loose.push(LooseReference { node: id, index, target: outer, reason: :cleared })
+      } else {
+        references.push(Reference { kind, target })
+        if target is some(outer) and not given.destination.has(outer) {
+          loose.push(LooseReference { node: id, index, target: outer, reason: :missing })
+        }
+      }
+    }
+
+    var parent = given.definitions_in
+    if original.parent is some(above) and new_ids.has(above) { parent = new_ids[above] }
+    var at = nodes.size
+    if selected_roots(given).has(original.id) {
+      parent = parent_of_copy(given, original.id)
+      at = match given.place {
+        :first_in(_) => next_old(given, nodes, 0)
+        :last_in(_) => nodes.size
+        :after(sibling) => next_old(given, nodes, position(nodes, sibling) + 1)
+        :after_originals => next_old(given, nodes, position(nodes, original.id) + 1)
+      }
+    }
+
+    nodes.insert(at, Node { id, parent, value: original.value, references })
+  }
+
+  for node in given.destination.nodes() {
+    for index, reference in node.references {
+      if reference.target is some(target) and not given.destination.has(target) {
+        loose.push(LooseReference { node: node.id, index, target, reason: :already_missing })
+      }
+    }
+  }
+
+  expect copied.tree == SmallTree.of(nodes)
+  expect Set.of(copied.loose) == Set.of(loose) and copied.loose.size == loose.size
+}
+
+fn position(nodes: [worlds.SmallNode], id: Int) -> Int {
+  nodes.find_where(node => node.id == id) else panic("it's in the list")
+}
+
+// Skips the copies that have been put at a position already.
+fn next_old(given: World, nodes: [worlds.SmallNode], from: Int) -> Int {
+  from + (nodes[from..].find_where(node => given.destination.has(node.id)) else (nodes.size - from))
+}
+
+test "the package agrees with the plain rules" {
+  var with_reuse = 0, with_both = 0
+  for seed in 0..3000 {
+    given = world(seed)
+    copied = given.paste()
+    check_table(given, copied)
+    check_tree_and_report(given, copied)
+
+    is_brought =
+      copied.new_ids.any((id, _) => not is_selected(given, id) and not copied.reused.has(id))
+    if not copied.reused.is_empty() { with_reuse += 1 }
+    if not copied.reused.is_empty() and is_brought { with_both += 1 }
+  }
+
+  // The inputs have to reach the cases that matter.
+  expect with_reuse > 300 and with_both > 100
+}
+
+test "it agrees on other seeds too" (seed: Int) {
+  given = world(seed)
+  copied = given.paste()
+  check_table(given, copied)
+  check_tree_and_report(given, copied)
+}
