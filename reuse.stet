@@ -3,6 +3,9 @@
 // Both trees are numbered in document order. A branch is then a run of positions, and in two
 // branches of the same shape, the nodes that correspond are at the same offset from their roots.
 
+part lookalikes
+
+import ./partition { Edge, Partition }
 import ./references { Policy }
 import ./tree { Reference, Tree }
 import ./verdicts { Verdicts }
@@ -63,23 +66,27 @@ internal fn Matcher.find_reusable<Id, Kind, Value, Content: Key + Copy + Owned>(
   policy: pure fn(Kind) -> Policy,
   content: pure fn(Value) -> Content,
 ) -> Map<Id, Id> {
-  equals = @find_equals(@destination.with_ancestors(branch_parents), policy, content)
+  if @definitions.is_empty() { return Map() }
+  lookalikes = @lookalikes(policy, content)
+  equals = @find_equals(lookalikes, @destination.with_ancestors(branch_parents), policy, content)
   if definitions_in is none or @needed.all(id => @selected.has(id) or equals.has(id)) {
     return equals
   }
 
-  @find_equals(@destination.with_ancestors(branch_parents + [definitions_in]), policy, content)
+  changing = @destination.with_ancestors(branch_parents + [definitions_in])
+  @find_equals(lookalikes, changing, policy, content)
 }
 
 fn Matcher.find_equals<Id, Kind, Value, Content: Key + Copy + Owned>(
   self,
+  lookalikes: Partition,
   changing: Set<Id>,
   policy: pure fn(Kind) -> Policy,
   content: pure fn(Value) -> Content,
 ) -> Map<Id, Id> {
   var equals = Map<Id, Id>(), verdicts = Verdicts<Pairing>.new()
   for definition in @definitions {
-    at = @first_candidate(definition, at => {
+    at = @first_candidate(definition, lookalikes, at => {
       verdicts.holds(Pairing { definition, at }, pairing => {
         if changing.has(@present.key_at(pairing.at)) { return none }
         @compare(pairing, policy, content)
@@ -97,9 +104,15 @@ fn Matcher.find_equals<Id, Kind, Value, Content: Key + Copy + Owned>(
 
 // The node with the same identifier is tried first, so that within one document a copy shares the
 // very definition that its original uses, and not one that looks like it.
-fn Matcher.first_candidate(self, definition: Span, is_equal: fn(Int) -> Bool) -> Int? {
+fn Matcher.first_candidate(
+  self,
+  definition: Span,
+  lookalikes: Partition,
+  is_equal: fn(Int) -> Bool,
+) -> Int? {
   if @present.position(@needed.key_at(definition.start)) is some(at) and is_equal(at) { return at }
-  for at in 0..@present.size {
+  for at in lookalikes.peers(@present.size + definition.start) {
+    if at >= @present.size { break }
     if is_equal(at) { return at }
   }
 

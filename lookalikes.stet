@@ -1,0 +1,88 @@
+// Narrows down the candidates for each definition, so that it isn't compared with every node.
+//
+// The nodes of both trees become the vertices of one graph: first the destination's, then the
+// needed ones, and then the targets that neither has. A definition and its equal always end up in
+// the same class. The reverse isn't so, since the classes ignore where in a branch a reference
+// lands, and the references that could be cleared.
+
+part of reuse
+
+// What can be seen of a node without following any edge.
+data Look<Kind: Key + Copy + Owned, Content: Key + Copy + Owned> {
+  content: Content,
+  child_count: Int,
+  kinds: List<Kind>,
+}
+
+fn look_of<Id: Key + Copy + Owned, Kind: Key + Copy + Owned, Value: Copy + Owned, Content: Key + Copy + Owned>(
+  tree: Tree<Id, Kind, Value>,
+  id: Id,
+  content: pure fn(Value) -> Content,
+) -> Look<Kind, Content> {
+  node = tree.by_id[id]
+  Look {
+    content: content(node.value),
+    child_count: tree.children(id).size,
+    kinds: node.references.map(reference => reference.kind),
+  }
+}
+
+// Returns the node's children, and then its references' targets, with none for those to ignore.
+fn successors<Id: Key + Copy + Owned, Kind: Key + Copy + Owned, Value: Copy + Owned>(
+  tree: Tree<Id, Kind, Value>,
+  id: Id,
+  policy: pure fn(Kind) -> Policy,
+) -> List<Id?> {
+  targets = tree.by_id[id].references.map(reference => {
+    if policy(reference.kind) is :clear { none } else { reference.target }
+  })
+
+  tree.children(id).map(child => some(child)) + targets
+}
+
+fn Matcher.lookalikes<Id, Kind, Value, Content: Key + Copy + Owned>(
+  self,
+  policy: pure fn(Kind) -> Policy,
+  content: pure fn(Value) -> Content,
+) -> Partition {
+  // A node that can't be part of a match keeps a label of its own, and needs no edges.
+  var labels = List.filled_by(@present.size + @needed.size, vertex => -1 - vertex)
+  var looks = Set<Look<Kind, Content>>(), absent = Set<Id>(), edges = List<Edge>()
+  for definition in @definitions {
+    for position in definition.start..definition.start + definition.size {
+      id = @needed.key_at(position)
+      from = @present.size + position
+      labels[from] = number(edit looks, look_of(@source, id, content))
+      for slot, successor in successors(@source, id, policy) {
+        target = successor else continue
+        to = @needed.position(target).map(at => @present.size + at)
+          else @outside_vertex(target, edit absent)
+        edges.push(Edge { from, slot, to })
+      }
+    }
+  }
+
+  for from in 0..@present.size {
+    id = @present.key_at(from)
+    labels[from] = looks.position(look_of(@destination, id, content)) else continue
+    for slot, successor in successors(@destination, id, policy) {
+      target = successor else continue
+      edges.push(Edge { from, slot, to: @outside_vertex(target, edit absent) })
+    }
+  }
+
+  for _ in absent { labels.push(-1 - labels.size) }
+  partition.refine(labels, edges)
+}
+
+// Returns the vertex of whatever an identifier means at the destination, even if that's nothing.
+fn Matcher.outside_vertex(self, id: Id, edit absent: Set<Id>) -> Int {
+  @present.position(id) else (@present.size + @needed.size + number(edit absent, id))
+}
+
+// Gives each different item the next number.
+fn number<Item: Key + Copy + Owned>(edit seen: Set<Item>, item: Item) -> Int {
+  if seen.position(item) is some(position) { return position }
+  seen.add(item)
+  seen.size - 1
+}

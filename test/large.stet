@@ -1,0 +1,96 @@
+// Copies from large trees of awkward shapes. Each takes under a second, but would take minutes if
+// some step were quadratic, or overflow the stack if one recursed. An argument sets the size.
+import branches { Node, Place, Policy, Reference, Tree }
+
+type BigTree = Tree<Int, Policy, Int>
+type BigNode = Node<Int, Policy, Int>
+
+data WrongCount { shape: Text, added: Int, expected: Int }
+
+fn node(id: Int, value: Int, kind: Policy, targets: [Int]) -> BigNode {
+  Node { id, value, references: targets.map(target => Reference { kind, target }) }
+}
+
+// Node 0 brings each of the nodes from 1 to `size`.
+fn hub(size: Int, definition: fn(Int) -> BigNode) -> List<BigNode> {
+  [node(0, -1, :bring, List.filled_by(size, at => at + 1))]
+    + List.filled_by(size, at => definition(at + 1))
+}
+
+// Returns the same nodes as another document would have them, under other identifiers.
+fn renamed(nodes: [BigNode]) -> List<BigNode> {
+  nodes.map(each => Node {
+    ..each,
+    id: -1 - each.id,
+    references: each.references.map(reference => Reference {
+      ..reference,
+      target: reference.target.map(id => -1 - id),
+    }),
+  })
+}
+
+fn check(
+  shape: Str,
+  source: [BigNode],
+  selection: [Int],
+  destination: [BigNode],
+  expected: Int,
+  place: Place<Int> = :last_in(none),
+) {
+  (from, to) = (BigTree.of(source), BigTree.of(destination))
+  var next = 0
+  start = Clock.monotonic()
+  copied = branches.duplicate(
+    from,
+    selection,
+    to,
+    place,
+    none,
+    kind => kind,
+    () => {
+      next += 1
+      next
+    },
+  )
+
+  Console.print("{shape}: {(Clock.monotonic() - start).ms()} ms")
+  added = copied.tree.by_id.size - destination.size
+  if added != expected { fail WrongCount { shape, added, expected } }
+}
+
+fn main() {
+  size = if Env.args().first() is some(word) {
+    word.to_int() else panic("the size is a number")
+  } else {
+    200_000
+  }
+
+  deep = List.filled_by(size, id => Node {
+    ..node(id, 0, :keep, [0]),
+    parent: if id > 0 { some(id - 1) } else { none },
+  })
+
+  check("one deep branch", deep, [0], deep, size, :last_in(size - 1))
+
+  wide = List.filled_by(size, id => node(id, 0, :clear, [size - 1 - id]))
+  check("each sibling beside itself", wide, wide.map(each => each.id), wide, size, :after_originals)
+  check("one node of many", wide, [0], wide, 1)
+
+  chain = hub(size, id => node(id, 0, :bring, if id < size { [id + 1].list() } else { [] }))
+  check("a chain, to an empty tree", chain, [0], [], size + 1)
+  check("a chain, to the same tree", chain, [0], chain, 1)
+  check("a chain, to its twin", chain, [0], renamed(chain), 1)
+
+  ring = hub(size, id => node(id, if id == size { 1 } else { 0 }, :bring, [id % size + 1]))
+  check("a loop, to its twin", ring, [0], renamed(ring), 1)
+  check("a loop, to a near miss", ring, [0], renamed(chain), size + 1)
+
+  twins = hub(size, id => node(id, 0, :keep, []))
+  check("equal definitions", twins, [0], renamed(twins), 1)
+
+  backward = hub(size, id => node(id, 0, :keep, [0]))
+  check("definitions that lead back", backward, [0], backward, size + 1)
+
+  keeping = hub(size, id => node(id, 0, :keep, [size + id]))
+  check("definitions that keep other targets", keeping, [0], renamed(keeping), size + 1)
+}
