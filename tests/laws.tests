@@ -1,0 +1,71 @@
+// What a user would notice if it broke, stated without the rules for matching definitions.
+import branches { Copied, Policy }
+import ./worlds { SmallTree, World, world }
+
+// Describes what a node shows, following its children and the references that are brought.
+fn appearance(tree: SmallTree, id: Int, depth: Int) -> Text {
+  node = tree.by_id[id]
+  if depth == 0 { return "{node.value}" }
+  children = tree.children(id).map(child => appearance(tree, child, depth - 1))
+  uses = node.references.filter(each => each.kind is :bring).map(each => {
+    if each.target is some(target) { appearance(tree, target, depth - 1) } else { "-" }
+  })
+
+  "{node.value}{children}{uses}"
+}
+
+fn has_dangling_definition(given: World, copied: Copied<Int, Policy, Int>) -> Bool {
+  copied.new_ids.any((id, _) => given.source.by_id[id].references.any(each => {
+    each.kind is :bring and each.target is some(target) and not given.source.has(target)
+  }))
+}
+
+fn has_selection_in_definition(given: World, copied: Copied<Int, Policy, Int>) -> Bool {
+  given.selection.any(
+    id => given.source.by_id[id].parent is some(parent) and copied.new_ids.has(parent)
+  )
+}
+
+test "a copy looks like its original, whatever was reused" {
+  var tried = 0
+  for seed in 0..3000 {
+    given = world(seed)
+    copied = given.paste()
+
+    // NOTES.md says what happens in these two cases.
+    if has_dangling_definition(given, copied) or has_selection_in_definition(given, copied) {
+      continue
+    }
+
+    tried += 1
+    for id, new_id in copied.new_ids {
+      expect appearance(copied.tree, new_id, 4) == appearance(given.source, id, 4)
+    }
+  }
+
+  expect tried > 1000
+}
+
+test "pasting again brings no definition, unless one is tied to the selection" {
+  var tried = 0
+  for seed in 0..3000 {
+    given = World { ..world(seed), place: :last_in(none), definitions_in: none }
+    first = given.paste()
+    var selected = Set.of(given.selection)
+    for node in given.source.nodes() {
+      if node.parent is some(parent) and selected.has(parent) { selected.add(node.id) }
+    }
+
+    definitions = Set.of(first.new_ids.keys()).difference(selected)
+    leads_back = definitions.any(id => given.source.by_id[id].references.any(each => {
+      each.target is some(target) and selected.has(target)
+    }))
+
+    if leads_back or has_selection_in_definition(given, first) { continue }
+
+    if not definitions.is_empty() { tried += 1 }
+    expect World { ..given, destination: first.tree }.paste().reused == definitions
+  }
+
+  expect tried > 300
+}
