@@ -4,9 +4,9 @@ pub module
 
 import ./errors
 import ./fresh
-import ./references
-import ./reuse { Matcher }
-import ./tree { Gap }
+import ./plan { make_plan }
+import ./references { find_loose, redirect }
+import ./tree { Arrival, Gap }
 
 pub type Tree<Id, Kind, Value> = tree.Tree<Id, Kind, Value>
 pub type Node<Id, Kind, Value> = tree.Node<Id, Kind, Value>
@@ -64,48 +64,26 @@ pub fn duplicate_by<Id: Key + Copy + Owned, Kind: Key + Copy + Owned, Value: Cop
   fresh_id: fn() -> Id?,
   content: pure fn(Value) -> Content,
 ) -> Copied<Id, Kind, Value> fails CopyError<Id> {
-  if selection.first_where(id => not source.has(id)) is some(id) { fail :not_in_source(id) }
-  selected = source.reach(selection, _ => false)
-  needed = source.in_order(source.reach(selection, kind => policy(kind) is :bring))
+  decided = make_plan(source, selection, destination, place, definitions_in, policy, content)
+  var new_ids = fresh.assign(decided.originals, decided.taken_ids(source, destination), fresh_id)
+  for id, equal in decided.equals { new_ids[id] = equal }
 
-  definitions_gap = destination.gap_at_end(definitions_in)
-  var gaps = Map<Id, Gap<Id>>(), branch_parents = List<Id?>()
-  for id in needed {
-    if source.is_root_of(id, selected) {
-      gaps[id] = destination.gap_for(id, place)
-      branch_parents.push(gaps[id].parent)
-    } else if source.is_root_of(id, needed) {
-      gaps[id] = definitions_gap
+  var arrivals = Map<Id, Arrival<Id, Kind, Value>>()
+  for id in decided.originals {
+    original = source.by_id[id]
+    gap = decided.gaps.get(id)
+      else Gap { parent: original.parent.map(parent => new_ids[parent]), after: none }
+    node = Node {
+      id: new_ids[id],
+      parent: gap.parent,
+      value: original.value,
+      references: original.references.map(reference => redirect(reference, new_ids, policy)),
     }
+
+    arrivals[node.id] = Arrival { node, after: gap.after }
   }
 
-  equals = Matcher.new(source, selected, needed, destination)
-    .find_reusable(branch_parents, definitions_in, policy, content)
-
-  // The selection goes first, so that a definition can't come between it and its place.
-  originals = needed.keys().filter(id => not equals.has(id)).sorted_by(id => not selected.has(id))
-
-  // A new node mustn't take an identifier that a dangling reference names, or it would become that
-  // reference's target by accident.
-  var taken = destination.mentioned_ids()
-  for id in originals {
-    for reference in source.by_id[id].references {
-      if reference.target is some(target) and not needed.has(target) { taken.add(target) }
-    }
-  }
-
-  var new_ids = fresh.assign(originals, taken, fresh_id)
-  for id, equal in equals { new_ids[id] = equal }
-  destination.insert_all(originals.map(id => {
-    node = source.by_id[id]
-    gap = gaps.get(id) else Gap { parent: node.parent.map(parent => new_ids[parent]), after: none }
-    redirected = node.references.map(reference => references.redirect(reference, new_ids, policy))
-    (
-      Node { id: new_ids[id], parent: gap.parent, value: node.value, references: redirected },
-      gap.after,
-    )
-  }))
-
-  loose = references.find_loose(source, originals, new_ids, destination)
-  Copied { tree: destination, new_ids, reused: Set.of(equals.keys()), loose }
+  destination.insert_all(arrivals)
+  loose = find_loose(source, decided.originals, new_ids, destination)
+  Copied { tree: destination, new_ids, reused: Set.of(decided.equals.keys()), loose }
 }

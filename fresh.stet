@@ -4,7 +4,7 @@ import ./errors { CopyError }
 
 // Returns a different identifier for each original, passing over those that are taken.
 internal fn assign<Id: Key + Copy + Owned>(
-  originals: [Id],
+  originals: Set<Id>,
   taken: Set<Id>,
   supply: fn() -> Id?,
 ) -> Map<Id, Id> fails CopyError<Id> {

@@ -29,14 +29,20 @@ fn Tree.gap_after(self, sibling: Id) -> Gap<Id> fails CopyError<Id> {
   Gap { parent: node.parent, after: sibling }
 }
 
-// Adds new nodes, each after the sibling that's paired with it, or else at the start. Those that go
-// in the same gap keep their order.
-internal fn Tree.insert_all(edit self, take arrivals: List<(Node<Id, Kind, Value>, Id?)>) {
+// A new node, and the sibling that it goes after.
+internal data Arrival<Id: Key + Copy + Owned, Kind: Key + Copy + Owned, Value: Copy + Owned> {
+  node: Node<Id, Kind, Value>,
+  after: Id?,
+}
+
+// Adds new nodes, which are keyed by their identifiers. Those that go in the same gap keep their
+// order.
+internal fn Tree.insert_all(edit self, arrivals: Map<Id, Arrival<Id, Kind, Value>>) {
   var fillings = Map<Gap<Id>, List<Id>>(), parents = Set<Id?>()
-  for (node, after) in take arrivals {
-    fillings.get_or_insert(Gap { parent: node.parent, after }, []).push(node.id)
+  for id, Arrival { node, after } in arrivals {
+    fillings.get_or_insert(Gap { parent: node.parent, after }, []).push(id)
     parents.add(node.parent)
-    @by_id[node.id] = node
+    @by_id[id] = node
   }
 
   for parent in parents {

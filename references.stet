@@ -30,7 +30,7 @@ internal fn redirect<Id: Key + Copy + Owned, Kind: Key + Copy + Owned>(
 // that were copied to it.
 internal fn find_loose<Id: Key + Copy + Owned, Kind: Key + Copy + Owned, Value: Copy + Owned>(
   source: Tree<Id, Kind, Value>,
-  originals: [Id],
+  originals: Set<Id>,
   new_ids: Map<Id, Id>,
   new_tree: Tree<Id, Kind, Value>,
 ) -> List<LooseReference<Id>> {

@@ -17,6 +17,8 @@ pub data Node<Id: Key + Copy + Owned, Kind: Key + Copy + Owned, Value: Copy + Ow
   references: List<Reference<Id, Kind>> = [],
 }
 
+internal fn Node.targets(self) -> List<Id> { @references.filter_map(reference => reference.target) }
+
 pub type Tree<Id: Key + Copy + Owned, Kind: Key + Copy + Owned, Value: Copy + Owned> {
   pub readonly by_id: Map<Id, Node<Id, Kind, Value>>,
   // The top level is under none. A leaf has no entry, so that equal trees have equal Maps.
@@ -90,19 +92,6 @@ internal fn Tree.reach(self, roots: [Id], should_follow: pure fn(Kind) -> Bool) 
 // Whether a node is one of the outermost in a set of whole branches.
 internal fn Tree.is_root_of(self, id: Id, branches: Set<Id>) -> Bool {
   branches.has(id) and not (@by_id[id].parent is some(parent) and branches.has(parent))
-}
-
-// Returns every identifier that a node has or a reference names.
-internal fn Tree.mentioned_ids(self) -> Set<Id> {
-  var ids = Set<Id>()
-  for id, node in @by_id {
-    ids.add(id)
-    for reference in node.references {
-      if reference.target is some(target) { ids.add(target) }
-    }
-  }
-
-  ids
 }
 
 // Puts some of the tree's nodes in document order.
