@@ -2,11 +2,12 @@
 
 pub module
 
+part promises
+
 import ./errors
-import ./fresh
 import ./plan { make_plan }
-import ./references { find_loose, redirect }
-import ./tree { Arrival, Gap }
+import ./references { find_loose }
+import ./tree
 
 pub type Tree<Id, Kind, Value> = tree.Tree<Id, Kind, Value>
 pub type Node<Id, Kind, Value> = tree.Node<Id, Kind, Value>
@@ -40,6 +41,12 @@ pub fn duplicate<Id: Key + Copy + Owned, Kind: Key + Copy + Owned, Value: Key + 
   policy: pure fn(Kind) -> Policy,
   fresh_id: fn() -> Id?,
 ) -> Copied<Id, Kind, Value> fails CopyError<Id> {
+  claim if succeeds { result.is_complete(source, selection, policy) }
+  claim if succeeds { result.is_faithful(source, policy) }
+  claim if succeeds { result.adds_each_once(old destination) }
+  claim if succeeds { result.preserves(old destination) }
+  claim if succeeds { result.reports_all(source) }
+
   duplicate_by(
     source,
     selection,
@@ -64,26 +71,20 @@ pub fn duplicate_by<Id: Key + Copy + Owned, Kind: Key + Copy + Owned, Value: Cop
   fresh_id: fn() -> Id?,
   content: pure fn(Value) -> Content,
 ) -> Copied<Id, Kind, Value> fails CopyError<Id> {
+  claim if succeeds { result.is_complete(source, selection, policy) }
+  claim if succeeds { result.is_faithful(source, policy) }
+  claim if succeeds { result.adds_each_once(old destination) }
+  claim if succeeds { result.preserves(old destination) }
+  claim if succeeds { result.reports_all(source) }
+
   decided = make_plan(source, selection, destination, place, definitions_in, policy, content)
-  var new_ids = fresh.assign(decided.originals, decided.taken_ids(source, destination), fresh_id)
-  for id, equal in decided.equals { new_ids[id] = equal }
-
-  var arrivals = Map<Id, Arrival<Id, Kind, Value>>()
-  for id in decided.originals {
-    original = source.by_id[id]
-    gap = decided.gaps.get(id)
-      else Gap { parent: original.parent.map(parent => new_ids[parent]), after: none }
-    node = Node {
-      id: new_ids[id],
-      parent: gap.parent,
-      value: original.value,
-      references: original.references.map(reference => redirect(reference, new_ids, policy)),
-    }
-
-    arrivals[node.id] = Arrival { node, after: gap.after }
+  new_ids = decided.assign_ids(decided.taken_ids(source, destination), fresh_id)
+  destination.insert_all(decided.arrivals(source, new_ids, policy))
+  loose = find_loose(source, decided.originals, new_ids, destination)
+  reused = Set.of(decided.equals.keys())
+  prove every id: Id {
+    (new_ids.has(id) and not reused.has(id)) == decided.originals.has(id)
   }
 
-  destination.insert_all(arrivals)
-  loose = find_loose(source, decided.originals, new_ids, destination)
-  Copied { tree: destination, new_ids, reused: Set.of(decided.equals.keys()), loose }
+  Copied { tree: destination, new_ids, reused, loose }
 }

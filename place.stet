@@ -38,6 +38,11 @@ internal data Arrival<Id: Key + Copy + Owned, Kind: Key + Copy + Owned, Value: C
 // Adds new nodes, which are keyed by their identifiers. Those that go in the same gap keep their
 // order.
 internal fn Tree.insert_all(edit self, arrivals: Map<Id, Arrival<Id, Kind, Value>>) {
+  claim every id, arrival in arrivals { identical(@by_id.get(id), some(arrival.node)) }
+  claim every id: Id {
+    arrivals.has(id) or identical(@by_id.get(id), (old @by_id).get(id))
+  }
+
   var fillings = Map<Gap<Id>, List<Id>>(), parents = Set<Id?>()
   for id, Arrival { node, after } in arrivals {
     fillings.get_or_insert(Gap { parent: node.parent, after }, []).push(id)

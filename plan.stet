@@ -1,9 +1,10 @@
 // Decides which nodes are copied, which are reused, and where the copies go.
 
 import ./errors { CopyError }
-import ./references { Policy }
+import ./fresh
+import ./references { Policy, is_copy_of, redirect }
 import ./reuse { Matcher }
-import ./tree { Gap, Place, Tree }
+import ./tree { Arrival, Gap, Node, Place, Tree }
 
 internal data Plan<Id: Key + Copy + Owned> {
   // The nodes to copy, in the order that they arrive.
@@ -23,6 +24,27 @@ internal fn make_plan<Id: Key + Copy + Owned, Kind: Key + Copy + Owned, Value: C
   policy: pure fn(Kind) -> Policy,
   content: pure fn(Value) -> Content,
 ) -> Plan<Id> fails CopyError<Id> {
+  claim if succeeds {
+    (every id in selection { result.originals.has(id) })
+      and every id in result.originals { not result.equals.has(id) }
+  }
+
+  claim if succeeds {
+    every id: Id {
+      if result.has(id) {
+        (every child in source.children(id) { result.has(child) })
+          and source.by_id.get(id) is some(node)
+          and every reference in node.references {
+            if reference.target is some(target)
+                and source.has(target)
+                and policy(reference.kind) is :bring {
+              result.has(target)
+            }
+          }
+      }
+    }
+  }
+
   if selection.first_where(id => not source.has(id)) is some(id) { fail :not_in_source(id) }
   selected = source.reach(selection, _ => false)
   needed = source.in_order(source.reach(selection, kind => policy(kind) is :bring))
@@ -43,8 +65,16 @@ internal fn make_plan<Id: Key + Copy + Owned, Kind: Key + Copy + Owned, Value: C
 
   // The selection goes first, so that a definition can't come between it and its place.
   originals = needed.filter(id => selected.has(id)).union(needed.filter(id => not equals.has(id)))
+  prove every id, _ in equals { needed.has(id) and not selected.has(id) }
+  prove every id: Id { originals.has(id) == (needed.has(id) and not equals.has(id)) }
+  prove every id in needed {
+    source.is_closed_at(id, needed, kind => policy(kind) is :bring)
+  }
+
   Plan { originals, equals, gaps }
 }
+
+internal fn Plan.has(self, id: Id) -> Bool { @originals.has(id) or @equals.has(id) }
 
 // Returns the identifiers that a new node mustn't have. They include those that dangling references
 // name, since the node would become their target by accident.
@@ -53,6 +83,12 @@ internal fn Plan.taken_ids<Id, Kind: Key + Copy + Owned, Value: Copy + Owned>(
   source: Tree<Id, Kind, Value>,
   destination: Tree<Id, Kind, Value>,
 ) -> Set<Id> {
+  claim every id, node in destination.by_id {
+    result.has(id) and every reference in node.references {
+      if reference.target is some(target) { result.has(target) }
+    }
+  }
+
   var taken = Set<Id>()
   for id, node in destination.by_id {
     taken.add(id)
@@ -61,9 +97,94 @@ internal fn Plan.taken_ids<Id, Kind: Key + Copy + Owned, Value: Copy + Owned>(
 
   for id in @originals {
     for target in source.by_id[id].targets() {
-      if not @originals.has(target) and not @equals.has(target) { taken.add(target) }
+      if not @has(target) { taken.add(target) }
     }
   }
 
   taken
+}
+
+// Returns the table from old identifiers to new ones.
+internal fn Plan.assign_ids(self, taken: Set<Id>, fresh_id: fn() -> Id?) -> Map<Id, Id>
+    fails CopyError<Id> {
+  proved require every id in @originals { not @equals.has(id) }
+  claim if succeeds {
+    every id: Id { result.has(id) == @has(id) }
+  }
+
+  claim if succeeds {
+    every id in @originals { result.get(id) is some(new_id) and not taken.has(new_id) }
+  }
+
+  claim if succeeds { @keeps_apart(result) }
+
+  var new_ids = fresh.assign(@originals, taken, fresh_id)
+  spec drawn = new_ids
+  for id, equal in @equals {
+    invariant every original in @originals { new_ids.get(original) == drawn.get(original) }
+
+    new_ids[id] = equal
+  }
+
+  new_ids
+}
+
+internal spec fn Plan.keeps_apart(self, new_ids: Map<Id, Id>) -> Bool {
+  every a in @originals {
+    every b in @originals { a == b or new_ids.get(a) != new_ids.get(b) }
+  }
+}
+
+// Makes the copies, keyed by their new identifiers.
+internal fn Plan.arrivals<Id, Kind: Key + Copy + Owned, Value: Copy + Owned>(
+  self,
+  source: Tree<Id, Kind, Value>,
+  new_ids: Map<Id, Id>,
+  policy: pure fn(Kind) -> Policy,
+) -> Map<Id, Arrival<Id, Kind, Value>> {
+  proved require @keeps_apart(new_ids)
+  claim every id in @originals { has_copy(result, id, source, new_ids, policy) }
+  claim every new_id, _ in result {
+    any id in @originals { new_ids.get(id) == new_id }
+  }
+
+  var arrivals = Map<Id, Arrival<Id, Kind, Value>>()
+  for id in @originals {
+    invariant every done in @originals {
+      _rest.has(done) or has_copy(arrivals, done, source, new_ids, policy)
+    }
+
+    invariant every new_id, _ in arrivals {
+      any done in @originals { new_ids.get(done) == new_id }
+    }
+
+    original = source.by_id[id]
+    gap = @gaps.get(id)
+      else Gap { parent: original.parent.map(parent => new_ids[parent]), after: none }
+    node = Node {
+      id: new_ids[id],
+      parent: gap.parent,
+      value: original.value,
+      references: original.references.map(reference => redirect(reference, new_ids, policy)),
+    }
+
+    prove is_copy_of(node, original, new_ids, policy)
+    arrivals[node.id] = Arrival { node, after: gap.after }
+  }
+
+  arrivals
+}
+
+spec fn has_copy<Id: Key + Copy + Owned, Kind: Key + Copy + Owned, Value: Copy + Owned>(
+  arrivals: Map<Id, Arrival<Id, Kind, Value>>,
+  id: Id,
+  source: Tree<Id, Kind, Value>,
+  new_ids: Map<Id, Id>,
+  policy: pure fn(Kind) -> Policy,
+) -> Bool {
+  source.by_id.get(id) is some(original)
+    and new_ids.get(id) is some(new_id)
+    and arrivals.get(new_id) is some(arrival)
+    and arrival.node.id == new_id
+    and is_copy_of(arrival.node, original, new_ids, policy)
 }

@@ -1,6 +1,6 @@
 // What becomes of a copied node's references, and which are left without a target.
 
-import ./tree { Reference, Tree }
+import ./tree { Node, Reference, Tree }
 
 // What to do with a reference whose target wasn't selected. `keep` leaves it naming the same
 // identifier, `clear` empties it, and `bring` takes the target and its descendants along as a
@@ -34,6 +34,26 @@ internal fn find_loose<Id: Key + Copy + Owned, Kind: Key + Copy + Owned, Value: 
   new_ids: Map<Id, Id>,
   new_tree: Tree<Id, Kind, Value>,
 ) -> List<LooseReference<Id>> {
+  claim every id, node in new_tree.by_id {
+    every index, reference in node.references {
+      if reference.target is some(target) and not new_tree.has(target) {
+        lists(result, id, index, target)
+      }
+    }
+  }
+
+  claim every id in originals {
+    if new_ids.get(id) is some(new_id)
+        and source.by_id.get(id) is some(original)
+        and new_tree.by_id.get(new_id) is some(node) {
+      every index, before in original.references {
+        if before.target is some(target) and node.references.get(index)?.target is none {
+          lists(result, new_id, index, target)
+        }
+      }
+    }
+  }
+
   var loose = List<LooseReference<Id>>(), copies = Set<Id>()
   for original in originals {
     node = new_ids[original]
@@ -56,4 +76,38 @@ internal fn find_loose<Id: Key + Copy + Owned, Kind: Key + Copy + Owned, Value: 
   }
 
   loose
+}
+
+pub spec fn lists<Id: Key + Copy + Owned>(
+  loose: [LooseReference<Id>],
+  node: Id,
+  index: Int,
+  target: Id,
+) -> Bool {
+  any each in loose {
+    each.node == node and each.index == index and each.target == target
+  }
+}
+
+// A copy has its original's value and references, and each reference to a node in the table points
+// at that node's entry. Any other is cleared or left as it was.
+pub spec fn is_copy_of<Id: Key + Copy + Owned, Kind: Key + Copy + Owned, Value: Copy + Owned>(
+  node: Node<Id, Kind, Value>,
+  original: Node<Id, Kind, Value>,
+  new_ids: Map<Id, Id>,
+  policy: pure fn(Kind) -> Policy,
+) -> Bool {
+  identical(node.value, original.value)
+    and node.references.size == original.references.size
+    and every index, before in original.references {
+      node.references[index].kind == before.kind
+        and node.references[index].target
+          == if before.target is some(target) and new_ids.has(target) {
+            new_ids.get(target)
+          } else if policy(before.kind) is :clear {
+            none
+          } else {
+            before.target
+          }
+    }
 }

@@ -36,6 +36,8 @@ internal fn Matcher.new(
   needed: Set<Id>,
   destination: Tree<Id, Kind, Value>,
 ) -> Matcher<Id, Kind, Value> {
+  claim identical(result.selected, selected) and identical(result.needed, needed)
+
   var span_of = List<Span>(), definitions = List<Span>()
   for end in 1..=needed.size {
     if end < needed.size and not source.is_root_of(needed.key_at(end), needed) { continue }
@@ -66,6 +68,8 @@ internal fn Matcher.find_reusable<Id, Kind, Value, Content: Key + Copy + Owned>(
   policy: pure fn(Kind) -> Policy,
   content: pure fn(Value) -> Content,
 ) -> Map<Id, Id> {
+  claim every id, _ in result { @needed.has(id) and not @selected.has(id) }
+
   if @definitions.is_empty() { return Map() }
   lookalikes = @lookalikes(policy, content)
   equals = @find_equals(lookalikes, @destination.with_ancestors(branch_parents), policy, content)
@@ -84,6 +88,8 @@ fn Matcher.find_equals<Id, Kind, Value, Content: Key + Copy + Owned>(
   policy: pure fn(Kind) -> Policy,
   content: pure fn(Value) -> Content,
 ) -> Map<Id, Id> {
+  claim every id, _ in result { @needed.has(id) and not @selected.has(id) }
+
   var equals = Map<Id, Id>(), verdicts = Verdicts<Pairing>.new()
   for definition in @definitions {
     at = @first_candidate(definition, lookalikes, at => {

@@ -17,7 +17,13 @@ pub data Node<Id: Key + Copy + Owned, Kind: Key + Copy + Owned, Value: Copy + Ow
   references: List<Reference<Id, Kind>> = [],
 }
 
-internal fn Node.targets(self) -> List<Id> { @references.filter_map(reference => reference.target) }
+internal fn Node.targets(self) -> List<Id> {
+  claim every reference in @references {
+    if reference.target is some(target) { result.has(target) }
+  }
+
+  @references.filter_map(reference => reference.target)
+}
 
 pub type Tree<Id: Key + Copy + Owned, Kind: Key + Copy + Owned, Value: Copy + Owned> {
   pub readonly by_id: Map<Id, Node<Id, Kind, Value>>,
@@ -73,20 +79,53 @@ internal fn Tree.order(self) -> Set<Id> {
 // Returns the given nodes, and all that they lead to through children and through the kinds of
 // reference that should be followed.
 internal fn Tree.reach(self, roots: [Id], should_follow: pure fn(Kind) -> Bool) -> Set<Id> {
+  claim every id in roots { result.has(id) }
+  claim every id in result { @is_closed_at(id, result, should_follow) }
+
   var found = Set.of(roots), done = 0
   while done < found.size {
+    invariant every id in roots { found.has(id) }
+    invariant every at in 0..done { @is_closed_at(found.key_at(at), found, should_follow) }
+
     id = copy found.key_at(done)
     found.extend(@children(id))
-    for reference in @by_id[id].references {
-      if reference.target is some(target) and @has(target) and should_follow(reference.kind) {
-        found.add(target)
-      }
-    }
-
+    found.extend(@followed(id, should_follow))
     done += 1
   }
 
   found
+}
+
+fn Tree.followed(self, id: Id, should_follow: pure fn(Kind) -> Bool) -> List<Id> {
+  claim @by_id.get(id) is some(node) and every reference in node.references {
+    if reference.target is some(target) and @has(target) and should_follow(reference.kind) {
+      result.has(target)
+    }
+  }
+
+  @by_id[id].references.filter_map(reference => {
+    if reference.target is some(target) and @has(target) and should_follow(reference.kind) {
+      some(target)
+    } else {
+      none
+    }
+  })
+}
+
+// Whether a set has a node's children, and the targets that it should be followed to.
+internal spec fn Tree.is_closed_at(
+  self,
+  id: Id,
+  found: Set<Id>,
+  should_follow: pure fn(Kind) -> Bool,
+) -> Bool {
+  (every child in @children(id) { found.has(child) })
+    and @by_id.get(id) is some(node)
+    and every reference in node.references {
+      if reference.target is some(target) and @has(target) and should_follow(reference.kind) {
+        found.has(target)
+      }
+    }
 }
 
 // Whether a node is one of the outermost in a set of whole branches.
@@ -96,6 +135,8 @@ internal fn Tree.is_root_of(self, id: Id, branches: Set<Id>) -> Bool {
 
 // Puts some of the tree's nodes in document order.
 internal fn Tree.in_order(self, ids: Set<Id>) -> Set<Id> {
+  claim every id: Id { result.has(id) == ids.has(id) }
+
   order = @order()
   Set.of(ids.keys().sorted_by(id => order.position(id) else panic("the node is in this tree")))
 }

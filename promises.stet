@@ -1,0 +1,87 @@
+// The terms of the claims on `duplicate` and `duplicate_by`.
+
+part of branches
+
+pub spec fn Copied.is_copied(self, id: Id) -> Bool { @new_ids.has(id) and not @reused.has(id) }
+
+// Each selected node is copied, and the table has all that any of its nodes holds or brings.
+pub spec fn Copied.is_complete(
+  self,
+  source: Tree<Id, Kind, Value>,
+  selection: [Id],
+  policy: pure fn(Kind) -> Policy,
+) -> Bool {
+  (every id in selection { @is_copied(id) }) and every id, _ in @new_ids {
+    (every child in source.children(id) { @new_ids.has(child) })
+      and source.by_id.get(id) is some(node)
+      and every reference in node.references {
+        if reference.target is some(target)
+            and source.has(target)
+            and policy(reference.kind) is :bring {
+          @new_ids.has(target)
+        }
+      }
+  }
+}
+
+// Each copied node is in the new tree under its new identifier, with its references redirected.
+pub spec fn Copied.is_faithful(
+  self,
+  source: Tree<Id, Kind, Value>,
+  policy: pure fn(Kind) -> Policy,
+) -> Bool {
+  every id, new_id in @new_ids {
+    if @is_copied(id) {
+      source.by_id.get(id) is some(original)
+        and @tree.by_id.get(new_id) is some(node)
+        and node.id == new_id
+        and references.is_copy_of(node, original, @new_ids, policy)
+    }
+  }
+}
+
+// The new nodes and the copied ones pair off, so nothing arrives twice or shares an identifier.
+pub spec fn Copied.adds_each_once(self, destination: Tree<Id, Kind, Value>) -> Bool {
+  (every id, new_id in @new_ids {
+    if @is_copied(id) { not destination.has(new_id) }
+  })
+    and (every a, new_a in @new_ids {
+      every b, new_b in @new_ids {
+        if @is_copied(a) and @is_copied(b) and new_a == new_b { a == b }
+      }
+    })
+    and every new_id, _ in @tree.by_id {
+      destination.has(new_id) or any id, entry in @new_ids { @is_copied(id) and entry == new_id }
+    }
+}
+
+// Each of the destination's nodes is as it was, and none of their references gains a target.
+pub spec fn Copied.preserves(self, destination: Tree<Id, Kind, Value>) -> Bool {
+  every id, node in destination.by_id {
+    identical(@tree.by_id.get(id), some(node)) and every reference in node.references {
+      if reference.target is some(target) { @tree.has(target) == destination.has(target) }
+    }
+  }
+}
+
+// Each reference that names no node of the new tree is reported, and so is each that was emptied.
+pub spec fn Copied.reports_all(self, source: Tree<Id, Kind, Value>) -> Bool {
+  (every id, node in @tree.by_id {
+    every index, reference in node.references {
+      if reference.target is some(target) and not @tree.has(target) {
+        references.lists(@loose, id, index, target)
+      }
+    }
+  })
+    and every id, new_id in @new_ids {
+      if @is_copied(id)
+          and source.by_id.get(id) is some(original)
+          and @tree.by_id.get(new_id) is some(node) {
+        every index, before in original.references {
+          if before.target is some(target) and node.references.get(index)?.target is none {
+            references.lists(@loose, new_id, index, target)
+          }
+        }
+      }
+    }
+}
