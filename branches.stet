@@ -45,7 +45,11 @@ pub fn duplicate<Id: Key + Copy + Owned, Kind: Key + Copy + Owned, Value: Key + 
   claim if succeeds { result.is_faithful(source, policy) }
   claim if succeeds { result.adds_each_once(old destination) }
   claim if succeeds { result.preserves(old destination) }
+  claim if succeeds { result.has_true_targets(source, old destination) }
   claim if succeeds { result.reports_all(source) }
+  claim if succeeds {
+    every each in result.loose { references.is_loose(each, result.tree) }
+  }
 
   duplicate_by(
     source,
@@ -75,7 +79,11 @@ pub fn duplicate_by<Id: Key + Copy + Owned, Kind: Key + Copy + Owned, Value: Cop
   claim if succeeds { result.is_faithful(source, policy) }
   claim if succeeds { result.adds_each_once(old destination) }
   claim if succeeds { result.preserves(old destination) }
+  claim if succeeds { result.has_true_targets(source, old destination) }
   claim if succeeds { result.reports_all(source) }
+  claim if succeeds {
+    every each in result.loose { references.is_loose(each, result.tree) }
+  }
 
   decided = make_plan(source, selection, destination, place, definitions_in, policy, content)
   new_ids = decided.assign_ids(decided.taken_ids(source, destination), fresh_id)

@@ -38,6 +38,7 @@ internal data Arrival<Id: Key + Copy + Owned, Kind: Key + Copy + Owned, Value: C
 // Adds new nodes, which are keyed by their identifiers. Those that go in the same gap keep their
 // order.
 internal fn Tree.insert_all(edit self, arrivals: Map<Id, Arrival<Id, Kind, Value>>) {
+  proved require every id, arrival in arrivals { arrival.node.id == id }
   claim every id, arrival in arrivals { identical(@by_id.get(id), some(arrival.node)) }
   claim every id: Id {
     arrivals.has(id) or identical(@by_id.get(id), (old @by_id).get(id))
@@ -45,18 +46,36 @@ internal fn Tree.insert_all(edit self, arrivals: Map<Id, Arrival<Id, Kind, Value
 
   var fillings = Map<Gap<Id>, List<Id>>(), parents = Set<Id?>()
   for id, Arrival { node, after } in arrivals {
+    invariant every _, ids in fillings { @has_all(ids) }
+    invariant every done, arrival in arrivals {
+      _rest.has(done) or identical(@by_id.get(done), some(arrival.node))
+    }
+
     fillings.get_or_insert(Gap { parent: node.parent, after }, []).push(id)
     parents.add(node.parent)
     @by_id[id] = node
   }
 
-  for parent in parents {
-    var children = fillings.swap_remove(Gap { parent, after: none }) else []
-    for child in @children(parent) {
-      children.push(child)
-      if fillings.get(Gap { parent, after: child }) is some(ids) { children.extend(ids) }
-    }
+  for parent in parents { @children_of[parent] = @filled(parent, fillings) }
+}
 
-    @children_of[parent] = children
+// Returns a parent's children, with the new nodes in the gaps among them.
+fn Tree.filled(self, parent: Id?, fillings: Map<Gap<Id>, List<Id>>) -> List<Id> {
+  proved require every _, ids in fillings { @has_all(ids) }
+  claim @has_all(result)
+
+  var children = List<Id>()
+  if fillings.get(Gap { parent, after: none }) is some(ids) { children.extend(ids) }
+  for child in @children(parent) {
+    invariant @has_all(children)
+
+    children.push(child)
+    if fillings.get(Gap { parent, after: child }) is some(ids) { children.extend(ids) }
   }
+
+  children
+}
+
+spec fn Tree.has_all(self, ids: [Id]) -> Bool {
+  every id in ids { @by_id.has(id) }
 }

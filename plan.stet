@@ -45,6 +45,10 @@ internal fn make_plan<Id: Key + Copy + Owned, Kind: Key + Copy + Owned, Value: C
     }
   }
 
+  claim if succeeds {
+    every _, equal in result.equals { destination.has(equal) }
+  }
+
   if selection.first_where(id => not source.has(id)) is some(id) { fail :not_in_source(id) }
   selected = source.reach(selection, _ => false)
   needed = source.in_order(source.reach(selection, kind => policy(kind) is :bring))
@@ -89,6 +93,8 @@ internal fn Plan.taken_ids<Id, Kind: Key + Copy + Owned, Value: Copy + Owned>(
     }
   }
 
+  claim every id in @originals { @is_covered(id, source, result) }
+
   var taken = Set<Id>()
   for id, node in destination.by_id {
     taken.add(id)
@@ -96,12 +102,24 @@ internal fn Plan.taken_ids<Id, Kind: Key + Copy + Owned, Value: Copy + Owned>(
   }
 
   for id in @originals {
-    for target in source.by_id[id].targets() {
-      if not @has(target) { taken.add(target) }
-    }
+    invariant every done in @originals { _rest.has(done) or @is_covered(done, source, taken) }
+
+    taken.extend(source.by_id[id].targets().filter(target => not @has(target)))
   }
 
   taken
+}
+
+// Whether each target of a node is either in the plan or taken.
+internal spec fn Plan.is_covered<Id, Kind: Key + Copy + Owned, Value: Copy + Owned>(
+  self,
+  id: Id,
+  source: Tree<Id, Kind, Value>,
+  taken: Set<Id>,
+) -> Bool {
+  source.by_id.get(id) is some(node) and every reference in node.references {
+    if reference.target is some(target) { @has(target) or taken.has(target) }
+  }
 }
 
 // Returns the table from old identifiers to new ones.
@@ -114,6 +132,10 @@ internal fn Plan.assign_ids(self, taken: Set<Id>, fresh_id: fn() -> Id?) -> Map<
 
   claim if succeeds {
     every id in @originals { result.get(id) is some(new_id) and not taken.has(new_id) }
+  }
+
+  claim if succeeds {
+    every id, equal in @equals { result.get(id) == equal }
   }
 
   claim if succeeds { @keeps_apart(result) }
@@ -144,6 +166,7 @@ internal fn Plan.arrivals<Id, Kind: Key + Copy + Owned, Value: Copy + Owned>(
 ) -> Map<Id, Arrival<Id, Kind, Value>> {
   proved require @keeps_apart(new_ids)
   claim every id in @originals { has_copy(result, id, source, new_ids, policy) }
+  claim every new_id, arrival in result { arrival.node.id == new_id }
   claim every new_id, _ in result {
     any id in @originals { new_ids.get(id) == new_id }
   }

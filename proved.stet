@@ -1,4 +1,4 @@
-// A generic function is proved only for the types and closures that it's given, so these calls give
+// A generic function is proved only for the types and closures that it's given, so this call gives
 // it the most general ones: any policy for each kind, any supply, and any way to compare values.
 import ./branches { Copied, Place, Policy, Tree }
 
@@ -10,8 +10,9 @@ pub fn duplicate_any(
   definitions_in: Int?,
   policies: Map<Int, Policy>,
   take supply: List<Int>,
+  contents: Map<Int, Int>,
 ) -> Copied<Int, Int, Int> {
-  branches.duplicate(
+  branches.duplicate_by(
     source,
     selection,
     destination,
@@ -19,5 +20,6 @@ pub fn duplicate_any(
     definitions_in,
     kind => policies.get(kind) else :keep,
     () => supply.pop(),
+    value => contents.get(value) else value,
   )
 }

@@ -54,6 +54,8 @@ internal fn find_loose<Id: Key + Copy + Owned, Kind: Key + Copy + Owned, Value: 
     }
   }
 
+  claim every each in result { is_loose(each, new_tree) }
+
   var loose = List<LooseReference<Id>>(), copies = Set<Id>()
   for original in originals {
     node = new_ids[original]
@@ -109,5 +111,19 @@ pub spec fn is_copy_of<Id: Key + Copy + Owned, Kind: Key + Copy + Owned, Value: 
           } else {
             before.target
           }
+    }
+}
+
+// Whether a reported reference is there, and is empty or names a node that isn't.
+pub spec fn is_loose<Id: Key + Copy + Owned, Kind: Key + Copy + Owned, Value: Copy + Owned>(
+  each: LooseReference<Id>,
+  tree: Tree<Id, Kind, Value>,
+) -> Bool {
+  tree.by_id.get(each.node) is some(node)
+    and node.references.get(each.index) is some(reference)
+    and if each.reason is :cleared {
+      reference.target is none
+    } else {
+      reference.target == each.target and not tree.has(each.target)
     }
 }

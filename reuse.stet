@@ -37,6 +37,7 @@ internal fn Matcher.new(
   destination: Tree<Id, Kind, Value>,
 ) -> Matcher<Id, Kind, Value> {
   claim identical(result.selected, selected) and identical(result.needed, needed)
+  claim every id in result.present { destination.has(id) }
 
   var span_of = List<Span>(), definitions = List<Span>()
   for end in 1..=needed.size {
@@ -68,7 +69,9 @@ internal fn Matcher.find_reusable<Id, Kind, Value, Content: Key + Copy + Owned>(
   policy: pure fn(Kind) -> Policy,
   content: pure fn(Value) -> Content,
 ) -> Map<Id, Id> {
-  claim every id, _ in result { @needed.has(id) and not @selected.has(id) }
+  claim every id, equal in result {
+    @needed.has(id) and not @selected.has(id) and @present.has(equal)
+  }
 
   if @definitions.is_empty() { return Map() }
   lookalikes = @lookalikes(policy, content)
@@ -88,7 +91,9 @@ fn Matcher.find_equals<Id, Kind, Value, Content: Key + Copy + Owned>(
   policy: pure fn(Kind) -> Policy,
   content: pure fn(Value) -> Content,
 ) -> Map<Id, Id> {
-  claim every id, _ in result { @needed.has(id) and not @selected.has(id) }
+  claim every id, equal in result {
+    @needed.has(id) and not @selected.has(id) and @present.has(equal)
+  }
 
   var equals = Map<Id, Id>(), verdicts = Verdicts<Pairing>.new()
   for definition in @definitions {

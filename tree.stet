@@ -30,6 +30,11 @@ pub type Tree<Id: Key + Copy + Owned, Kind: Key + Copy + Owned, Value: Copy + Ow
   // The top level is under none. A leaf has no entry, so that equal trees have equal Maps.
   children_of: Map<Id?, List<Id>>,
 }
+  // No two nodes have the same identifier, since each is stored under its own.
+  claim every id, node in @by_id { node.id == id }
+  claim every _, children in @children_of {
+    every child in children { @by_id.has(child) }
+  }
 
 pub Tree is Equal
 
@@ -66,9 +71,13 @@ pub fn Tree.nodes(self) -> List<Node<Id, Kind, Value>> { @order().map(id => @by_
 
 // Returns the identifiers in document order. A Set can also say where each one is.
 internal fn Tree.order(self) -> Set<Id> {
+  claim every id in result { @has(id) }
+
   var order = Set<Id>(), pending = @children(none).reversed()
   order.reserve(@by_id.size)
   while pending.pop() is some(id) {
+    invariant (every each in pending { @has(each) }) and every each in order { @has(each) }
+
     order.add(id)
     for child in reverse @children(id) { pending.push(child) }
   }
