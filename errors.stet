@@ -6,3 +6,24 @@ pub type TreeError<Id> = duplicate_id(Id) | unknown_parent(Id) | unrooted(Id)
 
 // The last two are about the supply of identifiers.
 pub type CopyError<Id> = not_in_source(Id) | not_in_destination(Id) | out_of_ids | repeated_id(Id)
+
+TreeError<Id: Shown> is Shown {
+  fn text(self) -> Text {
+    match self {
+      :duplicate_id(id) => "two nodes have the identifier {id}"
+      :unknown_parent(id) => "the parent of {id} isn't in the tree"
+      :unrooted(id) => "the ancestors of {id} form a loop"
+    }
+  }
+}
+
+CopyError<Id: Shown> is Shown {
+  fn text(self) -> Text {
+    match self {
+      :not_in_source(id) => "{id} isn't in the source"
+      :not_in_destination(id) => "{id} isn't in the destination"
+      :out_of_ids => "the supply of identifiers ran out"
+      :repeated_id(id) => "the supply gave the identifier {id} twice"
+    }
+  }
+}
