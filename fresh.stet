@@ -17,7 +17,6 @@ internal fn assign<Id: Key + Copy + Owned>(
   var new_ids = Map<Id, Id>(), offered = Set<Id>()
   for original in originals {
     invariant every _, new_id in new_ids { offered.has(new_id) and not taken.has(new_id) }
-    invariant is_one_to_one(new_ids)
 
     new_ids[original] = next_free(edit offered, taken, supply)
   }

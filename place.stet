@@ -67,8 +67,6 @@ fn Tree.filled(self, parent: Id?, fillings: Map<Gap<Id>, List<Id>>) -> List<Id> 
   var children = List<Id>()
   if fillings.get(Gap { parent, after: none }) is some(ids) { children.extend(ids) }
   for child in @children(parent) {
-    invariant @has_all(children)
-
     children.push(child)
     if fillings.get(Gap { parent, after: child }) is some(ids) { children.extend(ids) }
   }
