@@ -26,6 +26,8 @@ fn print_outline(drawing: Drawing, parent: Text? = none, depth: Int = 0) {
     shape = drawing.by_id[id]
     links = shape.references.map(link => ", {link.kind.name} {link.target else "nothing"}")
     Console.print("{"  ".repeat(depth)}{id}: {shape.value}{links.join("")}")
+
+    // allow(may-not-terminate): a Tree has no loop of children, and these are three levels deep.
     print_outline(drawing, id, depth + 1)
   }
 }
