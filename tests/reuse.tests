@@ -129,3 +129,11 @@ test "the caller can say which part of a value counts" {
   )
   expect copied.new_ids == Map.of_pairs([(1, 8), (2, 7)])
 }
+
+test "a definition with the same identifier but another kind of reference isn't reused" {
+  expect reused("a bring:g g=rule keep:p p", "g=rule clear:p p") == ""
+}
+
+test "a reference to part of a definition isn't matched by one to a lone node like that part" {
+  expect reused("a bring:g bring:h g=sum keep:s h=row( s=cell )", "y=cell x=sum keep:y") == ""
+}
