@@ -12,3 +12,16 @@
 4. Every reference that's left without a target is reported.
 5. Nothing that was at the destination is lost or changed, and no old reference starts to point at a new node.
 6. A definition at the destination is reused if it's equal, and never if it isn't.
+
+## Other rules
+- Copies keep the source's order, not the selection's. The selection takes its identifiers first, and comes first if definitions go to the same place.
+- A reference of any kind follows a target that another reference brought, even if that target was reused.
+- If the source lacks a target that should be brought, the reference is kept.
+- A cleared reference stays in its node's list, so the others keep their positions. One that was always empty isn't reported.
+- An identifier counts as in use if a node of the destination has it, or if a reference in the new tree would name it.
+- A definition inside another that's needed is part of that one, and is copied or reused with it.
+- Of several equals at the destination, the one with the same identifier is reused, or else the first in document order. Each definition chooses for itself.
+- Equal definitions in the source aren't merged with each other, though both may reuse the same one.
+- To be equal, a kept reference has to name the same identifier, and one that would be cleared has to do that or be empty. A reference into a definition has to land on the same part of its equal.
+- A node that the copy adds descendants to isn't reused, since it wouldn't stay equal.
+- An empty selection changes nothing, and its place isn't checked.
