@@ -45,7 +45,7 @@ pub fn duplicate<Id: Key + Copy + Owned, Kind: Key + Copy + Owned, Value: Key + 
   claim if succeeds { result.is_faithful(source, policy) }
   claim if succeeds { result.adds_each_once(old destination) }
   claim if succeeds { result.preserves(old destination) }
-  claim if succeeds { result.has_true_targets(source, old destination) }
+  claim if succeeds { result.has_true_targets(source, old destination, policy) }
   claim if succeeds { result.reports_all(source) }
   claim if succeeds {
     every each in result.loose { references.is_loose(each, result.tree) }
@@ -79,14 +79,14 @@ pub fn duplicate_by<Id: Key + Copy + Owned, Kind: Key + Copy + Owned, Value: Cop
   claim if succeeds { result.is_faithful(source, policy) }
   claim if succeeds { result.adds_each_once(old destination) }
   claim if succeeds { result.preserves(old destination) }
-  claim if succeeds { result.has_true_targets(source, old destination) }
+  claim if succeeds { result.has_true_targets(source, old destination, policy) }
   claim if succeeds { result.reports_all(source) }
   claim if succeeds {
     every each in result.loose { references.is_loose(each, result.tree) }
   }
 
   decided = make_plan(source, selection, destination, place, definitions_in, policy, content)
-  new_ids = decided.assign_ids(decided.taken_ids(source, destination), fresh_id)
+  new_ids = decided.assign_ids(decided.taken_ids(source, destination, policy), fresh_id)
   destination.insert_all(decided.arrivals(source, new_ids, policy))
   loose = find_loose(source, decided.originals, new_ids, destination)
   reused = Set.of(decided.equals.keys())

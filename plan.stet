@@ -4,7 +4,7 @@ import ./errors { CopyError }
 import ./fresh
 import ./references { Policy, is_copy_of, redirect }
 import ./reuse { Matcher }
-import ./tree { Arrival, Gap, Node, Place, Tree }
+import ./tree { Arrival, Gap, Node, Place, Reference, Tree }
 
 internal data Plan<Id: Key + Copy + Owned> {
   // The nodes to copy, in the order that they arrive.
@@ -81,11 +81,12 @@ internal fn make_plan<Id: Key + Copy + Owned, Kind: Key + Copy + Owned, Value: C
 internal fn Plan.has(self, id: Id) -> Bool { @originals.has(id) or @equals.has(id) }
 
 // Returns the identifiers that a new node mustn't have. They include those that dangling references
-// name, since the node would become their target by accident.
+// name, since the node would become their target by accident. One that's cleared names nothing.
 internal fn Plan.taken_ids<Id, Kind: Key + Copy + Owned, Value: Copy + Owned>(
   self,
   source: Tree<Id, Kind, Value>,
   destination: Tree<Id, Kind, Value>,
+  policy: pure fn(Kind) -> Policy,
 ) -> Set<Id> {
   claim every id, node in destination.by_id {
     result.has(id) and every reference in node.references {
@@ -93,7 +94,7 @@ internal fn Plan.taken_ids<Id, Kind: Key + Copy + Owned, Value: Copy + Owned>(
     }
   }
 
-  claim every id in @originals { @is_covered(id, source, result) }
+  claim every id in @originals { @is_covered(id, source, policy, result) }
 
   var taken = Set<Id>()
   for id, node in destination.by_id {
@@ -102,23 +103,38 @@ internal fn Plan.taken_ids<Id, Kind: Key + Copy + Owned, Value: Copy + Owned>(
   }
 
   for id in @originals {
-    invariant every done in @originals { _rest.has(done) or @is_covered(done, source, taken) }
+    invariant every done in @originals {
+      _rest.has(done) or @is_covered(done, source, policy, taken)
+    }
 
-    taken.extend(source.by_id[id].targets().filter(target => not @has(target)))
+    taken.extend(source.by_id[id].references.filter_map(each => @kept_target(each, policy)))
   }
 
   taken
 }
 
-// Whether each target of a node is either in the plan or taken.
+// Returns a reference's target, if its copy will name that same identifier.
+fn Plan.kept_target<Id, Kind: Key + Copy + Owned>(
+  self,
+  reference: Reference<Id, Kind>,
+  policy: pure fn(Kind) -> Policy,
+) -> Id? {
+  target = try reference.target
+  if @has(target) or policy(reference.kind) is :clear { none } else { target }
+}
+
+// Whether each of a node's references is cleared, or names a node in the plan or one that's taken.
 internal spec fn Plan.is_covered<Id, Kind: Key + Copy + Owned, Value: Copy + Owned>(
   self,
   id: Id,
   source: Tree<Id, Kind, Value>,
+  policy: pure fn(Kind) -> Policy,
   taken: Set<Id>,
 ) -> Bool {
   source.by_id.get(id) is some(node) and every reference in node.references {
-    if reference.target is some(target) { @has(target) or taken.has(target) }
+    if reference.target is some(target) and policy(reference.kind) is not :clear {
+      @has(target) or taken.has(target)
+    }
   }
 }
 

@@ -86,17 +86,20 @@ pub spec fn Copied.reports_all(self, source: Tree<Id, Kind, Value>) -> Bool {
     }
 }
 
-// Each entry in the table is a node of the new tree, and a reference that leaves the table never
-// lands on a new node.
+// Each entry in the table is a node of the new tree, and a reference that's kept never lands
+// on a new node.
 pub spec fn Copied.has_true_targets(
   self,
   source: Tree<Id, Kind, Value>,
   destination: Tree<Id, Kind, Value>,
+  policy: pure fn(Kind) -> Policy,
 ) -> Bool {
   (every _, new_id in @new_ids { @tree.has(new_id) }) and every id, _ in @new_ids {
     if @is_copied(id) and source.by_id.get(id) is some(original) {
       every reference in original.references {
-        if reference.target is some(target) and not @new_ids.has(target) {
+        if reference.target is some(target)
+            and not @new_ids.has(target)
+            and policy(reference.kind) is not :clear {
           @tree.has(target) == destination.has(target)
         }
       }

@@ -135,17 +135,49 @@ fn reusable(given: World, needed: Set<Int>, growing: [Int?]) -> Map<Int, Int> {
   reused
 }
 
-fn check_table(given: World, copied: Outcome) {
-  needed = needed_by(given)
+fn reused_by(given: World, needed: Set<Int>) -> Map<Int, Int> {
   parents = selected_roots(given).map(root => parent_of_copy(given, root))
-  var reused = reusable(given, needed, parents)
-  if needed.any(id => not is_selected(given, id) and not reused.has(id)) {
-    reused = reusable(given, needed, parents + [given.definitions_in])
+  reused = reusable(given, needed, parents)
+  if needed.all(id => is_selected(given, id) or reused.has(id)) { return reused }
+  reusable(given, needed, parents + [given.definitions_in])
+}
+
+// Whether a node of the destination has an identifier, or a reference in the new tree names it.
+fn is_in_use(given: World, needed: Set<Int>, originals: [worlds.SmallNode], id: Int) -> Bool {
+  given.destination.nodes()
+      .any(node => node.id == id or node.references.any(each => each.target == id))
+    or (not needed.has(id)
+      and originals.any(
+        node => node.references.any(each => each.target == id and each.kind is not :clear)
+      ))
+}
+
+// `drawn` is the number of identifiers that were taken from the supply.
+data Table { new_ids: Map<Int, Int>, reused: Set<Int>, drawn: Int = 0 }
+
+fn expected_table(given: World) -> Table {
+  needed = needed_by(given)
+  reused = reused_by(given, needed)
+  originals = given.source.nodes()
+    .filter(node => needed.has(node.id) and not reused.has(node.id))
+    .sorted_by(node => not is_selected(given, node.id))
+  free = given.supply.filter(id => not is_in_use(given, needed, originals, id))
+
+  var expected = Table { new_ids: reused, reused: Set.of(reused.keys()) }
+  for at, original in originals {
+    expected.new_ids[original.id] = free[at]
+    expected.drawn = 1 + (given.supply.find(free[at]) else panic("it's from the supply"))
   }
 
-  expect Set.of(copied.new_ids.keys()) == needed
-  expect copied.new_ids.filter((id, _) => copied.reused.has(id)) == reused
-  expect copied.reused.size == reused.size
+  expected
+}
+
+fn checked_paste(given: World) -> Outcome {
+  var drawn = 0
+  copied = given.paste_counting(edit drawn)
+  expect Table { new_ids: copied.new_ids, reused: copied.reused, drawn } == expected_table(given)
+  check_tree_and_report(given, copied)
+  copied
 }
 
 // Builds the new tree from a list, in which siblings come in their order.
@@ -211,9 +243,7 @@ test "the package agrees with the plain rules" {
   var with_reuse = 0, with_both = 0
   for seed in 0..3000 {
     given = world(seed)
-    copied = given.paste()
-    check_table(given, copied)
-    check_tree_and_report(given, copied)
+    copied = checked_paste(given)
 
     is_brought =
       copied.new_ids.any((id, _) => not is_selected(given, id) and not copied.reused.has(id))
@@ -225,9 +255,4 @@ test "the package agrees with the plain rules" {
   expect with_reuse > 300 and with_both > 100
 }
 
-test "it agrees on other seeds too" (seed: Int) {
-  given = world(seed)
-  copied = given.paste()
-  check_table(given, copied)
-  check_tree_and_report(given, copied)
-}
+test "it agrees on other seeds too" (seed: Int) { _ = checked_paste(world(seed)) }

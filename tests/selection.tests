@@ -1,4 +1,4 @@
-import branches { Copied }
+import branches { Copied, LooseReference, Node, Reference, Tree }
 import ./paste { as_named, paste, pasted }
 import ./sketch
 
@@ -56,6 +56,31 @@ test "an identifier that's in use is passed over" {
 
 test "a new node never becomes the target of a dangling reference" {
   expect pasted("a keep:2", "a", "x keep:1") == "x keep:1 3 keep:2"
+}
+
+test "an identifier that only a cleared reference named is free" {
+  source = Tree<Int, Int, Int>.of([
+    Node { id: 2, value: 0, references: [Reference { kind: 0, target: 100 }] },
+  ])
+  var supply: List<Int> = [100]
+  copied = branches.duplicate(
+    source,
+    [2],
+    Tree<Int, Int, Int>.of([]),
+    :last_in(none),
+    none,
+    _ => :clear,
+    () => supply.pop(),
+  )
+  expect copied.tree.nodes()
+    == [Node { id: 100, value: 0, references: [Reference { kind: 0, target: none }] }]
+  expect copied.loose == [LooseReference { node: 100, index: 0, target: 100, reason: :cleared }]
+}
+
+test "an identifier that's cleared in one reference and kept in another is in use" {
+  expect pasted("a clear:1 keep:1", "a", "") == "2 clear: keep:1"
+  expect pasted("a clear:1 bring:1", "a", "") == "2 clear: bring:1"
+  expect pasted("a", "a", "x clear:1") == "x clear:1 2"
 }
 
 test "new identifiers can be the same as the old ones" {

@@ -13,11 +13,16 @@ pub data World {
   destination: SmallTree,
   place: Place<Int>,
   definitions_in: Int?,
+  supply: List<Int>,
 }
 
-// The supply counts from 0, so it offers identifiers that are in use too.
 pub fn World.paste(self) -> Copied<Int, Policy, Int> {
-  var next = -1
+  var drawn = 0
+  @paste_counting(edit drawn)
+}
+
+// `drawn` counts the calls of the supply.
+pub fn World.paste_counting(self, edit drawn: Int) -> Copied<Int, Policy, Int> {
   branches.duplicate(
     @source,
     @selection,
@@ -25,11 +30,13 @@ pub fn World.paste(self) -> Copied<Int, Policy, Int> {
     @place,
     @definitions_in,
     kind => kind,
-    () => {
-      next += 1
-      next
-    },
+    () => @draw(edit drawn),
   )
+}
+
+fn World.draw(self, edit drawn: Int) -> Int? {
+  drawn += 1
+  @supply.get(drawn - 1)
 }
 
 pub fn world(seed: Int) -> World {
@@ -57,12 +64,17 @@ pub fn world(seed: Int) -> World {
   }
 
   definitions_in = if rng.chance(0.5) { some(others[rng.below(others.size)].id) } else { none }
+
+  // It starts with the identifiers that the source has or names, which may be in use.
+  var supply = List.filled_by(80, id => id)
+  rng.shuffle(edit supply[..=nodes.size])
   World {
     source: SmallTree.of(nodes),
     selection,
     destination: SmallTree.of(others),
     place,
     definitions_in,
+    supply,
   }
 }
 
