@@ -1,26 +1,28 @@
 // What a user would notice if it broke, stated without the rules for matching definitions.
-import branches { Copied, Policy }
-import ./worlds { SmallTree, World, world }
+import ./worlds { Outcome, SmallTree, Value, World, world }
 
 // Describes what a node shows, following its children and the references that are brought.
-fn appearance(tree: SmallTree, id: Int, depth: Int) -> Text {
+fn appearance(given: World, tree: SmallTree, id: Int, depth: Int) -> Text {
   node = tree.by_id[id]
-  if depth == 0 { return "{node.value}" }
-  children = tree.children(id).map(child => appearance(tree, child, depth - 1))
-  uses = node.references.filter(each => each.kind is :bring).map(each => {
-    if each.target is some(target) { appearance(tree, target, depth - 1) } else { "-" }
+  Value { shape, label } = given.content(node.value)
+  if depth == 0 { return "{shape}/{label}" }
+  children = tree.children(id).map(child => appearance(given, tree, child, depth - 1))
+  uses = node.references.filter(each => given.policies[each.kind] is :bring).map(each => {
+    if each.target is some(target) { appearance(given, tree, target, depth - 1) } else { "-" }
   })
 
-  "{node.value}{children}{uses}"
+  "{shape}/{label}{children}{uses}"
 }
 
-fn has_dangling_definition(given: World, copied: Copied<Int, Policy, Int>) -> Bool {
+fn has_dangling_definition(given: World, copied: Outcome) -> Bool {
   copied.new_ids.any((id, _) => given.source.by_id[id].references.any(each => {
-    each.kind is :bring and each.target is some(target) and not given.source.has(target)
+    given.policies[each.kind] is :bring
+      and each.target is some(target)
+      and not given.source.has(target)
   }))
 }
 
-fn has_selection_in_definition(given: World, copied: Copied<Int, Policy, Int>) -> Bool {
+fn has_selection_in_definition(given: World, copied: Outcome) -> Bool {
   given.selection.any(
     id => given.source.by_id[id].parent is some(parent) and copied.new_ids.has(parent)
   )
@@ -39,7 +41,7 @@ test "a copy looks like its original, whatever was reused" {
 
     tried += 1
     for id, new_id in copied.new_ids {
-      expect appearance(copied.tree, new_id, 4) == appearance(given.source, id, 4)
+      expect appearance(given, copied.tree, new_id, 4) == appearance(given, given.source, id, 4)
     }
   }
 

@@ -1,9 +1,7 @@
 // Compares the package with a slow, plain statement of its rules, which uses paths and repeated
 // passes where the package uses positions and worklists.
-import branches { Copied, LooseReference, Node, Policy, Reference }
-import ./worlds { SmallTree, World, world }
-
-type Outcome = Copied<Int, Policy, Int>
+import branches { LooseReference, Node, Reference }
+import ./worlds { Kind, Outcome, SmallNode, SmallTree, World, world }
 
 // Returns a node and its ancestors, innermost first.
 fn lineage(tree: SmallTree, id: Int?) -> List<Int> {
@@ -33,7 +31,7 @@ fn needed_by(given: World) -> Set<Int> {
     for id in needed.keys() {
       needed.extend(branch(given.source, id))
       for reference in given.source.by_id[id].references {
-        if reference.kind is :bring
+        if given.policies[reference.kind] is :bring
             and reference.target is some(target)
             and given.source.has(target) {
           needed.add(target)
@@ -79,7 +77,7 @@ fn is_equal(
 
   for at, id in left {
     (a, b) = (source.by_id[id], destination.by_id[right[at]])
-    if a.value != b.value
+    if given.content(a.value) != given.content(b.value)
         or a.references.map(each => each.kind) != b.references.map(each => each.kind) {
       return false
     }
@@ -87,7 +85,7 @@ fn is_equal(
     for index, reference in a.references {
       other = b.references[index].target
       is_same = if reference.target is not some(target) or not needed.has(target) {
-        other == reference.target or (other is none and reference.kind is :clear)
+        other == reference.target or (other is none and given.policies[reference.kind] is :clear)
       } else if other is not some(counterpart) or not destination.has(counterpart) {
         false
       } else if left.has(target) {
@@ -143,12 +141,14 @@ fn reused_by(given: World, needed: Set<Int>) -> Map<Int, Int> {
 }
 
 // Whether a node of the destination has an identifier, or a reference in the new tree names it.
-fn is_in_use(given: World, needed: Set<Int>, originals: [worlds.SmallNode], id: Int) -> Bool {
+fn is_in_use(given: World, needed: Set<Int>, originals: [SmallNode], id: Int) -> Bool {
   given.destination.nodes()
       .any(node => node.id == id or node.references.any(each => each.target == id))
     or (not needed.has(id)
       and originals.any(
-        node => node.references.any(each => each.target == id and each.kind is not :clear)
+        node => node.references.any(
+          each => each.target == id and given.policies[each.kind] is not :clear
+        )
       ))
 }
 
@@ -187,11 +187,11 @@ fn check_tree_and_report(given: World, copied: Outcome) {
   for original in given.source.nodes().sorted_by(node => not is_selected(given, node.id)) {
     if not new_ids.has(original.id) or copied.reused.has(original.id) { continue }
     id = new_ids[original.id]
-    var references = List<Reference<Int, Policy>>()
+    var references = List<Reference<Int, Kind>>()
     for index, Reference { kind, target } in original.references {
       if target is some(inner) and new_ids.has(inner) {
         references.push(Reference { kind, target: new_ids[inner] })
-      } else if target is some(outer) and kind is :clear {
+      } else if target is some(outer) and given.policies[kind] is :clear {
         references.push(Reference { kind, target: none })
         loose.push(LooseReference { node: id, index, target: outer, reason: :cleared })
       } else {
@@ -230,17 +230,17 @@ fn check_tree_and_report(given: World, copied: Outcome) {
   expect Set.of(copied.loose) == Set.of(loose) and copied.loose.size == loose.size
 }
 
-fn position(nodes: [worlds.SmallNode], id: Int) -> Int {
+fn position(nodes: [SmallNode], id: Int) -> Int {
   nodes.find_where(node => node.id == id) else panic("it's in the list")
 }
 
 // Skips the copies that have been put at a position already.
-fn next_old(given: World, nodes: [worlds.SmallNode], from: Int) -> Int {
+fn next_old(given: World, nodes: [SmallNode], from: Int) -> Int {
   from + (nodes[from..].find_where(node => given.destination.has(node.id)) else (nodes.size - from))
 }
 
 test "the package agrees with the plain rules" {
-  var with_reuse = 0, with_both = 0
+  var with_reuse = 0, with_both = 0, with_other_label = 0
   for seed in 0..3000 {
     given = world(seed)
     copied = checked_paste(given)
@@ -249,10 +249,15 @@ test "the package agrees with the plain rules" {
       copied.new_ids.any((id, _) => not is_selected(given, id) and not copied.reused.has(id))
     if not copied.reused.is_empty() { with_reuse += 1 }
     if not copied.reused.is_empty() and is_brought { with_both += 1 }
+    if copied.reused.any(
+      id => given.source.by_id[id].value != copied.tree.by_id[copied.new_ids[id]].value
+    ) {
+      with_other_label += 1
+    }
   }
 
   // The inputs have to reach the cases that matter.
-  expect with_reuse > 300 and with_both > 100
+  expect with_reuse > 300 and with_both > 100 and with_other_label > 100
 }
 
 test "it agrees on other seeds too" (seed: Int) { _ = checked_paste(world(seed)) }

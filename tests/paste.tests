@@ -2,8 +2,10 @@
 import branches { Copied, Place, Policy }
 import ./sketch
 
-// In the tests, each kind of reference is named after its policy.
-pub fn as_named(kind: Text) -> Policy { Policy.from_name(kind) else panic("no such policy") }
+// In the tests, each kind of reference is named after its policy, as in "keep" or "keep.other".
+pub fn as_named(kind: Text) -> Policy {
+  Policy.from_name(kind.cut('.').0) else panic("no such policy")
+}
 
 pub fn paste(
   source: Str,

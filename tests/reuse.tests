@@ -134,6 +134,14 @@ test "a definition with the same identifier but another kind of reference isn't 
   expect reused("a bring:g g=rule keep:p p", "g=rule clear:p p") == ""
 }
 
+test "two kinds of reference differ, even if they have the same policy" {
+  policy = each("keep", "clear", "bring")
+  name = each("g", "x")
+  source = "a bring:g g=rule {policy}.one:p"
+  expect reused(source, "{name}=rule {policy}.one:p") == "g>{name}"
+  expect reused(source, "{name}=rule {policy}.other:p") == ""
+}
+
 test "a reference to part of a definition isn't matched by one to a lone node like that part" {
   expect reused("a bring:g bring:h g=sum keep:s h=row( s=cell )", "y=cell x=sum keep:y") == ""
 }

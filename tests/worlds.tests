@@ -3,9 +3,13 @@
 import branches { Copied, Node, Place, Policy, Reference, Tree }
 import random { Rng }
 
-// A reference's kind is its policy.
-pub type SmallTree = Tree<Int, Policy, Int>
-pub type SmallNode = Node<Int, Policy, Int>
+// There are more kinds than policies, so some always share one.
+pub type Kind = fill | stroke | link | layer
+pub data Value { shape: Int, label: Int }
+
+pub type SmallTree = Tree<Int, Kind, Value>
+pub type SmallNode = Node<Int, Kind, Value>
+pub type Outcome = Copied<Int, Kind, Value>
 
 pub data World {
   source: SmallTree,
@@ -14,22 +18,42 @@ pub data World {
   place: Place<Int>,
   definitions_in: Int?,
   supply: List<Int>,
+  policies: Map<Kind, Policy>,
+  ignores_labels: Bool,
 }
 
-pub fn World.paste(self) -> Copied<Int, Policy, Int> {
+// Returns a value without the part that doesn't count.
+pub fn World.content(self, value: Value) -> Value {
+  if @ignores_labels { Value { ..value, label: 0 } } else { value }
+}
+
+pub fn World.paste(self) -> Outcome {
   var drawn = 0
   @paste_counting(edit drawn)
 }
 
 // `drawn` counts the calls of the supply.
-pub fn World.paste_counting(self, edit drawn: Int) -> Copied<Int, Policy, Int> {
+pub fn World.paste_counting(self, edit drawn: Int) -> Outcome {
+  if @ignores_labels {
+    return branches.duplicate_by(
+      @source,
+      @selection,
+      @destination,
+      @place,
+      @definitions_in,
+      kind => @policies[kind],
+      () => @draw(edit drawn),
+      value => value.shape,
+    )
+  }
+
   branches.duplicate(
     @source,
     @selection,
     @destination,
     @place,
     @definitions_in,
-    kind => kind,
+    kind => @policies[kind],
     () => @draw(edit drawn),
   )
 }
@@ -55,6 +79,13 @@ pub fn world(seed: Int) -> World {
     }
   }
 
+  ignores_labels = rng.chance(0.5)
+  if not is_same_tree {
+    for edit node in others {
+      if rng.chance(if ignores_labels { 0.5 } else { 0.05 }) { node.value.label = 2 }
+    }
+  }
+
   anchor = others[rng.below(others.size)].id
   place: Place<Int> = match rng.below(5) {
     0 => :first_in(anchor)
@@ -68,6 +99,7 @@ pub fn world(seed: Int) -> World {
   // It starts with the identifiers that the source has or names, which may be in use.
   var supply = List.filled_by(80, id => id)
   rng.shuffle(edit supply[..=nodes.size])
+  policies: List<Policy> = [:keep, :clear, :bring, :bring, :bring]
   World {
     source: SmallTree.of(nodes),
     selection,
@@ -75,31 +107,38 @@ pub fn world(seed: Int) -> World {
     place,
     definitions_in,
     supply,
+    policies: Map.of(Kind.all, kind => (kind, policies[rng.below(policies.size)])),
+    ignores_labels,
   }
 }
 
 fn random_nodes(edit rng: Rng) -> List<SmallNode> {
   size = rng.between(1, 9)
-  kinds: List<Policy> = [:keep, :clear, :bring, :bring, :bring]
   List.filled_by(size, id => Node {
     id,
     parent: if id > 0 and rng.chance(0.35) { some(rng.below(id)) } else { none },
-    value: rng.below(2),
+    value: Value { shape: rng.below(2), label: 1 },
     references: List.filled_by(rng.below(3), _ => Reference {
-      kind: kinds[rng.below(kinds.size)],
+      kind: random_kind(edit rng),
       target: if rng.chance(0.05) { none } else { some(rng.below(size + 1)) },
     }),
   })
 }
+
+fn random_kind(edit rng: Rng) -> Kind { Kind.all[rng.below(Kind.all.size)] }
 
 // Returns the same nodes under other identifiers, with a few small changes.
 fn altered(nodes: [SmallNode], offset: Int, edit rng: Rng) -> List<SmallNode> {
   nodes.map(node => Node {
     id: node.id + offset,
     parent: if rng.chance(0.05) { none } else { node.parent.map(parent => parent + offset) },
-    value: if rng.chance(0.05) { 1 - node.value } else { node.value },
+    value: if rng.chance(0.05) {
+      Value { ..node.value, shape: 1 - node.value.shape }
+    } else {
+      node.value
+    },
     references: node.references.map(reference => Reference {
-      ..reference,
+      kind: if rng.chance(0.05) { random_kind(edit rng) } else { reference.kind },
       target: match rng.below(12) {
         0 => none
         1 => some(rng.below(nodes.size) + offset)
