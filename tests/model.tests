@@ -1,6 +1,6 @@
 // Compares the package with a slow, plain statement of its rules, which uses paths and repeated
 // passes where the package uses positions and worklists.
-import branches { LooseReference, Node, Reference }
+import branches { CopyError, LooseReference, Node, Reference }
 import ./worlds { Kind, Outcome, SmallNode, SmallTree, World, world }
 
 // Returns a node and its ancestors, innermost first.
@@ -140,6 +140,13 @@ fn reused_by(given: World, needed: Set<Int>) -> Map<Int, Int> {
   reusable(given, needed, parents + [given.definitions_in])
 }
 
+// Returns the nodes to copy, in the order that they take their identifiers.
+fn originals_of(given: World, needed: Set<Int>, reused: Map<Int, Int>) -> List<SmallNode> {
+  given.source.nodes()
+    .filter(node => needed.has(node.id) and not reused.has(node.id))
+    .sorted_by(node => not is_selected(given, node.id))
+}
+
 // Whether a node of the destination has an identifier, or a reference in the new tree names it.
 fn is_in_use(given: World, needed: Set<Int>, originals: [SmallNode], id: Int) -> Bool {
   given.destination.nodes()
@@ -158,9 +165,7 @@ data Table { new_ids: Map<Int, Int>, reused: Set<Int>, drawn: Int = 0 }
 fn expected_table(given: World) -> Table {
   needed = needed_by(given)
   reused = reused_by(given, needed)
-  originals = given.source.nodes()
-    .filter(node => needed.has(node.id) and not reused.has(node.id))
-    .sorted_by(node => not is_selected(given, node.id))
+  originals = originals_of(given, needed, reused)
   free = given.supply.filter(id => not is_in_use(given, needed, originals, id))
 
   var expected = Table { new_ids: reused, reused: Set.of(reused.keys()) }
@@ -261,3 +266,55 @@ test "the package agrees with the plain rules" {
 }
 
 test "it agrees on other seeds too" (seed: Int) { _ = checked_paste(world(seed)) }
+
+// Returns the first of the call's mistakes.
+fn refusal(given: World) -> CopyError<Int>? {
+  if given.selection.first_where(id => not given.source.has(id)) is some(id) {
+    return :not_in_source(id)
+  }
+
+  anchors = selected_roots(given).map(root => match given.place {
+    :first_in(parent) | :last_in(parent) => parent
+    :after(sibling) => some(sibling)
+    :after_originals => some(root)
+  })
+
+  for anchor in [given.definitions_in] + anchors {
+    if anchor is some(id) and not given.destination.has(id) { return :not_in_destination(id) }
+  }
+
+  needed = needed_by(given)
+  originals = originals_of(given, needed, reused_by(given, needed))
+  var wanted = originals.size
+  for at, id in given.supply {
+    if wanted == 0 { break }
+    if given.supply[..at].has(id) { return :repeated_id(id) }
+    if not is_in_use(given, needed, originals, id) { wanted -= 1 }
+  }
+
+  if wanted > 0 { :out_of_ids } else { none }
+}
+
+test "a call is refused for its first mistake, and only if it has one" {
+  var endings = Map<Text, Int>()
+  for seed in 0..2000 {
+    given = worlds.careless_world(seed)
+    mistake = refusal(given) else {
+      _ = checked_paste(given)
+      endings.increment("copied")
+      continue
+    }
+
+    var failure: CopyError<Int>? = none
+    _ = given.paste() catch error { failure = error }
+    expect failure == mistake
+    endings.increment(match mistake {
+      :not_in_source(_) => "source"
+      :not_in_destination(_) => "destination"
+      :out_of_ids => "ran out"
+      :repeated_id(_) => "repeated"
+    })
+  }
+
+  expect endings.size == 5 and endings.all((_, count) => count > 50)
+}

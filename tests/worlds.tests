@@ -112,6 +112,29 @@ pub fn world(seed: Int) -> World {
   }
 }
 
+// This one may select nothing, name nodes that aren't there, or have a poor supply.
+pub fn careless_world(seed: Int) -> World {
+  var given = world(seed), rng = random.new(~seed)
+  if rng.chance(0.3) {
+    given.selection = List.filled_by(rng.below(4), _ => rng.below(given.source.by_id.size + 1))
+  }
+
+  if rng.chance(0.05) { given.destination = SmallTree.of([]) }
+  if rng.chance(0.2) { given.definitions_in = rng.below(12) }
+  match rng.below(12) {
+    0 => given.place = :first_in(rng.below(12))
+    1 => given.place = :last_in(rng.below(12))
+    2 => given.place = :after(rng.below(12))
+    3 => given.place = :first_in(none)
+    4 | 5 => given.place = :after_originals
+    else => {}
+  }
+
+  if rng.chance(0.4) { given.supply[rng.below(12)] = given.supply[rng.below(12)] }
+  if rng.chance(0.4) { given.supply.truncate(rng.below(16)) }
+  given
+}
+
 fn random_nodes(edit rng: Rng) -> List<SmallNode> {
   size = rng.between(1, 9)
   List.filled_by(size, id => Node {
