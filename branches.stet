@@ -87,7 +87,9 @@ pub fn duplicate_by<Id: Key + Copy + Owned, Kind: Key + Copy + Owned, Value: Cop
 
   decided = make_plan(source, selection, destination, place, definitions_in, policy, content)
   new_ids = decided.assign_ids(decided.taken_ids(source, destination, policy), fresh_id)
-  destination.insert_all(decided.arrivals(source, new_ids, policy))
+  arrivals = decided.arrivals(source, new_ids, policy)
+  proof decided.copies_fit(source, destination, new_ids, arrivals, policy)
+  destination.insert_all(arrivals)
   loose = find_loose(source, decided.originals, new_ids, destination)
   reused = Set.of(decided.equals.keys())
   prove every id: Id {

@@ -1,5 +1,7 @@
 // Decides which nodes are copied, which are reused, and where the copies go.
 
+part proofs/plan
+
 import ./errors { CopyError }
 import ./fresh
 import ./references { Policy, is_copy_of, redirect }
@@ -49,6 +51,8 @@ internal fn make_plan<Id: Key + Copy + Owned, Kind: Key + Copy + Owned, Value: C
     every _, equal in result.equals { destination.has(equal) }
   }
 
+  claim if succeeds { result.has_places(source, destination) }
+
   if selection.first_where(id => not source.has(id)) is some(id) { fail :not_in_source(id) }
   selected = source.reach(selection, _ => false)
   needed = source.in_order(source.reach(selection, kind => policy(kind) is :bring))
@@ -56,6 +60,11 @@ internal fn make_plan<Id: Key + Copy + Owned, Kind: Key + Copy + Owned, Value: C
   definitions_gap = destination.gap_at_end(definitions_in)
   var gaps = Map<Id, Gap<Id>>(), branch_parents = List<Id?>()
   for id in needed {
+    invariant every _, gap in gaps { destination.has_gap(gap) }
+    invariant every done in needed {
+      _rest.has(done) or gaps.has(done) or not source.is_root_of(done, needed)
+    }
+
     if source.is_root_of(id, selected) {
       gaps[id] = destination.gap_for(id, place)
       branch_parents.push(gaps[id].parent)
@@ -79,6 +88,17 @@ internal fn make_plan<Id: Key + Copy + Owned, Kind: Key + Copy + Owned, Value: C
 }
 
 internal fn Plan.has(self, id: Id) -> Bool { @originals.has(id) or @equals.has(id) }
+
+// Whether each copy has a gap in the destination, or else a parent to go under.
+internal spec fn Plan.has_places<Id, Kind: Key + Copy + Owned, Value: Copy + Owned>(
+  self,
+  source: Tree<Id, Kind, Value>,
+  destination: Tree<Id, Kind, Value>,
+) -> Bool {
+  (every _, gap in @gaps { destination.has_gap(gap) }) and every id in @originals {
+    @gaps.has(id) or (source.parent_of(id) is some(parent) and @has(parent))
+  }
+}
 
 // Returns the identifiers that a new node mustn't have. They include those that dangling references
 // name, since the node would become their target by accident. One that's cleared names nothing.
@@ -181,7 +201,7 @@ internal fn Plan.arrivals<Id, Kind: Key + Copy + Owned, Value: Copy + Owned>(
   policy: pure fn(Kind) -> Policy,
 ) -> Map<Id, Arrival<Id, Kind, Value>> {
   proved require @keeps_apart(new_ids)
-  claim every id in @originals { has_copy(result, id, source, new_ids, policy) }
+  claim every id in @originals { @has_copy(result, id, source, new_ids, policy) }
   claim every new_id, arrival in result { arrival.node.id == new_id }
   claim every new_id, _ in result {
     any id in @originals { new_ids.get(id) == new_id }
@@ -190,7 +210,7 @@ internal fn Plan.arrivals<Id, Kind: Key + Copy + Owned, Value: Copy + Owned>(
   var arrivals = Map<Id, Arrival<Id, Kind, Value>>()
   for id in @originals {
     invariant every done in @originals {
-      _rest.has(done) or has_copy(arrivals, done, source, new_ids, policy)
+      _rest.has(done) or @has_copy(arrivals, done, source, new_ids, policy)
     }
 
     invariant every new_id, _ in arrivals {
@@ -214,7 +234,8 @@ internal fn Plan.arrivals<Id, Kind: Key + Copy + Owned, Value: Copy + Owned>(
   arrivals
 }
 
-spec fn has_copy<Id: Key + Copy + Owned, Kind: Key + Copy + Owned, Value: Copy + Owned>(
+internal spec fn Plan.has_copy<Id, Kind: Key + Copy + Owned, Value: Copy + Owned>(
+  self,
   arrivals: Map<Id, Arrival<Id, Kind, Value>>,
   id: Id,
   source: Tree<Id, Kind, Value>,
@@ -226,4 +247,10 @@ spec fn has_copy<Id: Key + Copy + Owned, Kind: Key + Copy + Owned, Value: Copy +
     and arrivals.get(new_id) is some(arrival)
     and arrival.node.id == new_id
     and is_copy_of(arrival.node, original, new_ids, policy)
+    and if @gaps.get(id) is some(gap) {
+      arrival.gap() == gap
+    } else {
+      arrival.after is none
+        and if original.parent is some(parent) { arrival.node.parent == new_ids.get(parent) }
+    }
 }

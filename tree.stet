@@ -2,7 +2,7 @@
 //
 // It's stored flat, and nothing here recurses, so a tree can be of any depth.
 
-part place
+part build, place, proofs/place
 
 import ./errors { CopyError, TreeError }
 
@@ -32,39 +32,57 @@ pub type Tree<Id: Key + Copy + Owned, Kind: Key + Copy + Owned, Value: Copy + Ow
 }
   // No two nodes have the same identifier, since each is stored under its own.
   claim every id, node in @by_id { node.id == id }
-  claim every _, children in @children_of {
-    every child in children { @by_id.has(child) }
+  claim lists_each_child_once(@by_id, @children_of)
+  // Going up from any node leads to the top level.
+  claim every _, node in @by_id {
+    if node.parent is some(parent) { @by_id.has(parent) }
   }
+  claim has_no_loop(@by_id)
 
 pub Tree is Equal
 
-// Builds a tree from its nodes. Siblings keep the order that they have in the list, and a parent
-// can come before or after its children.
-pub fn Tree.of(take nodes: List<Node<Id, Kind, Value>>) -> Tree<Id, Kind, Value>
-    fails TreeError<Id> {
-  var tree = Tree<Id, Kind, Value> { by_id: Map(), children_of: Map() }
-  for node in take nodes {
-    if tree.has(node.id) { fail :duplicate_id(node.id) }
-    tree.children_of.get_or_insert(node.parent, []).push(node.id)
-    tree.by_id[node.id] = node
-  }
+// Each node is among its parent's children once, and among no others.
+spec fn lists_each_child_once<Id: Key + Copy + Owned, Kind: Key + Copy + Owned, Value: Copy + Owned>(
+  by_id: Map<Id, Node<Id, Kind, Value>>,
+  children_of: Map<Id?, List<Id>>,
+) -> Bool {
+  (every id, node in by_id {
+    children_of.get(node.parent) is some(children) and children.has(id)
+  })
+    and every parent, children in children_of {
+      not children.is_empty()
+        and has_no_repeat(children)
+        and every child in children { by_id.get(child) is some(node) and node.parent == parent }
+    }
+}
 
-  for id, node in tree.by_id {
-    if node.parent is some(parent) and not tree.has(parent) { fail :unknown_parent(id) }
-  }
+spec fn has_no_repeat<Id: Key + Copy + Owned>(ids: [Id]) -> Bool { ids.all_distinct(id => id) }
 
-  rooted = tree.order()
-  for id, _ in tree.by_id {
-    if not rooted.has(id) { fail :unrooted(id) }
+spec fn has_no_loop<Id: Key + Copy + Owned, Kind: Key + Copy + Owned, Value: Copy + Owned>(
+  by_id: Map<Id, Node<Id, Kind, Value>>,
+) -> Bool {
+  opaque
+  every ids: List<Id> {
+    if is_loop(by_id, ids) { ids.is_empty() }
   }
+}
 
-  tree
+// In a loop, each node's parent is in the loop too.
+internal spec fn is_loop<Id: Key + Copy + Owned, Kind: Key + Copy + Owned, Value: Copy + Owned>(
+  by_id: Map<Id, Node<Id, Kind, Value>>,
+  ids: [Id],
+) -> Bool {
+  every id in ids { by_id.get(id)?.parent is some(parent) and ids.has(parent) }
 }
 
 pub fn Tree.has(self, id: Id) -> Bool { @by_id.has(id) }
 
+pub spec fn Tree.parent_of(self, id: Id) -> Id? { @by_id.get(id)?.parent }
+
 // Returns a node's children in order, or with none, the nodes at the top level.
-pub fn Tree.children(self, parent: Id?) -> [Id] { @children_of.get(parent) else [] }
+pub fn Tree.children(self, parent: Id?) -> [Id] { listed(@children_of, parent) }
+
+fn listed<Name: Key, Id>(lists: Map<Name, List<Id>>, name: Name) -> [Id] { lists.get(name) else [] }
 
 // Returns all the nodes in document order, where each is followed by its descendants.
 pub fn Tree.nodes(self) -> List<Node<Id, Kind, Value>> { @order().map(id => @by_id[id]) }
@@ -88,12 +106,15 @@ internal fn Tree.order(self) -> Set<Id> {
 // Returns the given nodes, and all that they lead to through children and through the kinds of
 // reference that should be followed.
 internal fn Tree.reach(self, roots: [Id], should_follow: pure fn(Kind) -> Bool) -> Set<Id> {
+  proved require every id in roots { @has(id) }
+  claim every id in result { @has(id) }
   claim every id in roots { result.has(id) }
   claim every id in result { @is_closed_at(id, result, should_follow) }
 
   var found = Set.of(roots), done = 0
   while done < found.size {
     invariant every id in roots { found.has(id) }
+    invariant every id in found { @has(id) }
     invariant every at in 0..done { @is_closed_at(found.key_at(at), found, should_follow) }
 
     id = copy found.key_at(done)
@@ -109,6 +130,12 @@ fn Tree.followed(self, id: Id, should_follow: pure fn(Kind) -> Bool) -> List<Id>
   claim @by_id.get(id) is some(node) and every reference in node.references {
     if reference.target is some(target) and @has(target) and should_follow(reference.kind) {
       result.has(target)
+    }
+  }
+
+  claim every target in result {
+    @has(target) and any reference in @by_id[id].references {
+      reference.target == target and should_follow(reference.kind)
     }
   }
 

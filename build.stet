@@ -1,0 +1,82 @@
+// Builds a tree from a flat list, which may not describe one.
+
+part of tree
+
+// Builds a tree from its nodes. Siblings keep the order that they have in the list, and a parent
+// can come before or after its children.
+pub fn Tree.of(take nodes: List<Node<Id, Kind, Value>>) -> Tree<Id, Kind, Value>
+    fails TreeError<Id> {
+  var by_id = Map<Id, Node<Id, Kind, Value>>(), children_of = Map<Id?, List<Id>>()
+  for node in take nodes {
+    invariant every id, each in by_id { each.id == id }
+    invariant lists_each_child_once(by_id, children_of)
+
+    if by_id.has(node.id) { fail :duplicate_id(node.id) }
+    children_of.get_or_insert(node.parent, []).push(node.id)
+    by_id[node.id] = node
+  }
+
+  for id, node in by_id {
+    if node.parent is some(parent) and not by_id.has(parent) { fail :unknown_parent(id) }
+  }
+
+  rooted = find_rooted(by_id, children_of)
+  for id, _ in by_id {
+    if not rooted.has(id) { fail :unrooted(id) }
+  }
+
+  proof no_loop_if_parents_are_first(by_id, rooted)
+  Tree { by_id, children_of }
+}
+
+// Returns the nodes that are at the top level, or below one that is.
+fn find_rooted<Id: Key + Copy + Owned, Kind: Key + Copy + Owned, Value: Copy + Owned>(
+  by_id: Map<Id, Node<Id, Kind, Value>>,
+  children_of: Map<Id?, List<Id>>,
+) -> Set<Id> {
+  proved require lists_each_child_once(by_id, children_of)
+  claim has_parents_first(by_id, result)
+
+  var found = Set<Id>(), done = 0
+  found.reserve(by_id.size)
+  if children_of.get(none) is some(top) { found.extend(top) }
+  while done < found.size {
+    invariant has_parents_first(by_id, found)
+
+    if children_of.get(some(found.key_at(done))) is some(children) { found.extend(children) }
+    done += 1
+  }
+
+  found
+}
+
+spec fn has_parents_first<Id: Key + Copy + Owned, Kind: Key + Copy + Owned, Value: Copy + Owned>(
+  by_id: Map<Id, Node<Id, Kind, Value>>,
+  order: Set<Id>,
+) -> Bool {
+  every id in order {
+    by_id.get(id) is some(node)
+      and if node.parent is some(parent) { 0 <= rank(order, parent) < rank(order, id) }
+  }
+}
+
+// A position in an order. The top level comes before them all, as does a node that isn't there.
+internal spec fn rank<Id: Key + Copy + Owned>(order: Set<Id>, id: Id?) -> Int {
+  if id is some(key) and order.position(key) is some(at) { at } else { -1 }
+}
+
+proof fn no_loop_if_parents_are_first<Id: Key + Copy + Owned, Kind: Key + Copy + Owned, Value: Copy + Owned>(
+  by_id: Map<Id, Node<Id, Kind, Value>>,
+  order: Set<Id>,
+) {
+  require has_parents_first(by_id, order), every id, _ in by_id { order.has(id) }
+  claim has_no_loop(by_id)
+
+  prove every ids: List<Id> {
+    if is_loop(by_id, ids) { ids.is_empty() }
+  } by {
+    prove every n in 0..=order.size {
+      every id in ids { rank(order, id) >= n }
+    }
+  }
+}
