@@ -49,34 +49,3 @@ fn find_rooted<Id: Key + Copy + Owned, Kind: Key + Copy + Owned, Value: Copy + O
 
   found
 }
-
-spec fn has_parents_first<Id: Key + Copy + Owned, Kind: Key + Copy + Owned, Value: Copy + Owned>(
-  by_id: Map<Id, Node<Id, Kind, Value>>,
-  order: Set<Id>,
-) -> Bool {
-  every id in order {
-    by_id.get(id) is some(node)
-      and if node.parent is some(parent) { 0 <= rank(order, parent) < rank(order, id) }
-  }
-}
-
-// A position in an order. The top level comes before them all, as does a node that isn't there.
-internal spec fn rank<Id: Key + Copy + Owned>(order: Set<Id>, id: Id?) -> Int {
-  if id is some(key) and order.position(key) is some(at) { at } else { -1 }
-}
-
-proof fn no_loop_if_parents_are_first<Id: Key + Copy + Owned, Kind: Key + Copy + Owned, Value: Copy + Owned>(
-  by_id: Map<Id, Node<Id, Kind, Value>>,
-  order: Set<Id>,
-) {
-  require has_parents_first(by_id, order), every id, _ in by_id { order.has(id) }
-  claim has_no_loop(by_id)
-
-  prove every ids: List<Id> {
-    if is_loop(by_id, ids) { ids.is_empty() }
-  } by {
-    prove every n in 0..=order.size {
-      every id in ids { rank(order, id) >= n }
-    }
-  }
-}

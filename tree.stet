@@ -2,7 +2,7 @@
 //
 // It's stored flat, and nothing here recurses, so a tree can be of any depth.
 
-part build, place, proofs/place
+part build, order, place, proofs/order, proofs/place
 
 import ./errors { CopyError, TreeError }
 
@@ -84,25 +84,6 @@ pub fn Tree.children(self, parent: Id?) -> [Id] { listed(@children_of, parent) }
 
 fn listed<Name: Key, Id>(lists: Map<Name, List<Id>>, name: Name) -> [Id] { lists.get(name) else [] }
 
-// Returns all the nodes in document order, where each is followed by its descendants.
-pub fn Tree.nodes(self) -> List<Node<Id, Kind, Value>> { @order().map(id => @by_id[id]) }
-
-// Returns the identifiers in document order. A Set can also say where each one is.
-internal fn Tree.order(self) -> Set<Id> {
-  claim every id in result { @has(id) }
-
-  var order = Set<Id>(), pending = @children(none).reversed()
-  order.reserve(@by_id.size)
-  while pending.pop() is some(id) {
-    invariant (every each in pending { @has(each) }) and every each in order { @has(each) }
-
-    order.add(id)
-    for child in reverse @children(id) { pending.push(child) }
-  }
-
-  order
-}
-
 // Returns the given nodes, and all that they lead to through children and through the kinds of
 // reference that should be followed.
 internal fn Tree.reach(self, roots: [Id], should_follow: pure fn(Kind) -> Bool) -> Set<Id> {
@@ -167,14 +148,6 @@ internal spec fn Tree.is_closed_at(
 // Whether a node is one of the outermost in a set of whole branches.
 internal fn Tree.is_root_of(self, id: Id, branches: Set<Id>) -> Bool {
   branches.has(id) and not (@by_id[id].parent is some(parent) and branches.has(parent))
-}
-
-// Puts some of the tree's nodes in document order.
-internal fn Tree.in_order(self, ids: Set<Id>) -> Set<Id> {
-  claim every id: Id { result.has(id) == ids.has(id) }
-
-  order = @order()
-  Set.of(ids.keys().sorted_by(id => order.position(id) else panic("the node is in this tree")))
 }
 
 // Returns the given nodes and all their ancestors. A none stands for the top level.
