@@ -2,12 +2,12 @@
 
 pub module
 
-part promises
+part promises, proofs/promises
 
 import ./errors
-import ./plan { make_plan }
+import ./plan { Plan, make_plan }
 import ./references { find_loose }
-import ./tree
+import ./tree { Arrival }
 
 pub type Tree<Id, Kind, Value> = tree.Tree<Id, Kind, Value>
 pub type Node<Id, Kind, Value> = tree.Node<Id, Kind, Value>
@@ -46,6 +46,12 @@ pub fn duplicate<Id: Key + Copy + Owned, Kind: Key + Copy + Owned, Value: Key + 
   claim if succeeds { result.adds_each_once(old destination) }
   claim if succeeds { result.preserves(old destination) }
   claim if succeeds { result.has_true_targets(source, old destination, policy) }
+  claim if succeeds { result.has_only_needed(source, selection, policy) }
+  claim if succeeds {
+    result.has_right_parents(source, selection, old destination, place, definitions_in)
+  }
+
+  claim if succeeds { result.keeps_children(old destination) }
   claim if succeeds { result.reports_all(source) }
   claim if succeeds {
     every each in result.loose { references.is_loose(each, result.tree) }
@@ -80,6 +86,12 @@ pub fn duplicate_by<Id: Key + Copy + Owned, Kind: Key + Copy + Owned, Value: Cop
   claim if succeeds { result.adds_each_once(old destination) }
   claim if succeeds { result.preserves(old destination) }
   claim if succeeds { result.has_true_targets(source, old destination, policy) }
+  claim if succeeds { result.has_only_needed(source, selection, policy) }
+  claim if succeeds {
+    result.has_right_parents(source, selection, old destination, place, definitions_in)
+  }
+
+  claim if succeeds { result.keeps_children(old destination) }
   claim if succeeds { result.reports_all(source) }
   claim if succeeds {
     every each in result.loose { references.is_loose(each, result.tree) }
@@ -91,10 +103,23 @@ pub fn duplicate_by<Id: Key + Copy + Owned, Kind: Key + Copy + Owned, Value: Cop
   proof decided.copies_fit(source, destination, new_ids, arrivals, policy)
   destination.insert_all(arrivals)
   loose = find_loose(source, decided.originals, new_ids, destination)
-  reused = Set.of(decided.equals.keys())
-  prove every id: Id {
-    (new_ids.has(id) and not reused.has(id)) == decided.originals.has(id)
+  copied = Copied { tree: destination, new_ids, reused: Set.of(decided.equals.keys()), loose }
+  proof {
+    prove copied.follows(decided, old destination, arrivals)
+    copied.table_is_right(decided, source, selection, policy)
+    copied.copies_are_right(decided, source, old destination, arrivals, policy)
+    copied.nothing_is_captured(decided, source, old destination, arrivals, policy)
+    copied.parents_are_right(
+      decided,
+      source,
+      selection,
+      old destination,
+      place,
+      definitions_in,
+      arrivals,
+      policy,
+    )
   }
 
-  Copied { tree: destination, new_ids, reused, loose }
+  copied
 }

@@ -9,9 +9,20 @@ pub type Place<Id> = first_in(Id?) | last_in(Id?) | after(Id) | after_originals
 // A gap among a parent's children. With no `after`, it's the one before the first child.
 internal data Gap<Id: Key + Copy + Owned> { parent: Id?, after: Id? }
 
+// The parent that a place gives to the copy of a branch.
+pub spec fn Tree.parent_at(self, branch: Id, place: Place<Id>) -> Id? {
+  match place {
+    :first_in(parent) | :last_in(parent) => parent
+    :after(sibling) => @parent_of(sibling)
+    :after_originals => @parent_of(branch)
+  }
+}
+
 // Returns the gap in this tree where the copy of a branch goes.
 internal fn Tree.gap_for(self, branch: Id, place: Place<Id>) -> Gap<Id> fails CopyError<Id> {
-  claim if succeeds { @has_gap(result) }
+  claim if succeeds {
+    @has_gap(result) and result.parent == @parent_at(branch, place)
+  }
 
   match place {
     :first_in(parent) => Gap { ..@gap_at_end(parent), after: none }
@@ -46,6 +57,7 @@ internal spec fn Tree.has_gap(self, gap: Gap<Id>) -> Bool {
 
 // Whether each arrival is new, and goes in a gap of this tree or under another arrival.
 internal spec fn Tree.has_room_for(self, arrivals: Map<Id, Arrival<Id, Kind, Value>>) -> Bool {
+  opaque
   every id, arrival in arrivals {
     arrival.node.id == id
       and not @has(id)

@@ -11,6 +11,7 @@ pub spec fn Copied.is_complete(
   selection: [Id],
   policy: pure fn(Kind) -> Policy,
 ) -> Bool {
+  opaque
   (every id in selection { @is_copied(id) }) and every id, _ in @new_ids {
     (every child in source.children(id) { @new_ids.has(child) })
       and source.by_id.get(id) is some(node)
@@ -30,6 +31,7 @@ pub spec fn Copied.is_faithful(
   source: Tree<Id, Kind, Value>,
   policy: pure fn(Kind) -> Policy,
 ) -> Bool {
+  opaque
   every id, new_id in @new_ids {
     if @is_copied(id) {
       source.by_id.get(id) is some(original)
@@ -42,6 +44,7 @@ pub spec fn Copied.is_faithful(
 
 // The new nodes and the copied ones pair off, so nothing arrives twice or shares an identifier.
 pub spec fn Copied.adds_each_once(self, destination: Tree<Id, Kind, Value>) -> Bool {
+  opaque
   (every id, new_id in @new_ids {
     if @is_copied(id) { not destination.has(new_id) }
   })
@@ -57,6 +60,7 @@ pub spec fn Copied.adds_each_once(self, destination: Tree<Id, Kind, Value>) -> B
 
 // Each of the destination's nodes is as it was, and none of their references gains a target.
 pub spec fn Copied.preserves(self, destination: Tree<Id, Kind, Value>) -> Bool {
+  opaque
   every id, node in destination.by_id {
     identical(@tree.by_id.get(id), some(node)) and every reference in node.references {
       if reference.target is some(target) { @tree.has(target) == destination.has(target) }
@@ -94,6 +98,7 @@ pub spec fn Copied.has_true_targets(
   destination: Tree<Id, Kind, Value>,
   policy: pure fn(Kind) -> Policy,
 ) -> Bool {
+  opaque
   (every _, new_id in @new_ids { @tree.has(new_id) }) and every id, _ in @new_ids {
     if @is_copied(id) and source.by_id.get(id) is some(original) {
       every reference in original.references {
@@ -104,5 +109,48 @@ pub spec fn Copied.has_true_targets(
         }
       }
     }
+  }
+}
+
+// The table has no node that the selection doesn't lead to.
+pub spec fn Copied.has_only_needed(
+  self,
+  source: Tree<Id, Kind, Value>,
+  selection: [Id],
+  policy: pure fn(Kind) -> Policy,
+) -> Bool {
+  opaque
+  every id, _ in @new_ids { references.is_needed(source, selection, policy, id) }
+}
+
+// A selected branch goes where the caller asked, and so does a definition. Any other copy goes
+// under its parent's entry.
+pub spec fn Copied.has_right_parents(
+  self,
+  source: Tree<Id, Kind, Value>,
+  selection: [Id],
+  destination: Tree<Id, Kind, Value>,
+  place: Place<Id>,
+  definitions_in: Id?,
+) -> Bool {
+  opaque
+  every id, new_id in @new_ids {
+    if @is_copied(id) {
+      @tree.parent_of(new_id)
+        == if source.is_outermost(selection, id) {
+          destination.parent_at(id, place)
+        } else if source.parent_of(id) is some(parent) and @new_ids.has(parent) {
+          @new_ids.get(parent)
+        } else {
+          definitions_in
+        }
+    }
+  }
+}
+
+// Each node, and the top level, still has the children that it had, in the same order.
+pub spec fn Copied.keeps_children(self, destination: Tree<Id, Kind, Value>) -> Bool {
+  every parent: Id? {
+    tree.keeps_order(@tree.children(parent), destination.children(parent))
   }
 }

@@ -80,6 +80,29 @@ internal fn find_loose<Id: Key + Copy + Owned, Kind: Key + Copy + Owned, Value: 
   loose
 }
 
+// Whether the selection leads to a node, through children and the references that are brought.
+pub spec fn is_needed<Id: Key + Copy + Owned, Kind: Key + Copy + Owned, Value: Copy + Owned>(
+  source: Tree<Id, Kind, Value>,
+  selection: [Id],
+  policy: pure fn(Kind) -> Policy,
+  id: Id,
+) -> Bool {
+  source.leads_to(selection, id, kind => policy(kind) is :bring)
+}
+
+// Whether a node has a reference to this target, of a kind that isn't cleared.
+pub spec fn would_keep<Id: Key + Copy + Owned, Kind: Key + Copy + Owned, Value: Copy + Owned>(
+  source: Tree<Id, Kind, Value>,
+  id: Id,
+  target: Id,
+  policy: pure fn(Kind) -> Policy,
+) -> Bool {
+  opaque
+  source.by_id.get(id) is some(node) and any reference in node.references {
+    reference.target == target and policy(reference.kind) is not :clear
+  }
+}
+
 pub spec fn lists<Id: Key + Copy + Owned>(
   loose: [LooseReference<Id>],
   node: Id,

@@ -17,10 +17,12 @@ pub data Node<Id: Key + Copy + Owned, Kind: Key + Copy + Owned, Value: Copy + Ow
   references: List<Reference<Id, Kind>> = [],
 }
 
+pub spec fn Node.names(self, id: Id) -> Bool {
+  any reference in @references { reference.target == id }
+}
+
 internal fn Node.targets(self) -> List<Id> {
-  claim every reference in @references {
-    if reference.target is some(target) { result.has(target) }
-  }
+  claim every id: Id { result.has(id) == @names(id) }
 
   @references.filter_map(reference => reference.target)
 }
@@ -77,6 +79,15 @@ internal spec fn is_loop<Id: Key + Copy + Owned, Kind: Key + Copy + Owned, Value
 
 pub fn Tree.has(self, id: Id) -> Bool { @by_id.has(id) }
 
+// Whether a node has an identifier, or a reference names it.
+pub spec fn Tree.mentions(self, id: Id) -> Bool {
+  opaque
+
+  claim if @has(id) { result }
+
+  any key, node in @by_id { key == id or node.names(id) }
+}
+
 pub spec fn Tree.parent_of(self, id: Id) -> Id? { @by_id.get(id)?.parent }
 
 // Returns a node's children in order, or with none, the nodes at the top level.
@@ -89,13 +100,19 @@ fn listed<Name: Key, Id>(lists: Map<Name, List<Id>>, name: Name) -> [Id] { lists
 internal fn Tree.reach(self, roots: [Id], should_follow: pure fn(Kind) -> Bool) -> Set<Id> {
   proved require every id in roots { @has(id) }
   claim every id in result { @has(id) }
-  claim every id in roots { result.has(id) }
-  claim every id in result { @is_closed_at(id, result, should_follow) }
+  claim @is_closed(roots, result, should_follow)
+  claim every id: Id { result.has(id) == @leads_to(roots, id, should_follow) }
 
   var found = Set.of(roots), done = 0
   while done < found.size {
     invariant every id in roots { found.has(id) }
     invariant every id in found { @has(id) }
+    invariant every closed: Set<Id> {
+      if @is_closed(roots, closed, should_follow) {
+        every id in found { closed.has(id) }
+      }
+    }
+
     invariant every at in 0..done { @is_closed_at(found.key_at(at), found, should_follow) }
 
     id = copy found.key_at(done)
@@ -127,6 +144,32 @@ fn Tree.followed(self, id: Id, should_follow: pure fn(Kind) -> Bool) -> List<Id>
       none
     }
   })
+}
+
+// Whether no set can have the roots, and all that each of its nodes leads to, without this node.
+pub spec fn Tree.leads_to(self, roots: [Id], id: Id, should_follow: pure fn(Kind) -> Bool) -> Bool {
+  opaque
+  every closed: Set<Id> {
+    if @is_closed(roots, closed, should_follow) { closed.has(id) }
+  }
+}
+
+spec fn Tree.is_closed(
+  self,
+  roots: [Id],
+  found: Set<Id>,
+  should_follow: pure fn(Kind) -> Bool,
+) -> Bool {
+  (every id in roots { found.has(id) })
+    and every id in found { @is_closed_at(id, found, should_follow) }
+}
+
+// Whether a node is one of these, or is below one.
+pub spec fn Tree.is_within(self, roots: [Id], id: Id) -> Bool { @leads_to(roots, id, _ => false) }
+
+// Whether a node is one of these, and isn't below another.
+pub spec fn Tree.is_outermost(self, roots: [Id], id: Id) -> Bool {
+  @is_within(roots, id) and not (@parent_of(id) is some(parent) and @is_within(roots, parent))
 }
 
 // Whether a set has a node's children, and the targets that it should be followed to.

@@ -65,7 +65,7 @@ proof fn fillings_fit<Id: Key + Copy + Owned, Kind: Key + Copy + Owned, Value: C
   }
 }
 
-spec fn is_union_of<Id: Key + Copy + Owned, Kind: Key + Copy + Owned, Value: Copy + Owned>(
+internal spec fn is_union_of<Id: Key + Copy + Owned, Kind: Key + Copy + Owned, Value: Copy + Owned>(
   by_id: Map<Id, Node<Id, Kind, Value>>,
   tree: Tree<Id, Kind, Value>,
   arrivals: Map<Id, Arrival<Id, Kind, Value>>,

@@ -1,6 +1,193 @@
-// Why a plan's copies can be put in the destination.
+// What's known of a plan at each stage, and why its copies can be put in the destination.
 
 part of plan
+
+spec fn has_all_brought<Id: Key + Copy + Owned, Kind: Key + Copy + Owned, Value: Copy + Owned>(
+  ids: Set<Id>,
+  source: Tree<Id, Kind, Value>,
+  policy: pure fn(Kind) -> Policy,
+) -> Bool {
+  opaque
+  every id in ids {
+    source.by_id.get(id) is some(node) and every reference in node.references {
+      if reference.target is some(target)
+          and source.has(target)
+          and policy(reference.kind) is :bring {
+        ids.has(target)
+      }
+    }
+  }
+}
+
+// Whether the plan has all that the selection leads to, and nothing else.
+internal spec fn Plan.has_all_needed<Id, Kind: Key + Copy + Owned, Value: Copy + Owned>(
+  self,
+  source: Tree<Id, Kind, Value>,
+  selection: [Id],
+  policy: pure fn(Kind) -> Policy,
+) -> Bool {
+  opaque
+  (every id in selection { @originals.has(id) }) and every id: Id {
+    if @has(id) {
+      references.is_needed(source, selection, policy, id)
+        and (every child in source.children(id) { @has(child) })
+        and source.by_id.get(id) is some(node)
+        and every reference in node.references {
+          if reference.target is some(target)
+              and source.has(target)
+              and policy(reference.kind) is :bring {
+            @has(target)
+          }
+        }
+    }
+  }
+}
+
+spec fn is_gap_for<Id: Key + Copy + Owned, Kind: Key + Copy + Owned, Value: Copy + Owned>(
+  gap: Gap<Id>?,
+  id: Id,
+  source: Tree<Id, Kind, Value>,
+  selected: Set<Id>,
+  needed: Set<Id>,
+  destination: Tree<Id, Kind, Value>,
+  place: Place<Id>,
+  definitions_in: Id?,
+) -> Bool {
+  if source.is_root_of(id, selected) {
+    gap is some(found) and found.parent == destination.parent_at(id, place)
+  } else if source.is_root_of(id, needed) {
+    gap is some(found) and found.parent == definitions_in
+  } else {
+    gap is none
+  }
+}
+
+spec fn are_gaps_for<Id: Key + Copy + Owned, Kind: Key + Copy + Owned, Value: Copy + Owned>(
+  gaps: Map<Id, Gap<Id>>,
+  source: Tree<Id, Kind, Value>,
+  selected: Set<Id>,
+  needed: Set<Id>,
+  destination: Tree<Id, Kind, Value>,
+  place: Place<Id>,
+  definitions_in: Id?,
+) -> Bool {
+  opaque
+  (every _, gap in gaps { destination.has_gap(gap) }) and every id in needed {
+    source.has(id)
+      and is_gap_for(gaps.get(id), id, source, selected, needed, destination, place, definitions_in)
+  }
+}
+
+// Whether each copy has a gap in the destination, or else a parent to go under.
+internal spec fn Plan.has_places<Id, Kind: Key + Copy + Owned, Value: Copy + Owned>(
+  self,
+  source: Tree<Id, Kind, Value>,
+  destination: Tree<Id, Kind, Value>,
+) -> Bool {
+  opaque
+  (every _, gap in @gaps { destination.has_gap(gap) }) and every id in @originals {
+    @gaps.has(id) or (source.parent_of(id) is some(parent) and @has(parent))
+  }
+}
+
+internal spec fn Plan.has_right_gaps<Id, Kind: Key + Copy + Owned, Value: Copy + Owned>(
+  self,
+  source: Tree<Id, Kind, Value>,
+  selection: [Id],
+  destination: Tree<Id, Kind, Value>,
+  place: Place<Id>,
+  definitions_in: Id?,
+) -> Bool {
+  opaque
+  every id in @originals {
+    if source.is_outermost(selection, id) {
+      @gaps.get(id) is some(gap) and gap.parent == destination.parent_at(id, place)
+    } else if source.parent_of(id) is some(parent) and @has(parent) {
+      not @gaps.has(id)
+    } else {
+      @gaps.get(id) is some(gap) and gap.parent == definitions_in
+    }
+  }
+}
+
+proof fn Plan.gaps_are_right<Id, Kind: Key + Copy + Owned, Value: Copy + Owned>(
+  self,
+  source: Tree<Id, Kind, Value>,
+  selection: [Id],
+  selected: Set<Id>,
+  needed: Set<Id>,
+  destination: Tree<Id, Kind, Value>,
+  place: Place<Id>,
+  definitions_in: Id?,
+) {
+  require are_gaps_for(@gaps, source, selected, needed, destination, place, definitions_in)
+  require every id: Id { @has(id) == needed.has(id) }
+  require every id: Id { selected.has(id) == source.is_within(selection, id) }
+  claim @has_places(source, destination)
+  claim @has_right_gaps(source, selection, destination, place, definitions_in)
+
+  unfold are_gaps_for(@gaps, source, selected, needed, destination, place, definitions_in)
+}
+
+internal spec fn Plan.is_taken<Id, Kind: Key + Copy + Owned, Value: Copy + Owned>(
+  self,
+  id: Id,
+  source: Tree<Id, Kind, Value>,
+  destination: Tree<Id, Kind, Value>,
+  policy: pure fn(Kind) -> Policy,
+) -> Bool {
+  destination.mentions(id)
+    or (not @has(id)
+      and any original in @originals { references.would_keep(source, original, id, policy) })
+}
+
+internal spec fn Plan.is_named_by(self, new_ids: Map<Id, Id>) -> Bool {
+  (every id: Id { new_ids.has(id) == @has(id) })
+    and every id, equal in @equals { new_ids.get(id) == equal }
+}
+
+internal spec fn Plan.keeps_apart(self, new_ids: Map<Id, Id>) -> Bool {
+  opaque
+  every a in @originals {
+    every b in @originals { a == b or new_ids.get(a) != new_ids.get(b) }
+  }
+}
+
+// Whether the arrivals are the originals' copies, and nothing else.
+internal spec fn Plan.has_copies<Id, Kind: Key + Copy + Owned, Value: Copy + Owned>(
+  self,
+  arrivals: Map<Id, Arrival<Id, Kind, Value>>,
+  source: Tree<Id, Kind, Value>,
+  new_ids: Map<Id, Id>,
+  policy: pure fn(Kind) -> Policy,
+) -> Bool {
+  opaque
+  (every id in @originals { @has_copy(arrivals, id, source, new_ids, policy) })
+    and every new_id, _ in arrivals {
+      any id in @originals { new_ids.get(id) == new_id }
+    }
+}
+
+internal spec fn Plan.has_copy<Id, Kind: Key + Copy + Owned, Value: Copy + Owned>(
+  self,
+  arrivals: Map<Id, Arrival<Id, Kind, Value>>,
+  id: Id,
+  source: Tree<Id, Kind, Value>,
+  new_ids: Map<Id, Id>,
+  policy: pure fn(Kind) -> Policy,
+) -> Bool {
+  source.by_id.get(id) is some(original)
+    and new_ids.get(id) is some(new_id)
+    and arrivals.get(new_id) is some(arrival)
+    and arrival.node.id == new_id
+    and is_copy_of(arrival.node, original, new_ids, policy)
+    and if @gaps.get(id) is some(gap) {
+      arrival.gap() == gap
+    } else {
+      arrival.after is none
+        and if original.parent is some(parent) { arrival.node.parent == new_ids.get(parent) }
+    }
+}
 
 internal proof fn Plan.copies_fit<Id, Kind: Key + Copy + Owned, Value: Copy + Owned>(
   self,
@@ -16,13 +203,12 @@ internal proof fn Plan.copies_fit<Id, Kind: Key + Copy + Owned, Value: Copy + Ow
     new_ids.get(id) is some(new_id) and not destination.has(new_id)
   }
 
-  require every id in @originals { @has_copy(arrivals, id, source, new_ids, policy) }
-  require every new_id, _ in arrivals {
-    any id in @originals { new_ids.get(id) == new_id }
-  }
-
+  require @has_copies(arrivals, source, new_ids, policy)
   claim destination.has_room_for(arrivals)
   claim tree.form_no_loop(arrivals)
+
+  unfold @has_places(source, destination)
+  unfold @has_copies(arrivals, source, new_ids, policy)
 
   // The originals of a loop would be a loop in the source.
   prove every ids: List<Id> {

@@ -1,0 +1,99 @@
+// Why carrying out a plan keeps the promises.
+
+part of branches
+
+spec fn Copied.has_table_of(self, decided: Plan<Id>) -> Bool {
+  decided.is_named_by(@new_ids)
+    and (every id: Id { @is_copied(id) == decided.originals.has(id) })
+    and every id: Id { @reused.has(id) == decided.equals.has(id) }
+}
+
+spec fn Copied.follows(
+  self,
+  decided: Plan<Id>,
+  destination: Tree<Id, Kind, Value>,
+  arrivals: Map<Id, Arrival<Id, Kind, Value>>,
+) -> Bool {
+  @has_table_of(decided)
+    and tree.is_union_of(@tree.by_id, destination, arrivals)
+    and every id, _ in arrivals { not destination.has(id) }
+}
+
+proof fn Copied.table_is_right(
+  self,
+  decided: Plan<Id>,
+  source: Tree<Id, Kind, Value>,
+  selection: [Id],
+  policy: pure fn(Kind) -> Policy,
+) {
+  require @has_table_of(decided), decided.has_all_needed(source, selection, policy)
+  claim @is_complete(source, selection, policy) and @has_only_needed(source, selection, policy)
+
+  unfold decided.has_all_needed(source, selection, policy)
+}
+
+proof fn Copied.copies_are_right(
+  self,
+  decided: Plan<Id>,
+  source: Tree<Id, Kind, Value>,
+  destination: Tree<Id, Kind, Value>,
+  arrivals: Map<Id, Arrival<Id, Kind, Value>>,
+  policy: pure fn(Kind) -> Policy,
+) {
+  require @follows(decided, destination, arrivals), decided.keeps_apart(@new_ids)
+  require decided.has_copies(arrivals, source, @new_ids, policy)
+  claim @is_faithful(source, policy)
+  claim @adds_each_once(destination) by { unfold decided.keeps_apart(@new_ids) }
+
+  unfold decided.has_copies(arrivals, source, @new_ids, policy)
+}
+
+proof fn Copied.parents_are_right(
+  self,
+  decided: Plan<Id>,
+  source: Tree<Id, Kind, Value>,
+  selection: [Id],
+  destination: Tree<Id, Kind, Value>,
+  place: Place<Id>,
+  definitions_in: Id?,
+  arrivals: Map<Id, Arrival<Id, Kind, Value>>,
+  policy: pure fn(Kind) -> Policy,
+) {
+  require @follows(decided, destination, arrivals)
+  require decided.has_copies(arrivals, source, @new_ids, policy)
+  require decided.has_right_gaps(source, selection, destination, place, definitions_in)
+  claim @has_right_parents(source, selection, destination, place, definitions_in)
+
+  unfold decided.has_copies(arrivals, source, @new_ids, policy)
+  unfold decided.has_right_gaps(source, selection, destination, place, definitions_in)
+}
+
+proof fn Copied.nothing_is_captured(
+  self,
+  decided: Plan<Id>,
+  source: Tree<Id, Kind, Value>,
+  destination: Tree<Id, Kind, Value>,
+  arrivals: Map<Id, Arrival<Id, Kind, Value>>,
+  policy: pure fn(Kind) -> Policy,
+) {
+  require @follows(decided, destination, arrivals)
+  require @is_faithful(source, policy), @adds_each_once(destination)
+  require every _, equal in decided.equals { destination.has(equal) }
+  require every id in decided.originals {
+    @new_ids.get(id) is some(new_id) and not decided.is_taken(new_id, source, destination, policy)
+  }
+
+  claim @preserves(destination)
+  claim @has_true_targets(source, destination, policy)
+
+  prove every id, _ in @tree.by_id {
+    destination.has(id) or not decided.is_taken(id, source, destination, policy)
+  } by {
+    unfold @adds_each_once(destination)
+  }
+
+  prove every id, new_id in @new_ids { @tree.has(new_id) } by {
+    unfold @is_faithful(source, policy)
+    cases decided.equals.has(id)
+  }
+}
