@@ -3,11 +3,11 @@
 // Both trees are numbered in document order. A branch is then a run of positions, and in two
 // branches of the same shape, the nodes that correspond are at the same offset from their roots.
 
-part lookalikes
+part lookalikes, proofs/matches, proofs/spans
 
 import ./partition { Edge, Partition }
 import ./references { Policy }
-import ./tree { Reference, Tree }
+import ./tree { Reference, Stretch, Tree, rank }
 import ./verdicts { Verdicts }
 
 // The positions of an outermost branch among the needed nodes. Unless its root was selected, it's a
@@ -28,19 +28,36 @@ internal type Matcher<Id: Key + Copy + Owned, Kind: Key + Copy + Owned, Value: C
   // All of the destination's nodes.
   present: Set<Id>,
 }
+  claim @source.are_branches(@needed) and @source.is_document_order(@needed)
+  claim @destination.is_document_order(@present)
+    and every id: Id { @present.has(id) == @destination.has(id) }
+  claim @span_of.size == @needed.size and are_spans_of(@span_of, @source, @needed)
+  claim every definition in @definitions { definition.is_in(@span_of) }
 
-// `needed` has to be in document order.
 internal fn Matcher.new(
   source: Tree<Id, Kind, Value>,
   selected: Set<Id>,
   needed: Set<Id>,
   destination: Tree<Id, Kind, Value>,
 ) -> Matcher<Id, Kind, Value> {
+  proved require source.are_branches(needed), source.is_document_order(needed)
+  claim identical(result.source, source) and identical(result.destination, destination)
   claim identical(result.selected, selected) and identical(result.needed, needed)
-  claim every id in result.present { destination.has(id) }
 
+  proof if needed.size > 0 { source.parent_is_first(needed, needed.key_at(0)) }
   var span_of = List<Span>(), definitions = List<Span>()
-  for end in 1..=needed.size {
+  for last in 0..needed.size {
+    invariant span_of.size <= last and are_spans_of(span_of, source, needed)
+    invariant every definition in definitions { definition.is_in(span_of) }
+    invariant if last == needed.size {
+      span_of.size == last
+    } else {
+      every at in span_of.size..=last {
+        source.is_root_of(needed.key_at(at), needed) == (at == span_of.size)
+      }
+    }
+
+    end = last + 1
     if end < needed.size and not source.is_root_of(needed.key_at(end), needed) { continue }
     span = Span { start: span_of.size, size: end - span_of.size }
     span_of.grow_to(end, span)
@@ -138,26 +155,65 @@ fn Matcher.compare<Id, Kind, Value, Content: Key + Copy + Owned>(
   policy: pure fn(Kind) -> Policy,
   content: pure fn(Value) -> Content,
 ) -> List<Pairing>? {
-  var conditions = List<Pairing>()
+  claim if @can_compare(pairing) and result is some(conditions) {
+    @matches(pairing, conditions, policy, content)
+      and every condition in conditions { @can_compare(condition) }
+  }
 
-  // While the numbers of children agree, the destination's branch can't end before this one does.
+  var conditions = List<Pairing>()
   for offset in 0..pairing.definition.size {
-    ours = @source.by_id[@needed.key_at(pairing.definition.start + offset)]
-    theirs = @destination.by_id[@present.key_at(pairing.at + offset)]
-    if content(ours.value) != content(theirs.value)
-        or @source.children(ours.id).size != @destination.children(theirs.id).size
-        or ours.references.size != theirs.references.size {
-      return none
+    invariant if @can_compare(pairing) {
+      @has_one_shape(pairing, offset) and every condition in conditions { @can_compare(condition) }
     }
 
-    for index, reference in ours.references {
-      if not @can_match(pairing, reference, theirs.references[index], policy, edit conditions) {
-        return none
-      }
+    invariant every done in 0..offset { @nodes_match(pairing, done, conditions, policy, content) }
+
+    proof if @can_compare(pairing) { @next_nodes_correspond(pairing, offset) }
+    spec before = conditions
+    if not @compare_nodes(pairing, offset, policy, content, edit conditions) { return none }
+    prove every done in 0..offset { @nodes_match(pairing, done, conditions, policy, content) } by {
+      @nodes_still_match(pairing, done, before, conditions, policy, content)
     }
   }
 
   conditions
+}
+
+fn Matcher.compare_nodes<Id, Kind, Value, Content: Key + Copy + Owned>(
+  self,
+  pairing: Pairing,
+  offset: Int,
+  policy: pure fn(Kind) -> Policy,
+  content: pure fn(Value) -> Content,
+  edit conditions: List<Pairing>,
+) -> Bool {
+  claim if result {
+    @nodes_match(pairing, offset, conditions, policy, content)
+      and @have_as_many_children(pairing, offset)
+  }
+
+  claim @adds_to(old conditions, conditions)
+
+  ours = @source.by_id[@needed.key_at(pairing.definition.start + offset)]
+  theirs = @destination.by_id[@present.key_at(pairing.at + offset)]
+  if content(ours.value) != content(theirs.value)
+      or @source.children(ours.id).size != @destination.children(theirs.id).size
+      or ours.references.size != theirs.references.size {
+    return false
+  }
+
+  for index, reference in ours.references {
+    invariant @adds_to(old conditions, conditions)
+    invariant every done in 0..index {
+      @references_match(pairing, ours.references[done], theirs.references[done], conditions, policy)
+    }
+
+    if not @can_match(pairing, reference, theirs.references[index], policy, edit conditions) {
+      return false
+    }
+  }
+
+  true
 }
 
 // Whether a reference in the destination can stand in for one in a definition. If that depends on
@@ -170,6 +226,9 @@ fn Matcher.can_match(
   policy: pure fn(Kind) -> Policy,
   edit conditions: List<Pairing>,
 ) -> Bool {
+  claim if result { @references_match(pairing, ours, theirs, conditions, policy) }
+  claim @adds_to(old conditions, conditions)
+
   if ours.kind != theirs.kind { return false }
   target = ours.target else return theirs.target is none
   our_position = @needed.position(target)
@@ -178,6 +237,7 @@ fn Matcher.can_match(
 
   their_target = theirs.target else return false
   their_position = @present.position(their_target) else return false
+  proof @span_holds(target)
   span = @span_of[our_position]
   their_root = their_position - (our_position - span.start)
   if span == pairing.definition { return their_root == pairing.at }

@@ -1,0 +1,88 @@
+// What comparing a definition with one branch of the destination shows.
+
+part of reuse
+
+// Whether two nodes are at the same offset in a pairing's branches.
+spec fn Matcher.pairs(self, pairing: Pairing, ours: Id, theirs: Id) -> Bool {
+  @needed.has(ours)
+    and @present.has(theirs)
+    and pairing.definition.has(rank(@needed, ours))
+    and rank(@present, theirs) - pairing.at == rank(@needed, ours) - pairing.definition.start
+}
+
+spec fn Matcher.references_match(
+  self,
+  pairing: Pairing,
+  ours: Reference<Id, Kind>,
+  theirs: Reference<Id, Kind>,
+  conditions: [Pairing],
+  policy: pure fn(Kind) -> Policy,
+) -> Bool {
+  ours.kind == theirs.kind
+    and if ours.target is some(target) and @needed.has(target) {
+      theirs.target is some(other)
+        and if @span_of.get(rank(@needed, target)) == pairing.definition {
+          @pairs(pairing, target, other)
+        } else {
+          not @selected.has(target)
+            and any condition in conditions { @pairs(condition, target, other) }
+        }
+    } else {
+      theirs.target == ours.target or (theirs.target is none and policy(ours.kind) is :clear)
+    }
+}
+
+spec fn Matcher.nodes_match<Id, Kind, Value, Content: Key + Copy + Owned>(
+  self,
+  pairing: Pairing,
+  offset: Int,
+  conditions: [Pairing],
+  policy: pure fn(Kind) -> Policy,
+  content: pure fn(Value) -> Content,
+) -> Bool {
+  opaque
+  @our_side(pairing).id_at(offset) is some(our_id)
+    and @their_side(pairing).id_at(offset) is some(their_id)
+    and @source.by_id.get(our_id) is some(ours)
+    and @destination.by_id.get(their_id) is some(theirs)
+    and content(ours.value) == content(theirs.value)
+    and ours.references.size == theirs.references.size
+    and every index, reference in ours.references {
+      @references_match(pairing, reference, theirs.references[index], conditions, policy)
+    }
+}
+
+// Whether a pairing's branches are equal, supposing that those of the conditions are.
+spec fn Matcher.matches<Id, Kind, Value, Content: Key + Copy + Owned>(
+  self,
+  pairing: Pairing,
+  conditions: [Pairing],
+  policy: pure fn(Kind) -> Policy,
+  content: pure fn(Value) -> Content,
+) -> Bool {
+  opaque
+  @has_one_shape(pairing, pairing.definition.size) and every offset in 0..pairing.definition.size {
+    @nodes_match(pairing, offset, conditions, policy, content)
+  }
+}
+
+spec fn Matcher.adds_to(self, before: [Pairing], conditions: [Pairing]) -> Bool {
+  (every condition in before { conditions.has(condition) })
+    and every condition in conditions { before.has(condition) or @can_compare(condition) }
+}
+
+proof fn Matcher.nodes_still_match<Id, Kind, Value, Content: Key + Copy + Owned>(
+  self,
+  pairing: Pairing,
+  offset: Int,
+  before: [Pairing],
+  conditions: [Pairing],
+  policy: pure fn(Kind) -> Policy,
+  content: pure fn(Value) -> Content,
+) {
+  require @nodes_match(pairing, offset, before, policy, content), @adds_to(before, conditions)
+  claim @nodes_match(pairing, offset, conditions, policy, content)
+
+  unfold @nodes_match(pairing, offset, before, policy, content)
+  unfold @nodes_match(pairing, offset, conditions, policy, content)
+}
