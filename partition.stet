@@ -13,6 +13,7 @@ internal type Partition {
   class_of: List<Int>,
   classes: List<Run>,
 }
+  claim every vertex in @members { 0 <= vertex < @members.size }
 
 // Returns the largest classes in which all vertices have the same label, and their edges in each
 // slot lead to the same class. There's a label for each vertex.
@@ -35,7 +36,11 @@ internal fn refine(labels: [Int], edges: [Edge]) -> Partition {
 }
 
 // Returns the vertices that are in the same class as this one, in ascending order.
-internal fn Partition.peers(self, vertex: Int) -> [Int] { @members_of(@class_of[vertex]) }
+internal fn Partition.peers(self, vertex: Int) -> [Int] {
+  claim every peer in result { peer >= 0 }
+
+  @members_of(@class_of[vertex])
+}
 
 fn Partition.by_label(labels: [Int]) -> Partition {
   var members = List.filled_by(labels.size, vertex => vertex)

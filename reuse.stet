@@ -114,13 +114,8 @@ fn Matcher.find_equals<Id, Kind, Value, Content: Key + Copy + Owned>(
 
   var equals = Map<Id, Id>(), verdicts = Verdicts<Pairing>.new()
   for definition in @definitions {
-    at = @first_candidate(definition, lookalikes, at => {
-      verdicts.holds(Pairing { definition, at }, pairing => {
-        if changing.has(@present.key_at(pairing.at)) { return none }
-        @compare(pairing, policy, content)
-      })
-    }) else continue
-
+    at = @first_equal(definition, lookalikes, edit verdicts, changing, policy, content)
+      else continue
     for offset in 0..definition.size {
       id = @needed.key_at(definition.start + offset)
       if not @selected.has(id) { equals[id] = @present.key_at(at + offset) }
@@ -132,19 +127,58 @@ fn Matcher.find_equals<Id, Kind, Value, Content: Key + Copy + Owned>(
 
 // The node with the same identifier is tried first, so that within one document a copy shares the
 // very definition that its original uses, and not one that looks like it.
-fn Matcher.first_candidate(
+fn Matcher.first_equal<Id, Kind, Value, Content: Key + Copy + Owned>(
   self,
   definition: Span,
   lookalikes: Partition,
-  is_equal: fn(Int) -> Bool,
+  edit verdicts: Verdicts<Pairing>,
+  changing: Set<Id>,
+  policy: pure fn(Kind) -> Policy,
+  content: pure fn(Value) -> Content,
 ) -> Int? {
-  if @present.position(@needed.key_at(definition.start)) is some(at) and is_equal(at) { return at }
+  proved require definition.is_in(@span_of), @can_trust(verdicts, changing, policy, content)
+  claim @can_trust(verdicts, changing, policy, content)
+  claim if result is some(at) { is_accepted(Pairing { definition, at }, verdicts) }
+
+  if @present.position(@needed.key_at(definition.start)) is some(at)
+      and @is_equal(Pairing { definition, at }, edit verdicts, changing, policy, content) {
+    return at
+  }
+
   for at in lookalikes.peers(@present.size + definition.start) {
     if at >= @present.size { break }
-    if is_equal(at) { return at }
+    if @is_equal(Pairing { definition, at }, edit verdicts, changing, policy, content) { return at }
   }
 
   none
+}
+
+fn Matcher.is_equal<Id, Kind, Value, Content: Key + Copy + Owned>(
+  self,
+  pairing: Pairing,
+  edit verdicts: Verdicts<Pairing>,
+  changing: Set<Id>,
+  policy: pure fn(Kind) -> Policy,
+  content: pure fn(Value) -> Content,
+) -> Bool {
+  proved require @can_compare(pairing), @can_trust(verdicts, changing, policy, content)
+  claim @can_trust(verdicts, changing, policy, content)
+  claim if result { is_accepted(pairing, verdicts) }
+
+  // There can be far more of these quick refusals than would be worth remembering.
+  if not verdicts.asked.has(pairing) and @compare(pairing, changing, policy, content) is none {
+    return false
+  }
+
+  verdicts.ask(pairing)
+  while verdicts.next_open() is some(open) {
+    invariant @can_trust(verdicts, changing, policy, content) and verdicts.asked.has(pairing)
+
+    proof unfold @can_trust(verdicts, changing, policy, content)
+    verdicts.answer(@compare(open, changing, policy, content))
+  }
+
+  verdicts.holds(pairing)
 }
 
 // Returns none if the two branches differ. Otherwise they're equal as long as the returned pairings
@@ -152,23 +186,26 @@ fn Matcher.first_candidate(
 fn Matcher.compare<Id, Kind, Value, Content: Key + Copy + Owned>(
   self,
   pairing: Pairing,
+  changing: Set<Id>,
   policy: pure fn(Kind) -> Policy,
   content: pure fn(Value) -> Content,
 ) -> List<Pairing>? {
-  claim if @can_compare(pairing) and result is some(conditions) {
+  proved require @can_compare(pairing)
+  claim if result is some(conditions) {
     @matches(pairing, conditions, policy, content)
+      and @is_outside(pairing, changing)
       and every condition in conditions { @can_compare(condition) }
   }
 
+  if changing.has(@present.key_at(pairing.at)) { return none }
+
   var conditions = List<Pairing>()
   for offset in 0..pairing.definition.size {
-    invariant if @can_compare(pairing) {
-      @has_one_shape(pairing, offset) and every condition in conditions { @can_compare(condition) }
-    }
-
+    invariant @has_one_shape(pairing, offset)
+    invariant every condition in conditions { @can_compare(condition) }
     invariant every done in 0..offset { @nodes_match(pairing, done, conditions, policy, content) }
 
-    proof if @can_compare(pairing) { @next_nodes_correspond(pairing, offset) }
+    proof @next_nodes_correspond(pairing, offset)
     spec before = conditions
     if not @compare_nodes(pairing, offset, policy, content, edit conditions) { return none }
     prove every done in 0..offset { @nodes_match(pairing, done, conditions, policy, content) } by {

@@ -86,3 +86,28 @@ proof fn Matcher.nodes_still_match<Id, Kind, Value, Content: Key + Copy + Owned>
   unfold @nodes_match(pairing, offset, before, policy, content)
   unfold @nodes_match(pairing, offset, conditions, policy, content)
 }
+
+spec fn Matcher.is_outside(self, pairing: Pairing, changing: Set<Id>) -> Bool {
+  @their_side(pairing).id_at(0) is some(root) and not changing.has(root)
+}
+
+// Whether each pairing that has been looked into, and not refuted, matched.
+spec fn Matcher.can_trust<Id, Kind, Value, Content: Key + Copy + Owned>(
+  self,
+  verdicts: Verdicts<Pairing>,
+  changing: Set<Id>,
+  policy: pure fn(Kind) -> Policy,
+  content: pure fn(Value) -> Content,
+) -> Bool {
+  opaque
+  (every pairing in verdicts.asked { @can_compare(pairing) }) and every at in 0..verdicts.done {
+    if verdicts.holds(verdicts.asked.key_at(at)) {
+      @matches(verdicts.asked.key_at(at), verdicts.conditions[at], policy, content)
+        and @is_outside(verdicts.asked.key_at(at), changing)
+    }
+  }
+}
+
+spec fn is_accepted(pairing: Pairing, verdicts: Verdicts<Pairing>) -> Bool {
+  verdicts.done == verdicts.asked.size and verdicts.asked.has(pairing) and verdicts.holds(pairing)
+}
