@@ -4,6 +4,7 @@ pub module
 
 part promises, proofs/promises
 
+import ./equality { Reuse }
 import ./errors
 import ./plan { Plan, make_plan }
 import ./references { find_loose }
@@ -52,22 +53,19 @@ pub fn duplicate<Id: Key + Copy + Owned, Kind: Key + Copy + Owned, Value: Key + 
   }
 
   claim if succeeds { result.keeps_children(old destination) }
+  claim if succeeds {
+    result.reuses_only_equals(source, selection, old destination, policy, itself)
+  }
+
   claim if succeeds { result.reports_all(source) }
   claim if succeeds {
     every each in result.loose { references.is_loose(each, result.tree) }
   }
 
-  duplicate_by(
-    source,
-    selection,
-    destination,
-    place,
-    definitions_in,
-    policy,
-    fresh_id,
-    value => value,
-  )
+  duplicate_by(source, selection, destination, place, definitions_in, policy, fresh_id, itself)
 }
+
+fn itself<Value: Copy + Owned>(value: Value) -> Value { value }
 
 // The same as `duplicate`, except that two values count as equal if their `content` is. That suits
 // values that hold floats, or that have a part, such as a label, which shouldn't prevent reuse.
@@ -92,6 +90,10 @@ pub fn duplicate_by<Id: Key + Copy + Owned, Kind: Key + Copy + Owned, Value: Cop
   }
 
   claim if succeeds { result.keeps_children(old destination) }
+  claim if succeeds {
+    result.reuses_only_equals(source, selection, old destination, policy, content)
+  }
+
   claim if succeeds { result.reports_all(source) }
   claim if succeeds {
     every each in result.loose { references.is_loose(each, result.tree) }
@@ -109,6 +111,7 @@ pub fn duplicate_by<Id: Key + Copy + Owned, Kind: Key + Copy + Owned, Value: Cop
     copied.table_is_right(decided, source, selection, policy)
     copied.copies_are_right(decided, source, old destination, arrivals, policy)
     copied.nothing_is_captured(decided, source, old destination, arrivals, policy)
+    copied.reuse_is_right(decided, source, selection, old destination, arrivals, policy, content)
     copied.parents_are_right(
       decided,
       source,

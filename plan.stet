@@ -2,10 +2,11 @@
 
 part proofs/plan
 
+import ./equality { Reuse }
 import ./errors { CopyError }
 import ./fresh
 import ./references { Policy, is_copy_of, redirect }
-import ./reuse { Matcher }
+import ./reuse { Matcher, has_all_children }
 import ./tree { Arrival, Gap, Node, Place, Reference, Tree }
 
 internal data Plan<Id: Key + Copy + Owned> {
@@ -27,6 +28,10 @@ internal fn make_plan<Id: Key + Copy + Owned, Kind: Key + Copy + Owned, Value: C
   content: pure fn(Value) -> Content,
 ) -> Plan<Id> fails CopyError<Id> {
   claim if succeeds { result.has_all_needed(source, selection, policy) }
+  claim if succeeds {
+    result.reuses_only_equals(source, selection, destination, policy, content)
+  }
+
   claim if succeeds { result.has_places(source, destination) }
   claim if succeeds {
     result.has_right_gaps(source, selection, destination, place, definitions_in)
@@ -40,13 +45,16 @@ internal fn make_plan<Id: Key + Copy + Owned, Kind: Key + Copy + Owned, Value: C
   selected = source.reach(selection, _ => false)
   needed = find_needed(source, selection, policy)
   (gaps, branch_parents) = find_gaps(source, selected, needed, destination, place, definitions_in)
-  equals = Matcher.new(source, selected, needed, destination)
-    .find_reusable(branch_parents, definitions_in, policy, content)
+  matcher = Matcher.new(source, selected, needed, destination)
+  equals = matcher.find_reusable(branch_parents, definitions_in, policy, content)
 
   decided = Plan { originals: find_originals(selected, needed, equals), equals, gaps }
-  prove every id: Id { decided.has(id) == needed.has(id) }
+  prove decided.is_split_of(source, selected, needed)
   proof decided.gaps_are_right(
     source, selection, selected, needed, destination, place, definitions_in,
+  )
+  proof decided.reuse_is_right(
+    matcher, selection, branch_parents, place, definitions_in, policy, content,
   )
   decided
 }
@@ -62,14 +70,29 @@ fn find_needed<Id: Key + Copy + Owned, Kind: Key + Copy + Owned, Value: Copy + O
     result.has(id) == references.is_needed(source, selection, policy, id)
   }
 
-  claim every id in selection { result.has(id) }
+  claim every id: Id {
+    if source.is_within(selection, id) { result.has(id) }
+  }
+
   claim source.are_branches(result) and source.is_document_order(result)
   claim has_all_brought(result, source, policy)
 
   reached = source.reach(selection, kind => policy(kind) is :bring)
   needed = source.in_order(reached)
+  prove every id: Id {
+    if source.is_within(selection, id) { reached.has(id) }
+  } by {
+    source.branches_have_descendants(reached.keys(), selection, id)
+  }
+
   prove every id in needed {
-    source.is_closed_at(id, reached, kind => policy(kind) is :bring)
+    every reference in source.by_id[id].references {
+      if reference.target is some(target)
+          and source.has(target)
+          and policy(reference.kind) is :bring {
+        source.is_step(id, target, kind => policy(kind) is :bring)
+      }
+    }
   }
 
   needed
@@ -102,9 +125,21 @@ fn find_gaps<Id: Key + Copy + Owned, Kind: Key + Copy + Owned, Value: Copy + Own
     are_gaps_for(result.0, source, selected, needed, destination, place, definitions_in)
   }
 
+  claim if succeeds {
+    every id in needed {
+      if source.is_root_of(id, selected) { result.1.has(destination.parent_at(id, place)) }
+    }
+  }
+
   definitions_gap = destination.gap_at_end(definitions_in)
   var gaps = Map<Id, Gap<Id>>(), branch_parents = List<Id?>()
   for id in needed {
+    invariant every done in needed {
+      if not _rest.has(done) and source.is_root_of(done, selected) {
+        branch_parents.has(destination.parent_at(done, place))
+      }
+    }
+
     invariant every _, gap in gaps { destination.has_gap(gap) }
     invariant every done in needed {
       if _rest.has(done) {

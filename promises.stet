@@ -154,3 +154,21 @@ pub spec fn Copied.keeps_children(self, destination: Tree<Id, Kind, Value>) -> B
     tree.keeps_order(@tree.children(parent), destination.children(parent))
   }
 }
+
+// Whatever is reused was at the destination, and is equal to its definition even after the copy.
+pub spec fn Copied.reuses_only_equals<Id, Kind, Value, Content: Key + Copy + Owned>(
+  self,
+  source: Tree<Id, Kind, Value>,
+  selection: [Id],
+  destination: Tree<Id, Kind, Value>,
+  policy: pure fn(Kind) -> Policy,
+  content: pure fn(Value) -> Content,
+) -> Bool {
+  opaque
+  reuse = Reuse { source, tree: @tree, new_ids: @new_ids, reused: @reused }
+  every id in @reused {
+    @new_ids.get(id) is some(equal)
+      and destination.has(equal)
+      and reuse.is_right_at(id, selection, policy, content)
+  }
+}

@@ -3,8 +3,9 @@
 // Both trees are numbered in document order. A branch is then a run of positions, and in two
 // branches of the same shape, the nodes that correspond are at the same offset from their roots.
 
-part lookalikes, proofs/matches, proofs/spans
+part lookalikes, proofs/equals, proofs/matches, proofs/spans
 
+import ./equality { Reuse }
 import ./partition { Edge, Partition }
 import ./references { Policy }
 import ./tree { Reference, Stretch, Tree, rank }
@@ -18,11 +19,11 @@ data Span { start: Int, size: Int }
 data Pairing { definition: Span, at: Int }
 
 internal type Matcher<Id: Key + Copy + Owned, Kind: Key + Copy + Owned, Value: Copy + Owned> {
-  source: read Tree<Id, Kind, Value>,
-  destination: read Tree<Id, Kind, Value>,
-  selected: read Set<Id>,
+  internal readonly source: read Tree<Id, Kind, Value>,
+  internal readonly destination: read Tree<Id, Kind, Value>,
+  internal readonly selected: read Set<Id>,
   // The source's nodes that the copy needs, and the span that each is in.
-  needed: read Set<Id>,
+  internal readonly needed: read Set<Id>,
   span_of: List<Span>,
   definitions: List<Span>,
   // All of the destination's nodes.
@@ -90,10 +91,18 @@ internal fn Matcher.find_reusable<Id, Kind, Value, Content: Key + Copy + Owned>(
     @needed.has(id) and not @selected.has(id) and @present.has(equal)
   }
 
+  claim has_all_children(result, @source, @selected)
+  claim result.is_empty() or any changing: Set<Id> {
+    @are_verified(result, changing, policy, content)
+      and @covers_growth(changing, result, branch_parents, definitions_in)
+  }
+
   if @definitions.is_empty() { return Map() }
   lookalikes = @lookalikes(policy, content)
-  equals = @find_equals(lookalikes, @destination.with_ancestors(branch_parents), policy, content)
+  above_selection = @destination.with_ancestors(branch_parents)
+  equals = @find_equals(lookalikes, above_selection, policy, content)
   if definitions_in is none or @needed.all(id => @selected.has(id) or equals.has(id)) {
+    prove @covers_growth(above_selection, equals, branch_parents, definitions_in)
     return equals
   }
 
@@ -112,17 +121,37 @@ fn Matcher.find_equals<Id, Kind, Value, Content: Key + Copy + Owned>(
     @needed.has(id) and not @selected.has(id) and @present.has(equal)
   }
 
+  claim @are_verified(result, changing, policy, content)
+    and has_all_children(result, @source, @selected)
+
   var equals = Map<Id, Id>(), verdicts = Verdicts<Pairing>.new()
   for definition in @definitions {
+    invariant @can_trust(verdicts, changing, policy, content)
+      and @are_verified(equals, changing, policy, content)
+
     at = @first_equal(definition, lookalikes, edit verdicts, changing, policy, content)
       else continue
-    for offset in 0..definition.size {
-      id = @needed.key_at(definition.start + offset)
-      if not @selected.has(id) { equals[id] = @present.key_at(at + offset) }
-    }
+    pairing = Pairing { definition, at }
+    spec before = equals
+    proof @accepted_pairing_matches(pairing, verdicts, changing, policy, content)
+    @record(pairing, edit equals)
+    proof @record_is_verified(pairing, verdicts, before, equals, changing, policy, content)
   }
 
+  proof @children_are_reused(equals, changing, policy, content)
   equals
+}
+
+fn Matcher.record(self, pairing: Pairing, edit equals: Map<Id, Id>) {
+  proved require @can_compare(pairing), pairing.at + pairing.definition.size <= @present.size
+  claim @has_recorded(pairing, pairing.definition.size, old equals, equals)
+
+  for offset in 0..pairing.definition.size {
+    invariant @has_recorded(pairing, offset, old equals, equals)
+
+    id = @needed.key_at(pairing.definition.start + offset)
+    if not @selected.has(id) { equals[id] = @present.key_at(pairing.at + offset) }
+  }
 }
 
 // The node with the same identifier is tried first, so that within one document a copy shares the

@@ -2,7 +2,7 @@
 //
 // It's stored flat, and nothing here recurses, so a tree can be of any depth.
 
-part build, order, place, proofs/order, proofs/place, proofs/shape
+part build, order, place, reach, proofs/order, proofs/place, proofs/shape
 
 import ./errors { CopyError, TreeError }
 
@@ -94,112 +94,3 @@ pub spec fn Tree.parent_of(self, id: Id) -> Id? { @by_id.get(id)?.parent }
 pub fn Tree.children(self, parent: Id?) -> [Id] { listed(@children_of, parent) }
 
 fn listed<Name: Key, Id>(lists: Map<Name, List<Id>>, name: Name) -> [Id] { lists.get(name) else [] }
-
-// Returns the given nodes, and all that they lead to through children and through the kinds of
-// reference that should be followed.
-internal fn Tree.reach(self, roots: [Id], should_follow: pure fn(Kind) -> Bool) -> Set<Id> {
-  proved require every id in roots { @has(id) }
-  claim every id in result { @has(id) }
-  claim @is_closed(roots, result, should_follow)
-  claim every id: Id { result.has(id) == @leads_to(roots, id, should_follow) }
-
-  var found = Set.of(roots), done = 0
-  while done < found.size {
-    invariant every id in roots { found.has(id) }
-    invariant every id in found { @has(id) }
-    invariant every closed: Set<Id> {
-      if @is_closed(roots, closed, should_follow) {
-        every id in found { closed.has(id) }
-      }
-    }
-
-    invariant every at in 0..done { @is_closed_at(found.key_at(at), found, should_follow) }
-
-    id = copy found.key_at(done)
-    found.extend(@children(id))
-    found.extend(@followed(id, should_follow))
-    done += 1
-  }
-
-  found
-}
-
-fn Tree.followed(self, id: Id, should_follow: pure fn(Kind) -> Bool) -> List<Id> {
-  claim @by_id.get(id) is some(node) and every reference in node.references {
-    if reference.target is some(target) and @has(target) and should_follow(reference.kind) {
-      result.has(target)
-    }
-  }
-
-  claim every target in result {
-    @has(target) and any reference in @by_id[id].references {
-      reference.target == target and should_follow(reference.kind)
-    }
-  }
-
-  @by_id[id].references.filter_map(reference => {
-    if reference.target is some(target) and @has(target) and should_follow(reference.kind) {
-      some(target)
-    } else {
-      none
-    }
-  })
-}
-
-// Whether no set can have the roots, and all that each of its nodes leads to, without this node.
-pub spec fn Tree.leads_to(self, roots: [Id], id: Id, should_follow: pure fn(Kind) -> Bool) -> Bool {
-  opaque
-  every closed: Set<Id> {
-    if @is_closed(roots, closed, should_follow) { closed.has(id) }
-  }
-}
-
-spec fn Tree.is_closed(
-  self,
-  roots: [Id],
-  found: Set<Id>,
-  should_follow: pure fn(Kind) -> Bool,
-) -> Bool {
-  (every id in roots { found.has(id) })
-    and every id in found { @is_closed_at(id, found, should_follow) }
-}
-
-// Whether a node is one of these, or is below one.
-pub spec fn Tree.is_within(self, roots: [Id], id: Id) -> Bool { @leads_to(roots, id, _ => false) }
-
-// Whether a node is one of these, and isn't below another.
-pub spec fn Tree.is_outermost(self, roots: [Id], id: Id) -> Bool {
-  @is_within(roots, id) and not (@parent_of(id) is some(parent) and @is_within(roots, parent))
-}
-
-// Whether a set has a node's children, and the targets that it should be followed to.
-internal spec fn Tree.is_closed_at(
-  self,
-  id: Id,
-  found: Set<Id>,
-  should_follow: pure fn(Kind) -> Bool,
-) -> Bool {
-  (every child in @children(id) { found.has(child) })
-    and @by_id.get(id) is some(node)
-    and every reference in node.references {
-      if reference.target is some(target) and @has(target) and should_follow(reference.kind) {
-        found.has(target)
-      }
-    }
-}
-
-// Whether a node is one of the outermost in a set of whole branches.
-internal fn Tree.is_root_of(self, id: Id, branches: Set<Id>) -> Bool {
-  branches.has(id) and not (@by_id[id].parent is some(parent) and branches.has(parent))
-}
-
-// Returns the given nodes and all their ancestors. A none stands for the top level.
-internal fn Tree.with_ancestors(self, ids: [Id?]) -> Set<Id> {
-  var found = Set<Id>()
-  for start in ids {
-    var next = start
-    while next is some(id) and found.add(id) { next = @by_id[id].parent }
-  }
-
-  found
-}

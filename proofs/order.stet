@@ -239,3 +239,16 @@ internal proof fn Tree.precedes(self, order: Set<Id>, earlier: Id, id: Id) {
 
   unfold @is_document_order(order)
 }
+
+internal proof fn Tree.branches_have_descendants(self, ids: List<Id>, roots: [Id], id: Id) {
+  require every parent in ids {
+    every child in @children(parent) { ids.has(child) }
+  }
+
+  require (every root in roots { ids.has(root) }), @is_within(roots, id)
+  claim ids.has(id)
+
+  prove @is_closed(roots, ids, _ => false)
+
+  unfold @leads_to(roots, id, _ => false)
+}

@@ -78,7 +78,7 @@ spec fn are_gaps_for<Id: Key + Copy + Owned, Kind: Key + Copy + Owned, Value: Co
   }
 }
 
-// Whether each copy has a gap in the destination, or else a parent to go under.
+// Whether each copy has a gap in the destination, or else its parent's copy to go under.
 internal spec fn Plan.has_places<Id, Kind: Key + Copy + Owned, Value: Copy + Owned>(
   self,
   source: Tree<Id, Kind, Value>,
@@ -86,7 +86,7 @@ internal spec fn Plan.has_places<Id, Kind: Key + Copy + Owned, Value: Copy + Own
 ) -> Bool {
   opaque
   (every _, gap in @gaps { destination.has_gap(gap) }) and every id in @originals {
-    @gaps.has(id) or (source.parent_of(id) is some(parent) and @has(parent))
+    @gaps.has(id) or (source.parent_of(id) is some(parent) and @originals.has(parent))
   }
 }
 
@@ -121,11 +121,12 @@ proof fn Plan.gaps_are_right<Id, Kind: Key + Copy + Owned, Value: Copy + Owned>(
   definitions_in: Id?,
 ) {
   require are_gaps_for(@gaps, source, selected, needed, destination, place, definitions_in)
-  require every id: Id { @has(id) == needed.has(id) }
+  require @is_split_of(source, selected, needed), has_all_children(@equals, source, selected)
   require every id: Id { selected.has(id) == source.is_within(selection, id) }
   claim @has_places(source, destination)
   claim @has_right_gaps(source, selection, destination, place, definitions_in)
 
+  unfold has_all_children(@equals, source, selected)
   unfold are_gaps_for(@gaps, source, selected, needed, destination, place, definitions_in)
 }
 
@@ -241,4 +242,148 @@ internal proof fn Plan.copies_fit<Id, Kind: Key + Copy + Owned, Value: Copy + Ow
     source.loop_is_empty(originals)
     prove every id in ids { not arrivals.has(id) }
   }
+}
+
+// Whether a result has this plan's table, and has only changed the destination at its gaps.
+internal spec fn Plan.leads_to<Id, Kind: Key + Copy + Owned, Value: Copy + Owned>(
+  self,
+  reuse: Reuse<Id, Kind, Value>,
+  source: Tree<Id, Kind, Value>,
+  destination: Tree<Id, Kind, Value>,
+) -> Bool {
+  opaque
+  identical(reuse.source, source)
+    and @is_named_by(reuse.new_ids)
+    and (every id: Id { reuse.reused.has(id) == @equals.has(id) })
+    and every id, node in destination.by_id {
+      identical(reuse.tree.by_id.get(id), some(node))
+        and (reuse.tree.children(id) == destination.children(id)
+          or any original in @originals { @gaps.get(original)?.parent == id })
+    }
+}
+
+internal spec fn Plan.reuses_only_equals<Id, Kind: Key + Copy + Owned, Value: Copy + Owned, Content: Key + Copy + Owned>(
+  self,
+  source: Tree<Id, Kind, Value>,
+  selection: [Id],
+  destination: Tree<Id, Kind, Value>,
+  policy: pure fn(Kind) -> Policy,
+  content: pure fn(Value) -> Content,
+) -> Bool {
+  opaque
+  every reuse: Reuse<Id, Kind, Value> {
+    if @leads_to(reuse, source, destination) {
+      every id in reuse.reused { reuse.is_right_at(id, selection, policy, content) }
+    }
+  }
+}
+
+proof fn Plan.reuse_is_right<Id, Kind: Key + Copy + Owned, Value: Copy + Owned, Content: Key + Copy + Owned>(
+  self,
+  matcher: Matcher<Id, Kind, Value>,
+  selection: [Id],
+  branch_parents: [Id?],
+  place: Place<Id>,
+  definitions_in: Id?,
+  policy: pure fn(Kind) -> Policy,
+  content: pure fn(Value) -> Content,
+) {
+  spec source = matcher.source
+  spec destination = matcher.destination
+
+  require @is_split_of(source, matcher.selected, matcher.needed)
+  require every id: Id { matcher.selected.has(id) == source.is_within(selection, id) }
+  require are_gaps_for(
+    @gaps, source, matcher.selected, matcher.needed, destination, place, definitions_in,
+  )
+  require every id in matcher.needed {
+    if source.is_root_of(id, matcher.selected) {
+      branch_parents.has(destination.parent_at(id, place))
+    }
+  }
+
+  require @equals.is_empty() or any changing: Set<Id> {
+    matcher.are_verified(@equals, changing, policy, content)
+      and matcher.covers_growth(changing, @equals, branch_parents, definitions_in)
+  }
+
+  claim @reuses_only_equals(source, selection, destination, policy, content)
+
+  prove every reuse: Reuse<Id, Kind, Value> {
+    if @leads_to(reuse, source, destination) {
+      every id in reuse.reused { reuse.is_right_at(id, selection, policy, content) }
+    }
+  } by {
+    prove every id: Id { reuse.reused.has(id) == @equals.has(id) } by {
+      unfold @leads_to(reuse, source, destination)
+    }
+
+    prove every changing: Set<Id> {
+      if matcher.are_verified(@equals, changing, policy, content)
+          and matcher.covers_growth(changing, @equals, branch_parents, definitions_in) {
+        every each in reuse.reused { reuse.is_right_at(each, selection, policy, content) }
+      }
+    } by {
+      @result_is_foreseen(
+        matcher, reuse, changing, selection, branch_parents, place, definitions_in,
+      )
+      matcher.equals_are_right(reuse, @equals, selection, changing, policy, content)
+    }
+  }
+
+  unfold @reuses_only_equals(source, selection, destination, policy, content)
+}
+
+proof fn Plan.result_is_foreseen<Id, Kind: Key + Copy + Owned, Value: Copy + Owned>(
+  self,
+  matcher: Matcher<Id, Kind, Value>,
+  reuse: Reuse<Id, Kind, Value>,
+  changing: Set<Id>,
+  selection: [Id],
+  branch_parents: [Id?],
+  place: Place<Id>,
+  definitions_in: Id?,
+) {
+  spec source = matcher.source
+  spec destination = matcher.destination
+
+  require @is_split_of(source, matcher.selected, matcher.needed),
+    @leads_to(reuse, source, destination)
+  require every id: Id { matcher.selected.has(id) == source.is_within(selection, id) }
+  require are_gaps_for(
+    @gaps, source, matcher.selected, matcher.needed, destination, place, definitions_in,
+  )
+  require every id in matcher.needed {
+    if source.is_root_of(id, matcher.selected) {
+      branch_parents.has(destination.parent_at(id, place))
+    }
+  }
+
+  require matcher.covers_growth(changing, @equals, branch_parents, definitions_in)
+
+  claim matcher.foresees(reuse, changing) and matcher.is_source_of(reuse, @equals, selection)
+
+  prove every original in @originals {
+    if @gaps.get(original)?.parent is some(parent) { changing.has(parent) }
+  } by {
+    unfold are_gaps_for(
+      @gaps, source, matcher.selected, matcher.needed, destination, place, definitions_in,
+    )
+  }
+
+  unfold @leads_to(reuse, source, destination)
+  prove matcher.foresees(reuse, changing) by { unfold matcher.foresees(reuse, changing) }
+}
+
+// Whether each needed node is either copied or reused, and the selected branches are copied.
+spec fn Plan.is_split_of<Id, Kind: Key + Copy + Owned, Value: Copy + Owned>(
+  self,
+  source: Tree<Id, Kind, Value>,
+  selected: Set<Id>,
+  needed: Set<Id>,
+) -> Bool {
+  source.are_branches(selected)
+    and (every id in selected { needed.has(id) })
+    and (every id: Id { @has(id) == needed.has(id) })
+    and every id, _ in @equals { not selected.has(id) and not @originals.has(id) }
 }

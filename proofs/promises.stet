@@ -97,3 +97,46 @@ proof fn Copied.nothing_is_captured(
     cases decided.equals.has(id)
   }
 }
+
+proof fn Copied.reuse_is_right<Id, Kind, Value, Content: Key + Copy + Owned>(
+  self,
+  decided: Plan<Id>,
+  source: Tree<Id, Kind, Value>,
+  selection: [Id],
+  destination: Tree<Id, Kind, Value>,
+  arrivals: Map<Id, Arrival<Id, Kind, Value>>,
+  policy: pure fn(Kind) -> Policy,
+  content: pure fn(Value) -> Content,
+) {
+  require @follows(decided, destination, arrivals), @keeps_children(destination)
+  require decided.has_copies(arrivals, source, @new_ids, policy),
+    decided.has_places(source, destination)
+  require every _, equal in decided.equals { destination.has(equal) }
+  require decided.reuses_only_equals(source, selection, destination, policy, content)
+  claim @reuses_only_equals(source, selection, destination, policy, content)
+
+  prove every _, arrival in arrivals {
+    if arrival.node.parent is some(id) and destination.has(id) {
+      any original in decided.originals { decided.gaps.get(original)?.parent == id }
+    }
+  } by {
+    unfold decided.has_copies(arrivals, source, @new_ids, policy)
+    unfold decided.has_places(source, destination)
+  }
+
+  prove every id, _ in destination.by_id {
+    @tree.children(id) == destination.children(id)
+      or any _, arrival in arrivals { arrival.node.parent == id }
+  } by {
+    prove every child in @tree.children(id) { destination.children(id).has(child) }
+    unfold tree.keeps_order(@tree.children(id), destination.children(id))
+  }
+
+  reuse = Reuse { source, tree: @tree, new_ids: @new_ids, reused: @reused }
+  prove decided.leads_to(reuse, source, destination) by {
+    unfold decided.leads_to(reuse, source, destination)
+  }
+
+  unfold decided.reuses_only_equals(source, selection, destination, policy, content)
+  unfold @reuses_only_equals(source, selection, destination, policy, content)
+}
