@@ -6,8 +6,10 @@ part promises, proofs/promises
 
 import ./equality { Reuse }
 import ./errors
+import ./fresh
 import ./plan { Plan, make_plan }
 import ./references { find_loose }
+import ./refusals
 import ./tree { Arrival }
 
 pub type Tree<Id, Kind, Value> = tree.Tree<Id, Kind, Value>
@@ -62,6 +64,23 @@ pub fn duplicate<Id: Key + Copy + Owned, Kind: Key + Copy + Owned, Value: Key + 
     every each in result.loose { references.is_loose(each, result.tree) }
   }
 
+  // A call is refused if it names a node that isn't there, and otherwise only for its supply.
+  claim if succeeds {
+    refusals.has_no_mistake(source, selection, old destination, place, definitions_in)
+  }
+
+  claim if fails problem and problem is :not_in_source(_) | :not_in_destination(_) {
+    refusals.is_mistake(problem, source, selection, old destination, place, definitions_in)
+  }
+
+  claim if fails :repeated_id(id) { fresh.times_offered(id) == 2 }
+  claim if fails :out_of_ids {
+    fresh.has_run_out<Id>() and any in_use: Set<Id> {
+      refusals.are_in_use(in_use, source, selection, old destination, policy)
+        and fresh.free_offers(in_use) < refusals.count_needed(source, selection, policy)
+    }
+  }
+
   duplicate_by(source, selection, destination, place, definitions_in, policy, fresh_id, itself)
 }
 
@@ -99,8 +118,27 @@ pub fn duplicate_by<Id: Key + Copy + Owned, Kind: Key + Copy + Owned, Value: Cop
     every each in result.loose { references.is_loose(each, result.tree) }
   }
 
+  // A call is refused if it names a node that isn't there, and otherwise only for its supply.
+  claim if succeeds {
+    refusals.has_no_mistake(source, selection, old destination, place, definitions_in)
+  }
+
+  claim if fails problem and problem is :not_in_source(_) | :not_in_destination(_) {
+    refusals.is_mistake(problem, source, selection, old destination, place, definitions_in)
+  }
+
+  claim if fails :repeated_id(id) { fresh.times_offered(id) == 2 }
+  claim if fails :out_of_ids {
+    fresh.has_run_out<Id>() and any in_use: Set<Id> {
+      refusals.are_in_use(in_use, source, selection, old destination, policy)
+        and fresh.free_offers(in_use) < refusals.count_needed(source, selection, policy)
+    }
+  }
+
   decided = make_plan(source, selection, destination, place, definitions_in, policy, content)
-  new_ids = decided.assign_ids(decided.taken_ids(source, destination, policy), fresh_id)
+  taken = decided.taken_ids(source, destination, policy)
+  proof decided.asks_for_no_more(taken, source, selection, destination, policy)
+  new_ids = decided.assign_ids(taken, fresh_id)
   arrivals = decided.arrivals(source, new_ids, policy)
   proof decided.copies_fit(source, destination, new_ids, arrivals, policy)
   destination.insert_all(arrivals)

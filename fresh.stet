@@ -14,9 +14,15 @@ internal fn assign<Id: Key + Copy + Owned>(
       and is_one_to_one(result)
   }
 
+  claim if fails problem { problem is :out_of_ids | :repeated_id(_) }
+  claim if fails :repeated_id(id) { times_offered(id) == 2 }
+  claim if fails :out_of_ids { has_run_out<Id>() and free_offers(taken) < originals.size }
+
   var new_ids = Map<Id, Id>(), offered = Set<Id>()
   for original in originals {
     invariant every _, new_id in new_ids { offered.has(new_id) and not taken.has(new_id) }
+    invariant every id: Id { times_offered(id) == Int(offered.has(id)) }
+    invariant free_offers(taken) == originals.size - _rest.size()
 
     new_ids[original] = next_free(edit offered, taken, supply)
   }
@@ -35,13 +41,41 @@ fn next_free<Id: Key + Copy + Owned>(
 
   claim every id in old offered { offered.has(id) }
 
+  claim if fails problem { problem is :out_of_ids | :repeated_id(_) }
+  claim if fails :out_of_ids { has_run_out<Id>() }
+  claim if fails :repeated_id(id) {
+    times_offered(id) == 2 - Int((old offered).has(id))
+  } else {
+    free_offers(taken) == Int(succeeds) and every id: Id {
+      times_offered(id) == Int(offered.has(id)) - Int((old offered).has(id))
+    }
+  }
+
   loop {
-    id = supply() else fail :out_of_ids
+    invariant free_offers(taken) == 0
+    invariant every id: Id {
+      times_offered(id) == Int(offered.has(id)) - Int((old offered).has(id))
+    }
+
+    id = draw(supply) else fail :out_of_ids
 
     // If a repeat were passed over too, a supply that's stuck would keep us here forever.
     if not offered.add(id) { fail :repeated_id(id) }
     if not taken.has(id) { return id }
   }
+}
+
+// The supply is only called here, so that claims can say what it returned.
+fn draw<Id: Key + Copy + Owned>(supply: fn() -> Id?) -> Id? { supply() }
+
+pub spec fn has_run_out<Id: Key + Copy + Owned>() -> Bool { draw<Id> returned none }
+
+pub spec fn times_offered<Id: Key + Copy + Owned>(id: Id) -> Int {
+  draw<Id>.calls.count(call => call.result is some(offer) and offer == id)
+}
+
+pub spec fn free_offers<Id: Key + Copy + Owned>(taken: Set<Id>) -> Int {
+  draw<Id>.calls.count(call => call.result is some(some(id)) and not taken.has(id))
 }
 
 spec fn is_one_to_one<Id: Key + Copy + Owned>(table: Map<Id, Id>) -> Bool {

@@ -6,6 +6,15 @@ part of tree
 // within one document, and puts each branch right after the one that it was copied from.
 pub type Place<Id> = first_in(Id?) | last_in(Id?) | after(Id) | after_originals
 
+// The node that the destination needs, for the copy of a branch to go in this place.
+pub spec fn Place.anchor(self, branch: Id) -> Id? {
+  match self {
+    :first_in(parent) | :last_in(parent) => parent
+    :after(sibling) => some(sibling)
+    :after_originals => some(branch)
+  }
+}
+
 // A gap among a parent's children. With no `after`, it's the one before the first child.
 internal data Gap<Id: Key + Copy + Owned> { parent: Id?, after: Id? }
 
@@ -22,6 +31,12 @@ pub spec fn Tree.parent_at(self, branch: Id, place: Place<Id>) -> Id? {
 internal fn Tree.gap_for(self, branch: Id, place: Place<Id>) -> Gap<Id> fails CopyError<Id> {
   claim if succeeds {
     @has_gap(result) and result.parent == @parent_at(branch, place)
+  }
+
+  claim if place.anchor(branch) is some(id) and not @has(id) {
+    fails :not_in_destination(absent) and absent == id
+  } else {
+    succeeds
   }
 
   match place {

@@ -6,6 +6,7 @@ import ./equality { Reuse }
 import ./errors { CopyError }
 import ./fresh
 import ./references { Policy, is_copy_of, redirect }
+import ./refusals { has_no_mistake, is_mistake }
 import ./reuse { Matcher, has_all_children }
 import ./tree { Arrival, Gap, Node, Place, Reference, Tree }
 
@@ -39,6 +40,14 @@ internal fn make_plan<Id: Key + Copy + Owned, Kind: Key + Copy + Owned, Value: C
 
   claim if succeeds {
     every id, equal in result.equals { destination.has(equal) and not result.originals.has(id) }
+  }
+
+  claim if fails problem {
+    is_mistake(problem, source, selection, destination, place, definitions_in)
+  }
+
+  claim if succeeds {
+    has_no_mistake(source, selection, destination, place, definitions_in)
   }
 
   if selection.first_where(id => not source.has(id)) is some(id) { fail :not_in_source(id) }
@@ -131,12 +140,36 @@ fn find_gaps<Id: Key + Copy + Owned, Kind: Key + Copy + Owned, Value: Copy + Own
     }
   }
 
+  claim if fails problem {
+    problem is :not_in_destination(id)
+      and not destination.has(id)
+      and (definitions_in == id or any root in needed {
+        source.is_root_of(root, selected) and place.anchor(root) == id
+      })
+  }
+
+  claim if succeeds {
+    (if definitions_in is some(id) { destination.has(id) }) and every root in needed {
+      if source.is_root_of(root, selected) and place.anchor(root) is some(id) {
+        destination.has(id)
+      }
+    }
+  }
+
   definitions_gap = destination.gap_at_end(definitions_in)
   var gaps = Map<Id, Gap<Id>>(), branch_parents = List<Id?>()
   for id in needed {
     invariant every done in needed {
       if not _rest.has(done) and source.is_root_of(done, selected) {
         branch_parents.has(destination.parent_at(done, place))
+      }
+    }
+
+    invariant every root in needed {
+      if not _rest.has(root)
+          and source.is_root_of(root, selected)
+          and place.anchor(root) is some(anchor) {
+        destination.has(anchor)
       }
     }
 
@@ -232,6 +265,12 @@ internal fn Plan.assign_ids(self, taken: Set<Id>, fresh_id: fn() -> Id?) -> Map<
   claim if succeeds { @is_named_by(result) and @keeps_apart(result) }
   claim if succeeds {
     every id in @originals { result.get(id) is some(new_id) and not taken.has(new_id) }
+  }
+
+  claim if fails problem { problem is :out_of_ids | :repeated_id(_) }
+  claim if fails :repeated_id(id) { fresh.times_offered(id) == 2 }
+  claim if fails :out_of_ids {
+    fresh.has_run_out<Id>() and fresh.free_offers(taken) < @originals.size
   }
 
   var new_ids = fresh.assign(@originals, taken, fresh_id)

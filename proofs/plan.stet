@@ -28,18 +28,18 @@ internal spec fn Plan.has_all_needed<Id, Kind: Key + Copy + Owned, Value: Copy +
 ) -> Bool {
   opaque
   (every id in selection { @originals.has(id) }) and every id: Id {
-    if @has(id) {
-      references.is_needed(source, selection, policy, id)
-        and (every child in source.children(id) { @has(child) })
-        and source.by_id.get(id) is some(node)
-        and every reference in node.references {
-          if reference.target is some(target)
-              and source.has(target)
-              and policy(reference.kind) is :bring {
-            @has(target)
+    @has(id) == references.is_needed(source, selection, policy, id)
+      and if @has(id) {
+        (every child in source.children(id) { @has(child) })
+          and source.by_id.get(id) is some(node)
+          and every reference in node.references {
+            if reference.target is some(target)
+                and source.has(target)
+                and policy(reference.kind) is :bring {
+              @has(target)
+            }
           }
-        }
-    }
+      }
   }
 }
 
@@ -140,6 +140,33 @@ internal spec fn Plan.is_taken<Id, Kind: Key + Copy + Owned, Value: Copy + Owned
   destination.mentions(id)
     or (not @has(id)
       and any original in @originals { references.would_keep(source, original, id, policy) })
+}
+
+internal proof fn Plan.asks_for_no_more<Id, Kind: Key + Copy + Owned, Value: Copy + Owned>(
+  self,
+  taken: Set<Id>,
+  source: Tree<Id, Kind, Value>,
+  selection: [Id],
+  destination: Tree<Id, Kind, Value>,
+  policy: pure fn(Kind) -> Policy,
+) {
+  require @has_all_needed(source, selection, policy)
+  require every id in taken { @is_taken(id, source, destination, policy) }
+  claim refusals.are_in_use(taken, source, selection, destination, policy)
+  claim @originals.size <= refusals.count_needed(source, selection, policy)
+
+  prove every id: Id {
+    @has(id) == references.is_needed(source, selection, policy, id)
+      and (source.has(id) or not @has(id))
+  } by {
+    unfold @has_all_needed(source, selection, policy)
+  }
+
+  pigeonhole(
+    @originals.keys(),
+    id => id,
+    source.by_id.keys().filter(id => references.is_needed(source, selection, policy, id)),
+  )
 }
 
 internal spec fn Plan.is_named_by(self, new_ids: Map<Id, Id>) -> Bool {

@@ -1,0 +1,63 @@
+// The terms of the claims that say when a copy is refused.
+
+import ./errors { CopyError }
+import ./references { Policy, is_needed, would_keep }
+import ./tree { Place, Tree }
+
+// Whether a failure is about a node that the call names, and that really isn't there.
+pub spec fn is_mistake<Id: Key + Copy + Owned, Kind: Key + Copy + Owned, Value: Copy + Owned>(
+  problem: CopyError<Id>,
+  source: Tree<Id, Kind, Value>,
+  selection: [Id],
+  destination: Tree<Id, Kind, Value>,
+  place: Place<Id>,
+  definitions_in: Id?,
+) -> Bool {
+  match problem {
+    :not_in_source(id) => selection.has(id) and not source.has(id)
+    :not_in_destination(id) => not destination.has(id)
+      and (definitions_in == id or any root: Id {
+        source.is_outermost(selection, root) and place.anchor(root) == id
+      })
+    :out_of_ids | :repeated_id(_) => false
+  }
+}
+
+pub spec fn has_no_mistake<Id: Key + Copy + Owned, Kind: Key + Copy + Owned, Value: Copy + Owned>(
+  source: Tree<Id, Kind, Value>,
+  selection: [Id],
+  destination: Tree<Id, Kind, Value>,
+  place: Place<Id>,
+  definitions_in: Id?,
+) -> Bool {
+  opaque
+  every problem: CopyError<Id> {
+    not is_mistake(problem, source, selection, destination, place, definitions_in)
+  }
+}
+
+// Whether the destination has or names each of these, or else a needed node would go on naming it.
+pub spec fn are_in_use<Id: Key + Copy + Owned, Kind: Key + Copy + Owned, Value: Copy + Owned>(
+  ids: Set<Id>,
+  source: Tree<Id, Kind, Value>,
+  selection: [Id],
+  destination: Tree<Id, Kind, Value>,
+  policy: pure fn(Kind) -> Policy,
+) -> Bool {
+  opaque
+  every id in ids {
+    destination.mentions(id)
+      or (not is_needed(source, selection, policy, id) and any holder: Id {
+        is_needed(source, selection, policy, holder) and would_keep(source, holder, id, policy)
+      })
+  }
+}
+
+pub spec fn count_needed<Id: Key + Copy + Owned, Kind: Key + Copy + Owned, Value: Copy + Owned>(
+  source: Tree<Id, Kind, Value>,
+  selection: [Id],
+  policy: pure fn(Kind) -> Policy,
+) -> Int {
+  opaque
+  source.by_id.keys().filter(id => is_needed(source, selection, policy, id)).size
+}
