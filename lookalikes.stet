@@ -45,34 +45,74 @@ fn Matcher.lookalikes<Id, Kind, Value, Content: Key + Copy + Owned>(
   policy: pure fn(Kind) -> Policy,
   content: pure fn(Value) -> Content,
 ) -> Partition {
+  claim result.size() >= @present.size + @needed.size
+  claim never panics
+  claim terminates
+
   // A node that can't be part of a match keeps a label of its own, and needs no edges.
   var labels = List.filled_by(@present.size + @needed.size, vertex => -1 - vertex)
   var looks = Set<Look<Kind, Content>>(), absent = Set<Id>(), edges = List<Edge>()
-  for definition in @definitions {
+  for done, definition in @definitions {
+    invariant is_graph(edges, labels.size + absent.size)
+    invariant every edge in edges {
+      edge.from >= @present.size
+        and if @definitions.get(done) is some(next) { edge.from < @present.size + next.start }
+    }
+
     for position in definition.start..definition.start + definition.size {
+      invariant is_graph(edges, labels.size + absent.size)
+      invariant every edge in edges { @present.size <= edge.from < @present.size + position }
+
       id = @needed.key_at(position)
       from = @present.size + position
       labels[from] = number(edit looks, look_of(@source, id, content))
-      for slot, successor in successors(@source, id, policy) {
-        target = successor else continue
-        to = @needed.position(target).map(at => @present.size + at)
-          else @outside_vertex(target, edit absent)
-        edges.push(Edge { from, slot, to })
-      }
+      @add_edges(from, successors(@source, id, policy), edit edges, edit absent)
     }
   }
 
   for from in 0..@present.size {
+    invariant is_graph(edges, labels.size + absent.size)
+    invariant every edge in edges { edge.from < from or edge.from >= @present.size }
+
     id = @present.key_at(from)
     labels[from] = looks.position(look_of(@destination, id, content)) else continue
-    for slot, successor in successors(@destination, id, policy) {
-      target = successor else continue
-      edges.push(Edge { from, slot, to: @outside_vertex(target, edit absent) })
-    }
+    @add_edges(from, successors(@destination, id, policy), edit edges, edit absent)
   }
 
-  for _ in absent { labels.push(-1 - labels.size) }
+  for _ in 0..absent.size { labels.push(-1 - labels.size) }
   partition.refine(labels, edges)
+}
+
+fn Matcher.add_edges(
+  self,
+  from: Int,
+  targets: [Id?],
+  edit edges: List<Edge>,
+  edit absent: Set<Id>,
+) {
+  spec nodes = @present.size + @needed.size
+  proved require 0 <= from < nodes,
+    is_graph(edges, nodes + absent.size),
+    every edge in edges { edge.from != from }
+  claim is_graph(edges, nodes + absent.size)
+  claim every edge in edges { edge.from == from or (old edges).has(edge) }
+  claim never panics
+
+  for slot, successor in targets {
+    invariant is_graph(edges, nodes + absent.size)
+    invariant every edge in edges {
+      if edge.from == from { edge.slot < slot } else { (old edges).has(edge) }
+    }
+
+    target = successor else continue
+    to = if from >= @present.size and @needed.position(target) is some(at) {
+      @present.size + at
+    } else {
+      @outside_vertex(target, edit absent)
+    }
+
+    edges.push(Edge { from, slot, to })
+  }
 }
 
 // Returns the vertex of whatever an identifier means at the destination, even if that's nothing.

@@ -1,7 +1,8 @@
 // Sorts the vertices of a graph into classes that can't be told apart by following edges, as in
 // Hopcroft's way of minimizing an automaton. A vertex changes class at most log n times.
 
-// A vertex has at most one edge in each slot.
+part proofs/partition
+
 internal data Edge { from: Int, slot: Int, to: Int }
 
 // A class is a run of `Partition.members`, whose first `marked` vertices are about to be split off.
@@ -13,21 +14,42 @@ internal type Partition {
   class_of: List<Int>,
   classes: List<Run>,
 }
-  claim every vertex in @members { 0 <= vertex < @members.size }
+  claim are_inverses(@members, @position_of) and @class_of.size == @members.size
+  claim are_runs_of(@classes, @members, @position_of, @class_of)
+
+internal spec fn Partition.size(self) -> Int { @members.size }
+
+// Whether the edges are between this many vertices, and no vertex has two in one slot.
+internal spec fn is_graph(edges: [Edge], size: Int) -> Bool {
+  (every edge in edges { 0 <= edge.from < size and 0 <= edge.to < size })
+    and edges.all_distinct(edge => (edge.from, edge.slot))
+}
 
 // Returns the largest classes in which all vertices have the same label, and their edges in each
 // slot lead to the same class. There's a label for each vertex.
 internal fn refine(labels: [Int], edges: [Edge]) -> Partition {
-  var incoming = List.filled(labels.size, List<Edge>())
-  for edge in edges { incoming[edge.to].push(edge) }
+  proved require is_graph(edges, labels.size)
+  claim result.size() == labels.size
+  claim never panics
+  claim terminates
+
+  incoming = by_target(edges, labels.size)
 
   // A split appends a class, which then gets its own turn.
   var partition = Partition.by_label(labels), class = 0
   while class < partition.classes.size {
-    var arriving = List<Edge>()
-    for vertex in partition.members_of(class) { arriving.extend(incoming[vertex]) }
-    arriving.sort_by_int(edge => edge.slot)
-    for same_slot in arriving.chunks_by(edge => edge.slot) { partition.separate_sources(same_slot) }
+    invariant partition.size() == labels.size and partition.has_no_marks()
+    decreases labels.size - class
+
+    proof partition.classes_are_few()
+    arriving = partition.edges_into(class, incoming)
+    proof sources_differ(arriving, edges, labels.size)
+    for same_slot in arriving.chunks_by(slot_of) {
+      invariant partition.size() == labels.size and partition.has_no_marks()
+
+      partition.separate_sources(same_slot)
+    }
+
     class += 1
   }
 
@@ -35,20 +57,87 @@ internal fn refine(labels: [Int], edges: [Edge]) -> Partition {
   Partition.by_label(partition.class_of)
 }
 
+fn by_target(edges: [Edge], size: Size) -> List<List<Edge>> {
+  proved require is_graph(edges, size)
+  claim result.size == size and is_by_target(result)
+  claim every arriving in result {
+    every edge in arriving { edges.has(edge) }
+  }
+
+  claim never panics
+
+  var incoming = List.filled(size, List<Edge>())
+  for done, edge in edges {
+    invariant incoming.size == size and is_by_target(incoming)
+    invariant every arriving in incoming {
+      every each in arriving { edges[..done].has(each) }
+    }
+
+    incoming[edge.to].push(edge)
+  }
+
+  incoming
+}
+
+// Returns the edges that lead to a class, in the order of their slots.
+fn Partition.edges_into(self, class: Int, incoming: [List<Edge>]) -> List<Edge> {
+  proved require 0 <= class < @classes.size, incoming.size == @size(), is_by_target(incoming)
+  claim result.all_distinct(edge => edge)
+  claim every edge in result { incoming.get(edge.to) is some(edges) and edges.has(edge) }
+  claim never panics
+
+  var arriving = List<Edge>()
+  for position in @classes[class].start..@classes[class].end {
+    invariant arriving.all_distinct(edge => edge)
+    invariant every edge in arriving {
+      incoming.get(edge.to) is some(edges) and edges.has(edge) and @position_of[edge.to] < position
+    }
+
+    arriving.extend(incoming[@members[position]])
+  }
+
+  arriving.sort_by_int(slot_of)
+  arriving
+}
+
+fn slot_of(edge: Edge) -> Int { edge.slot }
+
 // Returns the vertices that are in the same class as this one, in ascending order.
 internal fn Partition.peers(self, vertex: Int) -> [Int] {
+  proved require 0 <= vertex < @size()
   claim every peer in result { peer >= 0 }
+  claim never panics
 
-  @members_of(@class_of[vertex])
+  run = @classes[@class_of[vertex]]
+  @members[run.start..run.end]
 }
 
 fn Partition.by_label(labels: [Int]) -> Partition {
+  claim result.size() == labels.size and result.has_no_marks()
+  claim never panics
+
   var members = List.filled_by(labels.size, vertex => vertex)
   members.sort_by_int(vertex => labels[vertex])
+  prove members.all_distinct(vertex => vertex)
+    and every vertex in members { 0 <= vertex < labels.size }
+  proof pigeonhole_in_range(members, vertex => vertex, 0, labels.size)
 
   var position_of = List.filled(labels.size, 0), class_of = List.filled(labels.size, 0)
   var classes = List<Run>(), start = 0
   for position, vertex in members {
+    invariant 0 <= start <= position and (position < members.size or start == position)
+    invariant every at in 0..position { position_of[members[at]] == at }
+    invariant every at in start..position { class_of[members[at]] == classes.size }
+    invariant every at in 0..start {
+      classes.get(class_of[members[at]]) is some(run) and run.start <= at < run.end
+    }
+
+    invariant every class, run in classes {
+      0 <= run.start < run.end <= start
+        and run.marked == 0
+        and every at in run.start..run.end { class_of[members[at]] == class }
+    }
+
     position_of[vertex] = position
     class_of[vertex] = classes.size
     end = position + 1
@@ -61,31 +150,67 @@ fn Partition.by_label(labels: [Int]) -> Partition {
   Partition { members, position_of, class_of, classes }
 }
 
-fn Partition.members_of(self, class: Int) -> [Int] {
-  @members[@classes[class].start..@classes[class].end]
-}
-
 // Splits each class into the vertices that one of these edges leaves, and the rest.
 fn Partition.separate_sources(edit self, edges: [Edge]) {
+  proved require have_different_sources(edges, @size()), @has_no_marks()
+  claim @size() == (old self).size() and @has_no_marks()
+  claim never panics
+
   var touched = List<Int>()
-  for edge in edges {
+  for done, edge in edges {
+    invariant @size() == (old self).size()
+    invariant every at in done..edges.size { @is_unmarked(edges[at].from) }
+    invariant every class in touched { 0 <= class < @classes.size }
+    invariant every class, run in @classes { run.marked == 0 or touched.has(class) }
+
     class = @class_of[edge.from]
     if @classes[class].marked == 0 { touched.push(class) }
-    @swap(@position_of[edge.from], @classes[class].start + @classes[class].marked)
-    @classes[class].marked += 1
+    @mark(edge.from)
   }
 
-  for class in touched { @split(class) }
+  for done, class in touched {
+    invariant @size() == (old self).size()
+    invariant every each in touched { 0 <= each < @classes.size }
+    invariant every each, run in @classes { run.marked == 0 or touched[done..].has(each) }
+
+    @split(class)
+  }
 }
 
-fn Partition.swap(edit self, first: Int, second: Int) {
-  @members.swap(first, second)
-  @position_of[@members[first]] = first
-  @position_of[@members[second]] = second
+// Moves a vertex to the end of its class's marked ones.
+fn Partition.mark(edit self, vertex: Int) {
+  proved require @is_unmarked(vertex)
+  claim @size() == (old self).size() and @classes.size == old @classes.size
+  claim every class, run in @classes {
+    class == (old @class_of)[vertex] or run == (old @classes)[class]
+  }
+
+  claim every other: Int {
+    if other != vertex and (old self).is_unmarked(other) { @is_unmarked(other) }
+  }
+
+  claim never panics
+
+  class = @class_of[vertex]
+  (from, to) = (@position_of[vertex], @classes[class].start + @classes[class].marked)
+  displaced = @members[to]
+  @members[from] = displaced
+  @position_of[displaced] = from
+  @members[to] = vertex
+  @position_of[vertex] = to
+  @classes[class].marked += 1
 }
 
 // The smaller part becomes the new class. Otherwise a long chain would take quadratic time.
 fn Partition.split(edit self, class: Int) {
+  proved require 0 <= class < @classes.size
+  claim @size() == (old self).size() and @classes.size >= old @classes.size
+  claim every each, run in @classes {
+    run.marked == 0 or (each != class and (old @classes).get(each) == run)
+  }
+
+  claim never panics
+
   Run { start, end, marked } = @classes[class]
   front = Run { start, end: start + marked }
   back = Run { start: front.end, end }
@@ -93,6 +218,14 @@ fn Partition.split(edit self, class: Int) {
   @classes[class] = larger
   if smaller.start == smaller.end { return }
 
-  for position in smaller.start..smaller.end { @class_of[@members[position]] = @classes.size }
+  for position in smaller.start..smaller.end {
+    invariant @class_of.size == @members.size and every vertex, at in @position_of {
+      @class_of[vertex]
+        == if smaller.start <= at < position { @classes.size } else { (old @class_of)[vertex] }
+    }
+
+    @class_of[@members[position]] = @classes.size
+  }
+
   @classes.push(smaller)
 }

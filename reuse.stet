@@ -6,7 +6,7 @@
 part lookalikes, proofs/equals, proofs/matches, proofs/spans
 
 import ./equality { Reuse }
-import ./partition { Edge, Partition }
+import ./partition { Edge, Partition, is_graph }
 import ./references { Policy }
 import ./tree { Reference, Stretch, Tree, rank }
 import ./verdicts { Verdicts }
@@ -33,7 +33,8 @@ internal type Matcher<Id: Key + Copy + Owned, Kind: Key + Copy + Owned, Value: C
   claim @destination.is_document_order(@present)
     and every id: Id { @present.has(id) == @destination.has(id) }
   claim @span_of.size == @needed.size and are_spans_of(@span_of, @source, @needed)
-  claim every definition in @definitions { definition.is_in(@span_of) }
+  claim are_in_order(@definitions)
+    and every definition in @definitions { definition.is_in(@span_of) }
 
 internal fn Matcher.new(
   source: Tree<Id, Kind, Value>,
@@ -49,7 +50,8 @@ internal fn Matcher.new(
   var span_of = List<Span>(), definitions = List<Span>()
   for last in 0..needed.size {
     invariant span_of.size <= last and are_spans_of(span_of, source, needed)
-    invariant every definition in definitions { definition.is_in(span_of) }
+    invariant are_in_order(definitions)
+      and every definition in definitions { definition.is_in(span_of) }
     invariant if last == needed.size {
       span_of.size == last
     } else {
@@ -117,6 +119,7 @@ fn Matcher.find_equals<Id, Kind, Value, Content: Key + Copy + Owned>(
   policy: pure fn(Kind) -> Policy,
   content: pure fn(Value) -> Content,
 ) -> Map<Id, Id> {
+  proved require lookalikes.size() >= @present.size + @needed.size
   claim every id, equal in result {
     @needed.has(id) and not @selected.has(id) and @present.has(equal)
   }
@@ -165,6 +168,7 @@ fn Matcher.first_equal<Id, Kind, Value, Content: Key + Copy + Owned>(
   policy: pure fn(Kind) -> Policy,
   content: pure fn(Value) -> Content,
 ) -> Int? {
+  proved require lookalikes.size() >= @present.size + @needed.size
   proved require definition.is_in(@span_of), @can_trust(verdicts, changing, policy, content)
   claim @can_trust(verdicts, changing, policy, content)
   claim if result is some(at) { is_accepted(Pairing { definition, at }, verdicts) }

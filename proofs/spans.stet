@@ -9,6 +9,10 @@ spec fn Span.is_in(self, span_of: [Span]) -> Bool {
     and every at in @start..@start + @size { span_of[at] == self }
 }
 
+spec fn are_in_order(spans: [Span]) -> Bool {
+  every at in 1..spans.size { spans[at - 1].start + spans[at - 1].size <= spans[at].start }
+}
+
 // A span starts at each outermost node, and nowhere else.
 spec fn are_spans_of<Id: Key + Copy + Owned, Kind: Key + Copy + Owned, Value: Copy + Owned>(
   span_of: [Span],
