@@ -136,12 +136,14 @@ pub fn duplicate_by<Id: Key + Copy + Owned, Kind: Key + Copy + Owned, Value: Cop
   }
 
   decided = make_plan(source, selection, destination, place, definitions_in, policy, content)
+  prove decided.has_parents(source) by { unfold decided.has_places(source, destination) }
   taken = decided.taken_ids(source, destination, policy)
   proof decided.asks_for_no_more(taken, source, selection, destination, policy)
   new_ids = decided.assign_ids(taken, fresh_id)
   arrivals = decided.arrivals(source, new_ids, policy)
   proof decided.copies_fit(source, destination, new_ids, arrivals, policy)
   destination.insert_all(arrivals)
+  proof decided.copies_have_arrived(source, old destination, destination, new_ids, arrivals, policy)
   loose = find_loose(source, decided.originals, new_ids, destination)
   copied = Copied { tree: destination, new_ids, reused: Set.of(decided.equals.keys()), loose }
   proof {

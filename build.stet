@@ -6,6 +6,9 @@ part of tree
 // can come before or after its children.
 pub fn Tree.of(take nodes: List<Node<Id, Kind, Value>>) -> Tree<Id, Kind, Value>
     fails TreeError<Id> {
+  claim never panics
+  claim terminates
+
   var by_id = Map<Id, Node<Id, Kind, Value>>(), children_of = Map<Id?, List<Id>>()
   for node in take nodes {
     invariant every id, each in by_id { each.id == id }
@@ -36,13 +39,17 @@ fn find_rooted<Id: Key + Copy + Owned, Kind: Key + Copy + Owned, Value: Copy + O
 ) -> Set<Id> {
   proved require lists_each_child_once(by_id, children_of)
   claim has_parents_first(by_id, result)
+  claim never panics
+  claim terminates
 
   var found = Set<Id>(), done = 0
   found.reserve(by_id.size)
   if children_of.get(none) is some(top) { found.extend(top) }
   while done < found.size {
     invariant has_parents_first(by_id, found)
+    decreases by_id.size - done
 
+    proof pigeonhole(found.keys(), id => id, by_id.keys())
     if children_of.get(some(found.key_at(done))) is some(children) { found.extend(children) }
     done += 1
   }

@@ -17,6 +17,7 @@ internal fn assign<Id: Key + Copy + Owned>(
   claim if fails problem { problem is :out_of_ids | :repeated_id(_) }
   claim if fails :repeated_id(id) { times_offered(id) == 2 }
   claim if fails :out_of_ids { has_run_out<Id>() and free_offers(taken) < originals.size }
+  claim terminates
 
   var new_ids = Map<Id, Id>(), offered = Set<Id>()
   for original in originals {
@@ -51,11 +52,15 @@ fn next_free<Id: Key + Copy + Owned>(
     }
   }
 
+  claim terminates
+
   loop {
     invariant free_offers(taken) == 0
     invariant every id: Id {
       times_offered(id) == Int(offered.has(id)) - Int((old offered).has(id))
     }
+
+    decreases taken.keys().count(each => not offered.has(each))
 
     id = draw(supply) else fail :out_of_ids
 

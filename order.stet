@@ -10,6 +10,9 @@ pub fn Tree.nodes(self) -> List<Node<Id, Kind, Value>> {
     any node in result { node.id == id }
   }
 
+  claim never panics
+  claim terminates
+
   order = @order()
   proof pigeonhole(order.keys(), id => id, @by_id.keys())
   proof pigeonhole(@by_id.keys(), id => id, order.keys())
@@ -20,6 +23,8 @@ pub fn Tree.nodes(self) -> List<Node<Id, Kind, Value>> {
 internal fn Tree.order(self) -> Set<Id> {
   claim every id: Id { result.has(id) == @has(id) }
   claim @is_document_order(result)
+  claim never panics
+  claim terminates
 
   var order = Set<Id>(), pending = @children(none).reversed()
   order.reserve(@by_id.size)
@@ -43,6 +48,8 @@ internal fn Tree.in_order(self, ids: Set<Id>) -> Set<Id> {
   proved require @are_branches(ids)
   claim every id: Id { result.has(id) == ids.has(id) }
   claim @is_document_order(result)
+  claim never panics
+  claim terminates
 
   order = @order()
   sorted = ids.keys().sorted_by(id => order.position(id) else panic("the node is in this tree"))

@@ -106,6 +106,7 @@ internal fn Tree.insert_all(edit self, arrivals: Map<Id, Arrival<Id, Kind, Value
   }
 
   claim every parent: Id? { keeps_order(@children(parent), (old self).children(parent)) }
+  claim never panics
 
   for id, arrival in arrivals {
     invariant every done, each in arrivals {

@@ -50,6 +50,9 @@ internal fn make_plan<Id: Key + Copy + Owned, Kind: Key + Copy + Owned, Value: C
     has_no_mistake(source, selection, destination, place, definitions_in)
   }
 
+  claim never panics
+  claim terminates
+
   if selection.first_where(id => not source.has(id)) is some(id) { fail :not_in_source(id) }
   selected = source.reach(selection, _ => false)
   needed = find_needed(source, selection, policy)
@@ -85,6 +88,8 @@ fn find_needed<Id: Key + Copy + Owned, Kind: Key + Copy + Owned, Value: Copy + O
 
   claim source.are_branches(result) and source.is_document_order(result)
   claim has_all_brought(result, source, policy)
+  claim never panics
+  claim terminates
 
   reached = source.reach(selection, kind => policy(kind) is :bring)
   needed = source.in_order(reached)
@@ -156,6 +161,10 @@ fn find_gaps<Id: Key + Copy + Owned, Kind: Key + Copy + Owned, Value: Copy + Own
     }
   }
 
+  claim never panics
+
+  claim if succeeds { destination.has_each(result.1) }
+
   definitions_gap = destination.gap_at_end(definitions_in)
   var gaps = Map<Id, Gap<Id>>(), branch_parents = List<Id?>()
   for id in needed {
@@ -173,6 +182,7 @@ fn find_gaps<Id: Key + Copy + Owned, Kind: Key + Copy + Owned, Value: Copy + Own
       }
     }
 
+    invariant destination.has_each(branch_parents)
     invariant every _, gap in gaps { destination.has_gap(gap) }
     invariant every done in needed {
       if _rest.has(done) {
@@ -212,7 +222,9 @@ internal fn Plan.taken_ids<Id, Kind: Key + Copy + Owned, Value: Copy + Owned>(
   destination: Tree<Id, Kind, Value>,
   policy: pure fn(Kind) -> Policy,
 ) -> Set<Id> {
+  proved require every id in @originals { source.has(id) }
   claim every id: Id { result.has(id) == @is_taken(id, source, destination, policy) }
+  claim never panics
 
   var taken = Set<Id>()
   for id, node in destination.by_id {
@@ -248,9 +260,12 @@ fn Plan.kept_targets<Id, Kind: Key + Copy + Owned, Value: Copy + Owned>(
   id: Id,
   policy: pure fn(Kind) -> Policy,
 ) -> List<Id> {
+  proved require source.has(id)
   claim every target: Id {
     result.has(target) == (not @has(target) and references.would_keep(source, id, target, policy))
   }
+
+  claim never panics
 
   source.by_id[id].references.filter_map(reference => {
     target = try reference.target
@@ -291,8 +306,10 @@ internal fn Plan.arrivals<Id, Kind: Key + Copy + Owned, Value: Copy + Owned>(
   new_ids: Map<Id, Id>,
   policy: pure fn(Kind) -> Policy,
 ) -> Map<Id, Arrival<Id, Kind, Value>> {
+  proved require @is_named_by(new_ids), @has_parents(source)
   proved require @keeps_apart(new_ids)
   claim @has_copies(result, source, new_ids, policy)
+  claim never panics
 
   var arrivals = Map<Id, Arrival<Id, Kind, Value>>()
   for id in @originals {

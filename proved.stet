@@ -12,6 +12,9 @@ pub fn duplicate_any(
   take supply: List<Int>,
   contents: Map<Int, Int>,
 ) -> Copied<Int, Int, Int> {
+  claim never panics
+  claim terminates
+
   branches.duplicate_by(
     source,
     selection,

@@ -15,6 +15,8 @@ internal fn Tree.reach(self, roots: [Id], should_follow: pure fn(Kind) -> Bool) 
   }
 
   claim every id: Id { result.has(id) == @leads_to(roots, id, should_follow) }
+  claim never panics
+  claim terminates
 
   var found = Set.of(roots), done = 0
   while done < found.size {
@@ -26,6 +28,9 @@ internal fn Tree.reach(self, roots: [Id], should_follow: pure fn(Kind) -> Bool) 
       }
     }
 
+    decreases @by_id.size - done
+
+    proof pigeonhole(found.keys(), each => each, @by_id.keys())
     id = copy found.key_at(done)
     prove every next: Id {
       if @is_step(id, next, should_follow) { @leads_to(roots, next, should_follow) }
@@ -50,7 +55,9 @@ internal fn Tree.reach(self, roots: [Id], should_follow: pure fn(Kind) -> Bool) 
 }
 
 fn Tree.followed(self, id: Id, should_follow: pure fn(Kind) -> Bool) -> List<Id> {
+  proved require @has(id)
   claim every target: Id { result.has(target) == @follows(id, target, should_follow) }
+  claim never panics
 
   @by_id[id].references.filter_map(reference => {
     if reference.target is some(target) and @has(target) and should_follow(reference.kind) {
@@ -112,11 +119,14 @@ internal fn Tree.is_root_of(self, id: Id, branches: Set<Id>) -> Bool {
 
 // Returns the given nodes and all their ancestors. A none stands for the top level.
 internal fn Tree.with_ancestors(self, ids: [Id?]) -> Set<Id> {
+  proved require @has_each(ids)
   claim every each in ids {
     if each is some(id) { result.has(id) }
   }
 
   claim @has_ancestors(result, none)
+  claim never panics
+  claim terminates
 
   var found = Set<Id>()
   for at, start in ids {
@@ -130,6 +140,8 @@ internal fn Tree.with_ancestors(self, ids: [Id?]) -> Set<Id> {
     while next is some(id) and not found.has(id) {
       invariant @has_ancestors(found, next) and every each in before { found.has(each) }
       invariant next == start or (start is some(first) and found.has(first))
+      invariant if next is some(each) { @has(each) }
+      decreases @by_id.keys().count(each => not found.has(each))
 
       found.add(id)
       next = @by_id[id].parent
@@ -143,5 +155,11 @@ internal fn Tree.with_ancestors(self, ids: [Id?]) -> Set<Id> {
 internal spec fn Tree.has_ancestors(self, ids: Set<Id>, missing: Id?) -> Bool {
   every id in ids {
     if @parent_of(id) is some(parent) { ids.has(parent) or missing == parent }
+  }
+}
+
+internal spec fn Tree.has_each(self, ids: [Id?]) -> Bool {
+  every each in ids {
+    if each is some(id) { @has(id) }
   }
 }

@@ -34,6 +34,7 @@ internal fn find_loose<Id: Key + Copy + Owned, Kind: Key + Copy + Owned, Value: 
   new_ids: Map<Id, Id>,
   new_tree: Tree<Id, Kind, Value>,
 ) -> List<LooseReference<Id>> {
+  proved require have_arrived(source, originals, new_ids, new_tree)
   claim every id, node in new_tree.by_id {
     every index, reference in node.references {
       if reference.target is some(target) and not new_tree.has(target) {
@@ -55,6 +56,7 @@ internal fn find_loose<Id: Key + Copy + Owned, Kind: Key + Copy + Owned, Value: 
   }
 
   claim every each in result { is_loose(each, new_tree) }
+  claim never panics
 
   var loose = List<LooseReference<Id>>(), copies = Set<Id>()
   for original in originals {
@@ -78,6 +80,20 @@ internal fn find_loose<Id: Key + Copy + Owned, Kind: Key + Copy + Owned, Value: 
   }
 
   loose
+}
+
+internal spec fn have_arrived<Id: Key + Copy + Owned, Kind: Key + Copy + Owned, Value: Copy + Owned>(
+  source: Tree<Id, Kind, Value>,
+  originals: Set<Id>,
+  new_ids: Map<Id, Id>,
+  new_tree: Tree<Id, Kind, Value>,
+) -> Bool {
+  every id in originals {
+    new_ids.get(id) is some(new_id)
+      and source.by_id.get(id) is some(original)
+      and new_tree.by_id.get(new_id) is some(node)
+      and node.references.size == original.references.size
+  }
 }
 
 // Whether the selection leads to a node, through children and the references that are brought.

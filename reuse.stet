@@ -45,6 +45,7 @@ internal fn Matcher.new(
   proved require source.are_branches(needed), source.is_document_order(needed)
   claim identical(result.source, source) and identical(result.destination, destination)
   claim identical(result.selected, selected) and identical(result.needed, needed)
+  claim never panics
 
   proof if needed.size > 0 { source.parent_is_first(needed, needed.key_at(0)) }
   var span_of = List<Span>(), definitions = List<Span>()
@@ -89,6 +90,7 @@ internal fn Matcher.find_reusable<Id, Kind, Value, Content: Key + Copy + Owned>(
   policy: pure fn(Kind) -> Policy,
   content: pure fn(Value) -> Content,
 ) -> Map<Id, Id> {
+  proved require @destination.has_each(branch_parents), @destination.has_each([definitions_in])
   claim every id, equal in result {
     @needed.has(id) and not @selected.has(id) and @present.has(equal)
   }
@@ -98,6 +100,9 @@ internal fn Matcher.find_reusable<Id, Kind, Value, Content: Key + Copy + Owned>(
     @are_verified(result, changing, policy, content)
       and @covers_growth(changing, result, branch_parents, definitions_in)
   }
+
+  claim never panics
+  claim terminates
 
   if @definitions.is_empty() { return Map() }
   lookalikes = @lookalikes(policy, content)
@@ -126,6 +131,8 @@ fn Matcher.find_equals<Id, Kind, Value, Content: Key + Copy + Owned>(
 
   claim @are_verified(result, changing, policy, content)
     and has_all_children(result, @source, @selected)
+  claim never panics
+  claim terminates
 
   var equals = Map<Id, Id>(), verdicts = Verdicts<Pairing>.new()
   for definition in @definitions {
@@ -148,6 +155,7 @@ fn Matcher.find_equals<Id, Kind, Value, Content: Key + Copy + Owned>(
 fn Matcher.record(self, pairing: Pairing, edit equals: Map<Id, Id>) {
   proved require @can_compare(pairing), pairing.at + pairing.definition.size <= @present.size
   claim @has_recorded(pairing, pairing.definition.size, old equals, equals)
+  claim never panics
 
   for offset in 0..pairing.definition.size {
     invariant @has_recorded(pairing, offset, old equals, equals)
@@ -172,6 +180,8 @@ fn Matcher.first_equal<Id, Kind, Value, Content: Key + Copy + Owned>(
   proved require definition.is_in(@span_of), @can_trust(verdicts, changing, policy, content)
   claim @can_trust(verdicts, changing, policy, content)
   claim if result is some(at) { is_accepted(Pairing { definition, at }, verdicts) }
+  claim never panics
+  claim terminates
 
   if @present.position(@needed.key_at(definition.start)) is some(at)
       and @is_equal(Pairing { definition, at }, edit verdicts, changing, policy, content) {
@@ -197,6 +207,8 @@ fn Matcher.is_equal<Id, Kind, Value, Content: Key + Copy + Owned>(
   proved require @can_compare(pairing), @can_trust(verdicts, changing, policy, content)
   claim @can_trust(verdicts, changing, policy, content)
   claim if result { is_accepted(pairing, verdicts) }
+  claim never panics
+  claim terminates
 
   // There can be far more of these quick refusals than would be worth remembering.
   if not verdicts.asked.has(pairing) and @compare(pairing, changing, policy, content) is none {
@@ -206,7 +218,9 @@ fn Matcher.is_equal<Id, Kind, Value, Content: Key + Copy + Owned>(
   verdicts.ask(pairing)
   while verdicts.next_open() is some(open) {
     invariant @can_trust(verdicts, changing, policy, content) and verdicts.asked.has(pairing)
+    decreases @needed.size * @present.size - verdicts.done
 
+    proof @pairings_are_few(verdicts, changing, policy, content)
     proof unfold @can_trust(verdicts, changing, policy, content)
     verdicts.answer(@compare(open, changing, policy, content))
   }
@@ -229,6 +243,8 @@ fn Matcher.compare<Id, Kind, Value, Content: Key + Copy + Owned>(
       and @is_outside(pairing, changing)
       and every condition in conditions { @can_compare(condition) }
   }
+
+  claim never panics
 
   if changing.has(@present.key_at(pairing.at)) { return none }
 
@@ -257,12 +273,16 @@ fn Matcher.compare_nodes<Id, Kind, Value, Content: Key + Copy + Owned>(
   content: pure fn(Value) -> Content,
   edit conditions: List<Pairing>,
 ) -> Bool {
+  proved require @can_compare(pairing),
+    0 <= offset < pairing.definition.size,
+    pairing.at + offset < @present.size
   claim if result {
     @nodes_match(pairing, offset, conditions, policy, content)
       and @have_as_many_children(pairing, offset)
   }
 
   claim @adds_to(old conditions, conditions)
+  claim never panics
 
   ours = @source.by_id[@needed.key_at(pairing.definition.start + offset)]
   theirs = @destination.by_id[@present.key_at(pairing.at + offset)]
@@ -296,8 +316,10 @@ fn Matcher.can_match(
   policy: pure fn(Kind) -> Policy,
   edit conditions: List<Pairing>,
 ) -> Bool {
+  proved require @can_compare(pairing)
   claim if result { @references_match(pairing, ours, theirs, conditions, policy) }
   claim @adds_to(old conditions, conditions)
+  claim never panics
 
   if ours.kind != theirs.kind { return false }
   target = ours.target else return theirs.target is none

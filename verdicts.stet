@@ -45,6 +45,8 @@ internal fn Verdicts.answer(edit self, conditions: List<Question>?) {
   claim @follows(old self, conditions else [])
     and @conditions == old @conditions + [conditions else []]
   claim if conditions is none { not @holds(@asked.key_at(old @done)) }
+  claim never panics
+  claim terminates
 
   question = copy @asked.key_at(@done)
   var is_refuted = conditions is none
@@ -107,12 +109,15 @@ fn refute<Question: Key + Copy + Owned>(
   proved require has_spread(refuted, dependents, [question])
   claim has_spread(refuted, dependents, []) and refuted.has(question)
   claim every each in old refuted { refuted.has(each) }
+  claim never panics
+  claim terminates
 
   var pending: List<Question> = [question]
   while pending.pop() is some(next) {
     invariant has_spread(refuted, dependents, pending)
       and (refuted.has(question) or pending.has(question))
     invariant every each in old refuted { refuted.has(each) }
+    decreases (dependents.keys().count(each => not refuted.has(each)), pending.size)
 
     if refuted.add(next) and dependents.get(next) is some(questions) { pending.extend(questions) }
   }

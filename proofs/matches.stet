@@ -111,3 +111,31 @@ spec fn Matcher.can_trust<Id, Kind, Value, Content: Key + Copy + Owned>(
 spec fn is_accepted(pairing: Pairing, verdicts: Verdicts<Pairing>) -> Bool {
   verdicts.done == verdicts.asked.size and verdicts.asked.has(pairing) and verdicts.holds(pairing)
 }
+
+proof fn Matcher.pairings_are_few<Id, Kind, Value, Content: Key + Copy + Owned>(
+  self,
+  verdicts: Verdicts<Pairing>,
+  changing: Set<Id>,
+  policy: pure fn(Kind) -> Policy,
+  content: pure fn(Value) -> Content,
+) {
+  require @can_trust(verdicts, changing, policy, content)
+  claim verdicts.asked.size <= @needed.size * @present.size
+
+  asked = verdicts.asked.keys()
+  prove every each in asked {
+    @span_of.get(each.definition.start) == each.definition and 0 <= each.at < @present.size
+  } by {
+    unfold @can_trust(verdicts, changing, policy, content)
+  }
+
+  cells_are_few(asked.map(each => (each.definition.start, each.at)), @needed.size, @present.size)
+}
+
+proof fn cells_are_few(cells: [(Int, Int)], rows: Int, columns: Int) {
+  require rows >= 0, columns >= 0, cells.all_distinct(cell => cell)
+  require every cell in cells { 0 <= cell.0 < rows and 0 <= cell.1 < columns }
+  claim cells.size <= rows * columns
+
+  pigeonhole_in_range(cells, cell => cell.0 * columns + cell.1, 0, rows * columns)
+}

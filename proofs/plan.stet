@@ -78,6 +78,16 @@ spec fn are_gaps_for<Id: Key + Copy + Owned, Kind: Key + Copy + Owned, Value: Co
   }
 }
 
+internal spec fn Plan.has_parents<Id, Kind: Key + Copy + Owned, Value: Copy + Owned>(
+  self,
+  source: Tree<Id, Kind, Value>,
+) -> Bool {
+  every id in @originals {
+    source.has(id)
+      and (@gaps.has(id) or (source.parent_of(id) is some(parent) and @originals.has(parent)))
+  }
+}
+
 // Whether each copy has a gap in the destination, or else its parent's copy to go under.
 internal spec fn Plan.has_places<Id, Kind: Key + Copy + Owned, Value: Copy + Owned>(
   self,
@@ -85,9 +95,7 @@ internal spec fn Plan.has_places<Id, Kind: Key + Copy + Owned, Value: Copy + Own
   destination: Tree<Id, Kind, Value>,
 ) -> Bool {
   opaque
-  (every _, gap in @gaps { destination.has_gap(gap) }) and every id in @originals {
-    @gaps.has(id) or (source.parent_of(id) is some(parent) and @originals.has(parent))
-  }
+  @has_parents(source) and every _, gap in @gaps { destination.has_gap(gap) }
 }
 
 internal spec fn Plan.has_right_gaps<Id, Kind: Key + Copy + Owned, Value: Copy + Owned>(
@@ -269,6 +277,22 @@ internal proof fn Plan.copies_fit<Id, Kind: Key + Copy + Owned, Value: Copy + Ow
     source.loop_is_empty(originals)
     prove every id in ids { not arrivals.has(id) }
   }
+}
+
+internal proof fn Plan.copies_have_arrived<Id, Kind: Key + Copy + Owned, Value: Copy + Owned>(
+  self,
+  source: Tree<Id, Kind, Value>,
+  destination: Tree<Id, Kind, Value>,
+  new_tree: Tree<Id, Kind, Value>,
+  new_ids: Map<Id, Id>,
+  arrivals: Map<Id, Arrival<Id, Kind, Value>>,
+  policy: pure fn(Kind) -> Policy,
+) {
+  require @has_copies(arrivals, source, new_ids, policy),
+    tree.is_union_of(new_tree.by_id, destination, arrivals)
+  claim references.have_arrived(source, @originals, new_ids, new_tree)
+
+  unfold @has_copies(arrivals, source, new_ids, policy)
 }
 
 // Whether a result has this plan's table, and has only changed the destination at its gaps.
