@@ -19,6 +19,8 @@ fn look_of<Id: Key + Copy + Owned, Kind: Key + Copy + Owned, Value: Copy + Owned
   id: Id,
   content: pure fn(Value) -> Content,
 ) -> Look<Kind, Content> {
+  proved require tree.has(id)
+
   node = tree.by_id[id]
   Look {
     content: content(node.value),
@@ -33,6 +35,8 @@ fn successors<Id: Key + Copy + Owned, Kind: Key + Copy + Owned, Value: Copy + Ow
   id: Id,
   policy: pure fn(Kind) -> Policy,
 ) -> List<Id?> {
+  proved require tree.has(id)
+
   targets = tree.by_id[id].references.map(reference => {
     if policy(reference.kind) is :clear { none } else { reference.target }
   })

@@ -214,3 +214,9 @@ fn filled<Id: Key + Copy + Owned>(
 
   children
 }
+
+// Whether a list has all that it had before, in the same order.
+pub spec fn keeps_order<Id: Key + Copy + Owned>(now: [Id], before: [Id]) -> Bool {
+  opaque
+  now.filter(id => before.has(id)) == before
+}

@@ -114,6 +114,8 @@ pub spec fn Tree.is_outermost(self, roots: [Id], id: Id) -> Bool {
 
 // Whether a node is one of the outermost in a set of whole branches.
 internal fn Tree.is_root_of(self, id: Id, branches: Set<Id>) -> Bool {
+  proved require @has(id)
+
   branches.has(id) and not (@by_id[id].parent is some(parent) and branches.has(parent))
 }
 

@@ -2,12 +2,6 @@
 
 part of tree
 
-// Whether a list has all that it had before, in the same order.
-pub spec fn keeps_order<Id: Key + Copy + Owned>(now: [Id], before: [Id]) -> Bool {
-  opaque
-  now.filter(id => before.has(id)) == before
-}
-
 spec fn is_grouping_of<Id: Key + Copy + Owned, Kind: Key + Copy + Owned, Value: Copy + Owned>(
   fillings: Map<Gap<Id>, List<Id>>,
   arrivals: Map<Id, Arrival<Id, Kind, Value>>,
@@ -148,4 +142,19 @@ internal proof fn Tree.loop_is_empty(self, ids: List<Id>) {
   claim ids.is_empty()
 
   unfold has_no_loop(@by_id)
+}
+
+internal proof fn Tree.has_same_children(
+  self,
+  before: Tree<Id, Kind, Value>,
+  arrivals: Map<Id, Arrival<Id, Kind, Value>>,
+  id: Id,
+) {
+  require is_union_of(@by_id, before, arrivals), keeps_order(@children(id), before.children(id))
+  require every _, arrival in arrivals { arrival.node.parent != id }
+  claim @children(id) == before.children(id)
+
+  prove every child in @children(id) { before.children(id).has(child) }
+
+  unfold keeps_order(@children(id), before.children(id))
 }

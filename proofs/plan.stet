@@ -279,6 +279,24 @@ internal proof fn Plan.copies_fit<Id, Kind: Key + Copy + Owned, Value: Copy + Ow
   }
 }
 
+internal proof fn Plan.only_gaps_are_filled<Id, Kind: Key + Copy + Owned, Value: Copy + Owned>(
+  self,
+  source: Tree<Id, Kind, Value>,
+  destination: Tree<Id, Kind, Value>,
+  new_ids: Map<Id, Id>,
+  arrivals: Map<Id, Arrival<Id, Kind, Value>>,
+  policy: pure fn(Kind) -> Policy,
+  parent: Id,
+) {
+  require @has_parents(source), @has_copies(arrivals, source, new_ids, policy)
+  require destination.has(parent), every id, _ in arrivals { not destination.has(id) }
+  require every id in @originals { @gaps.get(id)?.parent != parent }
+  claim every _, arrival in arrivals { arrival.node.parent != parent }
+
+  unfold @has_copies(arrivals, source, new_ids, policy)
+  prove every id in @originals { new_ids.get(id) != parent }
+}
+
 internal proof fn Plan.copies_have_arrived<Id, Kind: Key + Copy + Owned, Value: Copy + Owned>(
   self,
   source: Tree<Id, Kind, Value>,

@@ -48,6 +48,28 @@ proof fn Copied.copies_are_right(
   unfold decided.has_copies(arrivals, source, @new_ids, policy)
 }
 
+proof fn Copied.parents_follow_gaps(
+  self,
+  decided: Plan<Id>,
+  source: Tree<Id, Kind, Value>,
+  destination: Tree<Id, Kind, Value>,
+  arrivals: Map<Id, Arrival<Id, Kind, Value>>,
+  policy: pure fn(Kind) -> Policy,
+) {
+  require @follows(decided, destination, arrivals),
+    decided.has_copies(arrivals, source, @new_ids, policy)
+  claim every id in decided.originals {
+    @new_ids.get(id) is some(new_id)
+      and if decided.gaps.get(id) is some(gap) {
+        @tree.parent_of(new_id) == gap.parent
+      } else if source.parent_of(id) is some(parent) {
+        @tree.parent_of(new_id) == @new_ids.get(parent)
+      }
+  }
+
+  unfold decided.has_copies(arrivals, source, @new_ids, policy)
+}
+
 proof fn Copied.parents_are_right(
   self,
   decided: Plan<Id>,
@@ -64,7 +86,8 @@ proof fn Copied.parents_are_right(
   require decided.has_right_gaps(source, selection, destination, place, definitions_in)
   claim @has_right_parents(source, selection, destination, place, definitions_in)
 
-  unfold decided.has_copies(arrivals, source, @new_ids, policy)
+  @parents_follow_gaps(decided, source, destination, arrivals, policy)
+  unfold @has_right_parents(source, selection, destination, place, definitions_in)
   unfold decided.has_right_gaps(source, selection, destination, place, definitions_in)
 }
 
@@ -109,27 +132,18 @@ proof fn Copied.reuse_is_right<Id, Kind, Value, Content: Key + Copy + Owned>(
   content: pure fn(Value) -> Content,
 ) {
   require @follows(decided, destination, arrivals), @keeps_children(destination)
-  require decided.has_copies(arrivals, source, @new_ids, policy),
-    decided.has_places(source, destination)
+  require decided.has_copies(arrivals, source, @new_ids, policy), decided.has_parents(source)
   require every _, equal in decided.equals { destination.has(equal) }
   require decided.reuses_only_equals(source, selection, destination, policy, content)
   claim @reuses_only_equals(source, selection, destination, policy, content)
 
-  prove every _, arrival in arrivals {
-    if arrival.node.parent is some(id) and destination.has(id) {
-      any original in decided.originals { decided.gaps.get(original)?.parent == id }
+  prove every id, _ in destination.by_id {
+    if every original in decided.originals { decided.gaps.get(original)?.parent != id } {
+      @tree.children(id) == destination.children(id)
     }
   } by {
-    unfold decided.has_copies(arrivals, source, @new_ids, policy)
-    unfold decided.has_places(source, destination)
-  }
-
-  prove every id, _ in destination.by_id {
-    @tree.children(id) == destination.children(id)
-      or any _, arrival in arrivals { arrival.node.parent == id }
-  } by {
-    prove every child in @tree.children(id) { destination.children(id).has(child) }
-    unfold tree.keeps_order(@tree.children(id), destination.children(id))
+    decided.only_gaps_are_filled(source, destination, @new_ids, arrivals, policy, id)
+    @tree.has_same_children(destination, arrivals, id)
   }
 
   reuse = Reuse { source, tree: @tree, new_ids: @new_ids, reused: @reused }
