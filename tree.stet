@@ -2,7 +2,7 @@
 //
 // It's stored flat, and nothing here recurses, so a tree can be of any depth.
 
-part build, order, place, reach, proofs/order, proofs/place, proofs/shape
+part build, order, place, reach, proofs/build, proofs/order, proofs/place, proofs/shape
 
 import ./errors { CopyError, TreeError }
 

@@ -2,32 +2,6 @@
 
 part of tree
 
-spec fn has_parents_first<Id: Key + Copy + Owned, Kind: Key + Copy + Owned, Value: Copy + Owned>(
-  by_id: Map<Id, Node<Id, Kind, Value>>,
-  order: Set<Id>,
-) -> Bool {
-  every id in order {
-    by_id.get(id) is some(node)
-      and if node.parent is some(parent) { 0 <= rank(order, parent) < rank(order, id) }
-  }
-}
-
-proof fn no_loop_if_parents_are_first<Id: Key + Copy + Owned, Kind: Key + Copy + Owned, Value: Copy + Owned>(
-  by_id: Map<Id, Node<Id, Kind, Value>>,
-  order: Set<Id>,
-) {
-  require has_parents_first(by_id, order), every id, _ in by_id { order.has(id) }
-  claim has_no_loop(by_id)
-
-  prove every ids: List<Id> {
-    if is_loop(by_id, ids) { ids.is_empty() }
-  } by {
-    prove every n in 0..=order.size {
-      every id in ids { rank(order, id) >= n }
-    }
-  }
-}
-
 internal proof fn Tree.children_are_numbered(self, parent: Id?) {
   claim every at, child in @children(parent) {
     @has(child) and @parent_of(child) == parent and @sibling_index(child) == at
