@@ -136,7 +136,6 @@ pub fn duplicate_by<Id: Key + Copy + Owned, Kind: Key + Copy + Owned, Value: Cop
   }
 
   decided = make_plan(source, selection, destination, place, definitions_in, policy, content)
-  prove decided.has_parents(source) by { unfold decided.has_places(source, destination) }
   taken = decided.taken_ids(source, destination, policy)
   proof decided.asks_for_no_more(taken, source, selection, destination, policy)
   new_ids = decided.assign_ids(taken, fresh_id)

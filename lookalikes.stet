@@ -56,12 +56,8 @@ fn Matcher.lookalikes<Id, Kind, Value, Content: Key + Copy + Owned>(
   // A node that can't be part of a match keeps a label of its own, and needs no edges.
   var labels = List.filled_by(@present.size + @needed.size, vertex => -1 - vertex)
   var looks = Set<Look<Kind, Content>>(), absent = Set<Id>(), edges = List<Edge>()
-  for done, definition in @definitions {
+  for definition in @definitions {
     invariant is_graph(edges, labels.size + absent.size)
-    invariant every edge in edges {
-      edge.from >= @present.size
-        and if @definitions.get(done) is some(next) { edge.from < @present.size + next.start }
-    }
 
     for position in definition.start..definition.start + definition.size {
       invariant is_graph(edges, labels.size + absent.size)
@@ -75,7 +71,6 @@ fn Matcher.lookalikes<Id, Kind, Value, Content: Key + Copy + Owned>(
   }
 
   for from in 0..@present.size {
-    invariant is_graph(edges, labels.size + absent.size)
     invariant every edge in edges { edge.from < from or edge.from >= @present.size }
 
     id = @present.key_at(from)

@@ -30,6 +30,7 @@ internal fn Tree.order(self) -> Set<Id> {
   order.reserve(@by_id.size)
   proof @walk_starts(order, pending)
   while pending.pop() is some(id) {
+    // No node is on the stack twice, or after its visit, so each pass visits a new one.
     invariant @is_walking(order, pending) and order.size <= @by_id.size
     decreases @by_id.size - order.size
 

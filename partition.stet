@@ -38,17 +38,12 @@ internal fn refine(labels: [Int], edges: [Edge]) -> Partition {
   // A split appends a class, which then gets its own turn.
   var partition = Partition.by_label(labels), class = 0
   while class < partition.classes.size {
-    invariant partition.size() == labels.size and partition.has_no_marks()
     decreases labels.size - class
 
     proof partition.classes_are_few()
     arriving = partition.edges_into(class, incoming)
     proof sources_differ(arriving, edges, labels.size)
-    for same_slot in arriving.chunks_by(slot_of) {
-      invariant partition.size() == labels.size and partition.has_no_marks()
-
-      partition.separate_sources(same_slot)
-    }
+    for same_slot in arriving.chunks_by(slot_of) { partition.separate_sources(same_slot) }
 
     class += 1
   }
@@ -68,7 +63,6 @@ fn by_target(edges: [Edge], size: Size) -> List<List<Edge>> {
 
   var incoming = List.filled(size, List<Edge>())
   for done, edge in edges {
-    invariant incoming.size == size and is_by_target(incoming)
     invariant every arriving in incoming {
       every each in arriving { edges[..done].has(each) }
     }
@@ -88,7 +82,6 @@ fn Partition.edges_into(self, class: Int, incoming: [List<Edge>]) -> List<Edge> 
 
   var arriving = List<Edge>()
   for position in @classes[class].start..@classes[class].end {
-    invariant arriving.all_distinct(edge => edge)
     invariant every edge in arriving {
       incoming.get(edge.to) is some(edges) and edges.has(edge) and @position_of[edge.to] < position
     }
@@ -118,9 +111,6 @@ fn Partition.by_label(labels: [Int]) -> Partition {
 
   var members = List.filled_by(labels.size, vertex => vertex)
   members.sort_by_int(vertex => labels[vertex])
-  prove members.all_distinct(vertex => vertex)
-    and every vertex in members { 0 <= vertex < labels.size }
-  proof pigeonhole_in_range(members, vertex => vertex, 0, labels.size)
 
   var position_of = List.filled(labels.size, 0), class_of = List.filled(labels.size, 0)
   var classes = List<Run>(), start = 0
@@ -158,10 +148,9 @@ fn Partition.separate_sources(edit self, edges: [Edge]) {
 
   var touched = List<Int>()
   for done, edge in edges {
-    invariant @size() == (old self).size()
+    // No vertex is marked twice, so a class can't have more marks than members.
     invariant every at in done..edges.size { @is_unmarked(edges[at].from) }
     invariant every class in touched { 0 <= class < @classes.size }
-    invariant every class, run in @classes { run.marked == 0 or touched.has(class) }
 
     class = @class_of[edge.from]
     if @classes[class].marked == 0 { touched.push(class) }
@@ -169,8 +158,6 @@ fn Partition.separate_sources(edit self, edges: [Edge]) {
   }
 
   for done, class in touched {
-    invariant @size() == (old self).size()
-    invariant every each in touched { 0 <= each < @classes.size }
     invariant every each, run in @classes { run.marked == 0 or touched[done..].has(each) }
 
     @split(class)

@@ -93,11 +93,6 @@ fn find_needed<Id: Key + Copy + Owned, Kind: Key + Copy + Owned, Value: Copy + O
 
   reached = source.reach(selection, kind => policy(kind) is :bring)
   needed = source.in_order(reached)
-  prove every id: Id {
-    if source.is_within(selection, id) { reached.has(id) }
-  } by {
-    source.branches_have_descendants(reached.keys(), selection, id)
-  }
 
   prove every id in needed {
     every reference in source.by_id[id].references {

@@ -132,7 +132,6 @@ internal fn Tree.with_ancestors(self, ids: [Id?]) -> Set<Id> {
 
   var found = Set<Id>()
   for at, start in ids {
-    invariant @has_ancestors(found, none)
     invariant every each in ids[..at] {
       if each is some(id) { found.has(id) }
     }

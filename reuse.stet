@@ -109,7 +109,6 @@ internal fn Matcher.find_reusable<Id, Kind, Value, Content: Key + Copy + Owned>(
   above_selection = @destination.with_ancestors(branch_parents)
   equals = @find_equals(lookalikes, above_selection, policy, content)
   if definitions_in is none or @needed.all(id => @selected.has(id) or equals.has(id)) {
-    prove @covers_growth(above_selection, equals, branch_parents, definitions_in)
     return equals
   }
 
@@ -250,9 +249,8 @@ fn Matcher.compare<Id, Kind, Value, Content: Key + Copy + Owned>(
 
   var conditions = List<Pairing>()
   for offset in 0..pairing.definition.size {
+    // While the numbers of children agree, the destination's branch can't end before this one does.
     invariant @has_one_shape(pairing, offset)
-    invariant every condition in conditions { @can_compare(condition) }
-    invariant every done in 0..offset { @nodes_match(pairing, done, conditions, policy, content) }
 
     proof @next_nodes_correspond(pairing, offset)
     spec before = conditions
@@ -293,7 +291,6 @@ fn Matcher.compare_nodes<Id, Kind, Value, Content: Key + Copy + Owned>(
   }
 
   for index, reference in ours.references {
-    invariant @adds_to(old conditions, conditions)
     invariant every done in 0..index {
       @references_match(pairing, ours.references[done], theirs.references[done], conditions, policy)
     }
@@ -329,7 +326,6 @@ fn Matcher.can_match(
 
   their_target = theirs.target else return false
   their_position = @present.position(their_target) else return false
-  proof @span_holds(target)
   span = @span_of[our_position]
   their_root = their_position - (our_position - span.start)
   if span == pairing.definition { return their_root == pairing.at }

@@ -116,7 +116,6 @@ fn refute<Question: Key + Copy + Owned>(
   while pending.pop() is some(next) {
     invariant has_spread(refuted, dependents, pending)
       and (refuted.has(question) or pending.has(question))
-    invariant every each in old refuted { refuted.has(each) }
     decreases (dependents.keys().count(each => not refuted.has(each)), pending.size)
 
     if refuted.add(next) and dependents.get(next) is some(questions) { pending.extend(questions) }

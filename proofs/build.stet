@@ -66,5 +66,5 @@ proof fn unrooted_node_is_a_fault<Id: Key + Copy + Owned, Kind: Key + Copy + Own
 
   unrooted = by_id.keys().filter(each => not rooted.has(each))
   prove is_loop(by_id, unrooted)
-  prove has_all_parents(unrooted, nodes) by { unfold has_all_parents(unrooted, nodes) }
+  prove has_all_parents(unrooted, nodes)
 }

@@ -95,10 +95,7 @@ proof fn Matcher.accepted_pairing_matches<Id, Kind, Value, Content: Key + Copy +
   claim @matches(pairing, conditions_of(pairing, verdicts), policy, content)
   claim every condition in conditions_of(pairing, verdicts) { is_accepted(condition, verdicts) }
 
-  unfold @can_trust(verdicts, changing, policy, content)
   verdicts.conditions_hold(rank(verdicts.asked, pairing))
-  prove @matches(pairing, conditions_of(pairing, verdicts), policy, content)
-  unfold @matches(pairing, conditions_of(pairing, verdicts), policy, content)
   size = pairing.definition.size
   @our_side(pairing).shape_at(@their_side(pairing), size, size - 1)
 }
@@ -120,27 +117,12 @@ proof fn Matcher.record_is_verified<Id, Kind, Value, Content: Key + Copy + Owned
     @has_recorded(pairing, pairing.definition.size, before, equals)
   claim @are_verified(equals, changing, policy, content)
 
-  prove @is_verified(pairing, changing, policy, content) by {
-    unfold @is_verified(pairing, changing, policy, content)
-  }
-
-  prove @is_recorded(pairing, equals) by { unfold @is_recorded(pairing, equals) }
   prove every other: Pairing {
     if @is_recorded(other, before) {
       other.definition == pairing.definition or @is_recorded(other, equals)
     }
-  } by {
-    unfold @is_recorded(other, before)
-    unfold @is_recorded(other, equals)
-    prove other.definition == pairing.definition
-        or not (other.definition.has(pairing.definition.start)
-          or pairing.definition.has(other.definition.start)) by {
-      prove @span_of[other.definition.start] == other.definition
-        and @span_of[pairing.definition.start] == pairing.definition
-    }
   }
 
-  unfold @are_verified(before, changing, policy, content)
   unfold @are_verified(equals, changing, policy, content)
 }
 
@@ -159,15 +141,12 @@ proof fn Matcher.parents_pair_off(self, pairing: Pairing, ours: Id, theirs: Id) 
 
   @span_holds(ours)
   offset = rank(@needed, ours) - pairing.definition.start
-  prove @our_side(pairing).id_at(offset) == ours and @their_side(pairing).id_at(offset) == theirs
   @our_side(pairing).shape_at(@their_side(pairing), pairing.definition.size, offset)
 }
 
 proof fn Matcher.child_shares_span(self, parent: Id, child: Id) {
   require @needed.has(parent), @source.parent_of(child) == parent
   claim @needed.has(child) and @span_of[rank(@needed, child)] == @span_of[rank(@needed, parent)]
-
-  prove @source.children(parent).has(child)
 
   @span_holds(child)
 }
@@ -193,10 +172,6 @@ proof fn Matcher.children_pair_off(self, pairing: Pairing, ours: Id, theirs: Id)
     @child_shares_span(ours, child)
     prove pairing.definition.has(rank(@needed, child)) by { @span_holds(child) }
     left.shape_at(right, pairing.definition.size, left.offset_of(child))
-    if right.id_at(left.offset_of(child)) is some(other) {
-      @parents_pair_off(pairing, child, other)
-      prove @destination.parent_of(other) == theirs
-    }
   }
 }
 
@@ -251,7 +226,6 @@ proof fn Matcher.equal_is_as_it_was(
   claim identical(reuse.tree.by_id.get(theirs), @destination.by_id.get(theirs))
   claim reuse.tree.children(theirs) == @destination.children(theirs)
 
-  unfold @foresees(reuse, changing)
   @equal_stays_unchanged(pairing, ours, theirs, changing)
 }
 
@@ -272,10 +246,7 @@ proof fn Matcher.paired_nodes_are_alike<Id, Kind, Value, Content: Key + Copy + O
   decreases steps
   claim reuse.are_alike(ours, theirs, steps, policy, content)
 
-  if steps <= 0 {
-    unfold reuse.are_alike(ours, theirs, steps, policy, content)
-    return
-  }
+  if steps <= 0 { return }
 
   @accepted_pairing_matches(pairing, verdicts, changing, policy, content)
   @equal_is_as_it_was(reuse, pairing, ours, theirs, changing)
@@ -339,8 +310,6 @@ proof fn Matcher.paired_nodes_are_alike<Id, Kind, Value, Content: Key + Copy + O
       )
     }
   }
-
-  unfold reuse.are_alike(ours, theirs, steps, policy, content)
 }
 
 proof fn Matcher.paired_nodes_match<Id, Kind, Value, Content: Key + Copy + Owned>(
@@ -362,10 +331,7 @@ proof fn Matcher.paired_nodes_match<Id, Kind, Value, Content: Key + Copy + Owned
     }
 
   offset = rank(@needed, ours) - pairing.definition.start
-  unfold @matches(pairing, conditions, policy, content)
   prove @nodes_match(pairing, offset, conditions, policy, content)
-  prove @our_side(pairing).id_at(offset) == ours and @their_side(pairing).id_at(offset) == theirs
-  unfold @nodes_match(pairing, offset, conditions, policy, content)
 }
 
 proof fn Matcher.descendant_shares_span(self, root: Id, id: Id) {
@@ -483,11 +449,8 @@ proof fn Matcher.entry_is_right<Id, Kind, Value, Content: Key + Copy + Owned>(
           and @span_of.get(rank(@needed, target)) == pairing.definition {
         @destination.by_id[theirs].references[index].target == equals.get(target)
       }
-    } by {
-      unfold @is_recorded(pairing, equals)
     }
 
-    @equal_is_as_it_was(reuse, pairing, ours, theirs, changing)
     unfold reuse.stays_inside_at(ours, theirs)
   }
 
@@ -571,10 +534,6 @@ proof fn Matcher.children_are_reused<Id, Kind, Value, Content: Key + Copy + Owne
       }
     }
   } by {
-    unfold @is_recorded(pairing, equals)
     if @source.parent_of(id) is some(parent) { @child_shares_span(parent, id) }
-    @span_holds(id)
   }
-
-  unfold @are_verified(equals, changing, policy, content)
 }

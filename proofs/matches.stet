@@ -82,9 +82,6 @@ proof fn Matcher.nodes_still_match<Id, Kind, Value, Content: Key + Copy + Owned>
 ) {
   require @nodes_match(pairing, offset, before, policy, content), @adds_to(before, conditions)
   claim @nodes_match(pairing, offset, conditions, policy, content)
-
-  unfold @nodes_match(pairing, offset, before, policy, content)
-  unfold @nodes_match(pairing, offset, conditions, policy, content)
 }
 
 spec fn Matcher.is_outside(self, pairing: Pairing, changing: Set<Id>) -> Bool {
@@ -125,8 +122,6 @@ proof fn Matcher.pairings_are_few<Id, Kind, Value, Content: Key + Copy + Owned>(
   asked = verdicts.asked.keys()
   prove every each in asked {
     @span_of.get(each.definition.start) == each.definition and 0 <= each.at < @present.size
-  } by {
-    unfold @can_trust(verdicts, changing, policy, content)
   }
 
   cells_are_few(asked.map(each => (each.definition.start, each.at)), @needed.size, @present.size)

@@ -50,9 +50,7 @@ proof fn Tree.walk_starts(self, order: Set<Id>, pending: [Id]) {
   require order.is_empty(), pending == @children(none).reversed()
   claim @is_walking(order, pending)
 
-  @children_are_numbered(none)
   unfold @is_frontier(order, pending)
-  unfold @is_stacked(order, pending)
 }
 
 // Whether one pass, which visits `id`, leads from the first order and stack to the second.
@@ -194,7 +192,6 @@ proof fn Tree.branch_has_no_hole(self, order: Set<Id>, ids: Set<Id>, child: Id, 
   claim ids.has(id)
 
   @precedes(order, id, child)
-  @parent_is_first(order, id)
   if @parent_of(child) != id and @parent_of(id) is some(parent) {
     @branch_has_no_hole(order, ids, child, parent)
   }
@@ -203,15 +200,11 @@ proof fn Tree.branch_has_no_hole(self, order: Set<Id>, ids: Set<Id>, child: Id, 
 internal proof fn Tree.parent_is_first(self, order: Set<Id>, id: Id) {
   require @is_document_order(order), order.has(id)
   claim @has(id) and rank(order, @parent_of(id)) < rank(order, id)
-
-  unfold @is_document_order(order)
 }
 
 internal proof fn Tree.precedes(self, order: Set<Id>, earlier: Id, id: Id) {
   require @is_document_order(order), 0 <= rank(order, earlier) < rank(order, id)
   claim @may_precede(order, earlier, id)
-
-  unfold @is_document_order(order)
 }
 
 internal proof fn Tree.branches_have_descendants(self, ids: List<Id>, roots: [Id], id: Id) {

@@ -46,8 +46,6 @@ spec fn have_different_sources(edges: [Edge], size: Int) -> Bool {
 proof fn Partition.classes_are_few(self) {
   claim @classes.size <= @size()
 
-  prove every class, run in @classes { @class_of[@members[run.start]] == class }
-
   pigeonhole_in_range(@classes, run => run.start, 0, @size())
 }
 

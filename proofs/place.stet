@@ -54,9 +54,7 @@ proof fn fillings_fit<Id: Key + Copy + Owned, Kind: Key + Copy + Owned, Value: C
   fillings: Map<Gap<Id>, List<Id>>,
 ) {
   require tree.has_room_for(arrivals), is_grouping_of(fillings, arrivals)
-  claim every parent: Id? { can_fill(parent, listed(tree.children_of, parent), fillings) } by {
-    unfold can_fill(parent, listed(tree.children_of, parent), fillings)
-  }
+  claim every parent: Id? { can_fill(parent, listed(tree.children_of, parent), fillings) }
 }
 
 internal spec fn is_union_of<Id: Key + Copy + Owned, Kind: Key + Copy + Owned, Value: Copy + Owned>(
@@ -129,19 +127,12 @@ proof fn arrivals_close_no_loop<Id: Key + Copy + Owned, Kind: Key + Copy + Owned
   } by {
     tree.loop_is_empty(ids.filter(id => tree.has(id)))
     prove every id in ids { not tree.has(id) }
-    prove every id in ids {
-      arrivals.get(id)?.node.parent is some(parent) and ids.has(parent)
-    }
-
-    unfold form_no_loop(arrivals)
   }
 }
 
 internal proof fn Tree.loop_is_empty(self, ids: List<Id>) {
   require is_loop(@by_id, ids)
   claim ids.is_empty()
-
-  unfold has_no_loop(@by_id)
 }
 
 internal proof fn Tree.has_same_children(

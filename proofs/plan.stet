@@ -294,7 +294,6 @@ internal proof fn Plan.only_gaps_are_filled<Id, Kind: Key + Copy + Owned, Value:
   claim every _, arrival in arrivals { arrival.node.parent != parent }
 
   unfold @has_copies(arrivals, source, new_ids, policy)
-  prove every id in @originals { new_ids.get(id) != parent }
 }
 
 internal proof fn Plan.copies_have_arrived<Id, Kind: Key + Copy + Owned, Value: Copy + Owned>(
@@ -309,8 +308,6 @@ internal proof fn Plan.copies_have_arrived<Id, Kind: Key + Copy + Owned, Value: 
   require @has_copies(arrivals, source, new_ids, policy),
     tree.is_union_of(new_tree.by_id, destination, arrivals)
   claim references.have_arrived(source, @originals, new_ids, new_tree)
-
-  unfold @has_copies(arrivals, source, new_ids, policy)
 }
 
 // Whether a result has this plan's table, and has only changed the destination at its gaps.
@@ -383,10 +380,6 @@ proof fn Plan.reuse_is_right<Id, Kind: Key + Copy + Owned, Value: Copy + Owned, 
       every id in reuse.reused { reuse.is_right_at(id, selection, policy, content) }
     }
   } by {
-    prove every id: Id { reuse.reused.has(id) == @equals.has(id) } by {
-      unfold @leads_to(reuse, source, destination)
-    }
-
     prove every changing: Set<Id> {
       if matcher.are_verified(@equals, changing, policy, content)
           and matcher.covers_growth(changing, @equals, branch_parents, definitions_in) {
@@ -399,8 +392,6 @@ proof fn Plan.reuse_is_right<Id, Kind: Key + Copy + Owned, Value: Copy + Owned, 
       matcher.equals_are_right(reuse, @equals, selection, changing, policy, content)
     }
   }
-
-  unfold @reuses_only_equals(source, selection, destination, policy, content)
 }
 
 proof fn Plan.result_is_foreseen<Id, Kind: Key + Copy + Owned, Value: Copy + Owned>(

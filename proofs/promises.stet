@@ -28,8 +28,6 @@ proof fn Copied.table_is_right(
 ) {
   require @has_table_of(decided), decided.has_all_needed(source, selection, policy)
   claim @is_complete(source, selection, policy) and @has_only_needed(source, selection, policy)
-
-  unfold decided.has_all_needed(source, selection, policy)
 }
 
 proof fn Copied.copies_are_right(
@@ -147,9 +145,7 @@ proof fn Copied.reuse_is_right<Id, Kind, Value, Content: Key + Copy + Owned>(
   }
 
   reuse = Reuse { source, tree: @tree, new_ids: @new_ids, reused: @reused }
-  prove decided.leads_to(reuse, source, destination) by {
-    unfold decided.leads_to(reuse, source, destination)
-  }
+  prove decided.leads_to(reuse, source, destination)
 
   unfold decided.reuses_only_equals(source, selection, destination, policy, content)
   unfold @reuses_only_equals(source, selection, destination, policy, content)

@@ -44,8 +44,6 @@ internal spec fn Stretch.is_shaped_as(self, other: Stretch<Id, Kind, Value>, siz
 internal proof fn Stretch.shape_at(self, other: Stretch<Id, Kind, Value>, size: Int, offset: Int) {
   require @is_shaped_as(other, size), 0 <= offset < size
   claim @branches_as(other, offset)
-
-  unfold @is_shaped_as(other, size)
 }
 
 // If our branch goes on, so does the other, and in the same way.
@@ -53,11 +51,6 @@ internal proof fn Stretch.shape_goes_on(self, other: Stretch<Id, Kind, Value>, o
   require @is_valid(), other.is_valid(), @is_shaped_as(other, offset)
   require @id_at(offset) is some(id) and @offset_of(@tree.parent_of(id)) >= 0
   claim @is_placed_as(other, offset)
-
-  prove other.is_shaped_as(self, offset) by {
-    unfold @is_shaped_as(other, offset)
-    unfold other.is_shaped_as(self, offset)
-  }
 
   if @id_at(offset) is some(ours) {
     @other_skips_nothing(other, offset, ours)

@@ -39,10 +39,7 @@ proof fn Matcher.span_holds(self, id: Id) {
     span.start <= above < rank(@needed, id)
   }
 
-  unfold are_spans_of(@span_of, @source, @needed)
-  @source.parent_is_first(@needed, id)
   start = @span_of[rank(@needed, id)].start
-  prove @span_of[start].start == start
   if start < rank(@needed, id) { @source.precedes(@needed, @needed.key_at(start), id) }
 }
 
@@ -77,10 +74,6 @@ proof fn Matcher.next_nodes_correspond(self, pairing: Pairing, offset: Int) {
 
   if offset > 0 {
     @span_holds(@needed.key_at(pairing.definition.start + offset))
-    prove @destination.are_branches(@present)
     @our_side(pairing).shape_goes_on(@their_side(pairing), offset)
   }
-
-  unfold @our_side(pairing).is_shaped_as(@their_side(pairing), offset)
-  unfold @our_side(pairing).is_shaped_as(@their_side(pairing), offset + 1)
 }
