@@ -318,3 +318,23 @@ test "a call is refused for its first mistake, and only if it has one" {
 
   expect endings.size == 5 and endings.all((_, count) => count > 50)
 }
+
+// A definition's namesake is compared with it even if they don't look alike, so only the comparison
+// can notice what changed.
+test "it agrees when the destination is the source, with one reference changed" {
+  for seed in 0..100 {
+    given = World { ..world(seed), place: :last_in(none), definitions_in: none }
+    nodes = given.source.nodes()
+    targets = List.filled_by(nodes.size + 1, id => some(id)) + [none]
+    for at, node in nodes {
+      for index, reference in node.references {
+        for changed in Kind.all.map(kind => Reference { ..reference, kind })
+            + targets.map(target => Reference { ..reference, target }) {
+          var others = copy nodes
+          others[at].references[index] = changed
+          _ = checked_paste(World { ..given, destination: SmallTree.of(others) })
+        }
+      }
+    }
+  }
+}

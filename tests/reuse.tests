@@ -145,3 +145,9 @@ test "two kinds of reference differ, even if they have the same policy" {
 test "a reference to part of a definition isn't matched by one to a lone node like that part" {
   expect reused("a bring:g bring:h g=sum keep:s h=row( s=cell )", "y=cell x=sum keep:y") == ""
 }
+
+test "a reference to another definition isn't matched by one to the equal's own root" {
+  source = "a bring:g g=step bring:h h=step bring:g"
+  expect reused(source, "x=step bring:x") == ""
+  expect reused(source, "g=step bring:h h=step bring:g") == "g>g h>h"
+}
