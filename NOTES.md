@@ -18,10 +18,10 @@
 - A reference of any kind follows a target that another reference brought, even if that target was reused.
 - If the source lacks a target that should be brought, the reference is kept.
 - A cleared reference stays in its node's list, so the others keep their positions. One that was always empty isn't reported.
-- An identifier counts as in use if a node of the destination has it, or if a reference in the new tree would name it.
+- An identifier counts as in use if a node of the destination has it, or if a reference in the new tree would name it. So a copy may take one that only a cleared reference named, and the report then gives it as that reference's old target.
 - A definition inside another that's needed is part of that one, and is copied or reused with it.
 - Of several equals at the destination, the one with the same identifier is reused, or else the first in document order. Each definition chooses for itself.
 - Equal definitions in the source aren't merged with each other, though both may reuse the same one.
-- To be equal, a kept reference has to name the same identifier, and one that would be cleared has to do that or be empty. A reference into a definition has to land on the same part of its equal.
+- To be equal, a kept reference has to name the same identifier, and one that would be cleared has to do that or be empty. A reference into a definition has to land on the same part of its equal, and one that leads to another definition has to leave the equal too.
 - A node that the copy adds descendants to isn't reused, since it wouldn't stay equal.
 - An empty selection changes nothing, and its place isn't checked.

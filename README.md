@@ -69,13 +69,30 @@ A definition is equal to a branch anywhere in the destination if they have the s
 A call reads the whole of both trees, and nothing recurses, so depth doesn't matter. Copying 200,000 nodes takes 0.1 to 0.4 s, and a million up to 4 s and 1 GB. Matching can be quadratic if thousands of definitions differ only in the references that would be cleared, or in which of several identical nodes they name.
 
 ## What's proved
-For every copy that succeeds:
-- Each selected node is copied. The table has every child of a node that's in it, and every target to bring that the source has.
+**Every tree,** whether it was built or copied into, is a tree. No two nodes have the same identifier, each is among its parent's children once and among no others, and its ancestors lead to the top level. `nodes()` lists each node once. `Tree.of` keeps just the nodes that it's given, or fails with a fault that the list really has.
+
+**For every copy that succeeds:**
+- Each selected node is copied. The table has every child of a node that's in it, and every target to bring that the source has. It has nothing that the selection doesn't lead to in that way.
 - A copy has its original's value and references. Each reference to a node in the table points at that node's entry, whatever its kind. Any other is cleared or kept as the policy says.
-- Each new node is the copy of exactly one node, and no node is copied twice. No two nodes have the same identifier.
-- The destination's nodes keep their parents, values and references. A new node never becomes the target of one of those references, or of a kept one.
+- Each new node is the copy of exactly one node, and no node is copied twice.
+- A selected branch goes under the parent that its place gives, a definition under `definitions_in`, and any other copy under its parent's copy.
+- The destination's nodes keep their parents, values and references, and their order among themselves. A new node never becomes the target of one of those references, or of a kept one.
+- What's reused was at the destination, and is equal to its definition even after the copy. However far you follow children and references through the table's nodes, the two have the same values, numbers of children and kinds of reference. A reference that leaves the table names the same identifier in both, or is empty in the equal if it would be cleared. equality.stet has the exact terms.
+- A definition is reused whole, apart from any selected branch in it. The table gives each of its nodes the same part of the equal, and the references among those nodes land on those parts.
 - Every reference that was cleared, or that names no node of the new tree, is reported, and no reference that has a target is.
 
-The proofs are for any policy, supply and comparison, with Int as the identifiers, kinds and values.
+**Every call ends, and none panics,** as long as your own functions return, memory lasts and std works as it says. A copy is refused if a selected node, the node for a selected branch's place or `definitions_in` isn't there. Otherwise it's only refused if the supply gave an identifier twice, or ran out having given fewer free ones than the table would have entries.
 
-The rest is only tested, by examples and against a plain model: building a tree and listing its nodes, which definitions count as equal, that nothing needless is brought, the copies' parents and the order of siblings, the difference between `:missing` and `:already_missing`, and that a valid call ends and succeeds.
+The proofs are for any policy and comparison, and any supply that's read from a list, with Int as the identifiers, kinds and values.
+
+The package is generic, so its guards stay in your build, and `stet add` counts them and its loops without looking at these proofs. To prove for your own types that it ends and can't panic, put `claim terminates` and `claim never panics` on the function that calls it. That takes about a minute. `must terminate` and `must not panic` still reject the package.
+
+## What's only tested
+These are tested by examples, and against a plain model on thousands of small random cases:
+- That a definition *is* reused if the destination has its equal, and which of several equals is chosen. Code that never reused anything would pass the proofs.
+- That a reference which leaves a definition has to leave its equal too, and that a definition which leads back to the selection is copied.
+- The order of new siblings, and where among the old ones they go.
+- Which identifier each copy takes, and that no more are drawn than the copies need.
+- The difference between `:missing` and `:already_missing`, and that the report has no repeats, and no reference that was always empty.
+
+The order of siblings in `Tree.of`, and the order of `nodes()`, are tested on every list of up to four nodes with four identifiers. test/large.stet runs trees of 200,000 nodes, but sets no limit on their times.
