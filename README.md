@@ -77,7 +77,7 @@ A call reads the whole of both trees, and nothing recurses, so depth doesn't mat
 - Each new node is the copy of exactly one node, and no node is copied twice.
 - A selected branch goes under the parent that its place gives, a definition under `definitions_in`, and any other copy under its parent's copy.
 - The destination's nodes keep their parents, values and references, and their order among themselves. A new node never becomes the target of one of those references, or of a kept one.
-- What's reused was at the destination, and is equal to its definition even after the copy. However far you follow children and references through the table's nodes, the two have the same values, numbers of children and kinds of reference. A reference that leaves the table names the same identifier in both, or is empty in the equal if it would be cleared. equality.stet has the exact terms.
+- What's reused was at the destination, and is equal to its definition even after the copy. However far you follow children and references through the table's nodes, the two have the same values (as your comparison sees them), numbers of children and kinds of reference. A reference that leaves the table names the same identifier in both, or is empty in the equal if it would be cleared. equality.stet has the exact terms.
 - A definition is reused whole, apart from any selected branch in it. The table gives each of its nodes the same part of the equal, and the references among those nodes land on those parts.
 - Every reference that was cleared, or that names no node of the new tree, is reported, and no reference that has a target is.
 
