@@ -1,11 +1,14 @@
-// Copies from large trees of awkward shapes. Each takes under a second, but would take minutes if
-// some step were quadratic, or overflow the stack if one recursed. An argument sets the size.
+// Copies from large trees of awkward shapes. Each takes about a second at most, but would pass its
+// limits if some step were quadratic, or overflow the stack if one recursed. An argument sets the
+// size.
 import branches { Node, Place, Policy, Reference, Tree }
+import tasks
 
 type BigTree = Tree<Int, Policy, Int>
 type BigNode = Node<Int, Policy, Int>
 
 data WrongCount { shape: Text, added: Int, expected: Int }
+data TooCostly { shape: Text }
 
 fn node(id: Int, value: Int, kind: Policy, targets: [Int]) -> BigNode {
   Node { id, value, references: targets.map(target => Reference { kind, target }) }
@@ -38,23 +41,30 @@ fn check(
   place: Place<Int> = :last_in(none),
 ) {
   (from, to) = (BigTree.of(source), BigTree.of(destination))
-  var next = 0
+  size = source.size + destination.size
+  limits = tasks.Limits { cpu: :total(1s + 50us * size), memory: (1 << 20) + 4096 * size }
   start = Clock.monotonic()
-  copied = branches.duplicate(
-    from,
-    selection,
-    to,
-    place,
-    none,
-    kind => kind,
-    () => {
-      next += 1
-      next
-    },
-  )
+  added = tasks.isolated(limits: limits, () => {
+    var next = 0
+    copied = branches.duplicate(
+      from,
+      selection,
+      to,
+      place,
+      none,
+      kind => kind,
+      () => {
+        next += 1
+        next
+      },
+    )
+
+    copied.tree.by_id.size - destination.size
+  }) catch tasks.StopReport(_) {
+    fail TooCostly { shape }
+  }
 
   Console.print("{shape}: {(Clock.monotonic() - start).ms()} ms")
-  added = copied.tree.by_id.size - destination.size
   if added != expected { fail WrongCount { shape, added, expected } }
 }
 
