@@ -103,4 +103,10 @@ fn main() {
 
   keeping = hub(size, id => node(id, 0, :keep, [size + id]))
   check("definitions that keep other targets", keeping, [0], renamed(keeping), size + 1)
+
+  owned = hub(size, id => node(id, 0, :clear, [size + id]))
+  check("definitions that clear other targets", owned, [0], renamed(owned), size + 1)
+
+  tabbed = hub(size, id => node(id, 0, :clear, if id < size { [id + 1].list() } else { [] }))
+  check("a chain of a kind that's cleared, to its twin", tabbed, [0], renamed(tabbed), 1)
 }
