@@ -1,0 +1,107 @@
+// A copy's work has to be in proportion to its trees. Each case draws a few definitions, and
+// repeats them so often that comparing each with each would be far over the limit.
+import branches { Node, Policy, Reference, Tree }
+import random
+import tasks
+
+const repeats = 1000
+
+// A test counts calls and loop passes, so this doesn't depend on the machine. It's about three times
+// what the costliest case needs.
+const work_for_each_node = 10us
+
+type BigTree = Tree<Int, Policy, Int>
+type BigNode = Node<Int, Policy, Int>
+
+// Where a reference leads. Owners aren't copied, and a partner is another part of the same repeat.
+type Aim = nothing | selection | own_owner | shared_owner | partner | next | previous
+
+data Link { kind: Policy, aim: Aim }
+
+// A definition with no value has a different one in each repeat.
+data Part { value: Int?, links: List<Link> }
+
+// A document numbers its nodes from `first`, which is the selection, and its owners from `owners`.
+data Numbering { first: Int, owners: Int }
+
+const source_numbering = Numbering { first: 0, owners: 10_000 }
+
+// The source itself, and then other documents like it, with the same owners and with others.
+const destination_numberings = [
+  source_numbering,
+  Numbering { ..source_numbering, first: 20_000 },
+  Numbering { first: 20_000, owners: 30_000 },
+]
+
+fn random_parts(seed: Int) -> List<Part> {
+  var rng = random.new(seed)
+  List.filled_by(rng.between(1, 2), _ => Part {
+    value: if rng.chance(0.2) { none } else { some(rng.below(2)) },
+    links: List.filled_by(rng.between(1, 2), _ => Link {
+      kind: if rng.chance(0.5) { :clear } else { Policy.all[rng.below(Policy.all.size)] },
+      aim: Aim.all[rng.below(Aim.all.size)],
+    }),
+  })
+}
+
+fn document(parts: [Part], numbering: Numbering) -> List<BigNode> {
+  Numbering { first, owners } = numbering
+  definitions = List.filled_by(parts.size * repeats, at => {
+    (id, part, repeat) = (first + 1 + at, parts[at / repeats], at % repeats)
+    Node {
+      id,
+      value: part.value else (2 + repeat),
+      references: part.links.map(link => Reference<Int, Policy> {
+        kind: link.kind,
+        target: match link.aim {
+          :nothing => none
+          :selection => first
+          :own_owner => owners + repeat
+          :shared_owner => owners
+          :partner => first + 1 + (at + repeats) % (parts.size * repeats)
+          :next => if repeat < repeats - 1 { id + 1 } else { none }
+          :previous => if repeat > 0 { id - 1 } else { none }
+        },
+      }),
+    }
+  })
+
+  uses = definitions.map(each => Reference<Int, Policy> { kind: :bring, target: each.id })
+  [BigNode { id: first, value: -1, references: uses }] + definitions
+}
+
+// The test fails if a copy is stopped at its limit.
+fn paste(source: BigTree, nodes: [BigNode]) -> BigTree {
+  destination = BigTree.of(nodes)
+  limits = tasks.Limits { cpu: :total(work_for_each_node * (source.by_id.size + nodes.size)) }
+  tasks.isolated(limits: limits, () => {
+    var next = 100_000
+    copied = branches.duplicate(
+      source,
+      [0],
+      destination,
+      :last_in(none),
+      none,
+      kind => kind,
+      () => {
+        next += 1
+        next
+      },
+    )
+
+    copied.tree
+  })
+}
+
+test "a first or second paste of many similar definitions takes work in proportion to them" {
+  set_time_limit(240s)
+  parts = random_parts(each(0..100))
+  source = BigTree.of(document(parts, source_numbering))
+  earlier_copy = paste(source, []).nodes()
+  for numbering in destination_numberings {
+    nodes = document(parts, numbering)
+    for destination in [nodes, nodes + earlier_copy] {
+      expect paste(source, destination).by_id.size > destination.size
+    }
+  }
+}
