@@ -1,9 +1,9 @@
 // Narrows down the candidates for each definition, so that it isn't compared with every node.
 //
 // The nodes of both trees become the vertices of one graph: first the destination's, then the
-// needed ones, and then the targets that neither has. A definition and its equal always end up in
-// the same class. The reverse isn't so, since the classes ignore where in a branch a reference
-// lands, and the references that could be cleared.
+// needed ones, and then the targets that neither has. A definition's equals are always among
+// its candidates. The reverse isn't so, since the graph ignores where in a branch a reference
+// lands.
 
 part of reuse
 
@@ -29,88 +29,94 @@ fn look_of<Id: Key + Copy + Owned, Kind: Key + Copy + Owned, Value: Copy + Owned
   }
 }
 
-// Returns the node's children, and then its references' targets, with none for those to ignore.
+data Successor<Id: Key + Copy + Owned> { target: Id?, can_be_cleared: Bool = false }
+
+// Returns the node's children, and then its references' targets.
 fn successors<Id: Key + Copy + Owned, Kind: Key + Copy + Owned, Value: Copy + Owned>(
   tree: Tree<Id, Kind, Value>,
   id: Id,
   policy: pure fn(Kind) -> Policy,
-) -> List<Id?> {
+) -> List<Successor<Id>> {
   proved require tree.has(id)
 
   targets = tree.by_id[id].references.map(reference => {
-    if policy(reference.kind) is :clear { none } else { reference.target }
+    Successor { target: reference.target, can_be_cleared: policy(reference.kind) is :clear }
   })
 
-  tree.children(id).map(child => some(child)) + targets
+  tree.children(id).map(child => Successor { target: some(child) }) + targets
 }
 
 fn Matcher.lookalikes<Id, Kind, Value, Content: Key + Copy + Owned>(
   self,
   policy: pure fn(Kind) -> Policy,
   content: pure fn(Value) -> Content,
-) -> Partition {
+) -> Candidates {
   claim result.size() >= @present.size + @needed.size
   claim never panics
   claim terminates
 
   // A node that can't be part of a match keeps a label of its own, and needs no edges.
-  var labels = List.filled_by(@present.size + @needed.size, vertex => -1 - vertex)
-  var looks = Set<Look<Kind, Content>>(), absent = Set<Id>(), edges = List<Edge>()
+  var graph = Graph { labels: List.filled_by(@present.size + @needed.size, vertex => -1 - vertex) }
+  var looks = Set<Look<Kind, Content>>(), absent = Set<Id>()
   for definition in @definitions {
-    invariant is_graph(edges, labels.size + absent.size)
+    invariant graph.fits(graph.labels.size + absent.size)
 
     for position in definition.start..definition.start + definition.size {
-      invariant is_graph(edges, labels.size + absent.size)
-      invariant every edge in edges { @present.size <= edge.from < @present.size + position }
+      invariant graph.fits(graph.labels.size + absent.size)
+      invariant every edge in graph.edges { @present.size <= edge.from < @present.size + position }
 
       id = @needed.key_at(position)
       from = @present.size + position
-      labels[from] = number(edit looks, look_of(@source, id, content))
-      @add_edges(from, successors(@source, id, policy), edit edges, edit absent)
+      graph.labels[from] = number(edit looks, look_of(@source, id, content))
+      @add_edges(from, successors(@source, id, policy), edit graph, edit absent)
     }
   }
 
   for from in 0..@present.size {
-    invariant every edge in edges { edge.from < from or edge.from >= @present.size }
+    invariant every edge in graph.edges { edge.from < from or edge.from >= @present.size }
 
     id = @present.key_at(from)
-    labels[from] = looks.position(look_of(@destination, id, content)) else continue
-    @add_edges(from, successors(@destination, id, policy), edit edges, edit absent)
+    graph.labels[from] = looks.position(look_of(@destination, id, content)) else continue
+    @add_edges(from, successors(@destination, id, policy), edit graph, edit absent)
   }
 
-  for _ in 0..absent.size { labels.push(-1 - labels.size) }
-  partition.refine(labels, edges)
+  for _ in 0..absent.size { graph.labels.push(-1 - graph.labels.size) }
+  Candidates.new(graph)
 }
 
 fn Matcher.add_edges(
   self,
   from: Int,
-  targets: [Id?],
-  edit edges: List<Edge>,
+  targets: [Successor<Id>],
+  edit graph: Graph,
   edit absent: Set<Id>,
 ) {
   spec nodes = @present.size + @needed.size
   proved require 0 <= from < nodes,
-    is_graph(edges, nodes + absent.size),
-    every edge in edges { edge.from != from }
-  claim is_graph(edges, nodes + absent.size)
-  claim every edge in edges { edge.from == from or (old edges).has(edge) }
+    graph.fits(nodes + absent.size),
+    every edge in graph.edges { edge.from != from }
+  claim graph.fits(nodes + absent.size)
+  claim every edge in graph.edges { edge.from == from or (old graph.edges).has(edge) }
   claim never panics
 
+  is_ours = from >= @present.size
   for slot, successor in targets {
-    invariant is_graph(edges, nodes + absent.size)
-    invariant every edge in edges {
-      if edge.from == from { edge.slot < slot } else { (old edges).has(edge) }
+    invariant graph.fits(nodes + absent.size)
+    invariant every edge in graph.edges {
+      if edge.from == from { edge.slot < slot } else { (old graph.edges).has(edge) }
     }
 
-    target = successor else continue
-    to = if from >= @present.size and @needed.position(target) is some(at) {
-      @present.size + at
+    if successor.target is not some(target) {
+      if successor.can_be_cleared and not is_ours {
+        graph.blanks.push(Blank { vertex: from, slot })
+      }
+    } else if is_ours and @needed.position(target) is some(at) {
+      graph.edges.push(Edge { from, slot, to: @present.size + at })
     } else {
-      @outside_vertex(target, edit absent)
+      edge = Edge { from, slot, to: @outside_vertex(target, edit absent) }
+      graph.edges.push(edge)
+      if successor.can_be_cleared and is_ours { graph.optional.push(edge) }
     }
-
-    edges.push(Edge { from, slot, to })
   }
 }
 

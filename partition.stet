@@ -52,7 +52,7 @@ internal fn refine(labels: [Int], edges: [Edge]) -> Partition {
   Partition.by_label(partition.class_of)
 }
 
-fn by_target(edges: [Edge], size: Size) -> List<List<Edge>> {
+internal fn by_target(edges: [Edge], size: Size) -> List<List<Edge>> {
   proved require is_graph(edges, size)
   claim result.size == size and is_by_target(result)
   claim every arriving in result {
@@ -96,13 +96,32 @@ fn Partition.edges_into(self, class: Int, incoming: [List<Edge>]) -> List<Edge> 
 fn slot_of(edge: Edge) -> Int { edge.slot }
 
 // Returns the vertices that are in the same class as this one, in ascending order.
-internal fn Partition.peers(self, vertex: Int) -> [Int] {
+fn Partition.peers(self, vertex: Int) -> [Int] {
   proved require 0 <= vertex < @size()
-  claim every peer in result { peer >= 0 }
   claim never panics
 
   run = @classes[@class_of[vertex]]
   @members[run.start..run.end]
+}
+
+// Returns the first vertex, from `start` on, that's in the same class as this one.
+internal fn Partition.next_peer(self, vertex: Int, start: Int) -> Int? {
+  proved require 0 <= vertex < @size()
+  claim if result is some(peer) { peer >= start }
+  claim never panics
+
+  peers = @peers(vertex)
+  peers.get(peers.partition_point(peer => peer < start))
+}
+
+// Keeps the classes of these vertices, and puts each of the others in one of its own.
+internal fn Partition.among(self, vertices: Set<Int>) -> Partition {
+  claim result.size() == @size()
+  claim never panics
+
+  Partition.by_label(List.filled_by(@class_of.size, vertex => {
+    if vertices.has(vertex) { @class_of[vertex] } else { -1 - vertex }
+  }))
 }
 
 fn Partition.by_label(labels: [Int]) -> Partition {

@@ -5,8 +5,9 @@
 
 part lookalikes, proofs/equals, proofs/matches, proofs/spans
 
+import ./candidates { Blank, Candidates, Graph }
 import ./equality { Reuse }
-import ./partition { Edge, Partition, is_graph }
+import ./partition { Edge }
 import ./references { Policy }
 import ./tree { Reference, Stretch, Tree, rank }
 import ./verdicts { Verdicts }
@@ -118,7 +119,7 @@ internal fn Matcher.find_reusable<Id, Kind, Value, Content: Key + Copy + Owned>(
 
 fn Matcher.find_equals<Id, Kind, Value, Content: Key + Copy + Owned>(
   self,
-  lookalikes: Partition,
+  lookalikes: Candidates,
   changing: Set<Id>,
   policy: pure fn(Kind) -> Policy,
   content: pure fn(Value) -> Content,
@@ -169,7 +170,7 @@ fn Matcher.record(self, pairing: Pairing, edit equals: Map<Id, Id>) {
 fn Matcher.first_equal<Id, Kind, Value, Content: Key + Copy + Owned>(
   self,
   definition: Span,
-  lookalikes: Partition,
+  lookalikes: Candidates,
   edit verdicts: Verdicts<Pairing>,
   changing: Set<Id>,
   policy: pure fn(Kind) -> Policy,
@@ -187,9 +188,13 @@ fn Matcher.first_equal<Id, Kind, Value, Content: Key + Copy + Owned>(
     return at
   }
 
-  for at in lookalikes.peers(@present.size + definition.start) {
-    if at >= @present.size { break }
+  var start = 0
+  while lookalikes.next(@present.size + definition.start, start) is some(at)
+      and at < @present.size {
+    decreases @present.size - start
+
     if @is_equal(Pairing { definition, at }, edit verdicts, changing, policy, content) { return at }
+    start = at + 1
   }
 
   none

@@ -6,8 +6,8 @@ import tasks
 
 const repeats = 1000
 
-// A test counts calls and loop passes, so this doesn't depend on the machine. It's about three times
-// what the costliest case needs.
+// A test counts calls and loop passes, so this doesn't depend on the machine. It's about three
+// times what the costliest case needs.
 const work_for_each_node = 10us
 
 type BigTree = Tree<Int, Policy, Int>

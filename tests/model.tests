@@ -267,6 +267,17 @@ test "the package agrees with the plain rules" {
 
 test "it agrees on other seeds too" (seed: Int) { _ = checked_paste(world(seed)) }
 
+test "it agrees when all the definitions look alike" {
+  with_reuse = List
+    .filled_by(3000, seed => checked_paste(worlds.crowded_world(seed)))
+    .count(copied => copied.reused.size > 1)
+  expect with_reuse > 500
+}
+
+test "it agrees on other crowded seeds too" (seed: Int) {
+  _ = checked_paste(worlds.crowded_world(seed))
+}
+
 // Returns the first of the call's mistakes.
 fn refusal(given: World) -> CopyError<Int>? {
   if given.selection.first_where(id => not given.source.has(id)) is some(id) {

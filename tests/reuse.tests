@@ -78,6 +78,14 @@ test "a reference that would be cleared matches itself or an empty one" {
   expect reused(source, "q x=rule clear:q y=rule clear:") == "g>y"
 }
 
+test "an equal may have some of the references that would be cleared, and lack others" {
+  source = "a bring:g g=rule clear:p clear:q bring:h h=note clear:p p q"
+  expect reused(source, "x=rule clear: clear:q bring:y y=note clear:p") == "g>x h>y"
+  expect reused(source, "x=rule clear:p clear:q bring:y y=note clear:") == "g>x h>y"
+  expect reused(source, "y=note clear: z=note clear:p") == "h>y"
+  expect reused(source, "z=note clear:p y=note clear:") == "h>z"
+}
+
 test "a definition that leads back to the selection is copied, so that it follows the copy" {
   source = "a bring:g bring:i g=one bring:h h=two keep:a i=three"
   expect pasted(source, "a", source) == "{source} 1 bring:2 bring:i 2=one bring:3 3=two keep:1"

@@ -135,6 +135,45 @@ pub fn careless_world(seed: Int) -> World {
   given
 }
 
+// All of this one's nodes have the same value, and most are brought. The destination has several
+// versions of them, so only their shapes and references tell which are equal.
+pub fn crowded_world(seed: Int) -> World {
+  var rng = random.new(~seed)
+  var nodes = random_nodes(edit rng)
+  for edit node in nodes {
+    node.value.shape = 0
+    for edit reference in node.references {
+      reference.kind = if rng.chance(0.9) { :link } else { :layer }
+    }
+  }
+
+  var others = List<SmallNode>()
+  for offset in [20, 40, 0] {
+    if rng.chance(0.7) { others += altered(nodes, offset, edit rng) }
+  }
+
+  for edit node in others {
+    for edit reference in node.references {
+      if rng.chance(0.1) { reference.target = none }
+    }
+  }
+
+  uses = nodes
+    .filter(_ => rng.chance(0.7))
+    .map(node => Reference<Int, Kind> { kind: :fill, target: node.id })
+  nodes.push(Node { id: 19, value: Value { shape: 1, label: 1 }, references: uses })
+  World {
+    source: SmallTree.of(nodes),
+    selection: if rng.chance(0.8) { [19] } else { [19, rng.below(nodes.size - 1)] },
+    destination: SmallTree.of(others),
+    place: :last_in(none),
+    definitions_in: none,
+    supply: List.filled_by(80, id => id),
+    policies: Map.of_pairs([(:fill, :bring), (:stroke, :bring), (:link, :clear), (:layer, :keep)]),
+    ignores_labels: false,
+  }
+}
+
 fn random_nodes(edit rng: Rng) -> List<SmallNode> {
   size = rng.between(1, 9)
   List.filled_by(size, id => Node {
