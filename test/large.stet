@@ -25,6 +25,7 @@ fn renamed(nodes: [BigNode]) -> List<BigNode> {
   nodes.map(each => Node {
     ..each,
     id: -1 - each.id,
+    parent: each.parent.map(id => -1 - id),
     references: each.references.map(reference => Reference {
       ..reference,
       target: reference.target.map(id => -1 - id),
@@ -109,4 +110,9 @@ fn main() {
 
   tabbed = hub(size, id => node(id, 0, :clear, if id < size { [id + 1].list() } else { [] }))
   check("a chain of a kind that's cleared, to its twin", tabbed, [0], renamed(tabbed), 1)
+
+  // Node 1 is a table, and each of the other definitions names one of its identical cells.
+  formulas = hub(size, id => node(id, 0, :keep, [size + id]))
+    + List.filled_by(size, at => BigNode { id: size + 1 + at, parent: 1, value: 1 })
+  check("definitions that name other cells", formulas, [0], renamed(formulas), 1)
 }
