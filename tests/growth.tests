@@ -14,7 +14,16 @@ type BigTree = Tree<Int, Policy, Int>
 type BigNode = Node<Int, Policy, Int>
 
 // Where a reference leads. Owners aren't copied, and a partner is another part of the same repeat.
-type Aim = nothing | selection | own_owner | shared_owner | partner | next | previous
+type Aim =
+  | nothing
+  | selection
+  | own_owner
+  | shared_owner
+  | partner
+  | next
+  | previous
+  | own_cell
+  | lone_cell
 
 data Link { kind: Policy, aim: Aim }
 
@@ -44,9 +53,13 @@ fn random_parts(seed: Int) -> List<Part> {
   })
 }
 
+// Beside the repeats, it has a grid of identical cells, and one more such cell by itself.
 fn document(parts: [Part], numbering: Numbering) -> List<BigNode> {
   Numbering { first, owners } = numbering
-  definitions = List.filled_by(parts.size * repeats, at => {
+  grid = first + 1 + parts.size * repeats
+  cells = List.filled_by(repeats, at => BigNode { id: grid + 1 + at, parent: grid, value: -3 })
+  lone_cell = BigNode { id: grid + 1 + repeats, value: -3 }
+  repeated = List.filled_by(parts.size * repeats, at => {
     (id, part, repeat) = (first + 1 + at, parts[at / repeats], at % repeats)
     Node {
       id,
@@ -61,13 +74,16 @@ fn document(parts: [Part], numbering: Numbering) -> List<BigNode> {
           :partner => first + 1 + (at + repeats) % (parts.size * repeats)
           :next => if repeat < repeats - 1 { id + 1 } else { none }
           :previous => if repeat > 0 { id - 1 } else { none }
+          :own_cell => cells[repeat].id
+          :lone_cell => lone_cell.id
         },
       }),
     }
   })
 
+  definitions = repeated + [BigNode { id: grid, value: -2 }, lone_cell]
   uses = definitions.map(each => Reference<Int, Policy> { kind: :bring, target: each.id })
-  [BigNode { id: first, value: -1, references: uses }] + definitions
+  [BigNode { id: first, value: -1, references: uses }] + definitions + cells
 }
 
 // The test fails if a copy is stopped at its limit.
