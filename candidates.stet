@@ -24,6 +24,38 @@ internal spec fn Graph.fits(self, size: Int) -> Bool {
     and every blank in @blanks { 0 <= blank.vertex < size }
 }
 
+// What's in one of a vertex's slots. If it `may_differ`, it's an optional edge or a blank.
+internal data Successor { to: Int?, may_differ: Bool = false }
+
+internal spec fn Successor.fits(self, size: Int) -> Bool {
+  if @to is some(vertex) { 0 <= vertex < size }
+}
+
+internal fn Graph.add_edges(edit self, from: Int, successors: [Successor]) {
+  proved require every edge in @edges { edge.from != from }
+  claim every size: Int {
+    if (old self).fits(size) and 0 <= from < size and every each in successors { each.fits(size) } {
+      @fits(size)
+    }
+  }
+
+  claim every edge in @edges { edge.from == from or (old @edges).has(edge) }
+  claim never panics
+
+  for slot, successor in successors {
+    invariant every edge in @edges {
+      if edge.from == from { edge.slot < slot } else { (old @edges).has(edge) }
+    }
+
+    if successor.to is some(to) {
+      @edges.push(Edge { from, slot, to })
+      if successor.may_differ { @optional.push(Edge { from, slot, to }) }
+    } else if successor.may_differ {
+      @blanks.push(Blank { vertex: from, slot })
+    }
+  }
+}
+
 internal type Candidates { strict: Partition, lenient: Partition? }
   claim if @lenient is some(other) { other.size() == @strict.size() }
 
