@@ -115,4 +115,10 @@ fn main() {
   formulas = hub(size, id => node(id, 0, :keep, [size + id]))
     + List.filled_by(size, at => BigNode { id: size + 1 + at, parent: 1, value: 1 })
   check("definitions that name other cells", formulas, [0], renamed(formulas), 1)
+
+  // These name cells that stay at the destination, and node 1 is just such a cell.
+  cells = List.filled_by(size, at => node(size + 1 + at, 1, :keep, []))
+  readers = hub(size, id => if id == 1 { node(1, 1, :keep, []) } else { keeping[id] })
+  other_readers = readers.map(each => Node { ..each, id: -1 - each.id })
+  check("definitions that keep identical targets", readers, [0], other_readers + cells, 1)
 }
