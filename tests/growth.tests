@@ -53,12 +53,16 @@ fn random_parts(seed: Int) -> List<Part> {
   })
 }
 
-// Beside the repeats, it has a grid of identical cells, and one more such cell by itself.
+// Beside the repeats, it has a grid of identical cells, and one more such cell by itself. Most
+// owners look like those too, and the rest are missing.
 fn document(parts: [Part], numbering: Numbering) -> List<BigNode> {
   Numbering { first, owners } = numbering
   grid = first + 1 + parts.size * repeats
   cells = List.filled_by(repeats, at => BigNode { id: grid + 1 + at, parent: grid, value: -3 })
   lone_cell = BigNode { id: grid + 1 + repeats, value: -3 }
+  outsiders = List
+    .filled_by(repeats, at => BigNode { id: owners + at, value: -3 })
+    .filter(each => each.id % 4 > 0)
   repeated = List.filled_by(parts.size * repeats, at => {
     (id, part, repeat) = (first + 1 + at, parts[at / repeats], at % repeats)
     Node {
@@ -83,7 +87,7 @@ fn document(parts: [Part], numbering: Numbering) -> List<BigNode> {
 
   definitions = repeated + [BigNode { id: grid, value: -2 }, lone_cell]
   uses = definitions.map(each => Reference<Int, Policy> { kind: :bring, target: each.id })
-  [BigNode { id: first, value: -1, references: uses }] + definitions + cells
+  [BigNode { id: first, value: -1, references: uses }] + definitions + cells + outsiders
 }
 
 // The test fails if a copy is stopped at its limit.
