@@ -1,4 +1,4 @@
-// Finds the vertices of a graph that could match one another, if some edges are optional.
+// Finds the vertices on two sides of a graph that could match, if some of their edges are optional.
 //
 // Matching isn't an equivalence then, so no one partition describes it. But two vertices that match
 // either have all the same edges, or else one leads to an optional edge and the other to a blank.
@@ -6,22 +6,26 @@
 
 import ./partition { Edge, Partition, is_graph }
 
-// An empty slot, which can stand in for an optional edge.
+// An empty slot, which can stand in for an optional edge of the other side.
 internal data Blank { vertex: Int, slot: Int }
 
+internal data Side { optional: List<Edge> = [], blanks: List<Blank> = [] }
+
+// There's a label for each vertex, and `edges` includes the optional ones.
 internal data Graph {
-  // There's one for each vertex.
   labels: List<Int>,
   edges: List<Edge> = [],
-  // These are in `edges` too.
-  optional: List<Edge> = [],
-  blanks: List<Blank> = [],
+  ours: Side = Side {},
+  theirs: Side = Side {},
+}
+
+spec fn Side.fits(self, size: Int) -> Bool {
+  (every edge in @optional { 0 <= edge.from < size and 0 <= edge.to < size })
+    and every blank in @blanks { 0 <= blank.vertex < size }
 }
 
 internal spec fn Graph.fits(self, size: Int) -> Bool {
-  is_graph(@edges, size)
-    and (every edge in @optional { 0 <= edge.from < size and 0 <= edge.to < size })
-    and every blank in @blanks { 0 <= blank.vertex < size }
+  is_graph(@edges, size) and @ours.fits(size) and @theirs.fits(size)
 }
 
 // What's in one of a vertex's slots. If it `may_differ`, it's an optional edge or a blank.
@@ -31,7 +35,7 @@ internal spec fn Successor.fits(self, size: Int) -> Bool {
   if @to is some(vertex) { 0 <= vertex < size }
 }
 
-internal fn Graph.add_edges(edit self, from: Int, successors: [Successor]) {
+internal fn Graph.add_edges(edit self, from: Int, is_ours: Bool, successors: [Successor]) {
   proved require every edge in @edges { edge.from != from }
   claim every size: Int {
     if (old self).fits(size) and 0 <= from < size and every each in successors { each.fits(size) } {
@@ -47,62 +51,72 @@ internal fn Graph.add_edges(edit self, from: Int, successors: [Successor]) {
       if edge.from == from { edge.slot < slot } else { (old @edges).has(edge) }
     }
 
+    edit side = if is_ours { @ours } else { @theirs }
     if successor.to is some(to) {
+      if successor.may_differ { side.optional.push(Edge { from, slot, to }) }
       @edges.push(Edge { from, slot, to })
-      if successor.may_differ { @optional.push(Edge { from, slot, to }) }
     } else if successor.may_differ {
-      @blanks.push(Blank { vertex: from, slot })
+      side.blanks.push(Blank { vertex: from, slot })
     }
   }
 }
 
-internal type Candidates { strict: Partition, lenient: Partition? }
-  claim if @lenient is some(other) { other.size() == @strict.size() }
-
-internal spec fn Candidates.size(self) -> Int { @strict.size() }
+// Two vertices could match if any of the partitions has them in one class.
+internal type Candidates { internal readonly size: Size, partitions: List<Partition> }
+  claim every each in @partitions { each.size() == @size }
 
 internal fn Candidates.new(graph: Graph) -> Candidates {
   proved require graph.fits(graph.labels.size)
-  claim result.size() == graph.labels.size
+  claim result.size == graph.labels.size
   claim never panics
   claim terminates
 
-  Candidates {
-    strict: partition.refine(graph.labels, graph.edges),
-    lenient: graph.lenient_classes(),
+  ours = graph.waiver(graph.ours, graph.theirs)
+  theirs = graph.waiver(graph.theirs, graph.ours)
+  both = Waiver {
+    ignored: ours.ignored.union(theirs.ignored),
+    affected: ours.affected.intersection(theirs.affected),
   }
+
+  var partitions: List<Partition> = [partition.refine(graph.labels, graph.edges)]
+  for waiver in [ours, theirs, both] {
+    if waiver.affected.is_empty() { continue }
+    required = graph.edges.filter(edge => not waiver.ignored.has(graph.between_labels(edge)))
+    partitions.push(partition.refine(graph.labels, required).among(waiver.affected))
+  }
+
+  Candidates { size: graph.labels.size, partitions }
 }
 
 // Returns the first vertex, from `start` on, that could match this one.
 internal fn Candidates.next(self, vertex: Int, start: Int) -> Int? {
-  proved require 0 <= vertex < @size()
+  proved require 0 <= vertex < @size
   claim if result is some(found) { found >= start }
   claim never panics
 
-  strict = @strict.next_peer(vertex, start)
-  lenient = @lenient?.next_peer(vertex, start) else return strict
-  min(strict else lenient, lenient)
+  @partitions.filter_map(each => each.next_peer(vertex, start)).min()
 }
 
-// Returns none if no blank could stand in for an edge.
-fn Graph.lenient_classes(self) -> Partition? {
-  proved require @fits(@labels.size)
-  claim if result is some(classes) { classes.size() == @labels.size }
+// The edges that some vertices don't have to agree on. They're given by their ends' labels, since a
+// match may keep one, and whichever edge that's paired with has to be ignored too.
+data Waiver { ignored: Set<Edge>, affected: Set<Int> }
+
+// Waives the optional edges of one side that the other has blanks for.
+fn Graph.waiver(self, side: Side, other: Side) -> Waiver {
+  proved require @fits(@labels.size), side.fits(@labels.size), other.fits(@labels.size)
   claim never panics
   claim terminates
 
-  blank_slots = Set.of(@blanks.map(blank => (@labels[blank.vertex], blank.slot)))
-  waived = @optional.filter(edge => blank_slots.has((@labels[edge.from], edge.slot)))
-  if waived.is_empty() { return none }
+  optional_slots = Set.of(side.optional.map(edge => (@labels[edge.from], edge.slot)))
+  stand_ins = other.blanks.filter(blank => optional_slots.has((@labels[blank.vertex], blank.slot)))
+  if stand_ins.is_empty() { return Waiver { ignored: Set(), affected: Set() } }
 
-  waived_slots = Set.of(waived.map(edge => (@labels[edge.from], edge.slot)))
-  stand_ins = @blanks.filter(blank => waived_slots.has((@labels[blank.vertex], blank.slot)))
-  affected = @leading_to(waived.map(edge => edge.from) + stand_ins.map(blank => blank.vertex))
-
-  // A match may keep some of these edges, so any edge that could be paired with one goes too.
-  ignored = Set.of(waived.map(edge => @between_labels(edge)))
-  required = @edges.filter(edge => not ignored.has(@between_labels(edge)))
-  partition.refine(@labels, required).among(affected)
+  blank_slots = Set.of(stand_ins.map(blank => (@labels[blank.vertex], blank.slot)))
+  waived = side.optional.filter(edge => blank_slots.has((@labels[edge.from], edge.slot)))
+  Waiver {
+    ignored: Set.of(waived.map(edge => @between_labels(edge))),
+    affected: @leading_to(waived.map(edge => edge.from) + stand_ins.map(blank => blank.vertex)),
+  }
 }
 
 fn Graph.between_labels(self, edge: Edge) -> Edge {

@@ -1,8 +1,7 @@
 // Narrows down the candidates for each definition, so that it isn't compared with every node.
 //
-// Both trees become one graph. Its vertices are the destination's nodes, then the needed ones, then
-// the landings, and then the targets that neither tree has. A landing stands for all that comes
-// before a node in its definition, which tells references to identical parts apart.
+// Both trees become one graph. Its vertices are the destination's nodes, then the needed ones, and
+// then the markers.
 //
 // A definition's equals are always among its candidates, but not every candidate is equal.
 
@@ -30,40 +29,55 @@ fn look_of<Id: Key + Copy + Owned, Kind: Key + Copy + Owned, Value: Copy + Owned
   }
 }
 
+// The vertices that tell references to identical nodes apart.
+data Markers<Id: Key + Copy + Owned> {
+  // Each stands for all that comes before a node in its definition, and is listed under that node.
+  landings: Set<Int>,
+  // The identifiers that definitions name outside the needed nodes.
+  names: Set<Id>,
+}
+
 fn Matcher.lookalikes<Id, Kind, Value, Content: Key + Copy + Owned>(
   self,
   policy: pure fn(Kind) -> Policy,
   content: pure fn(Value) -> Content,
 ) -> Candidates {
-  claim result.size() >= @node_count()
+  claim result.size >= @node_count()
   claim never panics
   claim terminates
 
   labels = @labels(content)
-  landings = @landings(labels)
-  var graph = Graph { labels: labels + landings.keys().map(node => labels.size + labels[node - 1]) }
-  var absent = Set<Id>()
+  targets = @definition_targets()
+  landings = @landings(labels, targets)
+  markers = Markers { landings, names: targets.filter(id => not @needed.has(id)) }
+  var graph = Graph { labels }
+  for node in landings { graph.labels.push(labels.size + labels[node - 1]) }
+
+  // One more vertex stands for all the targets that the destination lacks.
+  for _ in 0..=markers.names.size { graph.labels.push(-1 - graph.labels.size) }
   for from in 0..labels.size + landings.size {
-    invariant graph.labels.size == labels.size + landings.size
-    invariant graph.fits(graph.labels.size + absent.size)
+    invariant graph.labels.size == @missing_vertex(markers) + 1
+    invariant graph.fits(graph.labels.size)
     invariant every edge in graph.edges { edge.from < from }
 
     if graph.labels[from] < 0 { continue }
-    successors = if from < labels.size {
-      @successors(from, landings, policy, edit absent)
+    if from < labels.size {
+      graph.add_edges(from, from >= @present.size, @successors(from, markers, policy))
     } else {
       previous = landings.key_at(from - labels.size) - 1
-      [Successor { to: previous }, @landing_on(previous, landings)].list()
+      successors = [Successor { to: previous }, @landing_on(previous, landings)]
+      graph.add_edges(from, previous >= @present.size, successors)
     }
-
-    graph.add_edges(from, successors)
   }
 
-  for _ in 0..absent.size { graph.labels.push(-1 - graph.labels.size) }
   Candidates.new(graph)
 }
 
 fn Matcher.node_count(self) -> Int { @present.size + @needed.size }
+
+fn Matcher.missing_vertex(self, markers: Markers<Id>) -> Int {
+  @node_count() + markers.landings.size + markers.names.size
+}
 
 fn Matcher.node_at(self, vertex: Int) -> read Node<Id, Kind, Value> {
   proved require 0 <= vertex < @node_count()
@@ -96,15 +110,20 @@ fn Matcher.labels<Id, Kind, Value, Content: Key + Copy + Owned>(
   labels
 }
 
-// Returns the nodes that have landings. In the source, those are below a definition's root. In the
-// destination, they're the ones that have the same setting as one of those.
-fn Matcher.landings(self, labels: [Int]) -> Set<Int> {
+// Returns the nodes that have landings. In the source, those are below a definition's root, if any
+// such node is among the targets. In the destination, they're the ones that have the same setting
+// as one of those.
+fn Matcher.landings(self, labels: [Int], targets: Set<Id>) -> Set<Int> {
   proved require labels.size == @node_count()
   claim every node in result { 0 < node < labels.size }
   claim never panics
 
   var landings = Set<Int>(), settings = Set<Setting>()
-  entered = @entered_spans()
+  entered = Set.of(targets.filter_map(id => {
+    at = try @needed.position(id)
+    if at > @span_of[at].start { some(@span_of[at]) } else { none }
+  }))
+
   for definition in @definitions {
     if not entered.has(definition) { continue }
     root = @present.size + definition.start
@@ -132,34 +151,28 @@ fn Matcher.setting(self, node: Int, labels: [Int]) -> Setting {
   Setting { node: labels[node], previous: labels[node - 1], parent: parent.map(at => labels[at]) }
 }
 
-// Returns the spans in which a definition refers to some node other than the root.
-fn Matcher.entered_spans(self) -> Set<Span> {
+fn Matcher.definition_targets(self) -> Set<Id> {
   claim never panics
 
-  var entered = Set<Span>()
+  var targets = Set<Id>()
   for definition in @definitions {
     for at in definition.start..definition.start + definition.size {
-      for target in @source.by_id[@needed.key_at(at)].targets() {
-        position = @needed.position(target) else continue
-        if position > @span_of[position].start { entered.add(@span_of[position]) }
-      }
+      targets.extend(@node_at(@present.size + at).targets())
     }
   }
 
-  entered
+  targets
 }
 
-// Returns a node's children, and then each reference's target and landing.
+// Returns a node's children, and then each reference's target, landing and name.
 fn Matcher.successors(
   self,
   from: Int,
-  landings: Set<Int>,
+  markers: Markers<Id>,
   policy: pure fn(Kind) -> Policy,
-  edit absent: Set<Id>,
 ) -> List<Successor> {
   proved require 0 <= from < @node_count()
-  claim absent.size >= old absent.size
-  claim every each in result { each.fits(@node_count() + landings.size + absent.size) }
+  claim every each in result { each.fits(@missing_vertex(markers) + 1) }
   claim never panics
 
   is_ours = from >= @present.size
@@ -170,18 +183,18 @@ fn Matcher.successors(
   for child in tree.children(node.id) { found.push(Successor { to: @vertex_of(child, from) }) }
   for reference in node.references {
     can_be_cleared = policy(reference.kind) is :clear
-    if reference.target is some(target) {
-      to = @vertex_of(target, from)
-        else (@node_count() + landings.size + number(edit absent, target))
-      found.push(Successor {
-        to,
-        may_differ: is_ours and can_be_cleared and not @needed.has(target),
-      })
-
-      found.push(@landing_on(to, landings))
-    } else {
-      found.grow_by(2, Successor { to: none, may_differ: can_be_cleared and not is_ours })
+    target = reference.target else {
+      found.grow_by(3, Successor { to: none, may_differ: can_be_cleared and not is_ours })
+      continue
     }
+
+    to = @vertex_of(target, from) else @missing_vertex(markers)
+    name = markers.names.position(target).map(at => @node_count() + markers.landings.size + at)
+    is_cleared = is_ours and can_be_cleared and name is not none
+    is_kept = is_ours and not can_be_cleared and name is not none
+    found.push(Successor { to, may_differ: is_cleared })
+    found.push(@landing_on(to, markers.landings))
+    found.push(Successor { to: name, may_differ: not is_kept and (is_ours or name is not none) })
   }
 
   found

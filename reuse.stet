@@ -123,7 +123,7 @@ fn Matcher.find_equals<Id, Kind, Value, Content: Key + Copy + Owned>(
   policy: pure fn(Kind) -> Policy,
   content: pure fn(Value) -> Content,
 ) -> Map<Id, Id> {
-  proved require lookalikes.size() >= @node_count()
+  proved require lookalikes.size >= @node_count()
   claim every id, equal in result {
     @needed.has(id) and not @selected.has(id) and @present.has(equal)
   }
@@ -175,7 +175,7 @@ fn Matcher.first_equal<Id, Kind, Value, Content: Key + Copy + Owned>(
   policy: pure fn(Kind) -> Policy,
   content: pure fn(Value) -> Content,
 ) -> Int? {
-  proved require lookalikes.size() >= @node_count()
+  proved require lookalikes.size >= @node_count()
   proved require definition.is_in(@span_of), @can_trust(verdicts, changing, policy, content)
   claim @can_trust(verdicts, changing, policy, content)
   claim if result is some(at) { is_accepted(Pairing { definition, at }, verdicts) }
