@@ -96,6 +96,9 @@ fn main() {
   check("a loop, to its twin", ring, [0], renamed(ring), 1)
   check("a loop, to a near miss", ring, [0], renamed(chain), size + 1)
 
+  beads = hub(size, id => node(id, 0, :bring, [id % size + 1]))
+  check("a loop of identical definitions, to its twin", beads, [0], renamed(beads), 1)
+
   twins = hub(size, id => node(id, 0, :keep, []))
   check("equal definitions", twins, [0], renamed(twins), 1)
 
