@@ -22,6 +22,7 @@ type Aim =
   | partner
   | next
   | previous
+  | around
   | own_cell
   | lone_cell
 
@@ -78,6 +79,7 @@ fn document(parts: [Part], numbering: Numbering) -> List<BigNode> {
           :partner => first + 1 + (at + repeats) % (parts.size * repeats)
           :next => if repeat < repeats - 1 { id + 1 } else { none }
           :previous => if repeat > 0 { id - 1 } else { none }
+          :around => id - repeat + (repeat + 1) % repeats
           :own_cell => cells[repeat].id
           :lone_cell => lone_cell.id
         },
