@@ -47,13 +47,13 @@ fn Matcher.lookalikes<Id, Kind, Value, Content: Key + Copy + Owned>(
   claim terminates
 
   labels = @labels(content)
-  targets = @definition_targets()
+  targets = Set.of(@definitions.flat_map(definition => @targets_of(definition)))
   landings = @landings(labels, targets)
   markers = Markers { landings, names: targets.filter(id => not @needed.has(id)) }
   var graph = Graph { labels }
   for node in landings { graph.labels.push(labels.size + labels[node - 1]) }
 
-  // One more vertex stands for all the targets that the destination lacks.
+  // One more vertex stands for all the other targets that the destination lacks.
   for _ in 0..=markers.names.size { graph.labels.push(-1 - graph.labels.size) }
   for from in 0..labels.size + landings.size {
     invariant graph.labels.size == @missing_vertex(markers) + 1
@@ -151,14 +151,13 @@ fn Matcher.setting(self, node: Int, labels: [Int]) -> Setting {
   Setting { node: labels[node], previous: labels[node - 1], parent: parent.map(at => labels[at]) }
 }
 
-fn Matcher.definition_targets(self) -> Set<Id> {
+fn Matcher.targets_of(self, definition: Span) -> List<Id> {
+  proved require definition.is_in(@span_of)
   claim never panics
 
-  var targets = Set<Id>()
-  for definition in @definitions {
-    for at in definition.start..definition.start + definition.size {
-      targets.extend(@node_at(@present.size + at).targets())
-    }
+  var targets = List<Id>()
+  for at in definition.start..definition.start + definition.size {
+    targets.extend(@node_at(@present.size + at).targets())
   }
 
   targets
@@ -188,8 +187,8 @@ fn Matcher.successors(
       continue
     }
 
-    to = @vertex_of(target, from) else @missing_vertex(markers)
     name = markers.names.position(target).map(at => @node_count() + markers.landings.size + at)
+    to = @vertex_of(target, from) else name else @missing_vertex(markers)
     is_cleared = is_ours and can_be_cleared and name is not none
     is_kept = is_ours and not can_be_cleared and name is not none
     found.push(Successor { to, may_differ: is_cleared })

@@ -3,10 +3,11 @@
 // Both trees are numbered in document order. A branch is then a run of positions, and in two
 // branches of the same shape, the nodes that correspond are at the same offset from their roots.
 
-part lookalikes, proofs/equals, proofs/matches, proofs/spans
+part lookalikes, twins, proofs/equals, proofs/matches, proofs/spans, proofs/twins
 
 import ./candidates { Candidates, Graph, Successor }
 import ./equality { Reuse }
+import ./partition { Edge, is_graph }
 import ./references { Policy }
 import ./tree { Node, Reference, Stretch, Tree, rank }
 import ./verdicts { Verdicts }
@@ -28,6 +29,8 @@ internal type Matcher<Id: Key + Copy + Owned, Kind: Key + Copy + Owned, Value: C
   definitions: List<Span>,
   // All of the destination's nodes.
   present: Set<Id>,
+  // From a definition to an earlier one that has the same equals.
+  twins: Map<Span, Span> = Map(),
 }
   claim @source.are_branches(@needed) and @source.is_document_order(@needed)
   claim @destination.is_document_order(@present)
@@ -35,6 +38,7 @@ internal type Matcher<Id: Key + Copy + Owned, Kind: Key + Copy + Owned, Value: C
   claim @span_of.size == @needed.size and are_spans_of(@span_of, @source, @needed)
   claim are_in_order(@definitions)
     and every definition in @definitions { definition.is_in(@span_of) }
+  claim every definition, twin in @twins { definition.is_in(@span_of) and twin.is_in(@span_of) }
 
 internal fn Matcher.new(
   source: Tree<Id, Kind, Value>,
@@ -91,6 +95,7 @@ internal fn Matcher.find_reusable<Id, Kind, Value, Content: Key + Copy + Owned>(
   content: pure fn(Value) -> Content,
 ) -> Map<Id, Id> {
   proved require @destination.has_each(branch_parents), @destination.has_each([definitions_in])
+  proved require @has_true_twins(policy, content)
   claim every id, equal in result {
     @needed.has(id) and not @selected.has(id) and @present.has(equal)
   }
@@ -123,7 +128,7 @@ fn Matcher.find_equals<Id, Kind, Value, Content: Key + Copy + Owned>(
   policy: pure fn(Kind) -> Policy,
   content: pure fn(Value) -> Content,
 ) -> Map<Id, Id> {
-  proved require lookalikes.size >= @node_count()
+  proved require lookalikes.size >= @node_count(), @has_true_twins(policy, content)
   claim every id, equal in result {
     @needed.has(id) and not @selected.has(id) and @present.has(equal)
   }
@@ -339,6 +344,6 @@ fn Matcher.can_match(
 
   // Ours leaves its branch, so theirs has to as well.
   if their_root < 0 or 0 <= their_position - pairing.at < pairing.definition.size { return false }
-  conditions.push(Pairing { definition: span, at: their_root })
+  conditions.push(Pairing { definition: @twin(span), at: their_root })
   true
 }

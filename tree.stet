@@ -88,6 +88,20 @@ pub spec fn Tree.mentions(self, id: Id) -> Bool {
   any key, node in @by_id { key == id or node.names(id) }
 }
 
+internal fn Tree.references(self) -> Set<Reference<Id, Kind>> {
+  claim @has_only(result)
+
+  var found = Set<Reference<Id, Kind>>()
+  for _, node in @by_id { found.extend(node.references) }
+  found
+}
+
+internal spec fn Tree.has_only(self, references: Set<Reference<Id, Kind>>) -> Bool {
+  every _, node in @by_id {
+    every reference in node.references { references.has(reference) }
+  }
+}
+
 pub spec fn Tree.parent_of(self, id: Id) -> Id? { @by_id.get(id)?.parent }
 
 // Returns a node's children in order, or with none, the nodes at the top level.

@@ -100,6 +100,39 @@ proof fn Matcher.accepted_pairing_matches<Id, Kind, Value, Content: Key + Copy +
   @our_side(pairing).shape_at(@their_side(pairing), size, size - 1)
 }
 
+spec fn Matcher.grounds(self, pairing: Pairing, verdicts: Verdicts<Pairing>) -> [Pairing] {
+  conditions_of(
+    if is_accepted(pairing, verdicts) { pairing } else { @with_twin(pairing) },
+    verdicts,
+  )
+}
+
+proof fn Matcher.upheld_pairing_matches<Id, Kind, Value, Content: Key + Copy + Owned>(
+  self,
+  pairing: Pairing,
+  verdicts: Verdicts<Pairing>,
+  changing: Set<Id>,
+  policy: pure fn(Kind) -> Policy,
+  content: pure fn(Value) -> Content,
+) {
+  require @can_trust(verdicts, changing, policy, content), @is_upheld(pairing, verdicts)
+  claim @can_compare(pairing)
+    and @is_outside(pairing, changing)
+    and @has_one_shape(pairing, pairing.definition.size)
+  claim @matches(pairing, @grounds(pairing, verdicts), policy, content)
+  claim every condition in @grounds(pairing, verdicts) {
+    is_accepted(condition, verdicts) and @can_compare(condition)
+  }
+
+  unfold @can_trust(verdicts, changing, policy, content)
+  if is_accepted(pairing, verdicts) {
+    @accepted_pairing_matches(pairing, verdicts, changing, policy, content)
+  } else {
+    @accepted_pairing_matches(@with_twin(pairing), verdicts, changing, policy, content)
+    @matches_as_twin_does(pairing, verdicts, policy, content)
+  }
+}
+
 proof fn Matcher.record_is_verified<Id, Kind, Value, Content: Key + Copy + Owned>(
   self,
   pairing: Pairing,
@@ -241,14 +274,14 @@ proof fn Matcher.paired_nodes_are_alike<Id, Kind, Value, Content: Key + Copy + O
   policy: pure fn(Kind) -> Policy,
   content: pure fn(Value) -> Content,
 ) {
-  require @can_trust(verdicts, changing, policy, content), is_accepted(pairing, verdicts)
+  require @can_trust(verdicts, changing, policy, content), @is_upheld(pairing, verdicts)
   require @foresees(reuse, changing), @pairs(pairing, ours, theirs)
   decreases steps
   claim reuse.are_alike(ours, theirs, steps, policy, content)
 
   if steps <= 0 { return }
 
-  @accepted_pairing_matches(pairing, verdicts, changing, policy, content)
+  @upheld_pairing_matches(pairing, verdicts, changing, policy, content)
   @equal_is_as_it_was(reuse, pairing, ours, theirs, changing)
   @children_pair_off(pairing, ours, theirs)
   prove every at, child in @source.children(ours) {
@@ -285,7 +318,7 @@ proof fn Matcher.paired_nodes_are_alike<Id, Kind, Value, Content: Key + Copy + O
     )
   }
 
-  conditions = conditions_of(pairing, verdicts)
+  conditions = @grounds(pairing, verdicts)
   @paired_nodes_match(pairing, ours, theirs, conditions, policy, content)
   prove every index, reference in @source.by_id[ours].references {
     if reference.target is some(target)
@@ -296,7 +329,11 @@ proof fn Matcher.paired_nodes_are_alike<Id, Kind, Value, Content: Key + Copy + O
   } by {
     if reference.target is some(target)
         and @destination.by_id[theirs].references[index].target is some(other) {
-      next = conditions.first_where(condition => @pairs(condition, target, other)) else pairing
+      @span_holds(target)
+      definition = @span_of[rank(@needed, target)]
+      ground =
+        conditions.first_where(condition => @stands_for(condition, target, other)) else pairing
+      next = Pairing { ..ground, definition }
       @paired_nodes_are_alike(
         reuse,
         next,

@@ -10,6 +10,13 @@ spec fn Matcher.pairs(self, pairing: Pairing, ours: Id, theirs: Id) -> Bool {
     and rank(@present, theirs) - pairing.at == rank(@needed, ours) - pairing.definition.start
 }
 
+// Whether a condition is about the twin of a node's definition, and pairs the node with this one.
+spec fn Matcher.stands_for(self, condition: Pairing, ours: Id, theirs: Id) -> Bool {
+  @span_of.get(rank(@needed, ours)) is some(definition)
+    and condition.definition == @twin(definition)
+    and @pairs(Pairing { ..condition, definition }, ours, theirs)
+}
+
 spec fn Matcher.references_match(
   self,
   pairing: Pairing,
@@ -25,7 +32,7 @@ spec fn Matcher.references_match(
           @pairs(pairing, target, other)
         } else {
           not @selected.has(target)
-            and any condition in conditions { @pairs(condition, target, other) }
+            and any condition in conditions { @stands_for(condition, target, other) }
         }
     } else {
       theirs.target == ours.target or (theirs.target is none and policy(ours.kind) is :clear)
@@ -97,16 +104,24 @@ spec fn Matcher.can_trust<Id, Kind, Value, Content: Key + Copy + Owned>(
   content: pure fn(Value) -> Content,
 ) -> Bool {
   opaque
-  (every pairing in verdicts.asked { @can_compare(pairing) }) and every at in 0..verdicts.done {
-    if verdicts.holds(verdicts.asked.key_at(at)) {
-      @matches(verdicts.asked.key_at(at), verdicts.conditions[at], policy, content)
-        and @is_outside(verdicts.asked.key_at(at), changing)
+  @has_true_twins(policy, content)
+    and (every pairing in verdicts.asked { @can_compare(pairing) })
+    and every at in 0..verdicts.done {
+      if verdicts.holds(verdicts.asked.key_at(at)) {
+        @matches(verdicts.asked.key_at(at), verdicts.conditions[at], policy, content)
+          and @is_outside(verdicts.asked.key_at(at), changing)
+      }
     }
-  }
 }
 
 spec fn is_accepted(pairing: Pairing, verdicts: Verdicts<Pairing>) -> Bool {
   verdicts.done == verdicts.asked.size and verdicts.asked.has(pairing) and verdicts.holds(pairing)
+}
+
+// Whether a pairing was accepted, or its twin's was.
+spec fn Matcher.is_upheld(self, pairing: Pairing, verdicts: Verdicts<Pairing>) -> Bool {
+  is_accepted(pairing, verdicts)
+    or (@can_compare(pairing) and is_accepted(@with_twin(pairing), verdicts))
 }
 
 proof fn Matcher.pairings_are_few<Id, Kind, Value, Content: Key + Copy + Owned>(

@@ -57,6 +57,13 @@ test "a loop is reused whole or not at all" {
   expect reused(source, "y=q bring:z z=r bring:y x=p bring:y") == ""
 }
 
+test "a loop of identical definitions equals a longer one, but not one that has an odd member" {
+  source = "a bring:g g=bead bring:h h=bead bring:g"
+  expect reused(source, "x=bead bring:y y=bead bring:z z=bead bring:x") == "g>x h>x"
+  expect reused(source, "x=bead bring:y y=bead bring:z z=knot bring:x") == ""
+  expect reused(source, "x=bead bring:y y=bead bring:z z=bead bring:z") == ""
+}
+
 test "a reference has to point at the same part of a definition, and not at one like it" {
   expect reused("a bring:g g=sum keep:s( s=cell t=cell )", "x=sum keep:z( y=cell z=cell )") == ""
   expect reused("a bring:g g=sum keep:s( s=cell t=cell )", "x=sum keep:y( y=cell z=cell )")

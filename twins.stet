@@ -1,0 +1,165 @@
+// Finds the definitions that have just the same equals, so that one can be compared for them all.
+// Otherwise each member of a loop of them would be paired with each node of a loop like it.
+
+part of reuse
+
+// Where a reference in a definition leads, as far as that can affect which branches it equals.
+type Aim<Id> = nothing | outside(Id) | inside(Int) | selection | elsewhere(Span, Int)
+
+data Form<Id: Key + Copy + Owned, Kind: Key + Copy + Owned, Content: Key + Copy + Owned> {
+  look: Look<Kind, Content>,
+  aims: List<Aim<Id>>,
+}
+
+// Returns the definition that's compared in place of this one.
+fn Matcher.twin(self, definition: Span) -> Span { @twins.get(definition) else definition }
+
+internal fn Matcher.find_twins<Id, Kind, Value, Content: Key + Copy + Owned>(
+  edit self,
+  policy: pure fn(Kind) -> Policy,
+  content: pure fn(Value) -> Content,
+) {
+  claim @has_true_twins(policy, content)
+  claim never panics
+  claim terminates
+
+  @twins.clear()
+  links = @links()
+  if links.is_empty() { return }
+
+  theirs = @destination.references()
+  @twins = @propose_twins(links, theirs, policy, content)
+
+  // The proofs rely on this check, and not on the search. Without twins, a copy is only slower.
+  if not @twins.all((definition, twin) => @check_twin(definition, twin, theirs, policy, content)) {
+    @twins.clear()
+  }
+}
+
+// Returns the references from one definition to another, as edges between their roots' positions.
+fn Matcher.links(self) -> List<Edge> {
+  claim is_graph(result, @needed.size)
+  claim never panics
+
+  var links = List<Edge>()
+  for from, span in @span_of {
+    invariant is_graph(links, @needed.size) and every link in links { link.from < from }
+
+    proof @span_holds(@needed.key_at(from))
+    if from > span.start or @selected.has(@needed.key_at(from)) { continue }
+    positions = @targets_of(span).filter_map(id => @needed.position(id))
+    for slot, at in positions {
+      invariant is_graph(links, @needed.size)
+      invariant every link in links { link.from < from or (link.from == from and link.slot < slot) }
+
+      if @span_of[at] != span { links.push(Edge { from, slot, to: @span_of[at].start }) }
+    }
+  }
+
+  links
+}
+
+fn Matcher.propose_twins<Id, Kind, Value, Content: Key + Copy + Owned>(
+  self,
+  links: [Edge],
+  theirs: Set<Reference<Id, Kind>>,
+  policy: pure fn(Kind) -> Policy,
+  content: pure fn(Value) -> Content,
+) -> Map<Span, Span> {
+  proved require is_graph(links, @needed.size)
+  claim every definition, twin in result { definition.is_in(@span_of) and twin.is_in(@span_of) }
+  claim never panics
+  claim terminates
+
+  var labels = List.filled_by(@needed.size, at => -1 - at)
+  var seen = Set<List<Form<Id, Kind, Content>>>()
+  for definition in @definitions {
+    // The links say which definitions it leads to.
+    forms = List.filled_by(definition.size, offset => {
+      @form(definition, offset, theirs, _ => Span { start: 0, size: 0 }, policy, content)
+    })
+
+    labels[definition.start] = number(edit seen, forms)
+  }
+
+  classes = partition.refine(labels, links)
+  var twins = Map<Span, Span>()
+  for definition in @definitions {
+    if classes.next_peer(definition.start, 0) is some(first) and first < definition.start {
+      proof @span_holds(@needed.key_at(first))
+      twins[definition] = @span_of[first]
+    }
+  }
+
+  twins
+}
+
+fn Matcher.check_twin<Id, Kind, Value, Content: Key + Copy + Owned>(
+  self,
+  definition: Span,
+  twin: Span,
+  theirs: Set<Reference<Id, Kind>>,
+  policy: pure fn(Kind) -> Policy,
+  content: pure fn(Value) -> Content,
+) -> Bool {
+  proved require definition.is_in(@span_of), twin.is_in(@span_of), @destination.has_only(theirs)
+  claim if result { @can_stand_for(twin, definition, policy, content) }
+  claim never panics
+
+  if definition.size != twin.size { return false }
+  for offset in 0..definition.size {
+    invariant every done in 0..offset {
+      @node_can_stand_for(twin, definition, done, policy, content)
+    }
+
+    ours = @form(definition, offset, theirs, span => @twin(span), policy, content)
+    if ours != @form(twin, offset, theirs, span => @twin(span), policy, content) { return false }
+    proof @same_form_can_stand_for(twin, definition, offset, theirs, policy, content)
+  }
+
+  true
+}
+
+// `theirs` has the destination's references.
+fn Matcher.form<Id, Kind, Value, Content: Key + Copy + Owned>(
+  self,
+  definition: Span,
+  offset: Int,
+  theirs: Set<Reference<Id, Kind>>,
+  stand_in: pure fn(Span) -> Span,
+  policy: pure fn(Kind) -> Policy,
+  content: pure fn(Value) -> Content,
+) -> Form<Id, Kind, Content> {
+  proved require definition.is_in(@span_of), 0 <= offset < definition.size
+
+  id = @needed.key_at(definition.start + offset)
+  Form {
+    look: look_of(@source, id, content),
+    aims: @source.by_id[id].references.map(
+      each => @aim(definition, each, theirs, stand_in, policy)
+    ),
+  }
+}
+
+// A reference that would be cleared can only match an empty one, unless the destination has it too.
+fn Matcher.aim(
+  self,
+  definition: Span,
+  reference: Reference<Id, Kind>,
+  theirs: Set<Reference<Id, Kind>>,
+  stand_in: pure fn(Span) -> Span,
+  policy: pure fn(Kind) -> Policy,
+) -> Aim<Id> {
+  target = reference.target else return :nothing
+  at = @needed.position(target) else {
+    return if policy(reference.kind) is :clear and not theirs.has(reference) {
+      :nothing
+    } else {
+      :outside(target)
+    }
+  }
+
+  span = @span_of[at]
+  if span == definition { return :inside(at - span.start) }
+  if @selected.has(target) { :selection } else { :elsewhere(stand_in(span), at - span.start) }
+}
