@@ -92,6 +92,9 @@ fn main() {
   check("a chain, to the same tree", chain, [0], chain, 1)
   check("a chain, to its twin", chain, [0], renamed(chain), 1)
 
+  turned = hub(size, id => node(id, 0, :bring, if id > 1 { [id - 1].list() } else { [] }))
+  check("a chain, to the same nodes in the other order", chain, [0], turned, 1)
+
   ring = hub(size, id => node(id, if id == size { 1 } else { 0 }, :bring, [id % size + 1]))
   check("a loop, to its twin", ring, [0], renamed(ring), 1)
   check("a loop, to a near miss", ring, [0], renamed(chain), size + 1)
