@@ -127,3 +127,24 @@ test "a first or second paste of many similar definitions takes work in proporti
     }
   }
 }
+
+// Returns the same document, with the identifiers of its first part's repeats in another order.
+fn shuffled(nodes: [BigNode]) -> List<BigNode> {
+  var ids = nodes.map(node => node.id), rng = random.new(0)
+  rng.shuffle(edit ids[1..=repeats])
+  new_ids = Map.of_pairs(List.filled_by(ids.size, at => (nodes[at].id, ids[at])))
+  nodes.map(node => Node {
+    ..node,
+    id: new_ids[node.id],
+    references: node.references.map(each => Reference {
+      ..each,
+      target: each.target.map(id => new_ids.get(id) else id),
+    }),
+  })
+}
+
+test "so does a paste into a document whose definitions have traded identifiers" {
+  set_time_limit(240s)
+  nodes = document(random_parts(each(0..100)), source_numbering)
+  expect paste(BigTree.of(nodes), shuffled(nodes)).by_id.size > nodes.size
+}
