@@ -187,14 +187,15 @@ fn Matcher.first_equal<Id, Kind, Value, Content: Key + Copy + Owned>(
   claim never panics
   claim terminates
 
+  root = @present.size + definition.start
   if @present.position(@needed.key_at(definition.start)) is some(at)
+      and lookalikes.next(root, at) == at
       and @is_equal(Pairing { definition, at }, edit verdicts, changing, policy, content) {
     return at
   }
 
   var start = 0
-  while lookalikes.next(@present.size + definition.start, start) is some(at)
-      and at < @present.size {
+  while lookalikes.next(root, start) is some(at) and at < @present.size {
     decreases @present.size - start
 
     if @is_equal(Pairing { definition, at }, edit verdicts, changing, policy, content) { return at }

@@ -330,8 +330,6 @@ test "a call is refused for its first mistake, and only if it has one" {
   expect endings.size == 5 and endings.all((_, count) => count > 50)
 }
 
-// A definition's namesake is compared with it even if they don't look alike, so only the comparison
-// can notice what changed.
 test "it agrees when the destination is the source, with one reference changed" {
   for seed in 0..100 {
     given = World { ..world(seed), place: :last_in(none), definitions_in: none }
