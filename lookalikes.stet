@@ -51,6 +51,8 @@ fn Matcher.lookalikes<Id, Kind, Value, Content: Key + Copy + Owned>(
   landings = @landings(labels, targets)
   markers = Markers { landings, names: targets.filter(id => not @needed.has(id)) }
   var graph = Graph { labels }
+
+  // A landing is labeled by the node before it, in a range that no look has.
   for node in landings { graph.labels.push(labels.size + labels[node - 1]) }
 
   // One more vertex stands for all the other targets that the destination lacks.
@@ -133,6 +135,7 @@ fn Matcher.landings(self, labels: [Int], targets: Set<Id>) -> Set<Int> {
     }
   }
 
+  if landings.is_empty() { return landings }
   for node in 1..@present.size {
     if settings.has(@setting(node, labels)) { landings.add(node) }
   }
@@ -190,10 +193,12 @@ fn Matcher.successors(
     name = markers.names.position(target).map(at => @node_count() + markers.landings.size + at)
     to = @vertex_of(target, from) else name else @missing_vertex(markers)
     is_cleared = is_ours and can_be_cleared and name is not none
-    is_kept = is_ours and not can_be_cleared and name is not none
+
+    // A needed target has no name, and may equal a node of the destination that has one.
+    may_ignore_name = if is_ours { name is none } else { name is not none }
     found.push(Successor { to, may_differ: is_cleared })
     found.push(@landing_on(to, markers.landings))
-    found.push(Successor { to: name, may_differ: not is_kept and (is_ours or name is not none) })
+    found.push(Successor { to: name, may_differ: is_cleared or may_ignore_name })
   }
 
   found
