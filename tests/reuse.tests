@@ -166,3 +166,19 @@ test "a reference to another definition isn't matched by one to the equal's own 
   expect reused(source, "x=step bring:x") == ""
   expect reused(source, "g=step bring:h h=step bring:g") == "g>g h>h"
 }
+
+test "a reference into a definition matches, even if its equal is inside another's" {
+  source = "a bring:g bring:h bring:k g=sum keep:s h=row( s=cell ) k=box keep:t( r=row( t=cell ) )"
+  expect reused(source, "x=sum keep:z w=box keep:z( y=row( z=cell ) )") == "g>x h>y s>z k>w r>y t>z"
+}
+
+test "a reference that would be cleared matches an empty one, even if it names part of an equal" {
+  source = "a bring:g bring:h g=rule clear:z h=row keep:s( s=cell )"
+  expect reused(source, "x=rule clear: y=row keep:z( z=cell )") == "g>x h>y s>z"
+}
+
+test "a definition that refers to itself doesn't answer for one that refers to its double" {
+  source = "a bring:g bring:h g=bead bring:g h=bead bring:i i=bead bring:h"
+  expect reused(source, "x=bead bring:y y=bead bring:x") == "h>x i>x"
+  expect reused(source, "x=bead bring:x") == "g>x"
+}
