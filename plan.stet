@@ -57,6 +57,7 @@ internal fn make_plan<Id: Key + Copy + Owned, Kind: Key + Copy + Owned, Value: C
   selected = source.reach(selection, _ => false)
   needed = find_needed(source, selection, policy)
   (gaps, branch_parents) = find_gaps(source, selected, needed, destination, place, definitions_in)
+  prove has_no_mistake(source, selection, destination, place, definitions_in)
   var matcher = Matcher.new(source, selected, needed, destination)
   matcher.find_twins(policy, content)
   equals = matcher.find_reusable(branch_parents, definitions_in, policy, content)

@@ -1,8 +1,8 @@
-// A generic function is proved only for the types and closures that it's given, so this call gives
+// A generic function is proved only for the types and closures that it's given, so these calls give
 // it the most general ones: any policy for each kind, any supply, and any way to compare values.
 import ./branches { Copied, Place, Policy, Tree }
 
-pub fn duplicate_any(
+pub fn duplicate_any_by(
   source: Tree<Int, Int, Int>,
   selection: [Int],
   destination: Tree<Int, Int, Int>,
@@ -24,5 +24,28 @@ pub fn duplicate_any(
     kind => policies.get(kind) else :keep,
     () => supply.pop(),
     value => contents.get(value) else value,
+  )
+}
+
+pub fn duplicate_any(
+  source: Tree<Int, Int, Int>,
+  selection: [Int],
+  destination: Tree<Int, Int, Int>,
+  place: Place<Int>,
+  definitions_in: Int?,
+  policies: Map<Int, Policy>,
+  take supply: List<Int>,
+) -> Copied<Int, Int, Int> {
+  claim never panics
+  claim terminates
+
+  branches.duplicate(
+    source,
+    selection,
+    destination,
+    place,
+    definitions_in,
+    kind => policies.get(kind) else :keep,
+    () => supply.pop(),
   )
 }
