@@ -1,9 +1,10 @@
 # Notes
 
 ## Open questions
-- **What if a definition contains a selected branch?** The table gives each node one new identifier, so a node can't arrive in both places. If the destination has an equal of the whole definition, that's reused. Otherwise the definition arrives without the selected branch, which goes where the caller asked.
-- **Does an identifier mean the same thing in two trees?** A kept reference assumes so, and points at whatever has its identifier at the destination. Between unrelated documents, clear or bring that kind.
-- **Which references are "left without a target"?** We report those that the copy cleared, and all in the new tree that name a node that isn't there, even if they were broken before. Each has its reason, so a caller can leave some out.
+- **What if a definition contains a selected branch?** The table gives each node one new identifier, so a node can't arrive in both places. If the destination has an equal of the whole definition, that's reused. Otherwise the definition arrives without the selected branch, which goes where the caller asked. So it no longer looks like its original, and each paste brings it again. The alternatives are to refuse, or to copy that branch twice.
+- **Does an identifier mean the same thing in two trees?** A kept reference assumes so, and points at whatever has its identifier at the destination. Between unrelated documents, clear or bring that kind. Even then, a reference that would be cleared counts as equal to one that names the same identifier.
+- **Which references are "left without a target"?** We report those that the copy cleared, and all in the new tree that name a node that isn't there, even if they were broken before. Each has its reason, so a caller can leave some out. If a definition is reused whose reference is already empty, nothing is cleared, so a second paste doesn't report the loss that the first one did. It could, with a reason of its own.
+- **Should definitions that refer to one another choose their equals together?** Each chooses for itself. So if a shape and its gradient share one color, and the destination has that color twice, the copy may use the first and the reused gradient the second. Likewise, all the members of a loop of identical definitions reuse one node. Keeping them together would sometimes mean copying a definition that has an equal.
 
 ## Rules that must always hold
 1. A reference between two copied nodes points at the copy.
@@ -20,7 +21,7 @@
 - A cleared reference stays in its node's list, so the others keep their positions. One that was always empty isn't reported.
 - An identifier counts as in use if a node of the destination has it, or if a reference in the new tree would name it. So a copy may take one that only a cleared reference named, and the report then gives it as that reference's old target.
 - A definition inside another that's needed is part of that one, and is copied or reused with it.
-- Of several equals at the destination, the one with the same identifier is reused, or else the first in document order. Each definition chooses for itself.
+- Of several equals at the destination, the one with the same identifier is reused, or else the first in document order.
 - Equal definitions in the source aren't merged with each other, though both may reuse the same one.
 - To be equal, a kept reference has to name the same identifier, and one that would be cleared has to do that or be empty. A reference into a definition has to land on the same part of its equal, and one that leads to another definition has to leave the equal too.
 - A node that the copy adds descendants to isn't reused, since it wouldn't stay equal.

@@ -66,7 +66,12 @@ It fails with a `CopyError` if a node that you name isn't there, or if the suppl
 
 A definition is equal to a branch anywhere in the destination if they have the same shape and values, and their references lead to equal places, loops included. One that leads to a selected node outside itself is always copied, since it has to point at that node's copy. If your values hold floats, or a part such as a label that shouldn't count, call `duplicate_by`. Its last argument returns what to compare, as in `stroke => stroke.width.bits()`.
 
-A call reads the whole of both trees, and nothing recurses, so depth doesn't matter. Copying 200,000 nodes takes 0.1 to 0.4 s, and a million up to 4 s and 1 GB. Matching can be quadratic if thousands of definitions differ only in the references that would be cleared, or in which of several identical nodes they name.
+A call reads the whole of both trees, and nothing recurses, so depth doesn't matter. Copying 200,000 nodes takes 0.3 to 0.8 s, and a million up to 4 s and 1 GB.
+
+**Matching can still take quadratic time and memory,** if thousands of definitions have the same values and nearly match thousands of branches. So copy from untrusted documents inside `tasks.isolated`, with limits. The known cases are these:
+- The destination keeps some of the references that would be cleared, and has others empty. The worst that we found is a chain of 4,000 whose end names the middle of a like chain there, which takes 6 s and 1.5 GB.
+- The definitions refer to one another, and the branches to themselves, or the other way round.
+- The same reference leads to a whole definition in some of them, and to an identical part of another, or an identical node of the destination, in the rest.
 
 ## What's proved
 **Every tree,** whether it was built or copied into, is a tree. No two nodes have the same identifier, each is among its parent's children once and among no others, and its ancestors lead to the top level. `nodes()` lists each node once. `Tree.of` keeps just the nodes that it's given, or fails with a fault that the list really has.
@@ -83,6 +88,8 @@ A call reads the whole of both trees, and nothing recurses, so depth doesn't mat
 
 **Every call ends, and none panics,** as long as your own functions return, memory lasts and std works as it says. A copy is refused if a selected node, the node for a selected branch's place or `definitions_in` isn't there. Otherwise it's only refused if the supply gave an identifier twice, or ran out having given fewer free ones than the table would have entries.
 
+Definitions that nothing tells apart are compared only once. That they're the same is checked on every call, and the proofs rest on that check.
+
 The proofs are for any policy and comparison, and any supply that's read from a list, with Int as the identifiers, kinds and values.
 
 The package is generic, so its guards stay in your build, and `stet add` counts them and its loops without looking at these proofs. To prove for your own types that it ends and can't panic, put `claim terminates` and `claim never panics` on the function that calls it. That takes about a minute. `must terminate` and `must not panic` still reject the package.
@@ -95,4 +102,6 @@ These are tested by examples, and against a plain model on thousands of small ra
 - Which identifier each copy takes, and that no more are drawn than the copies need.
 - The difference between `:missing` and `:already_missing`, and that the report has no repeats, and no reference that was always empty.
 
-The order of siblings in `Tree.of`, and the order of `nodes()`, are tested on every list of up to four nodes with four identifiers. test/large.stet runs trees of 200,000 nodes, but sets no limit on their times.
+The order of siblings in `Tree.of`, and the order of `nodes()`, are tested on every list of up to four nodes with four identifiers.
+
+Nothing is proved about time or memory. tests/growth.tests limits the work for drawn patterns of similar definitions, and test/large.stet limits time and memory for trees of 200,000 nodes.
