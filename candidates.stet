@@ -94,7 +94,12 @@ internal fn Candidates.next(self, vertex: Int, start: Int) -> Int? {
   claim if result is some(found) { found >= start }
   claim never panics
 
-  @partitions.filter_map(each => each.next_peer(vertex, start)).min()
+  var first: Int? = none
+  for each in @partitions {
+    if each.next_peer(vertex, start) is some(peer) { first = min(peer, first else peer) }
+  }
+
+  first
 }
 
 // The edges that some vertices don't have to agree on. They're given by their ends' labels, since a
