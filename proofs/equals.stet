@@ -375,8 +375,7 @@ proof fn Matcher.descendant_shares_span(self, root: Id, id: Id) {
   require @needed.has(root), @source.is_within([root], id)
   claim @needed.has(id) and @span_of[rank(@needed, id)] == @span_of[rank(@needed, root)]
 
-  span = @needed.keys()
-    .filter(each => @span_of.get(rank(@needed, each)) == @span_of.get(rank(@needed, root)))
+  span = members_of(@span_of[rank(@needed, root)], @span_of, @needed)
   prove every parent in span {
     every child in @source.children(parent) { span.has(child) }
   } by {

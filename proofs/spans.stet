@@ -9,6 +9,17 @@ spec fn Span.is_in(self, span_of: [Span]) -> Bool {
     and every at in @start..@start + @size { span_of[at] == self }
 }
 
+spec fn members_of<Id: Key + Copy + Owned>(span: Span, span_of: [Span], needed: Set<Id>) -> [Id] {
+  opaque
+
+  claim result.size <= needed.size
+  claim every id: Id {
+    result.has(id) == (needed.has(id) and span_of.get(rank(needed, id)) == span)
+  }
+
+  needed.keys().filter(id => span_of.get(rank(needed, id)) == span)
+}
+
 spec fn are_in_order(spans: [Span]) -> Bool {
   every at in 1..spans.size { spans[at - 1].start + spans[at - 1].size <= spans[at].start }
 }
