@@ -28,6 +28,8 @@ internal fn Tree.order(self) -> Set<Id> {
 
   var order = Set<Id>(), pending = @children(none).reversed()
   order.reserve(@by_id.size)
+
+  // The top level is all that's waiting at first.
   proof @walk_starts(order, pending)
   while pending.pop() is some(id) {
     // No node is on the stack twice, or after its visit, so each pass visits a new one.

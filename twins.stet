@@ -43,9 +43,6 @@ fn Matcher.links(self) -> List<Edge> {
 
   var links = List<Edge>()
   for from, span in @span_of {
-    invariant is_graph(links, @needed.size) and every link in links { link.from < from }
-
-    proof @span_holds(@needed.key_at(from))
     if from > span.start or @selected.has(@needed.key_at(from)) { continue }
     positions = @targets_of(span).filter_map(id => @needed.position(id))
     for slot, at in positions {
@@ -86,7 +83,6 @@ fn Matcher.propose_twins<Id, Kind, Value, Content: Key + Copy + Owned>(
   var twins = Map<Span, Span>()
   for definition in @definitions {
     if classes.next_peer(definition.start, 0) is some(first) and first < definition.start {
-      proof @span_holds(@needed.key_at(first))
       twins[definition] = @span_of[first]
     }
   }

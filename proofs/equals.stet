@@ -124,7 +124,6 @@ proof fn Matcher.upheld_pairing_matches<Id, Kind, Value, Content: Key + Copy + O
     is_accepted(condition, verdicts) and @can_compare(condition)
   }
 
-  unfold @can_trust(verdicts, changing, policy, content)
   if is_accepted(pairing, verdicts) {
     @accepted_pairing_matches(pairing, verdicts, changing, policy, content)
   } else {
@@ -329,7 +328,6 @@ proof fn Matcher.paired_nodes_are_alike<Id, Kind, Value, Content: Key + Copy + O
   } by {
     if reference.target is some(target)
         and @destination.by_id[theirs].references[index].target is some(other) {
-      @span_holds(target)
       definition = @span_of[rank(@needed, target)]
       ground =
         conditions.first_where(condition => @stands_for(condition, target, other)) else pairing
@@ -419,13 +417,10 @@ proof fn Matcher.entry_is_whole(
   claim reuse.is_whole_at(ours, theirs, selection)
 
   @equal_is_as_it_was(reuse, pairing, ours, theirs, changing)
-  unfold @is_recorded(pairing, equals)
-  unfold @is_source_of(reuse, equals, selection)
   prove if @source.parent_of(ours) is some(parent) and @needed.has(parent) {
     equals.has(parent)
   } by {
     @parents_pair_off(pairing, ours, theirs)
-    prove @source.children(@source.parent_of(ours)).has(ours)
   }
 
   prove every at, child in @source.children(ours) {
@@ -434,8 +429,6 @@ proof fn Matcher.entry_is_whole(
   } by {
     @children_pair_off(pairing, ours, theirs)
   }
-
-  unfold reuse.is_whole_at(ours, theirs, selection)
 }
 
 proof fn Matcher.entry_is_right<Id, Kind, Value, Content: Key + Copy + Owned>(
@@ -489,8 +482,6 @@ proof fn Matcher.entry_is_right<Id, Kind, Value, Content: Key + Copy + Owned>(
 
     unfold reuse.stays_inside_at(ours, theirs)
   }
-
-  unfold reuse.is_right_at(ours, selection, policy, content)
 }
 
 internal proof fn Matcher.equals_are_right<Id, Kind, Value, Content: Key + Copy + Owned>(

@@ -58,7 +58,6 @@ proof fn Matcher.same_form_can_stand_for<Id, Kind, Value, Content: Key + Copy + 
     }
   } by {
     conditions = conditions_of(Pairing { definition: twin, at }, verdicts)
-    unfold @nodes_match(Pairing { definition: twin, at }, offset, conditions, policy, content)
     equal = @destination.by_id[@present.key_at(at + offset)]
     prove every index, reference in ours.references {
       @references_match(
@@ -70,17 +69,8 @@ proof fn Matcher.same_form_can_stand_for<Id, Kind, Value, Content: Key + Copy + 
       )
     } by {
       prove theirs.has(equal.references[index])
-      prove @references_match(
-        Pairing { definition: twin, at },
-        other.references[index],
-        equal.references[index],
-        conditions,
-        policy,
-      )
       if reference.target is some(target) and @needed.has(target) { @span_holds(target) }
     }
-
-    unfold @nodes_match(Pairing { definition, at }, offset, conditions, policy, content)
   }
 }
 
@@ -126,7 +116,6 @@ proof fn Matcher.matches_as_twin_does<Id, Kind, Value, Content: Key + Copy + Own
   (known, size) = (@with_twin(pairing), pairing.definition.size)
   if known == pairing { return }
   prove @can_stand_for(known.definition, pairing.definition, policy, content)
-  unfold @matches(known, conditions, policy, content)
   prove every offset in 0..size {
     @have_as_many_children(pairing, offset)
       and @nodes_match(pairing, offset, conditions, policy, content)
