@@ -1,0 +1,39 @@
+#!/bin/sh
+# Checks that a program which adds this package can prove that its calls end and never panic, as the
+# README says. It takes a few minutes, so the gate doesn't run it.
+set -eu
+
+package=$(cd "$(dirname "$0")/.." && pwd)
+project=$(mktemp -d)
+trap 'rm -rf "$project"' EXIT
+cd "$project"
+stet new importer tool empty
+cd importer
+rm -f src/*.tests
+stet add "$package" scope/branches
+
+prove_for() {
+  cat > src/main.stet <<END
+import scope/branches { Policy, Tree }
+
+type Link = fill | connects_to
+type Drawing = Tree<$1, Link, $2>
+
+table policy(link: Link) -> Policy {
+  :fill        => :bring
+  :connects_to => :clear
+}
+
+pub fn paste(source: Drawing, selection: [$1], into: Drawing, take ids: List<$1>) -> Drawing {
+  claim never panics
+  claim terminates
+
+  branches.duplicate(source, selection, into, :last_in(none), none, policy, () => ids.pop()).tree
+}
+
+fn main() { _ = paste(Drawing.of([]), [], Drawing.of([]), []) }
+END
+  stet prove
+}
+
+prove_for Int Text
