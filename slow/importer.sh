@@ -37,3 +37,4 @@ END
 }
 
 prove_for Int Text
+prove_for Text Int
