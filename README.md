@@ -92,7 +92,7 @@ Definitions that nothing tells apart are compared only once. That they're the sa
 
 The proofs are for any policy and comparison, and any supply that's read from a list, with Int as the identifiers, kinds and values.
 
-The package is generic, so its guards stay in your build, and `stet add` counts them and its loops without looking at these proofs. To prove for your own types that it ends and can't panic, put `claim terminates` and `claim never panics` on the function that calls it. That takes about a minute. `must terminate` and `must not panic` still reject the package.
+The package is generic, so its guards stay in your build, and `stet add` counts them and its loops without looking at these proofs. To prove for your own types that it ends and can't panic, put `claim terminates` and `claim never panics` on the function that calls it. That takes about a minute, and slow/importer.sh checks that it works. `must terminate` and `must not panic` still reject the package.
 
 ## What's only tested
 These are tested by examples, and against a plain model on thousands of small random cases:

@@ -31,11 +31,14 @@ internal fn Tree.order(self) -> Set<Id> {
 
   // The top level is all that's waiting at first.
   proof @walk_starts(order, pending)
-  while pending.pop() is some(id) {
+
+  // If the condition did the popping, an importer couldn't prove that this ends.
+  while not pending.is_empty() {
     // No node is on the stack twice, or after its visit, so each pass visits a new one.
     invariant @is_walking(order, pending) and order.size <= @by_id.size
     decreases @by_id.size - order.size
 
+    id = pending.remove(pending.size - 1)
     spec (visited, waiting, top) = (order, pending + [id], id)
     order.add(id)
     for child in reverse @children(id) { pending.push(child) }

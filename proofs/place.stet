@@ -131,7 +131,7 @@ proof fn arrivals_close_no_loop<Id: Key + Copy + Owned, Kind: Key + Copy + Owned
 }
 
 internal proof fn Tree.loop_is_empty(self, ids: List<Id>) {
-  require is_loop(@by_id, ids)
+  require is_loop(@by_id, ids), ids.size <= Size.max_items()
   claim ids.is_empty()
 }
 
