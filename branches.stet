@@ -54,6 +54,7 @@ pub fn duplicate<Id: Key + Copy + Owned, Kind: Key + Copy + Owned, Value: Key + 
     result.has_right_parents(source, selection, old destination, place, definitions_in)
   }
 
+  claim if succeeds { result.copies_whole(source) }
   claim if succeeds { result.keeps_children(old destination) }
   claim if succeeds {
     result.reuses_only_equals(source, selection, old destination, policy, itself)
@@ -108,6 +109,7 @@ pub fn duplicate_by<Id: Key + Copy + Owned, Kind: Key + Copy + Owned, Value: Cop
     result.has_right_parents(source, selection, old destination, place, definitions_in)
   }
 
+  claim if succeeds { result.copies_whole(source) }
   claim if succeeds { result.keeps_children(old destination) }
   claim if succeeds {
     result.reuses_only_equals(source, selection, old destination, policy, content)

@@ -148,6 +148,18 @@ pub spec fn Copied.has_right_parents(
   }
 }
 
+// Each child of a copied node is copied too, and goes under that node's copy.
+pub spec fn Copied.copies_whole(self, source: Tree<Id, Kind, Value>) -> Bool {
+  opaque
+  every id, new_id in @new_ids {
+    if @is_copied(id) {
+      every child in source.children(id) {
+        @is_copied(child) and @new_ids.get(child) is some(part) and @tree.parent_of(part) == new_id
+      }
+    }
+  }
+}
+
 // Each node, and the top level, still has the children that it had, in the same order.
 pub spec fn Copied.keeps_children(self, destination: Tree<Id, Kind, Value>) -> Bool {
   every parent: Id? {

@@ -34,10 +34,8 @@ test "a copy looks like its original, whatever was reused" {
     given = world(seed)
     copied = given.paste()
 
-    // NOTES.md says what happens in these two cases.
-    if has_dangling_definition(given, copied) or has_selection_in_definition(given, copied) {
-      continue
-    }
+    // NOTES.md says what happens in this case.
+    if has_dangling_definition(given, copied) { continue }
 
     tried += 1
     for id, new_id in copied.new_ids {
@@ -46,6 +44,19 @@ test "a copy looks like its original, whatever was reused" {
   }
 
   expect tried > 1000
+}
+
+test "a node that's copied has its children's copies, in their order, and no others" {
+  for seed in 0..3000 {
+    given = world(seed)
+    copied = given.paste()
+    for id, new_id in copied.new_ids {
+      if copied.reused.has(id) { continue }
+      parts = given.source.children(id)
+      expect not parts.any(part => copied.reused.has(part))
+      expect copied.tree.children(new_id) == parts.map(part => copied.new_ids[part])
+    }
+  }
 }
 
 test "pasting again brings no definition, unless one is tied to the selection" {
