@@ -1,7 +1,6 @@
 # Notes
 
 ## Open questions
-- **What if a definition contains a selected branch?** The table gives each node one new identifier, so a node can't arrive in both places. If the destination has an equal of the whole definition, that's reused. Otherwise the definition arrives without the selected branch, which goes where the caller asked. So it no longer looks like its original, and each paste brings it again. The alternatives are to refuse, or to copy that branch twice.
 - **Does an identifier mean the same thing in two trees?** A kept reference assumes so, and points at whatever has its identifier at the destination. Between unrelated documents, clear or bring that kind. Even then, a reference that would be cleared counts as equal to one that names the same identifier.
 - **Which references are "left without a target"?** We report those that the copy cleared, and all in the new tree that name a node that isn't there, even if they were broken before. Each has its reason, so a caller can leave some out. If a definition is reused whose reference is already empty, nothing is cleared, so a second paste doesn't report the loss that the first one did. It could, with a reason of its own.
 - **Should definitions that refer to one another choose their equals together?** Each chooses for itself. So if a shape and its gradient share one color, and the destination has that color twice, the copy may use the first and the reused gradient the second. Likewise, all the members of a loop of identical definitions reuse one node. Keeping them together would sometimes mean copying a definition that has an equal.
@@ -13,6 +12,7 @@
 4. Every reference that's left without a target is reported.
 5. Nothing that was at the destination is lost or changed, and no old reference starts to point at a new node.
 6. A definition at the destination is reused if it's equal, and never if it isn't.
+7. A definition that arrives is whole: each of its nodes is copied, under its parent's copy and in its order.
 
 ## Other rules
 - Copies keep the source's order, not the selection's. The selection takes its identifiers first, and comes first if definitions go to the same place.
@@ -25,4 +25,5 @@
 - Equal definitions in the source aren't merged with each other, though both may reuse the same one.
 - To be equal, a kept reference has to name the same identifier, and one that would be cleared has to do that or be empty. A reference into a definition has to land on the same part of its equal, and one that leads to another definition has to leave the equal too.
 - A node that the copy adds descendants to isn't reused, since it wouldn't stay equal.
+- A call is refused first for a node that isn't there, then for splitting a definition, and last for its supply. No identifier is drawn before the first two.
 - An empty selection changes nothing, and its place isn't checked.

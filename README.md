@@ -62,7 +62,9 @@ demo/main.stet is a longer example.
 | `reused` | The old identifiers of the nodes that were reused. |
 | `loose` | Each reference without a target: its node, its index, what it named, and whether it was `:cleared`, is `:missing`, or was `:already_missing` at the destination. |
 
-It fails with a `CopyError` if a node that you name isn't there, or if the supply runs out or repeats itself.
+It fails with a `CopyError` if a node that you name isn't there, if it would split a definition, or if the supply runs out or repeats itself.
+
+**A definition can't be copied along with a selected branch inside it,** such as one part of a symbol that a selected shape uses, since the table can't give a node two identifiers. That fails with `:splits_definition(definition, branch)`, which names the first such branch in the source's order, and the outermost definition that holds it. To get round it, copy the part separately, or `:keep` that kind of reference. The call succeeds if the definition is reused, or if all of it is selected.
 
 A definition is equal to a branch anywhere in the destination if they have the same shape and values, and their references lead to equal places, loops included. One that leads to a selected node outside itself is always copied, since it has to point at that node's copy. If your values hold floats, or a part such as a label that shouldn't count, call `duplicate_by`. Its last argument returns what to compare, as in `stroke => stroke.width.bits()`.
 
@@ -79,6 +81,7 @@ A call reads the whole of both trees, and nothing recurses, so depth doesn't mat
 **For every copy that succeeds:**
 - Each selected node is copied. The table has every child of a node that's in it, and every target to bring that the source has. It has nothing that the selection doesn't lead to in that way.
 - A copy has its original's value and references. Each reference to a node in the table points at that node's entry, whatever its kind. Any other is cleared or kept as the policy says.
+- Whatever is copied is whole, definitions included. Each child of a copied node is copied too, and goes under that node's copy.
 - Each new node is the copy of exactly one node, and no node is copied twice.
 - A selected branch goes under the parent that its place gives, a definition under `definitions_in`, and any other copy under its parent's copy.
 - The destination's nodes keep their parents, values and references, and their order among themselves. A new node never becomes the target of one of those references, or of a kept one.
@@ -86,7 +89,7 @@ A call reads the whole of both trees, and nothing recurses, so depth doesn't mat
 - A definition is reused whole, apart from any selected branch in it. The table gives each of its nodes the same part of the equal, and the references among those nodes land on those parts.
 - Every reference that was cleared, or that names no node of the new tree, is reported, and no reference that has a target is.
 
-**Every call ends, and none panics,** as long as your own functions return, memory lasts and std works as it says. A copy is refused if a selected node, the node for a selected branch's place or `definitions_in` isn't there. Otherwise it's only refused if the supply gave an identifier twice, or ran out having given fewer free ones than the table would have entries.
+**Every call ends, and none panics,** as long as your own functions return, memory lasts and std works as it says. A copy is refused if a selected node, the node for a selected branch's place or `definitions_in` isn't there. Otherwise it's only refused if the selected branch that it names is inside the outermost definition that it names, or if the supply gave an identifier twice, or ran out having given fewer free ones than the table would have entries.
 
 Definitions that nothing tells apart are compared only once. That they're the same is checked on every call, and the proofs rest on that check.
 
@@ -97,8 +100,9 @@ The package is generic, so its guards stay in your build, and `stet add` counts 
 ## What's only tested
 These are tested by examples, and against a plain model on thousands of small random cases:
 - That a definition *is* reused if the destination has its equal, and which of several equals is chosen. Code that never reused anything would pass the proofs.
+- That a selected branch is never refused if its definition can be reused, that a refusal names the first branch at fault, and that no identifier is drawn before it.
 - That a reference which leaves a definition has to leave its equal too, and that a definition which leads back to the selection is copied.
-- The order of new siblings, and where among the old ones they go.
+- The order of new siblings, in a definition too, and where among the old ones they go.
 - Which identifier each copy takes, and that no more are drawn than the copies need.
 - The difference between `:missing` and `:already_missing`, and that the report has no repeats, and no reference that was always empty.
 

@@ -34,7 +34,8 @@ pub data Copied<Id: Key + Copy + Owned, Kind: Key + Copy + Owned, Value: Copy + 
 
 // Copies the selected nodes and their descendants from `source` into `destination`, which can be
 // the same tree. They keep the order that they have in the source. Definitions that are brought
-// along go at the end of `definitions_in`, where none is the top level.
+// along go at the end of `definitions_in`, where none is the top level. The call is refused if one
+// that has to be copied has a selected branch inside it.
 pub fn duplicate<Id: Key + Copy + Owned, Kind: Key + Copy + Owned, Value: Key + Copy + Owned>(
   source: Tree<Id, Kind, Value>,
   selection: [Id],
@@ -65,13 +66,19 @@ pub fn duplicate<Id: Key + Copy + Owned, Kind: Key + Copy + Owned, Value: Key + 
     every each in result.loose { references.is_loose(each, result.tree) }
   }
 
-  // A call is refused if it names a node that isn't there, and otherwise only for its supply.
+  // A call is refused if it names a node that isn't there. Otherwise it's only refused for a
+  // selected branch inside a definition, or for its supply.
   claim if succeeds {
     refusals.has_no_mistake(source, selection, old destination, place, definitions_in)
   }
 
   claim if fails problem and problem is :not_in_source(_) | :not_in_destination(_) {
     refusals.is_mistake(problem, source, selection, old destination, place, definitions_in)
+  }
+
+  claim if fails :splits_definition(definition, branch) {
+    refusals.has_no_mistake(source, selection, old destination, place, definitions_in)
+      and refusals.is_split(definition, branch, source, selection, policy)
   }
 
   claim if fails :repeated_id(id) { fresh.times_offered(id) == 2 }
@@ -120,13 +127,19 @@ pub fn duplicate_by<Id: Key + Copy + Owned, Kind: Key + Copy + Owned, Value: Cop
     every each in result.loose { references.is_loose(each, result.tree) }
   }
 
-  // A call is refused if it names a node that isn't there, and otherwise only for its supply.
+  // A call is refused if it names a node that isn't there. Otherwise it's only refused for a
+  // selected branch inside a definition, or for its supply.
   claim if succeeds {
     refusals.has_no_mistake(source, selection, old destination, place, definitions_in)
   }
 
   claim if fails problem and problem is :not_in_source(_) | :not_in_destination(_) {
     refusals.is_mistake(problem, source, selection, old destination, place, definitions_in)
+  }
+
+  claim if fails :splits_definition(definition, branch) {
+    refusals.has_no_mistake(source, selection, old destination, place, definitions_in)
+      and refusals.is_split(definition, branch, source, selection, policy)
   }
 
   claim if fails :repeated_id(id) { fresh.times_offered(id) == 2 }
@@ -153,6 +166,7 @@ pub fn duplicate_by<Id: Key + Copy + Owned, Kind: Key + Copy + Owned, Value: Cop
     copied.copies_are_right(decided, source, old destination, arrivals, policy)
     copied.nothing_is_captured(decided, source, old destination, arrivals, policy)
     copied.reuse_is_right(decided, source, selection, old destination, arrivals, policy, content)
+    copied.nothing_is_split(decided, source, selection, old destination, arrivals, policy, content)
     copied.parents_are_right(
       decided,
       source,

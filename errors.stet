@@ -4,8 +4,14 @@
 // a node that is.
 pub type TreeError<Id> = duplicate_id(Id) | unknown_parent(Id) | unrooted(Id)
 
-// The last two are about the supply of identifiers.
-pub type CopyError<Id> = not_in_source(Id) | not_in_destination(Id) | out_of_ids | repeated_id(Id)
+// `out_of_ids` and `repeated_id` are about the supply of identifiers. `splits_definition` holds a
+// definition that would be copied, and then a selected branch that's inside it.
+pub type CopyError<Id> =
+  | not_in_source(Id)
+  | not_in_destination(Id)
+  | out_of_ids
+  | repeated_id(Id)
+  | splits_definition(Id, Id)
 
 TreeError<Id: Shown> is Shown {
   fn text(self) -> Text {
@@ -24,6 +30,8 @@ CopyError<Id: Shown> is Shown {
       :not_in_destination(id) => "{id} isn't in the destination"
       :out_of_ids => "the supply of identifiers ran out"
       :repeated_id(id) => "the supply gave the identifier {id} twice"
+      :splits_definition(definition, branch) =>
+        "{branch} is selected, but is part of the definition {definition}"
     }
   }
 }

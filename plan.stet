@@ -6,7 +6,7 @@ import ./equality { Reuse }
 import ./errors { CopyError }
 import ./fresh
 import ./references { Policy, is_copy_of, redirect }
-import ./refusals { has_no_mistake, is_mistake }
+import ./refusals { has_no_mistake, is_mistake, is_split }
 import ./reuse { Matcher, has_all_children }
 import ./tree { Arrival, Gap, Node, Place, Reference, Tree }
 
@@ -33,7 +33,10 @@ internal fn make_plan<Id: Key + Copy + Owned, Kind: Key + Copy + Owned, Value: C
     result.reuses_only_equals(source, selection, destination, policy, content)
   }
 
-  claim if succeeds { result.has_places(source, destination) }
+  claim if succeeds {
+    result.has_places(source, destination) and result.splits_nothing(source)
+  }
+
   claim if succeeds {
     result.has_right_gaps(source, selection, destination, place, definitions_in)
   }
@@ -42,7 +45,10 @@ internal fn make_plan<Id: Key + Copy + Owned, Kind: Key + Copy + Owned, Value: C
     every id, equal in result.equals { destination.has(equal) and not result.originals.has(id) }
   }
 
-  claim if fails problem {
+  claim if fails :splits_definition(definition, branch) {
+    has_no_mistake(source, selection, destination, place, definitions_in)
+      and is_split(definition, branch, source, selection, policy)
+  } else if fails problem {
     is_mistake(problem, source, selection, destination, place, definitions_in)
   }
 
@@ -70,7 +76,39 @@ internal fn make_plan<Id: Key + Copy + Owned, Kind: Key + Copy + Owned, Value: C
   proof decided.reuse_is_right(
     matcher, selection, branch_parents, place, definitions_in, policy, content,
   )
+
+  // The table gives a node one new identifier, so it can't arrive in its definition too.
+  if decided.first_split(source) is some((parent, branch)) {
+    fail :splits_definition(source.root_of(parent, needed), branch)
+  }
+
   decided
+}
+
+// Finds the first branch that goes in a gap although its parent is copied, as (parent, branch).
+fn Plan.first_split<Id, Kind: Key + Copy + Owned, Value: Copy + Owned>(
+  self,
+  source: Tree<Id, Kind, Value>,
+) -> (Id, Id)? {
+  proved require every id in @originals { source.has(id) }
+  claim if result is some((parent, branch)) {
+    @originals.has(branch)
+      and @gaps.has(branch)
+      and source.parent_of(branch) == parent
+      and @originals.has(parent)
+  } else {
+    @splits_nothing(source)
+  }
+
+  claim never panics
+
+  for id in @originals {
+    if @gaps.has(id) and source.by_id[id].parent is some(parent) and @originals.has(parent) {
+      return (parent, id)
+    }
+  }
+
+  none
 }
 
 // Returns the selected branches and the definitions that they bring, in document order.

@@ -119,6 +119,24 @@ internal fn Tree.is_root_of(self, id: Id, branches: Set<Id>) -> Bool {
   branches.has(id) and not (@by_id[id].parent is some(parent) and branches.has(parent))
 }
 
+// Returns the outermost node that holds this one, in a set of whole branches.
+internal fn Tree.root_of(self, id: Id, branches: Set<Id>) -> Id {
+  proved require branches.has(id), @are_branches(branches), @is_document_order(branches)
+  claim @has(result) and @is_root_of(result, branches) and @is_within([result], id)
+  claim never panics
+  claim terminates
+
+  var root = id
+  while @by_id[root].parent is some(parent) and branches.has(parent) {
+    invariant branches.has(root) and @is_within([root], id)
+    decreases rank(branches, root)
+
+    root = parent
+  }
+
+  root
+}
+
 // Returns the given nodes and all their ancestors. A none stands for the top level.
 internal fn Tree.with_ancestors(self, ids: [Id?]) -> Set<Id> {
   proved require @has_each(ids)

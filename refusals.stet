@@ -19,7 +19,7 @@ pub spec fn is_mistake<Id: Key + Copy + Owned, Kind: Key + Copy + Owned, Value: 
       and (definitions_in == id or any root: Id {
         source.is_outermost(selection, root) and place.anchor(root) == id
       })
-    :out_of_ids | :repeated_id(_) => false
+    :out_of_ids | :repeated_id(_) | :splits_definition(_, _) => false
   }
 }
 
@@ -34,6 +34,24 @@ pub spec fn has_no_mistake<Id: Key + Copy + Owned, Kind: Key + Copy + Owned, Val
   every problem: CopyError<Id> {
     not is_mistake(problem, source, selection, destination, place, definitions_in)
   }
+}
+
+// Whether a selected branch is inside a definition, which is inside no other.
+pub spec fn is_split<Id: Key + Copy + Owned, Kind: Key + Copy + Owned, Value: Copy + Owned>(
+  definition: Id,
+  branch: Id,
+  source: Tree<Id, Kind, Value>,
+  selection: [Id],
+  policy: pure fn(Kind) -> Policy,
+) -> Bool {
+  opaque
+  source.is_outermost(selection, branch)
+    and source.parent_of(branch) is some(parent)
+    and source.is_within([definition], parent)
+    and is_needed(source, selection, policy, definition)
+    and if source.parent_of(definition) is some(above) {
+      not is_needed(source, selection, policy, above)
+    }
 }
 
 // Whether the destination has or names each of these, or else a needed node would go on naming it.

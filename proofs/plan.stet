@@ -98,6 +98,17 @@ internal spec fn Plan.has_places<Id, Kind: Key + Copy + Owned, Value: Copy + Own
   @has_parents(source) and every _, gap in @gaps { destination.has_gap(gap) }
 }
 
+// Whether each copy that goes in a gap leaves its parent behind.
+internal spec fn Plan.splits_nothing<Id, Kind: Key + Copy + Owned, Value: Copy + Owned>(
+  self,
+  source: Tree<Id, Kind, Value>,
+) -> Bool {
+  opaque
+  every id in @originals {
+    if @gaps.has(id) and source.parent_of(id) is some(parent) { not @originals.has(parent) }
+  }
+}
+
 internal spec fn Plan.has_right_gaps<Id, Kind: Key + Copy + Owned, Value: Copy + Owned>(
   self,
   source: Tree<Id, Kind, Value>,

@@ -150,3 +150,41 @@ proof fn Copied.reuse_is_right<Id, Kind, Value, Content: Key + Copy + Owned>(
   unfold decided.reuses_only_equals(source, selection, destination, policy, content)
   unfold @reuses_only_equals(source, selection, destination, policy, content)
 }
+
+proof fn Copied.nothing_is_split<Id, Kind, Value, Content: Key + Copy + Owned>(
+  self,
+  decided: Plan<Id>,
+  source: Tree<Id, Kind, Value>,
+  selection: [Id],
+  destination: Tree<Id, Kind, Value>,
+  arrivals: Map<Id, Arrival<Id, Kind, Value>>,
+  policy: pure fn(Kind) -> Policy,
+  content: pure fn(Value) -> Content,
+) {
+  require @follows(decided, destination, arrivals), @is_complete(source, selection, policy)
+  require decided.has_copies(arrivals, source, @new_ids, policy), decided.splits_nothing(source)
+  require @reuses_only_equals(source, selection, destination, policy, content)
+  claim @copies_whole(source)
+
+  // A node is only reused along with its parent.
+  reuse = Reuse { source, tree: @tree, new_ids: @new_ids, reused: @reused }
+  prove every id in @reused {
+    if source.parent_of(id) is some(parent) { not @is_copied(parent) }
+  } by {
+    unfold @reuses_only_equals(source, selection, destination, policy, content)
+    unfold reuse.is_right_at(id, selection, policy, content)
+    unfold reuse.is_whole_at(id, @new_ids[id], selection)
+  }
+
+  prove every id in decided.originals {
+    every child in source.children(id) {
+      source.parent_of(child) == id and decided.originals.has(child) and not decided.gaps.has(child)
+    }
+  } by {
+    unfold @is_complete(source, selection, policy)
+    unfold decided.splits_nothing(source)
+  }
+
+  @parents_follow_gaps(decided, source, destination, arrivals, policy)
+  unfold @copies_whole(source)
+}

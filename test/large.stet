@@ -33,6 +33,7 @@ fn renamed(nodes: [BigNode]) -> List<BigNode> {
   })
 }
 
+// `expected` is the number of nodes that are added, which is 0 only if a definition would be split.
 fn check(
   shape: Str,
   source: [BigNode],
@@ -58,7 +59,9 @@ fn check(
         next += 1
         next
       },
-    )
+    ) catch :splits_definition(_, _) {
+      return 0
+    }
 
     copied.tree.by_id.size - destination.size
   }) catch tasks.StopReport(_) {
@@ -82,6 +85,10 @@ fn main() {
   })
 
   check("one deep branch", deep, [0], deep, size, :last_in(size - 1))
+
+  used = deep + [node(size, 1, :bring, [0])]
+  check("the last part of a deep definition", used, [size, size - 1], [], 0)
+  check("the last part of one that's reused", used, [size, size - 1], renamed(used), 2)
 
   wide = List.filled_by(size, id => node(id, 0, :clear, [size - 1 - id]))
   check("each sibling beside itself", wide, wide.map(each => each.id), wide, size, :after_originals)

@@ -43,9 +43,9 @@ test "a target that the source lacks can't be brought, so the reference is kept"
   expect report(copied) == "1[1] y missing"
 }
 
-test "a definition that holds a selected branch arrives without it" {
+test "a branch can't bring a copy of the definition that holds it" {
   source = "g( a bring:g b keep:a )"
-  expect pasted(source, "a", "d", definitions_in: "d") == "d( 2( 3 keep:1 ) ) 1 bring:2"
+  expect paste(source, "a", "d", definitions_in: "d") fails :splits_definition("g", "a")
 }
 
 test "the node for definitions has to be there, even if none is brought" {

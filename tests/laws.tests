@@ -22,17 +22,11 @@ fn has_dangling_definition(given: World, copied: Outcome) -> Bool {
   }))
 }
 
-fn has_selection_in_definition(given: World, copied: Outcome) -> Bool {
-  given.selection.any(
-    id => given.source.by_id[id].parent is some(parent) and copied.new_ids.has(parent)
-  )
-}
-
 test "a copy looks like its original, whatever was reused" {
   var tried = 0
   for seed in 0..3000 {
     given = world(seed)
-    copied = given.paste()
+    copied = given.paste() catch :splits_definition(_, _) { continue }
 
     // NOTES.md says what happens in this case.
     if has_dangling_definition(given, copied) { continue }
@@ -49,7 +43,7 @@ test "a copy looks like its original, whatever was reused" {
 test "a node that's copied has its children's copies, in their order, and no others" {
   for seed in 0..3000 {
     given = world(seed)
-    copied = given.paste()
+    copied = given.paste() catch :splits_definition(_, _) { continue }
     for id, new_id in copied.new_ids {
       if copied.reused.has(id) { continue }
       parts = given.source.children(id)
@@ -63,7 +57,7 @@ test "pasting again brings no definition, unless one is tied to the selection" {
   var tried = 0
   for seed in 0..3000 {
     given = World { ..world(seed), place: :last_in(none), definitions_in: none }
-    first = given.paste()
+    first = given.paste() catch :splits_definition(_, _) { continue }
     var selected = Set.of(given.selection)
     for node in given.source.nodes() {
       if node.parent is some(parent) and selected.has(parent) { selected.add(node.id) }
@@ -74,7 +68,7 @@ test "pasting again brings no definition, unless one is tied to the selection" {
       each.target is some(target) and selected.has(target)
     }))
 
-    if leads_back or has_selection_in_definition(given, first) { continue }
+    if leads_back { continue }
 
     if not definitions.is_empty() { tried += 1 }
     expect World { ..given, destination: first.tree }.paste().reused == definitions

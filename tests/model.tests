@@ -177,9 +177,17 @@ fn expected_table(given: World) -> Table {
   expected
 }
 
-fn checked_paste(given: World) -> Outcome {
+// Returns none if the call is refused, as it should be.
+fn checked_paste(given: World) -> Outcome? {
   var drawn = 0
-  copied = given.paste_counting(edit drawn)
+  mistake = refusal(given)
+  copied = given.paste_counting(edit drawn) catch error {
+    expect mistake == error
+    expect drawn == 0 or error is :out_of_ids | :repeated_id(_)
+    return none
+  }
+
+  expect mistake is none
   expect Table { new_ids: copied.new_ids, reused: copied.reused, drawn } == expected_table(given)
   check_tree_and_report(given, copied)
   copied
@@ -246,9 +254,9 @@ fn next_old(given: World, nodes: [SmallNode], from: Int) -> Int {
 
 test "the package agrees with the plain rules" {
   var with_reuse = 0, with_both = 0, with_other_label = 0
-  for seed in 0..3000 {
+  for seed in 0..4000 {
     given = world(seed)
-    copied = checked_paste(given)
+    copied = checked_paste(given) else continue
 
     is_brought =
       copied.new_ids.any((id, _) => not is_selected(given, id) and not copied.reused.has(id))
@@ -270,12 +278,31 @@ test "it agrees on other seeds too" (seed: Int) { _ = checked_paste(world(seed))
 test "it agrees when all the definitions look alike" {
   with_reuse = List
     .filled_by(3000, seed => checked_paste(worlds.crowded_world(seed)))
-    .count(copied => copied.reused.size > 1)
+    .count(outcome => outcome is some(copied) and copied.reused.size > 1)
   expect with_reuse > 500
 }
 
 test "it agrees on other crowded seeds too" (seed: Int) {
   _ = checked_paste(worlds.crowded_world(seed))
+}
+
+test "it agrees when several parts of definitions are selected" {
+  var refused = 0, with_reused_holder = 0
+  for seed in 0..3000 {
+    given = worlds.picked_world(seed)
+    copied = checked_paste(given) else {
+      refused += 1
+      continue
+    }
+
+    if given.selection.any(
+      id => given.source.by_id[id].parent is some(parent) and copied.reused.has(parent)
+    ) {
+      with_reused_holder += 1
+    }
+  }
+
+  expect refused > 300 and with_reused_holder > 300
 }
 
 // Returns the first of the call's mistakes.
@@ -295,7 +322,15 @@ fn refusal(given: World) -> CopyError<Int>? {
   }
 
   needed = needed_by(given)
-  originals = originals_of(given, needed, reused_by(given, needed))
+  reused = reused_by(given, needed)
+  for root in selected_roots(given) {
+    definition = outermost(given, needed, root)
+    if definition != root and not reused.has(definition) {
+      return :splits_definition(definition, root)
+    }
+  }
+
+  originals = originals_of(given, needed, reused)
   var wanted = originals.size
   for at, id in given.supply {
     if wanted == 0 { break }
@@ -308,26 +343,24 @@ fn refusal(given: World) -> CopyError<Int>? {
 
 test "a call is refused for its first mistake, and only if it has one" {
   var endings = Map<Text, Int>()
-  for seed in 0..2000 {
+  for seed in 0..3000 {
     given = worlds.careless_world(seed)
+    _ = checked_paste(given)
     mistake = refusal(given) else {
-      _ = checked_paste(given)
       endings.increment("copied")
       continue
     }
 
-    var failure: CopyError<Int>? = none
-    _ = given.paste() catch error { failure = error }
-    expect failure == mistake
     endings.increment(match mistake {
       :not_in_source(_) => "source"
       :not_in_destination(_) => "destination"
       :out_of_ids => "ran out"
       :repeated_id(_) => "repeated"
+      :splits_definition(_, _) => "split"
     })
   }
 
-  expect endings.size == 5 and endings.all((_, count) => count > 50)
+  expect endings.size == 6 and endings.all((_, count) => count > 50)
 }
 
 test "it agrees when the destination is the source, with one reference changed" {

@@ -1,4 +1,4 @@
-// Calls the package on sketches, with the fresh identifiers 1, 2, 3 and so on.
+// Calls the package on sketches, with the fresh identifiers 1, 2, 3 and so on by default.
 import branches { Copied, Place, Policy }
 import ./sketch
 
@@ -13,8 +13,9 @@ pub fn paste(
   destination: Str,
   place: Place<Text> = :last_in(none),
   definitions_in: Text? = none,
+  first_id: Int = 1,
 ) -> Copied<Text, Text, Text> {
-  var count = 0
+  var count = first_id - 1
   selected: List<Text> = selection.words().map(word => "{word}")
   branches.duplicate(
     sketch.read(source),
@@ -43,4 +44,9 @@ pub fn pasted(
 // Lists the loose references, as in "1[0] x cleared".
 pub fn report(copied: Copied<Text, Text, Text>) -> Text {
   copied.loose.map(each => "{each.node}[{each.index}] {each.target} {each.reason.name}").join(", ")
+}
+
+// Lists the table by its old identifiers, as in "a>1 g>x".
+pub fn entries(copied: Copied<Text, Text, Text>) -> Text {
+  copied.new_ids.map((id, new_id) => "{id}>{new_id}").sorted().join(" ")
 }

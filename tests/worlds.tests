@@ -174,6 +174,17 @@ pub fn crowded_world(seed: Int) -> World {
   }
 }
 
+// This one selects about half of the nodes that have a parent, which are often in definitions.
+pub fn picked_world(seed: Int) -> World {
+  var given = crowded_world(seed), rng = random.new(seed)
+  for node in given.source.nodes() {
+    if node.parent is not none and rng.chance(0.5) { given.selection.push(node.id) }
+  }
+
+  rng.shuffle(edit given.selection)
+  given
+}
+
 fn random_nodes(edit rng: Rng) -> List<SmallNode> {
   size = rng.between(1, 9)
   List.filled_by(size, id => Node {
