@@ -68,7 +68,8 @@ pub spec fn Copied.preserves(self, destination: Tree<Id, Kind, Value>) -> Bool {
   }
 }
 
-// Each reference that names no node of the new tree is reported, and so is each that was emptied.
+// Each reference that names no node of the new tree is reported. So is each that had a target in
+// the source and is empty in its node's entry, whether that was copied or reused.
 pub spec fn Copied.reports_all(self, source: Tree<Id, Kind, Value>) -> Bool {
   (every id, node in @tree.by_id {
     every index, reference in node.references {
@@ -78,9 +79,7 @@ pub spec fn Copied.reports_all(self, source: Tree<Id, Kind, Value>) -> Bool {
     }
   })
     and every id, new_id in @new_ids {
-      if @is_copied(id)
-          and source.by_id.get(id) is some(original)
-          and @tree.by_id.get(new_id) is some(node) {
+      if source.by_id.get(id) is some(original) and @tree.by_id.get(new_id) is some(node) {
         every index, before in original.references {
           if before.target is some(target) and node.references.get(index)?.target is none {
             references.lists(@loose, new_id, index, target)

@@ -53,6 +53,32 @@ test "a node that's copied has its children's copies, in their order, and no oth
   }
 }
 
+test "each reference that a paste loses is reported once, whether its node is copied or reused" {
+  var with_reused_loss = 0
+  for seed in 0..3000 {
+    for given in [world(seed), worlds.crowded_world(seed)] {
+      copied = given.paste() catch :splits_definition(_, _) { continue }
+      var lost = Set<(Int, Int, Int)>()
+      for id, new_id in copied.new_ids {
+        for index, reference in given.source.by_id[id].references {
+          if reference.target is some(target)
+              and copied.tree.by_id[new_id].references[index].target is none {
+            lost.add((new_id, index, target))
+          }
+        }
+      }
+
+      reported = copied.loose
+        .filter(each => each.reason is not :missing | :already_missing)
+        .map(each => (each.node, each.index, each.target))
+      expect reported.sorted() == lost.keys().sorted()
+      if lost.any(((node, _, _)) => given.destination.has(node)) { with_reused_loss += 1 }
+    }
+  }
+
+  expect with_reused_loss > 100
+}
+
 test "pasting again brings no definition, unless one is tied to the selection" {
   var tried = 0
   for seed in 0..3000 {
