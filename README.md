@@ -60,7 +60,9 @@ demo/main.stet is a longer example.
 | `tree` | The destination with the copies in it. |
 | `new_ids` | The table from old identifiers to new, for nodes that were copied or reused. |
 | `reused` | The old identifiers of the nodes that were reused. |
-| `loose` | Each reference without a target: its node, its index, what it named, and whether it was `:cleared`, is `:missing`, or was `:already_missing` at the destination. |
+| `loose` | Each reference without a target: its node, its index, what it named, and whether it was `:cleared`, is `:missing`, was `:already_missing` at the destination, or is `:already_empty` in a node that was reused. |
+
+An `:already_empty` entry means that a reused node's reference has a target in the source, and none in its equal. Its node is the equal, and its target is what the source's reference names. If several nodes reuse the same one, each different target is listed once.
 
 It fails with a `CopyError` if a node that you name isn't there, if it would split a definition, or if the supply runs out or repeats itself.
 
@@ -87,7 +89,7 @@ A call reads the whole of both trees, and nothing recurses, so depth doesn't mat
 - The destination's nodes keep their parents, values and references, and their order among themselves. A new node never becomes the target of one of those references, or of a kept one.
 - What's reused was at the destination, and is equal to its definition even after the copy. However far you follow children and references through the table's nodes, the two have the same values (as your comparison sees them), numbers of children and kinds of reference. A reference that leaves the table names the same identifier in both, or is empty in the equal if it would be cleared. equality.stet has the exact terms.
 - A definition is reused whole, apart from any selected branch in it. The table gives each of its nodes the same part of the equal, and the references among those nodes land on those parts.
-- Every reference that was cleared, or that names no node of the new tree, is reported, and no reference that has a target is.
+- Whether a node was copied or reused, each of its references that had a target in the source, and is empty in its entry, is reported. So is every reference that names no node of the new tree, and no reference that has a target is.
 
 **Every call ends, and none panics,** as long as your own functions return, memory lasts and std works as it says. A copy is refused if a selected node, the node for a selected branch's place or `definitions_in` isn't there. Otherwise it's only refused if the selected branch that it names is inside the outermost definition that it names, or if the supply gave an identifier twice, or ran out having given fewer free ones than the table would have entries.
 
@@ -104,7 +106,7 @@ These are tested by examples, and against a plain model on thousands of small ra
 - That a reference which leaves a definition has to leave its equal too, and that a definition which leads back to the selection is copied.
 - The order of new siblings, in a definition too, and where among the old ones they go.
 - Which identifier each copy takes, and that no more are drawn than the copies need.
-- The difference between `:missing` and `:already_missing`, and that the report has no repeats, and no reference that was always empty.
+- The difference between `:missing` and `:already_missing`, and between `:cleared` and `:already_empty`. Also that the report has no repeats, and lists an empty reference only for a target that it lost.
 
 The order of siblings in `Tree.of`, and the order of `nodes()`, are tested on every list of up to four nodes with four identifiers.
 

@@ -8,11 +8,12 @@ import ./tree { Node, Reference, Tree }
 pub type Policy = keep | clear | bring
 
 // A `cleared` reference is now empty. A `missing` one names a node that isn't in the new tree, and
-// so does one that's `already_missing`, which was at the destination before the copy.
-pub type Reason = cleared | missing | already_missing
+// so does one that's `already_missing`, which was at the destination before the copy. One that's
+// `already_empty` is in a node that was reused, and has a target in that node's original.
+pub type Reason = cleared | missing | already_missing | already_empty
 
 // `node` is in the new tree, and `index` is a position in its references. `target` is what that
-// reference used to name.
+// reference used to name, or what its original names.
 pub data LooseReference<Id> { node: Id, index: Int, target: Id, reason: Reason }
 
 // Returns a reference as it should be in a copy.
@@ -27,49 +28,24 @@ internal fn redirect<Id: Key + Copy + Owned, Kind: Key + Copy + Owned>(
 }
 
 // Lists the references that have no target in the new tree. `originals` are the nodes of `source`
-// that were copied to it.
+// that were copied to it, and `reused` are those whose equals it already had.
 internal fn find_loose<Id: Key + Copy + Owned, Kind: Key + Copy + Owned, Value: Copy + Owned>(
   source: Tree<Id, Kind, Value>,
   originals: Set<Id>,
+  reused: Set<Id>,
   new_ids: Map<Id, Id>,
   new_tree: Tree<Id, Kind, Value>,
 ) -> List<LooseReference<Id>> {
   proved require have_arrived(source, originals, new_ids, new_tree)
-  claim every id, node in new_tree.by_id {
-    every index, reference in node.references {
-      if reference.target is some(target) and not new_tree.has(target) {
-        lists(result, id, index, target)
-      }
-    }
-  }
-
-  claim every id in originals {
-    if new_ids.get(id) is some(new_id)
-        and source.by_id.get(id) is some(original)
-        and new_tree.by_id.get(new_id) is some(node) {
-      every index, before in original.references {
-        if before.target is some(target) and node.references.get(index)?.target is none {
-          lists(result, new_id, index, target)
-        }
-      }
-    }
-  }
-
+  proved require have_arrived(source, reused, new_ids, new_tree)
+  claim lists_dangling(result, new_tree)
+  claim lists_emptied(result, source, originals, new_ids, new_tree)
+  claim lists_emptied(result, source, reused, new_ids, new_tree)
   claim every each in result { is_loose(each, new_tree) }
   claim never panics
 
-  var loose = List<LooseReference<Id>>(), copies = Set<Id>()
-  for original in originals {
-    node = new_ids[original]
-    copies.add(node)
-    arrived = new_tree.by_id[node].references
-    for index, reference in source.by_id[original].references {
-      if reference.target is some(target) and arrived[index].target is none {
-        loose.push(LooseReference { node, index, target, reason: :cleared })
-      }
-    }
-  }
-
+  var loose = find_emptied(source, originals, new_ids, new_tree, :cleared)
+  copies = Set.of(originals.map(original => new_ids[original]))
   for node, contents in new_tree.by_id {
     for index, reference in contents.references {
       if reference.target is some(target) and not new_tree.has(target) {
@@ -79,7 +55,68 @@ internal fn find_loose<Id: Key + Copy + Owned, Kind: Key + Copy + Owned, Value: 
     }
   }
 
+  // Several nodes may reuse the same one, and lose the same target.
+  loose + Set.of(find_emptied(source, reused, new_ids, new_tree, :already_empty)).into_list()
+}
+
+// Lists the references that have a target in these nodes of `source`, and none in their entries.
+fn find_emptied<Id: Key + Copy + Owned, Kind: Key + Copy + Owned, Value: Copy + Owned>(
+  source: Tree<Id, Kind, Value>,
+  ids: Set<Id>,
+  new_ids: Map<Id, Id>,
+  new_tree: Tree<Id, Kind, Value>,
+  reason: Reason,
+) -> List<LooseReference<Id>> {
+  proved require have_arrived(source, ids, new_ids, new_tree), reason is :cleared | :already_empty
+  claim lists_emptied(result, source, ids, new_ids, new_tree)
+  claim every each in result { is_loose(each, new_tree) }
+  claim never panics
+
+  var loose = List<LooseReference<Id>>()
+  for id in ids {
+    node = new_ids[id]
+    arrived = new_tree.by_id[node].references
+    for index, reference in source.by_id[id].references {
+      if reference.target is some(target) and arrived[index].target is none {
+        loose.push(LooseReference { node, index, target, reason })
+      }
+    }
+  }
+
   loose
+}
+
+internal spec fn lists_dangling<Id: Key + Copy + Owned, Kind: Key + Copy + Owned, Value: Copy + Owned>(
+  loose: [LooseReference<Id>],
+  new_tree: Tree<Id, Kind, Value>,
+) -> Bool {
+  every id, node in new_tree.by_id {
+    every index, reference in node.references {
+      if reference.target is some(target) and not new_tree.has(target) {
+        lists(loose, id, index, target)
+      }
+    }
+  }
+}
+
+internal spec fn lists_emptied<Id: Key + Copy + Owned, Kind: Key + Copy + Owned, Value: Copy + Owned>(
+  loose: [LooseReference<Id>],
+  source: Tree<Id, Kind, Value>,
+  ids: Set<Id>,
+  new_ids: Map<Id, Id>,
+  new_tree: Tree<Id, Kind, Value>,
+) -> Bool {
+  every id in ids {
+    if new_ids.get(id) is some(new_id)
+        and source.by_id.get(id) is some(original)
+        and new_tree.by_id.get(new_id) is some(node) {
+      every index, before in original.references {
+        if before.target is some(target) and node.references.get(index)?.target is none {
+          lists(loose, new_id, index, target)
+        }
+      }
+    }
+  }
 }
 
 internal spec fn have_arrived<Id: Key + Copy + Owned, Kind: Key + Copy + Owned, Value: Copy + Owned>(
@@ -160,7 +197,7 @@ pub spec fn is_loose<Id: Key + Copy + Owned, Kind: Key + Copy + Owned, Value: Co
 ) -> Bool {
   tree.by_id.get(each.node) is some(node)
     and node.references.get(each.index) is some(reference)
-    and if each.reason is :cleared {
+    and if each.reason is :cleared | :already_empty {
       reference.target is none
     } else {
       reference.target == each.target and not tree.has(each.target)

@@ -290,7 +290,7 @@ internal proof fn Plan.copies_fit<Id, Kind: Key + Copy + Owned, Value: Copy + Ow
   }
 }
 
-internal proof fn Plan.only_gaps_are_filled<Id, Kind: Key + Copy + Owned, Value: Copy + Owned>(
+proof fn Plan.only_gaps_are_filled<Id, Kind: Key + Copy + Owned, Value: Copy + Owned>(
   self,
   source: Tree<Id, Kind, Value>,
   destination: Tree<Id, Kind, Value>,
@@ -352,6 +352,54 @@ internal spec fn Plan.reuses_only_equals<Id, Kind: Key + Copy + Owned, Value: Co
     if @leads_to(reuse, source, destination) {
       every id in reuse.reused { reuse.is_right_at(id, selection, policy, content) }
     }
+  }
+}
+
+// Once the copies are in, each reused node is still equal, and so has as many references.
+internal proof fn Plan.equals_still_fit<Id, Kind: Key + Copy + Owned, Value: Copy + Owned, Content: Key + Copy + Owned>(
+  self,
+  reuse: Reuse<Id, Kind, Value>,
+  selection: [Id],
+  destination: Tree<Id, Kind, Value>,
+  arrivals: Map<Id, Arrival<Id, Kind, Value>>,
+  policy: pure fn(Kind) -> Policy,
+  content: pure fn(Value) -> Content,
+) {
+  spec source = reuse.source
+
+  require @is_named_by(reuse.new_ids), every id: Id { reuse.reused.has(id) == @equals.has(id) }
+  require tree.is_union_of(reuse.tree.by_id, destination, arrivals)
+  require every id, _ in arrivals { not destination.has(id) }
+  require every parent: Id? {
+    tree.keeps_order(reuse.tree.children(parent), destination.children(parent))
+  }
+
+  require @has_copies(arrivals, source, reuse.new_ids, policy), @has_parents(source)
+  require @reuses_only_equals(source, selection, destination, policy, content)
+
+  claim every id in reuse.reused { reuse.is_right_at(id, selection, policy, content) }
+  claim references.have_arrived(source, reuse.reused, reuse.new_ids, reuse.tree)
+
+  prove every id, _ in destination.by_id {
+    if every original in @originals { @gaps.get(original)?.parent != id } {
+      reuse.tree.children(id) == destination.children(id)
+    }
+  } by {
+    @only_gaps_are_filled(source, destination, reuse.new_ids, arrivals, policy, id)
+    reuse.tree.has_same_children(destination, arrivals, id)
+  }
+
+  prove @leads_to(reuse, source, destination)
+  unfold @reuses_only_equals(source, selection, destination, policy, content)
+  prove every id in reuse.reused {
+    reuse.new_ids.get(id) is some(equal)
+      and source.by_id.get(id) is some(ours)
+      and reuse.tree.by_id.get(equal) is some(theirs)
+      and ours.references.size == theirs.references.size
+  } by {
+    unfold reuse.is_right_at(id, selection, policy, content)
+    prove reuse.are_alike(id, reuse.new_ids[id], 1, policy, content)
+    unfold reuse.are_alike(id, reuse.new_ids[id], 1, policy, content)
   }
 }
 

@@ -30,6 +30,15 @@ proof fn Copied.table_is_right(
   claim @is_complete(source, selection, policy) and @has_only_needed(source, selection, policy)
 }
 
+proof fn Copied.report_is_full(self, decided: Plan<Id>, source: Tree<Id, Kind, Value>) {
+  require @has_table_of(decided), references.lists_dangling(@loose, @tree)
+  require references.lists_emptied(@loose, source, decided.originals, @new_ids, @tree)
+  require references.lists_emptied(@loose, source, @reused, @new_ids, @tree)
+  claim @reports_all(source)
+
+  prove every id, _ in @new_ids { decided.originals.has(id) or @reused.has(id) }
+}
+
 proof fn Copied.copies_are_right(
   self,
   decided: Plan<Id>,
@@ -125,29 +134,16 @@ proof fn Copied.reuse_is_right<Id, Kind, Value, Content: Key + Copy + Owned>(
   source: Tree<Id, Kind, Value>,
   selection: [Id],
   destination: Tree<Id, Kind, Value>,
-  arrivals: Map<Id, Arrival<Id, Kind, Value>>,
   policy: pure fn(Kind) -> Policy,
   content: pure fn(Value) -> Content,
 ) {
-  require @follows(decided, destination, arrivals), @keeps_children(destination)
-  require decided.has_copies(arrivals, source, @new_ids, policy), decided.has_parents(source)
-  require every _, equal in decided.equals { destination.has(equal) }
-  require decided.reuses_only_equals(source, selection, destination, policy, content)
+  spec reuse = Reuse { source, tree: @tree, new_ids: @new_ids, reused: @reused }
+
+  require @has_table_of(decided), every _, equal in decided.equals { destination.has(equal) }
+  require every id in @reused { reuse.is_right_at(id, selection, policy, content) }
+
   claim @reuses_only_equals(source, selection, destination, policy, content)
 
-  prove every id, _ in destination.by_id {
-    if every original in decided.originals { decided.gaps.get(original)?.parent != id } {
-      @tree.children(id) == destination.children(id)
-    }
-  } by {
-    decided.only_gaps_are_filled(source, destination, @new_ids, arrivals, policy, id)
-    @tree.has_same_children(destination, arrivals, id)
-  }
-
-  reuse = Reuse { source, tree: @tree, new_ids: @new_ids, reused: @reused }
-  prove decided.leads_to(reuse, source, destination)
-
-  unfold decided.reuses_only_equals(source, selection, destination, policy, content)
   unfold @reuses_only_equals(source, selection, destination, policy, content)
 }
 

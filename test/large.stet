@@ -121,6 +121,11 @@ fn main() {
   owned = hub(size, id => node(id, 0, :clear, [size + id]))
   check("definitions that clear other targets", owned, [0], renamed(owned), size + 1)
 
+  emptied = [
+    Node { ..node(-1, 0, :clear, []), references: [Reference { kind: :clear, target: none }] },
+  ]
+  check("the same definitions, to one that's been emptied", owned, [0], emptied, 1)
+
   tabbed = hub(size, id => node(id, 0, :clear, if id < size { [id + 1].list() } else { [] }))
   check("a chain of a kind that's cleared, to its twin", tabbed, [0], renamed(tabbed), 1)
 

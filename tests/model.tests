@@ -239,6 +239,16 @@ fn check_tree_and_report(given: World, copied: Outcome) {
     }
   }
 
+  for id in copied.reused {
+    node = new_ids[id]
+    for index, reference in given.source.by_id[id].references {
+      if reference.target is some(target)
+          and given.destination.by_id[node].references[index].target is none {
+        _ = loose.push_unique(LooseReference { node, index, target, reason: :already_empty })
+      }
+    }
+  }
+
   expect copied.tree == SmallTree.of(nodes)
   expect Set.of(copied.loose) == Set.of(loose) and copied.loose.size == loose.size
 }
