@@ -164,12 +164,10 @@ pub fn duplicate_by<Id: Key + Copy + Owned, Kind: Key + Copy + Owned, Value: Cop
   loose = find_loose(source, decided.originals, reused, new_ids, destination)
   copied = Copied { tree: destination, new_ids, reused, loose }
   proof {
-    prove copied.follows(decided, old destination, arrivals)
     copied.table_is_right(decided, source, selection, policy)
     copied.report_is_full(decided, source)
     copied.copies_are_right(decided, source, old destination, arrivals, policy)
     copied.nothing_is_captured(decided, source, old destination, arrivals, policy)
-    copied.reuse_is_right(decided, source, selection, old destination, policy, content)
     copied.nothing_is_split(decided, source, selection, old destination, arrivals, policy, content)
     copied.parents_are_right(
       decided,

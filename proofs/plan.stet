@@ -390,7 +390,6 @@ internal proof fn Plan.equals_still_fit<Id, Kind: Key + Copy + Owned, Value: Cop
   }
 
   prove @leads_to(reuse, source, destination)
-  unfold @reuses_only_equals(source, selection, destination, policy, content)
   prove every id in reuse.reused {
     reuse.new_ids.get(id) is some(equal)
       and source.by_id.get(id) is some(ours)
@@ -399,7 +398,6 @@ internal proof fn Plan.equals_still_fit<Id, Kind: Key + Copy + Owned, Value: Cop
   } by {
     unfold reuse.is_right_at(id, selection, policy, content)
     prove reuse.are_alike(id, reuse.new_ids[id], 1, policy, content)
-    unfold reuse.are_alike(id, reuse.new_ids[id], 1, policy, content)
   }
 }
 

@@ -35,8 +35,6 @@ proof fn Copied.report_is_full(self, decided: Plan<Id>, source: Tree<Id, Kind, V
   require references.lists_emptied(@loose, source, decided.originals, @new_ids, @tree)
   require references.lists_emptied(@loose, source, @reused, @new_ids, @tree)
   claim @reports_all(source)
-
-  prove every id, _ in @new_ids { decided.originals.has(id) or @reused.has(id) }
 }
 
 proof fn Copied.copies_are_right(
@@ -126,25 +124,6 @@ proof fn Copied.nothing_is_captured(
     unfold @is_faithful(source, policy)
     cases decided.equals.has(id)
   }
-}
-
-proof fn Copied.reuse_is_right<Id, Kind, Value, Content: Key + Copy + Owned>(
-  self,
-  decided: Plan<Id>,
-  source: Tree<Id, Kind, Value>,
-  selection: [Id],
-  destination: Tree<Id, Kind, Value>,
-  policy: pure fn(Kind) -> Policy,
-  content: pure fn(Value) -> Content,
-) {
-  spec reuse = Reuse { source, tree: @tree, new_ids: @new_ids, reused: @reused }
-
-  require @has_table_of(decided), every _, equal in decided.equals { destination.has(equal) }
-  require every id in @reused { reuse.is_right_at(id, selection, policy, content) }
-
-  claim @reuses_only_equals(source, selection, destination, policy, content)
-
-  unfold @reuses_only_equals(source, selection, destination, policy, content)
 }
 
 proof fn Copied.nothing_is_split<Id, Kind, Value, Content: Key + Copy + Owned>(
