@@ -44,8 +44,25 @@ internal fn find_loose<Id: Key + Copy + Owned, Kind: Key + Copy + Owned, Value: 
   claim every each in result { is_loose(each, new_tree) }
   claim never panics
 
-  var loose = find_emptied(source, originals, new_ids, new_tree, :cleared)
-  copies = Set.of(originals.map(original => new_ids[original]))
+  cleared = find_emptied(source, originals, new_ids, new_tree, :cleared)
+  dangling = find_dangling(new_tree, Set.of(originals.map(original => new_ids[original])))
+
+  // Several nodes may reuse the same one, and lose the same target.
+  already_empty =
+    Set.of(find_emptied(source, reused, new_ids, new_tree, :already_empty)).into_list()
+  cleared + dangling + already_empty
+}
+
+// Lists the references that name no node of the new tree, whose new nodes are `copies`.
+fn find_dangling<Id: Key + Copy + Owned, Kind: Key + Copy + Owned, Value: Copy + Owned>(
+  new_tree: Tree<Id, Kind, Value>,
+  copies: Set<Id>,
+) -> List<LooseReference<Id>> {
+  claim lists_dangling(result, new_tree)
+  claim every each in result { is_loose(each, new_tree) }
+  claim never panics
+
+  var loose = List<LooseReference<Id>>()
   for node, contents in new_tree.by_id {
     for index, reference in contents.references {
       if reference.target is some(target) and not new_tree.has(target) {
@@ -55,8 +72,7 @@ internal fn find_loose<Id: Key + Copy + Owned, Kind: Key + Copy + Owned, Value: 
     }
   }
 
-  // Several nodes may reuse the same one, and lose the same target.
-  loose + Set.of(find_emptied(source, reused, new_ids, new_tree, :already_empty)).into_list()
+  loose
 }
 
 // Lists the references that have a target in these nodes of `source`, and none in their entries.
