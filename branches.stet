@@ -76,9 +76,9 @@ pub fn duplicate<Id: Key + Copy + Owned, Kind: Key + Copy + Owned, Value: Key + 
     refusals.is_mistake(problem, source, selection, old destination, place, definitions_in)
   }
 
-  claim if fails :splits_definition(definition, branch) {
+  claim if fails problem and problem is :splits_definition(_, _) {
     refusals.has_no_mistake(source, selection, old destination, place, definitions_in)
-      and refusals.is_split(definition, branch, source, selection, policy)
+      and refusals.is_split(problem, source, selection, policy)
   }
 
   claim if fails :repeated_id(id) { fresh.times_offered(id) == 2 }
@@ -137,9 +137,9 @@ pub fn duplicate_by<Id: Key + Copy + Owned, Kind: Key + Copy + Owned, Value: Cop
     refusals.is_mistake(problem, source, selection, old destination, place, definitions_in)
   }
 
-  claim if fails :splits_definition(definition, branch) {
+  claim if fails problem and problem is :splits_definition(_, _) {
     refusals.has_no_mistake(source, selection, old destination, place, definitions_in)
-      and refusals.is_split(definition, branch, source, selection, policy)
+      and refusals.is_split(problem, source, selection, policy)
   }
 
   claim if fails :repeated_id(id) { fresh.times_offered(id) == 2 }

@@ -45,11 +45,10 @@ internal fn make_plan<Id: Key + Copy + Owned, Kind: Key + Copy + Owned, Value: C
     every id, equal in result.equals { destination.has(equal) and not result.originals.has(id) }
   }
 
-  claim if fails :splits_definition(definition, branch) {
-    has_no_mistake(source, selection, destination, place, definitions_in)
-      and is_split(definition, branch, source, selection, policy)
-  } else if fails problem {
+  claim if fails problem {
     is_mistake(problem, source, selection, destination, place, definitions_in)
+      or (has_no_mistake(source, selection, destination, place, definitions_in)
+        and is_split(problem, source, selection, policy))
   }
 
   claim if succeeds {

@@ -31,21 +31,24 @@ pub spec fn has_no_mistake<Id: Key + Copy + Owned, Kind: Key + Copy + Owned, Val
   definitions_in: Id?,
 ) -> Bool {
   opaque
-  every problem: CopyError<Id> {
-    not is_mistake(problem, source, selection, destination, place, definitions_in)
-  }
+  (every id in selection { source.has(id) })
+    and (if definitions_in is some(id) { destination.has(id) })
+    and every root: Id {
+      if source.is_outermost(selection, root) and place.anchor(root) is some(id) {
+        destination.has(id)
+      }
+    }
 }
 
-// Whether a selected branch is inside a definition, which is inside no other.
+// Whether a failure names a selected branch, and the outermost definition that holds it.
 pub spec fn is_split<Id: Key + Copy + Owned, Kind: Key + Copy + Owned, Value: Copy + Owned>(
-  definition: Id,
-  branch: Id,
+  problem: CopyError<Id>,
   source: Tree<Id, Kind, Value>,
   selection: [Id],
   policy: pure fn(Kind) -> Policy,
 ) -> Bool {
-  opaque
-  source.is_outermost(selection, branch)
+  problem is :splits_definition(definition, branch)
+    and source.is_outermost(selection, branch)
     and source.parent_of(branch) is some(parent)
     and source.is_within([definition], parent)
     and is_needed(source, selection, policy, definition)
