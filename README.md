@@ -91,7 +91,7 @@ A call reads the whole of both trees, and nothing recurses, so depth doesn't mat
 - A definition is reused whole, apart from any selected branch in it. The table gives each of its nodes the same part of the equal, and the references among those nodes land on those parts.
 - Whether a node was copied or reused, each of its references that had a target in the source, and is empty in its entry, is reported. So is every reference that names no node of the new tree, and no reference that has a target is.
 
-**Every call ends, and none panics,** as long as your own functions return, memory lasts and std works as it says. A copy is refused if a selected node, the node for a selected branch's place or `definitions_in` isn't there. Otherwise it's only refused if the selected branch that it names is inside the outermost definition that it names, or if the supply gave an identifier twice, or ran out having given fewer free ones than the table would have entries.
+**Every call ends, and none panics,** as long as your own functions return, memory lasts and std works as it says. A copy is refused if a selected node, the node for a selected branch's place or `definitions_in` isn't there. Otherwise there are only two grounds. One is that a selected branch is inside a definition, and then the error names that branch and the outermost definition that holds it. The other is that the supply gave an identifier twice, or ran out having given fewer free ones than the table would have entries.
 
 Definitions that nothing tells apart are compared only once. That they're the same is checked on every call, and the proofs rest on that check.
 
