@@ -59,7 +59,7 @@ internal fn make_plan<Id: Key + Copy + Owned, Kind: Key + Copy + Owned, Value: C
   claim terminates
 
   if selection.first_where(id => not source.has(id)) is some(id) { fail :not_in_source(id) }
-  selected = source.reach(selection, _ => false)
+  selected = source.with_descendants(selection)
   needed = find_needed(source, selection, policy)
   (gaps, branch_parents) = find_gaps(source, selected, needed, destination, place, definitions_in)
   prove has_no_mistake(source, selection, destination, place, definitions_in)
@@ -130,7 +130,7 @@ fn find_needed<Id: Key + Copy + Owned, Kind: Key + Copy + Owned, Value: Copy + O
   claim never panics
   claim terminates
 
-  reached = source.reach(selection, kind => policy(kind) is :bring)
+  reached = source.reach(selection, (kind, _) => policy(kind) is :bring)
   needed = source.in_order(reached)
 
   prove every id in needed {
@@ -138,7 +138,7 @@ fn find_needed<Id: Key + Copy + Owned, Kind: Key + Copy + Owned, Value: Copy + O
       if reference.target is some(target)
           and source.has(target)
           and policy(reference.kind) is :bring {
-        source.is_step(id, target, kind => policy(kind) is :bring)
+        source.is_step(id, target, (kind, _) => policy(kind) is :bring)
       }
     }
   }

@@ -2,9 +2,9 @@
 
 part of tree
 
-// Returns the given nodes, and all that they lead to through children and through the kinds of
-// reference that should be followed.
-internal fn Tree.reach(self, roots: [Id], should_follow: pure fn(Kind) -> Bool) -> Set<Id> {
+// Returns the given nodes, and all that they lead to through children and through the references
+// that should be followed, going by their kinds and targets.
+internal fn Tree.reach(self, roots: [Id], should_follow: pure fn(Kind, Id) -> Bool) -> Set<Id> {
   proved require every id in roots { @has(id) }
   claim every id in result { @has(id) }
   claim every id in roots { result.has(id) }
@@ -54,13 +54,24 @@ internal fn Tree.reach(self, roots: [Id], should_follow: pure fn(Kind) -> Bool) 
   found
 }
 
-fn Tree.followed(self, id: Id, should_follow: pure fn(Kind) -> Bool) -> List<Id> {
+// Returns the given nodes and all their descendants.
+internal fn Tree.with_descendants(self, roots: [Id]) -> Set<Id> {
+  proved require every id in roots { @has(id) }
+  claim every id: Id { result.has(id) == @is_within(roots, id) }
+  claim @are_branches(result) and every id in roots { result.has(id) }
+  claim never panics
+  claim terminates
+
+  @reach(roots, (_, _) => false)
+}
+
+internal fn Tree.followed(self, id: Id, should_follow: pure fn(Kind, Id) -> Bool) -> List<Id> {
   proved require @has(id)
   claim every target: Id { result.has(target) == @follows(id, target, should_follow) }
   claim never panics
 
   @by_id[id].references.filter_map(reference => {
-    if reference.target is some(target) and @has(target) and should_follow(reference.kind) {
+    if reference.target is some(target) and @has(target) and should_follow(reference.kind, target) {
       some(target)
     } else {
       none
@@ -68,13 +79,13 @@ fn Tree.followed(self, id: Id, should_follow: pure fn(Kind) -> Bool) -> List<Id>
   })
 }
 
-spec fn Tree.follows(self, id: Id, target: Id, should_follow: pure fn(Kind) -> Bool) -> Bool {
+spec fn Tree.follows(self, id: Id, target: Id, should_follow: pure fn(Kind, Id) -> Bool) -> Bool {
   opaque
 
   claim if result { @has(target) }
 
   @has(target) and @by_id.get(id) is some(node) and any reference in node.references {
-    reference.target == target and should_follow(reference.kind)
+    reference.target == target and should_follow(reference.kind, target)
   }
 }
 
@@ -82,12 +93,17 @@ internal spec fn Tree.is_step(
   self,
   id: Id,
   next: Id,
-  should_follow: pure fn(Kind) -> Bool,
+  should_follow: pure fn(Kind, Id) -> Bool,
 ) -> Bool {
   @children(id).has(next) or @follows(id, next, should_follow)
 }
 
-spec fn Tree.is_closed(self, roots: [Id], ids: [Id], should_follow: pure fn(Kind) -> Bool) -> Bool {
+spec fn Tree.is_closed(
+  self,
+  roots: [Id],
+  ids: [Id],
+  should_follow: pure fn(Kind, Id) -> Bool,
+) -> Bool {
   (every id in roots { ids.has(id) }) and every id in ids {
     every next: Id {
       if @is_step(id, next, should_follow) { ids.has(next) }
@@ -97,7 +113,12 @@ spec fn Tree.is_closed(self, roots: [Id], ids: [Id], should_follow: pure fn(Kind
 
 // Whether no list can have the roots, and all that's one step from each of its nodes, without this
 // node.
-pub spec fn Tree.leads_to(self, roots: [Id], id: Id, should_follow: pure fn(Kind) -> Bool) -> Bool {
+pub spec fn Tree.leads_to(
+  self,
+  roots: [Id],
+  id: Id,
+  should_follow: pure fn(Kind, Id) -> Bool,
+) -> Bool {
   opaque
   every ids: List<Id> {
     if @is_closed(roots, ids, should_follow) { ids.has(id) }
@@ -105,7 +126,9 @@ pub spec fn Tree.leads_to(self, roots: [Id], id: Id, should_follow: pure fn(Kind
 }
 
 // Whether a node is one of these, or is below one.
-pub spec fn Tree.is_within(self, roots: [Id], id: Id) -> Bool { @leads_to(roots, id, _ => false) }
+pub spec fn Tree.is_within(self, roots: [Id], id: Id) -> Bool {
+  @leads_to(roots, id, (_, _) => false)
+}
 
 // Whether a node is one of these, and isn't below another.
 pub spec fn Tree.is_outermost(self, roots: [Id], id: Id) -> Bool {

@@ -156,7 +156,7 @@ pub spec fn is_needed<Id: Key + Copy + Owned, Kind: Key + Copy + Owned, Value: C
   policy: pure fn(Kind) -> Policy,
   id: Id,
 ) -> Bool {
-  source.leads_to(selection, id, kind => policy(kind) is :bring)
+  source.leads_to(selection, id, (kind, _) => policy(kind) is :bring)
 }
 
 // Whether a node has a reference to this target, of a kind that isn't cleared.

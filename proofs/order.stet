@@ -215,7 +215,7 @@ internal proof fn Tree.branches_have_descendants(self, ids: List<Id>, roots: [Id
   require (every root in roots { ids.has(root) }), @is_within(roots, id)
   claim ids.has(id)
 
-  prove @is_closed(roots, ids, _ => false)
+  prove @is_closed(roots, ids, (_, _) => false)
 
-  unfold @leads_to(roots, id, _ => false)
+  unfold @leads_to(roots, id, (_, _) => false)
 }

@@ -39,3 +39,8 @@ pub fn show(tree: Sketch, parent: Text? = none) -> Text {
 
   words.join(" ")
 }
+
+// A colon marks a reference here, so a value's name is what comes before a dot, as in "Ink.black".
+pub fn name_of(value: Text) -> Text? {
+  if value.cut('.') is (name, some(_)) { name } else { none }
+}
