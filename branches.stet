@@ -4,9 +4,11 @@ pub module
 
 part promises, proofs/promises
 
+import ./adoption { find_counterparts }
 import ./equality { Reuse }
 import ./errors
 import ./fresh
+import ./names
 import ./plan { Plan, make_plan }
 import ./references { find_loose }
 import ./refusals
@@ -17,6 +19,7 @@ pub type Node<Id, Kind, Value> = tree.Node<Id, Kind, Value>
 pub type Reference<Id, Kind> = tree.Reference<Id, Kind>
 pub type Place<Id> = tree.Place<Id>
 pub type Policy = references.Policy
+pub type Choice = names.Choice
 pub type LooseReference<Id> = references.LooseReference<Id>
 pub type Reason = references.Reason
 pub type TreeError<Id> = errors.TreeError<Id>
@@ -30,6 +33,8 @@ pub data Copied<Id: Key + Copy + Owned, Kind: Key + Copy + Owned, Value: Copy + 
   reused: Set<Id>,
   // Every reference that has been left without a target.
   loose: List<LooseReference<Id>>,
+  // The keys of `new_ids` that weren't copied, because their definitions' namesakes were chosen.
+  adopted: Set<Id> = Set(),
 }
 
 // Copies the selected nodes and their descendants from `source` into `destination`, which can be
@@ -45,12 +50,24 @@ pub fn duplicate<Id: Key + Copy + Owned, Kind: Key + Copy + Owned, Value: Key + 
   policy: pure fn(Kind) -> Policy,
   fresh_id: fn() -> Id?,
 ) -> Copied<Id, Kind, Value> fails CopyError<Id> {
-  claim if succeeds { result.is_complete(source, selection, policy) }
-  claim if succeeds { result.is_faithful(source, policy) }
+  spec no_counterparts = Map<Id, Id?>()
+
+  claim if succeeds { result.adopted.is_empty() }
+  claim if succeeds {
+    result.is_complete(source, selection, policy, no_counterparts)
+  }
+
+  claim if succeeds { result.is_faithful(source, policy, no_counterparts) }
   claim if succeeds { result.adds_each_once(old destination) }
   claim if succeeds { result.preserves(old destination) }
-  claim if succeeds { result.has_true_targets(source, old destination, policy) }
-  claim if succeeds { result.has_only_needed(source, selection, policy) }
+  claim if succeeds {
+    result.has_true_targets(source, old destination, policy, no_counterparts)
+  }
+
+  claim if succeeds {
+    result.has_only_needed(source, selection, policy, no_counterparts)
+  }
+
   claim if succeeds {
     result.has_right_parents(source, selection, old destination, place, definitions_in)
   }
@@ -58,12 +75,14 @@ pub fn duplicate<Id: Key + Copy + Owned, Kind: Key + Copy + Owned, Value: Key + 
   claim if succeeds { result.copies_whole(source) }
   claim if succeeds { result.keeps_children(old destination) }
   claim if succeeds {
-    result.reuses_only_equals(source, selection, old destination, policy, itself)
+    result.reuses_only_equals(source, selection, old destination, policy, itself, no_counterparts)
   }
 
   claim if succeeds { result.reports_all(source) }
   claim if succeeds {
-    every each in result.loose { references.is_loose(each, result.tree) }
+    every each in result.loose {
+      references.is_loose(each, result.tree) and each.reason is not :no_counterpart
+    }
   }
 
   // A call is refused if it names a node that isn't there. Otherwise it's only refused for a
@@ -78,14 +97,15 @@ pub fn duplicate<Id: Key + Copy + Owned, Kind: Key + Copy + Owned, Value: Key + 
 
   claim if fails problem and problem is :splits_definition(_, _) {
     refusals.has_no_mistake(source, selection, old destination, place, definitions_in)
-      and refusals.is_split(problem, source, selection, policy)
+      and refusals.is_split(problem, source, selection, policy, no_counterparts)
   }
 
   claim if fails :repeated_id(id) { fresh.times_offered(id) == 2 }
   claim if fails :out_of_ids {
     fresh.has_run_out<Id>() and any in_use: Set<Id> {
-      refusals.are_in_use(in_use, source, selection, old destination, policy)
-        and fresh.free_offers(in_use) < refusals.count_needed(source, selection, policy)
+      refusals.are_in_use(in_use, source, selection, old destination, policy, no_counterparts)
+        and fresh.free_offers(in_use)
+          < refusals.count_needed(source, selection, policy, no_counterparts)
     }
   }
 
@@ -106,12 +126,24 @@ pub fn duplicate_by<Id: Key + Copy + Owned, Kind: Key + Copy + Owned, Value: Cop
   fresh_id: fn() -> Id?,
   content: pure fn(Value) -> Content,
 ) -> Copied<Id, Kind, Value> fails CopyError<Id> {
-  claim if succeeds { result.is_complete(source, selection, policy) }
-  claim if succeeds { result.is_faithful(source, policy) }
+  spec no_counterparts = Map<Id, Id?>()
+
+  claim if succeeds { result.adopted.is_empty() }
+  claim if succeeds {
+    result.is_complete(source, selection, policy, no_counterparts)
+  }
+
+  claim if succeeds { result.is_faithful(source, policy, no_counterparts) }
   claim if succeeds { result.adds_each_once(old destination) }
   claim if succeeds { result.preserves(old destination) }
-  claim if succeeds { result.has_true_targets(source, old destination, policy) }
-  claim if succeeds { result.has_only_needed(source, selection, policy) }
+  claim if succeeds {
+    result.has_true_targets(source, old destination, policy, no_counterparts)
+  }
+
+  claim if succeeds {
+    result.has_only_needed(source, selection, policy, no_counterparts)
+  }
+
   claim if succeeds {
     result.has_right_parents(source, selection, old destination, place, definitions_in)
   }
@@ -119,12 +151,14 @@ pub fn duplicate_by<Id: Key + Copy + Owned, Kind: Key + Copy + Owned, Value: Cop
   claim if succeeds { result.copies_whole(source) }
   claim if succeeds { result.keeps_children(old destination) }
   claim if succeeds {
-    result.reuses_only_equals(source, selection, old destination, policy, content)
+    result.reuses_only_equals(source, selection, old destination, policy, content, no_counterparts)
   }
 
   claim if succeeds { result.reports_all(source) }
   claim if succeeds {
-    every each in result.loose { references.is_loose(each, result.tree) }
+    every each in result.loose {
+      references.is_loose(each, result.tree) and each.reason is not :no_counterpart
+    }
   }
 
   // A call is refused if it names a node that isn't there. Otherwise it's only refused for a
@@ -139,18 +173,111 @@ pub fn duplicate_by<Id: Key + Copy + Owned, Kind: Key + Copy + Owned, Value: Cop
 
   claim if fails problem and problem is :splits_definition(_, _) {
     refusals.has_no_mistake(source, selection, old destination, place, definitions_in)
-      and refusals.is_split(problem, source, selection, policy)
+      and refusals.is_split(problem, source, selection, policy, no_counterparts)
   }
 
   claim if fails :repeated_id(id) { fresh.times_offered(id) == 2 }
   claim if fails :out_of_ids {
     fresh.has_run_out<Id>() and any in_use: Set<Id> {
-      refusals.are_in_use(in_use, source, selection, old destination, policy)
-        and fresh.free_offers(in_use) < refusals.count_needed(source, selection, policy)
+      refusals.are_in_use(in_use, source, selection, old destination, policy, no_counterparts)
+        and fresh.free_offers(in_use)
+          < refusals.count_needed(source, selection, policy, no_counterparts)
     }
   }
 
-  decided = make_plan(source, selection, destination, place, definitions_in, policy, content)
+  duplicate_named(
+    source,
+    selection,
+    destination,
+    place,
+    definitions_in,
+    policy,
+    fresh_id,
+    content,
+    no_name,
+    _ => :keep_both,
+  )
+}
+
+fn no_name<Value: Copy + Owned>(_value: Value) -> Int? { none }
+
+// The same as `duplicate_by`, except that it settles clashes between named definitions, which are
+// the nodes that have a name and no named ancestor.
+//
+// If one would be brought, and the choice for its name is `:use_theirs`, the destination's
+// definition with that name is used instead.
+pub fn duplicate_named<Id: Key + Copy + Owned, Kind: Key + Copy + Owned, Value: Copy + Owned, Content: Key + Copy + Owned, Name: Key + Copy + Owned>(
+  source: Tree<Id, Kind, Value>,
+  selection: [Id],
+  take destination: Tree<Id, Kind, Value>,
+  place: Place<Id>,
+  definitions_in: Id?,
+  policy: pure fn(Kind) -> Policy,
+  fresh_id: fn() -> Id?,
+  content: pure fn(Value) -> Content,
+  name_of: pure fn(Value) -> Name?,
+  choice: pure fn(Name) -> Choice,
+) -> Copied<Id, Kind, Value> fails CopyError<Id> {
+  spec counterparts = find_counterparts(source, selection, old destination, policy, name_of, choice)
+
+  claim if succeeds { result.adopts(counterparts) }
+  claim if succeeds { result.is_complete(source, selection, policy, counterparts) }
+  claim if succeeds { result.is_faithful(source, policy, counterparts) }
+  claim if succeeds { result.adds_each_once(old destination) }
+  claim if succeeds { result.preserves(old destination) }
+  claim if succeeds {
+    result.has_true_targets(source, old destination, policy, counterparts)
+  }
+
+  claim if succeeds {
+    result.has_only_needed(source, selection, policy, counterparts)
+  }
+
+  claim if succeeds {
+    result.has_right_parents(source, selection, old destination, place, definitions_in)
+  }
+
+  claim if succeeds { result.copies_whole(source) }
+  claim if succeeds { result.keeps_children(old destination) }
+  claim if succeeds {
+    result.reuses_only_equals(source, selection, old destination, policy, content, counterparts)
+  }
+
+  claim if succeeds { result.reports_all(source) }
+  claim if succeeds {
+    every each in result.loose {
+      references.is_loose(each, result.tree)
+        and if each.reason is :no_counterpart { counterparts.has(each.target) }
+    }
+  }
+
+  // A call is refused if it names a node that isn't there. Otherwise it's only refused for a
+  // selected branch inside a definition, or for its supply.
+  claim if succeeds {
+    refusals.has_no_mistake(source, selection, old destination, place, definitions_in)
+  }
+
+  claim if fails problem and problem is :not_in_source(_) | :not_in_destination(_) {
+    refusals.is_mistake(problem, source, selection, old destination, place, definitions_in)
+  }
+
+  claim if fails problem and problem is :splits_definition(_, _) {
+    refusals.has_no_mistake(source, selection, old destination, place, definitions_in)
+      and refusals.is_split(problem, source, selection, policy, counterparts)
+  }
+
+  claim if fails :repeated_id(id) { fresh.times_offered(id) == 2 }
+  claim if fails :out_of_ids {
+    fresh.has_run_out<Id>() and any in_use: Set<Id> {
+      refusals.are_in_use(in_use, source, selection, old destination, policy, counterparts)
+        and fresh.free_offers(in_use)
+          < refusals.count_needed(source, selection, policy, counterparts)
+    }
+  }
+
+  to_adopt = find_counterparts(source, selection, destination, policy, name_of, choice)
+  decided =
+    make_plan(source, selection, destination, place, definitions_in, policy, content, to_adopt)
   taken = decided.taken_ids(source, destination, policy)
   proof decided.asks_for_no_more(taken, source, selection, destination, policy)
   new_ids = decided.assign_ids(taken, fresh_id)
@@ -159,10 +286,10 @@ pub fn duplicate_by<Id: Key + Copy + Owned, Kind: Key + Copy + Owned, Value: Cop
   destination.insert_all(arrivals)
   proof decided.copies_have_arrived(source, old destination, destination, new_ids, arrivals, policy)
   reused = Set.of(decided.equals.keys())
-  spec reuse = Reuse { source, tree: destination, new_ids, reused }
+  spec reuse = Reuse { source, tree: destination, new_ids, reused, counterparts: to_adopt }
   proof decided.equals_still_fit(reuse, selection, old destination, arrivals, policy, content)
-  loose = find_loose(source, decided.originals, reused, new_ids, destination)
-  copied = Copied { tree: destination, new_ids, reused, loose }
+  loose = find_loose(source, decided.originals, reused, new_ids, to_adopt, destination)
+  copied = Copied { tree: destination, new_ids, reused, loose, adopted: decided.adopted() }
   proof {
     copied.table_is_right(decided, source, selection, policy)
     copied.report_is_full(decided, source)

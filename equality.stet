@@ -10,10 +10,15 @@ pub spec data Reuse<Id: Key + Copy + Owned, Kind: Key + Copy + Owned, Value: Cop
   tree: Tree<Id, Kind, Value>,
   new_ids: Map<Id, Id>,
   reused: Set<Id>,
+  counterparts: Map<Id, Id?>,
+}
+
+pub spec fn Reuse.is_copied_or_reused(self, id: Id) -> Bool {
+  @new_ids.has(id) and not @counterparts.has(id)
 }
 
 // Whether nothing within this many steps tells a node of the source from one of the new tree. A
-// step goes to a child, to a target that's in the table, or to a parent that's in the table.
+// step goes to a child, or to a target or a parent that's copied or reused.
 pub spec fn Reuse.are_alike<Id, Kind, Value, Content: Key + Copy + Owned>(
   self,
   ours: Id,
@@ -38,7 +43,9 @@ pub spec fn Reuse.are_alike<Id, Kind, Value, Content: Key + Copy + Owned>(
     and (every index, reference in our_node.references {
       other = their_node.references[index]
       reference.kind == other.kind
-        and if reference.target is some(target) and @new_ids.has(target) {
+        and if reference.target is some(part) and @counterparts.get(part) is some(exact) {
+          other.target == exact
+        } else if reference.target is some(target) and @new_ids.has(target) {
           other.target is some(counterpart)
             and @are_alike(target, counterpart, steps - 1, policy, content)
         } else {
@@ -46,7 +53,7 @@ pub spec fn Reuse.are_alike<Id, Kind, Value, Content: Key + Copy + Owned>(
             or (other.target is none and policy(reference.kind) is :clear)
         }
     })
-    and if our_node.parent is some(parent) and @new_ids.has(parent) {
+    and if our_node.parent is some(parent) and @is_copied_or_reused(parent) {
       their_node.parent is some(counterpart)
         and @tree.children(counterpart).get(@source.sibling_index(ours)) == theirs
         and @are_alike(parent, counterpart, steps - 1, policy, content)
@@ -58,7 +65,7 @@ pub spec fn Reuse.are_alike<Id, Kind, Value, Content: Key + Copy + Owned>(
 pub spec fn Reuse.is_whole_at(self, ours: Id, theirs: Id, selection: [Id]) -> Bool {
   opaque
   not @source.is_within(selection, ours)
-    and (if @source.parent_of(ours) is some(parent) and @new_ids.has(parent) {
+    and (if @source.parent_of(ours) is some(parent) and @is_copied_or_reused(parent) {
       @reused.has(parent)
     })
     and every at, child in @source.children(ours) {

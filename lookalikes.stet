@@ -33,7 +33,7 @@ fn look_of<Id: Key + Copy + Owned, Kind: Key + Copy + Owned, Value: Copy + Owned
 data Markers<Id: Key + Copy + Owned> {
   // Each stands for all that comes before a node in its definition, and is listed under that node.
   landings: Set<Int>,
-  // The identifiers that definitions name outside the needed nodes.
+  // The identifiers that definitions name outside the needed nodes, or those nodes' counterparts.
   names: Set<Id>,
 }
 
@@ -49,7 +49,8 @@ fn Matcher.lookalikes<Id, Kind, Value, Content: Key + Copy + Owned>(
   labels = @labels(content)
   targets = Set.of(@definitions.flat_map(definition => @targets_of(definition)))
   landings = @landings(labels, targets)
-  markers = Markers { landings, names: targets.filter(id => not @needed.has(id)) }
+  names = targets.filter_map(id => if @needed.has(id) { none } else { @outside_target(id) })
+  markers = Markers { landings, names: Set.of(names) }
   var graph = Graph { labels }
 
   // A landing is labeled by the node before it, in a range that no look has.
@@ -185,24 +186,46 @@ fn Matcher.successors(
   for child in tree.children(node.id) { found.push(Successor { to: @vertex_of(child, from) }) }
   for reference in node.references {
     can_be_cleared = policy(reference.kind) is :clear
-    target = reference.target else {
-      found.grow_by(3, Successor { to: none, may_differ: can_be_cleared and not is_ours })
-      continue
-    }
-
-    name = markers.names.position(target).map(at => @node_count() + markers.landings.size + at)
-    to = @vertex_of(target, from) else name else @missing_vertex(markers)
-    is_cleared = is_ours and can_be_cleared and name is not none
-
-    // A needed target has no name, and may equal a node of the destination that has one.
-    may_ignore_name = if is_ours { name is none } else { name is not none }
-    found.push(Successor { to, may_differ: is_cleared })
-    found.push(@landing_on(to, markers.landings))
-    found.push(Successor { to: name, may_differ: is_cleared or may_ignore_name })
+    found.extend(@slots_for(reference.target, is_ours, can_be_cleared, markers))
   }
 
   found
 }
+
+// Returns one reference's target, landing and name.
+fn Matcher.slots_for(
+  self,
+  target: Id?,
+  is_ours: Bool,
+  can_be_cleared: Bool,
+  markers: Markers<Id>,
+) -> [Successor; 3] {
+  claim every each in result { each.fits(@missing_vertex(markers) + 1) }
+  claim never panics
+
+  blank = Successor { to: none, may_differ: can_be_cleared and not is_ours }
+  id = target else return [blank; 3]
+
+  // A needed target has no name, and may equal a node of the destination that has one.
+  if is_ours and @needed.position(id) is some(position) {
+    vertex = @present.size + position
+    any_name = Successor { to: none, may_differ: true }
+    return [Successor { to: vertex }, @landing_on(vertex, markers.landings), any_name]
+  }
+
+  outside = (if is_ours { @outside_target(id) } else { target }) else return [blank; 3]
+  name = markers.names.position(outside).map(at => @node_count() + markers.landings.size + at)
+  to = @present.position(outside) else name else @missing_vertex(markers)
+  is_cleared = is_ours and can_be_cleared and not @counterparts.has(id)
+  [
+    Successor { to, may_differ: is_cleared },
+    @landing_on(to, markers.landings),
+    Successor { to: name, may_differ: if is_ours { is_cleared } else { name is not none } },
+  ]
+}
+
+// Returns what a definition's target means at the destination, given that it isn't a needed node.
+fn Matcher.outside_target(self, id: Id) -> Id? { @counterparts.get(id) else some(id) }
 
 // Returns what an identifier means to the node that holds it. Unless both are needed nodes, that's
 // whatever has it at the destination.

@@ -5,7 +5,7 @@ part proofs/plan
 import ./equality { Reuse }
 import ./errors { CopyError }
 import ./fresh
-import ./references { Policy, is_copy_of, redirect }
+import ./references { Policy, is_brought, is_copy_of, redirect }
 import ./refusals { has_no_mistake, is_mistake, is_split }
 import ./reuse { Matcher, has_all_children }
 import ./tree { Arrival, Gap, Node, Place, Reference, Tree }
@@ -13,8 +13,10 @@ import ./tree { Arrival, Gap, Node, Place, Reference, Tree }
 internal data Plan<Id: Key + Copy + Owned> {
   // The nodes to copy, in the order that they arrive.
   originals: Set<Id>,
-  // From each node that's reused to its counterpart in the destination.
+  // From each node that's reused to its equal in the destination.
   equals: Map<Id, Id>,
+  // From each unselected node of an adopted definition to its counterpart, if it has one.
+  counterparts: Map<Id, Id?>,
   // Where each outermost branch goes. Any other node goes under its parent's copy.
   gaps: Map<Id, Gap<Id>>,
 }
@@ -27,7 +29,16 @@ internal fn make_plan<Id: Key + Copy + Owned, Kind: Key + Copy + Owned, Value: C
   definitions_in: Id?,
   policy: pure fn(Kind) -> Policy,
   content: pure fn(Value) -> Content,
+  counterparts: Map<Id, Id?>,
 ) -> Plan<Id> fails CopyError<Id> {
+  proved require every id, _ in counterparts {
+    not references.is_needed(source, selection, policy, counterparts, id)
+  }
+
+  claim if succeeds {
+    identical(result.counterparts, counterparts) and result.leaves_adopted()
+  }
+
   claim if succeeds { result.has_all_needed(source, selection, policy) }
   claim if succeeds {
     result.reuses_only_equals(source, selection, destination, policy, content)
@@ -48,7 +59,7 @@ internal fn make_plan<Id: Key + Copy + Owned, Kind: Key + Copy + Owned, Value: C
   claim if fails problem {
     is_mistake(problem, source, selection, destination, place, definitions_in)
       or (has_no_mistake(source, selection, destination, place, definitions_in)
-        and is_split(problem, source, selection, policy))
+        and is_split(problem, source, selection, policy, counterparts))
   }
 
   claim if succeeds {
@@ -60,14 +71,14 @@ internal fn make_plan<Id: Key + Copy + Owned, Kind: Key + Copy + Owned, Value: C
 
   if selection.first_where(id => not source.has(id)) is some(id) { fail :not_in_source(id) }
   selected = source.with_descendants(selection)
-  needed = find_needed(source, selection, policy)
+  needed = find_needed(source, selection, policy, counterparts)
   (gaps, branch_parents) = find_gaps(source, selected, needed, destination, place, definitions_in)
   prove has_no_mistake(source, selection, destination, place, definitions_in)
-  var matcher = Matcher.new(source, selected, needed, destination)
+  var matcher = Matcher.new(source, selected, needed, counterparts, destination)
   matcher.find_twins(policy, content)
   equals = matcher.find_reusable(branch_parents, definitions_in, policy, content)
 
-  decided = Plan { originals: find_originals(selected, needed, equals), equals, gaps }
+  decided = Plan { originals: find_originals(selected, needed, equals), equals, counterparts, gaps }
   prove decided.is_split_of(source, selected, needed)
   proof decided.gaps_are_right(
     source, selection, selected, needed, destination, place, definitions_in,
@@ -115,10 +126,11 @@ fn find_needed<Id: Key + Copy + Owned, Kind: Key + Copy + Owned, Value: Copy + O
   source: Tree<Id, Kind, Value>,
   selection: [Id],
   policy: pure fn(Kind) -> Policy,
+  counterparts: Map<Id, Id?>,
 ) -> Set<Id> {
   proved require every id in selection { source.has(id) }
   claim every id: Id {
-    result.has(id) == references.is_needed(source, selection, policy, id)
+    result.has(id) == references.is_needed(source, selection, policy, counterparts, id)
   }
 
   claim every id: Id {
@@ -126,19 +138,19 @@ fn find_needed<Id: Key + Copy + Owned, Kind: Key + Copy + Owned, Value: Copy + O
   }
 
   claim source.are_branches(result) and source.is_document_order(result)
-  claim has_all_brought(result, source, policy)
+  claim has_all_brought(result, source, policy, counterparts)
   claim never panics
   claim terminates
 
-  reached = source.reach(selection, (kind, _) => policy(kind) is :bring)
+  reached = source.reach(selection, (kind, next) => is_brought(kind, next, policy, counterparts))
   needed = source.in_order(reached)
 
   prove every id in needed {
     every reference in source.by_id[id].references {
       if reference.target is some(target)
           and source.has(target)
-          and policy(reference.kind) is :bring {
-        source.is_step(id, target, (kind, _) => policy(kind) is :bring)
+          and is_brought(reference.kind, target, policy, counterparts) {
+        source.is_step(id, target, (kind, next) => is_brought(kind, next, policy, counterparts))
       }
     }
   }
@@ -248,6 +260,13 @@ fn find_gaps<Id: Key + Copy + Owned, Kind: Key + Copy + Owned, Value: Copy + Own
 
 internal fn Plan.has(self, id: Id) -> Bool { @originals.has(id) or @equals.has(id) }
 
+// Returns the nodes that have counterparts.
+internal fn Plan.adopted(self) -> Set<Id> {
+  claim every id: Id { result.has(id) == (@counterparts.get(id) is some(some(_))) }
+
+  Set.of(@counterparts.filter((_, counterpart) => counterpart is not none).keys())
+}
+
 // Returns the identifiers that a new node mustn't have. They include those that dangling references
 // name, since the node would become their target by accident. One that's cleared names nothing.
 internal fn Plan.taken_ids<Id, Kind: Key + Copy + Owned, Value: Copy + Owned>(
@@ -277,7 +296,7 @@ internal fn Plan.taken_ids<Id, Kind: Key + Copy + Owned, Value: Copy + Owned>(
       taken.has(each)
         == (destination.mentions(each)
           or (not @has(each) and any done in @originals {
-            not _rest.has(done) and references.would_keep(source, done, each, policy)
+            not _rest.has(done) and references.would_keep(source, done, each, policy, @counterparts)
           }))
     }
 
@@ -296,14 +315,19 @@ fn Plan.kept_targets<Id, Kind: Key + Copy + Owned, Value: Copy + Owned>(
 ) -> List<Id> {
   proved require source.has(id)
   claim every target: Id {
-    result.has(target) == (not @has(target) and references.would_keep(source, id, target, policy))
+    result.has(target)
+      == (not @has(target) and references.would_keep(source, id, target, policy, @counterparts))
   }
 
   claim never panics
 
   source.by_id[id].references.filter_map(reference => {
     target = try reference.target
-    if @has(target) or policy(reference.kind) is :clear { none } else { some(target) }
+    if @has(target) or @counterparts.has(target) or policy(reference.kind) is :clear {
+      none
+    } else {
+      some(target)
+    }
   })
 }
 
@@ -311,6 +335,7 @@ fn Plan.kept_targets<Id, Kind: Key + Copy + Owned, Value: Copy + Owned>(
 internal fn Plan.assign_ids(self, taken: Set<Id>, fresh_id: fn() -> Id?) -> Map<Id, Id>
     fails CopyError<Id> {
   proved require every id in @originals { not @equals.has(id) }
+  proved require @leaves_adopted()
   claim if succeeds { @is_named_by(result) and @keeps_apart(result) }
   claim if succeeds {
     every id in @originals { result.get(id) is some(new_id) and not taken.has(new_id) }
@@ -328,6 +353,10 @@ internal fn Plan.assign_ids(self, taken: Set<Id>, fresh_id: fn() -> Id?) -> Map<
     invariant every original in @originals { new_ids.get(original) == drawn.get(original) }
 
     new_ids[id] = equal
+  }
+
+  for id, counterpart in @counterparts {
+    if counterpart is some(theirs) { new_ids[id] = theirs }
   }
 
   new_ids
@@ -362,10 +391,12 @@ internal fn Plan.arrivals<Id, Kind: Key + Copy + Owned, Value: Copy + Owned>(
       id: new_ids[id],
       parent: gap.parent,
       value: original.value,
-      references: original.references.map(reference => redirect(reference, new_ids, policy)),
+      references: original.references.map(
+        reference => redirect(reference, new_ids, @counterparts, policy)
+      ),
     }
 
-    prove is_copy_of(node, original, new_ids, policy)
+    prove is_copy_of(node, original, new_ids, @counterparts, policy)
     arrivals[node.id] = Arrival { node, after: gap.after }
   }
 

@@ -1,27 +1,40 @@
-// The terms of the claims on `duplicate` and `duplicate_by`.
+// The terms of the claims on the ways to copy.
+//
+// `counterparts` has each unselected node of an adopted definition, and its counterpart if it has
+// one. Only `duplicate_named` adopts any.
 
 part of branches
 
-pub spec fn Copied.is_copied(self, id: Id) -> Bool { @new_ids.has(id) and not @reused.has(id) }
+pub spec fn Copied.is_copied_or_reused(self, id: Id) -> Bool {
+  @new_ids.has(id) and not @adopted.has(id)
+}
 
-// Each selected node is copied, and the table has all that any of its nodes holds or brings.
+pub spec fn Copied.is_copied(self, id: Id) -> Bool {
+  @is_copied_or_reused(id) and not @reused.has(id)
+}
+
+// Each selected node is copied, and so is all that a copied or reused node holds or brings, unless
+// it's reused.
 pub spec fn Copied.is_complete(
   self,
   source: Tree<Id, Kind, Value>,
   selection: [Id],
   policy: pure fn(Kind) -> Policy,
+  counterparts: Map<Id, Id?>,
 ) -> Bool {
   opaque
   (every id in selection { @is_copied(id) }) and every id, _ in @new_ids {
-    (every child in source.children(id) { @new_ids.has(child) })
-      and source.by_id.get(id) is some(node)
-      and every reference in node.references {
-        if reference.target is some(target)
-            and source.has(target)
-            and policy(reference.kind) is :bring {
-          @new_ids.has(target)
+    if @is_copied_or_reused(id) {
+      (every child in source.children(id) { @is_copied_or_reused(child) })
+        and source.by_id.get(id) is some(node)
+        and every reference in node.references {
+          if reference.target is some(target)
+              and source.has(target)
+              and references.is_brought(reference.kind, target, policy, counterparts) {
+            @is_copied_or_reused(target)
+          }
         }
-      }
+    }
   }
 }
 
@@ -30,6 +43,7 @@ pub spec fn Copied.is_faithful(
   self,
   source: Tree<Id, Kind, Value>,
   policy: pure fn(Kind) -> Policy,
+  counterparts: Map<Id, Id?>,
 ) -> Bool {
   opaque
   every id, new_id in @new_ids {
@@ -37,7 +51,7 @@ pub spec fn Copied.is_faithful(
       source.by_id.get(id) is some(original)
         and @tree.by_id.get(new_id) is some(node)
         and node.id == new_id
-        and references.is_copy_of(node, original, @new_ids, policy)
+        and references.is_copy_of(node, original, @new_ids, counterparts, policy)
     }
   }
 }
@@ -79,7 +93,9 @@ pub spec fn Copied.reports_all(self, source: Tree<Id, Kind, Value>) -> Bool {
     }
   })
     and every id, new_id in @new_ids {
-      if source.by_id.get(id) is some(original) and @tree.by_id.get(new_id) is some(node) {
+      if @is_copied_or_reused(id)
+          and source.by_id.get(id) is some(original)
+          and @tree.by_id.get(new_id) is some(node) {
         every index, before in original.references {
           if before.target is some(target) and node.references.get(index)?.target is none {
             references.lists(@loose, new_id, index, target)
@@ -96,6 +112,7 @@ pub spec fn Copied.has_true_targets(
   source: Tree<Id, Kind, Value>,
   destination: Tree<Id, Kind, Value>,
   policy: pure fn(Kind) -> Policy,
+  counterparts: Map<Id, Id?>,
 ) -> Bool {
   opaque
   (every _, new_id in @new_ids { @tree.has(new_id) }) and every id, _ in @new_ids {
@@ -103,6 +120,7 @@ pub spec fn Copied.has_true_targets(
       every reference in original.references {
         if reference.target is some(target)
             and not @new_ids.has(target)
+            and not counterparts.has(target)
             and policy(reference.kind) is not :clear {
           @tree.has(target) == destination.has(target)
         }
@@ -111,15 +129,19 @@ pub spec fn Copied.has_true_targets(
   }
 }
 
-// The table has no node that the selection doesn't lead to.
+// Nothing is copied or reused unless the selection leads to it, and not just through an adopted
+// definition.
 pub spec fn Copied.has_only_needed(
   self,
   source: Tree<Id, Kind, Value>,
   selection: [Id],
   policy: pure fn(Kind) -> Policy,
+  counterparts: Map<Id, Id?>,
 ) -> Bool {
   opaque
-  every id, _ in @new_ids { references.is_needed(source, selection, policy, id) }
+  every id, _ in @new_ids {
+    @adopted.has(id) or references.is_needed(source, selection, policy, counterparts, id)
+  }
 }
 
 // A selected branch goes where the caller asked, and so does a definition. Any other copy goes
@@ -138,7 +160,7 @@ pub spec fn Copied.has_right_parents(
       @tree.parent_of(new_id)
         == if source.is_outermost(selection, id) {
           destination.parent_at(id, place)
-        } else if source.parent_of(id) is some(parent) and @new_ids.has(parent) {
+        } else if source.parent_of(id) is some(parent) and @is_copied_or_reused(parent) {
           @new_ids.get(parent)
         } else {
           definitions_in
@@ -174,12 +196,22 @@ pub spec fn Copied.reuses_only_equals<Id, Kind, Value, Content: Key + Copy + Own
   destination: Tree<Id, Kind, Value>,
   policy: pure fn(Kind) -> Policy,
   content: pure fn(Value) -> Content,
+  counterparts: Map<Id, Id?>,
 ) -> Bool {
   opaque
-  reuse = Reuse { source, tree: @tree, new_ids: @new_ids, reused: @reused }
+  reuse = Reuse { source, tree: @tree, new_ids: @new_ids, reused: @reused, counterparts }
   every id in @reused {
     @new_ids.get(id) is some(equal)
       and destination.has(equal)
       and reuse.is_right_at(id, selection, policy, content)
   }
+}
+
+// The nodes that have counterparts are listed as adopted, and the table gives those counterparts.
+// No unselected node of an adopted definition is copied or reused.
+pub spec fn Copied.adopts(self, counterparts: Map<Id, Id?>) -> Bool {
+  (every id: Id { @adopted.has(id) == (counterparts.get(id) is some(some(_))) })
+    and every id, counterpart in counterparts {
+      @new_ids.get(id) == counterpart and not @reused.has(id)
+    }
 }

@@ -9,22 +9,44 @@ pub type Policy = keep | clear | bring
 
 // A `cleared` reference is now empty. A `missing` one names a node that isn't in the new tree, and
 // so does one that's `already_missing`, which was at the destination before the copy. One that's
-// `already_empty` is in a node that was reused, and has a target in that node's original.
-pub type Reason = cleared | missing | already_missing | already_empty
+// `already_empty` is in a node that was reused, and has a target in that node's original. One with
+// `no_counterpart` is now empty, since it led to a part that an adopted definition's namesake
+// lacks.
+pub type Reason = cleared | missing | already_missing | already_empty | no_counterpart
+
+pub spec fn Reason.is_for_empty(self) -> Bool {
+  self is :cleared | :already_empty | :no_counterpart
+}
 
 // `node` is in the new tree, and `index` is a position in its references. `target` is what that
 // reference used to name, or what its original names.
 pub data LooseReference<Id> { node: Id, index: Int, target: Id, reason: Reason }
 
+// Whether a reference takes its target along. The keys of `counterparts` are the unselected nodes
+// of adopted definitions, here and throughout.
+pub fn is_brought<Id: Key + Copy + Owned, Kind: Key + Copy + Owned>(
+  kind: Kind,
+  target: Id,
+  policy: pure fn(Kind) -> Policy,
+  counterparts: Map<Id, Id?>,
+) -> Bool {
+  policy(kind) is :bring and not counterparts.has(target)
+}
+
 // Returns a reference as it should be in a copy.
 internal fn redirect<Id: Key + Copy + Owned, Kind: Key + Copy + Owned>(
   reference: Reference<Id, Kind>,
   new_ids: Map<Id, Id>,
+  counterparts: Map<Id, Id?>,
   policy: pure fn(Kind) -> Policy,
 ) -> Reference<Id, Kind> {
   target = reference.target else return reference
   if new_ids.get(target) is some(new_id) { return Reference { ..reference, target: new_id } }
-  if policy(reference.kind) is :clear { Reference { ..reference, target: none } } else { reference }
+  if counterparts.has(target) or policy(reference.kind) is :clear {
+    Reference { ..reference, target: none }
+  } else {
+    reference
+  }
 }
 
 // Lists the references that have no target in the new tree. `originals` are the nodes of `source`
@@ -34,6 +56,7 @@ internal fn find_loose<Id: Key + Copy + Owned, Kind: Key + Copy + Owned, Value: 
   originals: Set<Id>,
   reused: Set<Id>,
   new_ids: Map<Id, Id>,
+  counterparts: Map<Id, Id?>,
   new_tree: Tree<Id, Kind, Value>,
 ) -> List<LooseReference<Id>> {
   proved require have_arrived(source, originals, new_ids, new_tree)
@@ -42,14 +65,21 @@ internal fn find_loose<Id: Key + Copy + Owned, Kind: Key + Copy + Owned, Value: 
   claim lists_emptied(result, source, originals, new_ids, new_tree)
   claim lists_emptied(result, source, reused, new_ids, new_tree)
   claim every each in result { is_loose(each, new_tree) }
+  claim every each in result {
+    if each.reason is :no_counterpart { counterparts.has(each.target) }
+  }
+
   claim never panics
 
-  cleared = find_emptied(source, originals, new_ids, new_tree, :cleared)
+  cleared = find_emptied(source, originals, new_ids, new_tree, target => {
+    if counterparts.has(target) { :no_counterpart } else { :cleared }
+  })
+
   dangling = find_dangling(new_tree, Set.of(originals.map(original => new_ids[original])))
 
   // Several nodes may reuse the same one, and lose the same target.
   already_empty =
-    Set.of(find_emptied(source, reused, new_ids, new_tree, :already_empty)).into_list()
+    Set.of(find_emptied(source, reused, new_ids, new_tree, _ => :already_empty)).into_list()
   cleared + dangling + already_empty
 }
 
@@ -59,7 +89,7 @@ fn find_dangling<Id: Key + Copy + Owned, Kind: Key + Copy + Owned, Value: Copy +
   copies: Set<Id>,
 ) -> List<LooseReference<Id>> {
   claim lists_dangling(result, new_tree)
-  claim every each in result { is_loose(each, new_tree) }
+  claim every each in result { is_loose(each, new_tree) and not each.reason.is_for_empty() }
   claim never panics
 
   var loose = List<LooseReference<Id>>()
@@ -81,11 +111,15 @@ fn find_emptied<Id: Key + Copy + Owned, Kind: Key + Copy + Owned, Value: Copy + 
   ids: Set<Id>,
   new_ids: Map<Id, Id>,
   new_tree: Tree<Id, Kind, Value>,
-  reason: Reason,
+  reason_for: pure fn(Id) -> Reason,
 ) -> List<LooseReference<Id>> {
-  proved require have_arrived(source, ids, new_ids, new_tree), reason is :cleared | :already_empty
+  proved require have_arrived(source, ids, new_ids, new_tree)
+  proved require every target: Id { reason_for(target).is_for_empty() }
   claim lists_emptied(result, source, ids, new_ids, new_tree)
-  claim every each in result { is_loose(each, new_tree) }
+  claim every each in result {
+    is_loose(each, new_tree) and each.reason == reason_for(each.target)
+  }
+
   claim never panics
 
   var loose = List<LooseReference<Id>>()
@@ -94,7 +128,7 @@ fn find_emptied<Id: Key + Copy + Owned, Kind: Key + Copy + Owned, Value: Copy + 
     arrived = new_tree.by_id[node].references
     for index, reference in source.by_id[id].references {
       if reference.target is some(target) and arrived[index].target is none {
-        loose.push(LooseReference { node, index, target, reason })
+        loose.push(LooseReference { node, index, target, reason: reason_for(target) })
       }
     }
   }
@@ -149,27 +183,33 @@ internal spec fn have_arrived<Id: Key + Copy + Owned, Kind: Key + Copy + Owned, 
   }
 }
 
-// Whether the selection leads to a node, through children and the references that are brought.
+// Whether the selection leads to a node, through children and the references that are brought,
+// without entering an adopted definition.
 pub spec fn is_needed<Id: Key + Copy + Owned, Kind: Key + Copy + Owned, Value: Copy + Owned>(
   source: Tree<Id, Kind, Value>,
   selection: [Id],
   policy: pure fn(Kind) -> Policy,
+  counterparts: Map<Id, Id?>,
   id: Id,
 ) -> Bool {
-  source.leads_to(selection, id, (kind, _) => policy(kind) is :bring)
+  source.leads_to(selection, id, (kind, target) => is_brought(kind, target, policy, counterparts))
 }
 
-// Whether a node has a reference to this target, of a kind that isn't cleared.
+// Whether a node has a reference to this target, of a kind that isn't cleared, and the target
+// isn't in an adopted definition.
 pub spec fn would_keep<Id: Key + Copy + Owned, Kind: Key + Copy + Owned, Value: Copy + Owned>(
   source: Tree<Id, Kind, Value>,
   id: Id,
   target: Id,
   policy: pure fn(Kind) -> Policy,
+  counterparts: Map<Id, Id?>,
 ) -> Bool {
   opaque
-  source.by_id.get(id) is some(node) and any reference in node.references {
-    reference.target == target and policy(reference.kind) is not :clear
-  }
+  not counterparts.has(target)
+    and source.by_id.get(id) is some(node)
+    and any reference in node.references {
+      reference.target == target and policy(reference.kind) is not :clear
+    }
 }
 
 pub spec fn lists<Id: Key + Copy + Owned>(
@@ -184,11 +224,13 @@ pub spec fn lists<Id: Key + Copy + Owned>(
 }
 
 // A copy has its original's value and references, and each reference to a node in the table points
-// at that node's entry. Any other is cleared or left as it was.
+// at that node's entry. Any other is emptied if its kind is cleared or its target's definition is
+// adopted, and is otherwise left as it was.
 pub spec fn is_copy_of<Id: Key + Copy + Owned, Kind: Key + Copy + Owned, Value: Copy + Owned>(
   node: Node<Id, Kind, Value>,
   original: Node<Id, Kind, Value>,
   new_ids: Map<Id, Id>,
+  counterparts: Map<Id, Id?>,
   policy: pure fn(Kind) -> Policy,
 ) -> Bool {
   identical(node.value, original.value)
@@ -198,11 +240,12 @@ pub spec fn is_copy_of<Id: Key + Copy + Owned, Kind: Key + Copy + Owned, Value: 
         and node.references[index].target
           == if before.target is some(target) and new_ids.has(target) {
             new_ids.get(target)
-          } else if policy(before.kind) is :clear {
-            none
-          } else {
-            before.target
-          }
+          } else if policy(before.kind) is :clear
+              or (before.target is some(part) and counterparts.has(part)) {
+                none
+              } else {
+                before.target
+              }
     }
 }
 
@@ -213,7 +256,7 @@ pub spec fn is_loose<Id: Key + Copy + Owned, Kind: Key + Copy + Owned, Value: Co
 ) -> Bool {
   tree.by_id.get(each.node) is some(node)
     and node.references.get(each.index) is some(reference)
-    and if each.reason is :cleared | :already_empty {
+    and if each.reason.is_for_empty() {
       reference.target is none
     } else {
       reference.target == each.target and not tree.has(each.target)

@@ -46,14 +46,15 @@ pub spec fn is_split<Id: Key + Copy + Owned, Kind: Key + Copy + Owned, Value: Co
   source: Tree<Id, Kind, Value>,
   selection: [Id],
   policy: pure fn(Kind) -> Policy,
+  counterparts: Map<Id, Id?>,
 ) -> Bool {
   problem is :splits_definition(definition, branch)
     and source.is_outermost(selection, branch)
     and source.parent_of(branch) is some(parent)
     and source.is_within([definition], parent)
-    and is_needed(source, selection, policy, definition)
+    and is_needed(source, selection, policy, counterparts, definition)
     and if source.parent_of(definition) is some(above) {
-      not is_needed(source, selection, policy, above)
+      not is_needed(source, selection, policy, counterparts, above)
     }
 }
 
@@ -64,12 +65,14 @@ pub spec fn are_in_use<Id: Key + Copy + Owned, Kind: Key + Copy + Owned, Value: 
   selection: [Id],
   destination: Tree<Id, Kind, Value>,
   policy: pure fn(Kind) -> Policy,
+  counterparts: Map<Id, Id?>,
 ) -> Bool {
   opaque
   every id in ids {
     destination.mentions(id)
-      or (not is_needed(source, selection, policy, id) and any holder: Id {
-        is_needed(source, selection, policy, holder) and would_keep(source, holder, id, policy)
+      or (not is_needed(source, selection, policy, counterparts, id) and any holder: Id {
+        is_needed(source, selection, policy, counterparts, holder)
+          and would_keep(source, holder, id, policy, counterparts)
       })
   }
 }
@@ -78,7 +81,8 @@ pub spec fn count_needed<Id: Key + Copy + Owned, Kind: Key + Copy + Owned, Value
   source: Tree<Id, Kind, Value>,
   selection: [Id],
   policy: pure fn(Kind) -> Policy,
+  counterparts: Map<Id, Id?>,
 ) -> Int {
   opaque
-  source.by_id.keys().filter(id => is_needed(source, selection, policy, id)).size
+  source.by_id.keys().filter(id => is_needed(source, selection, policy, counterparts, id)).size
 }

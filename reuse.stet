@@ -27,6 +27,8 @@ internal type Matcher<Id: Key + Copy + Owned, Kind: Key + Copy + Owned, Value: C
   internal readonly needed: read Set<Id>,
   span_of: List<Span>,
   definitions: List<Span>,
+  // Where a reference into an adopted definition has to lead.
+  internal readonly counterparts: read Map<Id, Id?>,
   // All of the destination's nodes.
   present: Set<Id>,
   // From a definition to an earlier one that has the same equals.
@@ -44,11 +46,13 @@ internal fn Matcher.new(
   source: Tree<Id, Kind, Value>,
   selected: Set<Id>,
   needed: Set<Id>,
+  counterparts: Map<Id, Id?>,
   destination: Tree<Id, Kind, Value>,
 ) -> Matcher<Id, Kind, Value> {
   proved require source.are_branches(needed), source.is_document_order(needed)
   claim identical(result.source, source) and identical(result.destination, destination)
   claim identical(result.selected, selected) and identical(result.needed, needed)
+  claim identical(result.counterparts, counterparts)
   claim never panics
 
   proof if needed.size > 0 { source.parent_is_first(needed, needed.key_at(0)) }
@@ -79,11 +83,12 @@ internal fn Matcher.new(
     needed,
     span_of,
     definitions,
+    counterparts,
     present: destination.order(),
   }
 }
 
-// Maps the nodes of each definition that can be reused to their counterparts in the destination.
+// Maps the nodes of each definition that can be reused to their equals in the destination.
 //
 // A node that's about to gain descendants wouldn't stay equal, so it's never reused. Those are the
 // selection's new ancestors, and if any definition has to be copied, that one's too.
@@ -330,9 +335,10 @@ fn Matcher.can_match(
 
   if ours.kind != theirs.kind { return false }
   target = ours.target else return theirs.target is none
-  our_position = @needed.position(target)
-    else return theirs.target == ours.target
-      or (theirs.target is none and policy(ours.kind) is :clear)
+  our_position = @needed.position(target) else {
+    if @counterparts.get(target) is some(counterpart) { return theirs.target == counterpart }
+    return theirs.target == ours.target or (theirs.target is none and policy(ours.kind) is :clear)
+  }
 
   their_target = theirs.target else return false
   their_position = @present.position(their_target) else return false

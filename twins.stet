@@ -4,7 +4,7 @@
 part of reuse
 
 // Where a reference in a definition leads, as far as that can affect which branches it equals.
-type Aim<Id> = nothing | outside(Id) | inside(Int) | selection | elsewhere(Span, Int)
+type Aim<Id> = nothing | outside(Id) | cleared(Id) | inside(Int) | selection | elsewhere(Span, Int)
 
 data Form<Id: Key + Copy + Owned, Kind: Key + Copy + Owned, Content: Key + Copy + Owned> {
   look: Look<Kind, Content>,
@@ -148,11 +148,12 @@ fn Matcher.aim(
 ) -> Aim<Id> {
   target = reference.target else return :nothing
   at = @needed.position(target) else {
-    return if policy(reference.kind) is :clear and not theirs.has(reference) {
-      :nothing
-    } else {
-      :outside(target)
+    if @counterparts.get(target) is some(counterpart) {
+      return if counterpart is some(id) { :outside(id) } else { :nothing }
     }
+
+    if policy(reference.kind) is not :clear { return :outside(target) }
+    return if theirs.has(reference) { :cleared(target) } else { :nothing }
   }
 
   span = @span_of[at]

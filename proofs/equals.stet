@@ -233,8 +233,9 @@ proof fn Matcher.equal_stays_unchanged(
 internal spec fn Matcher.foresees(self, reuse: Reuse<Id, Kind, Value>, changing: Set<Id>) -> Bool {
   opaque
   identical(reuse.source, @source)
+    and identical(reuse.counterparts, @counterparts)
     and @destination.has_ancestors(changing, none)
-    and (every id: Id { reuse.new_ids.has(id) == @needed.has(id) })
+    and (every id: Id { reuse.is_copied_or_reused(id) == @needed.has(id) })
     and every id, node in @destination.by_id {
       identical(reuse.tree.by_id.get(id), some(node))
         and (changing.has(id) or reuse.tree.children(id) == @destination.children(id))
@@ -254,7 +255,8 @@ proof fn Matcher.equal_is_as_it_was(
     @pairs(pairing, ours, theirs)
   require @is_outside(pairing, changing), @foresees(reuse, changing)
   claim identical(reuse.source, @source)
-    and every id: Id { reuse.new_ids.has(id) == @needed.has(id) }
+    and identical(reuse.counterparts, @counterparts)
+    and every id: Id { reuse.is_copied_or_reused(id) == @needed.has(id) }
   claim identical(reuse.tree.by_id.get(theirs), @destination.by_id.get(theirs))
   claim reuse.tree.children(theirs) == @destination.children(theirs)
 

@@ -34,6 +34,8 @@ spec fn Matcher.references_match(
           not @selected.has(target)
             and any condition in conditions { @stands_for(condition, target, other) }
         }
+    } else if ours.target is some(part) and @counterparts.get(part) is some(counterpart) {
+      theirs.target == counterpart
     } else {
       theirs.target == ours.target or (theirs.target is none and policy(ours.kind) is :clear)
     }

@@ -6,13 +6,14 @@ spec fn has_all_brought<Id: Key + Copy + Owned, Kind: Key + Copy + Owned, Value:
   ids: Set<Id>,
   source: Tree<Id, Kind, Value>,
   policy: pure fn(Kind) -> Policy,
+  counterparts: Map<Id, Id?>,
 ) -> Bool {
   opaque
   every id in ids {
     source.by_id.get(id) is some(node) and every reference in node.references {
       if reference.target is some(target)
           and source.has(target)
-          and policy(reference.kind) is :bring {
+          and is_brought(reference.kind, target, policy, counterparts) {
         ids.has(target)
       }
     }
@@ -28,14 +29,14 @@ internal spec fn Plan.has_all_needed<Id, Kind: Key + Copy + Owned, Value: Copy +
 ) -> Bool {
   opaque
   (every id in selection { @originals.has(id) }) and every id: Id {
-    @has(id) == references.is_needed(source, selection, policy, id)
+    @has(id) == references.is_needed(source, selection, policy, @counterparts, id)
       and if @has(id) {
         (every child in source.children(id) { @has(child) })
           and source.by_id.get(id) is some(node)
           and every reference in node.references {
             if reference.target is some(target)
                 and source.has(target)
-                and policy(reference.kind) is :bring {
+                and is_brought(reference.kind, target, policy, @counterparts) {
               @has(target)
             }
           }
@@ -157,8 +158,9 @@ internal spec fn Plan.is_taken<Id, Kind: Key + Copy + Owned, Value: Copy + Owned
   policy: pure fn(Kind) -> Policy,
 ) -> Bool {
   destination.mentions(id)
-    or (not @has(id)
-      and any original in @originals { references.would_keep(source, original, id, policy) })
+    or (not @has(id) and any original in @originals {
+      references.would_keep(source, original, id, policy, @counterparts)
+    })
 }
 
 internal proof fn Plan.asks_for_no_more<Id, Kind: Key + Copy + Owned, Value: Copy + Owned>(
@@ -171,11 +173,11 @@ internal proof fn Plan.asks_for_no_more<Id, Kind: Key + Copy + Owned, Value: Cop
 ) {
   require @has_all_needed(source, selection, policy)
   require every id in taken { @is_taken(id, source, destination, policy) }
-  claim refusals.are_in_use(taken, source, selection, destination, policy)
-  claim @originals.size <= refusals.count_needed(source, selection, policy)
+  claim refusals.are_in_use(taken, source, selection, destination, policy, @counterparts)
+  claim @originals.size <= refusals.count_needed(source, selection, policy, @counterparts)
 
   prove every id: Id {
-    @has(id) == references.is_needed(source, selection, policy, id)
+    @has(id) == references.is_needed(source, selection, policy, @counterparts, id)
       and (source.has(id) or not @has(id))
   } by {
     unfold @has_all_needed(source, selection, policy)
@@ -184,12 +186,25 @@ internal proof fn Plan.asks_for_no_more<Id, Kind: Key + Copy + Owned, Value: Cop
   pigeonhole(
     @originals.keys(),
     id => id,
-    source.by_id.keys().filter(id => references.is_needed(source, selection, policy, id)),
+    source.by_id.keys()
+      .filter(id => references.is_needed(source, selection, policy, @counterparts, id)),
   )
 }
 
+// Whether no node is both adopted, and copied or reused.
+internal spec fn Plan.leaves_adopted(self) -> Bool {
+  every id, _ in @counterparts { not @has(id) }
+}
+
 internal spec fn Plan.is_named_by(self, new_ids: Map<Id, Id>) -> Bool {
-  (every id: Id { new_ids.has(id) == @has(id) })
+  @leaves_adopted()
+    and (every id: Id {
+      if @counterparts.get(id) is some(counterpart) {
+        new_ids.get(id) == counterpart
+      } else {
+        new_ids.has(id) == @has(id)
+      }
+    })
     and every id, equal in @equals { new_ids.get(id) == equal }
 }
 
@@ -227,7 +242,7 @@ internal spec fn Plan.has_copy<Id, Kind: Key + Copy + Owned, Value: Copy + Owned
     and new_ids.get(id) is some(new_id)
     and arrivals.get(new_id) is some(arrival)
     and arrival.node.id == new_id
-    and is_copy_of(arrival.node, original, new_ids, policy)
+    and is_copy_of(arrival.node, original, new_ids, @counterparts, policy)
     and if @gaps.get(id) is some(gap) {
       arrival.gap() == gap
     } else {
@@ -330,6 +345,7 @@ internal spec fn Plan.leads_to<Id, Kind: Key + Copy + Owned, Value: Copy + Owned
 ) -> Bool {
   opaque
   identical(reuse.source, source)
+    and identical(reuse.counterparts, @counterparts)
     and @is_named_by(reuse.new_ids)
     and (every id: Id { reuse.reused.has(id) == @equals.has(id) })
     and every id, node in destination.by_id {
@@ -368,6 +384,7 @@ internal proof fn Plan.equals_still_fit<Id, Kind: Key + Copy + Owned, Value: Cop
   spec source = reuse.source
 
   require @is_named_by(reuse.new_ids), every id: Id { reuse.reused.has(id) == @equals.has(id) }
+  require identical(reuse.counterparts, @counterparts)
   require tree.is_union_of(reuse.tree.by_id, destination, arrivals)
   require every id, _ in arrivals { not destination.has(id) }
   require every parent: Id? {
@@ -415,6 +432,7 @@ proof fn Plan.reuse_is_right<Id, Kind: Key + Copy + Owned, Value: Copy + Owned, 
   spec destination = matcher.destination
 
   require @is_split_of(source, matcher.selected, matcher.needed)
+  require identical(matcher.counterparts, @counterparts)
   require every id: Id { matcher.selected.has(id) == source.is_within(selection, id) }
   require are_gaps_for(
     @gaps, source, matcher.selected, matcher.needed, destination, place, definitions_in,
@@ -466,6 +484,7 @@ proof fn Plan.result_is_foreseen<Id, Kind: Key + Copy + Owned, Value: Copy + Own
 
   require @is_split_of(source, matcher.selected, matcher.needed),
     @leads_to(reuse, source, destination)
+  require identical(matcher.counterparts, @counterparts)
   require every id: Id { matcher.selected.has(id) == source.is_within(selection, id) }
   require are_gaps_for(
     @gaps, source, matcher.selected, matcher.needed, destination, place, definitions_in,

@@ -4,6 +4,7 @@ part of branches
 
 spec fn Copied.has_table_of(self, decided: Plan<Id>) -> Bool {
   decided.is_named_by(@new_ids)
+    and @adopts(decided.counterparts)
     and (every id: Id { @is_copied(id) == decided.originals.has(id) })
     and every id: Id { @reused.has(id) == decided.equals.has(id) }
 }
@@ -27,7 +28,8 @@ proof fn Copied.table_is_right(
   policy: pure fn(Kind) -> Policy,
 ) {
   require @has_table_of(decided), decided.has_all_needed(source, selection, policy)
-  claim @is_complete(source, selection, policy) and @has_only_needed(source, selection, policy)
+  claim @is_complete(source, selection, policy, decided.counterparts)
+    and @has_only_needed(source, selection, policy, decided.counterparts)
 }
 
 proof fn Copied.report_is_full(self, decided: Plan<Id>, source: Tree<Id, Kind, Value>) {
@@ -47,7 +49,7 @@ proof fn Copied.copies_are_right(
 ) {
   require @follows(decided, destination, arrivals), decided.keeps_apart(@new_ids)
   require decided.has_copies(arrivals, source, @new_ids, policy)
-  claim @is_faithful(source, policy)
+  claim @is_faithful(source, policy, decided.counterparts)
   claim @adds_each_once(destination) by { unfold decided.keeps_apart(@new_ids) }
 
   unfold decided.has_copies(arrivals, source, @new_ids, policy)
@@ -105,14 +107,18 @@ proof fn Copied.nothing_is_captured(
   policy: pure fn(Kind) -> Policy,
 ) {
   require @follows(decided, destination, arrivals)
-  require @is_faithful(source, policy), @adds_each_once(destination)
+  require @is_faithful(source, policy, decided.counterparts), @adds_each_once(destination)
   require every _, equal in decided.equals { destination.has(equal) }
+  require every _, counterpart in decided.counterparts {
+    if counterpart is some(id) { destination.has(id) }
+  }
+
   require every id in decided.originals {
     @new_ids.get(id) is some(new_id) and not decided.is_taken(new_id, source, destination, policy)
   }
 
   claim @preserves(destination)
-  claim @has_true_targets(source, destination, policy)
+  claim @has_true_targets(source, destination, policy, decided.counterparts)
 
   prove every id, _ in @tree.by_id {
     destination.has(id) or not decided.is_taken(id, source, destination, policy)
@@ -121,7 +127,7 @@ proof fn Copied.nothing_is_captured(
   }
 
   prove every id, new_id in @new_ids { @tree.has(new_id) } by {
-    unfold @is_faithful(source, policy)
+    unfold @is_faithful(source, policy, decided.counterparts)
     cases decided.equals.has(id)
   }
 }
@@ -136,17 +142,27 @@ proof fn Copied.nothing_is_split<Id, Kind, Value, Content: Key + Copy + Owned>(
   policy: pure fn(Kind) -> Policy,
   content: pure fn(Value) -> Content,
 ) {
-  require @follows(decided, destination, arrivals), @is_complete(source, selection, policy)
+  require @follows(decided, destination, arrivals),
+    @is_complete(source, selection, policy, decided.counterparts)
   require decided.has_copies(arrivals, source, @new_ids, policy), decided.splits_nothing(source)
-  require @reuses_only_equals(source, selection, destination, policy, content)
+  require @reuses_only_equals(source, selection, destination, policy, content, decided.counterparts)
   claim @copies_whole(source)
 
   // A node is only reused along with its parent.
-  reuse = Reuse { source, tree: @tree, new_ids: @new_ids, reused: @reused }
+  reuse = Reuse {
+    source,
+    tree: @tree,
+    new_ids: @new_ids,
+    reused: @reused,
+    counterparts: decided.counterparts,
+  }
+
   prove every id in @reused {
     if source.parent_of(id) is some(parent) { not @is_copied(parent) }
   } by {
-    unfold @reuses_only_equals(source, selection, destination, policy, content)
+    unfold @reuses_only_equals(
+      source, selection, destination, policy, content, decided.counterparts,
+    )
     unfold reuse.is_right_at(id, selection, policy, content)
     unfold reuse.is_whole_at(id, @new_ids[id], selection)
   }
@@ -156,7 +172,7 @@ proof fn Copied.nothing_is_split<Id, Kind, Value, Content: Key + Copy + Owned>(
       source.parent_of(child) == id and decided.originals.has(child) and not decided.gaps.has(child)
     }
   } by {
-    unfold @is_complete(source, selection, policy)
+    unfold @is_complete(source, selection, policy, decided.counterparts)
     unfold decided.splits_nothing(source)
   }
 

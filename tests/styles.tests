@@ -1,0 +1,71 @@
+// Calls the package on documents whose values may have names, as "Heading: bold" does.
+import branches { Choice, Copied, Node, Place, Policy, Reference, Tree }
+
+pub type Document = Tree<Int, Policy, Text>
+pub type Pasted = Copied<Int, Policy, Text>
+
+pub fn node(
+  id: Int,
+  value: Str,
+  links: [(Policy, Int?)] = [],
+  parent: Int? = none,
+) -> Node<Int, Policy, Text> {
+  Node { id, parent, value, references: links.map(((kind, target)) => Reference { kind, target }) }
+}
+
+pub fn article() -> Document {
+  Document.of([
+    node(1, "Ink: black"),
+    node(2, "Heading: bold", [(:bring, 1)]),
+    node(3, "text", [(:bring, 2)]),
+  ])
+}
+
+pub fn with_heading() -> Document { Document.of([node(10, "Heading: light")]) }
+
+pub fn name_of(value: Text) -> Text? {
+  if value.cut(':') is (name, some(_)) { name } else { none }
+}
+
+pub fn paste(
+  source: Document,
+  selection: [Int],
+  destination: Document,
+  choice: pure fn(Text) -> Choice,
+  place: Place<Int> = :last_in(none),
+  first_id: Int = 100,
+) -> Pasted {
+  var last_id = first_id - 1
+  branches.duplicate_named(
+    source,
+    selection,
+    destination,
+    place,
+    none,
+    kind => kind,
+    () => {
+      last_id += 1
+      last_id
+    },
+    value => value,
+    name_of,
+    choice,
+  )
+}
+
+// Lists the table by its old identifiers, as in "2>10 adopted, 3>100".
+pub fn entries(copied: Pasted) -> Text {
+  copied.new_ids.keys()
+    .sorted()
+    .map(id => {
+      var entry = "{id}>{copied.new_ids[id]}"
+      if copied.reused.has(id) { entry.add(" reused") }
+      if copied.adopted.has(id) { entry.add(" adopted") }
+      entry
+    })
+    .join(", ")
+}
+
+pub fn targets(copied: Pasted, id: Int) -> List<Int?> {
+  copied.tree.by_id[id].references.map(each => each.target)
+}
