@@ -5,6 +5,7 @@ pub module
 part promises, proofs/promises
 
 import ./adoption { find_counterparts }
+import ./clashes
 import ./equality { Reuse }
 import ./errors
 import ./fresh
@@ -35,6 +36,8 @@ pub data Copied<Id: Key + Copy + Owned, Kind: Key + Copy + Owned, Value: Copy + 
   loose: List<LooseReference<Id>>,
   // The keys of `new_ids` that weren't copied, because their definitions' namesakes were chosen.
   adopted: Set<Id> = Set(),
+  // The keys of `new_ids` whose copies were given other names.
+  renamed: Set<Id> = Set(),
 }
 
 // Copies the selected nodes and their descendants from `source` into `destination`, which can be
@@ -52,7 +55,7 @@ pub fn duplicate<Id: Key + Copy + Owned, Kind: Key + Copy + Owned, Value: Key + 
 ) -> Copied<Id, Kind, Value> fails CopyError<Id> {
   spec no_counterparts = Map<Id, Id?>()
 
-  claim if succeeds { result.adopted.is_empty() }
+  claim if succeeds { result.adopted.is_empty() and result.renamed.is_empty() }
   claim if succeeds {
     result.is_complete(source, selection, policy, no_counterparts)
   }
@@ -100,6 +103,7 @@ pub fn duplicate<Id: Key + Copy + Owned, Kind: Key + Copy + Owned, Value: Key + 
       and refusals.is_split(problem, source, selection, policy, no_counterparts)
   }
 
+  claim if fails problem { problem is not :names_taken(_) | :cannot_rename(_) }
   claim if fails :repeated_id(id) { fresh.times_offered(id) == 2 }
   claim if fails :out_of_ids {
     fresh.has_run_out<Id>() and any in_use: Set<Id> {
@@ -128,7 +132,7 @@ pub fn duplicate_by<Id: Key + Copy + Owned, Kind: Key + Copy + Owned, Value: Cop
 ) -> Copied<Id, Kind, Value> fails CopyError<Id> {
   spec no_counterparts = Map<Id, Id?>()
 
-  claim if succeeds { result.adopted.is_empty() }
+  claim if succeeds { result.adopted.is_empty() and result.renamed.is_empty() }
   claim if succeeds {
     result.is_complete(source, selection, policy, no_counterparts)
   }
@@ -176,6 +180,7 @@ pub fn duplicate_by<Id: Key + Copy + Owned, Kind: Key + Copy + Owned, Value: Cop
       and refusals.is_split(problem, source, selection, policy, no_counterparts)
   }
 
+  claim if fails problem { problem is not :names_taken(_) | :cannot_rename(_) }
   claim if fails :repeated_id(id) { fresh.times_offered(id) == 2 }
   claim if fails :out_of_ids {
     fresh.has_run_out<Id>() and any in_use: Set<Id> {
@@ -196,6 +201,7 @@ pub fn duplicate_by<Id: Key + Copy + Owned, Kind: Key + Copy + Owned, Value: Cop
     content,
     no_name,
     _ => :keep_both,
+    (value, _) => value,
   )
 }
 
@@ -205,7 +211,8 @@ fn no_name<Value: Copy + Owned>(_value: Value) -> Int? { none }
 // the nodes that have a name and no named ancestor.
 //
 // If one would be brought, and the choice for its name is `:use_theirs`, the destination's
-// definition with that name is used instead.
+// definition with that name is used instead. A copy whose name is taken is renamed with the first
+// number from 2 that frees it, unless its choice is `:ask`, and then the call is refused.
 pub fn duplicate_named<Id: Key + Copy + Owned, Kind: Key + Copy + Owned, Value: Copy + Owned, Content: Key + Copy + Owned, Name: Key + Copy + Owned>(
   source: Tree<Id, Kind, Value>,
   selection: [Id],
@@ -217,6 +224,7 @@ pub fn duplicate_named<Id: Key + Copy + Owned, Kind: Key + Copy + Owned, Value: 
   content: pure fn(Value) -> Content,
   name_of: pure fn(Value) -> Name?,
   choice: pure fn(Name) -> Choice,
+  rename: pure fn(Value, Int) -> Value,
 ) -> Copied<Id, Kind, Value> fails CopyError<Id> {
   spec counterparts = find_counterparts(source, selection, old destination, policy, name_of, choice)
 
@@ -278,24 +286,51 @@ pub fn duplicate_named<Id: Key + Copy + Owned, Kind: Key + Copy + Owned, Value: 
   to_adopt = find_counterparts(source, selection, destination, policy, name_of, choice)
   decided =
     make_plan(source, selection, destination, place, definitions_in, policy, content, to_adopt)
+  new_values = clashes.settle(decided, source, destination, name_of, choice, rename)
   taken = decided.taken_ids(source, destination, policy)
   proof decided.asks_for_no_more(taken, source, selection, destination, policy)
   new_ids = decided.assign_ids(taken, fresh_id)
-  arrivals = decided.arrivals(source, new_ids, policy)
-  proof decided.copies_fit(source, destination, new_ids, arrivals, policy)
+  arrivals = decided.arrivals(source, new_ids, new_values, policy)
+  proof decided.copies_fit(source, destination, new_ids, arrivals, new_values, policy)
   destination.insert_all(arrivals)
-  proof decided.copies_have_arrived(source, old destination, destination, new_ids, arrivals, policy)
+  proof decided.copies_have_arrived(
+    source,
+    old destination,
+    destination,
+    new_ids,
+    arrivals,
+    new_values,
+    policy,
+  )
   reused = Set.of(decided.equals.keys())
   spec reuse = Reuse { source, tree: destination, new_ids, reused, counterparts: to_adopt }
-  proof decided.equals_still_fit(reuse, selection, old destination, arrivals, policy, content)
+  proof decided.equals_still_fit(
+    reuse,
+    selection,
+    old destination,
+    arrivals,
+    new_values,
+    policy,
+    content,
+  )
   loose = find_loose(source, decided.originals, reused, new_ids, to_adopt, destination)
-  copied = Copied { tree: destination, new_ids, reused, loose, adopted: decided.adopted() }
+  renamed = Set.of(new_values.keys())
+  copied = Copied { tree: destination, new_ids, reused, loose, adopted: decided.adopted(), renamed }
   proof {
     copied.table_is_right(decided, source, selection, policy)
     copied.report_is_full(decided, source)
-    copied.copies_are_right(decided, source, old destination, arrivals, policy)
+    copied.copies_are_right(decided, source, old destination, arrivals, new_values, policy)
     copied.nothing_is_captured(decided, source, old destination, arrivals, policy)
-    copied.nothing_is_split(decided, source, selection, old destination, arrivals, policy, content)
+    copied.nothing_is_split(
+      decided,
+      source,
+      selection,
+      old destination,
+      arrivals,
+      new_values,
+      policy,
+      content,
+    )
     copied.parents_are_right(
       decided,
       source,
@@ -304,6 +339,7 @@ pub fn duplicate_named<Id: Key + Copy + Owned, Kind: Key + Copy + Owned, Value: 
       place,
       definitions_in,
       arrivals,
+      new_values,
       policy,
     )
   }

@@ -5,13 +5,16 @@
 pub type TreeError<Id> = duplicate_id(Id) | unknown_parent(Id) | unrooted(Id)
 
 // `out_of_ids` and `repeated_id` are about the supply of identifiers. `splits_definition` holds a
-// definition that would be copied, and then a selected branch that's inside it.
+// definition that would be copied, and then a selected branch that's inside it. `names_taken`
+// and `cannot_rename` hold old identifiers, and only come from `duplicate_named`.
 pub type CopyError<Id> =
   | not_in_source(Id)
   | not_in_destination(Id)
   | out_of_ids
   | repeated_id(Id)
   | splits_definition(Id, Id)
+  | names_taken(List<Id>)
+  | cannot_rename(Id)
 
 TreeError<Id: Shown> is Shown {
   fn text(self) -> Text {
@@ -32,6 +35,8 @@ CopyError<Id: Shown> is Shown {
       :repeated_id(id) => "the supply gave the identifier {id} twice"
       :splits_definition(definition, branch) =>
         "{branch} is selected, but is part of the definition {definition}"
+      :names_taken(ids) => "the names of these are taken: {ids.map(id => "{id}").join(", ")}"
+      :cannot_rename(id) => "{id} can't be given a free name"
     }
   }
 }

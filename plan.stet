@@ -5,7 +5,7 @@ part proofs/plan
 import ./equality { Reuse }
 import ./errors { CopyError }
 import ./fresh
-import ./references { Policy, is_brought, is_copy_of, redirect }
+import ./references { Policy, has_references_of, is_brought, redirect }
 import ./refusals { has_no_mistake, is_mistake, is_split }
 import ./reuse { Matcher, has_all_children }
 import ./tree { Arrival, Gap, Node, Place, Reference, Tree }
@@ -362,22 +362,23 @@ internal fn Plan.assign_ids(self, taken: Set<Id>, fresh_id: fn() -> Id?) -> Map<
   new_ids
 }
 
-// Makes the copies, keyed by their new identifiers.
+// Makes the copies, keyed by their new identifiers. `new_values` is for those that are renamed.
 internal fn Plan.arrivals<Id, Kind: Key + Copy + Owned, Value: Copy + Owned>(
   self,
   source: Tree<Id, Kind, Value>,
   new_ids: Map<Id, Id>,
+  new_values: Map<Id, Value>,
   policy: pure fn(Kind) -> Policy,
 ) -> Map<Id, Arrival<Id, Kind, Value>> {
   proved require @is_named_by(new_ids), @has_parents(source)
   proved require @keeps_apart(new_ids)
-  claim @has_copies(result, source, new_ids, policy)
+  claim @has_copies(result, source, new_ids, new_values, policy)
   claim never panics
 
   var arrivals = Map<Id, Arrival<Id, Kind, Value>>()
   for id in @originals {
     invariant every done in @originals {
-      _rest.has(done) or @has_copy(arrivals, done, source, new_ids, policy)
+      _rest.has(done) or @has_copy(arrivals, done, source, new_ids, new_values, policy)
     }
 
     invariant every new_id, _ in arrivals {
@@ -390,13 +391,13 @@ internal fn Plan.arrivals<Id, Kind: Key + Copy + Owned, Value: Copy + Owned>(
     node = Node {
       id: new_ids[id],
       parent: gap.parent,
-      value: original.value,
+      value: new_values.get(id) else original.value,
       references: original.references.map(
         reference => redirect(reference, new_ids, @counterparts, policy)
       ),
     }
 
-    prove is_copy_of(node, original, new_ids, @counterparts, policy)
+    prove has_references_of(node, original, new_ids, @counterparts, policy)
     arrivals[node.id] = Arrival { node, after: gap.after }
   }
 

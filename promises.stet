@@ -39,6 +39,7 @@ pub spec fn Copied.is_complete(
 }
 
 // Each copied node is in the new tree under its new identifier, with its references redirected.
+// It has the same value, unless it's listed as renamed.
 pub spec fn Copied.is_faithful(
   self,
   source: Tree<Id, Kind, Value>,
@@ -51,7 +52,8 @@ pub spec fn Copied.is_faithful(
       source.by_id.get(id) is some(original)
         and @tree.by_id.get(new_id) is some(node)
         and node.id == new_id
-        and references.is_copy_of(node, original, @new_ids, counterparts, policy)
+        and (@renamed.has(id) or identical(node.value, original.value))
+        and references.has_references_of(node, original, @new_ids, counterparts, policy)
     }
   }
 }

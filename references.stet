@@ -223,30 +223,28 @@ pub spec fn lists<Id: Key + Copy + Owned>(
   }
 }
 
-// A copy has its original's value and references, and each reference to a node in the table points
+// A copy has its original's references, and each reference to a node in the table points
 // at that node's entry. Any other is emptied if its kind is cleared or its target's definition is
 // adopted, and is otherwise left as it was.
-pub spec fn is_copy_of<Id: Key + Copy + Owned, Kind: Key + Copy + Owned, Value: Copy + Owned>(
+pub spec fn has_references_of<Id: Key + Copy + Owned, Kind: Key + Copy + Owned, Value: Copy + Owned>(
   node: Node<Id, Kind, Value>,
   original: Node<Id, Kind, Value>,
   new_ids: Map<Id, Id>,
   counterparts: Map<Id, Id?>,
   policy: pure fn(Kind) -> Policy,
 ) -> Bool {
-  identical(node.value, original.value)
-    and node.references.size == original.references.size
-    and every index, before in original.references {
-      node.references[index].kind == before.kind
-        and node.references[index].target
-          == if before.target is some(target) and new_ids.has(target) {
-            new_ids.get(target)
-          } else if policy(before.kind) is :clear
-              or (before.target is some(part) and counterparts.has(part)) {
-                none
-              } else {
-                before.target
-              }
-    }
+  node.references.size == original.references.size and every index, before in original.references {
+    node.references[index].kind == before.kind
+      and node.references[index].target
+        == if before.target is some(target) and new_ids.has(target) {
+          new_ids.get(target)
+        } else if policy(before.kind) is :clear
+            or (before.target is some(part) and counterparts.has(part)) {
+              none
+            } else {
+              before.target
+            }
+  }
 }
 
 // Whether a reported reference is there, and is empty or names a node that isn't.

@@ -19,7 +19,11 @@ pub spec fn is_mistake<Id: Key + Copy + Owned, Kind: Key + Copy + Owned, Value: 
       and (definitions_in == id or any root: Id {
         source.is_outermost(selection, root) and place.anchor(root) == id
       })
-    :out_of_ids | :repeated_id(_) | :splits_definition(_, _) => false
+    :out_of_ids
+      | :repeated_id(_)
+      | :splits_definition(_, _)
+      | :names_taken(_)
+      | :cannot_rename(_) => false
   }
 }
 

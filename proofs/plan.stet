@@ -221,10 +221,11 @@ internal spec fn Plan.has_copies<Id, Kind: Key + Copy + Owned, Value: Copy + Own
   arrivals: Map<Id, Arrival<Id, Kind, Value>>,
   source: Tree<Id, Kind, Value>,
   new_ids: Map<Id, Id>,
+  new_values: Map<Id, Value>,
   policy: pure fn(Kind) -> Policy,
 ) -> Bool {
   opaque
-  (every id in @originals { @has_copy(arrivals, id, source, new_ids, policy) })
+  (every id in @originals { @has_copy(arrivals, id, source, new_ids, new_values, policy) })
     and every new_id, _ in arrivals {
       any id in @originals { new_ids.get(id) == new_id }
     }
@@ -236,13 +237,15 @@ internal spec fn Plan.has_copy<Id, Kind: Key + Copy + Owned, Value: Copy + Owned
   id: Id,
   source: Tree<Id, Kind, Value>,
   new_ids: Map<Id, Id>,
+  new_values: Map<Id, Value>,
   policy: pure fn(Kind) -> Policy,
 ) -> Bool {
   source.by_id.get(id) is some(original)
     and new_ids.get(id) is some(new_id)
     and arrivals.get(new_id) is some(arrival)
     and arrival.node.id == new_id
-    and is_copy_of(arrival.node, original, new_ids, @counterparts, policy)
+    and identical(arrival.node.value, new_values.get(id) else original.value)
+    and has_references_of(arrival.node, original, new_ids, @counterparts, policy)
     and if @gaps.get(id) is some(gap) {
       arrival.gap() == gap
     } else {
@@ -257,6 +260,7 @@ internal proof fn Plan.copies_fit<Id, Kind: Key + Copy + Owned, Value: Copy + Ow
   destination: Tree<Id, Kind, Value>,
   new_ids: Map<Id, Id>,
   arrivals: Map<Id, Arrival<Id, Kind, Value>>,
+  new_values: Map<Id, Value>,
   policy: pure fn(Kind) -> Policy,
 ) {
   require @has_places(source, destination)
@@ -265,12 +269,12 @@ internal proof fn Plan.copies_fit<Id, Kind: Key + Copy + Owned, Value: Copy + Ow
     new_ids.get(id) is some(new_id) and not destination.has(new_id)
   }
 
-  require @has_copies(arrivals, source, new_ids, policy)
+  require @has_copies(arrivals, source, new_ids, new_values, policy)
   claim destination.has_room_for(arrivals)
   claim tree.form_no_loop(arrivals)
 
   unfold @has_places(source, destination)
-  unfold @has_copies(arrivals, source, new_ids, policy)
+  unfold @has_copies(arrivals, source, new_ids, new_values, policy)
 
   // The originals of a loop would be a loop in the source.
   prove every ids: List<Id> {
@@ -311,15 +315,16 @@ proof fn Plan.only_gaps_are_filled<Id, Kind: Key + Copy + Owned, Value: Copy + O
   destination: Tree<Id, Kind, Value>,
   new_ids: Map<Id, Id>,
   arrivals: Map<Id, Arrival<Id, Kind, Value>>,
+  new_values: Map<Id, Value>,
   policy: pure fn(Kind) -> Policy,
   parent: Id,
 ) {
-  require @has_parents(source), @has_copies(arrivals, source, new_ids, policy)
+  require @has_parents(source), @has_copies(arrivals, source, new_ids, new_values, policy)
   require destination.has(parent), every id, _ in arrivals { not destination.has(id) }
   require every id in @originals { @gaps.get(id)?.parent != parent }
   claim every _, arrival in arrivals { arrival.node.parent != parent }
 
-  unfold @has_copies(arrivals, source, new_ids, policy)
+  unfold @has_copies(arrivals, source, new_ids, new_values, policy)
 }
 
 internal proof fn Plan.copies_have_arrived<Id, Kind: Key + Copy + Owned, Value: Copy + Owned>(
@@ -329,9 +334,10 @@ internal proof fn Plan.copies_have_arrived<Id, Kind: Key + Copy + Owned, Value: 
   new_tree: Tree<Id, Kind, Value>,
   new_ids: Map<Id, Id>,
   arrivals: Map<Id, Arrival<Id, Kind, Value>>,
+  new_values: Map<Id, Value>,
   policy: pure fn(Kind) -> Policy,
 ) {
-  require @has_copies(arrivals, source, new_ids, policy),
+  require @has_copies(arrivals, source, new_ids, new_values, policy),
     tree.is_union_of(new_tree.by_id, destination, arrivals)
   claim references.have_arrived(source, @originals, new_ids, new_tree)
 }
@@ -378,6 +384,7 @@ internal proof fn Plan.equals_still_fit<Id, Kind: Key + Copy + Owned, Value: Cop
   selection: [Id],
   destination: Tree<Id, Kind, Value>,
   arrivals: Map<Id, Arrival<Id, Kind, Value>>,
+  new_values: Map<Id, Value>,
   policy: pure fn(Kind) -> Policy,
   content: pure fn(Value) -> Content,
 ) {
@@ -391,7 +398,7 @@ internal proof fn Plan.equals_still_fit<Id, Kind: Key + Copy + Owned, Value: Cop
     tree.keeps_order(reuse.tree.children(parent), destination.children(parent))
   }
 
-  require @has_copies(arrivals, source, reuse.new_ids, policy), @has_parents(source)
+  require @has_copies(arrivals, source, reuse.new_ids, new_values, policy), @has_parents(source)
   require @reuses_only_equals(source, selection, destination, policy, content)
 
   claim every id in reuse.reused { reuse.is_right_at(id, selection, policy, content) }
@@ -402,7 +409,7 @@ internal proof fn Plan.equals_still_fit<Id, Kind: Key + Copy + Owned, Value: Cop
       reuse.tree.children(id) == destination.children(id)
     }
   } by {
-    @only_gaps_are_filled(source, destination, reuse.new_ids, arrivals, policy, id)
+    @only_gaps_are_filled(source, destination, reuse.new_ids, arrivals, new_values, policy, id)
     reuse.tree.has_same_children(destination, arrivals, id)
   }
 

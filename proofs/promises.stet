@@ -45,14 +45,16 @@ proof fn Copied.copies_are_right(
   source: Tree<Id, Kind, Value>,
   destination: Tree<Id, Kind, Value>,
   arrivals: Map<Id, Arrival<Id, Kind, Value>>,
+  new_values: Map<Id, Value>,
   policy: pure fn(Kind) -> Policy,
 ) {
   require @follows(decided, destination, arrivals), decided.keeps_apart(@new_ids)
-  require decided.has_copies(arrivals, source, @new_ids, policy)
+  require decided.has_copies(arrivals, source, @new_ids, new_values, policy)
+  require every id, _ in new_values { @renamed.has(id) }
   claim @is_faithful(source, policy, decided.counterparts)
   claim @adds_each_once(destination) by { unfold decided.keeps_apart(@new_ids) }
 
-  unfold decided.has_copies(arrivals, source, @new_ids, policy)
+  unfold decided.has_copies(arrivals, source, @new_ids, new_values, policy)
 }
 
 proof fn Copied.parents_follow_gaps(
@@ -61,10 +63,11 @@ proof fn Copied.parents_follow_gaps(
   source: Tree<Id, Kind, Value>,
   destination: Tree<Id, Kind, Value>,
   arrivals: Map<Id, Arrival<Id, Kind, Value>>,
+  new_values: Map<Id, Value>,
   policy: pure fn(Kind) -> Policy,
 ) {
   require @follows(decided, destination, arrivals),
-    decided.has_copies(arrivals, source, @new_ids, policy)
+    decided.has_copies(arrivals, source, @new_ids, new_values, policy)
   claim every id in decided.originals {
     @new_ids.get(id) is some(new_id)
       and if decided.gaps.get(id) is some(gap) {
@@ -74,7 +77,7 @@ proof fn Copied.parents_follow_gaps(
       }
   }
 
-  unfold decided.has_copies(arrivals, source, @new_ids, policy)
+  unfold decided.has_copies(arrivals, source, @new_ids, new_values, policy)
 }
 
 proof fn Copied.parents_are_right(
@@ -86,14 +89,15 @@ proof fn Copied.parents_are_right(
   place: Place<Id>,
   definitions_in: Id?,
   arrivals: Map<Id, Arrival<Id, Kind, Value>>,
+  new_values: Map<Id, Value>,
   policy: pure fn(Kind) -> Policy,
 ) {
   require @follows(decided, destination, arrivals)
-  require decided.has_copies(arrivals, source, @new_ids, policy)
+  require decided.has_copies(arrivals, source, @new_ids, new_values, policy)
   require decided.has_right_gaps(source, selection, destination, place, definitions_in)
   claim @has_right_parents(source, selection, destination, place, definitions_in)
 
-  @parents_follow_gaps(decided, source, destination, arrivals, policy)
+  @parents_follow_gaps(decided, source, destination, arrivals, new_values, policy)
   unfold @has_right_parents(source, selection, destination, place, definitions_in)
   unfold decided.has_right_gaps(source, selection, destination, place, definitions_in)
 }
@@ -139,12 +143,14 @@ proof fn Copied.nothing_is_split<Id, Kind, Value, Content: Key + Copy + Owned>(
   selection: [Id],
   destination: Tree<Id, Kind, Value>,
   arrivals: Map<Id, Arrival<Id, Kind, Value>>,
+  new_values: Map<Id, Value>,
   policy: pure fn(Kind) -> Policy,
   content: pure fn(Value) -> Content,
 ) {
   require @follows(decided, destination, arrivals),
     @is_complete(source, selection, policy, decided.counterparts)
-  require decided.has_copies(arrivals, source, @new_ids, policy), decided.splits_nothing(source)
+  require decided.has_copies(arrivals, source, @new_ids, new_values, policy),
+    decided.splits_nothing(source)
   require @reuses_only_equals(source, selection, destination, policy, content, decided.counterparts)
   claim @copies_whole(source)
 
@@ -176,6 +182,6 @@ proof fn Copied.nothing_is_split<Id, Kind, Value, Content: Key + Copy + Owned>(
     unfold decided.splits_nothing(source)
   }
 
-  @parents_follow_gaps(decided, source, destination, arrivals, policy)
+  @parents_follow_gaps(decided, source, destination, arrivals, new_values, policy)
   unfold @copies_whole(source)
 }

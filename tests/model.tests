@@ -367,6 +367,7 @@ test "a call is refused for its first mistake, and only if it has one" {
       :out_of_ids => "ran out"
       :repeated_id(_) => "repeated"
       :splits_definition(_, _) => "split"
+      :names_taken(_) | :cannot_rename(_) => panic("nothing has a name")
     })
   }
 

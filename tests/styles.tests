@@ -27,6 +27,15 @@ pub fn name_of(value: Text) -> Text? {
   if value.cut(':') is (name, some(_)) { name } else { none }
 }
 
+pub fn numbered(value: Text, number: Int) -> Text { value.replace(":", " {number}:") }
+
+// Drops any number at the end of a value's name.
+pub fn unnumbered(value: Text) -> Text {
+  (name, some(rest)) = value.cut(':') else return value
+  (stem, some(last)) = name.cut_last(' ') else return value
+  if last.to_u64() is none { value } else { "{stem}:{rest}" }
+}
+
 pub fn paste(
   source: Document,
   selection: [Int],
@@ -47,9 +56,10 @@ pub fn paste(
       last_id += 1
       last_id
     },
-    value => value,
+    unnumbered,
     name_of,
     choice,
+    numbered,
   )
 }
 
@@ -61,6 +71,7 @@ pub fn entries(copied: Pasted) -> Text {
       var entry = "{id}>{copied.new_ids[id]}"
       if copied.reused.has(id) { entry.add(" reused") }
       if copied.adopted.has(id) { entry.add(" adopted") }
+      if copied.renamed.has(id) { entry.add(" renamed") }
       entry
     })
     .join(", ")
