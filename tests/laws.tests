@@ -4,7 +4,7 @@ import ./worlds { Outcome, SmallTree, Value, World, world }
 // Describes what a node shows, following its children and the references that are brought.
 fn appearance(given: World, tree: SmallTree, id: Int, depth: Int) -> Text {
   node = tree.by_id[id]
-  Value { shape, label } = given.content(node.value)
+  Value { shape, label, name: _ } = given.content(node.value)
   if depth == 0 { return "{shape}/{label}" }
   children = tree.children(id).map(child => appearance(given, tree, child, depth - 1))
   uses = node.references.filter(each => given.policies[each.kind] is :bring).map(each => {
@@ -101,4 +101,39 @@ test "pasting again brings no definition, unless one is tied to the selection" {
   }
 
   expect tried > 300
+}
+
+// Lists the names that an editor would show in its panel of styles and symbols.
+fn panel(tree: SmallTree, parent: Int? = none) -> List<Int> {
+  tree.children(parent).flat_map(id => {
+    if tree.by_id[id].value.name is some(name) { [name].list() } else { panel(tree, id) }
+  })
+}
+
+test "a paste never adds a second definition with some name" {
+  for seed in 0..3000 {
+    given = worlds.named_world(seed)
+
+    // The model checks the refusals.
+    copied = given.paste() catch _ { continue }
+    (before, after) = (panel(given.destination), panel(copied.tree))
+    for name in after {
+      expect after.count(each => each == name) == max(1, before.count(each => each == name))
+    }
+  }
+}
+
+// Describes all that a caller can see of a paste, in the order that it's given.
+fn ending(given: World) -> Text {
+  var drawn = 0
+  copied = given.paste_counting(edit drawn) catch error { return "{error} after {drawn}" }
+  Outcome { tree, new_ids, reused, loose, adopted, renamed } = copied
+  "{tree.nodes()} {new_ids} {reused} {loose} {adopted} {renamed} after {drawn}"
+}
+
+test "if nothing has a name, the choices make no difference" {
+  for seed in 0..2000 {
+    given = worlds.any_world(seed)
+    expect ending(World { ..given, choices: [:use_theirs, :ask] }) == ending(given)
+  }
 }

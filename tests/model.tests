@@ -1,7 +1,7 @@
 // Compares the package with a slow, plain statement of its rules, which uses paths and repeated
 // passes where the package uses positions and worklists.
 import branches { CopyError, LooseReference, Node, Reference }
-import ./worlds { Kind, Outcome, SmallNode, SmallTree, World, world }
+import ./worlds { Kind, Outcome, SmallNode, SmallTree, Value, World, world }
 
 // Returns a node and its ancestors, innermost first.
 fn lineage(tree: SmallTree, id: Int?) -> List<Int> {
@@ -25,6 +25,58 @@ fn is_selected(given: World, id: Int) -> Bool {
   lineage(given.source, id).any(each => given.selection.has(each))
 }
 
+fn name_at(tree: SmallTree, id: Int) -> Int? { tree.by_id[id].value.name }
+
+// Returns the named definition that a node is in.
+fn named_holder(tree: SmallTree, id: Int?) -> Int? {
+  lineage(tree, id).last_where(each => name_at(tree, each) is not none)
+}
+
+fn named_definitions(tree: SmallTree) -> List<Int> {
+  tree.nodes().map(node => node.id).filter(id => named_holder(tree, id) == id)
+}
+
+fn namesake(given: World, definition: Int) -> Int? {
+  same = named_definitions(given.destination)
+    .filter(id => name_at(given.destination, id) == name_at(given.source, definition))
+  if same.has(definition) { definition } else { same.first() }
+}
+
+// Returns the definition that bringing a node would adopt, unless a larger one is brought.
+fn to_adopt(given: World, id: Int) -> Int? {
+  definition = try named_holder(given.source, id)
+  is_chosen = given.choice(try name_at(given.source, definition)) is :use_theirs
+  if is_chosen and namesake(given, definition) is not none and not is_selected(given, id) {
+    definition
+  } else {
+    none
+  }
+}
+
+// Whether a node is an unselected one of an adopted definition.
+fn is_adopted(given: World, needed: Set<Int>, id: Int) -> Bool {
+  given.source.has(id)
+    and to_adopt(given, id) is some(definition)
+    and not needed.has(definition)
+    and needed.any(user => given.source.by_id[user].references.any(each => {
+      given.policies[each.kind] is :bring
+        and each.target is some(target)
+        and given.source.has(target)
+        and to_adopt(given, target) == definition
+    }))
+}
+
+fn counterpart_of(given: World, id: Int) -> Int? {
+  World { source, destination, .. } = given
+  if named_holder(source, id) == id { return namesake(given, id) }
+  parent = try source.by_id[id].parent
+  above = try counterpart_of(given, parent)
+  ours = source.children(parent).filter(each => name_at(source, each) == name_at(source, id))
+  theirs =
+    destination.children(above).filter(each => name_at(destination, each) == name_at(source, id))
+  theirs.get(try ours.find(id))
+}
+
 fn needed_by(given: World) -> Set<Int> {
   var needed = Set.of(given.selection)
   for _ in 0..given.source.by_id.size {
@@ -33,7 +85,8 @@ fn needed_by(given: World) -> Set<Int> {
       for reference in given.source.by_id[id].references {
         if given.policies[reference.kind] is :bring
             and reference.target is some(target)
-            and given.source.has(target) {
+            and given.source.has(target)
+            and to_adopt(given, target) is none {
           needed.add(target)
         }
       }
@@ -84,7 +137,9 @@ fn is_equal(
 
     for index, reference in a.references {
       other = b.references[index].target
-      is_same = if reference.target is not some(target) or not needed.has(target) {
+      is_same = if reference.target is some(part) and is_adopted(given, needed, part) {
+        other == counterpart_of(given, part)
+      } else if reference.target is not some(target) or not needed.has(target) {
         other == reference.target or (other is none and given.policies[reference.kind] is :clear)
       } else if other is not some(counterpart) or not destination.has(counterpart) {
         false
@@ -152,6 +207,7 @@ fn is_in_use(given: World, needed: Set<Int>, originals: [SmallNode], id: Int) ->
   given.destination.nodes()
       .any(node => node.id == id or node.references.any(each => each.target == id))
     or (not needed.has(id)
+      and not is_adopted(given, needed, id)
       and originals.any(
         node => node.references.any(
           each => each.target == id and given.policies[each.kind] is not :clear
@@ -159,8 +215,57 @@ fn is_in_use(given: World, needed: Set<Int>, originals: [SmallNode], id: Int) ->
       ))
 }
 
+// Whether a node's copy will have a named ancestor.
+fn lands_under_name(given: World, needed: Set<Int>, id: Int) -> Bool {
+  if selected_roots(given).has(id) {
+    named_holder(given.destination, parent_of_copy(given, id)) is not none
+  } else if given.source.by_id[id].parent is some(parent) and needed.has(parent) {
+    name_at(given.source, parent) is not none or lands_under_name(given, needed, parent)
+  } else {
+    named_holder(given.destination, given.definitions_in) is not none
+  }
+}
+
+// Returns the values of the copies that are renamed.
+fn renamed_by(given: World, needed: Set<Int>, originals: [SmallNode]) -> Map<Int, Value>
+    fails CopyError<Int> {
+  arriving = originals.filter(
+    node => node.value.name is not none and not lands_under_name(given, needed, node.id)
+  )
+  if arriving.is_empty() { return Map() }
+
+  var names = named_definitions(given.destination).map(id => name_at(given.destination, id))
+  var clashing = List<SmallNode>()
+  for node in arriving {
+    if names.has(node.value.name) { clashing.push(node) } else { names.push(node.value.name) }
+  }
+
+  asked = clashing.filter(node => node.value.name is some(name) and given.choice(name) is :ask)
+  if not asked.is_empty() { fail :names_taken(asked.map(node => node.id)) }
+
+  var values = Map<Int, Value>()
+  for node in clashing {
+    tries = List.filled_by(names.size + 1, at => given.rename(node.value, at + 2))
+    last = tries.find_where(each => not names.has(each.name)) else fail :cannot_rename(node.id)
+    if tries[last].name is none or Set.of(tries[..last].map(each => each.name)).size < last {
+      fail :cannot_rename(node.id)
+    }
+
+    values[node.id] = tries[last]
+    names.push(tries[last].name)
+  }
+
+  values
+}
+
 // `drawn` is the number of identifiers that were taken from the supply.
-data Table { new_ids: Map<Int, Int>, reused: Set<Int>, drawn: Int = 0 }
+data Table {
+  new_ids: Map<Int, Int>,
+  reused: Set<Int>,
+  adopted: Set<Int> = Set(),
+  new_values: Map<Int, Value>,
+  drawn: Int = 0,
+}
 
 fn expected_table(given: World) -> Table {
   needed = needed_by(given)
@@ -168,7 +273,19 @@ fn expected_table(given: World) -> Table {
   originals = originals_of(given, needed, reused)
   free = given.supply.filter(id => not is_in_use(given, needed, originals, id))
 
-  var expected = Table { new_ids: reused, reused: Set.of(reused.keys()) }
+  var expected = Table {
+    new_ids: reused,
+    reused: Set.of(reused.keys()),
+    new_values: renamed_by(given, needed, originals),
+  }
+
+  for id, _ in given.source.by_id {
+    if is_adopted(given, needed, id) and counterpart_of(given, id) is some(counterpart) {
+      expected.new_ids[id] = counterpart
+      expected.adopted.add(id)
+    }
+  }
+
   for at, original in originals {
     expected.new_ids[original.id] = free[at]
     expected.drawn = 1 + (given.supply.find(free[at]) else panic("it's from the supply"))
@@ -188,22 +305,27 @@ fn checked_paste(given: World) -> Outcome? {
   }
 
   expect mistake is none
-  expect Table { new_ids: copied.new_ids, reused: copied.reused, drawn } == expected_table(given)
+  Outcome { tree, new_ids, reused, adopted, renamed, .. } = copied
+  new_values = Map.of(renamed.keys(), id => (id, tree.by_id[new_ids[id]].value))
+  expect Table { new_ids, reused, adopted, new_values, drawn } == expected_table(given)
   check_tree_and_report(given, copied)
   copied
 }
 
 // Builds the new tree from a list, in which siblings come in their order.
 fn check_tree_and_report(given: World, copied: Outcome) {
-  new_ids = copied.new_ids
+  (new_ids, needed) = (copied.new_ids, needed_by(given))
   var nodes = given.destination.nodes(), loose = List<LooseReference<Int>>()
   for original in given.source.nodes().sorted_by(node => not is_selected(given, node.id)) {
-    if not new_ids.has(original.id) or copied.reused.has(original.id) { continue }
+    if not needed.has(original.id) or copied.reused.has(original.id) { continue }
     id = new_ids[original.id]
     var references = List<Reference<Int, Kind>>()
     for index, Reference { kind, target } in original.references {
       if target is some(inner) and new_ids.has(inner) {
         references.push(Reference { kind, target: new_ids[inner] })
+      } else if target is some(part) and is_adopted(given, needed, part) {
+        references.push(Reference { kind, target: none })
+        loose.push(LooseReference { node: id, index, target: part, reason: :no_counterpart })
       } else if target is some(outer) and given.policies[kind] is :clear {
         references.push(Reference { kind, target: none })
         loose.push(LooseReference { node: id, index, target: outer, reason: :cleared })
@@ -228,7 +350,14 @@ fn check_tree_and_report(given: World, copied: Outcome) {
       }
     }
 
-    nodes.insert(at, Node { id, parent, value: original.value, references })
+    // A renamed value has been checked along with the table.
+    value = if copied.renamed.has(original.id) {
+      copied.tree.by_id[id].value
+    } else {
+      original.value
+    }
+
+    nodes.insert(at, Node { id, parent, value, references })
   }
 
   for node in given.destination.nodes() {
@@ -341,6 +470,7 @@ fn refusal(given: World) -> CopyError<Int>? {
   }
 
   originals = originals_of(given, needed, reused)
+  _ = renamed_by(given, needed, originals) catch error { return error }
   var wanted = originals.size
   for at, id in given.supply {
     if wanted == 0 { break }
@@ -390,4 +520,44 @@ test "it agrees when the destination is the source, with one reference changed" 
       }
     }
   }
+}
+
+// Whether a reused node has a reference to an adopted one.
+fn reuses_through_adopted(given: World, copied: Outcome) -> Bool {
+  copied.reused.any(id => given.source.by_id[id].references.any(each => {
+    each.target is some(target) and copied.adopted.has(target)
+  }))
+}
+
+test "it agrees when values have names, on a first paste and a second" {
+  set_time_limit(120s)
+  var seen = Map<Text, Int>()
+  for seed in 0..8000 {
+    first = worlds.named_world(seed)
+    copied = checked_paste(first) else {
+      if refusal(first) is some(:names_taken(_)) { seen.increment("asked") }
+      if refusal(first) is some(:cannot_rename(_)) { seen.increment("not renamed") }
+      continue
+    }
+
+    if not copied.adopted.is_empty() { seen.increment("adopted") }
+    if copied.renamed.size > 1 { seen.increment("renamed several") }
+    if copied.loose.any(each => each.reason is :no_counterpart) { seen.increment("no counterpart") }
+    if first.selection.any(
+      id => first.source.by_id[id].parent is some(parent) and copied.adopted.has(parent)
+    ) {
+      seen.increment("selected part")
+    }
+
+    second = World { ..first, destination: copied.tree }
+    if checked_paste(second) is some(again) and reuses_through_adopted(second, again) {
+      seen.increment("reused")
+    }
+  }
+
+  expect seen.size == 7 and seen.all((_, count) => count > 100)
+}
+
+test "it agrees on other named seeds too" (seed: Int) {
+  _ = checked_paste(worlds.named_world(seed))
 }

@@ -1,11 +1,11 @@
 // Small random inputs. They have few values and overlapping identifiers, so that ties, loops and
 // near misses are common.
-import branches { Copied, Node, Place, Policy, Reference, Tree }
+import branches { Choice, Copied, Node, Place, Policy, Reference, Tree }
 import random { Rng }
 
 // There are more kinds than policies, so some always share one.
 pub type Kind = fill | stroke | link | layer
-pub data Value { shape: Int, label: Int }
+pub data Value { shape: Int, label: Int, name: Int? = none }
 
 pub type SmallTree = Tree<Int, Kind, Value>
 pub type SmallNode = Node<Int, Kind, Value>
@@ -20,11 +20,30 @@ pub data World {
   supply: List<Int>,
   policies: Map<Kind, Policy>,
   ignores_labels: Bool,
+  // The names take these in turn. With none, a paste uses the calls that don't take names.
+  choices: List<Choice> = [],
+  renaming: Renaming = :counts_up,
+}
+
+pub type Renaming = counts_up | depends_on_shape | goes_round | gives_up
+
+pub fn World.choice(self, name: Int) -> Choice { @choices[name % @choices.size] }
+
+pub fn World.rename(self, value: Value, number: Int) -> Value {
+  name = value.name else panic("only a value with a name is renamed")
+  new_name: Int? = match @renaming {
+    :counts_up => name + number - 1
+    :depends_on_shape => name + number * (1 + value.shape)
+    :goes_round => (name + number) % 3
+    :gives_up => if number == 2 { name + 1 } else { none }
+  }
+
+  Value { ..value, name: new_name }
 }
 
 // Returns a value without the part that doesn't count.
 pub fn World.content(self, value: Value) -> Value {
-  if @ignores_labels { Value { ..value, label: 0 } } else { value }
+  if @ignores_labels { Value { ..value, label: 0, name: none } } else { value }
 }
 
 pub fn World.paste(self) -> Outcome {
@@ -34,6 +53,22 @@ pub fn World.paste(self) -> Outcome {
 
 // `drawn` counts the calls of the supply.
 pub fn World.paste_counting(self, edit drawn: Int) -> Outcome {
+  if not @choices.is_empty() {
+    return branches.duplicate_named(
+      @source,
+      @selection,
+      @destination,
+      @place,
+      @definitions_in,
+      kind => @policies[kind],
+      () => @draw(edit drawn),
+      value => @content(value),
+      value => value.name,
+      name => @choice(name),
+      (value, number) => @rename(value, number),
+    )
+  }
+
   if @ignores_labels {
     return branches.duplicate_by(
       @source,
@@ -183,6 +218,57 @@ pub fn picked_world(seed: Int) -> World {
 
   rng.shuffle(edit given.selection)
   given
+}
+
+// Each of the kinds above in turn.
+pub fn any_world(seed: Int) -> World {
+  match seed.floor_mod(4) {
+    0 => world(seed)
+    1 => careless_world(seed)
+    2 => crowded_world(seed)
+    else => picked_world(seed)
+  }
+}
+
+// This one has a few names, which the versions of a node usually share. Its destination may have
+// traded identifiers, so that a counterpart has the identifier of some other node of the source.
+pub fn named_world(seed: Int) -> World {
+  given = any_world(seed)
+  var rng = random.new(seed ^ 0x5eed)
+  usual = List.filled_by(20, _ => random_name(edit rng))
+  var ours = given.source.nodes(), theirs = given.destination.nodes()
+  for edit node in ours { node.value.name = usual[node.id] }
+  for edit node in theirs {
+    node.value.name = if rng.chance(0.9) { usual[node.id % 20] } else { random_name(edit rng) }
+  }
+
+  choices: List<Choice> = [:use_theirs, :use_theirs, :use_theirs, :keep_both, :keep_both, :ask]
+  World {
+    ..given,
+    source: SmallTree.of(ours),
+    destination: SmallTree.of(if rng.chance(0.5) { traded(theirs, edit rng) } else { theirs }),
+    choices: List.filled_by(3, _ => choices[rng.below(choices.size)]),
+    renaming: Renaming.all[rng.below(Renaming.all.size)],
+  }
+}
+
+fn random_name(edit rng: Rng) -> Int? {
+  if rng.chance(0.5) { some(rng.below(4)) } else { none }
+}
+
+fn traded(nodes: [SmallNode], edit rng: Rng) -> List<SmallNode> {
+  var ids = nodes.map(node => node.id)
+  rng.shuffle(edit ids)
+  new_ids = Map.of_pairs(List.filled_by(ids.size, at => (nodes[at].id, ids[at])))
+  nodes.map(node => Node {
+    ..node,
+    id: new_ids[node.id],
+    parent: node.parent.map(id => new_ids[id]),
+    references: node.references.map(each => Reference {
+      ..each,
+      target: each.target.map(id => new_ids.get(id) else id),
+    }),
+  })
 }
 
 fn random_nodes(edit rng: Rng) -> List<SmallNode> {
