@@ -1,6 +1,6 @@
 // A copy's work has to be in proportion to its trees. Each case draws a few definitions, and
 // repeats them so often that comparing each with each would be far over the limit.
-import branches { Node, Policy, Reference, Tree }
+import branches { Copied, Node, Policy, Reference, Tree }
 import random
 import tasks
 
@@ -93,10 +93,13 @@ fn document(parts: [Part], numbering: Numbering) -> List<BigNode> {
 }
 
 // The test fails if a copy is stopped at its limit.
+fn limits_for(source: BigTree, nodes: [BigNode]) -> tasks.Limits {
+  tasks.Limits { cpu: :total(work_for_each_node * (source.by_id.size + nodes.size)) }
+}
+
 fn paste(source: BigTree, nodes: [BigNode]) -> BigTree {
   destination = BigTree.of(nodes)
-  limits = tasks.Limits { cpu: :total(work_for_each_node * (source.by_id.size + nodes.size)) }
-  tasks.isolated(limits: limits, () => {
+  tasks.isolated(limits: limits_for(source, nodes), () => {
     var next = 100_000
     copied = branches.duplicate(
       source,
@@ -147,4 +150,42 @@ test "so does a paste into a document whose definitions have traded identifiers"
   set_time_limit(240s)
   nodes = document(random_parts(each(0..100)), source_numbering)
   expect paste(BigTree.of(nodes), shuffled(nodes)).by_id.size > nodes.size
+}
+
+// Only the grid has a name, so each reference to one of its cells has to name a counterpart.
+fn paste_adopting(source: BigTree, nodes: [BigNode]) -> Copied<Int, Policy, Int> {
+  destination = BigTree.of(nodes)
+  tasks.isolated(limits: limits_for(source, nodes), () => {
+    var next = 100_000
+    branches.duplicate_named(
+      source,
+      [0],
+      destination,
+      :last_in(none),
+      none,
+      kind => kind,
+      () => {
+        next += 1
+        next
+      },
+      value => value,
+      value => if value == -2 { some(value) } else { none },
+      _ => :use_theirs,
+      (value, _) => value,
+    )
+  })
+}
+
+test "so does one that adopts the grid, whether or not its cells have counterparts" {
+  set_time_limit(240s)
+  parts = random_parts(each(0..100))
+  source = BigTree.of(document(parts, source_numbering))
+  for numbering in destination_numberings {
+    nodes = document(parts, numbering)
+    for destination in [nodes, nodes.filter(node => node.parent is none)] {
+      first = paste_adopting(source, destination)
+      expect first.adopted.size == 1 + destination.count(node => node.parent is not none)
+      expect paste_adopting(source, first.tree.nodes()).adopted == first.adopted
+    }
+  }
 }
