@@ -1,5 +1,7 @@
 // Decides which named definitions are adopted, and pairs their nodes with their namesakes'.
 
+part proofs/adoption
+
 import ./names { Choice, named_branches }
 import ./references { Policy }
 import ./tree { Tree }
@@ -13,6 +15,18 @@ pub fn find_counterparts<Id: Key + Copy + Owned, Kind: Key + Copy + Owned, Value
   name_of: pure fn(Value) -> Name?,
   choice: pure fn(Name) -> Choice,
 ) -> Map<Id, Id?> {
+  claim if names.has_no_names(source, name_of) { identical(result, Map<Id, Id?>()) }
+  claim every id, _ in result {
+    not references.is_needed(source, selection, policy, result, id)
+  }
+
+  claim every _, counterpart in result {
+    if counterpart is some(id) { destination.has(id) }
+  }
+
+  claim never panics
+  claim terminates
+
   namesakes = find_namesakes(source, destination, name_of, choice)
 
   // A selection that the source lacks is refused when the plan is made.
@@ -27,7 +41,35 @@ pub fn find_counterparts<Id: Key + Copy + Owned, Kind: Key + Copy + Owned, Value
 
   adopted = source.with_descendants(roots.keys())
   pairs = pair_off(source, adopted, destination, roots, name_of)
-  Map.of(adopted.difference(needed).keys(), id => (id, pairs.get(id)))
+  var counterparts = Map<Id, Id?>()
+  for id in adopted {
+    invariant every each: Id {
+      counterparts.has(each) == (adopted.has(each) and not needed.has(each) and not _rest.has(each))
+    }
+
+    invariant every each, counterpart in counterparts { counterpart == pairs.get(each) }
+
+    if not needed.has(id) { counterparts[id] = pairs.get(id) }
+  }
+
+  proof wanted_parts_are_adopted(source, namesakes.keys(), roots.keys(), wanted)
+  prove every id in needed {
+    every target: Id {
+      if source.follows(id, target, (kind, _) => policy(kind) is :bring)
+          and not needed.has(target) {
+        adoptable.has(target) and wanted.has(target)
+      }
+    }
+  } by {
+    prove not source.is_step(
+      id,
+      target,
+      (kind, next) => policy(kind) is :bring and not adoptable.has(next),
+    )
+  }
+
+  proof nothing_else_is_needed(source, selection, needed, policy, counterparts)
+  counterparts
 }
 
 // Returns the namesake of each named definition that has one, and has the choice `:use_theirs`.
@@ -37,6 +79,13 @@ fn find_namesakes<Id: Key + Copy + Owned, Kind: Key + Copy + Owned, Value: Copy 
   name_of: pure fn(Value) -> Name?,
   choice: pure fn(Name) -> Choice,
 ) -> Map<Id, Id> {
+  claim every id, namesake in result {
+    names.name_at(source, id, name_of) is not none and destination.has(namesake)
+  }
+
+  claim never panics
+  claim terminates
+
   ours = names.definitions(source, named_branches(source, name_of), name_of)
   if ours.is_empty() { return Map() }
 
@@ -44,11 +93,19 @@ fn find_namesakes<Id: Key + Copy + Owned, Kind: Key + Copy + Owned, Value: Copy 
   theirs = names.definitions(destination, in_order, name_of)
   var first_with = Map<Name, Id>()
   for id, name in theirs {
+    invariant every each, first in first_with { theirs.get(first) == each }
+
     if not first_with.has(name) { first_with[name] = id }
   }
 
   var namesakes = Map<Id, Id>()
   for id, name in ours {
+    invariant every done, namesake in namesakes {
+      ours.get(done) is some(shared)
+        and theirs.get(namesake) == shared
+        and choice(shared) is :use_theirs
+    }
+
     if first_with.get(name) is some(first) and choice(name) is :use_theirs {
       namesakes[id] = if theirs.get(id) == name { id } else { first }
     }
@@ -63,6 +120,18 @@ fn unmet_targets<Id: Key + Copy + Owned, Kind: Key + Copy + Owned, Value: Copy +
   needed: Set<Id>,
   policy: pure fn(Kind) -> Policy,
 ) -> List<Id?> {
+  proved require every id in needed { source.has(id) }
+  claim source.has_each(result)
+  claim every id in needed {
+    every target: Id {
+      if source.follows(id, target, (kind, _) => policy(kind) is :bring) {
+        needed.has(target) or result.has(target)
+      }
+    }
+  }
+
+  claim never panics
+
   var targets = List<Id?>()
   for id in needed {
     for target in source.followed(id, (kind, _) => policy(kind) is :bring) {
@@ -81,6 +150,11 @@ fn pair_off<Id: Key + Copy + Owned, Kind: Key + Copy + Owned, Value: Copy + Owne
   roots: Map<Id, Id>,
   name_of: pure fn(Value) -> Name?,
 ) -> Map<Id, Id> {
+  proved require every _, namesake in roots { destination.has(namesake) }
+  claim every _, counterpart in result { destination.has(counterpart) }
+  claim never panics
+  claim terminates
+
   // Many definitions may share a namesake, so its children are grouped just once.
   theirs = children_by_name(destination, destination.with_descendants(roots.values()), name_of)
   var pairs = copy roots
@@ -101,6 +175,12 @@ fn children_by_name<Id: Key + Copy + Owned, Kind: Key + Copy + Owned, Value: Cop
   parents: Set<Id>,
   name_of: pure fn(Value) -> Name?,
 ) -> Map<(Id, Name?), List<Id>> {
+  claim every _, children in result {
+    every child in children { tree.has(child) }
+  }
+
+  claim never panics
+
   var groups = Map<(Id, Name?), List<Id>>()
   for parent in parents {
     for child in tree.children(parent) {

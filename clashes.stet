@@ -14,12 +14,19 @@ internal fn settle<Id: Key + Copy + Owned, Kind: Key + Copy + Owned, Value: Copy
   choice: pure fn(Name) -> Choice,
   rename: pure fn(Value, Int) -> Value,
 ) -> Map<Id, Value> fails CopyError<Id> {
+  proved require decided.has_parents(source)
+  claim if names.has_no_names(source, name_of) { succeeds and result.is_empty() }
+  claim if fails problem { problem is :names_taken(_) | :cannot_rename(_) }
+  claim never panics
+  claim terminates
+
   // This saves the calls that have no names from looking up each copy.
   if source.by_id.all((_, node) => name_of(node.value) is none) { return Map() }
 
   theirs = named_branches(destination, name_of)
   var taken = Set.of(names.definitions(destination, theirs, name_of).values())
   clashing = reserve_names(new_definitions(decided, source, theirs, name_of), edit taken)
+  prove every id, _ in clashing { decided.originals.has(id) and source.has(id) }
   to_ask = clashing.filter((_, name) => choice(name) is :ask).keys()
   if not to_ask.is_empty() { fail :names_taken(to_ask) }
 
@@ -40,6 +47,11 @@ fn new_definitions<Id: Key + Copy + Owned, Kind: Key + Copy + Owned, Value: Copy
   theirs: Set<Id>,
   name_of: pure fn(Value) -> Name?,
 ) -> Map<Id, Name> {
+  proved require every id in decided.originals { source.has(id) }
+  claim every id, _ in result { decided.originals.has(id) }
+  claim never panics
+  claim terminates
+
   roots = decided.originals.filter(id => {
     name_of(source.by_id[id].value) is not none or goes_under(decided, id, theirs)
   })
@@ -59,6 +71,8 @@ fn reserve_names<Id: Key + Copy + Owned, Name: Key + Copy + Owned>(
   arriving: Map<Id, Name>,
   edit taken: Set<Name>,
 ) -> Map<Id, Name> {
+  claim every id, name in result { arriving.get(id) == name }
+
   var clashing = Map<Id, Name>()
   for id, name in arriving {
     if not taken.add(name) { clashing[id] = name }
@@ -75,9 +89,12 @@ fn with_free_name<Value: Copy + Owned, Name: Key + Copy + Owned>(
   name_of: pure fn(Value) -> Name?,
   rename: pure fn(Value, Int) -> Value,
 ) -> Value? {
+  claim never panics
+  claim terminates
+
   var tried = Set<Name>()
   loop {
-    decreases taken.size - tried.size
+    decreases taken.keys().count(each => not tried.has(each))
 
     renamed = rename(value, tried.size + 2)
     name = try name_of(renamed)

@@ -350,12 +350,29 @@ internal fn Plan.assign_ids(self, taken: Set<Id>, fresh_id: fn() -> Id?) -> Map<
   var new_ids = fresh.assign(@originals, taken, fresh_id)
   spec drawn = new_ids
   for id, equal in @equals {
-    invariant every original in @originals { new_ids.get(original) == drawn.get(original) }
+    invariant every each: Id {
+      new_ids.get(each)
+        == if @equals.has(each) and not _rest.has(each) {
+          @equals.get(each)
+        } else {
+          drawn.get(each)
+        }
+    }
 
     new_ids[id] = equal
   }
 
+  spec unadopted = new_ids
   for id, counterpart in @counterparts {
+    invariant every each: Id {
+      new_ids.get(each)
+        == if @counterparts.get(each) is some(some(entry)) and not _rest.has(each) {
+          some(entry)
+        } else {
+          unadopted.get(each)
+        }
+    }
+
     if counterpart is some(theirs) { new_ids[id] = theirs }
   }
 

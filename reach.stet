@@ -79,7 +79,12 @@ internal fn Tree.followed(self, id: Id, should_follow: pure fn(Kind, Id) -> Bool
   })
 }
 
-spec fn Tree.follows(self, id: Id, target: Id, should_follow: pure fn(Kind, Id) -> Bool) -> Bool {
+internal spec fn Tree.follows(
+  self,
+  id: Id,
+  target: Id,
+  should_follow: pure fn(Kind, Id) -> Bool,
+) -> Bool {
   opaque
 
   claim if result { @has(target) }
@@ -98,7 +103,7 @@ internal spec fn Tree.is_step(
   @children(id).has(next) or @follows(id, next, should_follow)
 }
 
-spec fn Tree.is_closed(
+internal spec fn Tree.is_closed(
   self,
   roots: [Id],
   ids: [Id],

@@ -219,3 +219,16 @@ internal proof fn Tree.branches_have_descendants(self, ids: List<Id>, roots: [Id
 
   unfold @leads_to(roots, id, (_, _) => false)
 }
+
+internal proof fn Tree.within_is_closed(self, roots: [Id]) {
+  claim every root in roots { @is_within(roots, root) }
+  claim every id: Id {
+    if @parent_of(id) is some(parent) and @is_within(roots, parent) { @is_within(roots, id) }
+  } by {
+    if @parent_of(id) is some(parent) {
+      prove @is_step(parent, id, (_, _) => false)
+      unfold @leads_to(roots, parent, (_, _) => false)
+      unfold @leads_to(roots, id, (_, _) => false)
+    }
+  }
+}
