@@ -228,6 +228,8 @@ pub fn duplicate_named<Id: Key + Copy + Owned, Kind: Key + Copy + Owned, Value: 
 ) -> Copied<Id, Kind, Value> fails CopyError<Id> {
   spec counterparts = find_counterparts(source, selection, old destination, policy, name_of, choice)
 
+  claim if succeeds { names.adds_no_clash(result.tree, old destination, name_of) }
+  claim if succeeds { result.renames_as_told(source, name_of, choice, rename) }
   claim if succeeds { result.adopts(counterparts) }
   claim if succeeds { result.is_complete(source, selection, policy, counterparts) }
   claim if succeeds { result.is_faithful(source, policy, counterparts) }
@@ -341,6 +343,17 @@ pub fn duplicate_named<Id: Key + Copy + Owned, Kind: Key + Copy + Owned, Value: 
       arrivals,
       new_values,
       policy,
+    )
+    copied.names_are_right(
+      decided,
+      source,
+      old destination,
+      arrivals,
+      new_values,
+      policy,
+      name_of,
+      choice,
+      rename,
     )
   }
 

@@ -14,11 +14,73 @@ pub spec fn name_at<Id: Key + Copy + Owned, Kind: Key + Copy + Owned, Value: Cop
   if tree.by_id.get(id) is some(node) { name_of(node.value) } else { none }
 }
 
+pub spec fn named_nodes<Id: Key + Copy + Owned, Kind: Key + Copy + Owned, Value: Copy + Owned, Name: Key + Copy + Owned>(
+  tree: Tree<Id, Kind, Value>,
+  name_of: pure fn(Value) -> Name?,
+) -> [Id] {
+  opaque
+
+  claim result.size <= tree.by_id.size
+  claim every id: Id { result.has(id) == (name_at(tree, id, name_of) is not none) }
+
+  tree.by_id.keys().filter(id => name_at(tree, id, name_of) is not none)
+}
+
+// Whether a child of this parent has a named ancestor.
+pub spec fn is_under_name<Id: Key + Copy + Owned, Kind: Key + Copy + Owned, Value: Copy + Owned, Name: Key + Copy + Owned>(
+  tree: Tree<Id, Kind, Value>,
+  parent: Id?,
+  name_of: pure fn(Value) -> Name?,
+) -> Bool {
+  parent is some(id) and tree.is_within(named_nodes(tree, name_of), id)
+}
+
+// A named definition has a name, and no named ancestor.
+pub spec fn is_definition<Id: Key + Copy + Owned, Kind: Key + Copy + Owned, Value: Copy + Owned, Name: Key + Copy + Owned>(
+  tree: Tree<Id, Kind, Value>,
+  id: Id,
+  name_of: pure fn(Value) -> Name?,
+) -> Bool {
+  name_at(tree, id, name_of) is not none and not is_under_name(tree, tree.parent_of(id), name_of)
+}
+
+// Whether each named definition that's new in a tree is the only one with its name.
+pub spec fn adds_no_clash<Id: Key + Copy + Owned, Kind: Key + Copy + Owned, Value: Copy + Owned, Name: Key + Copy + Owned>(
+  tree: Tree<Id, Kind, Value>,
+  before: Tree<Id, Kind, Value>,
+  name_of: pure fn(Value) -> Name?,
+) -> Bool {
+  opaque
+  every id, _ in tree.by_id {
+    every other, _ in tree.by_id {
+      if not before.has(id)
+          and other != id
+          and is_definition(tree, id, name_of)
+          and is_definition(tree, other, name_of) {
+        name_at(tree, id, name_of) != name_at(tree, other, name_of)
+      }
+    }
+  }
+}
+
 pub spec fn has_no_names<Id: Key + Copy + Owned, Kind: Key + Copy + Owned, Value: Copy + Owned, Name: Key + Copy + Owned>(
   tree: Tree<Id, Kind, Value>,
   name_of: pure fn(Value) -> Name?,
 ) -> Bool {
   every _, node in tree.by_id { name_of(node.value) is none }
+}
+
+// Whether a value comes from renaming one that the caller didn't want to be asked about.
+pub spec fn is_renaming_of<Value: Copy + Owned, Name: Key + Copy + Owned>(
+  value: Value,
+  original: Value,
+  name_of: pure fn(Value) -> Name?,
+  choice: pure fn(Name) -> Choice,
+  rename: pure fn(Value, Int) -> Value,
+) -> Bool {
+  name_of(original) is some(name)
+    and choice(name) is not :ask
+    and any number: Int { number >= 2 and identical(value, rename(original, number)) }
 }
 
 // Returns the nodes that have a name, or an ancestor with one. The outermost of them are the named
@@ -27,15 +89,20 @@ internal fn named_branches<Id: Key + Copy + Owned, Kind: Key + Copy + Owned, Val
   tree: Tree<Id, Kind, Value>,
   name_of: pure fn(Value) -> Name?,
 ) -> Set<Id> {
+  claim every id: Id { result.has(id) == is_under_name(tree, id, name_of) }
+  claim every id: Id {
+    if name_at(tree, id, name_of) is not none { result.has(id) }
+  }
+
   claim tree.are_branches(result)
   claim never panics
   claim terminates
 
-  tree.with_descendants(tree.by_id.filter_map((id, node) => if name_of(node.value) is none {
-    none
-  } else {
-    some(id)
-  }))
+  named =
+    tree.by_id.filter_map((id, node) => if name_of(node.value) is none { none } else { some(id) })
+  prove every id: Id { named.has(id) == (name_at(tree, id, name_of) is not none) }
+  proof tree.same_roots_hold_the_same(named, named_nodes(tree, name_of))
+  tree.with_descendants(named)
 }
 
 // Returns the name of each named definition, in the order that it has among the named branches.

@@ -217,3 +217,20 @@ pub spec fn Copied.adopts(self, counterparts: Map<Id, Id?>) -> Bool {
       @new_ids.get(id) == counterpart and not @reused.has(id)
     }
 }
+
+// Each node that's listed as renamed was copied, and its copy's value came from renaming its own.
+pub spec fn Copied.renames_as_told<Id, Kind, Value, Name: Key + Copy + Owned>(
+  self,
+  source: Tree<Id, Kind, Value>,
+  name_of: pure fn(Value) -> Name?,
+  choice: pure fn(Name) -> Choice,
+  rename: pure fn(Value, Int) -> Value,
+) -> Bool {
+  opaque
+  every id in @renamed {
+    @is_copied(id)
+      and source.by_id.get(id) is some(original)
+      and @tree.by_id.get(@new_ids[id]) is some(node)
+      and names.is_renaming_of(node.value, original.value, name_of, choice, rename)
+  }
+}

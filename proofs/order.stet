@@ -232,3 +232,11 @@ internal proof fn Tree.within_is_closed(self, roots: [Id]) {
     }
   }
 }
+
+internal proof fn Tree.same_roots_hold_the_same(self, roots: [Id], others: [Id]) {
+  require every id: Id { roots.has(id) == others.has(id) }
+  claim every id: Id { @is_within(roots, id) == @is_within(others, id) } by {
+    unfold @leads_to(roots, id, (_, _) => false)
+    unfold @leads_to(others, id, (_, _) => false)
+  }
+}

@@ -185,3 +185,42 @@ proof fn Copied.nothing_is_split<Id, Kind, Value, Content: Key + Copy + Owned>(
   @parents_follow_gaps(decided, source, destination, arrivals, new_values, policy)
   unfold @copies_whole(source)
 }
+
+proof fn Copied.names_are_right<Id, Kind, Value, Name: Key + Copy + Owned>(
+  self,
+  decided: Plan<Id>,
+  source: Tree<Id, Kind, Value>,
+  destination: Tree<Id, Kind, Value>,
+  arrivals: Map<Id, Arrival<Id, Kind, Value>>,
+  new_values: Map<Id, Value>,
+  policy: pure fn(Kind) -> Policy,
+  name_of: pure fn(Value) -> Name?,
+  choice: pure fn(Name) -> Choice,
+  rename: pure fn(Value, Int) -> Value,
+) {
+  require @follows(decided, destination, arrivals), @copies_whole(source)
+  require decided.has_copies(arrivals, source, @new_ids, new_values, policy)
+  require clashes.keeps_names_apart(new_values, decided, source, destination, name_of)
+  require every id in @renamed { new_values.has(id) }
+  require every id, value in new_values {
+    decided.originals.has(id)
+      and source.by_id.get(id) is some(original)
+      and names.is_renaming_of(value, original.value, name_of, choice, rename)
+  }
+
+  claim names.adds_no_clash(@tree, destination, name_of)
+  claim @renames_as_told(source, name_of, choice, rename)
+
+  unfold decided.has_copies(arrivals, source, @new_ids, new_values, policy)
+  outcome = clashes.Outcome {
+    decided,
+    source,
+    destination,
+    tree: @tree,
+    new_ids: @new_ids,
+    new_values,
+  }
+
+  prove outcome.follows_plan(name_of) by { unfold @copies_whole(source) }
+  outcome.names_are_unique(name_of)
+}
