@@ -2,7 +2,7 @@
 
 part proofs/adoption
 
-import ./names { Choice, named_branches }
+import ./names { Choice, may_adopt, name_at, named_branches }
 import ./references { Policy }
 import ./tree { Tree }
 
@@ -20,8 +20,16 @@ pub fn find_counterparts<Id: Key + Copy + Owned, Kind: Key + Copy + Owned, Value
     not references.is_needed(source, selection, policy, result, id)
   }
 
-  claim every _, counterpart in result {
-    if counterpart is some(id) { destination.has(id) }
+  // Nothing is adopted unless the caller chose that, and no node stands for one with another name.
+  claim result.is_empty() or any roots: List<Id> {
+    holds_only_chosen(result, roots, source, destination, name_of, choice)
+  }
+
+  claim every id, counterpart in result {
+    if counterpart is some(theirs) {
+      destination.has(theirs)
+        and name_at(destination, theirs, name_of) == name_at(source, id, name_of)
+    }
   }
 
   claim never panics
@@ -69,7 +77,21 @@ pub fn find_counterparts<Id: Key + Copy + Owned, Kind: Key + Copy + Owned, Value
   }
 
   proof nothing_else_is_needed(source, selection, needed, policy, counterparts)
+  prove holds_only_chosen(counterparts, roots.keys(), source, destination, name_of, choice)
   counterparts
+}
+
+pub spec fn holds_only_chosen<Id: Key + Copy + Owned, Kind: Key + Copy + Owned, Value: Copy + Owned, Name: Key + Copy + Owned>(
+  counterparts: Map<Id, Id?>,
+  roots: [Id],
+  source: Tree<Id, Kind, Value>,
+  destination: Tree<Id, Kind, Value>,
+  name_of: pure fn(Value) -> Name?,
+  choice: pure fn(Name) -> Choice,
+) -> Bool {
+  opaque
+  (every root in roots { may_adopt(root, source, destination, name_of, choice) })
+    and every id, _ in counterparts { source.is_within(roots, id) }
 }
 
 // Returns the namesake of each named definition that has one, and has the choice `:use_theirs`.
@@ -79,8 +101,9 @@ fn find_namesakes<Id: Key + Copy + Owned, Kind: Key + Copy + Owned, Value: Copy 
   name_of: pure fn(Value) -> Name?,
   choice: pure fn(Name) -> Choice,
 ) -> Map<Id, Id> {
-  claim every id, namesake in result {
-    names.name_at(source, id, name_of) is not none and destination.has(namesake)
+  claim are_named_alike(result, source, destination, name_of)
+  claim every id, _ in result {
+    name_at(source, id, name_of) is not none and may_adopt(id, source, destination, name_of, choice)
   }
 
   claim never panics
@@ -150,8 +173,8 @@ fn pair_off<Id: Key + Copy + Owned, Kind: Key + Copy + Owned, Value: Copy + Owne
   roots: Map<Id, Id>,
   name_of: pure fn(Value) -> Name?,
 ) -> Map<Id, Id> {
-  proved require every _, namesake in roots { destination.has(namesake) }
-  claim every _, counterpart in result { destination.has(counterpart) }
+  proved require are_named_alike(roots, source, destination, name_of)
+  claim are_named_alike(result, source, destination, name_of)
   claim never panics
   claim terminates
 
@@ -175,8 +198,8 @@ fn children_by_name<Id: Key + Copy + Owned, Kind: Key + Copy + Owned, Value: Cop
   parents: Set<Id>,
   name_of: pure fn(Value) -> Name?,
 ) -> Map<(Id, Name?), List<Id>> {
-  claim every _, children in result {
-    every child in children { tree.has(child) }
+  claim every group, children in result {
+    every child in children { tree.has(child) and name_at(tree, child, name_of) == group.1 }
   }
 
   claim never panics

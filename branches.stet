@@ -262,7 +262,7 @@ pub fn duplicate_named<Id: Key + Copy + Owned, Kind: Key + Copy + Owned, Value: 
   }
 
   // A call is refused if it names a node that isn't there. Otherwise it's only refused for a
-  // selected branch inside a definition, or for its supply.
+  // selected branch inside a definition, for a name, or for its supply.
   claim if succeeds {
     refusals.has_no_mistake(source, selection, old destination, place, definitions_in)
   }
@@ -274,6 +274,10 @@ pub fn duplicate_named<Id: Key + Copy + Owned, Kind: Key + Copy + Owned, Value: 
   claim if fails problem and problem is :splits_definition(_, _) {
     refusals.has_no_mistake(source, selection, old destination, place, definitions_in)
       and refusals.is_split(problem, source, selection, policy, counterparts)
+  }
+
+  claim if fails problem and problem is :names_taken(_) | :cannot_rename(_) {
+    refusals.is_for_names(problem, source, name_of, choice)
   }
 
   claim if fails :repeated_id(id) { fresh.times_offered(id) == 2 }

@@ -5,6 +5,7 @@ part proofs/clashes
 import ./errors { CopyError }
 import ./names { Choice, is_definition, is_under_name, name_at, named_branches, named_nodes }
 import ./plan { Plan }
+import ./refusals
 import ./tree { Tree }
 
 // Returns the new value of each copy that has to be renamed, by its old identifier.
@@ -31,6 +32,7 @@ internal fn settle<Id: Key + Copy + Owned, Kind: Key + Copy + Owned, Value: Copy
 
   claim if names.has_no_names(source, name_of) { succeeds and result.is_empty() }
   claim if fails problem { problem is :names_taken(_) | :cannot_rename(_) }
+  claim if fails problem { refusals.is_for_names(problem, source, name_of, choice) }
   claim never panics
   claim terminates
 

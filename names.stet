@@ -70,6 +70,24 @@ pub spec fn has_no_names<Id: Key + Copy + Owned, Kind: Key + Copy + Owned, Value
   every _, node in tree.by_id { name_of(node.value) is none }
 }
 
+// Whether a node is a named definition that has a namesake, and the choice `:use_theirs`.
+pub spec fn may_adopt<Id: Key + Copy + Owned, Kind: Key + Copy + Owned, Value: Copy + Owned, Name: Key + Copy + Owned>(
+  id: Id,
+  source: Tree<Id, Kind, Value>,
+  destination: Tree<Id, Kind, Value>,
+  name_of: pure fn(Value) -> Name?,
+  choice: pure fn(Name) -> Choice,
+) -> Bool {
+  opaque
+  is_definition(source, id, name_of)
+    and name_at(source, id, name_of) is some(name)
+    and choice(name) is :use_theirs
+    and any namesake: Id {
+      is_definition(destination, namesake, name_of)
+        and name_at(destination, namesake, name_of) == name
+    }
+}
+
 // Whether a value comes from renaming one that the caller didn't want to be asked about.
 pub spec fn is_renaming_of<Value: Copy + Owned, Name: Key + Copy + Owned>(
   value: Value,

@@ -142,7 +142,8 @@ fn find_needed<Id: Key + Copy + Owned, Kind: Key + Copy + Owned, Value: Copy + O
   claim never panics
   claim terminates
 
-  reached = source.reach(selection, (kind, next) => is_brought(kind, next, policy, counterparts))
+  reached =
+    source.reach(selection, (kind, next) => policy(kind) is :bring and not counterparts.has(next))
   needed = source.in_order(reached)
 
   prove every id in needed {
@@ -150,7 +151,11 @@ fn find_needed<Id: Key + Copy + Owned, Kind: Key + Copy + Owned, Value: Copy + O
       if reference.target is some(target)
           and source.has(target)
           and is_brought(reference.kind, target, policy, counterparts) {
-        source.is_step(id, target, (kind, next) => is_brought(kind, next, policy, counterparts))
+        source.is_step(
+          id,
+          target,
+          (kind, next) => policy(kind) is :bring and not counterparts.has(next),
+        )
       }
     }
   }

@@ -24,7 +24,7 @@ pub data LooseReference<Id> { node: Id, index: Int, target: Id, reason: Reason }
 
 // Whether a reference takes its target along. The keys of `counterparts` are the unselected nodes
 // of adopted definitions, here and throughout.
-pub fn is_brought<Id: Key + Copy + Owned, Kind: Key + Copy + Owned>(
+pub spec fn is_brought<Id: Key + Copy + Owned, Kind: Key + Copy + Owned>(
   kind: Kind,
   target: Id,
   policy: pure fn(Kind) -> Policy,
@@ -192,7 +192,11 @@ pub spec fn is_needed<Id: Key + Copy + Owned, Kind: Key + Copy + Owned, Value: C
   counterparts: Map<Id, Id?>,
   id: Id,
 ) -> Bool {
-  source.leads_to(selection, id, (kind, target) => is_brought(kind, target, policy, counterparts))
+  source.leads_to(
+    selection,
+    id,
+    (kind, next) => policy(kind) is :bring and not counterparts.has(next),
+  )
 }
 
 // Whether a node has a reference to this target, of a kind that isn't cleared, and the target

@@ -1,6 +1,7 @@
 // The terms of the claims that say when a copy is refused.
 
 import ./errors { CopyError }
+import ./names { Choice, name_at }
 import ./references { Policy, is_needed, would_keep }
 import ./tree { Place, Tree }
 
@@ -60,6 +61,25 @@ pub spec fn is_split<Id: Key + Copy + Owned, Kind: Key + Copy + Owned, Value: Co
     and if source.parent_of(definition) is some(above) {
       not is_needed(source, selection, policy, counterparts, above)
     }
+}
+
+// Whether a failure is about nodes with names, which are to be asked about or renamed as it says.
+pub spec fn is_for_names<Id: Key + Copy + Owned, Kind: Key + Copy + Owned, Value: Copy + Owned, Name: Key + Copy + Owned>(
+  problem: CopyError<Id>,
+  source: Tree<Id, Kind, Value>,
+  name_of: pure fn(Value) -> Name?,
+  choice: pure fn(Name) -> Choice,
+) -> Bool {
+  opaque
+  if problem is :names_taken(ids) {
+    not ids.is_empty() and every id in ids {
+      name_at(source, id, name_of) is some(name) and choice(name) is :ask
+    }
+  } else {
+    problem is :cannot_rename(id)
+      and name_at(source, id, name_of) is some(name)
+      and choice(name) is not :ask
+  }
 }
 
 // Whether the destination has or names each of these, or else a needed node would go on naming it.

@@ -1,6 +1,18 @@
-// Why the selection doesn't lead to any node that's adopted.
+// What's known of counterparts, and why the selection doesn't lead to any node that's adopted.
 
 part of adoption
+
+spec fn are_named_alike<Id: Key + Copy + Owned, Kind: Key + Copy + Owned, Value: Copy + Owned, Name: Key + Copy + Owned>(
+  pairs: Map<Id, Id>,
+  source: Tree<Id, Kind, Value>,
+  destination: Tree<Id, Kind, Value>,
+  name_of: pure fn(Value) -> Name?,
+) -> Bool {
+  every ours, theirs in pairs {
+    destination.has(theirs)
+      and name_at(destination, theirs, name_of) == name_at(source, ours, name_of)
+  }
+}
 
 proof fn wanted_parts_are_adopted<Id: Key + Copy + Owned, Kind: Key + Copy + Owned, Value: Copy + Owned>(
   source: Tree<Id, Kind, Value>,
@@ -59,7 +71,7 @@ proof fn nothing_else_is_needed<Id: Key + Copy + Owned, Kind: Key + Copy + Owned
   prove source.is_closed(
     selection,
     needed.keys(),
-    (kind, target) => references.is_brought(kind, target, policy, counterparts),
+    (kind, next) => policy(kind) is :bring and not counterparts.has(next),
   )
   prove every id: Id {
     if references.is_needed(source, selection, policy, counterparts, id) { needed.has(id) }
@@ -67,7 +79,7 @@ proof fn nothing_else_is_needed<Id: Key + Copy + Owned, Kind: Key + Copy + Owned
     unfold source.leads_to(
       selection,
       id,
-      (kind, target) => references.is_brought(kind, target, policy, counterparts),
+      (kind, next) => policy(kind) is :bring and not counterparts.has(next),
     )
   }
 }
