@@ -58,27 +58,47 @@ internal fn settle<Id: Key + Copy + Owned, Kind: Key + Copy + Owned, Value: Copy
   if not to_ask.is_empty() { fail :names_taken(to_ask) }
 
   spec reserved = taken
+  new_values = rename_all(clashing, source, edit taken, name_of, rename)
+  proof names_are_apart(
+    new_values, arriving, old_names, reserved, taken, decided, source, destination, theirs, name_of,
+  )
+  new_values
+}
+
+fn rename_all<Id: Key + Copy + Owned, Kind: Key + Copy + Owned, Value: Copy + Owned, Name: Key + Copy + Owned>(
+  clashing: Map<Id, Name>,
+  source: Tree<Id, Kind, Value>,
+  edit taken: Set<Name>,
+  name_of: pure fn(Value) -> Name?,
+  rename: pure fn(Value, Int) -> Value,
+) -> Map<Id, Value> fails CopyError<Id> {
+  proved require every id, _ in clashing { source.has(id) }
+  claim if succeeds {
+    every id: Id { result.has(id) == clashing.has(id) }
+  }
+
+  claim if succeeds {
+    are_renamings(result, source, rename) and have_new_names(result, old taken, taken, name_of)
+  }
+
+  claim if fails problem { problem is :cannot_rename(id) and clashing.has(id) }
+  claim never panics
+  claim terminates
+
   var new_values = Map<Id, Value>()
   for id, _ in clashing {
     invariant every each: Id {
       new_values.has(each) == (clashing.has(each) and not _rest.has(each))
     }
 
-    invariant every done, value in new_values {
-      source.by_id.get(done) is some(original)
-        and names.is_renaming_of(value, original.value, name_of, choice, rename)
-    }
-
-    invariant every name in reserved { taken.has(name) }
-    invariant have_new_names(new_values, reserved, taken, name_of)
+    invariant are_renamings(new_values, source, rename)
+    invariant every name in old taken { taken.has(name) }
+    invariant have_new_names(new_values, old taken, taken, name_of)
 
     new_values[id] = with_free_name(source.by_id[id].value, edit taken, name_of, rename)
       else fail :cannot_rename(id)
   }
 
-  proof names_are_apart(
-    new_values, arriving, old_names, reserved, taken, decided, source, destination, theirs, name_of,
-  )
   new_values
 }
 

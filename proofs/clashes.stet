@@ -37,6 +37,18 @@ spec fn may_be_definition<Id: Key + Copy + Owned, Kind: Key + Copy + Owned, Valu
     }
 }
 
+spec fn are_renamings<Id: Key + Copy + Owned, Kind: Key + Copy + Owned, Value: Copy + Owned>(
+  new_values: Map<Id, Value>,
+  source: Tree<Id, Kind, Value>,
+  rename: pure fn(Value, Int) -> Value,
+) -> Bool {
+  every id, value in new_values {
+    source.by_id.get(id) is some(original) and any number: Int {
+      number >= 2 and identical(value, rename(original.value, number))
+    }
+  }
+}
+
 // Whether each value has a name of its own, which wasn't reserved and is now taken.
 spec fn have_new_names<Id: Key + Copy + Owned, Value: Copy + Owned, Name: Key + Copy + Owned>(
   new_values: Map<Id, Value>,

@@ -12,12 +12,15 @@ cd importer
 rm -f src/*.tests
 stet add "$package" scope/branches
 
+# Takes the types of identifiers and values, the function to call, and any further arguments.
 prove_for() {
   cat > src/main.stet <<END
 import scope/branches { Policy, Tree }
 
 type Link = fill | connects_to
 type Drawing = Tree<$1, Link, $2>
+
+pub data Style { name: Text?, number: Int }
 
 table policy(link: Link) -> Policy {
   :fill        => :bring
@@ -28,7 +31,7 @@ pub fn paste(source: Drawing, selection: [$1], into: Drawing, take ids: List<$1>
   claim never panics
   claim terminates
 
-  branches.duplicate(source, selection, into, :last_in(none), none, policy, () => ids.pop()).tree
+  branches.$3(source, selection, into, :last_in(none), none, policy, () => ids.pop()${4-}).tree
 }
 
 fn main() { _ = paste(Drawing.of([]), [], Drawing.of([]), []) }
@@ -36,5 +39,9 @@ END
   stet prove
 }
 
-prove_for Int Text
-prove_for Text Int
+prove_for Int Text duplicate
+prove_for Text Int duplicate
+
+naming='style => style.name, style => style.name.map(name => (copy name, style.number))'
+settling='_ => :use_theirs, (style, number) => Style { ..style, number }'
+prove_for Text Style duplicate_named ", $naming, $settling"
