@@ -58,9 +58,10 @@ demo/main.stet is a longer example.
 | Its result's field | What it is |
 |-|-|
 | `tree` | The destination with the copies in it. |
-| `new_ids` | The table from old identifiers to new, for nodes that were copied or reused. |
+| `new_ids` | The table from old identifiers to new, for nodes that were copied, reused or adopted. |
 | `reused` | The old identifiers of the nodes that were reused. |
-| `loose` | Each reference without a target: its node, its index, what it named, and whether it was `:cleared`, is `:missing`, was `:already_missing` at the destination, or is `:already_empty` in a node that was reused. |
+| `loose` | Each reference without a target: its node, its index, what it named, and whether it was `:cleared`, is `:missing`, was `:already_missing` at the destination, is `:already_empty` in a node that was reused, or has `:no_counterpart`. |
+| `adopted`, `renamed` | The old identifiers of the nodes that were adopted, and of those whose copies were renamed. Like `:no_counterpart`, these only come from `duplicate_named`. |
 
 An `:already_empty` entry means that a reused node's reference has a target in the source, and none in its equal. Its node is the equal, and its target is what the source's reference names. If several nodes reuse the same one, each different target is listed once.
 
@@ -77,27 +78,115 @@ A call reads the whole of both trees, and nothing recurses, so depth doesn't mat
 - The definitions refer to one another, and the branches to themselves, or the other way round.
 - The same reference leads to a whole definition in some of them, and to an identical part of another, or an identical node of the destination, in the rest.
 
+## Named definitions
+Styles and symbols have names, and `duplicate` would add a second "Heading" if the destination's had been edited. `duplicate_named` settles such clashes. This paste asks about them, and then tries again:
+
+```stet
+import scope/branches { Choice, Copied, Node, Policy, Reference, Tree }
+
+type Document = Tree<Int, Policy, Text>
+
+fn name_of(value: Text) -> Text? {
+  if value.cut(':') is (name, some(_)) { name } else { none }
+}
+
+// Turns "Heading: bold" into "Heading 2: bold".
+fn numbered(value: Text, number: Int) -> Text {
+  (name, some(rest)) = value.cut(':') else return value
+  "{name} {number}:{rest}"
+}
+
+// The comparison drops that number. Otherwise the next paste would add a "Heading 3".
+fn unnumbered(value: Text) -> Text {
+  (name, some(rest)) = value.cut(':') else return value
+  (stem, some(last)) = name.cut_last(' ') else return value
+  if last.to_u64() is none { value } else { "{stem}:{rest}" }
+}
+
+fn paste(source: Document, into: Document, answers: Map<Text, Choice>) -> Copied<Int, Policy, Text> {
+  var last_id = 99
+  branches.duplicate_named(
+    source, [2], into, :last_in(none), none, kind => kind,
+    () => {
+      last_id += 1
+      last_id
+    },
+    unnumbered, name_of, name => answers.get(name) else :ask, numbered,
+  )
+}
+
+fn main() {
+  article = Document.of([
+    Node { id: 1, value: "Heading: bold" },
+    Node { id: 2, value: "text", references: [Reference { kind: :bring, target: 1 }] },
+  ])
+  letter = Document.of([Node { id: 10, value: "Heading: light" }])
+
+  first = paste(article, letter, Map()) catch :names_taken(ids) {
+    // An editor would ask its user about these names, all in one dialog.
+    names = ids.filter_map(id => name_of(article.by_id[id].value))
+    paste(article, letter, Map.of(names, name => (copy name, Choice.keep_both)))
+  }
+
+  Console.print(first.tree.by_id[first.new_ids[1]].value)  // Heading 2: bold
+
+  // This one reuses "Heading 2", so there's nothing to ask.
+  second = paste(article, first.tree, Map())
+  Console.print("{second.new_ids[1] == first.new_ids[1]}")  // true
+}
+```
+
+It takes `duplicate_by`'s arguments, and then these.
+
+| Argument | What it is |
+|-|-|
+| `name_of` | Returns a value's name, which can be of any type that a Map's key can, or `none`. |
+| `choice` | Returns `:use_theirs`, `:keep_both` or `:ask` for a name. It may be called for any name in the source. |
+| `rename` | Returns a value with another name, given a number. |
+
+A *named definition* is a node with a name and no named ancestor. Its *namesake* is the destination's named definition with that name: the one with the same identifier, or else the first in document order.
+
+**Adopting.** With `:use_theirs`, a named definition that has a namesake is *adopted* if a copied or reused node would bring it, or an unselected part of it. The two needn't be equal. It isn't copied, brings nothing, and its own references aren't reported. One that's selected, or inside a larger definition that's brought, is never adopted.
+- The root's *counterpart* is the namesake. A node's nth child with some name, or with none, pairs with its counterpart's nth such child. The table gives each counterpart, except that a selected part is still copied, and the table gives its copy.
+- A copy's reference of any kind to an unselected node of an adopted definition points at its counterpart. If there's none, it's emptied and reported as `:no_counterpart`.
+- A definition with such a reference only equals a branch whose reference names that very counterpart, or is empty if there's none.
+
+**Renaming.** Whatever isn't adopted is reused or copied as usual. A copy *clashes* if it would be a named definition in the new tree, and its name belongs to an earlier such copy, or to a named definition of the destination. Copies are taken in the order that they take identifiers.
+- If any that clash have the choice `:ask`, the call fails with `:names_taken`, which lists their old identifiers.
+- Otherwise each is renamed, whatever its choice. Its original value is tried with 2, 3 and so on, until no other named definition of the new tree has the name. If that gives no name, or the same one twice, the call fails with `:cannot_rename`.
+
+Both refusals come after that of a split definition, and before any identifier is drawn.
+
+Adopting or renaming a million definitions takes 2 to 4 s. **Renaming takes quadratic time if many copies have the same name,** since each starts again from 2. So 10,000 of them call `rename` 50 million times.
+
 ## What's proved
 **Every tree,** whether it was built or copied into, is a tree. No two nodes have the same identifier, each is among its parent's children once and among no others, and its ancestors lead to the top level. `nodes()` lists each node once. `Tree.of` keeps just the nodes that it's given, or fails with a fault that the list really has.
 
-**For every copy that succeeds:**
-- Each selected node is copied. The table has every child of a node that's in it, and every target to bring that the source has. It has nothing that the selection doesn't lead to in that way.
-- A copy has its original's value and references. Each reference to a node in the table points at that node's entry, whatever its kind. Any other is cleared or kept as the policy says.
+**For every copy that succeeds,** by any of the three calls:
+- Each selected node is copied. If a node is copied or reused, so is each of its children, and each target to bring that the source has, unless that's in an adopted definition. Nothing is copied or reused that the selection doesn't lead to in that way, so nothing arrives that only an adopted definition needed.
+- A copy has its original's references, and its value unless it's listed as renamed. Each reference to a node in the table points at that node's entry, whatever its kind. One to an adopted definition's node that has no counterpart is emptied. Any other is cleared or kept as the policy says.
 - Whatever is copied is whole, definitions included. Each child of a copied node is copied too, and goes under that node's copy.
 - Each new node is the copy of exactly one node, and no node is copied twice.
 - A selected branch goes under the parent that its place gives, a definition under `definitions_in`, and any other copy under its parent's copy.
 - The destination's nodes keep their parents, values and references, and their order among themselves. A new node never becomes the target of one of those references, or of a kept one.
-- What's reused was at the destination, and is equal to its definition even after the copy. However far you follow children and references through the table's nodes, the two have the same values (as your comparison sees them), numbers of children and kinds of reference. A reference that leaves the table names the same identifier in both, or is empty in the equal if it would be cleared. equality.stet has the exact terms.
+- What's reused was at the destination, and is equal to its definition even after the copy. However far you follow children and references through the copied and reused nodes, the two have the same values (as your comparison sees them), numbers of children and kinds of reference. A reference to an adopted definition's node names its counterpart in the equal, or is empty there if it has none. Any other that leaves the table names the same identifier in both, or is empty in the equal if it would be cleared. equality.stet has the exact terms.
 - A definition is reused whole, apart from any selected branch in it. The table gives each of its nodes the same part of the equal, and the references among those nodes land on those parts.
 - Whether a node was copied or reused, each of its references that had a target in the source, and is empty in its entry, is reported. So is every reference that names no node of the new tree, and no reference that has a target is.
 
-**Every call ends, and none panics,** as long as your own functions return, memory lasts and std works as it says. A copy is refused if a selected node, the node for a selected branch's place or `definitions_in` isn't there. Otherwise there are only two grounds. One is that a selected branch is inside a definition, and then the error names that branch and the outermost definition that holds it. The other is that the supply gave an identifier twice, or ran out having given fewer free ones than the table would have entries.
+**For `duplicate_named`:**
+- No new named definition shares its name with another in the new tree.
+- A renamed copy has what `rename` gave for its original's value and some number from 2 up, and its choice wasn't `:ask`.
+- An adopted node is in a named definition that has a namesake and the choice `:use_theirs`. It's neither copied nor reused, and its entry is a node of the destination with the same name, or with none if it has none.
+
+The other two calls never adopt, rename or refuse a name.
+
+**Every call ends, and none panics,** as long as your own functions return, memory lasts and std works as it says. A copy is refused if a selected node, the node for a selected branch's place or `definitions_in` isn't there. Otherwise there are only three grounds. One is that a selected branch is inside a definition, and then the error names that branch and the outermost definition that holds it. Another is a name: each node in `:names_taken` has one whose choice is `:ask`, and the node in `:cannot_rename` has one whose choice isn't. The last is that the supply gave an identifier twice, or ran out having given fewer free ones than there are nodes to copy or reuse.
 
 Definitions that nothing tells apart are compared only once. That they're the same is checked on every call, and the proofs rest on that check.
 
-The proofs are for any policy and comparison, and any supply that's read from a list, with Int as the identifiers, kinds and values.
+The proofs are for any policy, comparison, naming, choices and renaming, and any supply that's read from a list, with Int as the identifiers, kinds, values and names.
 
-The package is generic, so its guards stay in your build, and `stet add` counts them and its loops without looking at these proofs. To prove for your own types that it ends and can't panic, put `claim terminates` and `claim never panics` on the function that calls it. That takes about a minute, and slow/importer.sh checks that it works. `must terminate` and `must not panic` still reject the package.
+The package is generic, so its guards stay in your build, and `stet add` counts them and its loops without looking at these proofs. To prove for your own types that it ends and can't panic, put `claim terminates` and `claim never panics` on the function that calls it. That takes a minute or two, and slow/importer.sh checks that it works. `must terminate` and `must not panic` still reject the package.
 
 ## What's only tested
 These are tested by examples, and against a plain model on thousands of small random cases:
@@ -106,8 +195,11 @@ These are tested by examples, and against a plain model on thousands of small ra
 - That a reference which leaves a definition has to leave its equal too, and that a definition which leads back to the selection is copied.
 - The order of new siblings, in a definition too, and where among the old ones they go.
 - Which identifier each copy takes, and that no more are drawn than the copies need.
-- The difference between `:missing` and `:already_missing`, and between `:cleared` and `:already_empty`. Also that the report has no repeats, and lists an empty reference only for a target that it lost.
+- The difference between `:missing` and `:already_missing`, and among `:cleared`, `:already_empty` and `:no_counterpart`. Also that the report has no repeats, and lists an empty reference only for a target that it lost.
+- Which definitions are adopted, and which node is each namesake and counterpart. Code that never adopted anything would pass the proofs.
+- That only the copies which clash are renamed or refused, which number each gets, that `:cannot_rename` is only for a faulty renaming, and the order of the refusals.
+- That `duplicate_named` gives the same answers as the other calls if nothing has a name.
 
 The order of siblings in `Tree.of`, and the order of `nodes()`, are tested on every list of up to four nodes with four identifiers.
 
-Nothing is proved about time or memory. tests/growth.tests limits the work for drawn patterns of similar definitions, and test/large.stet limits time and memory for trees of 200,000 nodes.
+Nothing is proved about time or memory. tests/growth.tests limits the work for drawn patterns of similar definitions, and test/large.stet and test/named.stet limit time and memory for trees of 200,000 nodes.

@@ -134,3 +134,14 @@ test "a definition inside a larger one that's brought is renamed, and not adopte
   expect entries(copied) == "1>101, 2>102 renamed, 3>100"
   expect copied.tree.by_id[102] == node(102, "Heading 2: bold", parent: 101)
 }
+
+test "a paste can ask about the names that are taken, and try again with the answers" {
+  source = article()
+  copied = paste(source, [3], with_heading(), _ => :ask) catch :names_taken(ids) {
+    asked = ids.filter_map(id => styles.name_of(source.by_id[id].value))
+    expect asked == ["Heading"]
+    paste(source, [3], with_heading(), name => if asked.has(name) { :keep_both } else { :ask })
+  }
+
+  expect entries(copied) == "1>101, 2>102 renamed, 3>100"
+}
