@@ -45,11 +45,6 @@ internal fn settle<Id: Key + Copy + Owned, Kind: Key + Copy + Owned, Value: Copy
   theirs = named_branches(destination, name_of)
   var taken = Set.of(names.definitions(destination, theirs, name_of).values())
   spec old_names = taken
-  prove every id: Id {
-    if is_definition(destination, id, name_of) and name_at(destination, id, name_of) is some(name) {
-      old_names.has(name)
-    }
-  }
 
   arriving = new_definitions(decided, source, theirs, name_of)
   clashing = reserve_names(arriving, edit taken)

@@ -150,8 +150,6 @@ proof fn names_are_apart<Id: Key + Copy + Owned, Kind: Key + Copy + Owned, Value
   require have_new_names(new_values, reserved, taken, name_of),
     every id, _ in new_values { arriving.has(id) }
   claim are_apart(new_values, decided, source, destination, theirs, name_of)
-
-  unfold are_apart(new_values, decided, source, destination, theirs, name_of)
 }
 
 // What the names' proof needs to know of a finished copy.

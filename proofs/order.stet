@@ -224,19 +224,10 @@ internal proof fn Tree.within_is_closed(self, roots: [Id]) {
   claim every root in roots { @is_within(roots, root) }
   claim every id: Id {
     if @parent_of(id) is some(parent) and @is_within(roots, parent) { @is_within(roots, id) }
-  } by {
-    if @parent_of(id) is some(parent) {
-      prove @is_step(parent, id, (_, _) => false)
-      unfold @leads_to(roots, parent, (_, _) => false)
-      unfold @leads_to(roots, id, (_, _) => false)
-    }
   }
 }
 
 internal proof fn Tree.same_roots_hold_the_same(self, roots: [Id], others: [Id]) {
   require every id: Id { roots.has(id) == others.has(id) }
-  claim every id: Id { @is_within(roots, id) == @is_within(others, id) } by {
-    unfold @leads_to(roots, id, (_, _) => false)
-    unfold @leads_to(others, id, (_, _) => false)
-  }
+  claim every id: Id { @is_within(roots, id) == @is_within(others, id) }
 }
