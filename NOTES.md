@@ -1,7 +1,7 @@
 # Notes
 
 ## Open questions
-- **May renaming skip the numbers that an earlier copy with the same name has tried?** Each value is tried from 2, since the name that it gets may depend on more than the name that it had. So n copies with one name take about n²/2 renamings.
+- **May a copy keep an identifier that only a dangling reference at the destination names?** The ticket on keeping identifiers only excepts those that a node has. But that old reference would start to point at the copy, against rule 5, and would no longer be reported. So such a copy takes an identifier from the supply. This means that cutting a node and pasting it back doesn't mend the references to it.
 
 ## Rules that must always hold
 1. A reference between two copied nodes points at the copy.
@@ -14,6 +14,8 @@
 8. After `duplicate_named`, no new named definition shares its name with another.
 9. An adopted definition isn't copied, and nothing arrives that only an adopted definition needed.
 10. If nothing has a name, `duplicate_named` gives the same answers as `duplicate_by`.
+11. With `keep_ids`, a copy has its original's identifier, unless a node of the destination has it or a reference there names it. The supply is only called for the other copies.
+12. `keep_ids` changes nothing but the copies' identifiers, and what's drawn from the supply.
 
 ## Other rules
 - Copies keep the source's order, not the selection's. The selection takes its identifiers first, and comes first if definitions go to the same place.
@@ -23,7 +25,7 @@
 - References that were cleared or already missing are reported too, each with its reason, so that a caller can leave some out.
 - A reference that named a node which the source lacks still counts as having had a target, so it's reported as `:cleared` or `:already_empty`.
 - An identifier is taken to mean the same thing in both trees. So a kept reference points at whatever has its identifier at the destination, and one that would be cleared still matches one that names the same identifier. Between unrelated documents, clear or bring a kind instead of keeping it.
-- An identifier counts as in use if a node of the destination has it, or if a reference in the new tree would name it. So a copy may take one that only an emptied reference named, and the report then gives it as that reference's old target.
+- An identifier counts as in use if a node of the destination has it, if a copy keeps it, or if a reference in the new tree would name it. So a copy may take one that only an emptied reference named, and the report then gives it as that reference's old target.
 - A definition inside another that's needed is part of that one, and is copied or reused with it.
 - Of several equals at the destination, the one with the same identifier is reused, or else the first in document order.
 - Each definition chooses its equal for itself, even if definitions refer to one another. So a shape and its gradient that shared one color may end up on two equal colors, and all the members of a loop of identical definitions may reuse one node.
@@ -38,4 +40,4 @@
 - A selected part still counts when its siblings are paired with their counterparts.
 - If a reused node's reference has no counterpart, it's reported as `:already_empty`. `:no_counterpart` is for copies.
 - A node's original name doesn't count as one that renaming gave, so a renaming may return it once. `:cannot_rename` names the first node that fails.
-- The quadratic patterns that README.md lists are accepted as limits.
+- The quadratic patterns that README.md lists are accepted as limits, including that of renaming many copies with one name.
