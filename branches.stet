@@ -44,6 +44,9 @@ pub data Copied<Id: Key + Copy + Owned, Kind: Key + Copy + Owned, Value: Copy + 
 // the same tree. They keep the order that they have in the source. Definitions that are brought
 // along go at the end of `definitions_in`, where none is the top level. The call is refused if one
 // that has to be copied has a selected branch inside it.
+//
+// With `keep_ids`, a copy has its original's identifier, unless a node of the destination has it or
+// a reference there names it. Only the other copies take theirs from `fresh_id`.
 pub fn duplicate<Id: Key + Copy + Owned, Kind: Key + Copy + Owned, Value: Key + Copy + Owned>(
   source: Tree<Id, Kind, Value>,
   selection: [Id],
@@ -52,6 +55,7 @@ pub fn duplicate<Id: Key + Copy + Owned, Kind: Key + Copy + Owned, Value: Key + 
   definitions_in: Id?,
   policy: pure fn(Kind) -> Policy,
   fresh_id: fn() -> Id?,
+  keep_ids: Bool = false,
 ) -> Copied<Id, Kind, Value> fails CopyError<Id> {
   spec no_counterparts = Map<Id, Id?>()
 
@@ -113,7 +117,9 @@ pub fn duplicate<Id: Key + Copy + Owned, Kind: Key + Copy + Owned, Value: Key + 
     }
   }
 
-  duplicate_by(source, selection, destination, place, definitions_in, policy, fresh_id, itself)
+  duplicate_by(
+    source, selection, destination, place, definitions_in, policy, fresh_id, itself, keep_ids,
+  )
 }
 
 fn itself<Value: Copy + Owned>(value: Value) -> Value { value }
@@ -129,6 +135,7 @@ pub fn duplicate_by<Id: Key + Copy + Owned, Kind: Key + Copy + Owned, Value: Cop
   policy: pure fn(Kind) -> Policy,
   fresh_id: fn() -> Id?,
   content: pure fn(Value) -> Content,
+  keep_ids: Bool = false,
 ) -> Copied<Id, Kind, Value> fails CopyError<Id> {
   spec no_counterparts = Map<Id, Id?>()
 
@@ -202,6 +209,7 @@ pub fn duplicate_by<Id: Key + Copy + Owned, Kind: Key + Copy + Owned, Value: Cop
     no_name,
     _ => :keep_both,
     (value, _) => value,
+    keep_ids,
   )
 }
 
@@ -225,6 +233,7 @@ pub fn duplicate_named<Id: Key + Copy + Owned, Kind: Key + Copy + Owned, Value: 
   name_of: pure fn(Value) -> Name?,
   choice: pure fn(Name) -> Choice,
   rename: pure fn(Value, Int) -> Value,
+  keep_ids: Bool = false,
 ) -> Copied<Id, Kind, Value> fails CopyError<Id> {
   spec counterparts = find_counterparts(source, selection, old destination, policy, name_of, choice)
 
@@ -293,9 +302,11 @@ pub fn duplicate_named<Id: Key + Copy + Owned, Kind: Key + Copy + Owned, Value: 
   decided =
     make_plan(source, selection, destination, place, definitions_in, policy, content, to_adopt)
   new_values = clashes.settle(decided, source, destination, name_of, choice, rename)
-  taken = decided.taken_ids(source, destination, policy)
+  var taken = decided.taken_ids(source, destination, policy)
+  kept = if keep_ids { decided.originals.difference(taken) } else { Set<Id>() }
+  taken.add_all(kept)
   proof decided.asks_for_no_more(taken, source, selection, destination, policy)
-  new_ids = decided.assign_ids(taken, fresh_id)
+  new_ids = decided.assign_ids(kept, taken, fresh_id)
   arrivals = decided.arrivals(source, new_ids, new_values, policy)
   proof decided.copies_fit(source, destination, new_ids, arrivals, new_values, policy)
   destination.insert_all(arrivals)

@@ -2,9 +2,11 @@
 
 import ./errors { CopyError }
 
-// Returns a different identifier for each original, passing over those that are taken.
+// Returns a different identifier for each original. Those that are `kept` have their own, and the
+// rest draw theirs, passing over those that are taken, which include the kept ones.
 internal fn assign<Id: Key + Copy + Owned>(
   originals: Set<Id>,
+  kept: Set<Id>,
   taken: Set<Id>,
   supply: fn() -> Id?,
 ) -> Map<Id, Id> fails CopyError<Id> {
@@ -25,7 +27,11 @@ internal fn assign<Id: Key + Copy + Owned>(
     invariant every id: Id { times_offered(id) == Int(offered.has(id)) }
     invariant free_offers(taken) == originals.size - _rest.size()
 
-    new_ids[original] = next_free(edit offered, taken, supply)
+    new_ids[original] = if kept.has(original) {
+      original
+    } else {
+      next_free(edit offered, taken, supply)
+    }
   }
 
   new_ids

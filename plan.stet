@@ -336,9 +336,13 @@ fn Plan.kept_targets<Id, Kind: Key + Copy + Owned, Value: Copy + Owned>(
   })
 }
 
-// Returns the table from old identifiers to new ones.
-internal fn Plan.assign_ids(self, taken: Set<Id>, fresh_id: fn() -> Id?) -> Map<Id, Id>
-    fails CopyError<Id> {
+// Returns the table from old identifiers to new ones. The copies of `kept` keep theirs.
+internal fn Plan.assign_ids(
+  self,
+  kept: Set<Id>,
+  taken: Set<Id>,
+  fresh_id: fn() -> Id?,
+) -> Map<Id, Id> fails CopyError<Id> {
   proved require every id in @originals { not @equals.has(id) }
   proved require @leaves_adopted()
   claim if succeeds { @is_named_by(result) and @keeps_apart(result) }
@@ -352,7 +356,7 @@ internal fn Plan.assign_ids(self, taken: Set<Id>, fresh_id: fn() -> Id?) -> Map<
     fresh.has_run_out<Id>() and fresh.free_offers(taken) < @originals.size
   }
 
-  var new_ids = fresh.assign(@originals, taken, fresh_id)
+  var new_ids = fresh.assign(@originals, kept, taken, fresh_id)
   spec drawn = new_ids
   for id, equal in @equals {
     invariant every each: Id {

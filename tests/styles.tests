@@ -43,6 +43,7 @@ pub fn paste(
   choice: pure fn(Text) -> Choice,
   place: Place<Int> = :last_in(none),
   first_id: Int = 100,
+  keep_ids: Bool = false,
 ) -> Pasted {
   var last_id = first_id - 1
   branches.duplicate_named(
@@ -60,6 +61,7 @@ pub fn paste(
     name_of,
     choice,
     numbered,
+    keep_ids,
   )
 }
 
