@@ -1,4 +1,5 @@
 // What a user would notice if it broke, stated without the rules for matching definitions.
+import branches { LooseReference, Node, Reference }
 import ./worlds { Outcome, SmallTree, Value, World, world }
 
 // Describes what a node shows, following its children and the references that are brought.
@@ -135,5 +136,35 @@ test "if nothing has a name, the choices make no difference" {
   for seed in 0..2000 {
     given = worlds.any_world(seed)
     expect ending(World { ..given, choices: [:use_theirs, :ask] }) == ending(given)
+  }
+}
+
+// Describes a paste in its order, calling each copy by 1000 more than its original's identifier.
+fn without_new_ids(given: World) -> Text {
+  copied = given.paste() catch error { return "{error}" }
+  Outcome { tree, new_ids, reused, loose, adopted, renamed } = copied
+  copies = new_ids.filter((id, _) => not reused.has(id) and not adopted.has(id))
+  aliases = Map.of_pairs(copies.map((id, new_id) => (new_id, 1000 + id)))
+  nodes = tree.nodes().map(node => Node {
+    ..node,
+    id: alias(aliases, node.id),
+    parent: node.parent.map(id => alias(aliases, id)),
+    references: node.references.map(each => Reference {
+      ..each,
+      target: each.target.map(id => alias(aliases, id)),
+    }),
+  })
+
+  entries = new_ids.map((id, new_id) => (id, alias(aliases, new_id)))
+  report = loose.map(each => LooseReference { ..each, node: alias(aliases, each.node) })
+  "{nodes} {entries} {reused} {report} {adopted} {renamed}"
+}
+
+fn alias(aliases: Map<Int, Int>, id: Int) -> Int { aliases.get(id) else id }
+
+test "keeping identifiers changes nothing else" {
+  for seed in 0..3000 {
+    given = World { ..worlds.keeping_world(seed), supply: List.filled_by(80, id => id) }
+    expect without_new_ids(given) == without_new_ids(World { ..given, keep_ids: false })
   }
 }

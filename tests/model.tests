@@ -195,17 +195,30 @@ fn reused_by(given: World, needed: Set<Int>) -> Map<Int, Int> {
   reusable(given, needed, parents + [given.definitions_in])
 }
 
-// Returns the nodes to copy, in the order that they take their identifiers.
+// Returns the nodes to copy, in the order that they arrive.
 fn originals_of(given: World, needed: Set<Int>, reused: Map<Int, Int>) -> List<SmallNode> {
   given.source.nodes()
     .filter(node => needed.has(node.id) and not reused.has(node.id))
     .sorted_by(node => not is_selected(given, node.id))
 }
 
-// Whether a node of the destination has an identifier, or a reference in the new tree names it.
+// A reference at the destination mustn't start to point at a copy.
+fn keeps_id(given: World, original: SmallNode) -> Bool {
+  given.keep_ids and not given.destination.has(original.id) and not is_awaited(given, original.id)
+}
+
+// Whether a dangling reference at the destination names an identifier.
+fn is_awaited(given: World, id: Int) -> Bool {
+  not given.destination.has(id)
+    and given.destination.nodes().any(node => node.references.any(each => each.target == id))
+}
+
+// Whether a node of the destination has an identifier, a copy keeps it, or a reference in the new
+// tree names it.
 fn is_in_use(given: World, needed: Set<Int>, originals: [SmallNode], id: Int) -> Bool {
   given.destination.nodes()
       .any(node => node.id == id or node.references.any(each => each.target == id))
+    or originals.any(node => node.id == id and keeps_id(given, node))
     or (not needed.has(id)
       and not is_adopted(given, needed, id)
       and originals.any(
@@ -286,7 +299,11 @@ fn expected_table(given: World) -> Table {
     }
   }
 
-  for at, original in originals {
+  for original in originals {
+    if keeps_id(given, original) { expected.new_ids[original.id] = original.id }
+  }
+
+  for at, original in originals.filter(node => not keeps_id(given, node)) {
     expected.new_ids[original.id] = free[at]
     expected.drawn = 1 + (given.supply.find(free[at]) else panic("it's from the supply"))
   }
@@ -471,7 +488,7 @@ fn refusal(given: World) -> CopyError<Int>? {
 
   originals = originals_of(given, needed, reused)
   _ = renamed_by(given, needed, originals) catch error { return error }
-  var wanted = originals.size
+  var wanted = originals.count(node => not keeps_id(given, node))
   for at, id in given.supply {
     if wanted == 0 { break }
     if given.supply[..at].has(id) { return :repeated_id(id) }
@@ -560,4 +577,31 @@ test "it agrees when values have names, on a first paste and a second" {
 
 test "it agrees on other named seeds too" (seed: Int) {
   _ = checked_paste(worlds.named_world(seed))
+}
+
+test "it agrees when copies keep their identifiers" {
+  set_time_limit(120s)
+  var seen = Map<Text, Int>()
+  for seed in 0..8000 {
+    given = worlds.keeping_world(seed)
+    copied = checked_paste(given) else {
+      if refusal(given) is some(:out_of_ids | :repeated_id(_)) { seen.increment("poor supply") }
+      continue
+    }
+
+    copies = copied.new_ids.keys().filter(id => not given.destination.has(copied.new_ids[id]))
+    kept = copies.filter(id => copied.new_ids[id] == id)
+    if copies.any(id => is_awaited(given, id)) { seen.increment("awaited") }
+    if kept.is_empty() { continue }
+    seen.increment(if kept.size == copies.size { "all kept" } else { "some kept" })
+    if kept.any(id => copied.renamed.has(id)) { seen.increment("renamed") }
+    if not copied.reused.is_empty() { seen.increment("reused") }
+    if not copied.adopted.is_empty() { seen.increment("adopted") }
+  }
+
+  expect seen.size == 7 and seen.all((_, count) => count > 50)
+}
+
+test "it agrees on other keeping seeds too" (seed: Int) {
+  _ = checked_paste(worlds.keeping_world(seed))
 }

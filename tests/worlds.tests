@@ -23,6 +23,7 @@ pub data World {
   // The names take these in turn. With none, a paste uses the calls that don't take names.
   choices: List<Choice> = [],
   renaming: Renaming = :counts_up,
+  keep_ids: Bool = false,
 }
 
 pub type Renaming = counts_up | depends_on_shape | goes_round | gives_up
@@ -66,6 +67,7 @@ pub fn World.paste_counting(self, edit drawn: Int) -> Outcome {
       value => value.name,
       name => @choice(name),
       (value, number) => @rename(value, number),
+      @keep_ids,
     )
   }
 
@@ -79,6 +81,7 @@ pub fn World.paste_counting(self, edit drawn: Int) -> Outcome {
       kind => @policies[kind],
       () => @draw(edit drawn),
       value => value.shape,
+      @keep_ids,
     )
   }
 
@@ -90,6 +93,7 @@ pub fn World.paste_counting(self, edit drawn: Int) -> Outcome {
     @definitions_in,
     kind => @policies[kind],
     () => @draw(edit drawn),
+    @keep_ids,
   )
 }
 
@@ -250,6 +254,12 @@ pub fn named_world(seed: Int) -> World {
     choices: List.filled_by(3, _ => choices[rng.below(choices.size)]),
     renaming: Renaming.all[rng.below(Renaming.all.size)],
   }
+}
+
+// Each of the kinds above, with names or without, asking for copies to keep their identifiers.
+pub fn keeping_world(seed: Int) -> World {
+  given = if seed.floor_mod(8) < 4 { any_world(seed) } else { named_world(seed) }
+  World { ..given, keep_ids: true }
 }
 
 fn random_name(edit rng: Rng) -> Int? {
