@@ -41,6 +41,7 @@ fn check(
   destination: [BigNode],
   expected: Int,
   place: Place<Int> = :last_in(none),
+  keep_ids: Bool = false,
 ) {
   (from, to) = (BigTree.of(source), BigTree.of(destination))
   size = source.size + destination.size
@@ -59,6 +60,7 @@ fn check(
         next += 1
         next
       },
+      keep_ids,
     ) catch :splits_definition(_, _) {
       return 0
     }
@@ -96,6 +98,11 @@ fn main() {
 
   chain = hub(size, id => node(id, 0, :bring, if id < size { [id + 1].list() } else { [] }))
   check("a chain, to an empty tree", chain, [0], [], size + 1)
+  check("a chain that keeps its identifiers", chain, [0], [], size + 1, keep_ids: true)
+
+  // The supply offers every identifier that's kept or at the destination before a free one.
+  evens = List.filled_by(size / 2, at => node(2 * at, 1, :keep, []))
+  check("a chain that keeps half of them", chain, [0], evens, size + 1, keep_ids: true)
   check("a chain, to the same tree", chain, [0], chain, 1)
   check("a chain, to its twin", chain, [0], renamed(chain), 1)
 

@@ -24,13 +24,23 @@ fn node(id: Int, word: Int?, parent: Int? = none, targets: [Int] = []) -> BigNod
 }
 
 // Copies a node 0 that brings each of the given ones.
-fn check(shape: Str, brought: [BigNode], destination: [BigNode], choice: Choice, expected: Counts) {
+fn check(
+  shape: Str,
+  brought: [BigNode],
+  destination: [BigNode],
+  choice: Choice,
+  expected: Counts,
+  keep_ids: Bool = false,
+) {
   from = BigTree.of([node(0, none, targets: brought.map(each => each.id))] + brought)
   to = BigTree.of(destination)
   size = brought.size + destination.size
   limits = tasks.Limits { cpu: :total(1s + 50us * size), memory: (1 << 20) + 4096 * size }
   start = Clock.monotonic()
-  found = tasks.isolated(limits: limits, () => paste(from, to, choice)) catch tasks.StopReport(_) {
+  found = tasks.isolated(
+    limits: limits,
+    () => paste(from, to, choice, keep_ids),
+  ) catch tasks.StopReport(_) {
     fail TooCostly { shape }
   }
 
@@ -38,7 +48,7 @@ fn check(shape: Str, brought: [BigNode], destination: [BigNode], choice: Choice,
   if found != expected { fail WrongCounts { shape, found } }
 }
 
-fn paste(source: BigTree, destination: BigTree, choice: Choice) -> Counts {
+fn paste(source: BigTree, destination: BigTree, choice: Choice, keep_ids: Bool) -> Counts {
   var next = 0
   copied = branches.duplicate_named(
     source,
@@ -55,6 +65,7 @@ fn paste(source: BigTree, destination: BigTree, choice: Choice) -> Counts {
     value => value.name,
     _ => choice,
     (value, number) => Value { name: value.name.map(name => Name { ..name, number }) },
+    keep_ids,
   ) catch :names_taken(ids) {
     return Counts { asked: ids.size }
   }
@@ -83,10 +94,11 @@ fn main() {
 
   edited = ids.map(id => node(id, id, targets: [id]))
   check("many names, asked about", styles, edited, :ask, Counts { asked: size })
-  check("many names, renamed", styles, edited, :keep_both, Counts {
-    added: size + 1,
-    renamed: size,
-  })
+  all_renamed = Counts { added: size + 1, renamed: size }
+  check("many names, renamed", styles, edited, :keep_both, all_renamed)
+
+  elsewhere = ids.map(id => node(-id, id, targets: [-id]))
+  check("the same, keeping identifiers", styles, elsewhere, :keep_both, all_renamed, keep_ids: true)
 
   deep = ids.map(id => node(id, 0, if id > 1 { id - 1 } else { none }))
   check("a deep definition", deep, deep, :use_theirs, all_adopted)
