@@ -66,6 +66,8 @@ pub fn duplicate<Id: Key + Copy + Owned, Kind: Key + Copy + Owned, Value: Key + 
 
   claim if succeeds { result.is_faithful(source, policy, no_counterparts) }
   claim if succeeds { result.adds_each_once(old destination) }
+  claim if succeeds and keep_ids { result.keeps_free_ids(old destination) }
+  claim if succeeds and keep_ids and result.keeps_every_id() { fresh.is_untouched<Id>() }
   claim if succeeds { result.preserves(old destination) }
   claim if succeeds {
     result.has_true_targets(source, old destination, policy, no_counterparts)
@@ -111,9 +113,23 @@ pub fn duplicate<Id: Key + Copy + Owned, Kind: Key + Copy + Owned, Value: Key + 
   claim if fails :repeated_id(id) { fresh.times_offered(id) == 2 }
   claim if fails :out_of_ids {
     fresh.has_run_out<Id>() and any in_use: Set<Id> {
-      refusals.are_in_use(in_use, source, selection, old destination, policy, no_counterparts)
-        and fresh.free_offers(in_use)
-          < refusals.count_needed(source, selection, policy, no_counterparts)
+      refusals.are_in_use(
+        in_use,
+        source,
+        selection,
+        old destination,
+        policy,
+        no_counterparts,
+        keep_ids,
+      )
+        and fresh.free_offers(in_use) < refusals.count_needed(
+          source,
+          selection,
+          old destination,
+          policy,
+          no_counterparts,
+          keep_ids,
+        )
     }
   }
 
@@ -146,6 +162,8 @@ pub fn duplicate_by<Id: Key + Copy + Owned, Kind: Key + Copy + Owned, Value: Cop
 
   claim if succeeds { result.is_faithful(source, policy, no_counterparts) }
   claim if succeeds { result.adds_each_once(old destination) }
+  claim if succeeds and keep_ids { result.keeps_free_ids(old destination) }
+  claim if succeeds and keep_ids and result.keeps_every_id() { fresh.is_untouched<Id>() }
   claim if succeeds { result.preserves(old destination) }
   claim if succeeds {
     result.has_true_targets(source, old destination, policy, no_counterparts)
@@ -191,9 +209,23 @@ pub fn duplicate_by<Id: Key + Copy + Owned, Kind: Key + Copy + Owned, Value: Cop
   claim if fails :repeated_id(id) { fresh.times_offered(id) == 2 }
   claim if fails :out_of_ids {
     fresh.has_run_out<Id>() and any in_use: Set<Id> {
-      refusals.are_in_use(in_use, source, selection, old destination, policy, no_counterparts)
-        and fresh.free_offers(in_use)
-          < refusals.count_needed(source, selection, policy, no_counterparts)
+      refusals.are_in_use(
+        in_use,
+        source,
+        selection,
+        old destination,
+        policy,
+        no_counterparts,
+        keep_ids,
+      )
+        and fresh.free_offers(in_use) < refusals.count_needed(
+          source,
+          selection,
+          old destination,
+          policy,
+          no_counterparts,
+          keep_ids,
+        )
     }
   }
 
@@ -243,6 +275,8 @@ pub fn duplicate_named<Id: Key + Copy + Owned, Kind: Key + Copy + Owned, Value: 
   claim if succeeds { result.is_complete(source, selection, policy, counterparts) }
   claim if succeeds { result.is_faithful(source, policy, counterparts) }
   claim if succeeds { result.adds_each_once(old destination) }
+  claim if succeeds and keep_ids { result.keeps_free_ids(old destination) }
+  claim if succeeds and keep_ids and result.keeps_every_id() { fresh.is_untouched<Id>() }
   claim if succeeds { result.preserves(old destination) }
   claim if succeeds {
     result.has_true_targets(source, old destination, policy, counterparts)
@@ -292,9 +326,23 @@ pub fn duplicate_named<Id: Key + Copy + Owned, Kind: Key + Copy + Owned, Value: 
   claim if fails :repeated_id(id) { fresh.times_offered(id) == 2 }
   claim if fails :out_of_ids {
     fresh.has_run_out<Id>() and any in_use: Set<Id> {
-      refusals.are_in_use(in_use, source, selection, old destination, policy, counterparts)
-        and fresh.free_offers(in_use)
-          < refusals.count_needed(source, selection, policy, counterparts)
+      refusals.are_in_use(
+        in_use,
+        source,
+        selection,
+        old destination,
+        policy,
+        counterparts,
+        keep_ids,
+      )
+        and fresh.free_offers(in_use) < refusals.count_needed(
+          source,
+          selection,
+          old destination,
+          policy,
+          counterparts,
+          keep_ids,
+        )
     }
   }
 
@@ -305,7 +353,7 @@ pub fn duplicate_named<Id: Key + Copy + Owned, Kind: Key + Copy + Owned, Value: 
   var taken = decided.taken_ids(source, destination, policy)
   kept = if keep_ids { decided.originals.difference(taken) } else { Set<Id>() }
   taken.add_all(kept)
-  proof decided.asks_for_no_more(taken, source, selection, destination, policy)
+  proof decided.asks_for_no_more(kept, taken, source, selection, destination, policy, keep_ids)
   new_ids = decided.assign_ids(kept, taken, fresh_id)
   arrivals = decided.arrivals(source, new_ids, new_values, policy)
   proof decided.copies_fit(source, destination, new_ids, arrivals, new_values, policy)
@@ -335,6 +383,7 @@ pub fn duplicate_named<Id: Key + Copy + Owned, Kind: Key + Copy + Owned, Value: 
   copied = Copied { tree: destination, new_ids, reused, loose, adopted: decided.adopted(), renamed }
   proof {
     copied.table_is_right(decided, source, selection, policy)
+    copied.ids_are_kept(decided, kept, old destination, keep_ids)
     copied.report_is_full(decided, source)
     copied.copies_are_right(decided, source, old destination, arrivals, new_values, policy)
     copied.nothing_is_captured(decided, source, old destination, arrivals, policy)

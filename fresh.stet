@@ -10,22 +10,34 @@ internal fn assign<Id: Key + Copy + Owned>(
   taken: Set<Id>,
   supply: fn() -> Id?,
 ) -> Map<Id, Id> fails CopyError<Id> {
+  proved require every id in kept { taken.has(id) }
   claim if succeeds {
     (every id: Id { result.has(id) == originals.has(id) })
-      and (every _, new_id in result { not taken.has(new_id) })
+      and (every id, new_id in result {
+        if kept.has(id) { new_id == id } else { not taken.has(new_id) }
+      })
       and is_one_to_one(result)
   }
 
   claim if fails problem { problem is :out_of_ids | :repeated_id(_) }
   claim if fails :repeated_id(id) { times_offered(id) == 2 }
-  claim if fails :out_of_ids { has_run_out<Id>() and free_offers(taken) < originals.size }
+  claim if fails :out_of_ids {
+    has_run_out<Id>() and free_offers(taken) < count_unkept(originals.keys(), kept)
+  }
+
+  claim if every id in originals { kept.has(id) } { is_untouched<Id>() }
   claim terminates
 
   var new_ids = Map<Id, Id>(), offered = Set<Id>()
   for original in originals {
-    invariant every _, new_id in new_ids { offered.has(new_id) and not taken.has(new_id) }
+    invariant every id, new_id in new_ids {
+      if kept.has(id) { new_id == id } else { offered.has(new_id) and not taken.has(new_id) }
+    }
+
     invariant every id: Id { times_offered(id) == Int(offered.has(id)) }
-    invariant free_offers(taken) == originals.size - _rest.size()
+    invariant free_offers(taken)
+      == count_unkept(originals.keys()[..originals.size - _rest.size()], kept)
+    invariant if every id in originals { kept.has(id) } { is_untouched<Id>() }
 
     new_ids[original] = if kept.has(original) {
       original
@@ -79,6 +91,8 @@ fn next_free<Id: Key + Copy + Owned>(
 // The supply is only called here, so that claims can say what it returned.
 fn draw<Id: Key + Copy + Owned>(supply: fn() -> Id?) -> Id? { supply() }
 
+pub spec fn is_untouched<Id: Key + Copy + Owned>() -> Bool { draw<Id> never called }
+
 pub spec fn has_run_out<Id: Key + Copy + Owned>() -> Bool { draw<Id> returned none }
 
 pub spec fn times_offered<Id: Key + Copy + Owned>(id: Id) -> Int {
@@ -87,6 +101,10 @@ pub spec fn times_offered<Id: Key + Copy + Owned>(id: Id) -> Int {
 
 pub spec fn free_offers<Id: Key + Copy + Owned>(taken: Set<Id>) -> Int {
   draw<Id>.calls.count(call => call.result is some(some(id)) and not taken.has(id))
+}
+
+internal spec fn count_unkept<Id: Key + Copy + Owned>(ids: [Id], kept: Set<Id>) -> Int {
+  ids.count(id => not kept.has(id))
 }
 
 spec fn is_one_to_one<Id: Key + Copy + Owned>(table: Map<Id, Id>) -> Bool {

@@ -344,17 +344,23 @@ internal fn Plan.assign_ids(
   fresh_id: fn() -> Id?,
 ) -> Map<Id, Id> fails CopyError<Id> {
   proved require every id in @originals { not @equals.has(id) }
-  proved require @leaves_adopted()
+  proved require @leaves_adopted(), every id in kept { taken.has(id) }
   claim if succeeds { @is_named_by(result) and @keeps_apart(result) }
   claim if succeeds {
-    every id in @originals { result.get(id) is some(new_id) and not taken.has(new_id) }
+    every id in @originals {
+      result.get(id) is some(new_id)
+        and if kept.has(id) { new_id == id } else { not taken.has(new_id) }
+    }
   }
 
   claim if fails problem { problem is :out_of_ids | :repeated_id(_) }
   claim if fails :repeated_id(id) { fresh.times_offered(id) == 2 }
   claim if fails :out_of_ids {
-    fresh.has_run_out<Id>() and fresh.free_offers(taken) < @originals.size
+    fresh.has_run_out<Id>()
+      and fresh.free_offers(taken) < fresh.count_unkept(@originals.keys(), kept)
   }
+
+  claim if every id in @originals { kept.has(id) } { fresh.is_untouched<Id>() }
 
   var new_ids = fresh.assign(@originals, kept, taken, fresh_id)
   spec drawn = new_ids

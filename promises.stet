@@ -74,6 +74,21 @@ pub spec fn Copied.adds_each_once(self, destination: Tree<Id, Kind, Value>) -> B
     }
 }
 
+// A copy has its original's identifier just if the destination neither has it nor names it.
+pub spec fn Copied.keeps_free_ids(self, destination: Tree<Id, Kind, Value>) -> Bool {
+  opaque
+  every id, new_id in @new_ids {
+    if @is_copied(id) { (new_id == id) == not destination.mentions(id) }
+  }
+}
+
+pub spec fn Copied.keeps_every_id(self) -> Bool {
+  opaque
+  every id, new_id in @new_ids {
+    if @is_copied(id) { new_id == id }
+  }
+}
+
 // Each of the destination's nodes is as it was, and none of their references gains a target.
 pub spec fn Copied.preserves(self, destination: Tree<Id, Kind, Value>) -> Bool {
   opaque

@@ -1,6 +1,6 @@
 // A generic function is proved only for the types and closures that it's given, so these calls give
 // it the most general ones: any policy for each kind, any supply, and any way to compare, name
-// and rename values.
+// and rename values, whether or not identifiers are kept.
 import ./branches { Choice, Copied, Place, Policy, Tree }
 
 pub fn duplicate_any_by(
@@ -12,6 +12,7 @@ pub fn duplicate_any_by(
   policies: Map<Int, Policy>,
   take supply: List<Int>,
   contents: Map<Int, Int>,
+  keep_ids: Bool,
 ) -> Copied<Int, Int, Int> {
   claim never panics
   claim terminates
@@ -25,6 +26,7 @@ pub fn duplicate_any_by(
     kind => policies.get(kind) else :keep,
     () => supply.pop(),
     value => contents.get(value) else value,
+    keep_ids,
   )
 }
 
@@ -36,6 +38,7 @@ pub fn duplicate_any(
   definitions_in: Int?,
   policies: Map<Int, Policy>,
   take supply: List<Int>,
+  keep_ids: Bool,
 ) -> Copied<Int, Int, Int> {
   claim never panics
   claim terminates
@@ -48,6 +51,7 @@ pub fn duplicate_any(
     definitions_in,
     kind => policies.get(kind) else :keep,
     () => supply.pop(),
+    keep_ids,
   )
 }
 
@@ -63,6 +67,7 @@ pub fn duplicate_any_named(
   names: Map<Int, Int>,
   choices: Map<Int, Choice>,
   renamings: Map<(Int, Int), Int>,
+  keep_ids: Bool,
 ) -> Copied<Int, Int, Int> {
   claim never panics
   claim terminates
@@ -79,5 +84,6 @@ pub fn duplicate_any_named(
     value => names.get(value),
     name => choices.get(name) else :ask,
     (value, number) => renamings.get((value, number)) else value,
+    keep_ids,
   )
 }

@@ -82,7 +82,8 @@ pub spec fn is_for_names<Id: Key + Copy + Owned, Kind: Key + Copy + Owned, Value
   }
 }
 
-// Whether the destination has or names each of these, or else a needed node would go on naming it.
+// Whether the destination has or names each of these, or else a needed node would keep it, or go on
+// naming it.
 pub spec fn are_in_use<Id: Key + Copy + Owned, Kind: Key + Copy + Owned, Value: Copy + Owned>(
   ids: Set<Id>,
   source: Tree<Id, Kind, Value>,
@@ -90,10 +91,12 @@ pub spec fn are_in_use<Id: Key + Copy + Owned, Kind: Key + Copy + Owned, Value: 
   destination: Tree<Id, Kind, Value>,
   policy: pure fn(Kind) -> Policy,
   counterparts: Map<Id, Id?>,
+  keep_ids: Bool,
 ) -> Bool {
   opaque
   every id in ids {
     destination.mentions(id)
+      or (keep_ids and is_needed(source, selection, policy, counterparts, id))
       or (not is_needed(source, selection, policy, counterparts, id) and any holder: Id {
         is_needed(source, selection, policy, counterparts, holder)
           and would_keep(source, holder, id, policy, counterparts)
@@ -101,12 +104,19 @@ pub spec fn are_in_use<Id: Key + Copy + Owned, Kind: Key + Copy + Owned, Value: 
   }
 }
 
+// Counts the needed nodes, apart from those that could keep their identifiers.
 pub spec fn count_needed<Id: Key + Copy + Owned, Kind: Key + Copy + Owned, Value: Copy + Owned>(
   source: Tree<Id, Kind, Value>,
   selection: [Id],
+  destination: Tree<Id, Kind, Value>,
   policy: pure fn(Kind) -> Policy,
   counterparts: Map<Id, Id?>,
+  keep_ids: Bool,
 ) -> Int {
   opaque
-  source.by_id.keys().filter(id => is_needed(source, selection, policy, counterparts, id)).size
+  source.by_id.keys()
+    .filter(
+      id => is_needed(source, selection, policy, counterparts, id)
+        and (not keep_ids or destination.mentions(id))
+    ).size
 }
