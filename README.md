@@ -54,6 +54,7 @@ demo/main.stet is a longer example.
 | `definitions_in` | The parent for definitions that are brought along. |
 | `policy` | What to do with each kind of reference, if its target wasn't selected. `:keep` leaves it naming the same identifier. `:clear` empties it. `:bring` takes the target and its descendants along as a *definition*, whose own references follow the same policy. |
 | `fresh_id` | Returns another identifier on each call, or `none` if it has run out. Those that are in use are passed over. |
+| `keep_ids` | Optional, and false by default. Whether copies [keep their identifiers](#keeping-identifiers) where they can. |
 
 | Its result's field | What it is |
 |-|-|
@@ -69,7 +70,7 @@ It fails with a `CopyError` if a node that you name isn't there, if it would spl
 
 **A definition can't be copied along with a selected branch inside it,** such as one part of a symbol that a selected shape uses, since the table can't give a node two identifiers. That fails with `:splits_definition(definition, branch)`, which names the first such branch in the source's order, and the outermost definition that holds it. To get round it, copy the part separately, or `:keep` that kind of reference. The call succeeds if the definition is reused, or if all of it is selected.
 
-A definition is equal to a branch anywhere in the destination if they have the same shape and values, and their references lead to equal places, loops included. One that leads to a selected node outside itself is always copied, since it has to point at that node's copy. If your values hold floats, or a part such as a label that shouldn't count, call `duplicate_by`. Its last argument returns what to compare, as in `stroke => stroke.width.bits()`.
+A definition is equal to a branch anywhere in the destination if they have the same shape and values, and their references lead to equal places, loops included. One that leads to a selected node outside itself is always copied, since it has to point at that node's copy. If your values hold floats, or a part such as a label that shouldn't count, call `duplicate_by`. It takes a function after `fresh_id` that returns what to compare, as in `stroke => stroke.width.bits()`.
 
 A call reads the whole of both trees, and nothing recurses, so depth doesn't matter. Copying 200,000 nodes takes 0.3 to 0.8 s, and a million up to 4 s and 1 GB.
 
@@ -136,7 +137,7 @@ fn main() {
 }
 ```
 
-It takes `duplicate_by`'s arguments, and then these.
+It takes `duplicate_by`'s arguments, with these before the optional `keep_ids`.
 
 | Argument | What it is |
 |-|-|
@@ -151,13 +152,45 @@ A *named definition* is a node with a name and no named ancestor. Its *namesake*
 - A copy's reference of any kind to an unselected node of an adopted definition points at its counterpart. If there's none, it's emptied and reported as `:no_counterpart`.
 - A definition with such a reference only equals a branch whose reference names that very counterpart, or is empty if there's none.
 
-**Renaming.** Whatever isn't adopted is reused or copied as usual. A copy *clashes* if it would be a named definition in the new tree, and its name belongs to an earlier such copy, or to a named definition of the destination. Copies are taken in the order that they take identifiers.
+**Renaming.** Whatever isn't adopted is reused or copied as usual. A copy *clashes* if it would be a named definition in the new tree, and its name belongs to an earlier such copy, or to a named definition of the destination. Copies are taken in the source's order, with the selection before the definitions, whether or not they keep their identifiers.
 - If any that clash have the choice `:ask`, the call fails with `:names_taken`, which lists their old identifiers.
 - Otherwise each is renamed, whatever its choice. Its original value is tried with 2, 3 and so on, until no other named definition of the new tree has the name. If that gives no name, or the same one twice, the call fails with `:cannot_rename`.
 
 Both refusals come after that of a split definition, and before any identifier is drawn.
 
 Adopting or renaming a million definitions takes 2 to 4 s. **Renaming takes quadratic time if many copies have the same name,** since each starts again from 2. So 10,000 of them call `rename` 50 million times.
+
+## Keeping identifiers
+If you store comments or bookmarks by identifier, end any of the three calls with `keep_ids: true`. Then you only have to rewrite those whose entries in the table differ.
+
+```stet
+import scope/branches { Node, Policy, Tree }
+
+type Document = Tree<Int, Policy, Text>
+
+fn main() {
+  flyer = Document.of([Node { id: 3, value: "star" }, Node { id: 4, parent: 3, value: "arrow" }])
+  album = Document.of([Node { id: 3, value: "photo" }])
+
+  var last_id = 99
+  copied = branches.duplicate(
+    flyer, [3], album, :last_in(none), none, kind => kind,
+    () => {
+      last_id += 1
+      last_id
+    },
+    keep_ids: true,
+  )
+
+  Console.print("{copied.new_ids[3]} holds {copied.new_ids[4]}")  // 100 holds 4
+}
+```
+
+- A copy has its original's identifier, unless a node of the destination has it, **or a dangling reference there names it.** That reference would otherwise start to point at the copy. Each node is decided by itself, whether it's selected or brought, renamed or not.
+- The other copies take theirs from the supply, in the usual order, and an offer of an identifier that any copy keeps is passed over. If there are no others, the supply isn't called.
+- A copy that keeps its identifier maps to itself in the table, and isn't in `reused` or `adopted`.
+
+It makes no difference to what's copied, reused, adopted, renamed or reported, or to where each copy goes.
 
 ## What's proved
 **Every tree,** whether it was built or copied into, is a tree. No two nodes have the same identifier, each is among its parent's children once and among no others, and its ancestors lead to the top level. `nodes()` lists each node once. `Tree.of` keeps just the nodes that it's given, or fails with a fault that the list really has.
@@ -180,7 +213,9 @@ Adopting or renaming a million definitions takes 2 to 4 s. **Renaming takes quad
 
 The other two calls never adopt, rename or refuse a name.
 
-**Every call ends, and none panics,** as long as your own functions return, memory lasts and std works as it says. A copy is refused if a selected node, the node for a selected branch's place or `definitions_in` isn't there. Otherwise there are only three grounds. One is that a selected branch is inside a definition, and then the error names that branch and the outermost definition that holds it. Another is a name: each node in `:names_taken` has one whose choice is `:ask`, and the node in `:cannot_rename` has one whose choice isn't. The last is that the supply gave an identifier twice, or ran out having given fewer free ones than there are nodes to copy or reuse.
+**With `keep_ids`,** all of that still holds. A copy has its original's identifier if no node of the destination has it and no reference there names it, and otherwise it has another. If a call succeeds and every copy keeps its identifier, the supply was never called.
+
+**Every call ends, and none panics,** as long as your own functions return, memory lasts and std works as it says. A copy is refused if a selected node, the node for a selected branch's place or `definitions_in` isn't there. Otherwise there are only three grounds. One is that a selected branch is inside a definition, and then the error names that branch and the outermost definition that holds it. Another is a name: each node in `:names_taken` has one whose choice is `:ask`, and the node in `:cannot_rename` has one whose choice isn't. The last is that the supply gave an identifier twice, or ran out having given fewer free ones than there are nodes to copy or reuse. With `keep_ids`, that only counts the nodes whose identifiers the destination has or names, and the identifier of any node to copy or reuse may count as not free.
 
 Definitions that nothing tells apart are compared only once. That they're the same is checked on every call, and the proofs rest on that check.
 
@@ -194,7 +229,8 @@ These are tested by examples, and against a plain model on thousands of small ra
 - That a selected branch is never refused if its definition can be reused, that a refusal names the first branch at fault, and that no identifier is drawn before it.
 - That a reference which leaves a definition has to leave its equal too, and that a definition which leads back to the selection is copied.
 - The order of new siblings, in a definition too, and where among the old ones they go.
-- Which identifier each copy takes, and that no more are drawn than the copies need.
+- Which of the supply's identifiers each copy takes, and that no more are drawn than the copies need.
+- That `keep_ids` changes nothing but the copies' identifiers and what's drawn.
 - The difference between `:missing` and `:already_missing`, and among `:cleared`, `:already_empty` and `:no_counterpart`. Also that the report has no repeats, and lists an empty reference only for a target that it lost.
 - Which definitions are adopted, and which node is each namesake and counterpart. Code that never adopted anything would pass the proofs.
 - That only the copies which clash are renamed or refused, which number each gets, that `:cannot_rename` is only for a faulty renaming, and the order of the refusals.
