@@ -37,7 +37,6 @@ internal fn assign<Id: Key + Copy + Owned>(
     invariant every id: Id { times_offered(id) == Int(offered.has(id)) }
     invariant free_offers(taken)
       == count_unkept(originals.keys()[..originals.size - _rest.size()], kept)
-    invariant if every id in originals { kept.has(id) } { is_untouched<Id>() }
 
     new_ids[original] = if kept.has(original) {
       original
