@@ -45,3 +45,4 @@ prove_for Text Int duplicate
 naming='style => style.name, style => style.name.map(name => (copy name, style.number))'
 settling='_ => :use_theirs, (style, number) => Style { ..style, number }'
 prove_for Text Style duplicate_named ", $naming, $settling"
+prove_for Text Int duplicate ", keep_ids: true"
