@@ -197,14 +197,14 @@ It makes no difference to what's copied, reused, adopted, renamed or reported, o
 
 **For every copy that succeeds,** by any of the three calls:
 - Each selected node is copied. If a node is copied or reused, so is each of its children, and each target to bring that the source has, unless that's in an adopted definition. Nothing is copied or reused that the selection doesn't lead to in that way, so nothing arrives that only an adopted definition needed.
-- A copy has its original's references, and its value unless it's listed as renamed. Each reference to a node in the table points at that node's entry, whatever its kind. One to an adopted definition's node that has no counterpart is emptied. Any other is cleared or kept as the policy says.
+- A copy has its original's references, and its value unless it's listed as renamed. If one of the copy's references leads to a node in the table, it points at that node's entry, whatever its kind. One to an adopted definition's node that has no counterpart is emptied. Any other is cleared or kept as the policy says.
 - Whatever is copied is whole, definitions included. Each child of a copied node is copied too, and goes under that node's copy.
 - Each new node is the copy of exactly one node, and no node is copied twice.
 - A selected branch goes under the parent that its place gives, a definition under `definitions_in`, and any other copy under its parent's copy.
 - The destination's nodes keep their parents, values and references, and their order among themselves. A new node never becomes the target of one of those references, or of a kept one.
 - What's reused was at the destination, and is equal to its definition even after the copy. However far you follow children and references through the copied and reused nodes, the two have the same values (as your comparison sees them), numbers of children and kinds of reference. A reference to an adopted definition's node names its counterpart in the equal, or is empty there if it has none. Any other that leaves the table names the same identifier in both, or is empty in the equal if it would be cleared. equality.stet has the exact terms.
 - A definition is reused whole, apart from any selected branch in it. The table gives each of its nodes the same part of the equal, and the references among those nodes land on those parts.
-- Whether a node was copied or reused, each of its references that had a target in the source, and is empty in its entry, is reported. So is every reference that names no node of the new tree, and no reference that has a target is.
+- Whether a node was copied or reused, each of its references that had a target in the source, and is empty in its entry, is reported. So is every reference that names no node of the new tree. One that has a target is never reported, even if it was kept and now names an unrelated node with the same identifier.
 
 **For `duplicate_named`:**
 - No new named definition shares its name with another in the new tree.
@@ -213,11 +213,17 @@ It makes no difference to what's copied, reused, adopted, renamed or reported, o
 
 The other two calls never adopt, rename or refuse a name.
 
-**With `keep_ids`,** all of that still holds. A copy has its original's identifier if no node of the destination has it and no reference there names it, and otherwise it has another. If a call succeeds and every copy keeps its identifier, the supply was never called.
+**With `keep_ids`,** all of that still holds. A copy has its original's identifier, unless a node of the destination has it or a reference there names it. Then it has another. If a call succeeds and every copy keeps its identifier, the supply was never called.
 
-**Every call ends, and none panics,** as long as your own functions return, memory lasts and std works as it says. A copy is refused if a selected node, the node for a selected branch's place or `definitions_in` isn't there. Otherwise there are only three grounds. One is that a selected branch is inside a definition, and then the error names that branch and the outermost definition that holds it. Another is a name: each node in `:names_taken` has one whose choice is `:ask`, and the node in `:cannot_rename` has one whose choice isn't. The last is that the supply gave an identifier twice, or ran out having given fewer free ones than there are nodes to copy or reuse. With `keep_ids`, that only counts the nodes whose identifiers the destination has or names, and the identifier of any node to copy or reuse may count as not free.
+**Every call ends, and none panics,** as long as your own functions return, memory lasts and std works as it says.
 
-Definitions that nothing tells apart are compared only once. That they're the same is checked on every call, and the proofs rest on that check.
+**A call is refused** if a selected node, the node for a selected branch's place or `definitions_in` isn't there. It can only be refused otherwise for one of these:
+- A selected branch is inside a definition. The error names that branch and the outermost definition that holds it.
+- A name. Each node in `:names_taken` has one whose choice is `:ask`, and the node in `:cannot_rename` has one whose choice isn't.
+- The supply gave an identifier twice.
+- The supply ran out before it gave a free identifier for each node that needs one. The proof is generous here, and counts reused nodes as if they were copied.
+
+To save time, one definition may be compared in place of others that are just like it. That they are is checked on every call, and the proofs rest on that check.
 
 The proofs are for any policy, comparison, naming, choices and renaming, and any supply that's read from a list, with Int as the identifiers, kinds, values and names.
 
@@ -229,10 +235,11 @@ These are tested by examples, and against a plain model on thousands of small ra
 - That a selected branch is never refused if its definition can be reused, that a refusal names the first branch at fault, and that no identifier is drawn before it.
 - That a reference which leaves a definition has to leave its equal too, and that a definition which leads back to the selection is copied.
 - The order of new siblings, in a definition too, and where among the old ones they go.
-- Which of the supply's identifiers each copy takes, and that no more are drawn than the copies need.
+- That a copy takes its identifier from the supply, unless `keep_ids` lets it keep its own, and which one it takes.
+- That no more identifiers are drawn than the copies need, and that so many are enough. So it's only tested that an empty supply will do when definitions are reused and every copy keeps its identifier.
 - That `keep_ids` changes nothing but the copies' identifiers and what's drawn.
 - The difference between `:missing` and `:already_missing`, and among `:cleared`, `:already_empty` and `:no_counterpart`. Also that the report has no repeats, and lists an empty reference only for a target that it lost.
-- Which definitions are adopted, and which node is each namesake and counterpart. Code that never adopted anything would pass the proofs.
+- Which definitions are adopted, that no unselected part of one is copied or reused instead, and which node is each namesake and counterpart. Code that never adopted anything would pass the proofs.
 - That only the copies which clash are renamed or refused, which number each gets, that `:cannot_rename` is only for a faulty renaming, and the order of the refusals.
 - That `duplicate_named` gives the same answers as the other calls if nothing has a name.
 
