@@ -104,6 +104,37 @@ test "pasting again brings no definition, unless one is tied to the selection" {
   expect tried > 300
 }
 
+test "a second paste doesn't depend on the first one's shapes, so they can be deleted" {
+  (page, library) = (1000, 1001)
+  blank = SmallTree.of([page, library].map(id => Node { id, value: Value { shape: -1, label: 0 } }))
+  definitions_in = each(some(library), none)
+  var tried = 0
+  for seed in 0..3000 {
+    given = World {
+      ..worlds.any_world(seed),
+      destination: blank,
+      place: :last_in(page),
+      definitions_in,
+      supply: List.filled_by(80, at => 2000 + at),
+    }
+
+    // The model checks the refusals.
+    first = given.paste() catch _ { continue }
+    var shapes = Set<Int>()
+    for node in first.tree.nodes() {
+      if node.parent is some(parent) and (parent == page or shapes.has(parent)) {
+        shapes.add(node.id)
+      }
+    }
+
+    second = World { ..given, destination: first.tree }.paste()
+    if not second.reused.is_empty() { tried += 1 }
+    expect not second.new_ids.any((_, new_id) => shapes.has(new_id))
+  }
+
+  expect tried > 300
+}
+
 // Lists the names that an editor would show in its panel of styles and symbols.
 fn panel(tree: SmallTree, parent: Int? = none) -> List<Int> {
   tree.children(parent).flat_map(id => {

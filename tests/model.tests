@@ -179,7 +179,8 @@ fn reusable(given: World, needed: Set<Int>, growing: [Int?]) -> Map<Int, Int> {
 
   var reused = Map<Int, Int>()
   for ours in definitions {
-    theirs = ([ours] + candidates).first_where(id => pairs.has((ours, id))) else continue
+    choices = [ours] + given.destination.children(given.definitions_in) + candidates
+    theirs = choices.first_where(id => pairs.has((ours, id))) else continue
     for at, id in branch(given.source, ours) {
       if not is_selected(given, id) { reused[id] = branch(given.destination, theirs)[at] }
     }
@@ -440,6 +441,20 @@ test "it agrees when all the definitions look alike" {
 
 test "it agrees on other crowded seeds too" (seed: Int) {
   _ = checked_paste(worlds.crowded_world(seed))
+}
+
+test "it agrees when they look alike, and the copy goes among them" {
+  var with_direct_child = 0
+  for seed in 0..3000 {
+    given = worlds.nested_world(seed)
+    copied = checked_paste(given) else continue
+    if given.definitions_in is some(parent)
+        and copied.reused.any(id => copied.tree.by_id[copied.new_ids[id]].parent == parent) {
+      with_direct_child += 1
+    }
+  }
+
+  expect with_direct_child > 300
 }
 
 test "it agrees when several parts of definitions are selected" {

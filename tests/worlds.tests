@@ -234,6 +234,25 @@ pub fn any_world(seed: Int) -> World {
   }
 }
 
+// A crowded one, whose destination has half of its branches in a library. The definitions usually
+// go there, and otherwise they go into a branch that could be reused, as the selection may.
+pub fn nested_world(seed: Int) -> World {
+  given = crowded_world(seed)
+  var rng = random.new(seed), nodes = given.destination.nodes()
+  parents = nodes.map(node => node.parent) + [none]
+  library = SmallNode { id: 60, value: Value { shape: 2, label: 1 } }
+  for edit node in nodes {
+    if node.parent is none and rng.chance(0.5) { node.parent = library.id }
+  }
+
+  World {
+    ..given,
+    destination: SmallTree.of(nodes + [library]),
+    place: :last_in(parents[rng.below(parents.size)]),
+    definitions_in: if rng.chance(0.6) { library.id } else { parents[rng.below(parents.size)] },
+  }
+}
+
 // This one has a few names, which the versions of a node usually share. Its destination may have
 // traded identifiers, so that a counterpart has the identifier of some other node of the source.
 pub fn named_world(seed: Int) -> World {
