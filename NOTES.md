@@ -27,7 +27,6 @@
 - An identifier is taken to mean the same thing in both trees. So a kept reference points at whatever has its identifier at the destination, and one that would be cleared still matches one that names the same identifier. Between unrelated documents, clear or bring a kind instead of keeping it.
 - An identifier counts as in use if a node of the destination has it, if a copy keeps it, or if a reference in the new tree would name it. So a copy may take one that only an emptied reference named, and the report then gives it as that reference's old target.
 - A definition inside another that's needed is part of that one, and is copied or reused with it.
-- Of several equals at the destination, the one with the same identifier is reused, or else the first in document order.
 - Each definition chooses its equal for itself, even if definitions refer to one another. So a shape and its gradient that shared one color may end up on two equal colors, and all the members of a loop of identical definitions may reuse one node.
 - Equal definitions in the source aren't merged with each other, though both may reuse the same one.
 - To be equal, a kept reference has to name the same identifier, and one that would be cleared has to do that or be empty. A reference into a definition has to land on the same part of its equal, and one that leads to another definition has to leave the equal too.

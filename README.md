@@ -72,6 +72,8 @@ It fails with a `CopyError` if a node that you name isn't there, if it would spl
 
 A definition is equal to a branch anywhere in the destination if they have the same shape and values, and their references lead to equal places, loops included. One that leads to a selected node outside itself is always copied, since it has to point at that node's copy. If your values hold floats, or a part such as a label that shouldn't count, call `duplicate_by`. It takes a function after `fresh_id` that returns what to compare, as in `stroke => stroke.width.bits()`.
 
+**Of several equals,** the one with the same identifier is reused. Or else it's the first that's a direct child of `definitions_in`, which means a top-level node if that's none. Only if there's neither is it the first in document order. So a part of something else is still reused when there's no better equal, and then changes or goes with the thing that holds it.
+
 A call reads the whole of both trees, and nothing recurses, so depth doesn't matter. Copying 200,000 nodes takes 0.3 to 0.8 s, and a million up to 4 s and 1 GB.
 
 **Matching can still take quadratic time and memory,** if thousands of definitions have the same values and nearly match thousands of branches. So copy from untrusted documents inside `tasks.isolated`, with limits. The known cases are these:

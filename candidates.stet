@@ -4,7 +4,7 @@
 // either have all the same edges, or else one leads to an optional edge and the other to a blank.
 // Only those that do so are compared without such edges.
 
-import ./partition { Edge, Partition, is_graph }
+import ./partition { Edge, is_graph }
 
 // An empty slot, which can stand in for an optional edge of the other side.
 internal data Blank { vertex: Int, slot: Int }
@@ -61,12 +61,40 @@ internal fn Graph.add_edges(edit self, from: Int, is_ours: Bool, successors: [Su
   }
 }
 
-// Two vertices could match if any of the partitions has them in one class.
-internal type Candidates { internal readonly size: Size, partitions: List<Partition> }
-  claim every each in @partitions { each.size() == @size }
+// Each vertex's class, if it's in one, and the turns of each class's candidates, in ascending
+// order.
+data Grouping { class_of: List<Int?>, turns_in: List<List<Int>> }
 
-internal fn Candidates.new(graph: Graph) -> Candidates {
+spec fn Grouping.fits(self, size: Int) -> Bool {
+  @class_of.size == size and every each in @class_of {
+    if each is some(class) { 0 <= class < @turns_in.size }
+  }
+}
+
+fn Grouping.new(classes: [Int], order: [Int], is_member: pure fn(Int) -> Bool) -> Grouping {
+  proved require every class in classes { 0 <= class < classes.size }
+  proved require every vertex in order { 0 <= vertex < classes.size }
+  claim result.fits(classes.size)
+  claim never panics
+
+  class_of =
+    List.filled_by(classes.size, at => if is_member(at) { some(classes[at]) } else { none })
+  var turns_in = List.filled(classes.size, List<Int>())
+  for turn, vertex in order {
+    if class_of[vertex] is some(class) { turns_in[class].push(turn) }
+  }
+
+  Grouping { class_of, turns_in }
+}
+
+// Two vertices could match if any of the groupings has them in one class.
+internal type Candidates { internal readonly size: Size, groupings: List<Grouping> }
+  claim every each in @groupings { each.fits(@size) }
+
+// `order` has the vertices that can be candidates. A vertex's position there is its turn.
+internal fn Candidates.new(graph: Graph, order: [Int]) -> Candidates {
   proved require graph.fits(graph.labels.size)
+  proved require every vertex in order { 0 <= vertex < graph.labels.size }
   claim result.size == graph.labels.size
   claim never panics
   claim terminates
@@ -78,25 +106,37 @@ internal fn Candidates.new(graph: Graph) -> Candidates {
     affected: ours.affected.intersection(theirs.affected),
   }
 
-  var partitions: List<Partition> = [partition.refine(graph.labels, graph.edges)]
+  exact = partition.refine(graph.labels, graph.edges)
+  var groupings: List<Grouping> = [Grouping.new(exact, order, _ => true)]
   for waiver in [ours, theirs, both] {
     if waiver.affected.is_empty() { continue }
     required = graph.edges.filter(edge => not waiver.ignored.has(graph.between_labels(edge)))
-    partitions.push(partition.refine(graph.labels, required).among(waiver.affected))
+    classes = partition.refine(graph.labels, required)
+    groupings.push(Grouping.new(classes, order, vertex => waiver.affected.has(vertex)))
   }
 
-  Candidates { size: graph.labels.size, partitions }
+  Candidates { size: graph.labels.size, groupings }
 }
 
-// Returns the first vertex, from `start` on, that could match this one.
-internal fn Candidates.next(self, vertex: Int, start: Int) -> Int? {
+internal fn Candidates.could_match(self, vertex: Int, other: Int) -> Bool {
+  proved require 0 <= vertex < @size, 0 <= other < @size
+  claim never panics
+
+  @groupings.any(each => each.class_of[vertex] is some(class) and each.class_of[other] == class)
+}
+
+// Returns the first turn, from `start` on, of a candidate that could match this vertex.
+internal fn Candidates.next_turn(self, vertex: Int, start: Int) -> Int? {
   proved require 0 <= vertex < @size
   claim if result is some(found) { found >= start }
   claim never panics
 
   var first: Int? = none
-  for each in @partitions {
-    if each.next_peer(vertex, start) is some(peer) { first = min(peer, first else peer) }
+  for each in @groupings {
+    turns = each.turns_in[each.class_of[vertex] else continue]
+    if turns.get(turns.partition_point(turn => turn < start)) is some(turn) {
+      first = min(turn, first else turn)
+    }
   }
 
   first

@@ -39,9 +39,11 @@ data Markers<Id: Key + Copy + Owned> {
 
 fn Matcher.lookalikes<Id, Kind, Value, Content: Key + Copy + Owned>(
   self,
+  order: [Int],
   policy: pure fn(Kind) -> Policy,
   content: pure fn(Value) -> Content,
 ) -> Candidates {
+  proved require every at in order { 0 <= at < @present.size }
   claim result.size >= @node_count()
   claim never panics
   claim terminates
@@ -73,7 +75,7 @@ fn Matcher.lookalikes<Id, Kind, Value, Content: Key + Copy + Owned>(
     }
   }
 
-  Candidates.new(graph)
+  Candidates.new(graph, order)
 }
 
 fn Matcher.node_count(self) -> Int { @present.size + @needed.size }

@@ -8,7 +8,7 @@ internal data Edge { from: Int, slot: Int, to: Int }
 // A class is a run of `Partition.members`, whose first `marked` vertices are about to be split off.
 data Run { start: Int, end: Int, marked: Int = 0 }
 
-internal type Partition {
+type Partition {
   members: List<Int>,
   position_of: List<Int>,
   class_of: List<Int>,
@@ -17,7 +17,7 @@ internal type Partition {
   claim are_inverses(@members, @position_of) and @class_of.size == @members.size
   claim are_runs_of(@classes, @members, @position_of, @class_of)
 
-internal spec fn Partition.size(self) -> Int { @members.size }
+spec fn Partition.size(self) -> Int { @members.size }
 
 // Whether the edges are between this many vertices, and no vertex has two in one slot.
 internal spec fn is_graph(edges: [Edge], size: Int) -> Bool {
@@ -25,11 +25,11 @@ internal spec fn is_graph(edges: [Edge], size: Int) -> Bool {
     and edges.all_distinct(edge => (edge.from, edge.slot))
 }
 
-// Returns the largest classes in which all vertices have the same label, and their edges in each
-// slot lead to the same class. There's a label for each vertex.
-internal fn refine(labels: [Int], edges: [Edge]) -> Partition {
+// Returns the number of each vertex's class, given its label. These are the largest classes in
+// which all vertices have the same label, and their edges in each slot lead to the same class.
+internal fn refine(labels: [Int], edges: [Edge]) -> List<Int> {
   proved require is_graph(edges, labels.size)
-  claim result.size() == labels.size
+  claim result.size == labels.size and every class in result { 0 <= class < labels.size }
   claim never panics
   claim terminates
 
@@ -48,8 +48,8 @@ internal fn refine(labels: [Int], edges: [Edge]) -> Partition {
     class += 1
   }
 
-  // Splitting has shuffled each class.
-  Partition.by_label(partition.class_of)
+  proof partition.classes_are_few()
+  partition.class_of
 }
 
 internal fn by_target(edges: [Edge], size: Size) -> List<List<Edge>> {
@@ -94,35 +94,6 @@ fn Partition.edges_into(self, class: Int, incoming: [List<Edge>]) -> List<Edge> 
 }
 
 fn slot_of(edge: Edge) -> Int { edge.slot }
-
-// Returns the vertices that are in the same class as this one, in ascending order.
-fn Partition.peers(self, vertex: Int) -> [Int] {
-  proved require 0 <= vertex < @size()
-  claim never panics
-
-  run = @classes[@class_of[vertex]]
-  @members[run.start..run.end]
-}
-
-// Returns the first vertex, from `start` on, that's in the same class as this one.
-internal fn Partition.next_peer(self, vertex: Int, start: Int) -> Int? {
-  proved require 0 <= vertex < @size()
-  claim if result is some(peer) { peer >= start }
-  claim never panics
-
-  peers = @peers(vertex)
-  peers.get(peers.partition_point(peer => peer < start))
-}
-
-// Keeps the classes of these vertices, and puts each of the others in one of its own.
-internal fn Partition.among(self, vertices: Set<Int>) -> Partition {
-  claim result.size() == @size()
-  claim never panics
-
-  Partition.by_label(List.filled_by(@class_of.size, vertex => {
-    if vertices.has(vertex) { @class_of[vertex] } else { -1 - vertex }
-  }))
-}
 
 fn Partition.by_label(labels: [Int]) -> Partition {
   claim result.size() == labels.size and result.has_no_marks()

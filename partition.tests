@@ -37,11 +37,12 @@ test "the classes are those that a comparison of all pairs finds" {
       }
     }
 
-    partition = refine(labels, edges)
+    class_of = refine(labels, edges)
     pairs = alike_pairs(labels, targets)
     vertices = List.filled_by(size, vertex => vertex)
     for a in vertices {
-      expect partition.peers(a) == vertices.filter(b => pairs.has((a, b)))
+      expect vertices.filter(b => class_of[a] == class_of[b])
+        == vertices.filter(b => pairs.has((a, b)))
     }
   }
 }

@@ -115,25 +115,44 @@ internal fn Matcher.find_reusable<Id, Kind, Value, Content: Key + Copy + Owned>(
   claim terminates
 
   if @definitions.is_empty() { return Map() }
-  lookalikes = @lookalikes(policy, content)
+  order = @preference(definitions_in)
+  lookalikes = @lookalikes(order, policy, content)
   above_selection = @destination.with_ancestors(branch_parents)
-  equals = @find_equals(lookalikes, above_selection, policy, content)
+  equals = @find_equals(lookalikes, order, above_selection, policy, content)
   if definitions_in is none or @needed.all(id => @selected.has(id) or equals.has(id)) {
     return equals
   }
 
   changing = @destination.with_ancestors(branch_parents + [definitions_in])
-  @find_equals(lookalikes, changing, policy, content)
+  @find_equals(lookalikes, order, changing, policy, content)
+}
+
+// Returns the destination's positions, in the order that they're tried. Those where definitions go
+// come first, since any other may be a part of something that's later edited or deleted.
+fn Matcher.preference(self, definitions_in: Id?) -> List<Int> {
+  claim every at in result { 0 <= at < @present.size }
+  claim never panics
+
+  var order = @destination.children(definitions_in).filter_map(id => @present.position(id))
+  var is_listed = List.filled(@present.size, false)
+  for at in order { is_listed[at] = true }
+  for at in 0..@present.size {
+    if not is_listed[at] { order.push(at) }
+  }
+
+  order
 }
 
 fn Matcher.find_equals<Id, Kind, Value, Content: Key + Copy + Owned>(
   self,
   lookalikes: Candidates,
+  order: [Int],
   changing: Set<Id>,
   policy: pure fn(Kind) -> Policy,
   content: pure fn(Value) -> Content,
 ) -> Map<Id, Id> {
   proved require lookalikes.size >= @node_count(), @has_true_twins(policy, content)
+  proved require every at in order { 0 <= at < @present.size }
   claim every id, equal in result {
     @needed.has(id) and not @selected.has(id) and @present.has(equal)
   }
@@ -148,7 +167,7 @@ fn Matcher.find_equals<Id, Kind, Value, Content: Key + Copy + Owned>(
     invariant @can_trust(verdicts, changing, policy, content)
       and @are_verified(equals, changing, policy, content)
 
-    at = @first_equal(definition, lookalikes, edit verdicts, changing, policy, content)
+    at = @first_equal(definition, lookalikes, order, edit verdicts, changing, policy, content)
       else continue
     pairing = Pairing { definition, at }
     spec before = equals
@@ -180,12 +199,13 @@ fn Matcher.first_equal<Id, Kind, Value, Content: Key + Copy + Owned>(
   self,
   definition: Span,
   lookalikes: Candidates,
+  order: [Int],
   edit verdicts: Verdicts<Pairing>,
   changing: Set<Id>,
   policy: pure fn(Kind) -> Policy,
   content: pure fn(Value) -> Content,
 ) -> Int? {
-  proved require lookalikes.size >= @node_count()
+  proved require lookalikes.size >= @node_count(), every at in order { 0 <= at < @present.size }
   proved require definition.is_in(@span_of), @can_trust(verdicts, changing, policy, content)
   claim @can_trust(verdicts, changing, policy, content)
   claim if result is some(at) { is_accepted(Pairing { definition, at }, verdicts) }
@@ -194,17 +214,17 @@ fn Matcher.first_equal<Id, Kind, Value, Content: Key + Copy + Owned>(
 
   root = @present.size + definition.start
   if @present.position(@needed.key_at(definition.start)) is some(at)
-      and lookalikes.next(root, at) == at
+      and lookalikes.could_match(root, at)
       and @is_equal(Pairing { definition, at }, edit verdicts, changing, policy, content) {
     return at
   }
 
   var start = 0
-  while lookalikes.next(root, start) is some(at) and at < @present.size {
-    decreases @present.size - start
+  while lookalikes.next_turn(root, start) is some(turn) and order.get(turn) is some(at) {
+    decreases order.size - start
 
     if @is_equal(Pairing { definition, at }, edit verdicts, changing, policy, content) { return at }
-    start = at + 1
+    start = turn + 1
   }
 
   none

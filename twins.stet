@@ -79,11 +79,18 @@ fn Matcher.propose_twins<Id, Kind, Value, Content: Key + Copy + Owned>(
     labels[definition.start] = number(edit seen, forms)
   }
 
-  classes = partition.refine(labels, links)
-  var twins = Map<Span, Span>()
+  class_of = partition.refine(labels, links)
+  var twins = Map<Span, Span>(), first_in: List<Span?> = List.filled(@needed.size, none)
   for definition in @definitions {
-    if classes.next_peer(definition.start, 0) is some(first) and first < definition.start {
-      twins[definition] = @span_of[first]
+    invariant every each in first_in {
+      if each is some(first) { first.is_in(@span_of) }
+    }
+
+    class = class_of[definition.start]
+    if first_in[class] is some(first) {
+      twins[definition] = first
+    } else {
+      first_in[class] = definition
     }
   }
 
