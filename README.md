@@ -106,15 +106,27 @@ fn unnumbered(value: Text) -> Text {
   if last.to_u64() is none { value } else { "{stem}:{rest}" }
 }
 
-fn paste(source: Document, into: Document, answers: Map<Text, Choice>) -> Copied<Int, Policy, Text> {
+fn paste(
+  source: Document,
+  into: Document,
+  answers: Map<Text, Choice>,
+) -> Copied<Int, Policy, Text> {
   var last_id = 99
   branches.duplicate_named(
-    source, [2], into, :last_in(none), none, kind => kind,
+    source,
+    [2],
+    into,
+    :last_in(none),
+    none,
+    kind => kind,
     () => {
       last_id += 1
       last_id
     },
-    unnumbered, name_of, name => answers.get(name) else :ask, numbered,
+    unnumbered,
+    name_of,
+    name => answers.get(name) else :ask,
+    numbered,
   )
 }
 
