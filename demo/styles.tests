@@ -49,3 +49,38 @@ test "a new number takes the place of one in brackets" {
   expect three_pastes("Heading (2): bold", "Heading (2): light")
     == ["asks, adds Heading (3): bold", "reuses Heading (3): bold", "reuses Heading (3): bold"]
 }
+
+// None of these ends as a renamed one does, though most come close.
+const names: List<Text> = [
+  "Heading",
+  "Heading 1",
+  "Heading 2",
+  "Heading 1 2",
+  "Heading(2)",
+  "Heading (2",
+  "Heading 2)",
+  "Heading ()",
+  "Heading (b)",
+  "Heading (-2)",
+  "Heading (2) wide",
+  "(2)",
+  "2",
+  "Überschrift",
+  "",
+]
+
+test "a style never stands in for one that a user named differently" {
+  (ours, theirs) = (each(names), each(names))
+  if ours == theirs { return }
+  for ending in ["", " (2)"] {
+    expect three_pastes("{ours}: bold", "{theirs}{ending}: bold")[0] == "adds {ours}: bold"
+  }
+}
+
+test "whatever its name, a style that clashes is asked about and added just once" {
+  name = each(names)
+  (ending, next) = each(("", " (2)"), (" (2)", " (3)"), (" (10)", " (2)"))
+  renamed = "{name}{next}: bold"
+  expect three_pastes("{name}{ending}: bold", "{name}{ending}: light")
+    == ["asks, adds {renamed}", "reuses {renamed}", "reuses {renamed}"]
+}
