@@ -93,17 +93,23 @@ fn name_of(value: Text) -> Text? {
   if value.cut(':') is (name, some(_)) { name } else { none }
 }
 
-// Turns "Heading: bold" into "Heading 2: bold".
-fn numbered(value: Text, number: Int) -> Text {
-  (name, some(rest)) = value.cut(':') else return value
-  "{name} {number}:{rest}"
+// Drops the ending that renaming adds, so "Heading 1 (2)" gives "Heading 1".
+fn stem_of(name: Str) -> Str {
+  (stem, some(last)) = name.cut_last(' ') else return name
+  number = last.strip_prefix("(")?.strip_suffix(")")?.to_u64()
+  if number is none { name } else { stem }
 }
 
-// The comparison drops that number. Otherwise the next paste would add a "Heading 3".
+// Turns "Heading: bold" into "Heading (2): bold", and that into "Heading (3): bold".
+fn numbered(value: Text, number: Int) -> Text {
+  (name, some(rest)) = value.cut(':') else return value
+  "{stem_of(name)} ({number}):{rest}"
+}
+
+// The comparison ignores just that ending. Otherwise each paste would add another style.
 fn unnumbered(value: Text) -> Text {
   (name, some(rest)) = value.cut(':') else return value
-  (stem, some(last)) = name.cut_last(' ') else return value
-  if last.to_u64() is none { value } else { "{stem}:{rest}" }
+  "{stem_of(name)}:{rest}"
 }
 
 fn paste(
@@ -143,15 +149,17 @@ fn main() {
     paste(article, letter, Map.of(names, name => (copy name, Choice.keep_both)))
   }
 
-  Console.print(first.tree.by_id[first.new_ids[1]].value)  // Heading 2: bold
+  Console.print(first.tree.by_id[first.new_ids[1]].value)  // Heading (2): bold
 
-  // This one reuses "Heading 2", so there's nothing to ask.
+  // This one reuses "Heading (2)", so there's nothing to ask.
   second = paste(article, first.tree, Map())
   Console.print("{second.new_ids[1] == first.new_ids[1]}")  // true
 }
 ```
 
-It takes `duplicate_by`'s arguments, with these before the optional `keep_ids`.
+The example can't tell who gave a name its ending. **If a user ends a name with a space and a number in round brackets, it's taken as a renamed one.** So "Heading (2): bold" reuses "Heading (5): bold" or "Heading: bold" without asking, and is renamed to "Heading (3)" if it clashes.
+
+`duplicate_named` takes `duplicate_by`'s arguments, with these before the optional `keep_ids`.
 
 | Argument | What it is |
 |-|-|
