@@ -1,0 +1,129 @@
+// Copies from documents that have 40,000 identical definitions. Each call has 2 s and 500 MB, and
+// would pass them if it compared each definition with each. An argument sets the number.
+import branches { Node, Place, Policy, Reference, Tree }
+import tasks
+
+type Document = Tree<Int, Policy, Text>
+type BigNode = Node<Int, Policy, Text>
+
+data WrongAnswer { shape: Text, found: Text }
+data TooCostly { shape: Text }
+
+fn node(id: Int, value: Str, targets: [Int] = [], parent: Int? = none) -> BigNode {
+  Node {
+    id,
+    parent,
+    value,
+    references: targets.map(target => Reference<Int, Policy> { kind: :bring, target }),
+  }
+}
+
+data Call {
+  source: List<BigNode>,
+  selection: List<Int> = [2],
+  destination: List<BigNode>,
+  place: Place<Int> = :last_in(none),
+  definitions_in: Int? = none,
+}
+
+fn Call.paste(self, source: Document, destination: Document) -> branches.Copied<Int, Policy, Text> {
+  var last_id = 1_000_000
+  branches.duplicate(
+    source,
+    @selection,
+    destination,
+    @place,
+    @definitions_in,
+    kind => kind,
+    () => {
+      last_id += 1
+      last_id
+    },
+  )
+}
+
+fn counts(added: Int, reused: Int) -> Text { "adds {added} and reuses {reused}" }
+
+fn check(shape: Str, n: Int, call: Call, expected: Str) {
+  (from, to) = (Document.of(call.source), Document.of(call.destination))
+  limits = tasks.Limits { cpu: :total(50us * n), memory: 12_500 * n }
+  start = Clock.monotonic()
+  found = tasks.isolated(limits: limits, () => {
+    copied = call.paste(from, to) catch :splits_definition(definition, branch) {
+      return "splits {definition} at {branch}"
+    }
+
+    counts(copied.tree.by_id.size - to.by_id.size, copied.reused.size)
+  }) catch tasks.StopReport(_) {
+    fail TooCostly { shape }
+  }
+
+  Console.print("{shape}: {(Clock.monotonic() - start).ms()} ms")
+  if found != expected { fail WrongAnswer { shape, found } }
+}
+
+// Gives each node with this value a reference that would be cleared, to an owner of its own. For
+// each, the destination also gets a double whose reference is empty, as an earlier paste would add.
+fn Call.with_owners(self, value: Str) -> Call {
+  doubles = @destination
+    .filter(each => each.value == value)
+    .map(each => Node { ..owned(each, none), id: -2 * each.id })
+  Call {
+    ..self,
+    source: @source.map(each => if each.value == value {
+      owned(each, 1 - 2 * each.id)
+    } else {
+      each
+    }),
+    destination: @destination.map(each => if each.value == value {
+      owned(each, 1 - 2 * each.id)
+    } else {
+      each
+    }) + doubles,
+  }
+}
+
+fn owned(each: BigNode, owner: Int?) -> BigNode {
+  Node {
+    ..each,
+    references: each.references + [Reference<Int, Policy> { kind: :clear, target: owner }],
+  }
+}
+
+fn check_styles(n: Int) {
+  document = [node(1, "theme"), node(2, "group")]
+    + List.filled_by(n, i => node(10 + i, "style", [1]))
+    + List.filled_by(n, i => node(10 + n + i, "shape", [10 + i], 2))
+  source = document + [node(3, "gold"), node(4, "star", [3], 2)]
+  with_gold = Call { source, destination: document, definitions_in: 1 }
+  check("definitions that go in the styles' theme", n, with_gold, counts(2 * n + 4, 0))
+  check("the same, if they have owners", n, with_gold.with_owners("style"), counts(2 * n + 4, 0))
+
+  in_theme = Call { source: document, destination: document, place: :last_in(1) }
+  check("a selection that goes there", n, in_theme, counts(2 * n + 2, 0))
+  check("the same, if they have owners", n, in_theme.with_owners("style"), counts(2 * n + 2, 0))
+}
+
+fn check_rows(n: Int) {
+  rows = List.filled_by(n, i => node(10 + i, "row"))
+  cells = List.filled_by(n, i => node(10 + n + i, "cell", [10 + i], 10 + i))
+  call = Call {
+    source: rows + cells,
+    selection: cells.map(cell => cell.id),
+    destination: rows + cells,
+    place: :after_originals,
+  }
+
+  check("cells beside themselves", n, call, "splits 10 at {10 + n}")
+}
+
+fn main() {
+  n = if Env.args().first() is some(word) {
+    word.to_int() else panic("the argument is a number")
+  } else {
+    40_000
+  }
+
+  check_styles(n)
+  check_rows(n)
+}
