@@ -3,7 +3,8 @@
 // Both trees become one graph. Its vertices are the destination's nodes, then the needed ones, and
 // then the markers.
 //
-// A definition's equals are always among its candidates, but not every candidate is equal.
+// A definition's equals are always among its candidates, but not every candidate is equal. Any
+// reason for `compare` to refuse that the graph doesn't show can make a copy quadratic.
 
 part of reuse
 
@@ -37,14 +38,12 @@ data Markers<Id: Key + Copy + Owned> {
   names: Set<Id>,
 }
 
-fn Matcher.lookalikes<Id, Kind, Value, Content: Key + Copy + Owned>(
+fn Matcher.graph<Id, Kind, Value, Content: Key + Copy + Owned>(
   self,
-  order: [Int],
   policy: pure fn(Kind) -> Policy,
   content: pure fn(Value) -> Content,
-) -> Candidates {
-  proved require every at in order { 0 <= at < @present.size }
-  claim result.size >= @node_count()
+) -> Graph {
+  claim result.labels.size >= @node_count() and result.fits(result.labels.size)
   claim never panics
   claim terminates
 
@@ -75,7 +74,18 @@ fn Matcher.lookalikes<Id, Kind, Value, Content: Key + Copy + Owned>(
     }
   }
 
-  Candidates.new(graph, order)
+  graph
+}
+
+// Gives these nodes of the destination labels of their own. Then they aren't candidates, and nor is
+// a node that could only match if they did. Returns whether any label changed.
+fn Matcher.rule_out(self, ids: Set<Id>, edit labels: [Int]) -> Bool {
+  proved require labels.size >= @node_count()
+  claim never panics
+
+  vertices = ids.filter_map(id => @present.position(id)).filter(vertex => labels[vertex] >= 0)
+  for vertex in vertices { labels[vertex] = -1 - vertex }
+  not vertices.is_empty()
 }
 
 fn Matcher.node_count(self) -> Int { @present.size + @needed.size }

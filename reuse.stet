@@ -116,14 +116,17 @@ internal fn Matcher.find_reusable<Id, Kind, Value, Content: Key + Copy + Owned>(
 
   if @definitions.is_empty() { return Map() }
   order = @preference(definitions_in)
-  lookalikes = @lookalikes(order, policy, content)
+  var graph = @graph(policy, content)
   above_selection = @destination.with_ancestors(branch_parents)
+  _ = @rule_out(above_selection, edit graph.labels)
+  var lookalikes = Candidates.new(graph, order)
   equals = @find_equals(lookalikes, order, above_selection, policy, content)
   if definitions_in is none or @needed.all(id => @selected.has(id) or equals.has(id)) {
     return equals
   }
 
   changing = @destination.with_ancestors(branch_parents + [definitions_in])
+  if @rule_out(changing, edit graph.labels) { lookalikes = Candidates.new(graph, order) }
   @find_equals(lookalikes, order, changing, policy, content)
 }
 
