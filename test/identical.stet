@@ -117,6 +117,30 @@ fn check_rows(n: Int) {
   check("cells beside themselves", n, call, "splits 10 at {10 + n}")
 }
 
+// Returns a call whose destination is the result of a first paste into an empty tree.
+fn second_paste(source: [BigNode]) -> Call {
+  first = Call { source, destination: [] }
+  Call { ..first, destination: first.paste(Document.of(source), Document.of([])).tree.nodes() }
+}
+
+fn check_steps(n: Int) {
+  source = [node(1, "start"), node(2, "result", List.filled_by(n, i => 10 + 2 * i))]
+    + List.filled_by(n, i => node(10 + 2 * i, "step", [if i > 0 { 9 + 2 * i } else { 1 }]))
+    + List.filled_by(n, i => node(11 + 2 * i, "output", parent: 10 + 2 * i))
+  check("steps, a second time", n, second_paste(source), counts(1, 2 * n + 1))
+
+  with_start = Call { source, selection: [1, 2], destination: source }
+  check("steps, with their start", n, with_start, counts(2 * n + 2, 0))
+}
+
+fn check_formulas(n: Int) {
+  source = [node(2, "group", [1]), node(1, "table", [3]), node(3, "formula", [1])]
+    + List.filled_by(n, i => node(10 + i, "cell", parent: 1))
+    + List.filled_by(n, i => node(10 + n + i, "formula", [10 + i]))
+    + List.filled_by(n, i => node(10 + 2 * n + i, "field", [10 + n + i], 2))
+  check("formulas, a second time", n, second_paste(source), counts(n + 1, 2 * n + 2))
+}
+
 fn main() {
   n = if Env.args().first() is some(word) {
     word.to_int() else panic("the argument is a number")
@@ -126,4 +150,6 @@ fn main() {
 
   check_styles(n)
   check_rows(n)
+  check_steps(n)
+  check_formulas(n)
 }
