@@ -74,12 +74,16 @@ fn Link.reference(self, family: Int, families: Int, repeat: Int) -> Reference<In
   Reference { kind: @kind, target }
 }
 
-fn document(seed: Int) -> List<BigNode> {
+// Returns each family's links.
+fn random_families(seed: Int) -> List<List<Link>> {
   var rng = random.new(seed)
-  families = List.filled_by(rng.between(1, 2), _ => {
-    List.filled_by(rng.between(1, 2), _ => random_link(edit rng))
-  })
+  List.filled_by(
+    rng.between(1, 2),
+    _ => List.filled_by(rng.between(1, 2), _ => random_link(edit rng)),
+  )
+}
 
+fn document(families: [List<Link>]) -> List<BigNode> {
   var nodes = [theme, swatch, grid, gold].map(id => BigNode {
     id,
     parent: if id == swatch { theme } else { none },
@@ -150,7 +154,7 @@ fn paste(
 
 test "a paste takes work in proportion to its trees, wherever it goes" {
   set_time_limit(240s)
-  nodes = document(each(0..30))
+  nodes = document(random_families(each(0..30)))
   source = BigTree.of(nodes)
 
   // The gold has to be copied, so the parent for definitions gains a child.
@@ -165,4 +169,26 @@ test "a paste takes work in proportion to its trees, wherever it goes" {
 
   // Each of these roots gains a part, so it can't be reused.
   expect paste(source, all_parts() + [group], destination, :after_originals) is none
+}
+
+test "so does a second paste of definitions that refer to parts, if one refers to something whole" {
+  set_time_limit(240s)
+  aim: Aim =
+    each(:part_of(:previous), :part_of(:around), :part_of(:partner), :shared(swatch), :own_cell)
+  var nodes =
+    document([[Link { kind: :bring, aim, is_on_part: false }], random_families(each(0..10))[0]])
+  odd_one = root(0, each(0, repeats / 2))
+  for edit node in nodes {
+    if node.id == odd_one { node.references[0].target = gold }
+
+    // Through this, every reference to a part leads back to the odd one.
+    if node.id == grid or node.id == theme {
+      node.references.push(Reference { kind: :bring, target: odd_one })
+    }
+  }
+
+  source = BigTree.of(nodes)
+  first = paste(source, [group], BigTree.of(owners())) else panic("only the group is selected")
+  expect paste(source, [group], first.tree)?.reused.size == first.new_ids.size - 1
+  expect paste(source, [group, gold], source) is some(copied) and not copied.reused.has(odd_one)
 }
