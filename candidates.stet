@@ -99,19 +99,36 @@ internal fn Candidates.new(graph: Graph, order: [Int]) -> Candidates {
   claim never panics
   claim terminates
 
-  ours = graph.waiver(graph.ours, graph.theirs)
-  theirs = graph.waiver(graph.theirs, graph.ours)
+  exact = partition.refine(graph.labels, graph.edges)
+  var groupings: List<Grouping> = [Grouping.new(exact, order, _ => true)]
+  doubtful = graph.ours.against(graph.theirs, graph.labels).optional
+    + graph.theirs.against(graph.ours, graph.labels).optional
+  if doubtful.is_empty() { return Candidates { size: graph.labels.size, groupings } }
+
+  // If edges were waived by label, one blank would blur all the vertices that look like its own. So
+  // they're first told apart by the edges that aren't in doubt.
+  ignored = Set.of(doubtful.map(edge => between_classes(edge, graph.labels)))
+  certain = graph.edges_except(ignored, graph.labels)
+  rough = partition.refine(graph.labels, certain)
+
+  ours = graph.waiver(graph.ours.against(graph.theirs, rough), rough)
+  theirs = graph.waiver(graph.theirs.against(graph.ours, rough), rough)
   both = Waiver {
     ignored: ours.ignored.union(theirs.ignored),
     affected: ours.affected.intersection(theirs.affected),
   }
 
-  exact = partition.refine(graph.labels, graph.edges)
-  var groupings: List<Grouping> = [Grouping.new(exact, order, _ => true)]
   for waiver in [ours, theirs, both] {
     if waiver.affected.is_empty() { continue }
-    required = graph.edges.filter(edge => not waiver.ignored.has(graph.between_labels(edge)))
-    classes = partition.refine(graph.labels, required)
+
+    // These include all the certain edges, and if there are no others, they have nothing to split.
+    required = graph.edges_except(waiver.ignored, rough)
+    classes = if required.size > certain.size {
+      partition.refine(rough, required)
+    } else {
+      copy rough
+    }
+
     groupings.push(Grouping.new(classes, order, vertex => waiver.affected.has(vertex)))
   }
 
@@ -142,30 +159,52 @@ internal fn Candidates.next_turn(self, vertex: Int, start: Int) -> Int? {
   first
 }
 
-// The edges that some vertices don't have to agree on. They're given by their ends' labels, since a
-// match may keep one, and whichever edge that's paired with has to be ignored too.
-data Waiver { ignored: Set<Edge>, affected: Set<Int> }
-
-// Waives the optional edges of one side that the other has blanks for.
-fn Graph.waiver(self, side: Side, other: Side) -> Waiver {
-  proved require @fits(@labels.size), side.fits(@labels.size), other.fits(@labels.size)
+// Returns this side's optional edges that the other has blanks for, and those blanks. A blank is
+// for an edge if they're in the same slot, and their vertices are in one class.
+fn Side.against(self, other: Side, classes: [Int]) -> Side {
+  proved require @fits(classes.size), other.fits(classes.size)
+  claim result.fits(classes.size)
   claim never panics
-  claim terminates
 
-  optional_slots = Set.of(side.optional.map(edge => (@labels[edge.from], edge.slot)))
-  stand_ins = other.blanks.filter(blank => optional_slots.has((@labels[blank.vertex], blank.slot)))
-  if stand_ins.is_empty() { return Waiver { ignored: Set(), affected: Set() } }
+  optional_slots = Set.of(@optional.map(edge => (classes[edge.from], edge.slot)))
+  blanks = other.blanks.filter(blank => optional_slots.has((classes[blank.vertex], blank.slot)))
+  if blanks.is_empty() { return Side {} }
 
-  blank_slots = Set.of(stand_ins.map(blank => (@labels[blank.vertex], blank.slot)))
-  waived = side.optional.filter(edge => blank_slots.has((@labels[edge.from], edge.slot)))
-  Waiver {
-    ignored: Set.of(waived.map(edge => @between_labels(edge))),
-    affected: @leading_to(waived.map(edge => edge.from) + stand_ins.map(blank => blank.vertex)),
+  blank_slots = Set.of(blanks.map(blank => (classes[blank.vertex], blank.slot)))
+  Side {
+    optional: @optional.filter(edge => blank_slots.has((classes[edge.from], edge.slot))),
+    blanks,
   }
 }
 
-fn Graph.between_labels(self, edge: Edge) -> Edge {
-  Edge { ..edge, from: @labels[edge.from], to: @labels[edge.to] }
+// The edges that some vertices don't have to agree on. They're given by their ends' classes, since
+// a match may keep one, and whichever edge that's paired with has to be ignored too.
+data Waiver { ignored: Set<Edge>, affected: Set<Int> }
+
+fn Graph.waiver(self, waived: Side, classes: [Int]) -> Waiver {
+  proved require @fits(@labels.size), waived.fits(@labels.size), classes.size == @labels.size
+  claim never panics
+  claim terminates
+
+  if waived.blanks.is_empty() { return Waiver { ignored: Set(), affected: Set() } }
+  Waiver {
+    ignored: Set.of(waived.optional.map(edge => between_classes(edge, classes))),
+    affected: @leading_to(
+      waived.optional.map(edge => edge.from) + waived.blanks.map(blank => blank.vertex)
+    ),
+  }
+}
+
+fn Graph.edges_except(self, ignored: Set<Edge>, classes: [Int]) -> List<Edge> {
+  proved require is_graph(@edges, classes.size)
+  claim is_graph(result, classes.size)
+  claim never panics
+
+  @edges.filter(edge => not ignored.has(between_classes(edge, classes)))
+}
+
+fn between_classes(edge: Edge, classes: [Int]) -> Edge {
+  Edge { ..edge, from: classes[edge.from], to: classes[edge.to] }
 }
 
 // Returns these vertices, and all that have a path to one.
