@@ -141,6 +141,16 @@ fn check_formulas(n: Int) {
   check("formulas, a second time", n, second_paste(source), counts(n + 1, 2 * n + 2))
 }
 
+fn check_rules(n: Int) {
+  to_anchor = Reference<Int, Policy> { kind: :keep, target: 3 }
+  document = [node(1, "symbol"), node(3, "anchor", parent: 1), node(2, "group", [1])]
+    + List.filled_by(n, i => BigNode { id: 10 + i, value: "rule", references: [to_anchor] })
+    + List.filled_by(n, i => node(10 + n + i, "field", [10 + i], 2))
+  call = Call { source: document, selection: [2, 3], destination: document }
+  check("rules whose anchor is selected", n, call, counts(2 * n + 2, 1))
+  check("the same, if they have owners", n, call.with_owners("rule"), counts(2 * n + 2, 1))
+}
+
 fn main() {
   n = if Env.args().first() is some(word) {
     word.to_int() else panic("the argument is a number")
@@ -152,4 +162,5 @@ fn main() {
   check_rows(n)
   check_steps(n)
   check_formulas(n)
+  check_rules(n)
 }
