@@ -192,3 +192,26 @@ test "so does a second paste of definitions that refer to parts, if one refers t
   expect paste(source, [group], first.tree)?.reused.size == first.new_ids.size - 1
   expect paste(source, [group, gold], source) is some(copied) and not copied.reused.has(odd_one)
 }
+
+test "so does a copy that selects parts of definitions too" {
+  set_time_limit(240s)
+  source = BigTree.of(document(random_families(each(0..30))))
+  earlier = paste(source, [group], BigTree.of(owners())) else panic("only the group is selected")
+  choices: List<List<Int>> = [[swatch], [cell(0)], [part(0, repeats / 2)], all_parts()]
+  for parts in choices {
+    for destination in [source, earlier.tree] {
+      copied = paste(source, parts + [group], destination) else continue
+
+      // A definition that refers to one of them has to point at its copy.
+      for id in copied.reused {
+        for reference in source.by_id[id].references {
+          if reference.target is some(target)
+              and copied.new_ids.has(target)
+              and not copied.reused.has(target) {
+            expect source.by_id[target].parent == id
+          }
+        }
+      }
+    }
+  }
+}
