@@ -57,10 +57,11 @@ fn Matcher.graph<Id, Kind, Value, Content: Key + Copy + Owned>(
   // A landing is labeled by the node before it, in a range that no look has.
   for node in landings { graph.labels.push(labels.size + labels[node - 1]) }
 
-  // One more vertex stands for all the other targets that the destination lacks.
-  for _ in 0..=markers.names.size { graph.labels.push(-1 - graph.labels.size) }
+  // One more vertex stands for all the other targets that the destination lacks, and the last for
+  // the selection's copy.
+  for _ in 0..markers.names.size + 2 { graph.labels.push(-1 - graph.labels.size) }
   for from in 0..labels.size + landings.size {
-    invariant graph.labels.size == @missing_vertex(markers) + 1
+    invariant graph.labels.size == @copy_vertex(markers) + 1
     invariant graph.fits(graph.labels.size)
     invariant every edge in graph.edges { edge.from < from }
 
@@ -93,6 +94,8 @@ fn Matcher.node_count(self) -> Int { @present.size + @needed.size }
 fn Matcher.missing_vertex(self, markers: Markers<Id>) -> Int {
   @node_count() + markers.landings.size + markers.names.size
 }
+
+fn Matcher.copy_vertex(self, markers: Markers<Id>) -> Int { @missing_vertex(markers) + 1 }
 
 fn Matcher.node_at(self, vertex: Int) -> read Node<Id, Kind, Value> {
   proved require 0 <= vertex < @node_count()
@@ -187,18 +190,17 @@ fn Matcher.successors(
   policy: pure fn(Kind) -> Policy,
 ) -> List<Successor> {
   proved require 0 <= from < @node_count()
-  claim every each in result { each.fits(@missing_vertex(markers) + 1) }
+  claim every each in result { each.fits(@copy_vertex(markers) + 1) }
   claim never panics
 
-  is_ours = from >= @present.size
-  tree = if is_ours { @source } else { @destination }
+  tree = if from >= @present.size { @source } else { @destination }
   node = @node_at(from)
 
   var found = List<Successor>()
   for child in tree.children(node.id) { found.push(Successor { to: @vertex_of(child, from) }) }
   for reference in node.references {
     can_be_cleared = policy(reference.kind) is :clear
-    found.extend(@slots_for(reference.target, is_ours, can_be_cleared, markers))
+    found.extend(@slots_for(reference.target, from, can_be_cleared, markers))
   }
 
   found
@@ -208,19 +210,24 @@ fn Matcher.successors(
 fn Matcher.slots_for(
   self,
   target: Id?,
-  is_ours: Bool,
+  holder: Int,
   can_be_cleared: Bool,
   markers: Markers<Id>,
 ) -> [Successor; 3] {
-  claim every each in result { each.fits(@missing_vertex(markers) + 1) }
+  proved require 0 <= holder < @node_count()
+  claim every each in result { each.fits(@copy_vertex(markers) + 1) }
   claim never panics
 
+  is_ours = holder >= @present.size
   blank = Successor { to: none, may_differ: can_be_cleared and not is_ours }
   id = target else return [blank; 3]
 
-  // A needed target has no name, and may equal a node of the destination that has one.
   if is_ours and @needed.position(id) is some(position) {
-    vertex = @present.size + position
+    // A selected part counts in its own definition, but any other has to point at its copy.
+    needs_copy = @span_of[position] != @span_of[holder - @present.size] and @selected.has(id)
+    vertex = if needs_copy { @copy_vertex(markers) } else { @present.size + position }
+
+    // A needed target has no name, and may equal a node of the destination that has one.
     any_name = Successor { to: none, may_differ: true }
     return [Successor { to: vertex }, @landing_on(vertex, markers.landings), any_name]
   }
