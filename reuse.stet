@@ -165,13 +165,22 @@ fn Matcher.find_equals<Id, Kind, Value, Content: Key + Copy + Owned>(
   claim never panics
   claim terminates
 
-  var equals = Map<Id, Id>(), verdicts = Verdicts<Pairing>.new()
+  var equals = Map<Id, Id>(), verdicts = Verdicts<Pairing>.new(), progress = Progress {}
   for definition in @definitions {
     invariant @can_trust(verdicts, changing, policy, content)
       and @are_verified(equals, changing, policy, content)
+    invariant progress.fits(@needed.size)
 
-    at = @first_equal(definition, lookalikes, order, edit verdicts, changing, policy, content)
-      else continue
+    at = @first_equal(
+      definition,
+      lookalikes,
+      order,
+      edit progress,
+      edit verdicts,
+      changing,
+      policy,
+      content,
+    ) else continue
     pairing = Pairing { definition, at }
     spec before = equals
     proof @accepted_pairing_matches(pairing, verdicts, changing, policy, content)
@@ -203,6 +212,7 @@ fn Matcher.first_equal<Id, Kind, Value, Content: Key + Copy + Owned>(
   definition: Span,
   lookalikes: Candidates,
   order: [Int],
+  edit progress: Progress,
   edit verdicts: Verdicts<Pairing>,
   changing: Set<Id>,
   policy: pure fn(Kind) -> Policy,
@@ -210,7 +220,8 @@ fn Matcher.first_equal<Id, Kind, Value, Content: Key + Copy + Owned>(
 ) -> Int? {
   proved require lookalikes.size >= @node_count(), every at in order { 0 <= at < @present.size }
   proved require definition.is_in(@span_of), @can_trust(verdicts, changing, policy, content)
-  claim @can_trust(verdicts, changing, policy, content)
+  proved require progress.fits(@needed.size)
+  claim @can_trust(verdicts, changing, policy, content) and progress.fits(@needed.size)
   claim if result is some(at) { is_accepted(Pairing { definition, at }, verdicts) }
   claim never panics
   claim terminates
@@ -227,7 +238,7 @@ fn Matcher.first_equal<Id, Kind, Value, Content: Key + Copy + Owned>(
     decreases order.size - start
 
     if @is_equal(Pairing { definition, at }, edit verdicts, changing, policy, content) { return at }
-    start = turn + 1
+    start = @resume(definition, turn + 1, edit progress, policy, content)
   }
 
   none

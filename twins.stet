@@ -28,7 +28,7 @@ internal fn Matcher.find_twins<Id, Kind, Value, Content: Key + Copy + Owned>(
   if links.is_empty() { return }
 
   theirs = @destination.references()
-  @twins = @propose_twins(links, theirs, policy, content)
+  @twins = @propose_twins(@twin_classes(links, theirs, policy, content))
 
   // The proofs rely on this check, and not on the search. Without twins, a copy is only slower.
   if not @twins.all((definition, twin) => @check_twin(definition, twin, theirs, policy, content)) {
@@ -56,15 +56,16 @@ fn Matcher.links(self) -> List<Edge> {
   links
 }
 
-fn Matcher.propose_twins<Id, Kind, Value, Content: Key + Copy + Owned>(
+// Returns a number for each position, which is the same at the roots of twins.
+fn Matcher.twin_classes<Id, Kind, Value, Content: Key + Copy + Owned>(
   self,
   links: [Edge],
   theirs: Set<Reference<Id, Kind>>,
   policy: pure fn(Kind) -> Policy,
   content: pure fn(Value) -> Content,
-) -> Map<Span, Span> {
+) -> List<Int> {
   proved require is_graph(links, @needed.size)
-  claim every definition, twin in result { definition.is_in(@span_of) and twin.is_in(@span_of) }
+  claim result.size == @needed.size and every class in result { 0 <= class < @needed.size }
   claim never panics
   claim terminates
 
@@ -79,7 +80,15 @@ fn Matcher.propose_twins<Id, Kind, Value, Content: Key + Copy + Owned>(
     labels[definition.start] = number(edit seen, forms)
   }
 
-  class_of = partition.refine(labels, links)
+  partition.refine(labels, links)
+}
+
+fn Matcher.propose_twins(self, class_of: [Int]) -> Map<Span, Span> {
+  proved require class_of.size == @needed.size,
+    every class in class_of { 0 <= class < @needed.size }
+  claim every definition, twin in result { definition.is_in(@span_of) and twin.is_in(@span_of) }
+  claim never panics
+
   var twins = Map<Span, Span>(), first_in: List<Span?> = List.filled(@needed.size, none)
   for definition in @definitions {
     invariant every each in first_in {
@@ -166,4 +175,40 @@ fn Matcher.aim(
   span = @span_of[at]
   if span == definition { return :inside(at - span.start) }
   if @selected.has(target) { :selection } else { :elsewhere(stand_in(span), at - span.start) }
+}
+
+// The turn that each class of twins has reached in its search for an equal. Most searches end at
+// their first candidate, so the classes are only found once one is refused.
+data Progress { class_of: List<Int> = [], turn_for: List<Int> = [] }
+
+spec fn Progress.fits(self, size: Int) -> Bool {
+  @class_of.is_empty()
+    or (@class_of.size == size
+      and @turn_for.size == size
+      and every class in @class_of { 0 <= class < size })
+}
+
+// Notes that a definition has no equal before this turn, and returns the turn to go on from. That's
+// later if a twin has got further, so that many of them don't each try the same near misses.
+fn Matcher.resume<Id, Kind, Value, Content: Key + Copy + Owned>(
+  self,
+  definition: Span,
+  turn: Int,
+  edit progress: Progress,
+  policy: pure fn(Kind) -> Policy,
+  content: pure fn(Value) -> Content,
+) -> Int {
+  proved require definition.is_in(@span_of), progress.fits(@needed.size)
+  claim result >= turn and progress.fits(@needed.size)
+  claim never panics
+  claim terminates
+
+  if progress.class_of.is_empty() {
+    progress.class_of = @twin_classes(@links(), @destination.references(), policy, content)
+    progress.turn_for = List.filled(@needed.size, 0)
+  }
+
+  class = progress.class_of[definition.start]
+  progress.turn_for[class] = max(turn, progress.turn_for[class])
+  progress.turn_for[class]
 }

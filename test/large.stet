@@ -20,17 +20,23 @@ fn hub(size: Int, definition: fn(Int) -> BigNode) -> List<BigNode> {
     + List.filled_by(size, at => definition(at + 1))
 }
 
-// Returns the same nodes as another document would have them, under other identifiers.
-fn renamed(nodes: [BigNode]) -> List<BigNode> {
+// Returns the same nodes as another document would have them, under identifiers from `first` down.
+fn renamed(nodes: [BigNode], first: Int = -1) -> List<BigNode> {
   nodes.map(each => Node {
     ..each,
-    id: -1 - each.id,
-    parent: each.parent.map(id => -1 - id),
+    id: first - each.id,
+    parent: each.parent.map(id => first - id),
     references: each.references.map(reference => Reference {
       ..reference,
-      target: reference.target.map(id => -1 - id),
+      target: reference.target.map(id => first - id),
     }),
   })
+}
+
+// Returns them inside a library, under other identifiers again.
+fn shelved(nodes: [BigNode]) -> List<BigNode> {
+  library = node(-1 - nodes.size, -2, :keep, [])
+  [library] + renamed(nodes, library.id - 1).map(each => Node { ..each, parent: library.id })
 }
 
 // `expected` is the number of nodes that are added, which is 0 only if a definition would be split.
@@ -118,6 +124,18 @@ fn main() {
 
   twins = hub(size, id => node(id, 0, :keep, []))
   check("equal definitions", twins, [0], renamed(twins), 1)
+
+  // The top level is tried first, although the equals in the library come before it.
+  check("equals in a library, and then outside it", twins, [0], shelved(twins) + renamed(twins), 1)
+  knots = hub(size, id => node(id, 0, :bring, [id]))
+  check(
+    "a loop, with near misses outside a library",
+    beads,
+    [0],
+    shelved(beads) + renamed(knots),
+    1,
+  )
+  check("the other way round", knots, [0], shelved(knots) + renamed(beads), 1)
 
   backward = hub(size, id => node(id, 0, :keep, [0]))
   check("definitions that lead back", backward, [0], backward, size + 1)
