@@ -115,8 +115,8 @@ internal fn Matcher.find_reusable<Id, Kind, Value, Content: Key + Copy + Owned>(
   claim terminates
 
   if @definitions.is_empty() { return Map() }
-  order = @preference(definitions_in)
   var graph = @graph(policy, content)
+  order = @preference(definitions_in, graph.labels)
   above_selection = @destination.with_ancestors(branch_parents)
   _ = @rule_out(above_selection, edit graph.labels)
   var lookalikes = Candidates.new(graph, order)
@@ -130,20 +130,21 @@ internal fn Matcher.find_reusable<Id, Kind, Value, Content: Key + Copy + Owned>(
   @find_equals(lookalikes, order, changing, policy, content)
 }
 
-// Returns the destination's positions, in the order that they're tried. Those where definitions go
-// come first, since any other may be a part of something that's later edited or deleted.
-fn Matcher.preference(self, definitions_in: Id?) -> List<Int> {
+// Returns the destination's nodes that could be part of a match, in the order that they're tried.
+// Those where definitions go come first, since any other may be a part of something that's later
+// edited or deleted.
+fn Matcher.preference(self, definitions_in: Id?, labels: [Int]) -> List<Int> {
+  proved require labels.size >= @node_count()
   claim every at in result { 0 <= at < @present.size }
   claim never panics
 
-  var order = @destination.children(definitions_in).filter_map(id => @present.position(id))
-  var is_listed = List.filled(@present.size, false)
-  for at in order { is_listed[at] = true }
+  var children = List<Int>(), others = List<Int>()
   for at in 0..@present.size {
-    if not is_listed[at] { order.push(at) }
+    if labels[at] < 0 { continue }
+    if @node_at(at).parent == definitions_in { children.push(at) } else { others.push(at) }
   }
 
-  order
+  children + others
 }
 
 fn Matcher.find_equals<Id, Kind, Value, Content: Key + Copy + Owned>(
