@@ -141,6 +141,25 @@ fn check_formulas(n: Int) {
   check("formulas, a second time", n, second_paste(source), counts(n + 1, 2 * n + 2))
 }
 
+// The root of this definition looks like its inner nodes, and each rule refers to one of its panes.
+fn check_panes(n: Int) {
+  panes = n / 2
+  layout = List.filled_by(2 * panes - 1, at => {
+    k = at + 1
+    node(
+      10 + k,
+      if k < panes { "split" } else { "pane" },
+      parent: if k > 1 { 10 + k / 2 } else { none },
+    )
+  })
+
+  source = [node(2, "group", [11])]
+    + layout
+    + List.filled_by(panes, i => node(10 + 2 * panes + i, "rule", [10 + panes + i]))
+    + List.filled_by(panes, i => node(10 + 3 * panes + i, "field", [10 + 2 * panes + i], 2))
+  check("rules for panes, a second time", n, second_paste(source), counts(panes + 1, 3 * panes - 1))
+}
+
 fn check_rules(n: Int) {
   to_anchor = Reference<Int, Policy> { kind: :keep, target: 3 }
   document = [node(1, "symbol"), node(3, "anchor", parent: 1), node(2, "group", [1])]
@@ -162,5 +181,6 @@ fn main() {
   check_rows(n)
   check_steps(n)
   check_formulas(n)
+  check_panes(n)
   check_rules(n)
 }
