@@ -1,7 +1,7 @@
 # Notes
 
 ## Open questions
-- **May a copy keep an identifier that only a dangling reference at the destination names?** The ticket on keeping identifiers only excepts those that a node has. But that old reference would start to point at the copy, against rule 5, and would no longer be reported. So such a copy takes an identifier from the supply. This means that cutting a node and pasting it back doesn't mend the references to it.
+- **May the choice among equals slow a paste that's in one of README.md's quadratic patterns?** The ticket asks that a direct child be preferred, and also that nothing be slower. But every direct child that nearly matches now has to be refused before an earlier equal is taken. Identical definitions share that work, and those that differ in references that would be cleared don't. With 4,096 of those, and as many top-level near misses after a nested equal, a paste went from 12 ms to 1 s. The new order is kept, since it decides the answer.
 
 ## Rules that must always hold
 1. A reference between two copied nodes points at the copy.
@@ -9,7 +9,7 @@
 3. No two nodes have the same identifier.
 4. Every reference that's left without a target is reported. Whether a node was copied or reused, that includes each of its references that had a target in the source, and is empty in the new tree. Only the copied and reused nodes in the table have such losses reported.
 5. Nothing that was at the destination is lost or changed, and no old reference starts to point at a new node.
-6. Unless a definition is adopted, one at the destination is reused if it's equal, and never if it isn't.
+6. Unless a definition is adopted, one at the destination is reused if it's equal, and never if it isn't, however large the input.
 7. A definition that arrives is whole: each of its nodes is copied, under its parent's copy and in its order.
 8. After `duplicate_named`, no new named definition shares its name with another.
 9. An adopted definition isn't copied, and nothing arrives that only an adopted definition needed.
@@ -24,10 +24,10 @@
 - A cleared reference stays in its node's list, so the others keep their positions. One that was always empty isn't reported.
 - References that were cleared or already missing are reported too, each with its reason, so that a caller can leave some out.
 - A reference that named a node which the source lacks still counts as having had a target, so it's reported as `:cleared` or `:already_empty`.
-- An identifier is taken to mean the same thing in both trees. So a kept reference points at whatever has its identifier at the destination, and one that would be cleared still matches one that names the same identifier. Between unrelated documents, clear or bring a kind instead of keeping it.
 - An identifier counts as in use if a node of the destination has it, if a copy keeps it, or if a reference in the new tree would name it. So a copy may take one that only an emptied reference named, and the report then gives it as that reference's old target.
 - A definition inside another that's needed is part of that one, and is copied or reused with it.
-- Each definition chooses its equal for itself, even if definitions refer to one another. So a shape and its gradient that shared one color may end up on two equal colors, and all the members of a loop of identical definitions may reuse one node.
+- All the members of a loop of identical definitions may reuse one node.
+- An earlier paste's shape counts among the direct children of the parent for definitions, if it went there too. So it can be chosen before an equal definition that comes after it.
 - Equal definitions in the source aren't merged with each other, though both may reuse the same one.
 - To be equal, a kept reference has to name the same identifier, and one that would be cleared has to do that or be empty. A reference into a definition has to land on the same part of its equal, and one that leads to another definition has to leave the equal too.
 - A node that the copy adds descendants to isn't reused, since it wouldn't stay equal.
@@ -35,8 +35,7 @@
 - An empty selection changes nothing, and its place isn't checked.
 - A named definition inside a larger one that's brought isn't adopted, even if the larger one is then reused. It is adopted if only adopted definitions would have brought the larger one.
 - A reference that's kept or cleared adopts nothing by itself, and nor does one that brings only a selected part.
-- Several definitions with one name may adopt the same namesake.
 - A selected part still counts when its siblings are paired with their counterparts.
 - If a reused node's reference has no counterpart, it's reported as `:already_empty`. `:no_counterpart` is for copies.
 - A node's original name doesn't count as one that renaming gave, so a renaming may return it once. `:cannot_rename` names the first node that fails.
-- The quadratic patterns that README.md lists are accepted as limits, including that of renaming many copies with one name.
+- The quadratic patterns that README.md lists are accepted as limits.

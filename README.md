@@ -78,8 +78,9 @@ A call reads the whole of both trees, and nothing recurses, so depth doesn't mat
 
 **Matching can still take quadratic time and memory,** if thousands of definitions have the same values and nearly match thousands of branches. So copy from untrusted documents inside `tasks.isolated`, with limits. The known cases are these:
 - The destination keeps some of the references that would be cleared, and has others empty. The worst that we found is a chain of 4,000 whose end names the middle of a like chain there, which takes 6 s and 1.5 GB.
-- The definitions refer to one another, and the branches to themselves, or the other way round.
+- Some refer to themselves, and others to one another. That includes a chain of identical definitions whose first refers to itself, where a second paste of 4,000 takes 5 s.
 - The same reference leads to a whole definition in some of them, and to an identical part of another, or an identical node of the destination, in the rest.
+- They refer into one definition, whose inner branches are identical to a smaller definition that's referred into as well. It isn't enough that its own root looks like its inner nodes.
 
 ## Named definitions
 Styles and symbols have names, and `duplicate` would add a second "Heading" if the destination's had been edited. `duplicate_named` settles such clashes. This paste asks about them, and then tries again:
@@ -180,7 +181,7 @@ A *named definition* is a node with a name and no named ancestor. Its *namesake*
 
 Both refusals come after that of a split definition, and before any identifier is drawn.
 
-Adopting or renaming a million definitions takes 2 to 4 s. **Renaming takes quadratic time if many copies have the same name,** since each starts again from 2. So 10,000 of them call `rename` 50 million times.
+Adopting or renaming a million definitions takes 2 to 4 s. **Renaming takes quadratic time if it tries the same names for many copies,** since each starts again from 2. So 10,000 of them call `rename` 50 million times. That happens if they have one name, or if your renaming replaces the part in which they differ, as the example's does for "Layer (2)", "Layer (3)" and so on.
 
 ## Keeping identifiers
 If you store comments or bookmarks by identifier, end any of the three calls with `keep_ids: true`. Then you only have to rewrite those whose entries in the table differ.
@@ -213,6 +214,15 @@ fn main() {
 - A copy that keeps its identifier maps to itself in the table, and isn't in `reused` or `adopted`.
 
 It makes no difference to what's copied, reused, adopted, renamed or reported, or to where each copy goes.
+
+## Limits
+- **Cutting a node and pasting it back doesn't mend the references to it,** even with `keep_ids`. They still name its old identifier, so the copy takes another from the supply, and they're reported as `:already_missing`. To mend them, rewrite them from the table.
+- **Between unrelated documents, a reference can land on whatever has its identifier, and that isn't reported.** An identifier is taken to mean the same thing in both trees. That goes for a kept reference, and for one to bring whose target the source lacks. Even one that would be cleared matches a reference to the same identifier, in a branch that's then reused. Identifiers that are unique across documents avoid all three.
+- **Reuse can merge or separate shared definitions,** since each chooses its equal for itself. Two equal counters may both reuse the destination's one. And a shape and its gradient that shared one color may end up on two equal colors, so that editing one misses the other. Neither is reported.
+- **Adoption pairs unnamed parts by their positions alone.** If your palette has red and gold, and theirs has black, red and gold, a reference to your gold lands on their red.
+- **Definitions with one name adopt one namesake,** even if they differ from each other. They only get different ones if the destination has several with that name, and with their identifiers.
+- **A supply must never repeat.** An identifier that's in use is passed over, but one that's offered twice in a call fails it with `:repeated_id`. So a random supply needs wide identifiers, such as 128 bits. With 32, most pastes of 100,000 nodes are refused.
+- **A few patterns take quadratic time,** in [matching](#copying) and in [renaming](#named-definitions).
 
 ## What's proved
 **Every tree,** whether it was built or copied into, is a tree. No two nodes have the same identifier, each is among its parent's children once and among no others, and its ancestors lead to the top level. `nodes()` lists each node once. `Tree.of` keeps just the nodes that it's given, or fails with a fault that the list really has.
@@ -265,6 +275,8 @@ These are tested by examples, and against a plain model on thousands of small ra
 - That only the copies which clash are renamed or refused, which number each gets, that `:cannot_rename` is only for a faulty renaming, and the order of the refusals.
 - That `duplicate_named` gives the same answers as the other calls if nothing has a name.
 
+The example of names is demo/styles.stet, and is tested on pairs of awkward names.
+
 The order of siblings in `Tree.of`, and the order of `nodes()`, are tested on every list of up to four nodes with four identifiers.
 
-Nothing is proved about time or memory. tests/growth.tests limits the work for drawn patterns of similar definitions, and test/large.stet and test/named.stet limit time and memory for trees of 200,000 nodes.
+Nothing is proved about time or memory. tests/growth.tests and tests/repeats.tests limit the work for drawn patterns of similar definitions. test/large.stet and test/named.stet limit time and memory for trees of 200,000 nodes, and test/identical.stet for 40,000 identical definitions.

@@ -1,5 +1,7 @@
 # Reviews
 
+The bugs below have been fixed, and the owner has settled the questions. README.md gives the limits that remain.
+
 ## 2027-01-08, after `keep_ids`
 I found no wrong answer, lost data or panic. I found two ways to make a paste take minutes.
 
