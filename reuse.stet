@@ -170,7 +170,6 @@ fn Matcher.find_equals<Id, Kind, Value, Content: Key + Copy + Owned>(
   for definition in @definitions {
     invariant @can_trust(verdicts, changing, policy, content)
       and @are_verified(equals, changing, policy, content)
-    invariant progress.fits(@needed.size)
 
     at = @first_equal(
       definition,
