@@ -52,7 +52,7 @@ demo/main.stet is a longer example.
 | `destination` | The tree to copy into, which can be the source. |
 | `place` | `:first_in(parent)`, `:last_in(parent)`, `:after(sibling)`, or `:after_originals` to put each copy beside its original. A parent of `none` is the top level. |
 | `definitions_in` | The parent for definitions that are brought along. |
-| `policy` | What to do with each kind of reference, if its target wasn't selected. `:keep` leaves it naming the same identifier. `:clear` empties it. `:bring` takes the target and its descendants along as a *definition*, whose own references follow the same policy. |
+| `policy` | What to do with each kind of reference, if its target wasn't selected. `:keep` leaves it naming the same identifier. `:clear` empties it. `:bring` takes the target and its descendants along as a *definition*, whose own references follow the same policy. If the source has no such target, the reference is kept. |
 | `fresh_id` | Returns another identifier on each call, or `none` if it has run out. Those that are in use are passed over. |
 | `keep_ids` | Optional, and false by default. Whether copies [keep their identifiers](#keeping-identifiers) where they can. |
 
@@ -66,11 +66,11 @@ demo/main.stet is a longer example.
 
 An `:already_empty` entry means that a reused node's reference has a target in the source, and none in its equal. Its node is the equal, and its target is what the source's reference names. If several nodes reuse the same one, each different target is listed once.
 
-It fails with a `CopyError` if a node that you name isn't there, if it would split a definition, or if the supply runs out or repeats itself.
+It fails with a `CopyError` if a node that you name isn't there, if it would split a definition, or if the supply runs out or repeats itself. Those are checked in that order.
 
 **A definition can't be copied along with a selected branch inside it,** such as one part of a symbol that a selected shape uses, since the table can't give a node two identifiers. That fails with `:splits_definition(definition, branch)`, which names the first such branch in the source's order, and the outermost definition that holds it. To get round it, copy the part separately, or `:keep` that kind of reference. The call succeeds if the definition is reused, or if all of it is selected.
 
-A definition is equal to a branch anywhere in the destination if they have the same shape and values, and their references lead to equal places, loops included. One that leads to a selected node outside itself is always copied, since it has to point at that node's copy. If your values hold floats, or a part such as a label that shouldn't count, call `duplicate_by`. It takes a function after `fresh_id` that returns what to compare, as in `stroke => stroke.width.bits()`.
+A definition is equal to a branch anywhere in the destination if they have the same shape and values, and their references lead to equal places, loops included. A kept reference has to name the same identifier in both, and one that would be cleared has to do that or be empty in the equal. A reference into a definition has to land on the same part of its equal, and one that leads to another definition has to leave the equal too. A definition that leads to a selected node outside itself is always copied, since it has to point at that node's copy. If your values hold floats, or a part such as a label that shouldn't count, call `duplicate_by`. It takes a function after `fresh_id` that returns what to compare, as in `stroke => stroke.width.bits()`.
 
 **Of several equals,** the one with the same identifier is reused. Or else it's the first that's a direct child of `definitions_in`, which means a top-level node if that's none. Only if there's neither is it the first in document order. So a part of something else is still reused when there's no better equal, and then changes or goes with the thing that holds it.
 
@@ -81,6 +81,8 @@ A call reads the whole of both trees, and nothing recurses, so depth doesn't mat
 - Some refer to themselves, and others to one another. That includes a chain of identical definitions whose first refers to itself, where a second paste of 4,000 takes 5 s.
 - The same reference leads to a whole definition in some of them, and to an identical part of another, or an identical node of the destination, in the rest.
 - They refer into one definition, whose inner branches are identical to a smaller definition that's referred into as well. It isn't enough that its own root looks like its inner nodes.
+
+In these patterns, every direct child of `definitions_in` that nearly matches has to be refused before an earlier equal is taken. Identical definitions share that work, but those that differ in references that would be cleared don't. With 4,096 of those, and as many top-level near misses after a nested equal, a paste takes 1 s.
 
 ## Named definitions
 Styles and symbols have names, and `duplicate` would add a second "Heading" if the destination's had been edited. `duplicate_named` settles such clashes. This paste asks about them, and then tries again:
@@ -179,7 +181,7 @@ A *named definition* is a node with a name and no named ancestor. Its *namesake*
 - If any that clash have the choice `:ask`, the call fails with `:names_taken`, which lists their old identifiers.
 - Otherwise each is renamed, whatever its choice. Its original value is tried with 2, 3 and so on, until no other named definition of the new tree has the name. If that gives no name, or the same one twice, the call fails with `:cannot_rename`.
 
-Both refusals come after that of a split definition, and before any identifier is drawn.
+These two refusals come in that order, after that of a split definition, and before any identifier is drawn.
 
 Adopting or renaming a million definitions takes 2 to 4 s. **Renaming takes quadratic time if it tries the same names for many copies,** since each starts again from 2. So 10,000 of them call `rename` 50 million times. That happens if they have one name, or if your renaming replaces the part in which they differ, as the example's does for "Layer (2)", "Layer (3)" and so on.
 
@@ -219,6 +221,7 @@ It makes no difference to what's copied, reused, adopted, renamed or reported, o
 - **Cutting a node and pasting it back doesn't mend the references to it,** even with `keep_ids`. They still name its old identifier, so the copy takes another from the supply, and they're reported as `:already_missing`. To mend them, rewrite them from the table.
 - **Between unrelated documents, a reference can land on whatever has its identifier, and that isn't reported.** An identifier is taken to mean the same thing in both trees. That goes for a kept reference, and for one to bring whose target the source lacks. Even one that would be cleared matches a reference to the same identifier, in a branch that's then reused. Identifiers that are unique across documents avoid all three.
 - **Reuse can merge or separate shared definitions,** since each chooses its equal for itself. Two equal counters may both reuse the destination's one. And a shape and its gradient that shared one color may end up on two equal colors, so that editing one misses the other. Neither is reported.
+- **An earlier paste's shape can be reused as a definition.** If shapes and definitions go to the same parent, the shape is a direct child of it too, so it's chosen before an equal definition that comes after it.
 - **Adoption pairs unnamed parts by their positions alone.** If your palette has red and gold, and theirs has black, red and gold, a reference to your gold lands on their red.
 - **Definitions with one name adopt one namesake,** even if they differ from each other. They only get different ones if the destination has several with that name, and with their identifiers.
 - **A supply must never repeat.** An identifier that's in use is passed over, but one that's offered twice in a call fails it with `:repeated_id`. So a random supply needs wide identifiers, such as 128 bits. With 32, most pastes of 100,000 nodes are refused.
