@@ -2,6 +2,7 @@
 // would pass them if it compared each definition with each. An argument sets the number.
 import branches { Node, Place, Policy, Reference, Tree }
 import tasks
+import /tests/ids { Counter }
 
 type Document = Tree<Int, Policy, Text>
 type BigNode = Node<Int, Policy, Text>
@@ -27,7 +28,7 @@ data Call {
 }
 
 fn Call.paste(self, source: Document, destination: Document) -> branches.Copied<Int, Policy, Text> {
-  var last_id = 1_000_000
+  var supply = Counter { first: 1_000_001 }
   branches.duplicate(
     source,
     @selection,
@@ -35,10 +36,7 @@ fn Call.paste(self, source: Document, destination: Document) -> branches.Copied<
     @place,
     @definitions_in,
     kind => kind,
-    () => {
-      last_id += 1
-      last_id
-    },
+    () => supply.next(),
   )
 }
 

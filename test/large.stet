@@ -3,6 +3,7 @@
 // size.
 import branches { Node, Place, Policy, Reference, Tree }
 import tasks
+import /tests/ids { Counter }
 
 type BigTree = Tree<Int, Policy, Int>
 type BigNode = Node<Int, Policy, Int>
@@ -54,7 +55,7 @@ fn check(
   limits = tasks.Limits { cpu: :total(1s + 50us * size), memory: (1 << 20) + 4096 * size }
   start = Clock.monotonic()
   added = tasks.isolated(limits: limits, () => {
-    var next = 0
+    var supply = Counter { first: 1 }
     copied = branches.duplicate(
       from,
       selection,
@@ -62,10 +63,7 @@ fn check(
       place,
       none,
       kind => kind,
-      () => {
-        next += 1
-        next
-      },
+      () => supply.next(),
       keep_ids,
     ) catch :splits_definition(_, _) {
       return 0

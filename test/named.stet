@@ -2,6 +2,7 @@
 // some step were quadratic, and an argument sets the size.
 import branches { Choice, Node, Policy, Reference, Tree }
 import tasks
+import /tests/ids { Counter }
 
 // A name is a word and a number, and only the word counts when values are compared.
 data Name { word: Int, number: Int = 1 }
@@ -49,7 +50,7 @@ fn check(
 }
 
 fn paste(source: BigTree, destination: BigTree, choice: Choice, keep_ids: Bool) -> Counts {
-  var next = 0
+  var supply = Counter { first: 1 }
   copied = branches.duplicate_named(
     source,
     [0],
@@ -57,10 +58,7 @@ fn paste(source: BigTree, destination: BigTree, choice: Choice, keep_ids: Bool) 
     :last_in(none),
     none,
     kind => kind,
-    () => {
-      next += 1
-      next
-    },
+    () => supply.next(),
     value => value.name?.word,
     value => value.name,
     _ => choice,

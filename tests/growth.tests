@@ -3,6 +3,7 @@
 import branches { Copied, Node, Policy, Reference, Tree }
 import random
 import tasks
+import ./ids { Counter }
 
 const repeats = 1000
 
@@ -100,7 +101,7 @@ fn limits_for(source: BigTree, nodes: [BigNode]) -> tasks.Limits {
 fn paste(source: BigTree, nodes: [BigNode]) -> BigTree {
   destination = BigTree.of(nodes)
   tasks.isolated(limits: limits_for(source, nodes), () => {
-    var next = 100_000
+    var supply = Counter { first: 100_001 }
     copied = branches.duplicate(
       source,
       [0],
@@ -108,10 +109,7 @@ fn paste(source: BigTree, nodes: [BigNode]) -> BigTree {
       :last_in(none),
       none,
       kind => kind,
-      () => {
-        next += 1
-        next
-      },
+      () => supply.next(),
     )
 
     copied.tree
@@ -156,7 +154,7 @@ test "so does a paste into a document whose definitions have traded identifiers"
 fn paste_adopting(source: BigTree, nodes: [BigNode]) -> Copied<Int, Policy, Int> {
   destination = BigTree.of(nodes)
   tasks.isolated(limits: limits_for(source, nodes), () => {
-    var next = 100_000
+    var supply = Counter { first: 100_001 }
     branches.duplicate_named(
       source,
       [0],
@@ -164,10 +162,7 @@ fn paste_adopting(source: BigTree, nodes: [BigNode]) -> Copied<Int, Policy, Int>
       :last_in(none),
       none,
       kind => kind,
-      () => {
-        next += 1
-        next
-      },
+      () => supply.next(),
       value => value,
       value => if value == -2 { some(value) } else { none },
       _ => :use_theirs,

@@ -1,5 +1,6 @@
 // Calls the package on sketches, with the fresh identifiers 1, 2, 3 and so on by default.
 import branches { Copied, Place, Policy }
+import ./ids { Counter }
 import ./sketch
 
 // In the tests, each kind of reference is named after its policy, as in "keep" or "keep.other".
@@ -15,7 +16,7 @@ pub fn paste(
   definitions_in: Text? = none,
   first_id: Int = 1,
 ) -> Copied<Text, Text, Text> {
-  var count = first_id - 1
+  var supply = Counter { first: first_id }
   selected: List<Text> = selection.words().map(word => "{word}")
   branches.duplicate(
     sketch.read(source),
@@ -24,10 +25,7 @@ pub fn paste(
     place,
     definitions_in,
     as_named,
-    () => {
-      count += 1
-      "{count}"
-    },
+    () => "{supply.next()}",
   )
 }
 

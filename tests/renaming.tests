@@ -1,4 +1,5 @@
 import branches { Choice }
+import ./ids { Counter }
 import ./styles { Document, article, entries, node, numbered, paste, with_heading }
 
 fn with_both() -> Document {
@@ -22,7 +23,7 @@ fn refusal(
   choice: pure fn(Text) -> Choice,
   rename: pure fn(Text, Int) -> Text,
 ) -> Text {
-  var drawn = 0
+  var supply = Counter { first: 100 }
   _ = branches.duplicate_named(
     source,
     selection,
@@ -30,16 +31,13 @@ fn refusal(
     :last_in(none),
     none,
     kind => kind,
-    () => {
-      drawn += 1
-      99 + drawn
-    },
+    () => supply.next(),
     styles.unnumbered,
     styles.name_of,
     choice,
     rename,
   ) catch error {
-    expect drawn == 0
+    expect supply.drawn == 0
     return "{error}"
   }
 

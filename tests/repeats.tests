@@ -3,6 +3,7 @@
 import branches { Copied, Node, Place, Policy, Reference, Tree }
 import random { Rng }
 import tasks
+import ./ids { Counter }
 
 const repeats = 1000
 const work_for_each_node = 10us
@@ -132,7 +133,7 @@ fn paste(
 ) -> Copied<Int, Policy, Int>? {
   size = source.by_id.size + destination.by_id.size
   tasks.isolated(limits: tasks.Limits { cpu: :total(work_for_each_node * size) }, () => {
-    var next = 100_000
+    var supply = Counter { first: 100_001 }
     some(
       branches.duplicate(
         source,
@@ -141,10 +142,7 @@ fn paste(
         place,
         definitions_in,
         kind => kind,
-        () => {
-          next += 1
-          next
-        },
+        () => supply.next(),
       ) catch :splits_definition(_, _) {
         return none
       }

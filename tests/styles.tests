@@ -1,5 +1,6 @@
 // Calls the package on documents whose values may have names, as "Heading: bold" does.
 import branches { Choice, Copied, Node, Place, Policy, Reference, Tree }
+import ./ids { Counter }
 
 pub type Document = Tree<Int, Policy, Text>
 pub type Pasted = Copied<Int, Policy, Text>
@@ -45,7 +46,7 @@ pub fn paste(
   first_id: Int = 100,
   keep_ids: Bool = false,
 ) -> Pasted {
-  var last_id = first_id - 1
+  var supply = Counter { first: first_id }
   branches.duplicate_named(
     source,
     selection,
@@ -53,10 +54,7 @@ pub fn paste(
     place,
     none,
     kind => kind,
-    () => {
-      last_id += 1
-      last_id
-    },
+    () => supply.next(),
     unnumbered,
     name_of,
     choice,
