@@ -1,18 +1,10 @@
 // A copy's work has to be in proportion to its trees. Each case draws a few definitions, and
-// repeats them so often that comparing each with each would be far over the limit.
-import branches { Copied, Node, Policy, Reference, Tree }
+// repeats them many times.
+import branches { Node, Policy, Reference }
 import random
 import tasks
-import ./ids { Counter }
-
-const repeats = 1000
-
-// A test counts calls and loop passes, so this doesn't depend on the machine. It's about three
-// times what the costliest case needs.
-const work_for_each_node = 10us
-
-type BigTree = Tree<Int, Policy, Int>
-type BigNode = Node<Int, Policy, Int>
+import ./ids { traded }
+import ./work { BigCopy, BigNode, BigTree, paste, repeats }
 
 // Where a reference leads. Owners aren't copied, and a partner is another part of the same repeat.
 type Aim =
@@ -93,68 +85,34 @@ fn document(parts: [Part], numbering: Numbering) -> List<BigNode> {
   [BigNode { id: first, value: -1, references: uses }] + definitions + cells + outsiders
 }
 
-// The test fails if a copy is stopped at its limit.
-fn limits_for(source: BigTree, nodes: [BigNode]) -> tasks.Limits {
-  tasks.Limits { cpu: :total(work_for_each_node * (source.by_id.size + nodes.size)) }
-}
-
-fn paste(source: BigTree, nodes: [BigNode]) -> BigTree {
-  destination = BigTree.of(nodes)
-  tasks.isolated(limits: limits_for(source, nodes), () => {
-    var supply = Counter { first: 100_001 }
-    copied = branches.duplicate(
-      source,
-      [0],
-      destination,
-      :last_in(none),
-      none,
-      kind => kind,
-      () => supply.next(),
-    )
-
-    copied.tree
-  })
-}
-
 test "a first or second paste of many similar definitions takes work in proportion to them" {
   set_time_limit(240s)
   parts = random_parts(each(0..100))
   source = BigTree.of(document(parts, source_numbering))
-  earlier_copy = paste(source, []).nodes()
+  earlier_copy = paste(source, [0], BigTree.of([])).tree.nodes()
   for numbering in destination_numberings {
     nodes = document(parts, numbering)
     for destination in [nodes, nodes + earlier_copy] {
-      expect paste(source, destination).by_id.size > destination.size
+      expect paste(source, [0], BigTree.of(destination)).tree.by_id.size > destination.size
     }
   }
-}
-
-// Returns the same document, with the identifiers of its first part's repeats in another order.
-fn shuffled(nodes: [BigNode]) -> List<BigNode> {
-  var ids = nodes.map(node => node.id), rng = random.new(0)
-  rng.shuffle(edit ids[1..=repeats])
-  new_ids = Map.of_pairs(List.filled_by(ids.size, at => (nodes[at].id, ids[at])))
-  nodes.map(node => Node {
-    ..node,
-    id: new_ids[node.id],
-    references: node.references.map(each => Reference {
-      ..each,
-      target: each.target.map(id => new_ids.get(id) else id),
-    }),
-  })
 }
 
 test "so does a paste into a document whose definitions have traded identifiers" {
   set_time_limit(240s)
   nodes = document(random_parts(each(0..100)), source_numbering)
-  expect paste(BigTree.of(nodes), shuffled(nodes)).by_id.size > nodes.size
+
+  // These are the repeats of the first part.
+  var rng = random.new(0)
+  destination = BigTree.of(traded(nodes, nodes[1..=repeats], edit rng))
+  expect paste(BigTree.of(nodes), [0], destination).tree.by_id.size > nodes.size
 }
 
 // Only the grid has a name, so each reference to one of its cells has to name a counterpart.
-fn paste_adopting(source: BigTree, nodes: [BigNode]) -> Copied<Int, Policy, Int> {
+fn paste_adopting(source: BigTree, nodes: [BigNode]) -> BigCopy {
   destination = BigTree.of(nodes)
-  tasks.isolated(limits: limits_for(source, nodes), () => {
-    var supply = Counter { first: 100_001 }
+  tasks.isolated(limits: work.limits_for(source, destination), () => {
+    var supply = work.new_supply()
     branches.duplicate_named(
       source,
       [0],

@@ -1,5 +1,6 @@
 // What a user would notice if it broke, stated without the rules for matching definitions.
-import branches { LooseReference, Node, Reference }
+import branches { LooseReference, Node }
+import ./ids { renumbered }
 import ./worlds { Outcome, SmallTree, Value, World, world }
 
 // Describes what a node shows, following its children and the references that are brought.
@@ -176,16 +177,7 @@ fn without_new_ids(given: World) -> Text {
   Outcome { tree, new_ids, reused, loose, adopted, renamed } = copied
   copies = new_ids.filter((id, _) => not reused.has(id) and not adopted.has(id))
   aliases = Map.of_pairs(copies.map((id, new_id) => (new_id, 1000 + id)))
-  nodes = tree.nodes().map(node => Node {
-    ..node,
-    id: alias(aliases, node.id),
-    parent: node.parent.map(id => alias(aliases, id)),
-    references: node.references.map(each => Reference {
-      ..each,
-      target: each.target.map(id => alias(aliases, id)),
-    }),
-  })
-
+  nodes = renumbered(tree.nodes(), id => alias(aliases, id))
   entries = new_ids.map((id, new_id) => (id, alias(aliases, new_id)))
   report = loose.map(each => LooseReference { ..each, node: alias(aliases, each.node) })
   "{nodes} {entries} {reused} {report} {adopted} {renamed}"

@@ -1,15 +1,8 @@
 // As in growth.tests, a copy's work has to be in proportion to its trees. Here the repeated
 // definitions have parts, and it's the call that varies.
-import branches { Copied, Node, Place, Policy, Reference, Tree }
+import branches { Node, Policy, Reference }
 import random { Rng }
-import tasks
-import ./ids { Counter }
-
-const repeats = 1000
-const work_for_each_node = 10us
-
-type BigTree = Tree<Int, Policy, Int>
-type BigNode = Node<Int, Policy, Int>
+import ./work { BigNode, BigTree, paste, repeats }
 
 // The nodes that a document has just one of. The group is selected, and brings all the definitions.
 const group = 0
@@ -123,33 +116,6 @@ fn owners() -> List<BigNode> {
 
 fn all_parts() -> List<Int> { List.filled_by(repeats, repeat => part(0, repeat)) }
 
-// Returns none if a definition would be split. The test fails if the copy is stopped at its limit.
-fn paste(
-  source: BigTree,
-  selection: [Int],
-  destination: BigTree,
-  place: Place<Int> = :last_in(none),
-  definitions_in: Int? = none,
-) -> Copied<Int, Policy, Int>? {
-  size = source.by_id.size + destination.by_id.size
-  tasks.isolated(limits: tasks.Limits { cpu: :total(work_for_each_node * size) }, () => {
-    var supply = Counter { first: 100_001 }
-    some(
-      branches.duplicate(
-        source,
-        selection,
-        destination,
-        place,
-        definitions_in,
-        kind => kind,
-        () => supply.next(),
-      ) catch :splits_definition(_, _) {
-        return none
-      }
-    )
-  })
-}
-
 test "a paste takes work in proportion to its trees, wherever it goes" {
   set_time_limit(240s)
   nodes = document(random_families(each(0..30)))
@@ -160,13 +126,18 @@ test "a paste takes work in proportion to its trees, wherever it goes" {
   for parent in [swatch, grid, root(0, 0), part(0, repeats / 2)] {
     with_selection = paste(source, [group], destination, :last_in(parent))
     with_gold = paste(source, [group], destination, definitions_in: parent)
-    for outcome in [with_selection, with_gold] {
-      expect outcome is some(copied) and not copied.new_ids.any((_, new_id) => new_id == parent)
+    for copied in [with_selection, with_gold] {
+      expect not copied.new_ids.any((_, new_id) => new_id == parent)
     }
   }
 
   // Each of these roots gains a part, so it can't be reused.
-  expect paste(source, all_parts() + [group], destination, :after_originals) is none
+  expect paste(
+    source,
+    all_parts() + [group],
+    destination,
+    :after_originals,
+  ) fails :splits_definition(_, _)
 }
 
 test "so does a second paste of definitions that refer to parts, if one refers to something whole" {
@@ -186,19 +157,21 @@ test "so does a second paste of definitions that refer to parts, if one refers t
   }
 
   source = BigTree.of(nodes)
-  first = paste(source, [group], BigTree.of(owners())) else panic("only the group is selected")
-  expect paste(source, [group], first.tree)?.reused.size == first.new_ids.size - 1
-  expect paste(source, [group, gold], source) is some(copied) and not copied.reused.has(odd_one)
+  first = paste(source, [group], BigTree.of(owners()))
+  expect paste(source, [group], first.tree).reused.size == first.new_ids.size - 1
+  expect not paste(source, [group, gold], source).reused.has(odd_one)
 }
 
 test "so does a copy that selects parts of definitions too" {
   set_time_limit(240s)
   source = BigTree.of(document(random_families(each(0..30))))
-  earlier = paste(source, [group], BigTree.of(owners())) else panic("only the group is selected")
+  earlier = paste(source, [group], BigTree.of(owners()))
   choices: List<List<Int>> = [[swatch], [cell(0)], [part(0, repeats / 2)], all_parts()]
   for parts in choices {
     for destination in [source, earlier.tree] {
-      copied = paste(source, parts + [group], destination) else continue
+      copied = paste(source, parts + [group], destination) catch :splits_definition(_, _) {
+        continue
+      }
 
       // A definition that refers to one of them has to point at its copy.
       for id in copied.reused {

@@ -2,6 +2,7 @@
 // near misses are common.
 import branches { Choice, Copied, Node, Place, Policy, Reference, Tree }
 import random { Rng }
+import ./ids { traded }
 
 // There are more kinds than policies, so some always share one.
 pub type Kind = fill | stroke | link | layer
@@ -269,7 +270,9 @@ pub fn named_world(seed: Int) -> World {
   World {
     ..given,
     source: SmallTree.of(ours),
-    destination: SmallTree.of(if rng.chance(0.5) { traded(theirs, edit rng) } else { theirs }),
+    destination: SmallTree.of(
+      if rng.chance(0.5) { traded(theirs, theirs, edit rng) } else { theirs }
+    ),
     choices: List.filled_by(3, _ => choices[rng.below(choices.size)]),
     renaming: Renaming.all[rng.below(Renaming.all.size)],
   }
@@ -283,21 +286,6 @@ pub fn keeping_world(seed: Int) -> World {
 
 fn random_name(edit rng: Rng) -> Int? {
   if rng.chance(0.5) { some(rng.below(4)) } else { none }
-}
-
-fn traded(nodes: [SmallNode], edit rng: Rng) -> List<SmallNode> {
-  var ids = nodes.map(node => node.id)
-  rng.shuffle(edit ids)
-  new_ids = Map.of_pairs(List.filled_by(ids.size, at => (nodes[at].id, ids[at])))
-  nodes.map(node => Node {
-    ..node,
-    id: new_ids[node.id],
-    parent: node.parent.map(id => new_ids[id]),
-    references: node.references.map(each => Reference {
-      ..each,
-      target: each.target.map(id => new_ids.get(id) else id),
-    }),
-  })
 }
 
 fn random_nodes(edit rng: Rng) -> List<SmallNode> {
