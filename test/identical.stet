@@ -2,22 +2,11 @@
 // would pass them if it compared each definition with each. An argument sets the number.
 import branches { Node, Place, Policy, Reference, Tree }
 import tasks
+import ./cost { node }
 import /tests/ids { Counter }
 
 type Document = Tree<Int, Policy, Text>
 type BigNode = Node<Int, Policy, Text>
-
-data WrongAnswer { shape: Text, found: Text }
-data TooCostly { shape: Text }
-
-fn node(id: Int, value: Str, targets: [Int] = [], parent: Int? = none) -> BigNode {
-  Node {
-    id,
-    parent,
-    value,
-    references: targets.map(target => Reference<Int, Policy> { kind: :bring, target }),
-  }
-}
 
 data Call {
   source: List<BigNode>,
@@ -42,22 +31,16 @@ fn Call.paste(self, source: Document, destination: Document) -> branches.Copied<
 
 fn counts(added: Int, reused: Int) -> Text { "adds {added} and reuses {reused}" }
 
-fn check(shape: Str, n: Int, call: Call, expected: Str) {
+fn check_call(shape: Str, n: Int, call: Call, expected: Text) {
   (from, to) = (Document.of(call.source), Document.of(call.destination))
   limits = tasks.Limits { cpu: :total(50us * n), memory: 12_500 * n }
-  start = Clock.monotonic()
-  found = tasks.isolated(limits: limits, () => {
+  cost.check(shape, limits, expected, () => {
     copied = call.paste(from, to) catch :splits_definition(definition, branch) {
       return "splits {definition} at {branch}"
     }
 
     counts(copied.tree.by_id.size - to.by_id.size, copied.reused.size)
-  }) catch tasks.StopReport(_) {
-    fail TooCostly { shape }
-  }
-
-  Console.print("{shape}: {(Clock.monotonic() - start).ms()} ms")
-  if found != expected { fail WrongAnswer { shape, found } }
+  })
 }
 
 // Gives each node with this value a reference that would be cleared, to an owner of its own. For
@@ -94,12 +77,22 @@ fn check_styles(n: Int) {
     + List.filled_by(n, i => node(10 + n + i, "shape", [10 + i], 2))
   source = document + [node(3, "gold"), node(4, "star", [3], 2)]
   with_gold = Call { source, destination: document, definitions_in: 1 }
-  check("definitions that go in the styles' theme", n, with_gold, counts(2 * n + 4, 0))
-  check("the same, if they have owners", n, with_gold.with_owners("style"), counts(2 * n + 4, 0))
+  check_call("definitions that go in the styles' theme", n, with_gold, counts(2 * n + 4, 0))
+  check_call(
+    "the same, if they have owners",
+    n,
+    with_gold.with_owners("style"),
+    counts(2 * n + 4, 0),
+  )
 
   in_theme = Call { source: document, destination: document, place: :last_in(1) }
-  check("a selection that goes there", n, in_theme, counts(2 * n + 2, 0))
-  check("the same, if they have owners", n, in_theme.with_owners("style"), counts(2 * n + 2, 0))
+  check_call("a selection that goes there", n, in_theme, counts(2 * n + 2, 0))
+  check_call(
+    "the same, if they have owners",
+    n,
+    in_theme.with_owners("style"),
+    counts(2 * n + 2, 0),
+  )
 }
 
 fn check_rows(n: Int) {
@@ -112,7 +105,7 @@ fn check_rows(n: Int) {
     place: :after_originals,
   }
 
-  check("cells beside themselves", n, call, "splits 10 at {10 + n}")
+  check_call("cells beside themselves", n, call, "splits 10 at {10 + n}")
 }
 
 // Returns a call whose destination is the result of a first paste into an empty tree.
@@ -125,10 +118,10 @@ fn check_steps(n: Int) {
   source = [node(1, "start"), node(2, "result", List.filled_by(n, i => 10 + 2 * i))]
     + List.filled_by(n, i => node(10 + 2 * i, "step", [if i > 0 { 9 + 2 * i } else { 1 }]))
     + List.filled_by(n, i => node(11 + 2 * i, "output", parent: 10 + 2 * i))
-  check("steps, a second time", n, second_paste(source), counts(1, 2 * n + 1))
+  check_call("steps, a second time", n, second_paste(source), counts(1, 2 * n + 1))
 
   with_start = Call { source, selection: [1, 2], destination: source }
-  check("steps, with their start", n, with_start, counts(2 * n + 2, 0))
+  check_call("steps, with their start", n, with_start, counts(2 * n + 2, 0))
 }
 
 fn check_formulas(n: Int) {
@@ -136,7 +129,7 @@ fn check_formulas(n: Int) {
     + List.filled_by(n, i => node(10 + i, "cell", parent: 1))
     + List.filled_by(n, i => node(10 + n + i, "formula", [10 + i]))
     + List.filled_by(n, i => node(10 + 2 * n + i, "field", [10 + n + i], 2))
-  check("formulas, a second time", n, second_paste(source), counts(n + 1, 2 * n + 2))
+  check_call("formulas, a second time", n, second_paste(source), counts(n + 1, 2 * n + 2))
 }
 
 // The root of this definition looks like its inner nodes, and each rule refers to one of its panes.
@@ -155,25 +148,25 @@ fn check_panes(n: Int) {
     + layout
     + List.filled_by(panes, i => node(10 + 2 * panes + i, "rule", [10 + panes + i]))
     + List.filled_by(panes, i => node(10 + 3 * panes + i, "field", [10 + 2 * panes + i], 2))
-  check("rules for panes, a second time", n, second_paste(source), counts(panes + 1, 3 * panes - 1))
+  check_call(
+    "rules for panes, a second time",
+    n,
+    second_paste(source),
+    counts(panes + 1, 3 * panes - 1),
+  )
 }
 
 fn check_rules(n: Int) {
-  to_anchor = Reference<Int, Policy> { kind: :keep, target: 3 }
   document = [node(1, "symbol"), node(3, "anchor", parent: 1), node(2, "group", [1])]
-    + List.filled_by(n, i => BigNode { id: 10 + i, value: "rule", references: [to_anchor] })
+    + List.filled_by(n, i => node(10 + i, "rule", [3], kind: :keep))
     + List.filled_by(n, i => node(10 + n + i, "field", [10 + i], 2))
   call = Call { source: document, selection: [2, 3], destination: document }
-  check("rules whose anchor is selected", n, call, counts(2 * n + 2, 1))
-  check("the same, if they have owners", n, call.with_owners("rule"), counts(2 * n + 2, 1))
+  check_call("rules whose anchor is selected", n, call, counts(2 * n + 2, 1))
+  check_call("the same, if they have owners", n, call.with_owners("rule"), counts(2 * n + 2, 1))
 }
 
 fn main() {
-  n = if Env.args().first() is some(word) {
-    word.to_int() else panic("the argument is a number")
-  } else {
-    40_000
-  }
+  n = cost.size_or(40_000)
 
   check_styles(n)
   check_rows(n)
