@@ -2,7 +2,7 @@ import branches { Choice, Copied, Node, Policy, Reference, Tree }
 
 type Document = Tree<Int, Policy, Text>
 
-fn name_of(value: Text) -> Text? {
+pub fn name_of(value: Text) -> Text? {
   if value.cut(':') is (name, some(_)) { name } else { none }
 }
 
@@ -14,13 +14,13 @@ fn stem_of(name: Str) -> Str {
 }
 
 // Turns "Heading: bold" into "Heading (2): bold", and that into "Heading (3): bold".
-fn numbered(value: Text, number: Int) -> Text {
+pub fn numbered(value: Text, number: Int) -> Text {
   (name, some(rest)) = value.cut(':') else return value
   "{stem_of(name)} ({number}):{rest}"
 }
 
 // The comparison ignores just that ending. Otherwise each paste would add another style.
-fn unnumbered(value: Text) -> Text {
+pub fn unnumbered(value: Text) -> Text {
   (name, some(rest)) = value.cut(':') else return value
   "{stem_of(name)}:{rest}"
 }

@@ -6,11 +6,10 @@ const star = "1=gold 2=star bring:1( 3=gold )"
 
 test "a second paste uses the definition that the first brought, and not a part of its shape" {
   first = paste(star, "2", "", first_id: 100)
-  expect entries(first) == "1>102 2>100 3>101"
+  expect entries(first) == "1>102, 2>100, 3>101"
 
   second = paste(star, "2", sketch.show(first.tree), first_id: 200)
-  expect entries(second) == "1>102 2>200 3>201"
-  expect second.reused.keys() == ["1"]
+  expect entries(second) == "1>102 reused, 2>200, 3>201"
   expect second.tree.by_id["200"].references[0].target == "102"
 }
 
@@ -19,8 +18,7 @@ test "an equal that's where definitions go is chosen, or else the first" {
   cases: List<(Text?, Text)> = [(none, "10"), ("11", "12"), ("14", "10")]
   for (definitions_in, equal) in cases {
     copied = paste(star, "2", destination, :last_in(none), definitions_in, 100)
-    expect entries(copied) == "1>{equal} 2>100 3>101"
-    expect copied.reused.keys() == ["1"]
+    expect entries(copied) == "1>{equal} reused, 2>100, 3>101"
   }
 }
 
@@ -28,6 +26,5 @@ test "a part of something else is reused if there's no other equal, or if it has
   (destination, equal) =
     each(("10=library( 11=gold )", "11"), ("10=gold 11=library( 1=gold )", "1"))
   copied = paste(star, "2", destination, first_id: 100)
-  expect entries(copied) == "1>{equal} 2>100 3>101"
-  expect copied.reused.keys() == ["1"]
+  expect entries(copied) == "1>{equal} reused, 2>100, 3>101"
 }

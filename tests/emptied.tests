@@ -6,10 +6,10 @@ const form = "1=title 2=rule clear:1 3=field bring:2"
 
 test "a second paste reports the reference that the first one cleared" {
   first = paste(form, "3", "", first_id: 100)
-  expect entries(first) == "2>101 3>100" and report(first) == "101[0] 1 cleared"
+  expect entries(first) == "2>101, 3>100" and report(first) == "101[0] 1 cleared"
 
   second = paste(form, "3", sketch.show(first.tree), first_id: 200)
-  expect entries(second) == "2>101 3>200"
+  expect entries(second) == "2>101 reused, 3>200"
   expect report(second) == "101[0] 1 already_empty"
 }
 
@@ -20,7 +20,7 @@ test "so does a first paste, if the form has such a rule already" {
 test "nothing is reported if the equal still names the target" {
   copied = paste(form, "3", form, first_id: 100)
   expect sketch.show(copied.tree) == "{form} 100=field bring:2"
-  expect entries(copied) == "2>2 3>100" and copied.loose.is_empty()
+  expect entries(copied) == "2>2 reused, 3>100" and copied.loose.is_empty()
 }
 
 test "nodes that reuse the same one report each different target once, and no empty one" {
@@ -34,7 +34,8 @@ test "nodes that reuse the same one report each different target once, and no em
 test "a loss is reported for any part of a reused definition" {
   source = "1=title 2=rules( 3=rule bring:2 clear:1 ) 4=field bring:2"
   copied = paste(source, "4", "12=rules( 13=rule bring:12 clear: )", first_id: 100)
-  expect entries(copied) == "2>12 3>13 4>100" and report(copied) == "13[1] 1 already_empty"
+  expect entries(copied) == "2>12 reused, 3>13 reused, 4>100"
+    and report(copied) == "13[1] 1 already_empty"
 }
 
 test "a loss is reported even if the source lacked the target, as it is for a copy" {

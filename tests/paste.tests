@@ -1,7 +1,13 @@
-// Calls the package on sketches, with the fresh identifiers 1, 2, 3 and so on by default.
-import branches { Copied, Place, Policy }
+// The kit for the example tests. It calls the package on sketches, and describes what comes back.
+//
+// The supply counts from `first_id`. That's 1 for sketches whose nodes are letters, and is usually
+// 100 for those whose nodes are numbers, as all the ones with names are.
+import branches { Choice, Copied, Place, Policy }
+import /demo/styles { name_of, numbered, unnumbered }
 import ./ids { Counter }
 import ./sketch
+
+pub type Pasted = Copied<Text, Text, Text>
 
 // In the tests, each kind of reference is named after its policy, as in "keep" or "keep.other".
 pub fn as_named(kind: Text) -> Policy {
@@ -15,17 +21,45 @@ pub fn paste(
   place: Place<Text> = :last_in(none),
   definitions_in: Text? = none,
   first_id: Int = 1,
-) -> Copied<Text, Text, Text> {
+) -> Pasted {
   var supply = Counter { first: first_id }
-  selected: List<Text> = selection.words().map(word => "{word}")
   branches.duplicate(
     sketch.read(source),
-    selected,
+    sketch.words(selection),
     sketch.read(destination),
     place,
     definitions_in,
     as_named,
     () => "{supply.next()}",
+  )
+}
+
+// Names are read, compared and changed as in README.md's example. So 'Heading: bold' has the name
+// "Heading", and is renamed to 'Heading (2): bold'.
+pub fn paste_named(
+  source: Str,
+  selection: Str,
+  destination: Str,
+  choice: pure fn(Text) -> Choice,
+  place: Place<Text> = :last_in(none),
+  definitions_in: Text? = none,
+  first_id: Int = 100,
+  keep_ids: Bool = false,
+) -> Pasted {
+  var supply = Counter { first: first_id }
+  branches.duplicate_named(
+    sketch.read(source),
+    sketch.words(selection),
+    sketch.read(destination),
+    place,
+    definitions_in,
+    as_named,
+    () => "{supply.next()}",
+    unnumbered,
+    name_of,
+    choice,
+    numbered,
+    keep_ids,
   )
 }
 
@@ -40,11 +74,20 @@ pub fn pasted(
 }
 
 // Lists the loose references, as in "1[0] x cleared".
-pub fn report(copied: Copied<Text, Text, Text>) -> Text {
+pub fn report(copied: Pasted) -> Text {
   copied.loose.map(each => "{each.node}[{each.index}] {each.target} {each.reason.name}").join(", ")
 }
 
-// Lists the table by its old identifiers, as in "a>1 g>x".
-pub fn entries(copied: Copied<Text, Text, Text>) -> Text {
-  copied.new_ids.map((id, new_id) => "{id}>{new_id}").sorted().join(" ")
+// Lists the table by its old identifiers, as in "2>10 adopted, 3>100".
+pub fn entries(copied: Pasted) -> Text {
+  copied.new_ids.keys()
+    .sorted()
+    .map(id => {
+      var entry = "{id}>{copied.new_ids[id]}"
+      if copied.reused.has(id) { entry.add(" reused") }
+      if copied.adopted.has(id) { entry.add(" adopted") }
+      if copied.renamed.has(id) { entry.add(" renamed") }
+      entry
+    })
+    .join(", ")
 }

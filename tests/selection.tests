@@ -1,5 +1,5 @@
-import branches { Copied, LooseReference, Node, Reference, Tree }
-import ./paste { as_named, paste, pasted }
+import branches { LooseReference, Node, Reference, Tree }
+import ./paste { Pasted, as_named, paste, pasted }
 import ./sketch
 
 test "a branch is copied whole, and the table gives its new identifiers" {
@@ -87,7 +87,7 @@ test "new identifiers can be the same as the old ones" {
   expect pasted("2=a keep:1 1=b keep:2", "1 2", "") == "1=a keep:2 2=b keep:1"
 }
 
-fn paste_two(take supply: List<Text>) -> Copied<Text, Text, Text> {
+fn paste_two(take supply: List<Text>) -> Pasted {
   supply.reverse()
   branches.duplicate(
     sketch.read("a( b )"),

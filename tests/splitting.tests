@@ -57,14 +57,13 @@ test "the refusal passes over a branch whose definition is reused" {
 test "a part can be selected if its definition is reused" {
   copied = paste(drawing, "4 2", "11=symbol( 12=left 13=right )", first_id: 100)
   expect sketch.show(copied.tree) == "11=symbol( 12=left 13=right ) 100=left 101=use bring:11"
-  expect entries(copied) == "1>11 2>100 3>13 4>101"
-  expect copied.reused == Set<Text>.of(["1", "3"]) and copied.loose.is_empty()
+  expect entries(copied) == "1>11 reused, 2>100, 3>13 reused, 4>101" and copied.loose.is_empty()
 }
 
 test "a part can be selected along with its whole definition" {
   copied = paste(drawing, "4 2 1", "", first_id: 100)
   expect sketch.show(copied.tree) == "100=symbol( 101=left 102=right ) 103=use bring:100"
-  expect entries(copied) == "1>100 2>101 3>102 4>103"
+  expect entries(copied) == "1>100, 2>101, 3>102, 4>103"
 }
 
 test "a part can be copied separately, or with a reference that's kept" {
