@@ -1,8 +1,5 @@
-import ./paste { entries, paste_named, report }
+import ./paste { article, entries, letter, paste_named, report }
 import ./sketch
-
-const article = "1='Ink: black' 2='Heading: bold' bring:1 3=text bring:2"
-const letter = "10='Heading: light'"
 
 test "an adopted definition isn't copied, and brings nothing" {
   copied = paste_named(article, "3", letter, _ => :use_theirs)

@@ -9,6 +9,10 @@ import ./sketch
 
 pub type Pasted = Copied<Text, Text, Text>
 
+// The tests of names usually paste the text of this article into this letter.
+pub const article = "1='Ink: black' 2='Heading: bold' bring:1 3=text bring:2"
+pub const letter = "10='Heading: light'"
+
 // In the tests, each kind of reference is named after its policy, as in "keep" or "keep.other".
 pub fn as_named(kind: Text) -> Policy {
   Policy.from_name(kind.cut('.').0) else panic("no such policy")

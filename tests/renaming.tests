@@ -1,39 +1,40 @@
 import branches { Choice }
+import /demo/styles { name_of, numbered, unnumbered }
 import ./ids { Counter }
-import ./styles { Document, article, entries, node, numbered, paste, with_heading }
+import ./paste { article, as_named, entries, letter, paste_named }
+import ./sketch
 
-fn with_both() -> Document {
-  Document.of([node(10, "Heading: light"), node(11, "Ink: blue")])
-}
+const with_both = "10='Heading: light' 11='Ink: blue'"
 
 test "a copy whose name is taken is renamed, and a second paste reuses it" {
-  first = paste(article(), [3], with_heading(), _ => :keep_both)
+  first = paste_named(article, "3", letter, _ => :keep_both)
   expect entries(first) == "1>101, 2>102 renamed, 3>100"
-  expect first.tree.by_id[102] == node(102, "Heading 2: bold", [(:bring, 101)])
+  expect sketch.show(first.tree)
+    == "{letter} 100=text bring:102 101='Ink: black' 102='Heading (2): bold' bring:101"
 
   choice: Choice = each(:keep_both, :ask)
-  second = paste(article(), [3], first.tree, _ => choice, first_id: 200)
+  second = paste_named(article, "3", sketch.show(first.tree), _ => choice, first_id: 200)
   expect entries(second) == "1>101 reused, 2>102 reused, 3>200"
 }
 
 // Returns the text of a refusal, which has to come before the supply is called.
 fn refusal(
-  source: Document,
-  selection: [Int],
+  source: Str,
+  selection: Str,
   choice: pure fn(Text) -> Choice,
   rename: pure fn(Text, Int) -> Text,
 ) -> Text {
   var supply = Counter { first: 100 }
   _ = branches.duplicate_named(
-    source,
-    selection,
-    with_both(),
+    sketch.read(source),
+    sketch.words(selection),
+    sketch.read(with_both),
     :last_in(none),
     none,
-    kind => kind,
-    () => supply.next(),
-    styles.unnumbered,
-    styles.name_of,
+    as_named,
+    () => "{supply.next()}",
+    unnumbered,
+    name_of,
     choice,
     rename,
   ) catch error {
@@ -45,30 +46,28 @@ fn refusal(
 }
 
 test "the names to ask about are refused together, and without the others" {
-  expect paste(article(), [3], with_both(), _ => :ask) fails :names_taken([1, 2])
-  expect refusal(article(), [3], _ => :ask, numbered) == "the names of these are taken: 1, 2"
-  expect refusal(article(), [2], _ => :ask, numbered) == "the names of these are taken: 2, 1"
+  expect paste_named(article, "3", with_both, _ => :ask) fails :names_taken(["1", "2"])
+  expect refusal(article, "3", _ => :ask, numbered) == "the names of these are taken: 1, 2"
+  expect refusal(article, "2", _ => :ask, numbered) == "the names of these are taken: 2, 1"
   expect refusal(
-    article(),
-    [3],
+    article,
+    "3",
     name => if name == "Ink" { :keep_both } else { :ask },
     (value, _) => value,
   ) == "the names of these are taken: 2"
 }
 
 test "a renaming that repeats a name, or gives none, is refused" {
-  expect refusal(article(), [3], _ => :keep_both, (value, _) => value)
+  expect refusal(article, "3", _ => :keep_both, (value, _) => value)
     == "1 can't be given a free name"
-  expect refusal(article(), [3], _ => :keep_both, (_, _) => "plain")
-    == "1 can't be given a free name"
-  expect refusal(article(), [3], _ => :keep_both, (_, _) => "Copy:")
-    == "2 can't be given a free name"
+  expect refusal(article, "3", _ => :keep_both, (_, _) => "plain") == "1 can't be given a free name"
+  expect refusal(article, "3", _ => :keep_both, (_, _) => "Copy:") == "2 can't be given a free name"
 }
 
 test "a renaming may give the original name once" {
   expect refusal(
-    article(),
-    [3],
+    article,
+    "3",
     _ => :keep_both,
     (value, number) => {
       if number == 2 { value } else { numbered(value, number) }
@@ -77,13 +76,12 @@ test "a renaming may give the original name once" {
 }
 
 test "a split definition is refused before any name" {
-  source = Document.of([node(1, "Ink: black"), node(2, "tint", [(:bring, 1)], parent: 1)])
-  expect refusal(source, [2], _ => :ask, numbered)
+  expect refusal("1='Ink: black'( 2=tint bring:1 )", "2", _ => :ask, numbered)
     == "2 is selected, but is part of the definition 1"
 }
 
 test "nothing is asked about definitions that are reused" {
-  expect entries(paste(article(), [3], article(), _ => :ask)) == "1>1 reused, 2>2 reused, 3>100"
+  expect entries(paste_named(article, "3", article, _ => :ask)) == "1>1 reused, 2>2 reused, 3>100"
 }
 
 fn their_ink(name: Text) -> Choice {
@@ -91,54 +89,50 @@ fn their_ink(name: Text) -> Choice {
 }
 
 test "a renamed definition can use an adopted one, and is then reused" {
-  first = paste(article(), [3], with_both(), their_ink)
+  first = paste_named(article, "3", with_both, their_ink)
   expect entries(first) == "1>11 adopted, 2>101 renamed, 3>100"
-  expect first.tree.by_id[101] == node(101, "Heading 2: bold", [(:bring, 11)])
+  expect sketch.show(first.tree)
+    == "{with_both} 100=text bring:101 101='Heading (2): bold' bring:11"
 
-  second = paste(article(), [3], first.tree, their_ink, first_id: 200)
+  second = paste_named(article, "3", sketch.show(first.tree), their_ink, first_id: 200)
   expect entries(second) == "1>11 adopted, 2>101 reused, 3>200"
 }
 
-fn headings() -> Document {
-  Document.of([node(1, "Heading: bold"), node(2, "Heading 2: small"), node(3, "Heading: wide")])
-}
+const headings = "1='Heading: bold' 2='Heading (2): small' 3='Heading: wide'"
 
 test "a new name passes over those of the other copies, even later ones" {
-  copied = paste(headings(), [1, 2, 3], with_heading(), _ => :use_theirs)
+  copied = paste_named(headings, "1 2 3", letter, _ => :use_theirs)
   expect entries(copied) == "1>100 renamed, 2>101, 3>102 renamed"
-  expect copied.tree.nodes()[1..]
-    == [node(100, "Heading 3: bold"), node(101, "Heading 2: small"), node(102, "Heading 4: wide")]
+  expect sketch.show(copied.tree)
+    == "{letter} 100='Heading (3): bold' 101='Heading (2): small' 102='Heading (4): wide'"
 }
 
 test "copies that go under a named node keep their names" {
-  copied = paste(headings(), [1, 2, 3], with_heading(), _ => :ask, :last_in(10))
+  copied = paste_named(headings, "1 2 3", letter, _ => :ask, :last_in("10"))
   expect entries(copied) == "1>100, 2>101, 3>102"
-  expect copied.tree.children(10).map(id => copied.tree.by_id[id].value)
-    == ["Heading: bold", "Heading 2: small", "Heading: wide"]
+  expect sketch.show(copied.tree)
+    == "{letter}( 100='Heading: bold' 101='Heading (2): small' 102='Heading: wide' )"
 }
 
 test "a part that's copied out of a named node can clash" {
-  source = Document.of([node(1, "Theme: dark"), node(2, "Heading: bold", parent: 1)])
-  expect entries(paste(source, [2], with_heading(), _ => :keep_both)) == "2>100 renamed"
+  source = "1='Theme: dark'( 2='Heading: bold' )"
+  expect entries(paste_named(source, "2", letter, _ => :keep_both)) == "2>100 renamed"
 }
 
 test "a definition inside a larger one that's brought is renamed, and not adopted" {
-  source = Document.of([
-    node(1, "library"),
-    node(2, "Heading: bold", parent: 1),
-    node(3, "text", [(:bring, 2), (:bring, 1)]),
-  ])
-  copied = paste(source, [3], with_heading(), _ => :use_theirs)
+  source = "1=library( 2='Heading: bold' ) 3=text bring:2 bring:1"
+  copied = paste_named(source, "3", letter, _ => :use_theirs)
   expect entries(copied) == "1>101, 2>102 renamed, 3>100"
-  expect copied.tree.by_id[102] == node(102, "Heading 2: bold", parent: 101)
+  expect sketch.show(copied.tree)
+    == "{letter} 100=text bring:102 bring:101 101=library( 102='Heading (2): bold' )"
 }
 
 test "a paste can ask about the names that are taken, and try again with the answers" {
-  source = article()
-  copied = paste(source, [3], with_heading(), _ => :ask) catch :names_taken(ids) {
-    asked = ids.filter_map(id => styles.name_of(source.by_id[id].value))
+  source = sketch.read(article)
+  copied = paste_named(article, "3", letter, _ => :ask) catch :names_taken(ids) {
+    asked = ids.filter_map(id => name_of(source.by_id[id].value))
     expect asked == ["Heading"]
-    paste(source, [3], with_heading(), name => if asked.has(name) { :keep_both } else { :ask })
+    paste_named(article, "3", letter, name => if asked.has(name) { :keep_both } else { :ask })
   }
 
   expect entries(copied) == "1>101, 2>102 renamed, 3>100"
