@@ -37,6 +37,14 @@ test "a reference of any kind points at its target's counterpart, or is emptied 
   expect report(copied) == "100[1] 2 no_counterpart, 100[4] 5 no_counterpart"
 }
 
+test "parts with no name pair by their positions, even if an equal is beside the counterpart" {
+  source = "1='Palette: warm'( 2=red 3=gold ) 4=star bring:3"
+  destination = "10='Palette: warm'( 11=black 12=red 13=gold )"
+  copied = paste_named(source, "4", destination, _ => :use_theirs)
+  expect entries(copied) == "1>10 adopted, 2>11 adopted, 3>12 adopted, 4>100"
+  expect sketch.show(copied.tree) == "{destination} 100=star bring:12" and copied.loose.is_empty()
+}
+
 test "a selected part of an adopted definition is still copied" {
   copied = paste_named(round_button, "6 2", square_button, _ => :use_theirs)
   expect entries(copied) == "1>10 adopted, 2>100, 3>12 adopted, 4>11 adopted, 6>101"

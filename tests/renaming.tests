@@ -114,6 +114,14 @@ test "copies that go under a named node keep their names" {
     == "{letter}( 100='Heading: bold' 101='Heading (2): small' 102='Heading: wide' )"
 }
 
+test "a definition that goes under a named node keeps its name, and isn't asked about" {
+  (source, destination) = ("1='Heading: bold' 2=text bring:1", "{letter} 11='Theme: dark'")
+  copied = paste_named(source, "2", destination, _ => :ask, definitions_in: "11")
+  expect entries(copied) == "1>101, 2>100" and copied.loose.is_empty()
+  expect sketch.show(copied.tree) == "{destination}( 101='Heading: bold' ) 100=text bring:101"
+  expect paste_named(source, "2", destination, _ => :ask) fails :names_taken(["1"])
+}
+
 test "a part that's copied out of a named node can clash" {
   source = "1='Theme: dark'( 2='Heading: bold' )"
   expect entries(paste_named(source, "2", letter, _ => :keep_both)) == "2>100 renamed"

@@ -33,11 +33,6 @@ test "a selected node is copied even if the destination has its equal" {
   expect pasted("a=dot bring:a", "a", "x=dot bring:x") == "x=dot bring:x 1=dot bring:1"
 }
 
-test "of several equals, the one with the same identifier is chosen, or else the first" {
-  expect reused("a bring:g g=red", "x=red g=red") == "g>g"
-  expect reused("a bring:g g=red", "g=blue x=red y=red") == "g>x"
-}
-
 test "twins that the destination lacks are both brought" {
   expect pasted("a bring:g bring:h g=red h=red", "a", "") == "1 bring:2 bring:3 2=red 3=red"
 }

@@ -22,6 +22,14 @@ test "an empty selection changes nothing" {
   expect copied.tree == sketch.read("x( y )") and copied.new_ids.is_empty()
 }
 
+test "an empty selection's place isn't checked, but the parent for definitions is" {
+  source = "1=gold 2=star bring:1 3=gold"
+  copied = paste(source, "", "10=page", :after("99"))
+  expect copied.tree == sketch.read("10=page") and copied.new_ids.is_empty()
+  expect copied.loose.is_empty()
+  expect paste(source, "", "10=page", definitions_in: "99") fails :not_in_destination("99")
+}
+
 test "the copies go where they're told" {
   expect pasted("a b", "a b", "x( y z )", :first_in("x")) == "x( 1 2 y z )"
   expect pasted("a b", "a b", "x( y z )", :last_in("x")) == "x( y z 1 2 )"
