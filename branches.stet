@@ -351,10 +351,10 @@ pub fn duplicate_named<Id: Key + Copy + Owned, Kind: Key + Copy + Owned, Value: 
     make_plan(source, selection, destination, place, definitions_in, policy, content, to_adopt)
   new_values = clashes.settle(decided, source, destination, name_of, choice, rename)
   var taken = decided.taken_ids(source, destination, policy)
-  kept = if keep_ids { decided.originals.difference(taken) } else { Set<Id>() }
-  taken.add_all(kept)
-  proof decided.asks_for_no_more(kept, taken, source, selection, destination, policy, keep_ids)
-  new_ids = decided.assign_ids(kept, taken, fresh_id)
+  same_ids = if keep_ids { decided.originals.difference(taken) } else { Set<Id>() }
+  taken.add_all(same_ids)
+  proof decided.asks_for_no_more(same_ids, taken, source, selection, destination, policy, keep_ids)
+  new_ids = decided.assign_ids(same_ids, taken, fresh_id)
   arrivals = decided.arrivals(source, new_ids, new_values, policy)
   proof decided.copies_fit(source, destination, new_ids, arrivals, new_values, policy)
   destination.insert_all(arrivals)
@@ -383,7 +383,7 @@ pub fn duplicate_named<Id: Key + Copy + Owned, Kind: Key + Copy + Owned, Value: 
   copied = Copied { tree: destination, new_ids, reused, loose, adopted: decided.adopted(), renamed }
   proof {
     copied.table_is_right(decided, source, selection, policy)
-    copied.ids_are_kept(decided, kept, old destination, keep_ids)
+    copied.free_ids_stay(decided, same_ids, old destination, keep_ids)
     copied.report_is_full(decided, source)
     copied.copies_are_right(decided, source, old destination, arrivals, new_values, policy)
     copied.nothing_is_captured(decided, source, old destination, arrivals, policy)

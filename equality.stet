@@ -46,17 +46,17 @@ pub spec fn Reuse.are_alike<Id, Kind, Value, Content: Key + Copy + Owned>(
         and if reference.target is some(part) and @counterparts.get(part) is some(exact) {
           other.target == exact
         } else if reference.target is some(target) and @new_ids.has(target) {
-          other.target is some(counterpart)
-            and @are_alike(target, counterpart, steps - 1, policy, content)
+          other.target is some(their_target)
+            and @are_alike(target, their_target, steps - 1, policy, content)
         } else {
           other.target == reference.target
             or (other.target is none and policy(reference.kind) is :clear)
         }
     })
     and if our_node.parent is some(parent) and @is_copied_or_reused(parent) {
-      their_node.parent is some(counterpart)
-        and @tree.children(counterpart).get(@source.sibling_index(ours)) == theirs
-        and @are_alike(parent, counterpart, steps - 1, policy, content)
+      their_node.parent is some(their_parent)
+        and @tree.children(their_parent).get(@source.sibling_index(ours)) == theirs
+        and @are_alike(parent, their_parent, steps - 1, policy, content)
     }
 }
 

@@ -2,19 +2,19 @@
 
 import ./errors { CopyError }
 
-// Returns a different identifier for each original. Those that are `kept` have their own, and the
-// rest draw theirs, passing over those that are taken, which include the kept ones.
+// Returns a different identifier for each original. Those in `same_ids` have their own, and the
+// rest draw theirs, passing over those that are taken, which include all of `same_ids`.
 internal fn assign<Id: Key + Copy + Owned>(
   originals: Set<Id>,
-  kept: Set<Id>,
+  same_ids: Set<Id>,
   taken: Set<Id>,
   supply: fn() -> Id?,
 ) -> Map<Id, Id> fails CopyError<Id> {
-  proved require every id in kept { taken.has(id) }
+  proved require every id in same_ids { taken.has(id) }
   claim if succeeds {
     (every id: Id { result.has(id) == originals.has(id) })
       and (every id, new_id in result {
-        if kept.has(id) { new_id == id } else { not taken.has(new_id) }
+        if same_ids.has(id) { new_id == id } else { not taken.has(new_id) }
       })
       and is_one_to_one(result)
   }
@@ -22,23 +22,23 @@ internal fn assign<Id: Key + Copy + Owned>(
   claim if fails problem { problem is :out_of_ids | :repeated_id(_) }
   claim if fails :repeated_id(id) { times_offered(id) == 2 }
   claim if fails :out_of_ids {
-    has_run_out<Id>() and free_offers(taken) < count_unkept(originals.keys(), kept)
+    has_run_out<Id>() and free_offers(taken) < count_drawing(originals.keys(), same_ids)
   }
 
-  claim if every id in originals { kept.has(id) } { is_untouched<Id>() }
+  claim if every id in originals { same_ids.has(id) } { is_untouched<Id>() }
   claim terminates
 
   var new_ids = Map<Id, Id>(), offered = Set<Id>()
   for original in originals {
     invariant every id, new_id in new_ids {
-      if kept.has(id) { new_id == id } else { offered.has(new_id) and not taken.has(new_id) }
+      if same_ids.has(id) { new_id == id } else { offered.has(new_id) and not taken.has(new_id) }
     }
 
     invariant every id: Id { times_offered(id) == Int(offered.has(id)) }
     invariant free_offers(taken)
-      == count_unkept(originals.keys()[..originals.size - _rest.size()], kept)
+      == count_drawing(originals.keys()[..originals.size - _rest.size()], same_ids)
 
-    new_ids[original] = if kept.has(original) {
+    new_ids[original] = if same_ids.has(original) {
       original
     } else {
       next_free(edit offered, taken, supply)
@@ -102,8 +102,8 @@ pub spec fn free_offers<Id: Key + Copy + Owned>(taken: Set<Id>) -> Int {
   draw<Id>.calls.count(call => call.result is some(some(id)) and not taken.has(id))
 }
 
-internal spec fn count_unkept<Id: Key + Copy + Owned>(ids: [Id], kept: Set<Id>) -> Int {
-  ids.count(id => not kept.has(id))
+internal spec fn count_drawing<Id: Key + Copy + Owned>(ids: [Id], same_ids: Set<Id>) -> Int {
+  ids.count(id => not same_ids.has(id))
 }
 
 spec fn is_one_to_one<Id: Key + Copy + Owned>(table: Map<Id, Id>) -> Bool {

@@ -10,14 +10,16 @@ fn alike_pairs(labels: [Int], targets: [List<Int?>]) -> Set<(Int, Int)> {
   }
 
   loop {
-    kept = pairs.filter(((a, b)) => [0, 1].all(slot => match (targets[a][slot], targets[b][slot]) {
-      (some(x), some(y)) => pairs.has((x, y))
-      (none, none) => true
-      else => false
-    }))
+    remaining = pairs.filter(
+      ((a, b)) => [0, 1].all(slot => match (targets[a][slot], targets[b][slot]) {
+        (some(x), some(y)) => pairs.has((x, y))
+        (none, none) => true
+        else => false
+      })
+    )
 
-    if kept.size == pairs.size { return pairs }
-    pairs = kept
+    if remaining.size == pairs.size { return pairs }
+    pairs = remaining
   }
 }
 

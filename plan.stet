@@ -336,20 +336,21 @@ fn Plan.kept_targets<Id, Kind: Key + Copy + Owned, Value: Copy + Owned>(
   })
 }
 
-// Returns the table from old identifiers to new ones. The copies of `kept` keep theirs.
+// Returns the table from old identifiers to new ones. The copies of `same_ids` have their
+// originals'.
 internal fn Plan.assign_ids(
   self,
-  kept: Set<Id>,
+  same_ids: Set<Id>,
   taken: Set<Id>,
   fresh_id: fn() -> Id?,
 ) -> Map<Id, Id> fails CopyError<Id> {
   proved require every id in @originals { not @equals.has(id) }
-  proved require @leaves_adopted(), every id in kept { taken.has(id) }
+  proved require @leaves_adopted(), every id in same_ids { taken.has(id) }
   claim if succeeds { @is_named_by(result) and @keeps_apart(result) }
   claim if succeeds {
     every id in @originals {
       result.get(id) is some(new_id)
-        and if kept.has(id) { new_id == id } else { not taken.has(new_id) }
+        and if same_ids.has(id) { new_id == id } else { not taken.has(new_id) }
     }
   }
 
@@ -357,12 +358,12 @@ internal fn Plan.assign_ids(
   claim if fails :repeated_id(id) { fresh.times_offered(id) == 2 }
   claim if fails :out_of_ids {
     fresh.has_run_out<Id>()
-      and fresh.free_offers(taken) < fresh.count_unkept(@originals.keys(), kept)
+      and fresh.free_offers(taken) < fresh.count_drawing(@originals.keys(), same_ids)
   }
 
-  claim if every id in @originals { kept.has(id) } { fresh.is_untouched<Id>() }
+  claim if every id in @originals { same_ids.has(id) } { fresh.is_untouched<Id>() }
 
-  var new_ids = fresh.assign(@originals, kept, taken, fresh_id)
+  var new_ids = fresh.assign(@originals, same_ids, taken, fresh_id)
   spec drawn = new_ids
   for id, equal in @equals {
     invariant every each: Id {

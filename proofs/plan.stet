@@ -165,7 +165,7 @@ internal spec fn Plan.is_taken<Id, Kind: Key + Copy + Owned, Value: Copy + Owned
 
 internal proof fn Plan.asks_for_no_more<Id, Kind: Key + Copy + Owned, Value: Copy + Owned>(
   self,
-  kept: Set<Id>,
+  same_ids: Set<Id>,
   taken: Set<Id>,
   source: Tree<Id, Kind, Value>,
   selection: [Id],
@@ -175,12 +175,15 @@ internal proof fn Plan.asks_for_no_more<Id, Kind: Key + Copy + Owned, Value: Cop
 ) {
   require @has_all_needed(source, selection, policy)
   require every id: Id {
-    kept.has(id) == (keep_ids and @originals.has(id) and not destination.mentions(id))
+    same_ids.has(id) == (keep_ids and @originals.has(id) and not destination.mentions(id))
   }
 
-  require every id in taken { kept.has(id) or @is_taken(id, source, destination, policy) }
+  require every id in taken {
+    same_ids.has(id) or @is_taken(id, source, destination, policy)
+  }
+
   claim refusals.are_in_use(taken, source, selection, destination, policy, @counterparts, keep_ids)
-  claim fresh.count_unkept(@originals.keys(), kept)
+  claim fresh.count_drawing(@originals.keys(), same_ids)
     <= refusals.count_needed(source, selection, destination, policy, @counterparts, keep_ids)
 
   prove every id: Id {
@@ -190,14 +193,14 @@ internal proof fn Plan.asks_for_no_more<Id, Kind: Key + Copy + Owned, Value: Cop
     unfold @has_all_needed(source, selection, policy)
   }
 
-  drawing = @originals.keys().filter(id => not kept.has(id))
+  drawing = @originals.keys().filter(id => not same_ids.has(id))
   counted = source.by_id.keys().filter(
     id => references.is_needed(source, selection, policy, @counterparts, id)
       and (not keep_ids or destination.mentions(id))
   )
 
   prove drawing.all_distinct(id => id)
-  prove every id in drawing { @originals.has(id) and not kept.has(id) }
+  prove every id in drawing { @originals.has(id) and not same_ids.has(id) }
   prove every id in drawing { source.by_id.keys().has(id) and counted.has(id) }
   pigeonhole(drawing, id => id, counted)
 }

@@ -57,23 +57,24 @@ proof fn Copied.copies_are_right(
   unfold decided.has_copies(arrivals, source, @new_ids, new_values, policy)
 }
 
-proof fn Copied.ids_are_kept(
+proof fn Copied.free_ids_stay(
   self,
   decided: Plan<Id>,
-  kept: Set<Id>,
+  same_ids: Set<Id>,
   destination: Tree<Id, Kind, Value>,
   keep_ids: Bool,
 ) {
   require @has_table_of(decided)
   require if keep_ids {
     every id in decided.originals {
-      kept.has(id) == not destination.mentions(id) and (@new_ids.get(id) == id) == kept.has(id)
+      same_ids.has(id) == not destination.mentions(id)
+        and (@new_ids.get(id) == id) == same_ids.has(id)
     }
   }
 
   claim if keep_ids { @keeps_free_ids(destination) }
   claim if keep_ids and @keeps_every_id() {
-    every id in decided.originals { kept.has(id) }
+    every id in decided.originals { same_ids.has(id) }
   }
 }
 

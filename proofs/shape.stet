@@ -58,8 +58,8 @@ internal proof fn Stretch.shape_goes_on(self, other: Stretch<Id, Kind, Value>, o
   }
 }
 
-// The other has yet to reach the counterpart of our next node. So its own next node is that one, an
-// older sibling of it, or a child of a later parent.
+// The other has yet to reach the node that corresponds to our next one. So its own next node is
+// that one, an older sibling of it, or a child of a later parent.
 proof fn Stretch.other_skips_nothing(self, other: Stretch<Id, Kind, Value>, offset: Int, ours: Id) {
   require @is_valid(), other.is_valid(), @is_shaped_as(other, offset), @id_at(offset) == ours
 
@@ -77,22 +77,22 @@ proof fn Stretch.other_skips_nothing(self, other: Stretch<Id, Kind, Value>, offs
   @shape_at(other, offset, above)
   prove @id_at(above) == @tree.parent_of(ours)
   other.tree.children_are_numbered(other.id_at(above))
-  counterpart = other.tree.children(other.id_at(above))[@tree.sibling_index(ours)]
-  prove other.order.has(counterpart)
-  prove other.offset_of(other.tree.parent_of(counterpart)) == above
-    and other.tree.sibling_index(counterpart) == @tree.sibling_index(ours)
-  other.tree.parent_is_first(other.order, counterpart)
-  prove other.offset_of(counterpart) >= offset by {
-    if other.offset_of(counterpart) < offset {
-      @shape_at(other, offset, other.offset_of(counterpart))
-      if @id_at(other.offset_of(counterpart)) is some(earlier) {
+  awaited = other.tree.children(other.id_at(above))[@tree.sibling_index(ours)]
+  prove other.order.has(awaited)
+  prove other.offset_of(other.tree.parent_of(awaited)) == above
+    and other.tree.sibling_index(awaited) == @tree.sibling_index(ours)
+  other.tree.parent_is_first(other.order, awaited)
+  prove other.offset_of(awaited) >= offset by {
+    if other.offset_of(awaited) < offset {
+      @shape_at(other, offset, other.offset_of(awaited))
+      if @id_at(other.offset_of(awaited)) is some(earlier) {
         prove @tree.parent_of(earlier) == @tree.parent_of(ours)
         prove earlier == ours
       }
     }
   }
 
-  if other.offset_of(counterpart) > offset and other.id_at(offset) is some(next) {
-    other.tree.precedes(other.order, next, counterpart)
+  if other.offset_of(awaited) > offset and other.id_at(offset) is some(next) {
+    other.tree.precedes(other.order, next, awaited)
   }
 }

@@ -30,7 +30,7 @@ test "a copy looks like its original, whatever was reused" {
     given = world(seed)
     copied = given.paste() catch :splits_definition(_, _) { continue }
 
-    // NOTES.md says what happens in this case.
+    // Such a reference is kept, and may land on an unrelated node, as README.md's limits say.
     if has_dangling_definition(given, copied) { continue }
 
     tried += 1

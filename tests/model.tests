@@ -141,17 +141,17 @@ fn is_equal(
         other == counterpart_of(given, part)
       } else if reference.target is not some(target) or not needed.has(target) {
         other == reference.target or (other is none and given.policies[reference.kind] is :clear)
-      } else if other is not some(counterpart) or not destination.has(counterpart) {
+      } else if other is not some(their_target) or not destination.has(their_target) {
         false
       } else if left.has(target) {
-        path(source, ours, target) == path(destination, theirs, counterpart)
+        path(source, ours, target) == path(destination, theirs, their_target)
       } else {
         root = outermost(given, needed, target)
         not is_selected(given, target)
-          and not right.has(counterpart)
-          and lineage(destination, counterpart).any(above => {
+          and not right.has(their_target)
+          and lineage(destination, their_target).any(above => {
             pairs.has((root, above))
-              and path(source, root, target) == path(destination, above, counterpart)
+              and path(source, root, target) == path(destination, above, their_target)
           })
       }
 
@@ -172,9 +172,9 @@ fn reusable(given: World, needed: Set<Int>, growing: [Int?]) -> Map<Int, Int> {
 
   var pairs = Set.of(definitions.flat_map(ours => candidates.map(theirs => (ours, theirs))))
   loop {
-    kept = pairs.filter(((ours, theirs)) => is_equal(given, needed, pairs, ours, theirs))
-    if kept.size == pairs.size { break }
-    pairs = kept
+    remaining = pairs.filter(((ours, theirs)) => is_equal(given, needed, pairs, ours, theirs))
+    if remaining.size == pairs.size { break }
+    pairs = remaining
   }
 
   var reused = Map<Int, Int>()
@@ -605,11 +605,11 @@ test "it agrees when copies keep their identifiers" {
     }
 
     copies = copied.new_ids.keys().filter(id => not given.destination.has(copied.new_ids[id]))
-    kept = copies.filter(id => copied.new_ids[id] == id)
+    same_ids = copies.filter(id => copied.new_ids[id] == id)
     if copies.any(id => is_awaited(given, id)) { seen.increment("awaited") }
-    if kept.is_empty() { continue }
-    seen.increment(if kept.size == copies.size { "all kept" } else { "some kept" })
-    if kept.any(id => copied.renamed.has(id)) { seen.increment("renamed") }
+    if same_ids.is_empty() { continue }
+    seen.increment(if same_ids.size == copies.size { "all kept" } else { "some kept" })
+    if same_ids.any(id => copied.renamed.has(id)) { seen.increment("renamed") }
     if not copied.reused.is_empty() { seen.increment("reused") }
     if not copied.adopted.is_empty() { seen.increment("adopted") }
   }
