@@ -4,62 +4,9 @@
 // either have all the same edges, or else one leads to an optional edge and the other to a blank.
 // Only those that do so are compared without such edges.
 
+import ./graph { Graph, Leeway }
 import ./partition { Edge, is_graph }
-
-// An empty slot, which can stand in for an optional edge of the other side.
-internal data Blank { vertex: Int, slot: Int }
-
-internal data Side { optional: List<Edge> = [], blanks: List<Blank> = [] }
-
-// There's a label for each vertex, and `edges` includes the optional ones.
-internal data Graph {
-  labels: List<Int>,
-  edges: List<Edge> = [],
-  ours: Side = Side {},
-  theirs: Side = Side {},
-}
-
-spec fn Side.fits(self, size: Int) -> Bool {
-  (every edge in @optional { 0 <= edge.from < size and 0 <= edge.to < size })
-    and every blank in @blanks { 0 <= blank.vertex < size }
-}
-
-internal spec fn Graph.fits(self, size: Int) -> Bool {
-  is_graph(@edges, size) and @ours.fits(size) and @theirs.fits(size)
-}
-
-// What's in one of a vertex's slots. If it `may_differ`, it's an optional edge or a blank.
-internal data Successor { to: Int?, may_differ: Bool = false }
-
-internal spec fn Successor.fits(self, size: Int) -> Bool {
-  if @to is some(vertex) { 0 <= vertex < size }
-}
-
-internal fn Graph.add_edges(edit self, from: Int, is_ours: Bool, successors: [Successor]) {
-  proved require every edge in @edges { edge.from != from }
-  claim every size: Int {
-    if (old self).fits(size) and 0 <= from < size and every each in successors { each.fits(size) } {
-      @fits(size)
-    }
-  }
-
-  claim every edge in @edges { edge.from == from or (old @edges).has(edge) }
-  claim never panics
-
-  for slot, successor in successors {
-    invariant every edge in @edges {
-      if edge.from == from { edge.slot < slot } else { (old @edges).has(edge) }
-    }
-
-    edit side = if is_ours { @ours } else { @theirs }
-    if successor.to is some(to) {
-      if successor.may_differ { side.optional.push(Edge { from, slot, to }) }
-      @edges.push(Edge { from, slot, to })
-    } else if successor.may_differ {
-      side.blanks.push(Blank { vertex: from, slot })
-    }
-  }
-}
+import ./vertices { Layout, Spot }
 
 // Each vertex's class, if it's in one, and the turns of each class's candidates, in ascending
 // order.
@@ -88,31 +35,33 @@ fn Grouping.new(classes: [Int], order: [Int], is_member: pure fn(Int) -> Bool) -
 }
 
 // Two vertices could match if any of the groupings has them in one class.
-internal type Candidates { internal readonly size: Size, groupings: List<Grouping> }
-  claim every each in @groupings { each.fits(@size) }
+internal type Candidates { internal readonly layout: Layout, groupings: List<Grouping> }
+  claim every each in @groupings { each.fits(@layout.size()) }
 
-// `order` has the vertices that can be candidates. A vertex's position there is its turn.
+// `order` has the positions of the destination's nodes that can be candidates. A node's place there
+// is its turn.
 internal fn Candidates.new(graph: Graph, order: [Int]) -> Candidates {
-  proved require graph.fits(graph.labels.size)
-  proved require every vertex in order { 0 <= vertex < graph.labels.size }
-  claim result.size == graph.labels.size
+  proved require every at in order { 0 <= at < graph.layout.theirs }
+  claim result.layout == graph.layout
   claim never panics
   claim terminates
 
-  exact = partition.refine(graph.labels, graph.edges)
-  var groupings: List<Grouping> = [Grouping.new(exact, order, _ => true)]
-  doubtful = graph.ours.against(graph.theirs, graph.labels).optional
-    + graph.theirs.against(graph.ours, graph.labels).optional
-  if doubtful.is_empty() { return Candidates { size: graph.labels.size, groupings } }
+  labels = graph.label_numbers()
+  vertices = order.map(at => graph.layout.number(:node(Spot.theirs(at))))
+  exact = partition.refine(labels, graph.edges)
+  var groupings: List<Grouping> = [Grouping.new(exact, vertices, _ => true)]
+  doubtful = against(graph.ours, graph.theirs, labels).optional
+    + against(graph.theirs, graph.ours, labels).optional
+  if doubtful.is_empty() { return Candidates { layout: graph.layout, groupings } }
 
   // If edges were waived by label, one blank would blur all the vertices that look like its own. So
   // they're first told apart by the edges that aren't in doubt.
-  ignored = Set.of(doubtful.map(edge => between_classes(edge, graph.labels)))
-  certain = graph.edges_except(ignored, graph.labels)
-  rough = partition.refine(graph.labels, certain)
+  ignored = Set.of(doubtful.map(edge => between_classes(edge, labels)))
+  certain = edges_except(graph, ignored, labels)
+  rough = partition.refine(labels, certain)
 
-  ours = graph.waiver(graph.ours.against(graph.theirs, rough), rough)
-  theirs = graph.waiver(graph.theirs.against(graph.ours, rough), rough)
+  ours = Waiver.new(graph, against(graph.ours, graph.theirs, rough), rough)
+  theirs = Waiver.new(graph, against(graph.theirs, graph.ours, rough), rough)
   both = Waiver {
     ignored: ours.ignored.union(theirs.ignored),
     affected: ours.affected.intersection(theirs.affected),
@@ -122,32 +71,37 @@ internal fn Candidates.new(graph: Graph, order: [Int]) -> Candidates {
     if waiver.affected.is_empty() { continue }
 
     // These include all the certain edges, and if there are no others, they have nothing to split.
-    required = graph.edges_except(waiver.ignored, rough)
+    required = edges_except(graph, waiver.ignored, rough)
     classes = if required.size > certain.size {
       partition.refine(rough, required)
     } else {
       copy rough
     }
 
-    groupings.push(Grouping.new(classes, order, vertex => waiver.affected.has(vertex)))
+    groupings.push(Grouping.new(classes, vertices, vertex => waiver.affected.has(vertex)))
   }
 
-  Candidates { size: graph.labels.size, groupings }
+  Candidates { layout: graph.layout, groupings }
 }
 
-internal fn Candidates.could_match(self, vertex: Int, other: Int) -> Bool {
-  proved require 0 <= vertex < @size, 0 <= other < @size
+// Whether the nodes at these positions could match.
+internal fn Candidates.could_match(self, ours: Int, theirs: Int) -> Bool {
+  proved require 0 <= ours < @layout.ours, 0 <= theirs < @layout.theirs
   claim never panics
 
+  vertex = @layout.number(:node(Spot.ours(ours)))
+  other = @layout.number(:node(Spot.theirs(theirs)))
   @groupings.any(each => each.class_of[vertex] is some(class) and each.class_of[other] == class)
 }
 
-// Returns the first turn, from `start` on, of a candidate that could match this vertex.
-internal fn Candidates.next_turn(self, vertex: Int, start: Int) -> Int? {
-  proved require 0 <= vertex < @size
+// Returns the first turn, from `start` on, of a candidate that could match our node at this
+// position.
+internal fn Candidates.next_turn(self, ours: Int, start: Int) -> Int? {
+  proved require 0 <= ours < @layout.ours
   claim if result is some(found) { found >= start }
   claim never panics
 
+  vertex = @layout.number(:node(Spot.ours(ours)))
   var first: Int? = none
   for each in @groupings {
     turns = each.turns_in[each.class_of[vertex] else continue]
@@ -159,20 +113,20 @@ internal fn Candidates.next_turn(self, vertex: Int, start: Int) -> Int? {
   first
 }
 
-// Returns this side's optional edges that the other has blanks for, and those blanks. A blank is
+// Returns one side's optional edges that the other has blanks for, and those blanks. A blank is
 // for an edge if they're in the same slot, and their vertices are in one class.
-fn Side.against(self, other: Side, classes: [Int]) -> Side {
-  proved require @fits(classes.size), other.fits(classes.size)
+fn against(side: Leeway, other: Leeway, classes: [Int]) -> Leeway {
+  proved require side.fits(classes.size), other.fits(classes.size)
   claim result.fits(classes.size)
   claim never panics
 
-  optional_slots = Set.of(@optional.map(edge => (classes[edge.from], edge.slot)))
+  optional_slots = Set.of(side.optional.map(edge => (classes[edge.from], edge.slot)))
   blanks = other.blanks.filter(blank => optional_slots.has((classes[blank.vertex], blank.slot)))
-  if blanks.is_empty() { return Side {} }
+  if blanks.is_empty() { return Leeway {} }
 
   blank_slots = Set.of(blanks.map(blank => (classes[blank.vertex], blank.slot)))
-  Side {
-    optional: @optional.filter(edge => blank_slots.has((classes[edge.from], edge.slot))),
+  Leeway {
+    optional: side.optional.filter(edge => blank_slots.has((classes[edge.from], edge.slot))),
     blanks,
   }
 }
@@ -181,26 +135,27 @@ fn Side.against(self, other: Side, classes: [Int]) -> Side {
 // a match may keep one, and whichever edge that's paired with has to be ignored too.
 data Waiver { ignored: Set<Edge>, affected: Set<Int> }
 
-fn Graph.waiver(self, waived: Side, classes: [Int]) -> Waiver {
-  proved require @fits(@labels.size), waived.fits(@labels.size), classes.size == @labels.size
+fn Waiver.new(graph: Graph, waived: Leeway, classes: [Int]) -> Waiver {
+  proved require waived.fits(classes.size), classes.size == graph.labels.size
   claim never panics
   claim terminates
 
   if waived.blanks.is_empty() { return Waiver { ignored: Set(), affected: Set() } }
   Waiver {
     ignored: Set.of(waived.optional.map(edge => between_classes(edge, classes))),
-    affected: @leading_to(
-      waived.optional.map(edge => edge.from) + waived.blanks.map(blank => blank.vertex)
+    affected: leading_to(
+      graph,
+      waived.optional.map(edge => edge.from) + waived.blanks.map(blank => blank.vertex),
     ),
   }
 }
 
-fn Graph.edges_except(self, ignored: Set<Edge>, classes: [Int]) -> List<Edge> {
-  proved require is_graph(@edges, classes.size)
+fn edges_except(graph: Graph, ignored: Set<Edge>, classes: [Int]) -> List<Edge> {
+  proved require classes.size == graph.labels.size
   claim is_graph(result, classes.size)
   claim never panics
 
-  @edges.filter(edge => not ignored.has(between_classes(edge, classes)))
+  graph.edges.filter(edge => not ignored.has(between_classes(edge, classes)))
 }
 
 fn between_classes(edge: Edge, classes: [Int]) -> Edge {
@@ -208,18 +163,18 @@ fn between_classes(edge: Edge, classes: [Int]) -> Edge {
 }
 
 // Returns these vertices, and all that have a path to one.
-fn Graph.leading_to(self, ends: [Int]) -> Set<Int> {
-  proved require @fits(@labels.size), every vertex in ends { 0 <= vertex < @labels.size }
+fn leading_to(graph: Graph, ends: [Int]) -> Set<Int> {
+  proved require every vertex in ends { 0 <= vertex < graph.labels.size }
   claim never panics
   claim terminates
 
-  incoming = partition.by_target(@edges, @labels.size)
+  incoming = partition.by_target(graph.edges, graph.labels.size)
   var found = Set.of(ends), done = 0
   while done < found.size {
-    invariant every vertex in found { 0 <= vertex < @labels.size }
-    decreases @labels.size - done
+    invariant every vertex in found { 0 <= vertex < graph.labels.size }
+    decreases graph.labels.size - done
 
-    proof pigeonhole_in_range(found.keys(), vertex => vertex, 0, @labels.size)
+    proof pigeonhole_in_range(found.keys(), vertex => vertex, 0, graph.labels.size)
     found.extend(incoming[found.key_at(done)].map(edge => edge.from))
     done += 1
   }

@@ -5,12 +5,14 @@
 
 part lookalikes, twins, proofs/equals, proofs/matches, proofs/spans, proofs/twins
 
-import ./candidates { Candidates, Graph, Successor }
+import ./candidates { Candidates }
 import ./equality { Reuse }
+import ./graph { Graph, Slot }
 import ./partition { Edge, is_graph }
 import ./references { Policy }
 import ./tree { Node, Reference, Stretch, Tree, rank }
 import ./verdicts { Verdicts }
+import ./vertices { Layout, Side, Spot, Vertex }
 
 // The positions of an outermost branch among the needed nodes. Unless its root was selected, it's a
 // definition.
@@ -116,9 +118,9 @@ internal fn Matcher.find_reusable<Id, Kind, Value, Content: Key + Copy + Owned>(
 
   if @definitions.is_empty() { return Map() }
   var graph = @graph(policy, content)
-  order = @preference(definitions_in, graph.labels)
+  order = @preference(definitions_in, graph)
   above_selection = @destination.with_ancestors(branch_parents)
-  _ = @rule_out(above_selection, edit graph.labels)
+  _ = graph.rule_out(@positions_of(above_selection))
   var lookalikes = Candidates.new(graph, order)
   equals = @find_equals(lookalikes, order, above_selection, policy, content)
   if definitions_in is none or @needed.all(id => @selected.has(id) or equals.has(id)) {
@@ -126,25 +128,35 @@ internal fn Matcher.find_reusable<Id, Kind, Value, Content: Key + Copy + Owned>(
   }
 
   changing = @destination.with_ancestors(branch_parents + [definitions_in])
-  if @rule_out(changing, edit graph.labels) { lookalikes = Candidates.new(graph, order) }
+  if graph.rule_out(@positions_of(changing)) { lookalikes = Candidates.new(graph, order) }
   @find_equals(lookalikes, order, changing, policy, content)
 }
 
 // Returns the destination's nodes that could be part of a match, in the order that they're tried.
 // Those where definitions go come first, since any other may be a part of something that's later
 // edited or deleted.
-fn Matcher.preference(self, definitions_in: Id?, labels: [Int]) -> List<Int> {
-  proved require labels.size >= @node_count()
+fn Matcher.preference(self, definitions_in: Id?, graph: Graph) -> List<Int> {
+  proved require @is_laid_out_by(graph.layout)
   claim every at in result { 0 <= at < @present.size }
   claim never panics
 
   var children = List<Int>(), others = List<Int>()
   for at in 0..@present.size {
-    if labels[at] < 0 { continue }
-    if @node_at(at).parent == definitions_in { children.push(at) } else { others.push(at) }
+    if not graph.can_match(at) { continue }
+    if @node_at(Spot.theirs(at)).parent == definitions_in {
+      children.push(at)
+    } else {
+      others.push(at)
+    }
   }
 
   children + others
+}
+
+fn Matcher.positions_of(self, theirs: Set<Id>) -> List<Int> {
+  claim every at in result { 0 <= at < @present.size }
+
+  theirs.filter_map(id => @present.position(id))
 }
 
 fn Matcher.find_equals<Id, Kind, Value, Content: Key + Copy + Owned>(
@@ -155,7 +167,7 @@ fn Matcher.find_equals<Id, Kind, Value, Content: Key + Copy + Owned>(
   policy: pure fn(Kind) -> Policy,
   content: pure fn(Value) -> Content,
 ) -> Map<Id, Id> {
-  proved require lookalikes.size >= @node_count(), @has_true_twins(policy, content)
+  proved require @is_laid_out_by(lookalikes.layout), @has_true_twins(policy, content)
   proved require every at in order { 0 <= at < @present.size }
   claim every id, equal in result {
     @needed.has(id) and not @selected.has(id) and @present.has(equal)
@@ -218,7 +230,7 @@ fn Matcher.first_equal<Id, Kind, Value, Content: Key + Copy + Owned>(
   policy: pure fn(Kind) -> Policy,
   content: pure fn(Value) -> Content,
 ) -> Int? {
-  proved require lookalikes.size >= @node_count(), every at in order { 0 <= at < @present.size }
+  proved require @is_laid_out_by(lookalikes.layout), every at in order { 0 <= at < @present.size }
   proved require definition.is_in(@span_of), @can_trust(verdicts, changing, policy, content)
   proved require progress.fits(@needed.size)
   claim @can_trust(verdicts, changing, policy, content) and progress.fits(@needed.size)
@@ -226,7 +238,7 @@ fn Matcher.first_equal<Id, Kind, Value, Content: Key + Copy + Owned>(
   claim never panics
   claim terminates
 
-  root = @present.size + definition.start
+  root = definition.start
   if @present.position(@needed.key_at(definition.start)) is some(at)
       and lookalikes.could_match(root, at)
       and @is_equal(Pairing { definition, at }, edit verdicts, changing, policy, content) {

@@ -56,6 +56,18 @@ fn Matcher.links(self) -> List<Edge> {
   links
 }
 
+fn Matcher.targets_of(self, definition: Span) -> List<Id> {
+  proved require definition.is_in(@span_of)
+  claim never panics
+
+  var targets = List<Id>()
+  for at in definition.start..definition.start + definition.size {
+    targets.extend(@node_at(Spot.ours(at)).targets())
+  }
+
+  targets
+}
+
 // Returns a number for each position, which is the same at the roots of twins.
 fn Matcher.twin_classes<Id, Kind, Value, Content: Key + Copy + Owned>(
   self,
@@ -144,12 +156,10 @@ fn Matcher.form<Id, Kind, Value, Content: Key + Copy + Owned>(
 ) -> Form<Id, Kind, Content> {
   proved require definition.is_in(@span_of), 0 <= offset < definition.size
 
-  id = @needed.key_at(definition.start + offset)
+  node = @node_at(Spot.ours(definition.start + offset))
   Form {
-    look: look_of(@source, id, content),
-    aims: @source.by_id[id].references.map(
-      each => @aim(definition, each, theirs, stand_in, policy)
-    ),
+    look: look_of(@source, node, content),
+    aims: node.references.map(each => @aim(definition, each, theirs, stand_in, policy)),
   }
 }
 
