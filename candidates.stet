@@ -19,7 +19,7 @@ spec fn Grouping.fits(self, size: Int) -> Bool {
 }
 
 fn Grouping.new(classes: [Int], order: [Int], is_member: pure fn(Int) -> Bool) -> Grouping {
-  proved require every class in classes { 0 <= class < classes.size }
+  proved require are_classes(classes)
   proved require every vertex in order { 0 <= vertex < classes.size }
   claim result.fits(classes.size)
   claim never panics
@@ -34,12 +34,17 @@ fn Grouping.new(classes: [Int], order: [Int], is_member: pure fn(Int) -> Bool) -
   Grouping { class_of, turns_in }
 }
 
-// Two vertices could match if any of the groupings has them in one class.
-internal type Candidates { internal readonly layout: Layout, groupings: List<Grouping> }
+// The nodes of the destination that could match each of ours. Two could if any of the groupings has
+// them in one class.
+internal type Candidates {
+  internal readonly layout: Layout,
+  // The positions of the nodes that can be candidates. A node's place here is its turn.
+  internal readonly order: List<Int>,
+  groupings: List<Grouping>,
+}
+  claim every at in @order { 0 <= at < @layout.theirs }
   claim every each in @groupings { each.fits(@layout.size()) }
 
-// `order` has the positions of the destination's nodes that can be candidates. A node's place there
-// is its turn.
 internal fn Candidates.new(graph: Graph, order: [Int]) -> Candidates {
   proved require every at in order { 0 <= at < graph.layout.theirs }
   claim result.layout == graph.layout
@@ -50,38 +55,15 @@ internal fn Candidates.new(graph: Graph, order: [Int]) -> Candidates {
   vertices = order.map(at => graph.layout.number(:node(Spot.theirs(at))))
   exact = partition.refine(labels, graph.edges)
   var groupings: List<Grouping> = [Grouping.new(exact, vertices, _ => true)]
-  doubtful = against(graph.ours, graph.theirs, labels).optional
-    + against(graph.theirs, graph.ours, labels).optional
-  if doubtful.is_empty() { return Candidates { layout: graph.layout, groupings } }
-
-  // If edges were waived by label, one blank would blur all the vertices that look like its own. So
-  // they're first told apart by the edges that aren't in doubt.
-  ignored = Set.of(doubtful.map(edge => between_classes(edge, labels)))
-  certain = edges_except(graph, ignored, labels)
-  rough = partition.refine(labels, certain)
-
-  ours = Waiver.new(graph, against(graph.ours, graph.theirs, rough), rough)
-  theirs = Waiver.new(graph, against(graph.theirs, graph.ours, rough), rough)
-  both = Waiver {
-    ignored: ours.ignored.union(theirs.ignored),
-    affected: ours.affected.intersection(theirs.affected),
-  }
-
-  for waiver in [ours, theirs, both] {
-    if waiver.affected.is_empty() { continue }
-
-    // These include all the certain edges, and if there are no others, they have nothing to split.
-    required = edges_except(graph, waiver.ignored, rough)
-    classes = if required.size > certain.size {
-      partition.refine(rough, required)
-    } else {
-      copy rough
+  if Rough.of(graph, labels) is some(rough) {
+    for waiver in waivers(graph, rough.classes) {
+      if waiver.affected.is_empty() { continue }
+      classes = rough.refined(edges_except(graph, waiver.ignored, rough.classes))
+      groupings.push(Grouping.new(classes, vertices, vertex => waiver.affected.has(vertex)))
     }
-
-    groupings.push(Grouping.new(classes, vertices, vertex => waiver.affected.has(vertex)))
   }
 
-  Candidates { layout: graph.layout, groupings }
+  Candidates { layout: graph.layout, order, groupings }
 }
 
 // Whether the nodes at these positions could match.
@@ -94,11 +76,16 @@ internal fn Candidates.could_match(self, ours: Int, theirs: Int) -> Bool {
   @groupings.any(each => each.class_of[vertex] is some(class) and each.class_of[other] == class)
 }
 
-// Returns the first turn, from `start` on, of a candidate that could match our node at this
+internal data Candidate { turn: Int, at: Int }
+
+// Returns the first candidate, from the turn `start` on, that could match our node at this
 // position.
-internal fn Candidates.next_turn(self, ours: Int, start: Int) -> Int? {
+internal fn Candidates.next(self, ours: Int, start: Int) -> Candidate? {
   proved require 0 <= ours < @layout.ours
-  claim if result is some(found) { found >= start }
+  claim if result is some(found) {
+    start <= found.turn < @order.size and 0 <= found.at < @layout.theirs
+  }
+
   claim never panics
 
   vertex = @layout.number(:node(Spot.ours(ours)))
@@ -110,7 +97,47 @@ internal fn Candidates.next_turn(self, ours: Int, start: Int) -> Int? {
     }
   }
 
-  first
+  turn = try first
+  Candidate { turn, at: try @order.get(turn) }
+}
+
+// The classes by just the edges that no blank could stand in for, and how many those edges are.
+//
+// If edges were waived by label, one blank would blur all the vertices that look like its own. So
+// they're waived by these classes.
+data Rough { classes: List<Int>, certain_edges: Int }
+
+spec fn are_classes(classes: [Int]) -> Bool {
+  every class in classes { 0 <= class < classes.size }
+}
+
+// Returns none if no edge is in doubt.
+fn Rough.of(graph: Graph, labels: [Int]) -> Rough? {
+  proved require labels.size == graph.labels.size
+  claim if result is some(rough) {
+    rough.classes.size == labels.size and are_classes(rough.classes)
+  }
+
+  claim never panics
+  claim terminates
+
+  doubtful = against(graph.ours, graph.theirs, labels).optional
+    + against(graph.theirs, graph.ours, labels).optional
+  if doubtful.is_empty() { return none }
+
+  ignored = Set.of(doubtful.map(edge => between_classes(edge, labels)))
+  certain = edges_except(graph, ignored, labels)
+  Rough { classes: partition.refine(labels, certain), certain_edges: certain.size }
+}
+
+// Splits the classes by these edges, which include all the certain ones.
+fn Rough.refined(self, edges: [Edge]) -> List<Int> {
+  proved require is_graph(edges, @classes.size), are_classes(@classes)
+  claim result.size == @classes.size and are_classes(result)
+  claim never panics
+  claim terminates
+
+  if edges.size > @certain_edges { partition.refine(@classes, edges) } else { @classes }
 }
 
 // Returns one side's optional edges that the other has blanks for, and those blanks. A blank is
@@ -134,6 +161,22 @@ fn against(side: Leeway, other: Leeway, classes: [Int]) -> Leeway {
 // The edges that some vertices don't have to agree on. They're given by their ends' classes, since
 // a match may keep one, and whichever edge that's paired with has to be ignored too.
 data Waiver { ignored: Set<Edge>, affected: Set<Int> }
+
+// A match may do without optional edges of ours, of theirs, or of both.
+fn waivers(graph: Graph, classes: [Int]) -> [Waiver; 3] {
+  proved require classes.size == graph.labels.size
+  claim never panics
+  claim terminates
+
+  ours = Waiver.new(graph, against(graph.ours, graph.theirs, classes), classes)
+  theirs = Waiver.new(graph, against(graph.theirs, graph.ours, classes), classes)
+  both = Waiver {
+    ignored: ours.ignored.union(theirs.ignored),
+    affected: ours.affected.intersection(theirs.affected),
+  }
+
+  [ours, theirs, both]
+}
 
 fn Waiver.new(graph: Graph, waived: Leeway, classes: [Int]) -> Waiver {
   proved require waived.fits(classes.size), classes.size == graph.labels.size

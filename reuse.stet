@@ -5,7 +5,7 @@
 
 part lookalikes, twins, proofs/equals, proofs/matches, proofs/spans, proofs/twins
 
-import ./candidates { Candidates }
+import ./candidates { Candidate, Candidates }
 import ./equality { Reuse }
 import ./graph { Graph, Slot }
 import ./partition { Edge, is_graph }
@@ -121,15 +121,15 @@ internal fn Matcher.find_reusable<Id, Kind, Value, Content: Key + Copy + Owned>(
   order = @preference(definitions_in, graph)
   above_selection = @destination.with_ancestors(branch_parents)
   _ = graph.rule_out(@positions_of(above_selection))
-  var lookalikes = Candidates.new(graph, order)
-  equals = @find_equals(lookalikes, order, above_selection, policy, content)
+  var candidates = Candidates.new(graph, order)
+  equals = @find_equals(candidates, above_selection, policy, content)
   if definitions_in is none or @needed.all(id => @selected.has(id) or equals.has(id)) {
     return equals
   }
 
   changing = @destination.with_ancestors(branch_parents + [definitions_in])
-  if graph.rule_out(@positions_of(changing)) { lookalikes = Candidates.new(graph, order) }
-  @find_equals(lookalikes, order, changing, policy, content)
+  if graph.rule_out(@positions_of(changing)) { candidates = Candidates.new(graph, order) }
+  @find_equals(candidates, changing, policy, content)
 }
 
 // Returns the destination's nodes that could be part of a match, in the order that they're tried.
@@ -159,16 +159,34 @@ fn Matcher.positions_of(self, theirs: Set<Id>) -> List<Int> {
   theirs.filter_map(id => @present.position(id))
 }
 
+// One pass through the definitions, and what it has learned so far.
+data Search<Id: Key + Copy + Owned> {
+  candidates: read Candidates,
+  // The nodes that are about to gain descendants.
+  changing: read Set<Id>,
+  verdicts: Verdicts<Pairing>,
+  progress: Progress,
+}
+
+spec fn Matcher.can_go_on<Id, Kind, Value, Content: Key + Copy + Owned>(
+  self,
+  search: Search<Id>,
+  policy: pure fn(Kind) -> Policy,
+  content: pure fn(Value) -> Content,
+) -> Bool {
+  @is_laid_out_by(search.candidates.layout)
+    and @can_trust(search.verdicts, search.changing, policy, content)
+    and search.progress.fits(@needed.size)
+}
+
 fn Matcher.find_equals<Id, Kind, Value, Content: Key + Copy + Owned>(
   self,
-  lookalikes: Candidates,
-  order: [Int],
+  candidates: Candidates,
   changing: Set<Id>,
   policy: pure fn(Kind) -> Policy,
   content: pure fn(Value) -> Content,
 ) -> Map<Id, Id> {
-  proved require @is_laid_out_by(lookalikes.layout), @has_true_twins(policy, content)
-  proved require every at in order { 0 <= at < @present.size }
+  proved require @is_laid_out_by(candidates.layout), @has_true_twins(policy, content)
   claim every id, equal in result {
     @needed.has(id) and not @selected.has(id) and @present.has(equal)
   }
@@ -178,26 +196,24 @@ fn Matcher.find_equals<Id, Kind, Value, Content: Key + Copy + Owned>(
   claim never panics
   claim terminates
 
-  var equals = Map<Id, Id>(), verdicts = Verdicts<Pairing>.new(), progress = Progress {}
-  for definition in @definitions {
-    invariant @can_trust(verdicts, changing, policy, content)
-      and @are_verified(equals, changing, policy, content)
+  var search = Search {
+    candidates,
+    changing,
+    verdicts: Verdicts<Pairing>.new(),
+    progress: Progress {},
+  }
 
-    at = @first_equal(
-      definition,
-      lookalikes,
-      order,
-      edit progress,
-      edit verdicts,
-      changing,
-      policy,
-      content,
-    ) else continue
+  var equals = Map<Id, Id>()
+  for definition in @definitions {
+    invariant @can_go_on(search, policy, content) and identical(search.changing, changing)
+    invariant @are_verified(equals, changing, policy, content)
+
+    at = @first_equal(definition, edit search, policy, content) else continue
     pairing = Pairing { definition, at }
     spec before = equals
-    proof @accepted_pairing_matches(pairing, verdicts, changing, policy, content)
+    proof @accepted_pairing_matches(pairing, search.verdicts, changing, policy, content)
     @record(pairing, edit equals)
-    proof @record_is_verified(pairing, verdicts, before, equals, changing, policy, content)
+    proof @record_is_verified(pairing, search.verdicts, before, equals, changing, policy, content)
   }
 
   proof @children_are_reused(equals, changing, policy, content)
@@ -222,35 +238,29 @@ fn Matcher.record(self, pairing: Pairing, edit equals: Map<Id, Id>) {
 fn Matcher.first_equal<Id, Kind, Value, Content: Key + Copy + Owned>(
   self,
   definition: Span,
-  lookalikes: Candidates,
-  order: [Int],
-  edit progress: Progress,
-  edit verdicts: Verdicts<Pairing>,
-  changing: Set<Id>,
+  edit search: Search<Id>,
   policy: pure fn(Kind) -> Policy,
   content: pure fn(Value) -> Content,
 ) -> Int? {
-  proved require @is_laid_out_by(lookalikes.layout), every at in order { 0 <= at < @present.size }
-  proved require definition.is_in(@span_of), @can_trust(verdicts, changing, policy, content)
-  proved require progress.fits(@needed.size)
-  claim @can_trust(verdicts, changing, policy, content) and progress.fits(@needed.size)
-  claim if result is some(at) { is_accepted(Pairing { definition, at }, verdicts) }
+  proved require definition.is_in(@span_of), @can_go_on(search, policy, content)
+  claim @can_go_on(search, policy, content) and identical(search.changing, old search.changing)
+  claim if result is some(at) { is_accepted(Pairing { definition, at }, search.verdicts) }
   claim never panics
   claim terminates
 
-  root = definition.start
   if @present.position(@needed.key_at(definition.start)) is some(at)
-      and lookalikes.could_match(root, at)
-      and @is_equal(Pairing { definition, at }, edit verdicts, changing, policy, content) {
+      and search.candidates.could_match(definition.start, at)
+      and @is_equal(Pairing { definition, at }, edit search, policy, content) {
     return at
   }
 
   var start = 0
-  while lookalikes.next_turn(root, start) is some(turn) and order.get(turn) is some(at) {
-    decreases order.size - start
+  while search.candidates.next(definition.start, start) is some(Candidate { turn, at }) {
+    decreases search.candidates.order.size - start
 
-    if @is_equal(Pairing { definition, at }, edit verdicts, changing, policy, content) { return at }
-    start = @resume(definition, turn + 1, edit progress, policy, content)
+    if @is_equal(Pairing { definition, at }, edit search, policy, content) { return at }
+
+    start = @resume(definition, turn + 1, edit search.progress, policy, content)
   }
 
   none
@@ -259,33 +269,35 @@ fn Matcher.first_equal<Id, Kind, Value, Content: Key + Copy + Owned>(
 fn Matcher.is_equal<Id, Kind, Value, Content: Key + Copy + Owned>(
   self,
   pairing: Pairing,
-  edit verdicts: Verdicts<Pairing>,
-  changing: Set<Id>,
+  edit search: Search<Id>,
   policy: pure fn(Kind) -> Policy,
   content: pure fn(Value) -> Content,
 ) -> Bool {
-  proved require @can_compare(pairing), @can_trust(verdicts, changing, policy, content)
-  claim @can_trust(verdicts, changing, policy, content)
-  claim if result { is_accepted(pairing, verdicts) }
+  proved require @can_compare(pairing),
+    @can_trust(search.verdicts, search.changing, policy, content)
+  claim @can_trust(search.verdicts, search.changing, policy, content)
+  claim if result { is_accepted(pairing, search.verdicts) }
   claim never panics
   claim terminates
 
   // There can be far more of these quick refusals than would be worth remembering.
-  if not verdicts.asked.has(pairing) and @compare(pairing, changing, policy, content) is none {
+  if not search.verdicts.asked.has(pairing)
+      and @compare(pairing, search.changing, policy, content) is none {
     return false
   }
 
-  verdicts.ask(pairing)
-  while verdicts.next_open() is some(open) {
-    invariant @can_trust(verdicts, changing, policy, content) and verdicts.asked.has(pairing)
-    decreases @needed.size * @present.size - verdicts.done
+  search.verdicts.ask(pairing)
+  while search.verdicts.next_open() is some(open) {
+    invariant @can_trust(search.verdicts, search.changing, policy, content)
+      and search.verdicts.asked.has(pairing)
+    decreases @needed.size * @present.size - search.verdicts.done
 
-    proof @pairings_are_few(verdicts, changing, policy, content)
-    proof unfold @can_trust(verdicts, changing, policy, content)
-    verdicts.answer(@compare(open, changing, policy, content))
+    proof @pairings_are_few(search.verdicts, search.changing, policy, content)
+    proof unfold @can_trust(search.verdicts, search.changing, policy, content)
+    search.verdicts.answer(@compare(open, search.changing, policy, content))
   }
 
-  verdicts.holds(pairing)
+  search.verdicts.holds(pairing)
 }
 
 // Returns none if the two branches differ. Otherwise they're equal as long as the returned pairings
