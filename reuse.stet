@@ -33,8 +33,8 @@ internal type Matcher<Id: Key + Copy + Owned, Kind: Key + Copy + Owned, Value: C
   internal readonly counterparts: read Map<Id, Id?>,
   // All of the destination's nodes.
   present: Set<Id>,
-  // From a definition to an earlier one that has the same equals.
-  twins: Map<Span, Span> = Map(),
+  // A comparison only needs these if some definition refers to another, so otherwise it's none.
+  twins: Twins? = none,
 }
   claim @source.are_branches(@needed) and @source.is_document_order(@needed)
   claim @destination.is_document_order(@present)
@@ -42,7 +42,7 @@ internal type Matcher<Id: Key + Copy + Owned, Kind: Key + Copy + Owned, Value: C
   claim @span_of.size == @needed.size and are_spans_of(@span_of, @source, @needed)
   claim are_in_order(@definitions)
     and every definition in @definitions { definition.is_in(@span_of) }
-  claim every definition, twin in @twins { definition.is_in(@span_of) and twin.is_in(@span_of) }
+  claim if @twins is some(twins) { twins.are_in(@span_of) }
 
 internal fn Matcher.new(
   source: Tree<Id, Kind, Value>,
@@ -165,7 +165,8 @@ data Search<Id: Key + Copy + Owned> {
   // The nodes that are about to gain descendants.
   changing: read Set<Id>,
   verdicts: Verdicts<Pairing>,
-  progress: Progress,
+  // This is none until a candidate is refused.
+  progress: Progress? = none,
 }
 
 spec fn Matcher.can_go_on<Id, Kind, Value, Content: Key + Copy + Owned>(
@@ -176,7 +177,7 @@ spec fn Matcher.can_go_on<Id, Kind, Value, Content: Key + Copy + Owned>(
 ) -> Bool {
   @is_laid_out_by(search.candidates.layout)
     and @can_trust(search.verdicts, search.changing, policy, content)
-    and search.progress.fits(@needed.size)
+    and if search.progress is some(progress) { progress.fits(@span_of) }
 }
 
 fn Matcher.find_equals<Id, Kind, Value, Content: Key + Copy + Owned>(
@@ -196,12 +197,7 @@ fn Matcher.find_equals<Id, Kind, Value, Content: Key + Copy + Owned>(
   claim never panics
   claim terminates
 
-  var search = Search {
-    candidates,
-    changing,
-    verdicts: Verdicts<Pairing>.new(),
-    progress: Progress {},
-  }
+  var search = Search { candidates, changing, verdicts: Verdicts<Pairing>.new() }
 
   var equals = Map<Id, Id>()
   for definition in @definitions {
@@ -260,7 +256,9 @@ fn Matcher.first_equal<Id, Kind, Value, Content: Key + Copy + Owned>(
 
     if @is_equal(Pairing { definition, at }, edit search, policy, content) { return at }
 
-    start = @resume(definition, turn + 1, edit search.progress, policy, content)
+    var progress = search.progress.take() else @start_progress(policy, content)
+    start = progress.resume(definition, turn + 1)
+    search.progress = progress
   }
 
   none

@@ -3,16 +3,30 @@
 
 part of reuse
 
-// Where a reference in a definition leads, as far as that can affect which branches it equals.
-type Aim<Id> = nothing | outside(Id) | cleared(Id) | inside(Int) | selection | elsewhere(Span, Int)
+// For each position among the needed nodes, the first span that has just the same equals as the one
+// there.
+data Twins { first_at: List<Span> }
 
+fn Twins.of(self, definition: Span) -> Span { @first_at.get(definition.start) else definition }
+
+spec fn Twins.are_in(self, span_of: [Span]) -> Bool {
+  every twin in @first_at { twin.is_in(span_of) }
+}
+
+// What can be seen of a reference without looking into another definition, as far as that can
+// affect which branches its own equals. The numbers are offsets from a definition's root.
+type Aim<Id> = nowhere | inside(Int) | elsewhere(Int) | selection | outside(Id) | cleared(Id)
+
+// Twins have the same forms, and the other definitions that they refer to are twins too.
 data Form<Id: Key + Copy + Owned, Kind: Key + Copy + Owned, Content: Key + Copy + Owned> {
   look: Look<Kind, Content>,
   aims: List<Aim<Id>>,
 }
 
 // Returns the definition that's compared in place of this one.
-fn Matcher.twin(self, definition: Span) -> Span { @twins.get(definition) else definition }
+fn Matcher.twin(self, definition: Span) -> Span {
+  if @twins is some(twins) { twins.of(definition) } else { definition }
+}
 
 internal fn Matcher.find_twins<Id, Kind, Value, Content: Key + Copy + Owned>(
   edit self,
@@ -23,17 +37,16 @@ internal fn Matcher.find_twins<Id, Kind, Value, Content: Key + Copy + Owned>(
   claim never panics
   claim terminates
 
-  @twins.clear()
+  @twins = none
   links = @links()
   if links.is_empty() { return }
 
   theirs = @destination.references()
-  @twins = @propose_twins(@twin_classes(links, theirs, policy, content))
+  @twins = @propose_twins(links, theirs, policy, content)
 
-  // The proofs rely on this check, and not on the search. Without twins, a copy is only slower.
-  if not @twins.all((definition, twin) => @check_twin(definition, twin, theirs, policy, content)) {
-    @twins.clear()
-  }
+  // The proofs rely on this check, and not on the search. If each definition is its own twin, a
+  // copy is only slower.
+  if not @check_twins(theirs, policy, content) { @twins = Twins { first_at: @span_of } }
 }
 
 // Returns the references from one definition to another, as edges between their roots' positions.
@@ -68,54 +81,79 @@ fn Matcher.targets_of(self, definition: Span) -> List<Id> {
   targets
 }
 
-// Returns a number for each position, which is the same at the roots of twins.
-fn Matcher.twin_classes<Id, Kind, Value, Content: Key + Copy + Owned>(
+// `theirs` has the destination's references, here and below.
+fn Matcher.propose_twins<Id, Kind, Value, Content: Key + Copy + Owned>(
   self,
   links: [Edge],
   theirs: Set<Reference<Id, Kind>>,
   policy: pure fn(Kind) -> Policy,
   content: pure fn(Value) -> Content,
-) -> List<Int> {
+) -> Twins {
   proved require is_graph(links, @needed.size)
-  claim result.size == @needed.size and every class in result { 0 <= class < @needed.size }
+  claim result.are_in(@span_of)
   claim never panics
   claim terminates
 
-  var labels = List.filled_by(@needed.size, at => -1 - at)
-  var seen = Set<List<Form<Id, Kind, Content>>>()
-  for definition in @definitions {
-    // The links say which definitions it leads to.
-    forms = List.filled_by(definition.size, offset => {
-      @form(definition, offset, theirs, _ => Span { start: 0, size: 0 }, policy, content)
-    })
-
-    labels[definition.start] = number(edit seen, forms)
-  }
-
-  partition.refine(labels, links)
-}
-
-fn Matcher.propose_twins(self, class_of: [Int]) -> Map<Span, Span> {
-  proved require class_of.size == @needed.size,
-    every class in class_of { 0 <= class < @needed.size }
-  claim every definition, twin in result { definition.is_in(@span_of) and twin.is_in(@span_of) }
-  claim never panics
-
-  var twins = Map<Span, Span>(), first_in: List<Span?> = List.filled(@needed.size, none)
-  for definition in @definitions {
+  class_of = partition.refine(@form_numbers(theirs, policy, content), links)
+  var first_in: List<Span?> = List.filled(@needed.size, none), first_at = List<Span>()
+  for span in @span_of {
+    invariant every twin in first_at { twin.is_in(@span_of) }
     invariant every each in first_in {
       if each is some(first) { first.is_in(@span_of) }
     }
 
-    class = class_of[definition.start]
-    if first_in[class] is some(first) {
-      twins[definition] = first
-    } else {
-      first_in[class] = definition
-    }
+    class = class_of[span.start]
+    twin = first_in[class] else span
+    first_in[class] = twin
+    first_at.push(twin)
   }
 
-  twins
+  Twins { first_at }
+}
+
+// Returns a number for each position. Only the roots of definitions with the same forms share one.
+fn Matcher.form_numbers<Id, Kind, Value, Content: Key + Copy + Owned>(
+  self,
+  theirs: Set<Reference<Id, Kind>>,
+  policy: pure fn(Kind) -> Policy,
+  content: pure fn(Value) -> Content,
+) -> List<Int> {
+  claim result.size == @needed.size
+  claim never panics
+
+  var numbers = List.filled_by(@needed.size, at => -1 - at)
+  var seen = Set<List<Form<Id, Kind, Content>>>()
+  for definition in @definitions {
+    forms = List.filled_by(definition.size, offset => {
+      @form(definition, @node_at(Spot.ours(definition.start + offset)), theirs, policy, content)
+    })
+
+    numbers[definition.start] = number(edit seen, forms)
+  }
+
+  numbers
+}
+
+fn Matcher.check_twins<Id, Kind, Value, Content: Key + Copy + Owned>(
+  self,
+  theirs: Set<Reference<Id, Kind>>,
+  policy: pure fn(Kind) -> Policy,
+  content: pure fn(Value) -> Content,
+) -> Bool {
+  proved require @destination.has_only(theirs)
+  claim if result { @has_true_twins(policy, content) }
+  claim never panics
+
+  for at, span in @span_of {
+    invariant every done in 0..at {
+      if @span_of[done].start == done { @has_true_twin(@span_of[done], policy, content) }
+    }
+
+    if at > span.start or @twin(span) == span { continue }
+    if not @check_twin(span, @twin(span), theirs, policy, content) { return false }
+  }
+
+  true
 }
 
 fn Matcher.check_twin<Id, Kind, Value, Content: Key + Copy + Owned>(
@@ -136,89 +174,96 @@ fn Matcher.check_twin<Id, Kind, Value, Content: Key + Copy + Owned>(
       @node_can_stand_for(twin, definition, done, policy, content)
     }
 
-    ours = @form(definition, offset, theirs, span => @twin(span), policy, content)
-    if ours != @form(twin, offset, theirs, span => @twin(span), policy, content) { return false }
+    ours = @node_at(Spot.ours(definition.start + offset))
+    other = @node_at(Spot.ours(twin.start + offset))
+    if @form(definition, ours, theirs, policy, content)
+        != @form(twin, other, theirs, policy, content) {
+      return false
+    }
+
+    for index, reference in ours.references {
+      if @twin_reached(reference) != @twin_reached(other.references[index]) { return false }
+    }
+
     proof @same_form_can_stand_for(twin, definition, offset, theirs, policy, content)
   }
 
   true
 }
 
-// `theirs` has the destination's references.
+// Returns the twin of the span that a reference leads to, if its target is needed.
+fn Matcher.twin_reached(self, reference: Reference<Id, Kind>) -> Span? {
+  at = try @needed.position(try reference.target)
+  @twin(@span_of[at])
+}
+
 fn Matcher.form<Id, Kind, Value, Content: Key + Copy + Owned>(
   self,
   definition: Span,
-  offset: Int,
+  node: Node<Id, Kind, Value>,
   theirs: Set<Reference<Id, Kind>>,
-  stand_in: pure fn(Span) -> Span,
   policy: pure fn(Kind) -> Policy,
   content: pure fn(Value) -> Content,
 ) -> Form<Id, Kind, Content> {
-  proved require definition.is_in(@span_of), 0 <= offset < definition.size
-
-  node = @node_at(Spot.ours(definition.start + offset))
   Form {
     look: look_of(@source, node, content),
-    aims: node.references.map(each => @aim(definition, each, theirs, stand_in, policy)),
+    aims: node.references.map(each => @aim(definition, each, theirs, policy)),
   }
 }
 
-// A reference that would be cleared can only match an empty one, unless the destination has it too.
 fn Matcher.aim(
   self,
   definition: Span,
   reference: Reference<Id, Kind>,
   theirs: Set<Reference<Id, Kind>>,
-  stand_in: pure fn(Span) -> Span,
   policy: pure fn(Kind) -> Policy,
 ) -> Aim<Id> {
-  target = reference.target else return :nothing
-  at = @needed.position(target) else {
-    if @counterparts.get(target) is some(counterpart) {
-      return if counterpart is some(id) { :outside(id) } else { :nothing }
+  match @lead(definition, reference, policy) {
+    :nowhere => :nowhere
+    :needed(at) => {
+      span = @span_of[at]
+      if span == definition { :inside(at - span.start) } else { :elsewhere(at - span.start) }
     }
-
-    if policy(reference.kind) is not :clear { return :outside(target) }
-    return if theirs.has(reference) { :cleared(target) } else { :nothing }
+    :selection => :selection
+    :outside(id) => :outside(id)
+    // This can only match an empty reference, unless the destination has it too.
+    :cleared(id) => if theirs.has(reference) { :cleared(id) } else { :nowhere }
   }
-
-  span = @span_of[at]
-  if span == definition { return :inside(at - span.start) }
-  if @selected.has(target) { :selection } else { :elsewhere(stand_in(span), at - span.start) }
 }
 
-// The turn that each class of twins has reached in its search for an equal. Most searches end at
-// their first candidate, so the classes are only found once one is refused.
-data Progress { class_of: List<Int> = [], turn_for: List<Int> = [] }
+// The turn that each set of twins has reached in its search for an equal, under the position of the
+// first of them.
+data Progress { twins: Twins, turn_for: List<Int> }
 
-spec fn Progress.fits(self, size: Int) -> Bool {
-  @class_of.is_empty()
-    or (@class_of.size == size
-      and @turn_for.size == size
-      and every class in @class_of { 0 <= class < size })
+spec fn Progress.fits(self, span_of: [Span]) -> Bool {
+  @twins.are_in(span_of) and @turn_for.size == span_of.size
+}
+
+// If no definition refers to another, this is the first need for twins. Most such searches end at
+// their first candidates, and never get here.
+fn Matcher.start_progress<Id, Kind, Value, Content: Key + Copy + Owned>(
+  self,
+  policy: pure fn(Kind) -> Policy,
+  content: pure fn(Value) -> Content,
+) -> Progress {
+  claim result.fits(@span_of)
+  claim never panics
+  claim terminates
+
+  Progress {
+    twins: @twins else @propose_twins([], @destination.references(), policy, content),
+    turn_for: List.filled(@needed.size, 0),
+  }
 }
 
 // Notes that a definition has no equal before this turn, and returns the turn to go on from. That's
 // later if a twin has got further, so that many of them don't each try the same near misses.
-fn Matcher.resume<Id, Kind, Value, Content: Key + Copy + Owned>(
-  self,
-  definition: Span,
-  turn: Int,
-  edit progress: Progress,
-  policy: pure fn(Kind) -> Policy,
-  content: pure fn(Value) -> Content,
-) -> Int {
-  proved require definition.is_in(@span_of), progress.fits(@needed.size)
-  claim result >= turn and progress.fits(@needed.size)
+fn Progress.resume(edit self, definition: Span, turn: Int) -> Int {
+  proved require 0 <= @twins.of(definition).start < @turn_for.size
+  claim result >= turn and @turn_for.size == old @turn_for.size
   claim never panics
-  claim terminates
 
-  if progress.class_of.is_empty() {
-    progress.class_of = @twin_classes(@links(), @destination.references(), policy, content)
-    progress.turn_for = List.filled(@needed.size, 0)
-  }
-
-  class = progress.class_of[definition.start]
-  progress.turn_for[class] = max(turn, progress.turn_for[class])
-  progress.turn_for[class]
+  edit reached = @turn_for[@twins.of(definition).start]
+  reached = max(turn, reached)
+  reached
 }

@@ -43,8 +43,9 @@ proof fn Matcher.same_form_can_stand_for<Id, Kind, Value, Content: Key + Copy + 
     ours.references.size == other.references.size
   require every index, reference in ours.references {
     reference.kind == other.references[index].kind
-      and @aim(definition, reference, theirs, span => @twin(span), policy)
-        == @aim(twin, other.references[index], theirs, span => @twin(span), policy)
+      and @aim(definition, reference, theirs, policy)
+        == @aim(twin, other.references[index], theirs, policy)
+      and @twin_reached(reference) == @twin_reached(other.references[index])
   }
 
   claim @node_can_stand_for(twin, definition, offset, policy, content)
@@ -86,13 +87,24 @@ spec fn Matcher.can_stand_for<Id, Kind, Value, Content: Key + Copy + Owned>(
   }
 }
 
+spec fn Matcher.has_true_twin<Id, Kind, Value, Content: Key + Copy + Owned>(
+  self,
+  definition: Span,
+  policy: pure fn(Kind) -> Policy,
+  content: pure fn(Value) -> Content,
+) -> Bool {
+  @twin(definition) == definition or @can_stand_for(@twin(definition), definition, policy, content)
+}
+
 internal spec fn Matcher.has_true_twins<Id, Kind, Value, Content: Key + Copy + Owned>(
   self,
   policy: pure fn(Kind) -> Policy,
   content: pure fn(Value) -> Content,
 ) -> Bool {
   opaque
-  every definition, twin in @twins { @can_stand_for(twin, definition, policy, content) }
+  every at, span in @span_of {
+    if span.start == at { @has_true_twin(span, policy, content) }
+  }
 }
 
 spec fn Matcher.with_twin(self, pairing: Pairing) -> Pairing {
