@@ -51,11 +51,10 @@ internal fn Candidates.new(graph: Graph, order: [Int]) -> Candidates {
   claim never panics
   claim terminates
 
-  labels = graph.label_numbers()
   vertices = order.map(at => graph.layout.number(:node(Spot.theirs(at))))
-  exact = partition.refine(labels, graph.edges)
+  exact = partition.refine(graph.labels, graph.edges)
   var groupings: List<Grouping> = [Grouping.new(exact, vertices, _ => true)]
-  if Rough.of(graph, labels) is some(rough) {
+  if Rough.of(graph) is some(rough) {
     for waiver in waivers(graph, rough.classes) {
       if waiver.affected.is_empty() { continue }
       classes = rough.refined(edges_except(graph, waiver.ignored, rough.classes))
@@ -112,15 +111,15 @@ spec fn are_classes(classes: [Int]) -> Bool {
 }
 
 // Returns none if no edge is in doubt.
-fn Rough.of(graph: Graph, labels: [Int]) -> Rough? {
-  proved require labels.size == graph.labels.size
+fn Rough.of(graph: Graph) -> Rough? {
   claim if result is some(rough) {
-    rough.classes.size == labels.size and are_classes(rough.classes)
+    rough.classes.size == graph.labels.size and are_classes(rough.classes)
   }
 
   claim never panics
   claim terminates
 
+  labels = graph.labels
   doubtful = against(graph.ours, graph.theirs, labels).optional
     + against(graph.theirs, graph.ours, labels).optional
   if doubtful.is_empty() { return none }

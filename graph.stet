@@ -7,6 +7,17 @@ import ./vertices { Layout, Side, Spot, Vertex }
 // number of its look, and a landing's has that of the node before it.
 internal type Label = unique | node(Size) | landing(Size)
 
+// Returns a number that a vertex with this label only shares with those that it lets it match.
+fn Label.number(self, vertex: Int, layout: Layout) -> Int {
+  proved require 0 <= vertex < layout.size()
+
+  match self {
+    :unique => -1 - vertex
+    :node(look) => look
+    :landing(look) => layout.size() + look
+  }
+}
+
 // Two vertices match if their slots do. An `optional` edge matches a `blank` on the other side, and
 // apart from that they're the same as an `edge` and an `empty` slot.
 internal type Slot = empty | edge(Vertex) | blank | optional(Vertex)
@@ -36,10 +47,10 @@ internal spec fn Leeway.fits(self, size: Int) -> Bool {
     and every blank in @blanks { 0 <= blank.vertex < size }
 }
 
-// Vertices are given by their numbers here, and `edges` includes the optional ones.
+// Vertices and labels are given by their numbers here, and `edges` includes the optional ones.
 internal type Graph {
   internal readonly layout: Layout,
-  internal readonly labels: List<Label>,
+  internal readonly labels: List<Int>,
   internal readonly edges: List<Edge> = [],
   internal readonly ours: Leeway = Leeway {},
   internal readonly theirs: Leeway = Leeway {},
@@ -52,7 +63,10 @@ internal fn Graph.new(layout: Layout) -> Graph {
   claim result.layout == layout and result.is_bare_from(0)
   claim never panics
 
-  Graph { layout, labels: List.filled(layout.size(), :unique) }
+  Graph {
+    layout,
+    labels: List.filled_by(layout.size(), vertex => Label.unique.number(vertex, layout)),
+  }
 }
 
 // Whether no edge leaves this vertex, or any later one.
@@ -66,7 +80,7 @@ internal fn Graph.describe(edit self, from: Int, label: Label, side: Side, slots
   claim @layout == old @layout and @is_bare_from(from + 1)
   claim never panics
 
-  @labels[from] = label
+  @labels[from] = label.number(from, @layout)
   for slot, each in slots {
     invariant is_graph(@edges, @labels.size)
       and @ours.fits(@labels.size)
@@ -90,7 +104,8 @@ internal fn Graph.describe(edit self, from: Int, label: Label, side: Side, slots
 internal fn Graph.can_match(self, at: Int) -> Bool {
   proved require 0 <= at < @layout.theirs
 
-  @labels[@layout.number(:node(Spot.theirs(at)))] is not :unique
+  vertex = @layout.number(:node(Spot.theirs(at)))
+  @labels[vertex] != Label.unique.number(vertex, @layout)
 }
 
 // Keeps the destination's nodes at these positions from matching, and so any node that could only
@@ -101,18 +116,10 @@ internal fn Graph.rule_out(edit self, positions: [Int]) -> Bool {
   claim never panics
 
   could_match = positions.any(at => @can_match(at))
-  for at in positions { @labels[@layout.number(:node(Spot.theirs(at)))] = :unique }
+  for at in positions {
+    vertex = @layout.number(:node(Spot.theirs(at)))
+    @labels[vertex] = Label.unique.number(vertex, @layout)
+  }
+
   could_match
-}
-
-// Returns a number for each vertex, which it only shares with those that its label lets it match.
-internal fn Graph.label_numbers(self) -> List<Int> {
-  claim result.size == @labels.size
-  claim never panics
-
-  List.filled_by(@labels.size, vertex => match @labels[vertex] {
-    :unique => -1 - vertex
-    :node(look) => look
-    :landing(look) => @labels.size + look
-  })
 }

@@ -250,15 +250,41 @@ fn Matcher.first_equal<Id, Kind, Value, Content: Key + Copy + Owned>(
     return at
   }
 
-  var start = 0
+  first = try search.candidates.next(definition.start, 0)
+  if @is_equal(Pairing { definition, at: first.at }, edit search, policy, content) {
+    return first.at
+  }
+
+  // It goes on from wherever a twin got to, so that many of them don't each try the same near
+  // misses.
+  var progress = search.progress.take() else @start_progress(policy, content)
+  edit turn = progress.turn_for[progress.twins.of(definition).start]
+  turn = max(turn, first.turn + 1)
+  found = @next_equal(definition, edit turn, edit search, policy, content)
+  search.progress = progress
+  found
+}
+
+// Tries the candidates from a turn on, and moves that turn past those that it refuses.
+fn Matcher.next_equal<Id, Kind, Value, Content: Key + Copy + Owned>(
+  self,
+  definition: Span,
+  edit start: Int,
+  edit search: Search<Id>,
+  policy: pure fn(Kind) -> Policy,
+  content: pure fn(Value) -> Content,
+) -> Int? {
+  proved require definition.is_in(@span_of), @can_go_on(search, policy, content)
+  claim @can_go_on(search, policy, content) and identical(search.changing, old search.changing)
+  claim if result is some(at) { is_accepted(Pairing { definition, at }, search.verdicts) }
+  claim never panics
+  claim terminates
+
   while search.candidates.next(definition.start, start) is some(Candidate { turn, at }) {
     decreases search.candidates.order.size - start
 
     if @is_equal(Pairing { definition, at }, edit search, policy, content) { return at }
-
-    var progress = search.progress.take() else @start_progress(policy, content)
-    start = progress.resume(definition, turn + 1)
-    search.progress = progress
+    start = turn + 1
   }
 
   none

@@ -255,15 +255,3 @@ fn Matcher.start_progress<Id, Kind, Value, Content: Key + Copy + Owned>(
     turn_for: List.filled(@needed.size, 0),
   }
 }
-
-// Notes that a definition has no equal before this turn, and returns the turn to go on from. That's
-// later if a twin has got further, so that many of them don't each try the same near misses.
-fn Progress.resume(edit self, definition: Span, turn: Int) -> Int {
-  proved require 0 <= @twins.of(definition).start < @turn_for.size
-  claim result >= turn and @turn_for.size == old @turn_for.size
-  claim never panics
-
-  edit reached = @turn_for[@twins.of(definition).start]
-  reached = max(turn, reached)
-  reached
-}
