@@ -1,4 +1,8 @@
 // Duplicates branches of a tree whose nodes refer to one another.
+//
+// The three calls share most of their claims, which are spelled out at the top of promises.stet.
+// They differ in how values are compared, and in what they say about names. The last three claims
+// of each are about its supply.
 
 pub module
 
@@ -57,80 +61,17 @@ pub fn duplicate<Id: Key + Copy + Owned, Kind: Key + Copy + Owned, Value: Key + 
   fresh_id: fn() -> Id?,
   keep_ids: Bool = false,
 ) -> Copied<Id, Kind, Value> fails CopyError<Id> {
-  spec no_counterparts = Map<Id, Id?>()
+  spec call = Call(source, selection, old destination, place, definitions_in, keep_ids, Map())
 
+  claim if succeeds { result.keeps_promises(call, policy, itself) }
   claim if succeeds { result.adopted.is_empty() and result.renamed.is_empty() }
-  claim if succeeds {
-    result.is_complete(source, selection, policy, no_counterparts)
-  }
+  claim if fails problem { call.explains(problem, policy) }
 
-  claim if succeeds { result.is_faithful(source, policy, no_counterparts) }
-  claim if succeeds { result.adds_each_once(old destination) }
-  claim if succeeds and keep_ids { result.keeps_free_ids(old destination) }
   claim if succeeds and keep_ids and result.keeps_every_id() { fresh.is_untouched<Id>() }
-  claim if succeeds { result.preserves(old destination) }
-  claim if succeeds {
-    result.has_true_targets(source, old destination, policy, no_counterparts)
-  }
-
-  claim if succeeds {
-    result.has_only_needed(source, selection, policy, no_counterparts)
-  }
-
-  claim if succeeds {
-    result.has_right_parents(source, selection, old destination, place, definitions_in)
-  }
-
-  claim if succeeds { result.copies_whole(source) }
-  claim if succeeds { result.keeps_children(old destination) }
-  claim if succeeds {
-    result.reuses_only_equals(source, selection, old destination, policy, itself, no_counterparts)
-  }
-
-  claim if succeeds { result.reports_all(source) }
-  claim if succeeds {
-    every each in result.loose {
-      references.is_loose(each, result.tree) and each.reason is not :no_counterpart
-    }
-  }
-
-  // A call is refused if it names a node that isn't there. Otherwise it's only refused for a
-  // selected branch inside a definition, or for its supply.
-  claim if succeeds {
-    refusals.has_no_mistake(source, selection, old destination, place, definitions_in)
-  }
-
-  claim if fails problem and problem is :not_in_source(_) | :not_in_destination(_) {
-    refusals.is_mistake(problem, source, selection, old destination, place, definitions_in)
-  }
-
-  claim if fails problem and problem is :splits_definition(_, _) {
-    refusals.has_no_mistake(source, selection, old destination, place, definitions_in)
-      and refusals.is_split(problem, source, selection, policy, no_counterparts)
-  }
-
-  claim if fails problem { problem is not :names_taken(_) | :cannot_rename(_) }
   claim if fails :repeated_id(id) { fresh.times_offered(id) == 2 }
   claim if fails :out_of_ids {
-    fresh.has_run_out<Id>() and any in_use: Set<Id> {
-      refusals.are_in_use(
-        in_use,
-        source,
-        selection,
-        old destination,
-        policy,
-        no_counterparts,
-        keep_ids,
-      )
-        and fresh.free_offers(in_use) < refusals.count_needed(
-          source,
-          selection,
-          old destination,
-          policy,
-          no_counterparts,
-          keep_ids,
-        )
-    }
+    fresh.has_run_out<Id>()
+      and any in_use: Set<Id> { call.needs_more(in_use, fresh.free_offers(in_use), policy) }
   }
 
   duplicate_by(
@@ -153,80 +94,17 @@ pub fn duplicate_by<Id: Key + Copy + Owned, Kind: Key + Copy + Owned, Value: Cop
   content: pure fn(Value) -> Content,
   keep_ids: Bool = false,
 ) -> Copied<Id, Kind, Value> fails CopyError<Id> {
-  spec no_counterparts = Map<Id, Id?>()
+  spec call = Call(source, selection, old destination, place, definitions_in, keep_ids, Map())
 
+  claim if succeeds { result.keeps_promises(call, policy, content) }
   claim if succeeds { result.adopted.is_empty() and result.renamed.is_empty() }
-  claim if succeeds {
-    result.is_complete(source, selection, policy, no_counterparts)
-  }
+  claim if fails problem { call.explains(problem, policy) }
 
-  claim if succeeds { result.is_faithful(source, policy, no_counterparts) }
-  claim if succeeds { result.adds_each_once(old destination) }
-  claim if succeeds and keep_ids { result.keeps_free_ids(old destination) }
   claim if succeeds and keep_ids and result.keeps_every_id() { fresh.is_untouched<Id>() }
-  claim if succeeds { result.preserves(old destination) }
-  claim if succeeds {
-    result.has_true_targets(source, old destination, policy, no_counterparts)
-  }
-
-  claim if succeeds {
-    result.has_only_needed(source, selection, policy, no_counterparts)
-  }
-
-  claim if succeeds {
-    result.has_right_parents(source, selection, old destination, place, definitions_in)
-  }
-
-  claim if succeeds { result.copies_whole(source) }
-  claim if succeeds { result.keeps_children(old destination) }
-  claim if succeeds {
-    result.reuses_only_equals(source, selection, old destination, policy, content, no_counterparts)
-  }
-
-  claim if succeeds { result.reports_all(source) }
-  claim if succeeds {
-    every each in result.loose {
-      references.is_loose(each, result.tree) and each.reason is not :no_counterpart
-    }
-  }
-
-  // A call is refused if it names a node that isn't there. Otherwise it's only refused for a
-  // selected branch inside a definition, or for its supply.
-  claim if succeeds {
-    refusals.has_no_mistake(source, selection, old destination, place, definitions_in)
-  }
-
-  claim if fails problem and problem is :not_in_source(_) | :not_in_destination(_) {
-    refusals.is_mistake(problem, source, selection, old destination, place, definitions_in)
-  }
-
-  claim if fails problem and problem is :splits_definition(_, _) {
-    refusals.has_no_mistake(source, selection, old destination, place, definitions_in)
-      and refusals.is_split(problem, source, selection, policy, no_counterparts)
-  }
-
-  claim if fails problem { problem is not :names_taken(_) | :cannot_rename(_) }
   claim if fails :repeated_id(id) { fresh.times_offered(id) == 2 }
   claim if fails :out_of_ids {
-    fresh.has_run_out<Id>() and any in_use: Set<Id> {
-      refusals.are_in_use(
-        in_use,
-        source,
-        selection,
-        old destination,
-        policy,
-        no_counterparts,
-        keep_ids,
-      )
-        and fresh.free_offers(in_use) < refusals.count_needed(
-          source,
-          selection,
-          old destination,
-          policy,
-          no_counterparts,
-          keep_ids,
-        )
-    }
+    fresh.has_run_out<Id>()
+      and any in_use: Set<Id> { call.needs_more(in_use, fresh.free_offers(in_use), policy) }
   }
 
   duplicate_named(
@@ -268,82 +146,22 @@ pub fn duplicate_named<Id: Key + Copy + Owned, Kind: Key + Copy + Owned, Value: 
   keep_ids: Bool = false,
 ) -> Copied<Id, Kind, Value> fails CopyError<Id> {
   spec counterparts = find_counterparts(source, selection, old destination, policy, name_of, choice)
+  spec call =
+    Call(source, selection, old destination, place, definitions_in, keep_ids, counterparts)
 
+  claim if succeeds { result.keeps_promises(call, policy, content) }
   claim if succeeds { names.adds_no_clash(result.tree, old destination, name_of) }
   claim if succeeds { result.renames_as_told(source, name_of, choice, rename) }
   claim if succeeds { result.adopts(counterparts) }
-  claim if succeeds { result.is_complete(source, selection, policy, counterparts) }
-  claim if succeeds { result.is_faithful(source, policy, counterparts) }
-  claim if succeeds { result.adds_each_once(old destination) }
-  claim if succeeds and keep_ids { result.keeps_free_ids(old destination) }
+  claim if fails problem {
+    call.explains(problem, policy) or refusals.is_for_names(problem, source, name_of, choice)
+  }
+
   claim if succeeds and keep_ids and result.keeps_every_id() { fresh.is_untouched<Id>() }
-  claim if succeeds { result.preserves(old destination) }
-  claim if succeeds {
-    result.has_true_targets(source, old destination, policy, counterparts)
-  }
-
-  claim if succeeds {
-    result.has_only_needed(source, selection, policy, counterparts)
-  }
-
-  claim if succeeds {
-    result.has_right_parents(source, selection, old destination, place, definitions_in)
-  }
-
-  claim if succeeds { result.copies_whole(source) }
-  claim if succeeds { result.keeps_children(old destination) }
-  claim if succeeds {
-    result.reuses_only_equals(source, selection, old destination, policy, content, counterparts)
-  }
-
-  claim if succeeds { result.reports_all(source) }
-  claim if succeeds {
-    every each in result.loose {
-      references.is_loose(each, result.tree)
-        and if each.reason is :no_counterpart { counterparts.has(each.target) }
-    }
-  }
-
-  // A call is refused if it names a node that isn't there. Otherwise it's only refused for a
-  // selected branch inside a definition, for a name, or for its supply.
-  claim if succeeds {
-    refusals.has_no_mistake(source, selection, old destination, place, definitions_in)
-  }
-
-  claim if fails problem and problem is :not_in_source(_) | :not_in_destination(_) {
-    refusals.is_mistake(problem, source, selection, old destination, place, definitions_in)
-  }
-
-  claim if fails problem and problem is :splits_definition(_, _) {
-    refusals.has_no_mistake(source, selection, old destination, place, definitions_in)
-      and refusals.is_split(problem, source, selection, policy, counterparts)
-  }
-
-  claim if fails problem and problem is :names_taken(_) | :cannot_rename(_) {
-    refusals.is_for_names(problem, source, name_of, choice)
-  }
-
   claim if fails :repeated_id(id) { fresh.times_offered(id) == 2 }
   claim if fails :out_of_ids {
-    fresh.has_run_out<Id>() and any in_use: Set<Id> {
-      refusals.are_in_use(
-        in_use,
-        source,
-        selection,
-        old destination,
-        policy,
-        counterparts,
-        keep_ids,
-      )
-        and fresh.free_offers(in_use) < refusals.count_needed(
-          source,
-          selection,
-          old destination,
-          policy,
-          counterparts,
-          keep_ids,
-        )
-    }
+    fresh.has_run_out<Id>()
+      and any in_use: Set<Id> { call.needs_more(in_use, fresh.free_offers(in_use), policy) }
   }
 
   to_adopt = find_counterparts(source, selection, destination, policy, name_of, choice)

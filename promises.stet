@@ -1,9 +1,84 @@
-// The terms of the claims on the ways to copy.
-//
-// `counterparts` has each unselected node of an adopted definition, and its counterpart if it has
-// one. Only `duplicate_named` adopts any.
+// What the ways to copy promise, and then the terms that it's stated in.
 
 part of branches
+
+// A call's arguments, apart from its functions. `destination` is as it was before the copy.
+pub spec data Call<Id: Key + Copy + Owned, Kind: Key + Copy + Owned, Value: Copy + Owned> {
+  source: Tree<Id, Kind, Value>,
+  selection: List<Id>,
+  destination: Tree<Id, Kind, Value>,
+  place: Place<Id>,
+  definitions_in: Id?,
+  keep_ids: Bool,
+  // Each unselected node of an adopted definition, and its counterpart if it has one. Only
+  // `duplicate_named` adopts any.
+  counterparts: Map<Id, Id?>,
+}
+
+pub spec fn Call.new(
+  source: Tree<Id, Kind, Value>,
+  selection: [Id],
+  destination: Tree<Id, Kind, Value>,
+  place: Place<Id>,
+  definitions_in: Id?,
+  keep_ids: Bool,
+  counterparts: Map<Id, Id?>,
+) -> Call<Id, Kind, Value> {
+  Call { source, selection, destination, place, definitions_in, keep_ids, counterparts }
+}
+
+// What holds of every call that succeeds.
+pub spec fn Copied.keeps_promises<Id, Kind, Value, Content: Key + Copy + Owned>(
+  self,
+  call: Call<Id, Kind, Value>,
+  policy: pure fn(Kind) -> Policy,
+  content: pure fn(Value) -> Content,
+) -> Bool {
+  Call { source, selection, destination, place, definitions_in, keep_ids, counterparts } = call
+  refusals.has_no_mistake(source, selection, destination, place, definitions_in)
+    and @is_complete(source, selection, policy, counterparts)
+    and @has_only_needed(source, selection, policy, counterparts)
+    and @is_faithful(source, policy, counterparts)
+    and @copies_whole(source)
+    and @adds_each_once(destination)
+    and @has_right_parents(source, selection, destination, place, definitions_in)
+    and @preserves(destination)
+    and @keeps_children(destination)
+    and @has_true_targets(source, destination, policy, counterparts)
+    and @reuses_only_equals(source, selection, destination, policy, content, counterparts)
+    and @reports_all(source)
+    and @reports_only_loose(counterparts)
+    and if keep_ids { @keeps_free_ids(destination) }
+}
+
+// Whether a call has the fault that it was refused for. That's never a name, which only
+// `duplicate_named` refuses. The supply's faults are left to each call's own claims, since a spec
+// function that takes a function can't ask what the supply gave.
+pub spec fn Call.explains(self, problem: CopyError<Id>, policy: pure fn(Kind) -> Policy) -> Bool {
+  Call { source, selection, destination, place, definitions_in, counterparts, .. } = self
+  match problem {
+    :not_in_source(_) | :not_in_destination(_) =>
+      refusals.is_mistake(problem, source, selection, destination, place, definitions_in)
+    :splits_definition(_, _) => refusals.has_no_mistake(
+      source, selection, destination, place, definitions_in,
+    ) and refusals.is_split(problem, source, selection, policy, counterparts)
+    :repeated_id(_) | :out_of_ids => true
+    :names_taken(_) | :cannot_rename(_) => false
+  }
+}
+
+// Whether these identifiers really are in use, and the call may need more others than were offered.
+pub spec fn Call.needs_more(
+  self,
+  in_use: Set<Id>,
+  offers: Int,
+  policy: pure fn(Kind) -> Policy,
+) -> Bool {
+  Call { source, selection, destination, keep_ids, counterparts, .. } = self
+  refusals.are_in_use(in_use, source, selection, destination, policy, counterparts, keep_ids)
+    and offers
+      < refusals.count_needed(source, selection, destination, policy, counterparts, keep_ids)
+}
 
 pub spec fn Copied.is_copied_or_reused(self, id: Id) -> Bool {
   @new_ids.has(id) and not @adopted.has(id)
@@ -120,6 +195,15 @@ pub spec fn Copied.reports_all(self, source: Tree<Id, Kind, Value>) -> Bool {
         }
       }
     }
+}
+
+// No reference that has a target is reported, and only one into an adopted definition is said to
+// have no counterpart.
+pub spec fn Copied.reports_only_loose(self, counterparts: Map<Id, Id?>) -> Bool {
+  every each in @loose {
+    references.is_loose(each, @tree)
+      and if each.reason is :no_counterpart { counterparts.has(each.target) }
+  }
 }
 
 // Each entry in the table is a node of the new tree, and a reference that's kept never lands
