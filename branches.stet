@@ -168,76 +168,21 @@ pub fn duplicate_named<Id: Key + Copy + Owned, Kind: Key + Copy + Owned, Value: 
   decided =
     make_plan(source, selection, destination, place, definitions_in, policy, content, to_adopt)
   new_values = clashes.settle(decided, source, destination, name_of, choice, rename)
-  var taken = decided.taken_ids(source, destination, policy)
-  same_ids = if keep_ids { decided.originals.difference(taken) } else { Set<Id>() }
-  taken.add_all(same_ids)
-  proof decided.asks_for_no_more(same_ids, taken, source, selection, destination, policy, keep_ids)
-  new_ids = decided.assign_ids(same_ids, taken, fresh_id)
+  new_ids =
+    decided.choose_ids(source, proof_only(selection), destination, policy, fresh_id, keep_ids)
   arrivals = decided.arrivals(source, new_ids, new_values, policy)
-  proof decided.copies_fit(source, destination, new_ids, arrivals, new_values, policy)
-  destination.insert_all(arrivals)
-  proof decided.copies_have_arrived(
-    source,
-    old destination,
-    destination,
-    new_ids,
-    arrivals,
-    new_values,
-    policy,
-  )
-  reused = Set.of(decided.equals.keys())
-  spec reuse = Reuse { source, tree: destination, new_ids, reused, counterparts: to_adopt }
-  proof decided.equals_still_fit(
-    reuse,
-    selection,
-    old destination,
-    arrivals,
-    new_values,
-    policy,
-    content,
-  )
-  loose = find_loose(source, decided.originals, reused, new_ids, to_adopt, destination)
-  renamed = Set.of(new_values.keys())
-  copied = Copied { tree: destination, new_ids, reused, loose, adopted: decided.adopted(), renamed }
-  proof {
-    copied.table_is_right(decided, source, selection, policy)
-    copied.free_ids_stay(decided, same_ids, old destination, keep_ids)
-    copied.report_is_full(decided, source)
-    copied.copies_are_right(decided, source, old destination, arrivals, new_values, policy)
-    copied.nothing_is_captured(decided, source, old destination, arrivals, policy)
-    copied.nothing_is_split(
-      decided,
-      source,
-      selection,
-      old destination,
-      arrivals,
-      new_values,
-      policy,
-      content,
-    )
-    copied.parents_are_right(
-      decided,
-      source,
-      selection,
-      old destination,
-      place,
-      definitions_in,
-      arrivals,
-      new_values,
-      policy,
-    )
-    copied.names_are_right(
-      decided,
-      source,
-      old destination,
-      arrivals,
-      new_values,
-      policy,
-      name_of,
-      choice,
-      rename,
-    )
-  }
 
+  spec given = Call(source, selection, destination, place, definitions_in, keep_ids, to_adopt)
+  spec work = Work { call: given, decided, new_values, new_ids, arrivals }
+  proof work.can_be_carried_out(policy, content)
+
+  destination.insert_all(arrivals)
+  (reused, renamed) = (Set.of(decided.equals.keys()), Set.of(new_values.keys()))
+  proof work.entries_have_arrived(destination, reused, policy, content)
+  loose = find_loose(source, decided.originals, reused, new_ids, to_adopt, destination)
+  copied = Copied { tree: destination, new_ids, reused, loose, adopted: decided.adopted(), renamed }
+
+  proof copied.promises_are_kept(work, policy, content)
+  proof copied.names_are_right(work, policy, name_of, choice, rename)
   copied
 }

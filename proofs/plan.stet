@@ -163,7 +163,27 @@ internal spec fn Plan.is_taken<Id, Kind: Key + Copy + Owned, Value: Copy + Owned
     })
 }
 
-internal proof fn Plan.asks_for_no_more<Id, Kind: Key + Copy + Owned, Value: Copy + Owned>(
+// Whether no copy has an identifier that's taken, and with `keep_ids`, each has its own if it can.
+internal spec fn Plan.has_free_ids<Id, Kind: Key + Copy + Owned, Value: Copy + Owned>(
+  self,
+  new_ids: Map<Id, Id>,
+  source: Tree<Id, Kind, Value>,
+  destination: Tree<Id, Kind, Value>,
+  policy: pure fn(Kind) -> Policy,
+  keep_ids: Bool,
+) -> Bool {
+  every id in @originals {
+    new_ids.get(id) is some(new_id)
+      and not @is_taken(new_id, source, destination, policy)
+      and if keep_ids { (new_id == id) == not destination.mentions(id) }
+  }
+}
+
+internal spec fn Plan.has_same_ids(self, new_ids: Map<Id, Id>) -> Bool {
+  every id in @originals { new_ids.get(id) == id }
+}
+
+proof fn Plan.asks_for_no_more<Id, Kind: Key + Copy + Owned, Value: Copy + Owned>(
   self,
   same_ids: Set<Id>,
   taken: Set<Id>,

@@ -2,6 +2,140 @@
 
 part of branches
 
+// All that a call works out before it changes the destination.
+spec data Work<Id: Key + Copy + Owned, Kind: Key + Copy + Owned, Value: Copy + Owned> {
+  call: Call<Id, Kind, Value>,
+  decided: Plan<Id>,
+  new_values: Map<Id, Value>,
+  new_ids: Map<Id, Id>,
+  arrivals: Map<Id, Arrival<Id, Kind, Value>>,
+}
+
+// What the steps that worked it out claim.
+spec fn Work.is_sound<Id, Kind, Value, Content: Key + Copy + Owned>(
+  self,
+  policy: pure fn(Kind) -> Policy,
+  content: pure fn(Value) -> Content,
+) -> Bool {
+  Call { source, selection, destination, place, definitions_in, keep_ids, counterparts } = @call
+  refusals.has_no_mistake(source, selection, destination, place, definitions_in)
+    and identical(@decided.counterparts, counterparts)
+    and (every _, counterpart in counterparts {
+      if counterpart is some(id) { destination.has(id) }
+    })
+    and (every _, equal in @decided.equals { destination.has(equal) })
+    and @decided.has_all_needed(source, selection, policy)
+    and @decided.reuses_only_equals(source, selection, destination, policy, content)
+    and @decided.has_places(source, destination)
+    and @decided.splits_nothing(source)
+    and @decided.has_right_gaps(source, selection, destination, place, definitions_in)
+    and @decided.is_named_by(@new_ids)
+    and @decided.keeps_apart(@new_ids)
+    and @decided.has_free_ids(@new_ids, source, destination, policy, keep_ids)
+    and @decided.has_copies(@arrivals, source, @new_ids, @new_values, policy)
+}
+
+proof fn Work.can_be_carried_out<Id, Kind, Value, Content: Key + Copy + Owned>(
+  self,
+  policy: pure fn(Kind) -> Policy,
+  content: pure fn(Value) -> Content,
+) {
+  require @is_sound(policy, content)
+  claim @call.destination.has_room_for(@arrivals) and tree.form_no_loop(@arrivals)
+  claim every id, _ in @arrivals { not @call.destination.has(id) }
+
+  @decided.copies_fit(@call.source, @call.destination, @new_ids, @arrivals, @new_values, policy)
+}
+
+// Whether a tree is the destination with the arrivals in it.
+spec fn Work.gives(self, new_tree: Tree<Id, Kind, Value>) -> Bool {
+  tree.is_union_of(new_tree.by_id, @call.destination, @arrivals)
+    and (every id, _ in @arrivals { not @call.destination.has(id) })
+    and every parent: Id? {
+      tree.keeps_order(new_tree.children(parent), @call.destination.children(parent))
+    }
+}
+
+spec fn Work.reuse(
+  self,
+  new_tree: Tree<Id, Kind, Value>,
+  reused: Set<Id>,
+) -> Reuse<Id, Kind, Value> {
+  Reuse {
+    source: @call.source,
+    tree: new_tree,
+    new_ids: @new_ids,
+    reused,
+    counterparts: @call.counterparts,
+  }
+}
+
+proof fn Work.entries_have_arrived<Id, Kind, Value, Content: Key + Copy + Owned>(
+  self,
+  new_tree: Tree<Id, Kind, Value>,
+  reused: Set<Id>,
+  policy: pure fn(Kind) -> Policy,
+  content: pure fn(Value) -> Content,
+) {
+  require @is_sound(policy, content), @gives(new_tree)
+  require every id: Id { reused.has(id) == @decided.equals.has(id) }
+  claim references.have_arrived(@call.source, @decided.originals, @new_ids, new_tree)
+  claim references.have_arrived(@call.source, reused, @new_ids, new_tree)
+  claim every id in reused {
+    @reuse(new_tree, reused).is_right_at(id, @call.selection, policy, content)
+  }
+
+  Call { source, selection, destination, .. } = @call
+  @decided.copies_have_arrived(
+    source, destination, new_tree, @new_ids, @arrivals, @new_values, policy,
+  )
+  @decided.equals_still_fit(
+    @reuse(new_tree, reused),
+    selection,
+    destination,
+    @arrivals,
+    @new_values,
+    policy,
+    content,
+  )
+}
+
+spec fn Copied.comes_from(self, work: Work<Id, Kind, Value>) -> Bool {
+  work.gives(@tree)
+    and identical(@new_ids, work.new_ids)
+    and @has_table_of(work.decided)
+    and every id: Id { @renamed.has(id) == work.new_values.has(id) }
+}
+
+proof fn Copied.promises_are_kept<Id, Kind, Value, Content: Key + Copy + Owned>(
+  self,
+  work: Work<Id, Kind, Value>,
+  policy: pure fn(Kind) -> Policy,
+  content: pure fn(Value) -> Content,
+) {
+  require work.is_sound(policy, content), @comes_from(work)
+  require references.lists_dangling(@loose, @tree), @reports_only_loose(work.call.counterparts)
+  require references.lists_emptied(
+    @loose, work.call.source, work.decided.originals, @new_ids, @tree,
+  )
+  require references.lists_emptied(@loose, work.call.source, @reused, @new_ids, @tree)
+  claim @keeps_promises(work.call, policy, content)
+  claim if @keeps_every_id() { work.decided.has_same_ids(@new_ids) }
+
+  Work { call, decided, new_values, arrivals, .. } = work
+  Call { source, selection, destination, place, definitions_in, .. } = call
+  work.entries_have_arrived(@tree, @reused, policy, content)
+  @table_is_right(decided, source, selection, policy)
+  @free_ids_stay(decided, source, destination, policy, call.keep_ids)
+  @report_is_full(decided, source)
+  @copies_are_right(decided, source, destination, arrivals, new_values, policy)
+  @nothing_is_captured(decided, source, destination, arrivals, policy)
+  @nothing_is_split(decided, source, selection, destination, arrivals, new_values, policy, content)
+  @parents_are_right(
+    decided, source, selection, destination, place, definitions_in, arrivals, new_values, policy,
+  )
+}
+
 spec fn Copied.has_table_of(self, decided: Plan<Id>) -> Bool {
   decided.is_named_by(@new_ids)
     and @adopts(decided.counterparts)
@@ -60,22 +194,15 @@ proof fn Copied.copies_are_right(
 proof fn Copied.free_ids_stay(
   self,
   decided: Plan<Id>,
-  same_ids: Set<Id>,
+  source: Tree<Id, Kind, Value>,
   destination: Tree<Id, Kind, Value>,
+  policy: pure fn(Kind) -> Policy,
   keep_ids: Bool,
 ) {
-  require @has_table_of(decided)
-  require if keep_ids {
-    every id in decided.originals {
-      same_ids.has(id) == not destination.mentions(id)
-        and (@new_ids.get(id) == id) == same_ids.has(id)
-    }
-  }
-
+  require @has_table_of(decided),
+    decided.has_free_ids(@new_ids, source, destination, policy, keep_ids)
   claim if keep_ids { @keeps_free_ids(destination) }
-  claim if keep_ids and @keeps_every_id() {
-    every id in decided.originals { same_ids.has(id) }
-  }
+  claim if @keeps_every_id() { decided.has_same_ids(@new_ids) }
 }
 
 proof fn Copied.parents_follow_gaps(
@@ -209,20 +336,18 @@ proof fn Copied.nothing_is_split<Id, Kind, Value, Content: Key + Copy + Owned>(
 
 proof fn Copied.names_are_right<Id, Kind, Value, Name: Key + Copy + Owned>(
   self,
-  decided: Plan<Id>,
-  source: Tree<Id, Kind, Value>,
-  destination: Tree<Id, Kind, Value>,
-  arrivals: Map<Id, Arrival<Id, Kind, Value>>,
-  new_values: Map<Id, Value>,
+  work: Work<Id, Kind, Value>,
   policy: pure fn(Kind) -> Policy,
   name_of: pure fn(Value) -> Name?,
   choice: pure fn(Name) -> Choice,
   rename: pure fn(Value, Int) -> Value,
 ) {
-  require @follows(decided, destination, arrivals), @copies_whole(source)
+  spec (decided, arrivals, new_values) = (work.decided, work.arrivals, work.new_values)
+  spec (source, destination) = (work.call.source, work.call.destination)
+
+  require @comes_from(work), @copies_whole(source)
   require decided.has_copies(arrivals, source, @new_ids, new_values, policy)
   require clashes.keeps_names_apart(new_values, decided, source, destination, name_of)
-  require every id in @renamed { new_values.has(id) }
   require every id, value in new_values {
     decided.originals.has(id)
       and source.by_id.get(id) is some(original)
