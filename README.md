@@ -1,7 +1,10 @@
 # branches
-Duplicates branches of a tree whose nodes refer to one another, such as a group in a drawing or a section of a form. References inside the copy point at the copy. Each kind of reference that leaves it is kept, cleared, or brought along with its target, unless the destination already has an equal one.
+This package duplicates branches of a tree whose nodes refer to one another, such as a group in a drawing or a section of a form.
 
-Add it with `stet add DIR scope/branches`, where DIR is this folder.
+References inside the copy point at the copy. You say what happens to each kind of reference that leaves it: it's kept, it's cleared, or its target is brought along. A target that's brought, such as a color or a style, is called a *definition*, and it isn't copied if the destination already has an equal one. You get back the new tree, a table from old identifiers to new, and a list of the references that were left without a target.
+
+## A first copy
+Run `stet add DIR scope/branches` in your project, where DIR is this folder. Then put this program in src/main.stet, and run `stet run`. It copies a star from a flyer to a poster that already has the star's color, and prints what its comments say.
 
 ```stet
 import scope/branches { Node, Policy, Reference, Tree }
@@ -38,10 +41,11 @@ fn main() {
   for loose in copied.loose { Console.print("{loose.node} lost {loose.target}") }  // 101 lost 2
 }
 ```
-demo/main.stet is a longer example.
+
+There's a longer example in this folder, which you can try with `stet run demo/main.stet`.
 
 ## Trees
-`Tree.of(nodes)` builds a tree from a flat list, in which siblings are in order, and a node with no parent is at the top level. It fails with a `TreeError` if an identifier is repeated, a parent is missing or the parents form a loop. Read a tree with `by_id`, `has(id)`, `children(parent)` and `nodes()`.
+`Tree.of(nodes)` builds a tree from a flat list, in which siblings are in order, and a node with no parent is at the top level. It fails with a `TreeError` if an identifier is repeated, a parent is missing or the parents form a loop. You can read a tree with `by_id`, `has(id)`, `children(parent)` and `nodes()`.
 
 ## Copying
 `duplicate` takes these arguments, in this order.
@@ -52,40 +56,44 @@ demo/main.stet is a longer example.
 | `destination` | The tree to copy into, which can be the source. |
 | `place` | `:first_in(parent)`, `:last_in(parent)`, `:after(sibling)`, or `:after_originals` to put each copy beside its original. A parent of `none` is the top level. |
 | `definitions_in` | The parent for definitions that are brought along. |
-| `policy` | What to do with each kind of reference, if its target wasn't selected. `:keep` leaves it naming the same identifier. `:clear` empties it. `:bring` takes the target and its descendants along as a *definition*, whose own references follow the same policy. If the source has no such target, the reference is kept. |
-| `fresh_id` | Returns another identifier on each call, or `none` if it has run out. Those that are in use are passed over. |
-| `keep_ids` | Optional, and false by default. Whether copies [keep their identifiers](#keeping-identifiers) where they can. |
+| `policy` | A function that returns `:keep`, `:clear` or `:bring` for each kind of reference. |
+| `fresh_id` | The *supply*, which returns another identifier on each call, or `none` if it has run out. Those that are in use are passed over. |
+| `keep_ids` | Whether copies [keep their identifiers](#keeping-identifiers) where they can. It's false if you leave it out. |
 
-| Its result's field | What it is |
+A reference of any kind follows its target if that's copied or reused. Otherwise `:keep` leaves it naming the same identifier, and `:clear` empties it. `:bring` takes the target and its descendants along as a definition, whose own references follow the same policy. If the source has no such target, the reference is kept.
+
+The result has these fields.
+
+| Field | What it is |
 |-|-|
 | `tree` | The destination with the copies in it. |
 | `new_ids` | The table from old identifiers to new, for nodes that were copied, reused or adopted. |
 | `reused` | The old identifiers of the nodes that were reused. |
-| `loose` | Each reference without a target: its node, its index, what it named, and whether it was `:cleared`, is `:missing`, was `:already_missing` at the destination, is `:already_empty` in a node that was reused, or has `:no_counterpart`. |
-| `adopted`, `renamed` | The old identifiers of the nodes that were adopted, and of those whose copies were renamed. Like `:no_counterpart`, these only come from `duplicate_named`. |
+| `loose` | Each reference without a target, as its node, its index, the target that it named and a reason. |
+| `adopted`, `renamed` | The old identifiers of the nodes that `duplicate_named` adopted, and of those whose copies it renamed. |
 
-An `:already_empty` entry means that a reused node's reference has a target in the source, and none in its equal. Its node is the equal, and its target is what the source's reference names. If several nodes reuse the same one, each different target is listed once.
+| Reason | What it means |
+|-|-|
+| `:cleared` | A copy's reference was emptied. |
+| `:missing` | A copy's reference names a node that isn't in the new tree. |
+| `:already_missing` | A reference at the destination already named a node that isn't there. |
+| `:already_empty` | A reused node's reference has a target in the source, and none in its equal. The entry gives the equal and the source's target. If several nodes reuse that equal, each different target is listed once. |
+| `:no_counterpart` | A copy's reference led to a part that an [adopted](#named-definitions) definition lacks, so it was emptied. |
 
-It fails with a `CopyError` if a node that you name isn't there, if it would split a definition, or if the supply runs out or repeats itself. Those are checked in that order.
+A call fails with a `CopyError` if a node that you name isn't there, if it would [split a definition](#limits), or if the supply runs out or repeats itself. Those are checked in that order, and only the last draws any identifier.
 
-**A definition can't be copied along with a selected branch inside it,** such as one part of a symbol that a selected shape uses, since the table can't give a node two identifiers. That fails with `:splits_definition(definition, branch)`, which names the first such branch in the source's order, and the outermost definition that holds it. To get round it, copy the part separately, or `:keep` that kind of reference. The call succeeds if the definition is reused, or if all of it is selected.
+## Reusing definitions
+A definition is equal to a branch anywhere in the destination if they have the same shape and values, and their references lead to equal places, loops included.
+- A kept reference has to name the same identifier in both. One that would be cleared has to do that, or be empty in the equal.
+- A reference into a definition has to land on the same part of its equal, and one that leads to another definition has to leave the equal too.
+- A definition that leads to a selected node outside itself is always copied, since it has to point at that node's copy.
 
-A definition is equal to a branch anywhere in the destination if they have the same shape and values, and their references lead to equal places, loops included. A kept reference has to name the same identifier in both, and one that would be cleared has to do that or be empty in the equal. A reference into a definition has to land on the same part of its equal, and one that leads to another definition has to leave the equal too. A definition that leads to a selected node outside itself is always copied, since it has to point at that node's copy. If your values hold floats, or a part such as a label that shouldn't count, call `duplicate_by`. It takes a function after `fresh_id` that returns what to compare, as in `stroke => stroke.width.bits()`.
+Of several equals, the one with the same identifier is reused. Or else it's the first that's a direct child of `definitions_in`, which means a top-level node if that's `none`. If there's neither, it's the first in document order.
 
-**Of several equals,** the one with the same identifier is reused. Or else it's the first that's a direct child of `definitions_in`, which means a top-level node if that's none. Only if there's neither is it the first in document order. So a part of something else is still reused when there's no better equal, and then changes or goes with the thing that holds it.
-
-A call reads the whole of both trees, and nothing recurses, so depth doesn't matter. Copying 200,000 nodes takes 0.3 to 0.8 s, and a million up to 4 s and 1 GB.
-
-**Matching can still take quadratic time and memory,** if thousands of definitions have the same values and nearly match thousands of branches. So copy from untrusted documents inside `tasks.isolated`, with limits. The known cases are these:
-- The destination keeps some of the references that would be cleared, and has others empty. The worst that we found is a chain of 4,000 whose end names the middle of a like chain there, which takes 6 s and 1.5 GB.
-- Some refer to themselves, and others to one another. That includes a chain of identical definitions whose first refers to itself, where a second paste of 4,000 takes 5 s.
-- The same reference leads to a whole definition in some of them, and to an identical part of another, or an identical node of the destination, in the rest.
-- They refer into one definition, whose inner branches are identical to a smaller definition that's referred into as well. It isn't enough that its own root looks like its inner nodes.
-
-In these patterns, every direct child of `definitions_in` that nearly matches has to be refused before an earlier equal is taken. Identical definitions share that work, but those that differ in references that would be cleared don't. With 4,096 of those, and as many top-level near misses after a nested equal, a paste takes 1 s.
+If your values hold floats, or a part such as a label that shouldn't count, call `duplicate_by`. It takes a function after `fresh_id` that returns what to compare, as in `stroke => stroke.width.bits()`.
 
 ## Named definitions
-Styles and symbols have names, and `duplicate` would add a second "Heading" if the destination's had been edited. `duplicate_named` settles such clashes. This paste asks about them, and then tries again:
+Styles and symbols have names, and `duplicate` would add a second "Heading" if the destination's had been edited. `duplicate_named` settles such clashes. This paste asks about them, and then tries again.
 
 ```stet
 import scope/branches { Choice, Copied, Node, Policy, Reference, Tree }
@@ -160,21 +168,19 @@ fn main() {
 }
 ```
 
-The example can't tell who gave a name its ending. **If a user ends a name with a space and a number in round brackets, it's taken as a renamed one.** So "Heading (2): bold" reuses "Heading (5): bold" or "Heading: bold" without asking, and is renamed to "Heading (3)" if it clashes.
+`duplicate_named` takes `duplicate_by`'s arguments, with these before the optional `keep_ids`. If nothing has a name, the two give the same answers.
 
-`duplicate_named` takes `duplicate_by`'s arguments, with these before the optional `keep_ids`.
-
-| Argument | What it is |
+| Argument | What it does |
 |-|-|
-| `name_of` | Returns a value's name, which can be of any type that a Map's key can, or `none`. |
-| `choice` | Returns `:use_theirs`, `:keep_both` or `:ask` for a name. It may be called for any name in the source. |
-| `rename` | Returns a value with another name, given a number. |
+| `name_of` | It returns a value's name, which can be of any type that a Map's key can, or `none`. |
+| `choice` | It returns `:use_theirs`, `:keep_both` or `:ask` for a name. It may be called for any name in the source. |
+| `rename` | It returns a value with another name, given a number. |
 
 A *named definition* is a node with a name and no named ancestor. Its *namesake* is the destination's named definition with that name: the one with the same identifier, or else the first in document order.
 
-**Adopting.** With `:use_theirs`, a named definition that has a namesake is *adopted* if a copied or reused node would bring it, or an unselected part of it. The two needn't be equal. It isn't copied, brings nothing, and its own references aren't reported. One that's selected, or inside a larger definition that's brought, is never adopted.
+**Adopting.** With `:use_theirs`, a named definition that has a namesake is *adopted* if a copied or reused node would bring it, or an unselected part of it. The two needn't be equal. It isn't copied, it brings nothing, and its own references aren't reported. A reference that's kept or cleared adopts nothing by itself, and a definition that's selected, or inside a larger one that's brought, is never adopted.
 - The root's *counterpart* is the namesake. A node's nth child with some name, or with none, pairs with its counterpart's nth such child. The table gives each counterpart, except that a selected part is still copied, and the table gives its copy.
-- A copy's reference of any kind to an unselected node of an adopted definition points at its counterpart. If there's none, it's emptied and reported as `:no_counterpart`.
+- A copy's reference of any kind to an unselected node of an adopted definition points at its counterpart. If there's none, it's emptied and reported.
 - A definition with such a reference only equals a branch whose reference names that very counterpart, or is empty if there's none.
 
 **Renaming.** Whatever isn't adopted is reused or copied as usual. A copy *clashes* if it would be a named definition in the new tree, and its name belongs to an earlier such copy, or to a named definition of the destination. Copies are taken in the source's order, with the selection before the definitions, whether or not they keep their identifiers.
@@ -182,8 +188,6 @@ A *named definition* is a node with a name and no named ancestor. Its *namesake*
 - Otherwise each is renamed, whatever its choice. Its original value is tried with 2, 3 and so on, until no other named definition of the new tree has the name. If that gives no name, or the same one twice, the call fails with `:cannot_rename`.
 
 These two refusals come in that order, after that of a split definition, and before any identifier is drawn.
-
-Adopting or renaming a million definitions takes 2 to 4 s. **Renaming takes quadratic time if it tries the same names for many copies,** since each starts again from 2. So 10,000 of them call `rename` 50 million times. That happens if they have one name, or if your renaming replaces the part in which they differ, as the example's does for "Layer (2)", "Layer (3)" and so on.
 
 ## Keeping identifiers
 If you store comments or bookmarks by identifier, end any of the three calls with `keep_ids: true`. Then you only have to rewrite those whose entries in the table differ.
@@ -218,68 +222,73 @@ fn main() {
 It makes no difference to what's copied, reused, adopted, renamed or reported, or to where each copy goes.
 
 ## Limits
+### Copies that are refused
+- **A definition can't be copied along with a selected branch inside it,** such as one part of a symbol that a selected shape uses, since the table can't give a node two identifiers. That fails with `:splits_definition(definition, branch)`, which names the first such branch in the source's order, and the outermost definition that holds it. To get round it, copy the part separately, or `:keep` that kind of reference. The call succeeds if the definition is reused, or if all of it is selected.
+- **A supply must never repeat.** An identifier that's offered twice in a call fails it with `:repeated_id`. So a random supply needs wide identifiers, such as 128 bits. With 32, most pastes of 100,000 nodes are refused.
+
+### Answers that may surprise you
 - **Cutting a node and pasting it back doesn't mend the references to it,** even with `keep_ids`. They still name its old identifier, so the copy takes another from the supply, and they're reported as `:already_missing`. To mend them, rewrite them from the table.
 - **Between unrelated documents, a reference can land on whatever has its identifier, and that isn't reported.** An identifier is taken to mean the same thing in both trees. That goes for a kept reference, and for one to bring whose target the source lacks. Even one that would be cleared matches a reference to the same identifier, in a branch that's then reused. Identifiers that are unique across documents avoid all three.
 - **Reuse can merge or separate shared definitions,** since each chooses its equal for itself. Two equal counters may both reuse the destination's one. And a shape and its gradient that shared one color may end up on two equal colors, so that editing one misses the other. Neither is reported.
+- **A part of something else is reused if there's no better equal.** It then changes or goes with the thing that holds it.
 - **An earlier paste's shape can be reused as a definition.** If shapes and definitions go to the same parent, the shape is a direct child of it too, so it's chosen before an equal definition that comes after it.
 - **Adoption pairs unnamed parts by their positions alone.** If your palette has red and gold, and theirs has black, red and gold, a reference to your gold lands on their red.
 - **Definitions with one name adopt one namesake,** even if they differ from each other. They only get different ones if the destination has several with that name, and with their identifiers.
-- **A supply must never repeat.** An identifier that's in use is passed over, but one that's offered twice in a call fails it with `:repeated_id`. So a random supply needs wide identifiers, such as 128 bits. With 32, most pastes of 100,000 nodes are refused.
-- **A few patterns take quadratic time,** in [matching](#copying) and in [renaming](#named-definitions).
+- **The example of names can't tell who gave a name its ending.** If a user ends a name with a space and a number in round brackets, it's taken as a renamed one. So "Heading (2): bold" reuses "Heading (5): bold" or "Heading: bold" without asking, and is renamed to "Heading (3)" if it clashes.
+
+### Time and memory
+A call reads the whole of both trees, and nothing recurses, so depth doesn't matter. Copying 200,000 nodes takes 0.3 to 0.8 s, and a million up to 4 s and 1 GB. Adopting or renaming a million definitions takes 2 to 4 s.
+
+**Matching can take quadratic time and memory,** if thousands of definitions have the same values and nearly match thousands of branches. So copy from untrusted documents inside `tasks.isolated`, with limits. These cases are known, and are accepted as limits:
+- The destination keeps some of the references that would be cleared, and has others empty. The worst that we found is a chain of 4,000 whose end names the middle of a like chain there, which takes 6 s and 1.5 GB.
+- Some definitions refer to themselves, and others to one another. That includes a chain of identical definitions whose first refers to itself, where a second paste of 4,000 takes 5 s.
+- The same reference leads to a whole definition in some of them, and to an identical part of another, or an identical node of the destination, in the rest.
+- They refer into one definition, whose inner branches are identical to a smaller definition that's referred into as well. It isn't enough that its own root looks like its inner nodes.
+
+In those cases, an equal early in the document doesn't save the time, since each direct child of `definitions_in` that nearly matches has to be refused first. Identical definitions share that work, but those that differ in references that would be cleared don't. With 4,096 of those, and as many top-level near misses after a nested equal, a paste takes 1 s.
+
+**Renaming takes quadratic time if it tries the same names for many copies,** since each starts again from 2. So 10,000 of them call `rename` 50 million times. That happens if they have one name, or if your renaming replaces the part in which they differ, as the example's does for "Layer (2)", "Layer (3)" and so on.
 
 ## What's proved
-**Every tree,** whether it was built or copied into, is a tree. No two nodes have the same identifier, each is among its parent's children once and among no others, and its ancestors lead to the top level. `nodes()` lists each node once. `Tree.of` keeps just the nodes that it's given, or fails with a fault that the list really has.
-
-**For every copy that succeeds,** by any of the three calls:
-- Each selected node is copied. If a node is copied or reused, so is each of its children, and each target to bring that the source has, unless that's in an adopted definition. Nothing is copied or reused that the selection doesn't lead to in that way, so nothing arrives that only an adopted definition needed.
-- A copy has its original's references, and its value unless it's listed as renamed. If one of the copy's references leads to a node in the table, it points at that node's entry, whatever its kind. One to an adopted definition's node that has no counterpart is emptied. Any other is cleared or kept as the policy says.
-- Whatever is copied is whole, definitions included. Each child of a copied node is copied too, and goes under that node's copy.
-- Each new node is the copy of exactly one node, and no node is copied twice.
-- A selected branch goes under the parent that its place gives, a definition under `definitions_in`, and any other copy under its parent's copy.
-- The destination's nodes keep their parents, values and references, and their order among themselves. A new node never becomes the target of one of those references, or of a kept one.
-- What's reused was at the destination, and is equal to its definition even after the copy. However far you follow children and references through the copied and reused nodes, the two have the same values (as your comparison sees them), numbers of children and kinds of reference. A reference to an adopted definition's node names its counterpart in the equal, or is empty there if it has none. Any other that leaves the table names the same identifier in both, or is empty in the equal if it would be cleared. equality.stet has the exact terms.
-- A definition is reused whole, apart from any selected branch in it. The table gives each of its nodes the same part of the equal, and the references among those nodes land on those parts.
-- Whether a node was copied or reused, each of its references that had a target in the source, and is empty in its entry, is reported. So is every reference that names no node of the new tree. One that has a target is never reported, even if it was kept and now names an unrelated node with the same identifier.
-
-**For `duplicate_named`:**
-- No new named definition shares its name with another in the new tree.
-- A renamed copy has what `rename` gave for its original's value and some number from 2 up, and its choice wasn't `:ask`.
-- An adopted node is in a named definition that has a namesake and the choice `:use_theirs`. It's neither copied nor reused, and its entry is a node of the destination with the same name, or with none if it has none.
-
-The other two calls never adopt, rename or refuse a name.
-
-**With `keep_ids`,** all of that still holds. A copy has its original's identifier, unless a node of the destination has it or a reference there names it. Then it has another. If a call succeeds and every copy keeps its identifier, the supply was never called.
-
-**Every call ends, and none panics,** as long as your own functions return, memory lasts and std works as it says.
-
-**A call is refused** if a selected node, the node for a selected branch's place or `definitions_in` isn't there. It can only be refused otherwise for one of these:
-- A selected branch is inside a definition. The error names that branch and the outermost definition that holds it.
-- A name. Each node in `:names_taken` has one whose choice is `:ask`, and the node in `:cannot_rename` has one whose choice isn't.
-- The supply gave an identifier twice.
-- The supply ran out before it gave a free identifier for each node that needs one. The proof is generous here, and counts reused nodes as if they were copied.
-
-To save time, one definition may be compared in place of others that are just like it. That they are is checked on every call, and the proofs rest on that check.
-
-The proofs are for any policy, comparison, naming, choices and renaming, and any supply that's read from a list, with Int as the identifiers, kinds, values and names.
-
-The package is generic, so its guards stay in your build, and `stet add` counts them and its loops without looking at these proofs. To prove for your own types that it ends and can't panic, put `claim terminates` and `claim never panics` on the function that calls it. That takes a minute or two, and slow/importer.sh checks that it works. `must terminate` and `must not panic` still reject the package.
+These hold for all three calls, whatever the trees are.
+- The result is a tree, in which no two nodes have the same identifier.
+- Each selected node is copied once, with all its descendants. A definition arrives at most once and whole, and only if the selection leads to it.
+- A reference between two copied nodes points at the copy.
+- Nothing at the destination is lost or changed, and none of its references starts to point at a new node.
+- A definition is only reused if it's equal.
+- Every reference that's left without a target is reported.
+- After `duplicate_named`, no new named definition shares its name with another.
+- Every call ends, and none panics, as long as your own functions return, memory lasts and std works as it says.
 
 ## What's only tested
-These are tested by examples, and against a plain model on thousands of small random cases:
-- That a definition *is* reused if the destination has its equal, and which of several equals is chosen. Code that never reused anything would pass the proofs.
-- That a selected branch is never refused if its definition can be reused, that a refusal names the first branch at fault, and that no identifier is drawn before it.
-- That a reference which leaves a definition has to leave its equal too, and that a definition which leads back to the selection is copied.
-- The order of new siblings, in a definition too, and where among the old ones they go.
-- That a copy takes its identifier from the supply, unless `keep_ids` lets it keep its own, and which one it takes.
-- That no more identifiers are drawn than the copies need, and that so many are enough. So it's only tested that an empty supply will do when definitions are reused and every copy keeps its identifier.
-- That `keep_ids` changes nothing but the copies' identifiers and what's drawn.
-- The difference between `:missing` and `:already_missing`, and among `:cleared`, `:already_empty` and `:no_counterpart`. Also that the report has no repeats, and lists an empty reference only for a target that it lost.
-- Which definitions are adopted, that no unselected part of one is copied or reused instead, and which node is each namesake and counterpart. Code that never adopted anything would pass the proofs.
-- That only the copies which clash are renamed or refused, which number each gets, that `:cannot_rename` is only for a faulty renaming, and the order of the refusals.
-- That `duplicate_named` gives the same answers as the other calls if nothing has a name.
+Code that never reused or adopted anything would pass the proofs. These rules are tested by examples, and against a plain model on thousands of small random cases.
+- A definition *is* reused if it has an equal, and the right equal is chosen. One that leads back to the selection is copied, and a reference that leaves one has to leave its equal too.
+- The right definitions are adopted, whole, with the right namesakes and counterparts. Only the copies that clash are renamed or refused, and each gets the right number.
+- New siblings are in the right order, and in the right place among the old ones.
+- Each copy draws the right identifier. No more are drawn than the copies need, and so many are enough, even if that's none.
+- Each loose reference has the right reason, and is listed once, with a target that it lost.
+- Refusals come in the right order, before any identifier is drawn. A split names the first branch at fault, and never a definition that can be reused. `:cannot_rename` is only for a faulty renaming.
+- `keep_ids` changes only identifiers, and `duplicate_named` answers as the other calls do if nothing has a name.
 
-The example of names is demo/styles.stet, and is tested on pairs of awkward names.
+The order of siblings in `Tree.of`, and the order of `nodes()`, are tested on every list of up to four nodes with four identifiers. All three examples above are run by test/readme.sh, and the example of names is also tested on pairs of awkward names.
 
-The order of siblings in `Tree.of`, and the order of `nodes()`, are tested on every list of up to four nodes with four identifiers.
+Nothing is proved about time or memory. tests/growth.tests and tests/repeats.tests limit the work for drawn patterns of similar definitions. test/large.stet and test/named.stet limit time and memory for trees of 200,000 nodes, and test/identical.stet does so for 40,000 identical definitions.
 
-Nothing is proved about time or memory. tests/growth.tests and tests/repeats.tests limit the work for drawn patterns of similar definitions. test/large.stet and test/named.stet limit time and memory for trees of 200,000 nodes, and test/identical.stet for 40,000 identical definitions.
+## The fine points of the proofs
+The exact terms are in promises.stet, and those of equality are in equality.stet.
+
+**Trees.** Each node is among its parent's children once and among no others, and its ancestors lead to the top level. `nodes()` lists each node once. `Tree.of` keeps just the nodes that it's given, or fails with a fault that the list really has.
+
+**Copies.** All that a copied or reused node holds or brings is copied, reused or adopted, and nothing arrives that only an adopted definition needed. Each new node is the copy of exactly one node, under the right parent. It has its original's value unless it's renamed, and its references follow the table and the policy. A kept one never lands on a new node. The destination's nodes keep their order.
+
+**Reuse.** What's reused was at the destination, and is equal even after the copy, however far you follow children and references. A definition is reused whole, apart from any selected branch in it, and the table and its inner references give the same parts of the equal. One definition may be compared in place of others that are just like it. That they are is checked on every call, and the proofs rest on that check.
+
+**The report.** It has each reference that names no node, and each that a copied or reused node has lost. It never has one with a target, even an unrelated one.
+
+**Names.** A renamed copy has what `rename` gave for some number from 2 up, and its choice wasn't `:ask`. An adopted node is in a named definition that has a namesake and the choice `:use_theirs`. It's neither copied nor reused, and its entry is a node of the destination with the same name, if any. The other two calls never adopt, rename or refuse a name.
+
+**Identifiers.** With `keep_ids`, a copy keeps its identifier just if the destination neither has it nor names it. If a call succeeds and every copy does, the supply was never called.
+
+**Refusals.** A call that needs a node which isn't there is refused. Any other refusal is for a split, a name or the supply. A split names a selected branch and the outermost definition that holds it. The nodes in `:names_taken` have the choice `:ask`, and the one in `:cannot_rename` has another. The supply really repeated itself or ran short, though the proof is generous there, and counts reused nodes as if they were copied.
+
+**Your own types.** The proofs are for any policy, comparison, naming, choices and renaming, and any supply that's read from a list, with Int as the identifiers, kinds, values and names. The package is generic, so its guards stay in your build, and `stet add` counts them and its loops without looking at these proofs. To prove for your own types that it ends and can't panic, put `claim terminates` and `claim never panics` on the function that calls it. That takes a few minutes, and slow/importer.sh checks that it works. `must terminate` and `must not panic` still reject the package.

@@ -1,4 +1,5 @@
-// styles.stet is README.md's example of names, which editors will copy.
+// styles.stet is README.md's example of names, which editors will copy. tests/paste.tests uses its
+// functions too.
 import system { FakeLog, FakeStdout }
 
 test "the example prints what its comments say" {

@@ -1,7 +1,27 @@
 #!/bin/sh
-# Checks that README.md's example of names is demo/styles.stet, which demo/styles.tests tries.
+# Runs each example in README.md as a new user would, and checks that it prints what the comments on
+# its `Console.print` lines say.
 set -eu
 
-sed -n '/^## Named definitions/,/^```$/p' README.md \
-  | sed -e '1,/^```stet$/d' -e '$d' -e 's|^import scope/|import |' \
-  | diff - demo/styles.stet
+package=$(pwd)
+project=$(mktemp -d)
+trap 'rm -rf "$project"' EXIT
+cd "$project"
+
+awk '/^```$/ { file = "" }
+  file { print > file }
+  /^```stet$/ { file = "example" ++count ".txt" }' "$package/README.md"
+
+# The second is also demo/styles.stet, which demo/styles.tests tries on awkward names.
+sed 's|^import scope/|import |' example2.txt | diff - "$package/demo/styles.stet"
+
+stet new importer tool empty
+cd importer
+rm -f src/*.tests
+stet add "$package" scope/branches
+
+for example in ../example*.txt; do
+  cp "$example" src/main.stet
+  stet run > printed.txt
+  sed -n 's|.*Console\.print.*  // ||p' "$example" | diff - printed.txt
+done
