@@ -89,7 +89,7 @@ fn Partition.edges_into(self, class: Int, incoming: [List<Edge>]) -> List<Edge> 
     arriving.extend(incoming[@members[position]])
   }
 
-  arriving.sort_by_int(slot_of)
+  if arriving.size > 1 { arriving.sort_by_int(slot_of) }
   arriving
 }
 
