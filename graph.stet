@@ -7,7 +7,7 @@ import ./vertices { Layout, Side, Spot, Vertex }
 // number of its look, and a landing's has that of the node before it.
 internal type Label = unique | node(Size) | landing(Size)
 
-// Returns a number that a vertex with this label only shares with those that it lets it match.
+// Returns the number that stands for a vertex's label. No other vertex shares that of a unique one.
 fn Label.number(self, vertex: Int, layout: Layout) -> Int {
   proved require 0 <= vertex < layout.size()
 

@@ -60,6 +60,7 @@ fn Looks.of(self, spot: Spot) -> Size? {
   if spot.side is :ours { @ours[spot.at] } else { @theirs[spot.at] }
 }
 
+// The looks of a node, the one before it and its parent.
 data Setting { node: Size, previous: Size, parent: Size }
 
 data Markers<Id: Key + Copy + Owned> {

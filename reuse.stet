@@ -198,7 +198,6 @@ fn Matcher.find_equals<Id, Kind, Value, Content: Key + Copy + Owned>(
   claim terminates
 
   var search = Search { candidates, changing, verdicts: Verdicts<Pairing>.new() }
-
   var equals = Map<Id, Id>()
   for definition in @definitions {
     invariant @can_go_on(search, policy, content) and identical(search.changing, changing)
@@ -255,8 +254,7 @@ fn Matcher.first_equal<Id, Kind, Value, Content: Key + Copy + Owned>(
     return first.at
   }
 
-  // It goes on from wherever a twin got to, so that many of them don't each try the same near
-  // misses.
+  // Twins share their progress, so that many of them don't each try the same near misses.
   var progress = search.progress.take() else @start_progress(policy, content)
   edit turn = progress.turn_for[progress.twins.of(definition).start]
   turn = max(turn, first.turn + 1)

@@ -13,8 +13,8 @@ spec fn Twins.are_in(self, span_of: [Span]) -> Bool {
   every twin in @first_at { twin.is_in(span_of) }
 }
 
-// What can be seen of a reference without looking into another definition, as far as that can
-// affect which branches its own equals. The numbers are offsets from a definition's root.
+// The part of a reference's lead that twins have in common. It doesn't say which other definition
+// is meant, and its numbers are offsets from a definition's root.
 type Aim<Id> = nowhere | inside(Int) | elsewhere(Int) | selection | outside(Id) | cleared(Id)
 
 // Twins have the same forms, and the other definitions that they refer to are twins too.
