@@ -168,8 +168,7 @@ pub fn duplicate_named<Id: Key + Copy + Owned, Kind: Key + Copy + Owned, Value: 
   decided =
     make_plan(source, selection, destination, place, definitions_in, policy, content, to_adopt)
   new_values = clashes.settle(decided, source, destination, name_of, choice, rename)
-  new_ids =
-    decided.choose_ids(source, proof_only(selection), destination, policy, fresh_id, keep_ids)
+  new_ids = decided.choose_ids(source, selection, destination, policy, fresh_id, keep_ids)
   arrivals = decided.arrivals(source, new_ids, new_values, policy)
 
   spec given = Call(source, selection, destination, place, definitions_in, keep_ids, to_adopt)

@@ -272,18 +272,18 @@ internal fn Plan.adopted(self) -> Set<Id> {
   Set.of(@counterparts.filter((_, counterpart) => counterpart is not none).keys())
 }
 
-// Returns the table from old identifiers to new ones.
+// Returns the table from old identifiers to new ones. Only the claims read the selection.
 internal fn Plan.choose_ids<Id, Kind: Key + Copy + Owned, Value: Copy + Owned>(
   self,
   source: Tree<Id, Kind, Value>,
-  selection: ProofOnly<List<Id>>,
+  _selection: [Id],
   destination: Tree<Id, Kind, Value>,
   policy: pure fn(Kind) -> Policy,
   fresh_id: fn() -> Id?,
   keep_ids: Bool,
 ) -> Map<Id, Id> fails CopyError<Id> {
   proved require every id in @originals { source.has(id) and not @equals.has(id) }
-  proved require @leaves_adopted(), @has_all_needed(source, selection, policy)
+  proved require @leaves_adopted(), @has_all_needed(source, _selection, policy)
   claim if succeeds { @is_named_by(result) and @keeps_apart(result) }
   claim if succeeds { @has_free_ids(result, source, destination, policy, keep_ids) }
   claim if succeeds and keep_ids and @has_same_ids(result) { fresh.is_untouched<Id>() }
@@ -291,16 +291,16 @@ internal fn Plan.choose_ids<Id, Kind: Key + Copy + Owned, Value: Copy + Owned>(
   claim if fails :repeated_id(id) { fresh.times_offered(id) == 2 }
   claim if fails :out_of_ids {
     fresh.has_run_out<Id>() and any in_use: Set<Id> {
-      refusals.are_in_use(in_use, source, selection, destination, policy, @counterparts, keep_ids)
+      refusals.are_in_use(in_use, source, _selection, destination, policy, @counterparts, keep_ids)
         and fresh.free_offers(in_use)
-          < refusals.count_needed(source, selection, destination, policy, @counterparts, keep_ids)
+          < refusals.count_needed(source, _selection, destination, policy, @counterparts, keep_ids)
     }
   }
 
   var taken = @taken_ids(source, destination, policy)
   same_ids = if keep_ids { @originals.difference(taken) } else { Set<Id>() }
   taken.add_all(same_ids)
-  proof @asks_for_no_more(same_ids, taken, source, selection, destination, policy, keep_ids)
+  proof @asks_for_no_more(same_ids, taken, source, _selection, destination, policy, keep_ids)
   @assign_ids(same_ids, taken, fresh_id)
 }
 
