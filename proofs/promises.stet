@@ -358,6 +358,20 @@ proof fn Copied.names_are_right<Id, Kind, Value, Name: Key + Copy + Owned>(
   claim @renames_as_told(source, name_of, choice, rename)
 
   unfold decided.has_copies(arrivals, source, @new_ids, new_values, policy)
+
+  // Without these steps, the proof isn't found for some types of value.
+  prove every id in @renamed {
+    new_values.has(id) and decided.originals.has(id) and @is_copied(id)
+  }
+
+  prove every id, value in new_values {
+    @new_ids.get(id) is some(new_id)
+      and @tree.by_id.get(new_id) is some(node)
+      and identical(node.value, value)
+  } by {
+    prove decided.has_copy(arrivals, id, source, @new_ids, new_values, policy)
+  }
+
   outcome = clashes.Outcome {
     decided,
     source,
