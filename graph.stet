@@ -82,9 +82,6 @@ internal fn Graph.describe(edit self, from: Int, label: Label, side: Side, slots
 
   @labels[from] = label.number(from, @layout)
   for slot, each in slots {
-    invariant is_graph(@edges, @labels.size)
-      and @ours.fits(@labels.size)
-      and @theirs.fits(@labels.size)
     invariant every edge in @edges { edge.from < from or (edge.from == from and edge.slot < slot) }
 
     edit leeway = if side is :ours { @ours } else { @theirs }

@@ -108,8 +108,6 @@ fn Matcher.graph<Id, Kind, Value, Content: Key + Copy + Owned>(
   markers = @markers(looks, policy)
   var graph = Graph.new(@layout(markers))
   for from in 0..graph.layout.size() {
-    invariant graph.layout == @layout(markers) and graph.is_bare_from(from)
-
     match graph.layout.vertex(from) {
       :node(spot) => {
         look = looks.of(spot) else continue

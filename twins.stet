@@ -97,7 +97,6 @@ fn Matcher.propose_twins<Id, Kind, Value, Content: Key + Copy + Owned>(
   class_of = partition.refine(@form_numbers(theirs, policy, content), links)
   var first_in: List<Span?> = List.filled(@needed.size, none), first_at = List<Span>()
   for span in @span_of {
-    invariant every twin in first_at { twin.is_in(@span_of) }
     invariant every each in first_in {
       if each is some(first) { first.is_in(@span_of) }
     }
@@ -145,10 +144,6 @@ fn Matcher.check_twins<Id, Kind, Value, Content: Key + Copy + Owned>(
   claim never panics
 
   for at, span in @span_of {
-    invariant every done in 0..at {
-      if @span_of[done].start == done { @has_true_twin(@span_of[done], policy, content) }
-    }
-
     if at > span.start or @twin(span) == span { continue }
     if not @check_twin(span, @twin(span), theirs, policy, content) { return false }
   }

@@ -128,10 +128,7 @@ proof fn Matcher.matches_as_twin_does<Id, Kind, Value, Content: Key + Copy + Own
   (known, size) = (@with_twin(pairing), pairing.definition.size)
   if known == pairing { return }
   prove @span_of[pairing.definition.start] == pairing.definition
-  prove @has_true_twin(pairing.definition, policy, content) by {
-    unfold @has_true_twins(policy, content)
-  }
-
+  prove @has_true_twin(pairing.definition, policy, content)
   prove every offset in 0..size {
     @have_as_many_children(pairing, offset)
       and @nodes_match(pairing, offset, conditions, policy, content)
